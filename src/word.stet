@@ -1,0 +1,56 @@
+// Masked 64-bit words, which are the only way that a decision graph looks at a record.
+
+pub const word_size = 8
+
+pub type ByteOrder = little | big
+
+// Some of the bits in the eight bytes that start at `offset`.
+pub data Word { offset: Size, order: ByteOrder, mask: u64 } where mask != 0
+
+// Returns the word that holds the bits `mask` of an integer. Near the end of a record the word
+// starts before the integer does, so that loading it stays inside the record.
+pub fn covering(record_size: Size, offset: Size, size: Size, order: ByteOrder, mask: u64) -> Word {
+  require 1 <= size <= word_size, offset + size <= record_size
+
+  start = min(offset, max(record_size - word_size, 0))
+  bytes_before = offset - start
+  bytes_below = match order {
+    :little => bytes_before
+    :big => word_size - bytes_before - size
+  }
+
+  Word { offset: start, order, mask: mask << (8 * bytes_below) }
+}
+
+pub fn low_bits(count: Int) -> u64 {
+  require 1 <= count <= 64
+
+  u64.max_value() >> (64 - count)
+}
+
+// Returns the masked bits, in place. A record of under eight bytes reads as if zeros followed it.
+pub fn Word.load(self, record: [u8]) -> u64 {
+  @in_memory_order(record[@offset..].load_le64_padded()) & @mask
+}
+
+// Converts between the word's bits and those of a little-endian load of the same bytes.
+pub fn Word.in_memory_order(self, bits: u64) -> u64 {
+  if @order is :big { bits.swap_bytes() } else { bits }
+}
+
+// The next three are for a word that holds one integer, whose bits are therefore adjacent.
+
+pub fn Word.largest_value(self) -> u64 { @mask >> @mask.trailing_zeros() }
+
+// Returns what `load` gives when the integer has this value.
+pub fn Word.bits_of(self, value: u64) -> u64 { value << @mask.trailing_zeros() }
+
+// Sets the integer, and leaves the bits around it alone.
+pub fn Word.store(self, edit record: [u8], value: u64) {
+  require value <= @largest_value()
+
+  kept = record[@offset..].load_le64_padded() & ~@in_memory_order(@mask)
+  bytes = (kept | @in_memory_order(@bits_of(value))).le_bytes()
+  size = min(word_size, record.size)
+  record[@offset..@offset + size].copy_from(bytes[..size])
+}

@@ -1,0 +1,27 @@
+test "a word near the end of a record starts early" {
+  expect covering(16, 2, 2, :little, 0xffff) == Word { offset: 2, order: :little, mask: 0xffff }
+  expect covering(10, 4, 1, :little, 0x0f) == Word { offset: 2, order: :little, mask: 0x0f_0000 }
+  expect covering(10, 8, 2, :big, 0xffff) == Word { offset: 2, order: :big, mask: 0xffff }
+}
+
+test "storing changes only the integer's own bits" {
+  var record: List<u8> = [0xff, 0xff, 0xff]
+  covering(3, 1, 2, :big, 0x0ff0).store(edit record, 0x12)
+  expect record == [0xff, 0xf1, 0x2f]
+  covering(3, 0, 2, :little, 0x0ff0).store(edit record, 0x34)
+  expect record == [0x4f, 0xf3, 0x2f]
+}
+
+test "what's stored is loaded, at every size and position" (bits: u64, order: ByteOrder) {
+  for record_size in 1..=12 {
+    for size in 1..=min(8, record_size) {
+      for offset in 0..=record_size - size {
+        word = covering(record_size, offset, size, order, low_bits(8 * size))
+        value = bits & word.largest_value()
+        var record = List.filled(record_size, u8(0xa5))
+        word.store(edit record, value)
+        expect word.load(record) == word.bits_of(value)
+      }
+    }
+  }
+}
