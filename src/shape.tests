@@ -1,0 +1,87 @@
+import ./layout { Alternative, Field, LayoutProblem }
+
+const byte: Layout = :integer(Integer { size: 1 })
+
+fn record(size: Size, fields: List<Field>) -> Layout { :record(Record { size, fields }) }
+
+fn union(alternatives: List<Alternative>) -> Layout {
+  :union(Union { size: 4, tag: Integer { size: 1 }, alternatives })
+}
+
+fn big_endian_bits(low: Size, count: Size) -> Layout {
+  :integer(Integer { size: 2, order: :big, bits: Bits { low, count } })
+}
+
+fn problem(layout: Layout) -> LayoutProblem? {
+  _ = resolve(layout) catch e { return e.problem }
+  none
+}
+
+test "offsets add up through records and unions" {
+  body = union([Alternative { name: "a", tag: 7, offset: 2, layout: byte }])
+  :record(fields) = resolve(record(16, [Field("body", 3, body)])).form else panic("a record")
+  :union(tag, arms) = fields["body"].form else panic("a union")
+  expect tag
+    == Scalar { word: Word { offset: 3, order: :little, mask: 0xff }, depth: 0, is_tag: true }
+  expect arms["a"].shape.span == Span { offset: 5, size: 1 } and arms["a"].shape.depth == 1
+}
+
+test "a value has to fit its field" {
+  scalar = Scalar { word: covering(8, 0, 1, :little, 0xf0), depth: 0 }
+  signed = Number { scalar, is_signed: true }
+  expect signed.encode(-8) == 8 and signed.encode(-1) == 15 and signed.encode(7) == 7
+  expect signed.encode(-9) is none and signed.encode(8) is none
+  unsigned = Number { scalar, is_signed: false }
+  expect unsigned.encode(15) == 15 and unsigned.encode(16) is none and unsigned.encode(-1) is none
+}
+
+test "impossible integers are refused" {
+  expect problem(:integer(Integer { size: each(0, 9) })) == :bad_integer_size
+  expect problem(big_endian_bits(3, 0)) == :bad_bits
+  expect problem(big_endian_bits(9, 8)) == :bad_bits
+  expect problem(:integer(Integer { size: 8 })) is none
+}
+
+test "fields may share a byte, but not a bit" {
+  expect problem(record(4, [Field("a", 0, :bytes(3)), Field("b", 2, byte)])) == :overlap
+  middle = Field("middle", 0, big_endian_bits(4, 8))
+  expect problem(record(2, [middle, Field("top", 0, big_endian_bits(12, 4))])) is none
+  expect problem(record(2, [middle, Field("bottom", 0, big_endian_bits(0, 4))])) is none
+  expect problem(record(2, [middle, Field("bottom", 0, big_endian_bits(0, 5))])) == :overlap
+}
+
+test "an alternative may have its tag in its padding, but not in a field" {
+  around = record(4, [Field("x", 1, byte)])
+  expect problem(union([Alternative { name: "a", tag: 0, layout: around }])) is none
+  expect problem(union([Alternative { name: "a", tag: 0, layout: byte }])) == :overlap
+}
+
+test "a field can't share a bit with any alternative of its neighbor" {
+  body = union([
+    Alternative { name: "a", tag: 0 },
+    Alternative { name: "b", tag: 1, offset: 3, layout: byte },
+  ])
+
+  expect problem(record(4, [Field("body", 0, body), Field("x", 2, byte)])) is none
+  expect problem(record(4, [Field("body", 0, body), Field("x", 3, byte)])) == :overlap
+}
+
+test "names and tags have to tell parts apart" {
+  a = Alternative { name: "a", tag: 1 }
+  expect problem(record(2, [Field("a", 0, byte), Field("a", 1, byte)])) == :repeated_name
+  expect problem(union([a, Alternative { name: "a", tag: 2 }])) == :repeated_name
+  expect problem(union([a, Alternative { name: "b", tag: 1 }])) == :repeated_tag
+  expect problem(union([a, Alternative { name: "b", tag: 256 }])) == :tag_out_of_range
+  expect problem(union([])) == :no_alternatives
+}
+
+test "a failure says where the problem is" {
+  body = union([Alternative { name: "a", tag: 0, offset: 4, layout: byte }])
+  failure = BadLayout { path: ".body.a", problem: :out_of_bounds }
+  expect resolve(record(9, [Field("body", 0, body)])) fails BadLayout {
+    path: ".body.a",
+    problem: :out_of_bounds,
+  }
+
+  expect "{failure}" == "layout.body.a: it doesn't fit inside its record or union"
+}
