@@ -1,0 +1,85 @@
+// Conditions on a record's scalars. Each distinct one is stored once, so that comparing two is
+// comparing two numbers.
+//
+// Two things are true of every condition, and the compiler relies on both. The parts of an `all_of`
+// test different scalars. And a scalar inside an alternative is only mentioned in the `then` of a
+// test of that alternative's tag.
+
+import ./shape { Scalar }
+
+pub type Condition { index: Int }
+
+pub const no = Condition { index: 0 }
+pub const yes = Condition { index: 1 }
+
+// `no` is an empty `any_of`, and `yes` is an empty `all_of`.
+pub type Formula = check(Check) | all_of(List<Condition>) | any_of(List<Condition>)
+
+// Holds if the scalar is from `low` to `high`, and `then` holds too.
+pub data Check { scalar: Scalar, low: u64, high: u64, then: Condition = yes } where low <= high
+
+// A condition's index is its formula's position here. The value is its weight.
+pub type Conditions { formulas: Map<Formula, Int> }
+
+pub fn Conditions.new() -> Conditions {
+  Conditions { formulas: Map.of_pairs([(Formula.any_of([]), 0), (Formula.all_of([]), 0)]) }
+}
+
+pub fn Conditions.formula(self, condition: Condition) -> read Formula {
+  @formulas.key_at(condition.index)
+}
+
+// Returns how many checks a condition has.
+pub fn Conditions.weight(self, condition: Condition) -> Int { @formulas.value_at(condition.index) }
+
+pub fn Conditions.check(edit self, check: Check) -> Condition {
+  if check.then == no { no } else { @intern(:check(check), 1 + @weight(check.then)) }
+}
+
+pub fn Conditions.all_of(edit self, parts: [Condition]) -> Condition {
+  var flat = List<Condition>()
+  for part in parts {
+    if part == no { return no }
+    if @formula(part) is :all_of(inner) { flat.extend(inner) } else { flat.push(part) }
+  }
+
+  put_in_order(edit flat)
+  if flat is [only] { return only }
+  weight = flat.sum(part => @weight(part))
+  @intern(:all_of(flat), weight)
+}
+
+pub fn Conditions.any_of(edit self, parts: [Condition]) -> Condition {
+  var flat = List<Condition>()
+  for part in parts {
+    if part == yes { return yes }
+    if @formula(part) is :any_of(inner) { flat.extend(inner) } else { flat.push(part) }
+  }
+
+  put_in_order(edit flat)
+  if flat is [only] { return only }
+  weight = flat.sum(part => @weight(part))
+  @intern(:any_of(flat), weight)
+}
+
+// Gives equal sets of conditions equal lists.
+fn put_in_order(edit parts: List<Condition>) {
+  parts.sort_by(part => part.index)
+  parts.dedup()
+}
+
+fn Conditions.intern(edit self, formula: Formula, weight: Int) -> Condition {
+  Condition { index: @formulas.position_or_insert(formula, weight) }
+}
+
+pub fn Conditions.holds(self, condition: Condition, record: [u8]) -> Bool {
+  match @formula(condition) {
+    :check(check) => {
+      word = check.scalar.word
+      word.bits_of(check.low) <= word.load(record) <= word.bits_of(check.high)
+        and @holds(check.then, record)
+    }
+    :all_of(parts) => parts.all(part => @holds(part, record))
+    :any_of(parts) => parts.any(part => @holds(part, record))
+  }
+}

@@ -1,0 +1,34 @@
+// Layouts and shorthand that the other tests share.
+
+import rawmatch { Alternative, Field, Integer, Layout, Matcher, Pattern, Record, Union }
+
+pub const byte: Layout = :integer(Integer { size: 1 })
+
+// A record of `count` bytes, which are named f0, f1 and so on.
+pub fn byte_fields(count: Size) -> Layout {
+  :record(Record { size: count, fields: List.filled_by(count, i => Field("f{i}", i, byte)) })
+}
+
+// Byte 0 is the version, byte 1 the tag, and bytes 2 to 5 belong to the alternatives.
+pub fn message() -> Layout {
+  point = Record { size: 4, fields: [Field("x", 0, byte), Field("y", 2, byte)] }
+  body = Union {
+    size: 5,
+    tag: Integer { size: 1 },
+    alternatives: [
+      Alternative { name: "stop", tag: 1 },
+      Alternative { name: "move", tag: 2, offset: 1, layout: :record(point) },
+      Alternative { name: "say", tag: 3, offset: 2, layout: :bytes(3) },
+    ],
+  }
+
+  :record(Record { size: 6, fields: [Field("version", 0, byte), Field("body", 1, :union(body))] })
+}
+
+pub fn field(name: Str, pattern: Pattern) -> Pattern { :fields([(name, pattern)]) }
+
+pub fn body(name: Str, contents: Pattern = :anything) -> Pattern {
+  field("body", :alternative(name, contents))
+}
+
+pub fn winner(matcher: Matcher, record: [u8]) -> Size? { matcher.run(record)?.case }
