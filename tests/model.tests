@@ -1,0 +1,96 @@
+// The slow and obvious meaning of a pattern, written from the spec. It reads one bit at a time, and
+// uses only the package's public data types.
+
+import rawmatch { Alternative, Integer, Layout, Pattern, Union }
+
+pub fn first_match(layout: Layout, cases: [Pattern], record: [u8]) -> Int? {
+  cases.find_where(pattern => matches(layout, 0, pattern, record))
+}
+
+pub fn matches(layout: Layout, at: Int, pattern: Pattern, record: [u8]) -> Bool {
+  match pattern {
+    :anything => true
+    :equals(value) => layout is :integer(integer) and value_of(integer, at, record) == value
+    :between(low, high) =>
+      layout is :integer(integer) and low <= value_of(integer, at, record) <= high
+    :starts_with(prefix) => record[at..].starts_with(prefix)
+    :fields(patterns) => {
+      :record(described) = layout else panic("not a record")
+      patterns.all(((name, inner)) => {
+        field = described.fields.first_where(each => each.name == name) else panic("no such field")
+        matches(field.layout, at + field.offset, inner, record)
+      })
+    }
+    :alternative(name, inner) => {
+      :union(union) = layout else panic("not a union")
+      active = active_alternative(union, at, record) else return false
+      active.name == name and matches(active.layout, at + active.offset, inner, record)
+    }
+    :one_of(choices) => choices.any(choice => matches(layout, at, choice, record))
+  }
+}
+
+fn active_alternative(union: Union, at: Int, record: [u8]) -> read Alternative? {
+  from union
+
+  tag = value_of(union.tag, at + union.tag_offset, record)
+  union.alternatives.first_where(alternative => alternative.tag == tag)
+}
+
+// Returns a mask of the record's bits that aren't padding, or part of an inactive alternative.
+pub fn live_bits(layout: Layout, record: [u8]) -> List<u8> {
+  var live = List.filled(record.size, u8(0))
+  mark_live(layout, 0, record, edit live)
+  live
+}
+
+fn mark_live(layout: Layout, at: Int, record: [u8], edit live: [u8]) {
+  match layout {
+    :integer(integer) => write(integer, at, -1, edit live)
+    :bytes(size) => live[at..at + size].fill(0xff)
+    :record(described) => {
+      for field in described.fields {
+        mark_live(field.layout, at + field.offset, record, edit live)
+      }
+    }
+    :union(union) => {
+      write(union.tag, at + union.tag_offset, -1, edit live)
+      if active_alternative(union, at, record) is some(active) {
+        mark_live(active.layout, at + active.offset, record, edit live)
+      }
+    }
+  }
+}
+
+pub fn bit_count(integer: Integer) -> Int { integer.bits?.count else (8 * integer.size) }
+
+// Returns the byte that holds an integer's bit number `n`, and the bit's place in it.
+fn position(integer: Integer, at: Int, n: Int) -> (Int, Int) {
+  bit = (integer.bits?.low else 0) + n
+  byte = if integer.order is :little { bit / 8 } else { integer.size - 1 - bit / 8 }
+  (at + byte, bit % 8)
+}
+
+fn value_of(integer: Integer, at: Int, record: [u8]) -> i128 {
+  var value: i128 = 0, worth: i128 = 1
+  for n in 0..bit_count(integer) {
+    (byte, bit) = position(integer, at, n)
+    is_sign = integer.is_signed and n == bit_count(integer) - 1
+    if (record[byte] >> bit) & 1 == 1 {
+      value += if is_sign { -worth } else { worth }
+    }
+
+    worth *= 2
+  }
+
+  value
+}
+
+pub fn write(integer: Integer, at: Int, value: i128, edit record: [u8]) {
+  var rest = value
+  for n in 0..bit_count(integer) {
+    (byte, bit) = position(integer, at, n)
+    record[byte] = (record[byte] & ~(u8(1) << bit)) | (u8(rest.floor_mod(2)) << bit)
+    rest = rest.floor_div(2)
+  }
+}
