@@ -32,6 +32,14 @@ pub fn Conditions.formula(self, condition: Condition) -> read Formula {
 // Returns how many checks a condition has.
 pub fn Conditions.weight(self, condition: Condition) -> Int { @formulas.value_at(condition.index) }
 
+// Whether a condition tests a scalar without first testing some tag that encloses it.
+pub fn Conditions.is_waiting_for(self, condition: Condition, scalar: Scalar) -> Bool {
+  match @formula(condition) {
+    :check(check) => check.scalar == scalar
+    :all_of(parts) | :any_of(parts) => parts.any(part => @is_waiting_for(part, scalar))
+  }
+}
+
 pub fn Conditions.check(edit self, check: Check) -> Condition {
   if check.then == no { no } else { @intern(:check(check), 1 + @weight(check.then)) }
 }
