@@ -2,7 +2,8 @@
 
 pub module
 
-import ./src/condition { Condition, Conditions }
+import ./src/builder { Builder, Row }
+import ./src/decisions { Decisions, Target }
 import ./src/layout as layouts
 import ./src/lowering
 import ./src/pattern as patterns
@@ -24,7 +25,7 @@ pub type Pattern = patterns.Pattern
 pub type BadPattern = patterns.BadPattern
 pub type PatternProblem = patterns.PatternProblem
 
-pub type Matcher { pub readonly record_size: Size, conditions: Conditions, cases: List<Condition> }
+pub type Matcher { pub readonly record_size: Size, decisions: Decisions, root: Target }
 
 // `case` is the winning pattern's position in the list that was compiled.
 pub type Match { pub readonly case: Size }
@@ -38,17 +39,21 @@ TooShort is Shown {
 }
 
 pub fn compile(layout: Layout, cases: [Pattern]) -> Matcher fails BadLayout | BadPattern {
-  root = shape.resolve(layout)
-  var conditions = Conditions.new(), lowered = List<Condition>()
+  whole = shape.resolve(layout)
+  var builder = Builder.new(), rows = List<Row>()
   for case, pattern in cases {
-    lowered.push(lowering.lower(edit conditions, case, pattern, root))
+    condition = lowering.lower(edit builder.conditions, case, pattern, whole)
+    rows.push(Row { condition, target: :answer(case) })
   }
 
-  Matcher { record_size: root.span.size, conditions, cases: lowered }
+  root = builder.first_of(rows, :no_match)
+  Matcher { record_size: whole.span.size, decisions: builder.decisions, root }
 }
 
 // Returns the first case that matches, if any does. Bytes past the layout's size are ignored.
 pub fn Matcher.run(self, record: [u8]) -> Match? fails TooShort {
   if record.size < @record_size { fail TooShort { size: record.size, needed: @record_size } }
-  Match { case: try @cases.find_where(case => @conditions.holds(case, record)) }
+  Match { case: try @decisions.walk(@root, record) }
 }
+
+pub fn Matcher.node_count(self) -> Size { @decisions.size() }

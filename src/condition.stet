@@ -40,6 +40,37 @@ pub fn Conditions.is_waiting_for(self, condition: Condition, scalar: Scalar) -> 
   }
 }
 
+// Adds each scalar that a condition is waiting for, perhaps more than once.
+pub fn Conditions.add_awaited(self, condition: Condition, edit scalars: List<Scalar>) {
+  match @formula(condition) {
+    :check(check) => scalars.push(check.scalar)
+    :all_of(parts) | :any_of(parts) => for part in parts { @add_awaited(part, edit scalars) }
+  }
+}
+
+// Of the scalars that `leader` is waiting for, returns the one that most of `others` are too.
+pub fn Conditions.most_awaited(self, leader: Condition, others: [Condition]) -> Scalar {
+  var scalars = List<Scalar>()
+  @add_awaited(leader, edit scalars)
+  var tallies = Map.of(scalars, scalar => (scalar, Tally {}))
+  for index, other in others {
+    scalars.clear()
+    @add_awaited(other, edit scalars)
+    for scalar in scalars {
+      if edit tallies.get(scalar) is some(tally) and tally.last_voter != index {
+        tally = Tally { votes: tally.votes + 1, last_voter: index }
+      }
+    }
+  }
+
+  // Ties go in the order of the bytes, which puts neighbors next to each other in the graph.
+  entries = tallies.entry_list()
+  best = entries.min_by(entry => (-entry.value.votes, entry.key.word.first_bit()))
+  best?.key else panic("a condition that isn't yes or no has a check")
+}
+
+type Tally { votes: Int = 0, last_voter: Int? = none }
+
 pub fn Conditions.check(edit self, check: Check) -> Condition {
   if check.then == no { no } else { @intern(:check(check), 1 + @weight(check.then)) }
 }
@@ -78,16 +109,4 @@ fn put_in_order(edit parts: List<Condition>) {
 
 fn Conditions.intern(edit self, formula: Formula, weight: Int) -> Condition {
   Condition { index: @formulas.position_or_insert(formula, weight) }
-}
-
-pub fn Conditions.holds(self, condition: Condition, record: [u8]) -> Bool {
-  match @formula(condition) {
-    :check(check) => {
-      word = check.scalar.word
-      word.bits_of(check.low) <= word.load(record) <= word.bits_of(check.high)
-        and @holds(check.then, record)
-    }
-    :all_of(parts) => parts.all(part => @holds(part, record))
-    :any_of(parts) => parts.any(part => @holds(part, record))
-  }
 }

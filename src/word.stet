@@ -38,6 +38,9 @@ pub fn Word.in_memory_order(self, bits: u64) -> u64 {
   if @order is :big { bits.swap_bytes() } else { bits }
 }
 
+// Returns where the word's bits start, counted from the start of the record.
+pub fn Word.first_bit(self) -> Int { 8 * @offset + @in_memory_order(@mask).trailing_zeros() }
+
 // The next three are for a word that holds one integer, whose bits are therefore adjacent.
 
 pub fn Word.largest_value(self) -> u64 { @mask >> @mask.trailing_zeros() }
