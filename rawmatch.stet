@@ -56,4 +56,4 @@ pub fn Matcher.run(self, record: [u8]) -> Match? fails TooShort {
   Match { case: try @decisions.walk(@root, record) }
 }
 
-pub fn Matcher.node_count(self) -> Size { @decisions.size() }
+pub fn Matcher.node_count(self) -> Size { @decisions.reached_from([@root]).count(each => each) }

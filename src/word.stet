@@ -41,6 +41,27 @@ pub fn Word.in_memory_order(self, bits: u64) -> u64 {
 // Returns where the word's bits start, counted from the start of the record.
 pub fn Word.first_bit(self) -> Int { 8 * @offset + @in_memory_order(@mask).trailing_zeros() }
 
+// Returns a little-endian word that has the bits of both, if they're apart and one load gets them.
+pub fn Word.joined_with(self, other: Word) -> Word? {
+  offset = min(@offset, other.offset)
+  if not (@is_within_reach(offset) and other.is_within_reach(offset)) { return none }
+  mine = @seen_from(offset, @mask)
+  theirs = other.seen_from(offset, other.mask)
+  if mine & theirs != 0 { return none }
+  Word { offset, order: :little, mask: mine | theirs }
+}
+
+// Whether a load at an offset, which is no later than the word's own, gets all of its bits.
+fn Word.is_within_reach(self, offset: Size) -> Bool {
+  0 <= @offset - offset < word_size
+    and @in_memory_order(@mask) <= u64.max_value() >> (8 * (@offset - offset))
+}
+
+// Returns where some of this word's bits are in a little-endian load at an earlier offset.
+pub fn Word.seen_from(self, offset: Size, bits: u64) -> u64 {
+  @in_memory_order(bits) << (8 * (@offset - offset))
+}
+
 // The next three are for a word that holds one integer, whose bits are therefore adjacent.
 
 pub fn Word.largest_value(self) -> u64 { @mask >> @mask.trailing_zeros() }

@@ -25,3 +25,11 @@ test "what's stored is loaded, at every size and position" (bits: u64, order: By
     }
   }
 }
+
+test "words join if one load reaches both, and they share no bit" {
+  first = covering(32, 1, 1, :little, 0xff)
+  joined = first.joined_with(covering(32, 7, 2, :big, 0x0fff))
+  expect joined == Word { offset: 1, order: :little, mask: 0xff0f_0000_0000_00ff }
+  expect first.joined_with(covering(32, each(8, 9, 20), 2, :big, 0xffff)) is none
+  expect first.joined_with(covering(32, 0, 2, :little, 0x0100)) is none
+}

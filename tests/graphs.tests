@@ -1,7 +1,7 @@
 // Tests that graphs are as small as they should be.
 
-import rawmatch { Pattern, compile }
-import ./samples { body, byte_fields, field, message, winner }
+import rawmatch { Field, Integer, Pattern, Record, compile }
+import ./samples { body, byte, byte_fields, field, message, winner }
 
 fn pair(first: Pattern, second: Pattern) -> Pattern { :fields([("f0", first), ("f1", second)]) }
 
@@ -32,4 +32,43 @@ test "a choice in each of many fields doesn't multiply" {
   either: Pattern = :one_of([:between(1, 2), :between(5, 6)])
   matcher = compile(byte_fields(60), [:fields(List.filled_by(60, i => ("f{i}", either)))])
   expect matcher.node_count() == 60 and winner(matcher, List.filled(60, u8(5))) == 0
+}
+
+test "neighboring constants are compared eight bytes at a time" {
+  for count in 1..=33 {
+    pattern: Pattern = :fields(List.filled_by(count, i => ("f{i}", Pattern.equals(i))).reversed())
+    matcher = compile(byte_fields(count), [pattern])
+    expect matcher.node_count() == count.ceil_div(8)
+    expect winner(matcher, List.filled_by(count, i => u8(i))) == 0
+  }
+}
+
+test "one word can span padding and both byte orders" {
+  fields: List<Field> = [
+    Field("a", 0, byte),
+    Field("b", 2, :integer(Integer { size: 2, order: :big })),
+    Field("c", 6, :integer(Integer { size: 2 })),
+  ]
+
+  pattern: Pattern = :fields([("a", :equals(1)), ("b", :equals(0x0203)), ("c", :equals(0x0405))])
+  matcher = compile(:record(Record { size: 8, fields }), [pattern])
+  expect matcher.node_count() == 1 and winner(matcher, [1, 99, 2, 3, 99, 99, 5, 4]) == 0
+}
+
+test "cases that differ in two neighboring fields take one node" {
+  cases = List.filled_by(300, n => pair(:equals(n / 20), :equals(n % 20)))
+  matcher = compile(byte_fields(2), cases)
+  expect matcher.node_count() == 1 and winner(matcher, [14, 19]) == 299
+}
+
+test "a header field is combined with a tag, but the contents still wait" {
+  moving: Pattern = :alternative("move", :fields([("x", :equals(1)), ("y", :equals(2))]))
+  expect compile(message(), [:fields([("version", :equals(1)), ("body", moving)])]).node_count()
+    == 2
+}
+
+test "combining stops before the constants multiply" {
+  even: Pattern = :one_of(List.filled_by(100, n => :equals(2 * n)))
+  matcher = compile(byte_fields(8), [:fields(List.filled_by(8, i => ("f{i}", even)))])
+  expect matcher.node_count() == 8
 }
