@@ -3,7 +3,8 @@
 pub module
 
 import ./src/builder { Builder, Row }
-import ./src/decisions { Decisions, Target }
+import ./src/graph { Graph, Link }
+import ./src/packing
 import ./src/layout as layouts
 import ./src/lowering
 import ./src/pattern as patterns
@@ -25,7 +26,7 @@ pub type Pattern = patterns.Pattern
 pub type BadPattern = patterns.BadPattern
 pub type PatternProblem = patterns.PatternProblem
 
-pub type Matcher { pub readonly record_size: Size, decisions: Decisions, root: Target }
+pub type Matcher { pub readonly record_size: Size, graph: Graph, root: Link }
 
 // `case` is the winning pattern's position in the list that was compiled.
 pub type Match { pub readonly case: Size }
@@ -47,13 +48,14 @@ pub fn compile(layout: Layout, cases: [Pattern]) -> Matcher fails BadLayout | Ba
   }
 
   root = builder.first_of(rows, :no_match)
-  Matcher { record_size: whole.span.size, decisions: builder.decisions, root }
+  (graph, links) = packing.pack(builder.decisions, [root])
+  Matcher { record_size: whole.span.size, graph, root: links[0] }
 }
 
 // Returns the first case that matches, if any does. Bytes past the layout's size are ignored.
 pub fn Matcher.run(self, record: [u8]) -> Match? fails TooShort {
   if record.size < @record_size { fail TooShort { size: record.size, needed: @record_size } }
-  Match { case: try @decisions.walk(@root, record) }
+  Match { case: try @graph.walk(@root, record) }
 }
 
-pub fn Matcher.node_count(self) -> Size { @decisions.reached_from([@root]).count(each => each) }
+pub fn Matcher.node_count(self) -> Size { @graph.nodes.size }

@@ -102,19 +102,3 @@ pub fn Decisions.reached_from(self, roots: [Target]) -> List<Bool> {
 
   is_reached
 }
-
-pub fn Decisions.walk(self, start: Target, record: [u8]) -> Size? {
-  var at = start
-  loop {
-    match at {
-      :no_match => return none
-      :answer(answer) => return answer
-      :branch(number) => {
-        branch = @branch(number)
-        bits = branch.word.load(record)
-        at = branch.edges.first_where(edge => edge.low <= bits <= edge.high)?.target
-          else branch.otherwise
-      }
-    }
-  }
-}
