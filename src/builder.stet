@@ -2,12 +2,19 @@
 //
 // It picks a scalar, works out which rows are left for each range of its values, and does the same
 // for those. It only picks one that a row is waiting for, so tags come before their contents.
+//
+// A row that ignores the scalar is left for every range, and such copies can multiply without end.
+// So each list of rows has an allowance, the factor by which it may still grow. One that would grow
+// by more is cut in two, and its first half falls through to its second. That may test a scalar
+// twice, but it keeps the graph small.
 
 import ./condition { Condition, Conditions, yes }
 import ./decisions { Decisions, Edge, Target }
 import ./numbering { number_in }
 import ./shape { Scalar }
 import ./sweep { Sweep }
+
+const starting_allowance = 64.0
 
 pub data Row { condition: Condition, target: Target }
 
@@ -24,11 +31,16 @@ pub fn Builder.new() -> Builder {
   Builder { conditions: Conditions.new(), decisions: Decisions.new(), built: Map() }
 }
 
-pub fn Builder.first_of(edit self, rows: [Row], fallback: Target) -> Target {
+pub fn Builder.first_of(
+  edit self,
+  rows: [Row],
+  fallback: Target,
+  allowance: F64 = starting_allowance,
+) -> Target {
   choice = @simplified(rows, fallback)
   if choice.rows.is_empty() { return choice.fallback }
   if @built.get(choice) is some(known) { return known }
-  target = @build(choice.rows, choice.fallback)
+  target = @build(choice.rows, choice.fallback, allowance)
   @built[choice] = target
   target
 }
@@ -53,27 +65,72 @@ fn Builder.simplified(self, rows: [Row], fallback: Target) -> Choice {
   choice
 }
 
-fn Builder.build(edit self, rows: [Row], fallback: Target) -> Target {
+fn Builder.build(edit self, rows: [Row], fallback: Target, allowance: F64) -> Target {
+  if rows is [only] and @conditions.formula(only.condition) is :all_of(parts) {
+    return @chain(copy parts, only.target, fallback, allowance)
+  }
+
   scalar = @conditions.most_awaited(rows[0].condition, rows.map(row => row.condition))
 
   // The last rows needn't be copied into every branch if they don't care about this scalar.
   last = rows.find_last_where(row => @conditions.is_waiting_for(row.condition, scalar))
     else panic("the first row is waiting for it")
-  rest = @first_of(rows[last + 1..], fallback)
+  rest = @first_of(rows[last + 1..], fallback, allowance)
 
-  fork = @fork(rows[..last + 1], scalar)
+  fork = @fork(rows[..last + 1], scalar, allowance) else {
+    // A single check never grows, so there are at least two rows here.
+    half = (last + 1) / 2
+    second_half = @first_of(rows[half..last + 1], rest, allowance)
+    return @first_of(rows[..half], second_half, allowance)
+  }
+
   var targets = List<Target>()
-  for outcome in fork.outcomes { targets.push(@first_of(outcome, rest)) }
+  for outcome in fork.outcomes {
+    targets.push(@first_of(outcome, rest, allowance / fork.growth))
+  }
+
   ranges = fork.ranges.map(((low, high, outcome)) => Edge { low, high, target: targets[outcome] })
   @decisions.branch_on(scalar, ranges, rest)
 }
 
-// The different lists of rows that can be left once a scalar is known. Each range of its values
-// comes with the position of its list.
-type Fork { outcomes: Set<List<Row>>, ranges: List<(u64, u64, Int)> }
+// Tests one row's parts in turn. Constants go first, in the order of their bytes, so that they can
+// be combined.
+fn Builder.chain(
+  edit self,
+  take parts: List<Condition>,
+  target: Target,
+  fallback: Target,
+  allowance: F64,
+) -> Target {
+  parts.sort_by(part => match @conditions.formula(part) {
+    :check(check) if check.low == check.high =>
+      (Int(check.then != yes), check.scalar.word.first_bit())
+    else => (2, 0)
+  })
 
-fn Builder.fork(edit self, rows: [Row], scalar: Scalar) -> Fork {
-  var fork = Fork { outcomes: Set(), ranges: [] }
+  var next = target
+  for condition in reverse parts {
+    next = @first_of([Row { condition, target: next }], fallback, allowance)
+  }
+
+  next
+}
+
+type Fork {
+  // The different lists of rows that can be left once a scalar is known.
+  outcomes: Set<List<Row>>,
+
+  // Each range of the scalar's values, with the position of its outcome.
+  ranges: List<(u64, u64, Int)>,
+
+  // How many times as many checks the outcomes have as the rows did, but at least 1.
+  growth: F64,
+}
+
+// Returns none if the rows would grow by more than their allowance.
+fn Builder.fork(edit self, rows: [Row], scalar: Scalar, allowance: F64) -> Fork? {
+  weight_before = @weight(rows)
+  var fork = Fork { outcomes: Set(), ranges: [], growth: 1.0 }, weight_after = 0
   var sweep = Sweep(edit @conditions, rows.map(row => row.condition), scalar)
   while sweep.advance() {
     var left = List<Row>()
@@ -82,8 +139,13 @@ fn Builder.fork(edit self, rows: [Row], scalar: Scalar) -> Fork {
       if remainder.condition == yes { break }
     }
 
+    if not fork.outcomes.has(left) { weight_after += @weight(left) }
+    fork.growth = max(F64(weight_after) / F64(weight_before), 1.0)
+    if fork.growth > allowance { return none }
     fork.ranges.push((sweep.low, sweep.high, number_in(edit fork.outcomes, left)))
   }
 
   fork
 }
+
+fn Builder.weight(self, rows: [Row]) -> Int { rows.sum(row => @conditions.weight(row.condition)) }

@@ -1,6 +1,8 @@
 // Tests that graphs are as small as they should be.
 
+import random
 import rawmatch { Field, Integer, Pattern, Record, compile }
+import ./model
 import ./samples { body, byte, byte_fields, field, message, winner }
 
 fn pair(first: Pattern, second: Pattern) -> Pattern { :fields([("f0", first), ("f1", second)]) }
@@ -71,4 +73,26 @@ test "combining stops before the constants multiply" {
   even: Pattern = :one_of(List.filled_by(100, n => :equals(2 * n)))
   matcher = compile(byte_fields(8), [:fields(List.filled_by(8, i => ("f{i}", even)))])
   expect matcher.node_count() == 8
+}
+
+test "a range between two constants doesn't keep them apart" {
+  pattern: Pattern = :fields([("f0", :equals(1)), ("f1", :between(2, 5)), ("f2", :equals(3))])
+  expect compile(byte_fields(3), [pattern]).node_count() == 2
+}
+
+// A graph that tested each field only once would be astronomically large.
+test "cases that each test different fields keep the graph small" {
+  var rng = random.new(1)
+  layout = byte_fields(24)
+  names = List.filled_by(24, i => "f{i}")
+  cases = List.filled_by(
+    120,
+    _ => Pattern.fields(rng.sample(names, 3).map(name => (name, Pattern.equals(rng.below(5))))),
+  )
+  matcher = compile(layout, cases)
+  expect matcher.node_count() < 10_000
+  for _ in 0..300 {
+    record = List.filled_by(24, _ => u8(rng.below(5)))
+    expect winner(matcher, record) == model.first_match(layout, cases, record)
+  }
 }
