@@ -3,10 +3,11 @@
 pub module
 
 import ./src/builder { Builder, Row }
+import ./src/decisions { Target }
 import ./src/graph { Graph, Link }
-import ./src/packing
 import ./src/layout as layouts
 import ./src/lowering
+import ./src/packing
 import ./src/pattern as patterns
 import ./src/shape
 import ./src/word
@@ -44,10 +45,10 @@ pub fn compile(layout: Layout, cases: [Pattern]) -> Matcher fails BadLayout | Ba
   var builder = Builder.new(), rows = List<Row>()
   for case, pattern in cases {
     condition = lowering.lower(edit builder.conditions, case, pattern, whole)
-    rows.push(Row { condition, target: :answer(case) })
+    rows.push(Row { condition, target: Target { answer: case } })
   }
 
-  root = builder.first_of(rows, :no_match)
+  root = builder.first_of(rows, Target {})
   (graph, links) = packing.pack(builder.decisions, [root])
   Matcher { record_size: whole.span.size, graph, root: links[0] }
 }

@@ -5,8 +5,8 @@
 //
 // A row that ignores the scalar is left for every range, and such copies can multiply without end.
 // So each list of rows has an allowance, the factor by which it may still grow. One that would grow
-// by more is cut in two, and its first half falls through to its second. That may test a scalar
-// twice, but it keeps the graph small.
+// by more is divided into two groups, which are searched one after the other. That may test a
+// scalar twice, but it keeps the graph small.
 
 import ./condition { Condition, Conditions, yes }
 import ./decisions { Decisions, Edge, Target }
@@ -14,8 +14,11 @@ import ./numbering { number_in }
 import ./shape { Scalar }
 import ./sweep { Sweep }
 
-const starting_allowance = 64.0
+// In the benchmark, larger allowances gave graphs that were far larger and no faster.
+const starting_allowance = 4.0
 
+// Rows are listed in the order of their answers. A row's target goes on to search every other group
+// that could still hold a lower answer.
 pub data Row { condition: Condition, target: Target }
 
 // Go to the target of the first row that holds, or else to the fallback.
@@ -75,22 +78,52 @@ fn Builder.build(edit self, rows: [Row], fallback: Target, allowance: F64) -> Ta
   // The last rows needn't be copied into every branch if they don't care about this scalar.
   last = rows.find_last_where(row => @conditions.is_waiting_for(row.condition, scalar))
     else panic("the first row is waiting for it")
-  rest = @first_of(rows[last + 1..], fallback, allowance)
+  if last + 1 < rows.size { return @cut(rows, last + 1, fallback, allowance) }
 
-  fork = @fork(rows[..last + 1], scalar, allowance) else {
-    // A single check never grows, so there are at least two rows here.
-    half = (last + 1) / 2
-    second_half = @first_of(rows[half..last + 1], rest, allowance)
-    return @first_of(rows[..half], second_half, allowance)
-  }
-
+  fork = @fork(rows, scalar, allowance) else return @divide(rows, scalar, fallback, allowance)
   var targets = List<Target>()
   for outcome in fork.outcomes {
-    targets.push(@first_of(outcome, rest, allowance / fork.growth))
+    targets.push(@first_of(outcome, fallback, allowance / fork.growth))
   }
 
   ranges = fork.ranges.map(((low, high, outcome)) => Edge { low, high, target: targets[outcome] })
-  @decisions.branch_on(scalar, ranges, rest)
+  @decisions.branch_on(scalar, ranges, fallback)
+}
+
+// Searches the rows before `at`, and the rest only if none of those holds.
+fn Builder.cut(edit self, rows: [Row], at: Size, fallback: Target, allowance: F64) -> Target {
+  search_rest = @first_of(rows[at..], fallback, allowance)
+  @first_of(rows[..at], search_rest, allowance)
+}
+
+// Searches the rows that test a scalar, and then those that don't, so that none has to be copied.
+fn Builder.divide(
+  edit self,
+  rows: [Row],
+  scalar: Scalar,
+  fallback: Target,
+  allowance: F64,
+) -> Target {
+  require rows.size >= 2  // A single check never grows.
+
+  first_other = rows.find_where(row => not @conditions.is_waiting_for(row.condition, scalar)) else {
+    // They all test it, so the growth comes from ranges that overlap.
+    return @cut(rows, rows.size / 2, fallback, allowance)
+  }
+
+  var testers = List<Row>(), others = List<Row>()
+  for row in rows {
+    if @conditions.is_waiting_for(row.condition, scalar) {
+      testers.push(row)
+    } else {
+      others.push(row)
+    }
+  }
+
+  // A row that has moved ahead of an earlier one hasn't won until the others have been searched.
+  search_others = @first_of(others, fallback, allowance)
+  for edit row in testers[first_other..] { row.target = row.target.followed_by(search_others) }
+  @first_of(testers, search_others, allowance)
 }
 
 // Tests one row's parts in turn. Constants go first, in the order of their bytes, so that they can

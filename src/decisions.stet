@@ -8,7 +8,14 @@ import ./word { Word }
 // of fields with two constants each would double the edges at every field.
 const spare_edges = 32
 
-pub type Target = no_match | answer(Size) | branch(Size)
+// Notes an answer, goes on to a branch, or does both. A walk gives the lowest answer that it noted.
+pub data Target { answer: Size? = none, branch: Size? = none }
+
+// Returns a target that notes this one's answer, but then does as `next` does.
+pub fn Target.followed_by(self, next: Target) -> Target {
+  answer = @answer else return next
+  Target { ..next, answer: min(answer, next.answer else answer) }
+}
 
 // Where to go for the values from `low` to `high`.
 pub data Edge { low: u64, high: u64, target: Target }
@@ -44,7 +51,7 @@ pub fn Decisions.branch_on(edit self, scalar: Scalar, ranges: [Edge], fallback: 
   if edges.is_empty() { return otherwise }
   branch = Branch { word, edges, otherwise, depth: scalar.depth }
   best = @combined(branch, scalar.is_tag) else branch
-  :branch(number_in(edit @branches, best))
+  Target { branch: number_in(edit @branches, best) }
 }
 
 // Returns one branch that does the work of a parent and all its children, if there is one. They
@@ -79,8 +86,8 @@ fn Decisions.combined(self, parent: Branch, is_tag: Bool) -> Branch? {
 }
 
 fn Decisions.child(self, edge: Edge) -> read Branch? {
-  :branch(number) = edge.target else return none
-  @branch(number)
+  if edge.target.answer is not none { return none }
+  @branch(try edge.target.branch)
 }
 
 // Prefers the fallback, since branches that fail to the same place can be combined.
@@ -93,7 +100,7 @@ fn default_target(ranges: [Edge], fallback: Target) -> Target {
 pub fn Decisions.reached_from(self, roots: [Target]) -> List<Bool> {
   var is_reached = List.filled(@branches.size, false), pending = copy roots
   while pending.pop() is some(target) {
-    if target is :branch(number) and not is_reached[number] {
+    if target.branch is some(number) and not is_reached[number] {
       is_reached[number] = true
       pending.push(@branch(number).otherwise)
       for edge in @branch(number).edges { pending.push(edge.target) }

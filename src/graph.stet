@@ -6,12 +6,10 @@
 
 import ./word { word_size }
 
-// A node's position, or if it's negative, the end of a walk.
-pub type Link = i32
+const no_answer: u32 = 0xffff_ffff
 
-pub const no_match: Link = -1
-
-pub fn link_to_answer(answer: Size) -> Link { i32(-2 - answer) }
+// An answer to note, and the position of the next node, which is -1 at the end of a walk.
+pub data Link { answer: u32 = no_answer, node: i32 = -1 }
 
 pub type Shift = u8 where it < 64
 
@@ -31,24 +29,28 @@ pub data Graph { nodes: List<Node>, slots: List<Slot> }
 
 pub fn hash(bits: u64, multiplier: u64, shift: Shift) -> Int { Int((bits *% multiplier) >> shift) }
 
-// The record has to be as long as the layout that the graph was built for.
+// Returns the lowest answer that's noted on the way. The record has to be as long as its layout.
 pub inline fn Graph.walk(self, start: Link, record: [u8]) -> Size? {
-  end = if record.size >= word_size {
+  answer = if record.size >= word_size {
     @follow(start, record)
   } else {
     @follow(start, record.load_le64_padded().le_bytes())
   }
 
-  if end == no_match { none } else { -2 - Int(end) }
+  if answer == no_answer { none } else { answer }
 }
 
-inline fn Graph.follow(self, start: Link, record: [u8]) -> Link {
-  var at = start
-  while at >= 0 { at = @step(@nodes[at], record) }
-  at
+inline fn Graph.follow(self, start: Link, record: [u8]) -> u32 {
+  var link = start, answer = start.answer
+  while link.node >= 0 {
+    link = @step(@nodes[link.node], record)
+    answer = min(answer, link.answer)
+  }
+
+  answer
 }
 
-inline fn Graph.step(self, node: Node, record: [u8]) -> Link {
+pub inline fn Graph.step(self, node: Node, record: [u8]) -> Link {
   loaded = record.load_le64(node.offset)
   bits = (if node.is_big_endian { loaded.swap_bytes() } else { loaded }) & node.mask
   slot = @slots[node.first_slot + hash(bits, node.multiplier, node.shift)]

@@ -4,7 +4,7 @@
 // leads to another table of the rest. So a poor hash costs a step, and never changes the answer.
 
 import ./decisions { Decisions, Target }
-import ./graph { Graph, Link, Node, Shift, Slot, hash, link_to_answer, no_match }
+import ./graph { Graph, Link, Node, Shift, Slot, hash }
 import ./word { Word }
 
 // How many multipliers are tried on constants that are too sparse for a plain index.
@@ -15,28 +15,28 @@ const golden: u64 = 0x9e37_79b9_7f4a_7c15
 
 // Returns the graph, and a link for each root. Branches that no root leads to are left out.
 pub fn pack(decisions: Decisions, roots: [Target]) -> (Graph, List<Link>) {
-  var graph = Graph { nodes: [], slots: [] }, links = Map<Size, Link>()
+  var graph = Graph { nodes: [], slots: [] }, nodes = Map<Size, i32>()
   for number, is_reached in decisions.reached_from(roots) {
     if not is_reached { continue }
     branch = decisions.branch(number)
     entries = branch.edges.map(edge => Entry {
       low: edge.low,
       high: edge.high,
-      link: link_to(edge.target, links),
+      link: link_to(edge.target, nodes),
     })
 
-    links[number] = add_node(edit graph, branch.word, entries, link_to(branch.otherwise, links))
+    otherwise = link_to(branch.otherwise, nodes)
+    nodes[number] = add_node(edit graph, branch.word, entries, otherwise).node
   }
 
-  (graph, roots.map(root => link_to(root, links)))
+  (graph, roots.map(root => link_to(root, nodes)))
 }
 
-fn link_to(target: Target, links: Map<Size, Link>) -> Link {
-  match target {
-    :no_match => no_match
-    :answer(answer) => link_to_answer(answer)
-    :branch(number) => links[number]
-  }
+fn link_to(target: Target, nodes: Map<Size, i32>) -> Link {
+  var link = Link {}
+  if target.answer is some(answer) { link.answer = u32(answer) }
+  if target.branch is some(number) { link.node = nodes[number] }
+  link
 }
 
 type Entry { low: u64, high: u64, link: Link }
@@ -68,7 +68,7 @@ fn add_node(edit graph: Graph, word: Word, entries: [Entry], otherwise: Link) ->
   })
 
   graph.slots.append(slots)
-  i32(graph.nodes.size - 1)
+  Link { node: i32(graph.nodes.size - 1) }
 }
 
 fn choose_table(entries: [Entry]) -> Table {

@@ -3,7 +3,7 @@ import random
 const whole_word = Word { offset: 0, order: :little, mask: u64.max_value() }
 
 fn entry(number: Size, low: u64, high: u64) -> Entry {
-  Entry { low, high, link: link_to_answer(number) }
+  Entry { low, high, link: Link { answer: u32(number) } }
 }
 
 fn exactly(values: [u64]) -> List<Entry> {
@@ -14,7 +14,7 @@ fn exactly(values: [u64]) -> List<Entry> {
 // Packs the entries, tries the values at and beside their ends, and returns how many nodes it took.
 fn packed_size(entries: [Entry]) -> Size {
   var graph = Graph { nodes: [], slots: [] }
-  root = add_node(edit graph, whole_word, entries, no_match)
+  root = add_node(edit graph, whole_word, entries, Link {})
   for near in entries {
     for value in [near.low -% 1, near.low, near.high, near.high +% 1, near.low ^ (1 << 40)] {
       expected = entries.find_where(each => each.low <= value <= each.high)

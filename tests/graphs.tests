@@ -90,9 +90,27 @@ test "cases that each test different fields keep the graph small" {
     _ => Pattern.fields(rng.sample(names, 3).map(name => (name, Pattern.equals(rng.below(5))))),
   )
   matcher = compile(layout, cases)
-  expect matcher.node_count() < 10_000
+  expect matcher.node_count() < 1000
   for _ in 0..300 {
     record = List.filled_by(24, _ => u8(rng.below(5)))
     expect winner(matcher, record) == model.first_match(layout, cases, record)
   }
+}
+
+// The first case would grow past its allowance, and one row can't be divided into groups.
+test "one case whose choices all lead to the same long constant" {
+  fields: List<Field> = [
+    Field("head", 0, byte_fields(2)),
+    Field("name", 2, :bytes(400)),
+    Field("tail", 402, byte),
+  ]
+  choices = List.filled_by(20, n => pair(:equals(n), :equals(n)))
+  matcher = compile(:record(Record { size: 403, fields }), [
+    :fields([("head", :one_of(choices)), ("name", :starts_with(List.filled(400, u8(7))))]),
+    field("tail", :equals(30)),
+  ])
+
+  expect matcher.node_count() == 52
+  expect winner(matcher, List.filled(403, u8(7))) == 0
+  expect winner(matcher, List.filled(403, u8(30))) == 1
 }

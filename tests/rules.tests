@@ -1,9 +1,10 @@
 // Tries the rules of NOTES.md on random layouts, patterns and records.
 
-import rawmatch { compile }
+import random
+import rawmatch { Pattern, compile }
 import ./generator { Generator, Widths }
 import ./model
-import ./samples { winner }
+import ./samples { byte_fields, winner }
 
 const rounds = 8
 
@@ -35,5 +36,25 @@ test "padding and inactive alternatives don't affect the answer" (seed: Int, wid
 
       expect winner(matcher, scrambled) == winner(matcher, record)
     }
+  }
+}
+
+// These overlap so much that they're divided into groups, which are searched out of order.
+test "the first pattern wins among many that overlap" (seed: Int) {
+  var rng = random.new(seed), cases = List<Pattern>()
+  for _ in 0..60 {
+    names = rng.sample(List.filled_by(5, i => "f{i}"), rng.between(2, 3))
+    cases.push(:fields(names.map(name => {
+      low = rng.below(30)
+      (name, Pattern.between(low, low + rng.below(20)))
+    })))
+  }
+
+  if rng.chance(0.5) { cases.push(:anything) }
+  layout = byte_fields(5)
+  matcher = compile(layout, cases)
+  for _ in 0..200 {
+    record = List.filled_by(5, _ => u8(rng.below(40)))
+    expect winner(matcher, record) == model.first_match(layout, cases, record)
   }
 }
