@@ -2,11 +2,11 @@
 
 pub module
 
-import ./src/builder { Builder, Row }
-import ./src/decisions { Target }
+import ./src/builder
+import ./src/captures { Captures }
 import ./src/graph { Graph, Link }
 import ./src/layout as layouts
-import ./src/lowering
+import ./src/lowering { Lowering }
 import ./src/packing
 import ./src/pattern as patterns
 import ./src/shape
@@ -27,10 +27,18 @@ pub type Pattern = patterns.Pattern
 pub type BadPattern = patterns.BadPattern
 pub type PatternProblem = patterns.PatternProblem
 
-pub type Matcher { pub readonly record_size: Size, graph: Graph, root: Link }
+pub type Span = shape.Span
+
+pub type Matcher {
+  pub readonly record_size: Size,
+  graph: Graph,
+  root: Link,
+  choosers: List<Link>,
+  captures: List<Captures>,
+}
 
 // `case` is the winning pattern's position in the list that was compiled.
-pub type Match { pub readonly case: Size }
+pub type Match { pub readonly case: Size, matcher: read Matcher, record: [u8] }
 
 pub data TooShort { size: Size, needed: Size }
 
@@ -42,21 +50,42 @@ TooShort is Shown {
 
 pub fn compile(layout: Layout, cases: [Pattern]) -> Matcher fails BadLayout | BadPattern {
   whole = shape.resolve(layout)
-  var builder = Builder.new(), rows = List<Row>()
-  for case, pattern in cases {
-    condition = lowering.lower(edit builder.conditions, case, pattern, whole)
-    rows.push(Row { condition, target: Target { answer: case } })
-  }
+  var lowering = Lowering {}
+  lowered = List.filled_by(cases.size, case => lowering.lower(case, cases[case], whole))
+  conditions = lowered.map(case => case.condition)
 
-  root = builder.first_of(rows, Target {})
-  (graph, links) = packing.pack(builder.decisions, [root])
-  Matcher { record_size: whole.span.size, graph, root: links[0] }
+  var lists = lowering.choices.keys()
+  lists.insert(0, conditions)
+  (decisions, roots) = builder.build_all(lowering.conditions, lists)
+  (graph, links) = packing.pack(decisions, roots)
+  Matcher {
+    record_size: whole.span.size,
+    graph,
+    root: links[0],
+    choosers: links[1..],
+    captures: lowered.map(case => case.captures),
+  }
 }
 
 // Returns the first case that matches, if any does. Bytes past the layout's size are ignored.
 pub fn Matcher.run(self, record: [u8]) -> Match? fails TooShort {
   if record.size < @record_size { fail TooShort { size: record.size, needed: @record_size } }
-  Match { case: try @graph.walk(@root, record) }
+  Match { case: try @graph.walk(@root, record), matcher: self, record }
 }
 
 pub fn Matcher.node_count(self) -> Size { @graph.nodes.size }
+
+// Returns where a capture is, or none if the winning case has no capture of that name.
+pub fn Match.capture(self, name: Str) -> Span? {
+  @capture_at(try @matcher.captures[@case].position(name))
+}
+
+// This is faster than asking by name. Captures are numbered in the order that the pattern first
+// names them.
+pub fn Match.capture_at(self, index: Size) -> Span {
+  require index < @capture_count()
+
+  @matcher.captures[@case].value_at(index).locate(@matcher.graph, @matcher.choosers, @record)
+}
+
+pub fn Match.capture_count(self) -> Size { @matcher.captures[@case].size }

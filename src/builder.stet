@@ -18,28 +18,28 @@ import ./sweep { Sweep }
 const starting_allowance = 4.0
 
 // Rows are listed in the order of their answers. A row's target goes on to search every other group
-// that could still hold a lower answer.
-pub data Row { condition: Condition, target: Target }
+// that could still hold a lower answer. Inside `chain`, all the rows have the same target, which
+// tests the rest of the case.
+type Row { condition: Condition, target: Target }
 
 // Go to the target of the first row that holds, or else to the fallback.
 type Choice { rows: List<Row>, fallback: Target }
 
-pub type Builder {
-  pub conditions: Conditions,
-  pub readonly decisions: Decisions,
-  built: Map<Choice, Target>,
+// Returns the branches, and for each list a target whose answer is the position of the first
+// condition that holds.
+pub fn build_all(conditions: Conditions, lists: [List<Condition>]) -> (Decisions, List<Target>) {
+  var builder = Builder { conditions, decisions: Decisions.new(), built: Map() }
+  roots = lists.map(list => {
+    rows = List.filled_by(list.size, i => Row { condition: list[i], target: Target { answer: i } })
+    builder.first_of(rows, Target {}, starting_allowance)
+  })
+
+  (builder.decisions, roots)
 }
 
-pub fn Builder.new() -> Builder {
-  Builder { conditions: Conditions.new(), decisions: Decisions.new(), built: Map() }
-}
+type Builder { conditions: Conditions, decisions: Decisions, built: Map<Choice, Target> }
 
-pub fn Builder.first_of(
-  edit self,
-  rows: [Row],
-  fallback: Target,
-  allowance: F64 = starting_allowance,
-) -> Target {
+fn Builder.first_of(edit self, rows: [Row], fallback: Target, allowance: F64) -> Target {
   choice = @simplified(rows, fallback)
   if choice.rows.is_empty() { return choice.fallback }
   if @built.get(choice) is some(known) { return known }
@@ -106,11 +106,6 @@ fn Builder.divide(
 ) -> Target {
   require rows.size >= 2  // A single check never grows.
 
-  first_other = rows.find_where(row => not @conditions.is_waiting_for(row.condition, scalar)) else {
-    // They all test it, so the growth comes from ranges that overlap.
-    return @cut(rows, rows.size / 2, fallback, allowance)
-  }
-
   var testers = List<Row>(), others = List<Row>()
   for row in rows {
     if @conditions.is_waiting_for(row.condition, scalar) {
@@ -120,9 +115,15 @@ fn Builder.divide(
     }
   }
 
-  // A row that has moved ahead of an earlier one hasn't won until the others have been searched.
+  // If they all test it, the growth comes from ranges that overlap.
+  lowest_other = others.first() else return @cut(rows, rows.size / 2, fallback, allowance)
+
+  // A row that has moved ahead of a lower answer hasn't won until the others have been searched.
   search_others = @first_of(others, fallback, allowance)
-  for edit row in testers[first_other..] { row.target = row.target.followed_by(search_others) }
+  for edit row in testers {
+    if lowest_other.target.beats(row.target) { row.target = row.target.followed_by(search_others) }
+  }
+
   @first_of(testers, search_others, allowance)
 }
 

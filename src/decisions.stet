@@ -11,6 +11,10 @@ const spare_edges = 32
 // Notes an answer, goes on to a branch, or does both. A walk gives the lowest answer that it noted.
 pub data Target { answer: Size? = none, branch: Size? = none }
 
+pub fn Target.beats(self, other: Target) -> Bool {
+  @answer is some(mine) and other.answer is some(theirs) and mine < theirs
+}
+
 // Returns a target that notes this one's answer, but then does as `next` does.
 pub fn Target.followed_by(self, next: Target) -> Target {
   answer = @answer else return next

@@ -1,12 +1,23 @@
-// Checks a pattern against its layout, and turns it into a condition on scalars.
+// Checks a pattern against its layout, and turns it into a condition on scalars, and places to
+// capture.
 
+import ./captures { Captures, Place }
 import ./condition { Check, Condition, Conditions, yes }
+import ./numbering { number_in }
 import ./pattern { BadPattern, Pattern, PatternProblem }
 import ./shape { Number, Scalar, Shape }
 import ./word { covering, low_bits, word_size }
 
-pub fn lower(edit conditions: Conditions, case: Size, pattern: Pattern, root: Shape) -> Condition {
-  lower_part(edit conditions, pattern, root, Site { record_size: root.span.size, case, path: "" })
+pub data Lowered { condition: Condition, captures: Captures = Map() }
+
+// `choices` has the conditions of each `one_of` that some capture's place depends on.
+pub data Lowering {
+  conditions: Conditions = Conditions.new(),
+  choices: Set<List<Condition>> = Set(),
+}
+
+pub fn Lowering.lower(edit self, case: Size, pattern: Pattern, root: Shape) -> Lowered {
+  @part(pattern, root, Site { record_size: root.span.size, case, path: "" })
 }
 
 // Which part of which pattern is being lowered.
@@ -18,23 +29,34 @@ fn Site.error(self, problem: PatternProblem) -> BadPattern {
   BadPattern { case: @case, path: @path, problem }
 }
 
-fn lower_part(edit conditions: Conditions, pattern: Pattern, shape: Shape, site: Site) -> Condition
+fn Lowering.part(edit self, pattern: Pattern, shape: Shape, site: Site) -> Lowered
     fails BadPattern {
   match pattern {
-    :anything => yes
-    :equals(value) => lower_range(edit conditions, value, value, shape, site)
-    :between(low, high) => lower_range(edit conditions, low, high, shape, site)
-    :starts_with(prefix) => lower_prefix(edit conditions, prefix, shape, site)
-    :fields(patterns) => lower_fields(edit conditions, patterns, shape, site)
+    :anything => Lowered { condition: yes }
+    :equals(value) => Lowered {
+      condition: lower_range(edit @conditions, value, value, shape, site),
+    }
+    :between(low, high) => Lowered {
+      condition: lower_range(edit @conditions, low, high, shape, site),
+    }
+    :starts_with(prefix) => Lowered {
+      condition: lower_prefix(edit @conditions, prefix, shape, site),
+    }
+    :fields(patterns) => @fields(patterns, shape, site)
     :alternative(name, contents) => {
       :union(scalar, arms) = shape.form else fail site.error(:wrong_kind)
       arm = arms.get(name) else fail site.inner(name).error(:unknown_name)
-      then = lower_part(edit conditions, contents, arm.shape, site.inner(name))
-      conditions.check(Check { scalar, low: arm.tag, high: arm.tag, then })
+      inner = @part(contents, arm.shape, site.inner(name))
+      check = Check { scalar, low: arm.tag, high: arm.tag, then: inner.condition }
+      Lowered { ..inner, condition: @conditions.check(check) }
     }
-    :one_of(choices) => {
-      parts = choices.map(choice => lower_part(edit conditions, choice, shape, site))
-      conditions.any_of(parts)
+    :one_of(choices) => @one_of(choices, shape, site)
+    :capture(name, contents) => {
+      inner = @part(contents, shape, site)
+      var captures = Captures()
+      captures[name] = :fixed(shape.span)
+      add_captures(edit captures, inner.captures, site)
+      Lowered { condition: inner.condition, captures }
     }
   }
 }
@@ -78,21 +100,47 @@ fn lower_prefix(edit conditions: Conditions, prefix: [u8], shape: Shape, site: S
   conditions.all_of(parts)
 }
 
-fn lower_fields(
-  edit conditions: Conditions,
-  patterns: [(Text, Pattern)],
-  shape: Shape,
-  site: Site,
-) -> Condition fails BadPattern {
+fn Lowering.fields(edit self, patterns: [(Text, Pattern)], shape: Shape, site: Site) -> Lowered
+    fails BadPattern {
   :record(fields) = shape.form else fail site.error(:wrong_kind)
-  var parts = List<Condition>(), seen = Set<Text>()
+  var parts = List<Condition>(), seen = Set<Text>(), captures = Captures()
   for (name, pattern) in patterns {
     inner = site.inner(name)
     field = fields.get(name) else fail inner.error(:unknown_name)
     if seen.has(name) { fail inner.error(:repeated_field) }
     seen.add(name)
-    parts.push(lower_part(edit conditions, pattern, field, inner))
+    part = @part(pattern, field, inner)
+    parts.push(part.condition)
+    add_captures(edit captures, part.captures, inner)
   }
 
-  conditions.all_of(parts)
+  Lowered { condition: @conditions.all_of(parts), captures }
+}
+
+fn add_captures(edit captures: Captures, more: Captures, site: Site) {
+  for name, place in more {
+    if captures.has(name) { fail site.error(:repeated_capture) }
+    captures[name] = place
+  }
+}
+
+fn Lowering.one_of(edit self, choices: [Pattern], shape: Shape, site: Site) -> Lowered
+    fails BadPattern {
+  parts = choices.map(choice => @part(choice, shape, site))
+  conditions = parts.map(part => part.condition)
+  var places_of = Map<Text, List<Place>>(), captures = Captures()
+  for part in parts {
+    for name, place in part.captures { places_of.get_or_insert(name, []).push(place) }
+  }
+
+  for name, places in places_of {
+    if places.size < parts.size { fail site.error(:uneven_captures) }
+    captures[name] = if places.all(place => place == places[0]) {
+      places[0]
+    } else {
+      :chosen(number_in(edit @choices, conditions), places)
+    }
+  }
+
+  Lowered { condition: @conditions.any_of(conditions), captures }
 }

@@ -7,7 +7,8 @@ pub type Pattern =
   | starts_with(List<u8>)          // For a field of bytes.
   | fields(List<(Text, Pattern)>)  // A field that's left out can hold anything.
   | alternative(Text, Pattern)
-  | one_of(List<Pattern>)
+  | one_of(List<Pattern>)  // The first choice that matches gives the captures.
+  | capture(Text, Pattern)
 
 // `case` is the pattern's position in the list, and the path leads to the part that's wrong.
 pub data BadPattern { case: Size, path: Text, problem: PatternProblem }
@@ -18,6 +19,8 @@ pub table PatternProblem | message: Str {
   repeated_field         | "the field is mentioned twice"
   out_of_range           | "the constant doesn't fit in the field"
   backward_range         | "the range ends before it starts"
+  repeated_capture       | "two captures have the same name"
+  uneven_captures        | "every choice has to capture the same names"
 }
 
 BadPattern is Shown {

@@ -6,6 +6,13 @@ import ./word { Word, covering, low_bits, word_size }
 // A run of bytes, counted from the start of the whole record.
 pub data Span { offset: Size, size: Size }
 
+pub fn Span.bytes_in(self, record: [u8]) -> [u8] {
+  from record
+  require @offset + @size <= record.size
+
+  record[@offset..@offset + @size]
+}
+
 // An integer that can be tested. Two scalars that are active together never share a bit, so each
 // can take any value whatever the other's is. `depth` counts the alternatives that enclose it.
 pub data Scalar { word: Word, depth: Int, is_tag: Bool = false }

@@ -107,7 +107,27 @@ fn Generator.value(edit self, integer: Integer) -> i128 {
 
 pub fn Generator.cases(edit self, layout: Layout) -> List<Pattern> {
   count = if @rng.chance(0.2) { @rng.below(60) } else { @rng.below(10) }
-  List.filled_by(count, _ => @pattern(layout))
+  List.filled_by(count, _ => {
+    var pattern = @pattern(layout)
+    for i in 0..@rng.below(3) { pattern = @with_capture(pattern, "c{i}") }
+    pattern
+  })
+}
+
+// Captures some part of the pattern, which may be a different one in each choice.
+fn Generator.with_capture(edit self, pattern: Pattern, name: Str) -> Pattern {
+  if @rng.chance(0.1) { return :capture(name, pattern) }
+  match pattern {
+    :one_of(choices) if choices.size > 0 => :one_of(choices.map(each => @with_capture(each, name)))
+    :alternative(which, inner) => :alternative(which, @with_capture(inner, name))
+    :fields(patterns) => {
+      var changed = copy patterns
+      at = @rng.below(patterns.size)
+      changed[at].1 = @with_capture(patterns[at].1, name)
+      :fields(changed)
+    }
+    else => :capture(name, pattern)
+  }
 }
 
 fn Generator.pattern(edit self, layout: Layout) -> Pattern {
@@ -154,6 +174,7 @@ pub fn Generator.record(edit self, layout: Layout, cases: [Pattern]) -> List<u8>
 fn Generator.aim(edit self, layout: Layout, at: Int, pattern: Pattern, edit record: [u8]) {
   match pattern {
     :anything => {}
+    :capture(_, inner) => @aim(layout, at, inner, edit record)
     :equals(value) => if layout is :integer(integer) { write(integer, at, value, edit record) }
     :between(low, high) => if layout is :integer(integer) {
       values = [low - 1, low, low, (low + high) / 2, high, high, high + 1]

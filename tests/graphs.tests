@@ -114,3 +114,21 @@ test "one case whose choices all lead to the same long constant" {
   expect winner(matcher, List.filled(403, u8(7))) == 0
   expect winner(matcher, List.filled(403, u8(30))) == 1
 }
+
+// The choices are divided into groups, and none of them is an answer until the tail has matched.
+test "a case goes on to its other fields, whichever of many choices matched" {
+  fields: List<Field> = [Field("head", 0, byte_fields(3)), Field("tail", 3, byte)]
+  choices = List.filled_by(60, n => Pattern.fields([
+    ("f{n % 3}", :equals(n)),
+    ("f{(n + 1) % 3}", :equals(n)),
+  ]))
+  tail: Pattern = :one_of([:equals(1), :equals(3)])
+  matcher = compile(:record(Record { size: 4, fields }), [
+    :fields([("head", :one_of(choices)), ("tail", tail)]),
+  ])
+  for n in 0..60 {
+    var record = [u8(n), u8(n), u8(n), 1]
+    record[(n + 2) % 3] = 255
+    expect winner(matcher, record) == 0
+  }
+}

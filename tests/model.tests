@@ -1,7 +1,7 @@
 // The slow and obvious meaning of a pattern, written from the spec. It reads one bit at a time, and
 // uses only the package's public data types.
 
-import rawmatch { Alternative, Integer, Layout, Pattern, Union }
+import rawmatch { Alternative, Integer, Layout, Pattern, Span, Union }
 
 pub fn first_match(layout: Layout, cases: [Pattern], record: [u8]) -> Int? {
   cases.find_where(pattern => matches(layout, 0, pattern, record))
@@ -27,6 +27,35 @@ pub fn matches(layout: Layout, at: Int, pattern: Pattern, record: [u8]) -> Bool 
       active.name == name and matches(active.layout, at + active.offset, inner, record)
     }
     :one_of(choices) => choices.any(choice => matches(layout, at, choice, record))
+    :capture(_, inner) => matches(layout, at, inner, record)
+  }
+}
+
+// The pattern has to match.
+pub fn captures(layout: Layout, at: Int, pattern: Pattern, record: [u8]) -> List<(Text, Span)> {
+  match pattern {
+    :anything | :equals(_) | :between(_, _) | :starts_with(_) => []
+    :fields(patterns) => {
+      :record(described) = layout else panic("not a record")
+      patterns.flat_map(((name, inner)) => {
+        field = described.fields.first_where(each => each.name == name) else panic("no such field")
+        captures(field.layout, at + field.offset, inner, record)
+      })
+    }
+    :alternative(_, inner) => {
+      :union(union) = layout else panic("not a union")
+      active = active_alternative(union, at, record) else panic("it doesn't match")
+      captures(active.layout, at + active.offset, inner, record)
+    }
+    :one_of(choices) => {
+      first = choices.first_where(choice => matches(layout, at, choice, record))
+        else panic("it doesn't match")
+      captures(layout, at, first, record)
+    }
+    :capture(name, inner) => {
+      own: List<(Text, Span)> = [(name, Span { offset: at, size: layout.size() })]
+      own + captures(layout, at, inner, record)
+    }
   }
 }
 

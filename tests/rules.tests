@@ -58,3 +58,19 @@ test "the first pattern wins among many that overlap" (seed: Int) {
     expect winner(matcher, record) == model.first_match(layout, cases, record)
   }
 }
+
+test "captures are where the winning pattern names them" (seed: Int, widths: Widths) {
+  for round in 0..rounds {
+    var generator = Generator(seed, round, widths)
+    layout = generator.layout()
+    cases = generator.cases(layout)
+    matcher = compile(layout, cases)
+    for _ in 0..40 {
+      record = generator.record(layout, cases)
+      found = matcher.run(record) else continue
+      expected = model.captures(layout, 0, cases[found.case], record)
+      expect found.capture_count() == expected.size
+      for (name, span) in expected { expect found.capture(name) == span }
+    }
+  }
+}
