@@ -1,0 +1,50 @@
+import ./condition { Check }
+import ./shape { Scalar }
+import ./word { covering }
+
+fn flag(edit conditions: Conditions, number: Int, is_set: Bool) -> Condition {
+  scalar = Scalar { word: covering(8, 0, 8, :little, u64(1) << number), depth: 0 }
+  value = u64(Int(is_set))
+  conditions.check(Check { scalar, low: value, high: value })
+}
+
+type Nibble = u8 where it < 16
+
+// Holds when the bits of `mask` are as they are in `value`.
+type Cube { mask: Nibble, value: Nibble }
+
+fn Cube.has(self, bits: u8) -> Bool { (bits ^ @value) & @mask == 0 }
+
+test "either answer stands up to trying every value" (cubes: List<Cube>) {
+  var conditions = Conditions.new()
+  listed = cubes.map(cube => {
+    numbers = [0, 1, 2, 3].filter(n => (cube.mask >> n) & 1 == 1)
+    flags = numbers.map(n => flag(edit conditions, n, (cube.value >> n) & 1 == 1))
+    conditions.all_of(flags)
+  })
+
+  match avoid_all(edit conditions, listed) {
+    :avoided(values) => {
+      var record = [u8(0); 8]
+      for (word, value) in values { word.store(edit record, value) }
+      expect not cubes.any(cube => cube.has(record[0]))
+    }
+    :covered(blamed) => for bits in 0..16 { expect blamed.any(i => cubes[i].has(u8(bits))) }
+  }
+}
+
+test "choices that have nothing to do with a dead end aren't retried" {
+  var conditions = Conditions.new(), listed = List<Condition>()
+  for bits in 0..16 {
+    flags = List.filled_by(4, n => flag(edit conditions, 60 + n, (bits >> n) & 1 == 1))
+    listed.push(conditions.all_of(flags))
+  }
+
+  // These are lighter, so they're tried first, and there are very many ways to avoid them.
+  for n in 0..60 {
+    flags = [0, 7, 23].map(step => flag(edit conditions, (n + step) % 60, step == 0))
+    listed.push(conditions.all_of(flags))
+  }
+
+  expect avoid_all(edit conditions, listed) == :covered(List.filled_by(16, i => i))
+}
