@@ -4,6 +4,7 @@ pub module
 
 import ./src/builder
 import ./src/captures { Captures }
+import ./src/coverage
 import ./src/graph { Graph, Link }
 import ./src/layout as layouts
 import ./src/lowering { Lowering }
@@ -28,9 +29,11 @@ pub type BadPattern = patterns.BadPattern
 pub type PatternProblem = patterns.PatternProblem
 
 pub type Span = shape.Span
+pub type DeadCase = coverage.DeadCase
 
 pub type Matcher {
   pub readonly record_size: Size,
+  pub readonly dead_cases: List<DeadCase>,  // Exactly the cases that no record can make win.
   graph: Graph,
   root: Link,
   choosers: List<Link>,
@@ -60,6 +63,13 @@ pub fn compile(layout: Layout, cases: [Pattern]) -> Matcher fails BadLayout | Ba
   (graph, links) = packing.pack(decisions, roots)
   Matcher {
     record_size: whole.span.size,
+    dead_cases: coverage.find_dead_cases(
+      edit lowering.conditions,
+      conditions,
+      whole.span.size,
+      graph,
+      links[0],
+    ),
     graph,
     root: links[0],
     choosers: links[1..],

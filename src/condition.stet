@@ -1,9 +1,8 @@
 // Conditions on a record's scalars. Each distinct one is stored once, so that comparing two is
 // comparing two numbers.
 //
-// Two things are true of every condition, and the compiler relies on both. The parts of an `all_of`
-// test different scalars. And a scalar inside an alternative is only mentioned in the `then` of a
-// test of that alternative's tag.
+// A scalar inside an alternative is only mentioned in the `then` of a check of that alternative's
+// tag. So whatever a condition is waiting for is active, and no two such scalars share a bit.
 
 import ./shape { Scalar }
 
@@ -99,6 +98,41 @@ pub fn Conditions.any_of(edit self, parts: [Condition]) -> Condition {
   if flat is [only] { return only }
   weight = flat.sum(part => @weight(part))
   @intern(:any_of(flat), weight)
+}
+
+pub fn Conditions.opposite(edit self, condition: Condition) -> Condition {
+  match copy @formula(condition) {
+    :check(check) => {
+      then = @opposite(check.then)
+      var ways: List<Condition> = [@check(Check { ..check, then })]
+      scalar = check.scalar
+      largest = scalar.word.largest_value()
+      if check.low > 0 {
+        ways.push(@check(Check { scalar, low: 0, high: check.low - 1 }))
+      }
+
+      if check.high < largest {
+        ways.push(@check(Check { scalar, low: check.high + 1, high: largest }))
+      }
+
+      @any_of(ways)
+    }
+    :all_of(parts) => @any_of(parts.map(part => @opposite(part)))
+    :any_of(parts) => @all_of(parts.map(part => @opposite(part)))
+  }
+}
+
+// Changes a record so that it meets a pattern's condition, unless that's `no`. There's no need to
+// backtrack, since a pattern mentions each field once.
+pub fn Conditions.satisfy(self, condition: Condition, edit record: [u8]) {
+  match @formula(condition) {
+    :check(check) => {
+      check.scalar.word.store(edit record, check.low)
+      @satisfy(check.then, edit record)
+    }
+    :all_of(parts) => for part in parts { @satisfy(part, edit record) }
+    :any_of(parts) => if parts is [first, ..] { @satisfy(first, edit record) }
+  }
 }
 
 // Gives equal sets of conditions equal lists.

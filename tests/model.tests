@@ -91,6 +91,42 @@ fn mark_live(layout: Layout, at: Int, record: [u8], edit live: [u8]) {
   }
 }
 
+// Returns a record for each combination of the active fields' values, including unknown tags, or
+// none if there are more than `limit`. The layout can't have fields of bytes.
+pub fn every_record(layout: Layout, limit: Int) -> List<List<u8>>? {
+  vary(layout, 0, [List.filled(layout.size(), u8(0x5a))], limit)
+}
+
+fn vary(layout: Layout, at: Int, take records: List<List<u8>>, limit: Int) -> List<List<u8>>? {
+  var varied = List<List<u8>>()
+  match layout {
+    :integer(integer) => for edit record in records {
+      for value in 0..1 << bit_count(integer) {
+        write(integer, at, value, edit record)
+        varied.push(record)
+      }
+    }
+    :bytes(_) => panic("a narrow layout has no bytes")
+    :record(described) => {
+      varied = records
+      for field in described.fields {
+        varied = try vary(field.layout, at + field.offset, varied, limit)
+      }
+    }
+    :union(union) => {
+      for record in try vary(:integer(union.tag), at + union.tag_offset, records, limit) {
+        if active_alternative(union, at, record) is some(active) {
+          varied.append(try vary(active.layout, at + active.offset, [record], limit - varied.size))
+        } else {
+          varied.push(record)
+        }
+      }
+    }
+  }
+
+  if varied.size > limit { none } else { varied }
+}
+
 pub fn bit_count(integer: Integer) -> Int { integer.bits?.count else (8 * integer.size) }
 
 // Returns the byte that holds an integer's bit number `n`, and the bit's place in it.

@@ -74,3 +74,35 @@ test "captures are where the winning pattern names them" (seed: Int, widths: Wid
     }
   }
 }
+
+test "the report is exact, by trying every record of a small layout" (seed: Int) {
+  for round in 0..rounds {
+    var generator = Generator(seed, round, :narrow)
+    layout = generator.layout()
+    records = model.every_record(layout, 300) else continue
+    cases = generator.cases(layout)
+    matcher = compile(layout, cases)
+    winners = records.map(record => model.first_match(layout, cases, record))
+    for i, record in records { expect winner(matcher, record) == winners[i] }
+
+    losers = List.filled_by(cases.size, case => case).filter(case => not winners.has(case))
+    expect matcher.dead_cases.map(dead => Int(dead.case)) == losers
+  }
+}
+
+test "a dead case's records are taken by the cases that hide it" (seed: Int, widths: Widths) {
+  for round in 0..rounds {
+    var generator = Generator(seed, round, widths)
+    layout = generator.layout()
+    cases = generator.cases(layout)
+    for dead in compile(layout, cases).dead_cases {
+      expect dead.hidden_by.all(case => case < dead.case)
+      for _ in 0..8 {
+        record = generator.record(layout, [cases[dead.case]])
+        if model.matches(layout, 0, cases[dead.case], record) {
+          expect dead.hidden_by.any(case => model.matches(layout, 0, cases[case], record))
+        }
+      }
+    }
+  }
+}
