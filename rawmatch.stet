@@ -30,10 +30,12 @@ pub type PatternProblem = patterns.PatternProblem
 
 pub type Span = shape.Span
 pub type DeadCase = coverage.DeadCase
+pub type Coverage = coverage.Coverage
 
 pub type Matcher {
   pub readonly record_size: Size,
   pub readonly dead_cases: List<DeadCase>,  // Exactly the cases that no record can make win.
+  pub readonly coverage: Coverage,
   graph: Graph,
   root: Link,
   choosers: List<Link>,
@@ -70,6 +72,7 @@ pub fn compile(layout: Layout, cases: [Pattern]) -> Matcher fails BadLayout | Ba
       graph,
       links[0],
     ),
+    coverage: coverage.find_gap(edit lowering.conditions, conditions, whole, graph, links[0]),
     graph,
     root: links[0],
     choosers: links[1..],

@@ -1,11 +1,12 @@
-// Finds the cases that can never win.
+// Finds the cases that can never win, and the records that no case handles.
 //
 // The graph alone can't say, since a path that tests a scalar twice may be one that no record
 // takes.
 
-import ./condition { Condition, Conditions }
+import ./condition { Check, Condition, Conditions, yes }
 import ./graph { Graph, Link }
 import ./search { avoid_all }
+import ./shape { Shape }
 
 // Every record that matches this case also matches one of the earlier cases in `hidden_by`. That's
 // empty if its pattern matches nothing.
@@ -39,4 +40,58 @@ pub fn find_dead_cases(
   }
 
   dead
+}
+
+pub type Coverage =
+  | complete                     // Any bytes at all match some case.
+  | unknown_tags_only(List<u8>)  // Only records with an unlisted tag match none, as this one does.
+  | unhandled(List<u8>)          // This record matches no case, though its tags are all listed.
+
+// Returns a record that matches no case, if there is one.
+pub fn Coverage.example(self) -> [u8]? {
+  match self {
+    :complete => none
+    :unknown_tags_only(record) | :unhandled(record) => record
+  }
+}
+
+pub fn find_gap(
+  edit conditions: Conditions,
+  cases: [Condition],
+  whole: Shape,
+  graph: Graph,
+  root: Link,
+) -> Coverage {
+  any_example = record_avoiding(edit conditions, cases, whole.span.size) else return :complete
+  well_formed = has_known_tags(edit conditions, whole)
+  obstacles = cases + [conditions.opposite(well_formed)]
+  gap: Coverage = match take record_avoiding(edit conditions, obstacles, whole.span.size) {
+    some(example) => :unhandled(example)
+    none => :unknown_tags_only(any_example)
+  }
+
+  if gap.example() is some(example) and graph.walk(root, example) is not none {
+    panic("the search and the graph disagree about an unhandled record")
+  }
+
+  gap
+}
+
+fn record_avoiding(edit conditions: Conditions, obstacles: [Condition], size: Size) -> List<u8>? {
+  :avoided(values) = avoid_all(edit conditions, obstacles) else return none
+  var record = List.filled(size, u8(0))
+  for (word, value) in values { word.store(edit record, value) }
+  record
+}
+
+fn has_known_tags(edit conditions: Conditions, shape: Shape) -> Condition {
+  match shape.form {
+    :number(_) | :bytes => yes
+    :record(fields) =>
+      conditions.all_of(fields.map((_, field) => has_known_tags(edit conditions, field)))
+    :union(scalar, arms) => conditions.any_of(arms.map((_, arm) => {
+      then = has_known_tags(edit conditions, arm.shape)
+      conditions.check(Check { scalar, low: arm.tag, high: arm.tag, then })
+    }))
+  }
 }

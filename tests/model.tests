@@ -66,6 +66,18 @@ fn active_alternative(union: Union, at: Int, record: [u8]) -> read Alternative? 
   union.alternatives.first_where(alternative => alternative.tag == tag)
 }
 
+pub fn has_unknown_tag(layout: Layout, at: Int, record: [u8]) -> Bool {
+  match layout {
+    :integer(_) | :bytes(_) => false
+    :record(described) =>
+      described.fields.any(field => has_unknown_tag(field.layout, at + field.offset, record))
+    :union(union) => {
+      active = active_alternative(union, at, record) else return true
+      has_unknown_tag(active.layout, at + active.offset, record)
+    }
+  }
+}
+
 // Returns a mask of the record's bits that aren't padding, or part of an inactive alternative.
 pub fn live_bits(layout: Layout, record: [u8]) -> List<u8> {
   var live = List.filled(record.size, u8(0))

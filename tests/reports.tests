@@ -23,3 +23,21 @@ test "a repeated case and one that matches nothing are dead" {
 test "a catch-all after every alternative still wins unknown tags" {
   expect compile(message(), [body("stop"), body("move"), body("say"), :anything]).dead_cases == []
 }
+
+test "the one value that's left out is found" {
+  most: Pattern = :one_of([:between(0, 76), :between(78, 255)])
+  matcher = compile(message(), [
+    body("stop"),
+    body("say"),
+    body("move", field("y", most)),
+    versions(0, 254),
+  ])
+  expect matcher.coverage == :unhandled([255, 2, 0, 0, 77, 0])
+}
+
+test "unknown tags are told apart from a forgotten alternative" {
+  expect compile(message(), [body("stop"), body("move")]).coverage == :unhandled([0, 3, 0, 0, 0, 0])
+  every_alternative = compile(message(), [body("stop"), body("move"), body("say")])
+  expect every_alternative.coverage == :unknown_tags_only([0, 0, 0, 0, 0, 0])
+  expect compile(message(), [versions(0, 9), versions(10, 255)]).coverage == :complete
+}

@@ -87,6 +87,11 @@ test "the report is exact, by trying every record of a small layout" (seed: Int)
 
     losers = List.filled_by(cases.size, case => case).filter(case => not winners.has(case))
     expect matcher.dead_cases.map(dead => Int(dead.case)) == losers
+
+    unhandled = records.filter(record => model.first_match(layout, cases, record) is none)
+    has_real_gap = unhandled.any(record => not model.has_unknown_tag(layout, 0, record))
+    expect (matcher.coverage is :complete) == unhandled.is_empty()
+    expect (matcher.coverage is :unhandled(_)) == has_real_gap
   }
 }
 
@@ -104,5 +109,17 @@ test "a dead case's records are taken by the cases that hide it" (seed: Int, wid
         }
       }
     }
+  }
+}
+
+test "an unhandled example matches no pattern" (seed: Int, widths: Widths) {
+  for round in 0..rounds {
+    var generator = Generator(seed, round, widths)
+    layout = generator.layout()
+    cases = generator.cases(layout)
+    coverage = compile(layout, cases).coverage
+    example = coverage.example() else continue
+    expect example.size == layout.size() and model.first_match(layout, cases, example) is none
+    expect model.has_unknown_tag(layout, 0, example) == (coverage is :unknown_tags_only(_))
   }
 }
