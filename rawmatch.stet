@@ -5,7 +5,7 @@ pub module
 import ./src/builder
 import ./src/captures { Captures }
 import ./src/coverage
-import ./src/graph { Graph, Link }
+import ./src/graph { Graph }
 import ./src/layout as layouts
 import ./src/lowering { Lowering }
 import ./src/packing
@@ -33,12 +33,9 @@ pub type DeadCase = coverage.DeadCase
 pub type Coverage = coverage.Coverage
 
 pub type Matcher {
-  pub readonly record_size: Size,
   pub readonly dead_cases: List<DeadCase>,  // Exactly the cases that no record can make win.
   pub readonly coverage: Coverage,
   graph: Graph,
-  root: Link,
-  choosers: List<Link>,
   captures: List<Captures>,
 }
 
@@ -62,29 +59,28 @@ pub fn compile(layout: Layout, cases: [Pattern]) -> Matcher fails BadLayout | Ba
   var lists = lowering.choices.keys()
   lists.insert(0, conditions)
   (decisions, roots) = builder.build_all(lowering.conditions, lists)
-  (graph, links) = packing.pack(decisions, roots)
+  graph = packing.pack(decisions, whole.span.size, roots[0], roots[1..])
   Matcher {
-    record_size: whole.span.size,
-    dead_cases: coverage.find_dead_cases(
-      edit lowering.conditions,
-      conditions,
-      whole.span.size,
-      graph,
-      links[0],
-    ),
-    coverage: coverage.find_gap(edit lowering.conditions, conditions, whole, graph, links[0]),
+    dead_cases: coverage.find_dead_cases(edit lowering.conditions, conditions, graph),
+    coverage: coverage.find_gap(edit lowering.conditions, conditions, whole, graph),
     graph,
-    root: links[0],
-    choosers: links[1..],
     captures: lowered.map(case => case.captures),
   }
 }
 
 // Returns the first case that matches, if any does. Bytes past the layout's size are ignored.
 pub fn Matcher.run(self, record: [u8]) -> Match? fails TooShort {
-  if record.size < @record_size { fail TooShort { size: record.size, needed: @record_size } }
-  Match { case: try @graph.walk(@root, record), matcher: self, record }
+  claim fails == (record.size < @record_size())
+  claim never panics
+  claim terminates
+  claim never allocates
+
+  needed = @record_size()
+  if record.size < needed { fail TooShort { size: record.size, needed } }
+  Match { case: try @graph.winner(record), matcher: self, record }
 }
+
+pub fn Matcher.record_size(self) -> Size { @graph.record_size }
 
 pub fn Matcher.node_count(self) -> Size { @graph.nodes.size }
 
@@ -98,7 +94,7 @@ pub fn Match.capture(self, name: Str) -> Span? {
 pub fn Match.capture_at(self, index: Size) -> Span {
   require index < @capture_count()
 
-  @matcher.captures[@case].value_at(index).locate(@matcher.graph, @matcher.choosers, @record)
+  @matcher.captures[@case].value_at(index).locate(@matcher.graph, @record)
 }
 
 pub fn Match.capture_count(self) -> Size { @matcher.captures[@case].size }

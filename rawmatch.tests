@@ -12,7 +12,7 @@ test "no comparison looks at padding or an inactive alternative" (seed: Int, wid
     for _ in 0..20 {
       record = generator.record(layout, cases) + List.filled(8, u8(0))
       live = model.live_bits(layout, record)
-      var link = matcher.root
+      var link = matcher.graph.root
       while link.node >= 0 {
         node = matcher.graph.nodes[link.node]
         looked_at = if node.is_big_endian { node.mask.swap_bytes() } else { node.mask }

@@ -4,7 +4,7 @@
 // settled by a small graph of its own, since the main one would need an answer for every
 // combination of choices.
 
-import ./graph { Graph, Link }
+import ./graph { Graph }
 import ./shape { Span }
 
 // `chosen` has the number of a `one_of`, and a place for each of its choices.
@@ -13,14 +13,14 @@ pub type Place = fixed(Span) | chosen(Size, List<Place>)
 // They're in the order that the pattern first names them.
 pub type Captures = Map<Text, Place>
 
-// `choosers` has the start of each `one_of`'s graph. The record has to match the capture's pattern.
-pub inline fn Place.locate(self, graph: Graph, choosers: [Link], record: [u8]) -> Span {
+// The record has to match the capture's pattern.
+pub inline fn Place.locate(self, graph: Graph, record: [u8]) -> Span {
   var place: read Place = self
   loop {
     match place {
       :fixed(span) => return span
       :chosen(number, places) => {
-        choice = graph.walk(choosers[number], record) else panic("the pattern has matched")
+        choice = graph.choice(number, record) else panic("the pattern has matched")
         place = places[choice]
       }
     }

@@ -4,7 +4,7 @@
 // takes.
 
 import ./condition { Check, Condition, Conditions, yes }
-import ./graph { Graph, Link }
+import ./graph { Graph }
 import ./search { avoid_all }
 import ./shape { Shape }
 
@@ -15,15 +15,13 @@ pub data DeadCase { case: Size, hidden_by: List<Size> }
 pub fn find_dead_cases(
   edit conditions: Conditions,
   cases: [Condition],
-  record_size: Size,
   graph: Graph,
-  root: Link,
 ) -> List<DeadCase> {
-  var dead = List<DeadCase>(), live = List<Size>(), record = List.filled(record_size, u8(0))
+  var dead = List<DeadCase>(), live = List<Size>(), record = List.filled(graph.record_size, u8(0))
   for case, condition in cases {
     // Most cases win the first record that matches them, which saves a search.
     conditions.satisfy(condition, edit record)
-    if graph.walk(root, record) == case {
+    if graph.winner(record) == case {
       live.push(case)
       continue
     }
@@ -60,8 +58,12 @@ pub fn find_gap(
   cases: [Condition],
   whole: Shape,
   graph: Graph,
-  root: Link,
 ) -> Coverage {
+  // This rests on the check at the end, and not on the search.
+  claim if result.example() is some(example) {
+    example.size >= graph.record_size and graph.winner(example) is none
+  }
+
   any_example = record_avoiding(edit conditions, cases, whole.span.size) else return :complete
   well_formed = has_known_tags(edit conditions, whole)
   obstacles = cases + [conditions.opposite(well_formed)]
@@ -70,7 +72,7 @@ pub fn find_gap(
     none => :unknown_tags_only(any_example)
   }
 
-  if gap.example() is some(example) and graph.walk(root, example) is not none {
+  if gap.example() is some(example) and graph.winner(example) is not none {
     panic("the search and the graph disagree about an unhandled record")
   }
 

@@ -11,7 +11,7 @@ const no_answer: u32 = 0xffff_ffff
 // An answer to note, and the position of the next node, which is -1 at the end of a walk.
 pub data Link { answer: u32 = no_answer, node: i32 = -1 }
 
-pub type Shift = u8 where it < 64
+pub type Shift = u8 where 32 <= it < 64
 
 pub data Node {
   offset: Size,
@@ -25,12 +25,46 @@ pub data Node {
 // Asks whether the masked word is from `low` to `low + span`.
 pub data Slot { low: u64, span: u64, inside: Link, outside: Link }
 
-pub data Graph { nodes: List<Node>, slots: List<Slot> }
+// A walk from `root` gives the winning case, and one from a chooser the first choice of a `one_of`
+// that matches. The `where` is checked once, and it's what makes every walk safe.
+pub data Graph {
+  record_size: Size,
+  nodes: List<Node>,
+  slots: List<Slot>,
+  root: Link,
+  choosers: List<Link> = [],
+}
+  where root.node < nodes.size,
+    every chooser in choosers { chooser.node < nodes.size },
+    every node in nodes { node.offset + word_size <= max(record_size, word_size) },
+    every node in nodes { node.last_slot() < slots.size },
+    every position, node in nodes {
+      every i in node.first_slot..=node.last_slot() {
+        slots[i].inside.node < position and slots[i].outside.node < position
+      }
+    }
+
+// A table with one slot has a multiplier of 0.
+fn Node.last_slot(self) -> Int {
+  Int(@first_slot) + if @multiplier == 0 { 0 } else { Int(u64.max_value() >> @shift) }
+}
 
 pub fn hash(bits: u64, multiplier: u64, shift: Shift) -> Int { Int((bits *% multiplier) >> shift) }
 
-// Returns the lowest answer that's noted on the way. The record has to be as long as its layout.
-pub inline fn Graph.walk(self, start: Link, record: [u8]) -> Size? {
+pub inline fn Graph.winner(self, record: [u8]) -> Size? {
+  require record.size >= @record_size
+
+  @walk(@root, record)
+}
+
+pub fn Graph.choice(self, number: Size, record: [u8]) -> Size? {
+  require record.size >= @record_size
+
+  @walk(@choosers[number], record)
+}
+
+// Returns the lowest answer that's noted on the way.
+inline fn Graph.walk(self, start: Link, record: [u8]) -> Size? {
   answer = if record.size >= word_size {
     @follow(start, record)
   } else {
@@ -41,8 +75,13 @@ pub inline fn Graph.walk(self, start: Link, record: [u8]) -> Size? {
 }
 
 inline fn Graph.follow(self, start: Link, record: [u8]) -> u32 {
+  require start.node < @nodes.size, record.size >= max(@record_size, word_size)
+
   var link = start, answer = start.answer
   while link.node >= 0 {
+    invariant link.node < @nodes.size
+    decreases link.node + 1
+
     link = @step(@nodes[link.node], record)
     answer = min(answer, link.answer)
   }

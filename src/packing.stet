@@ -13,31 +13,39 @@ const hash_attempts = 32
 // This is 2^64 divided by the golden ratio. Its powers are the multipliers.
 const golden: u64 = 0x9e37_79b9_7f4a_7c15
 
-// Returns the graph, and a link for each root. Branches that no root leads to are left out.
-pub fn pack(decisions: Decisions, roots: [Target]) -> (Graph, List<Link>) {
-  var graph = Graph { nodes: [], slots: [] }, nodes = Map<Size, i32>()
-  for number, is_reached in decisions.reached_from(roots) {
+// Branches that no walk leads to are left out.
+pub fn pack(decisions: Decisions, record_size: Size, root: Target, choosers: [Target]) -> Graph {
+  var draft = Draft {}, positions = Map<Size, i32>()
+  for number, is_reached in decisions.reached_from(choosers + [root]) {
     if not is_reached { continue }
     branch = decisions.branch(number)
     entries = branch.edges.map(edge => Entry {
       low: edge.low,
       high: edge.high,
-      link: link_to(edge.target, nodes),
+      link: link_to(edge.target, positions),
     })
 
-    otherwise = link_to(branch.otherwise, nodes)
-    nodes[number] = add_node(edit graph, branch.word, entries, otherwise).node
+    otherwise = link_to(branch.otherwise, positions)
+    positions[number] = add_node(edit draft, branch.word, entries, otherwise).node
   }
 
-  (graph, roots.map(root => link_to(root, nodes)))
+  Graph {
+    record_size,
+    nodes: draft.nodes,
+    slots: draft.slots,
+    root: link_to(root, positions),
+    choosers: choosers.map(chooser => link_to(chooser, positions)),
+  }
 }
 
-fn link_to(target: Target, nodes: Map<Size, i32>) -> Link {
+fn link_to(target: Target, positions: Map<Size, i32>) -> Link {
   var link = Link {}
   if target.answer is some(answer) { link.answer = u32(answer) }
-  if target.branch is some(number) { link.node = nodes[number] }
+  if target.branch is some(number) { link.node = positions[number] }
   link
 }
+
+type Draft { nodes: List<Node> = [], slots: List<Slot> = [] }
 
 type Entry { low: u64, high: u64, link: Link }
 
@@ -45,30 +53,30 @@ type Entry { low: u64, high: u64, link: Link }
 type Table { multiplier: u64, shift: Shift, buckets: List<List<Entry>> }
 
 // The entries have to be in order.
-fn add_node(edit graph: Graph, word: Word, entries: [Entry], otherwise: Link) -> Link {
+fn add_node(edit draft: Draft, word: Word, entries: [Entry], otherwise: Link) -> Link {
   if entries.is_empty() { return otherwise }
   chosen = choose_table(entries)
   var slots = List<Slot>()
   for bucket in chosen.buckets {
     if bucket is [first, ..] {
-      outside = add_node(edit graph, word, bucket[1..], otherwise)
+      outside = add_node(edit draft, word, bucket[1..], otherwise)
       slots.push(Slot { low: first.low, span: first.high - first.low, inside: first.link, outside })
     } else {
       slots.push(Slot { low: 0, span: 0, inside: otherwise, outside: otherwise })
     }
   }
 
-  graph.nodes.push(Node {
+  draft.nodes.push(Node {
     offset: word.offset,
     mask: word.mask,
     multiplier: chosen.multiplier,
-    first_slot: u32(graph.slots.size),
+    first_slot: u32(draft.slots.size),
     shift: chosen.shift,
     is_big_endian: word.order is :big,
   })
 
-  graph.slots.append(slots)
-  Link { node: i32(graph.nodes.size - 1) }
+  draft.slots.append(slots)
+  Link { node: i32(draft.nodes.size - 1) }
 }
 
 fn choose_table(entries: [Entry]) -> Table {

@@ -13,12 +13,13 @@ fn exactly(values: [u64]) -> List<Entry> {
 
 // Packs the entries, tries the values at and beside their ends, and returns how many nodes it took.
 fn packed_size(entries: [Entry]) -> Size {
-  var graph = Graph { nodes: [], slots: [] }
-  root = add_node(edit graph, whole_word, entries, Link {})
+  var draft = Draft {}
+  root = add_node(edit draft, whole_word, entries, Link {})
+  graph = Graph { record_size: 8, nodes: draft.nodes, slots: draft.slots, root }
   for near in entries {
     for value in [near.low -% 1, near.low, near.high, near.high +% 1, near.low ^ (1 << 40)] {
       expected = entries.find_where(each => each.low <= value <= each.high)
-      expect graph.walk(root, value.le_bytes()) == expected
+      expect graph.winner(value.le_bytes()) == expected
     }
   }
 

@@ -87,7 +87,7 @@ fn try_values(
   var easiest_first = options.into_list()
   easiest_first.sort_by(((left, _)) => left.size)
   for (left, value) in easiest_first {
-    match take avoid(edit conditions, left + unaffected, edit dead_ends) {
+    match take avoid(edit conditions, left + copy unaffected, edit dead_ends) {
       :avoided(values) => return :avoided(values + [(scalar.word, value)])
       :covered(culprits) => {
         // If none of them depends on this scalar, its other values would fail in the same way.
