@@ -28,11 +28,6 @@ pub fn low_bits(count: Int) -> u64 {
   u64.max_value() >> (64 - count)
 }
 
-// Returns the masked bits, in place. A record of under eight bytes reads as if zeros followed it.
-pub fn Word.load(self, record: [u8]) -> u64 {
-  @in_memory_order(record[@offset..].load_le64_padded()) & @mask
-}
-
 // Converts between the word's bits and those of a little-endian load of the same bytes.
 pub fn Word.in_memory_order(self, bits: u64) -> u64 {
   if @order is :big { bits.swap_bytes() } else { bits }
@@ -66,7 +61,7 @@ pub fn Word.seen_from(self, offset: Size, bits: u64) -> u64 {
 
 pub fn Word.largest_value(self) -> u64 { @mask >> @mask.trailing_zeros() }
 
-// Returns what `load` gives when the integer has this value.
+// Returns the masked word in which the integer has this value.
 pub fn Word.bits_of(self, value: u64) -> u64 { value << @mask.trailing_zeros() }
 
 // Sets the integer, and leaves the bits around it alone.

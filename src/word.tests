@@ -1,3 +1,8 @@
+// Returns the masked bits, in place. A record of under eight bytes reads as if zeros followed it.
+fn Word.load(self, record: [u8]) -> u64 {
+  @in_memory_order(record[@offset..].load_le64_padded()) & @mask
+}
+
 test "a word near the end of a record starts early" {
   expect covering(16, 2, 2, :little, 0xffff) == Word { offset: 2, order: :little, mask: 0xffff }
   expect covering(10, 4, 1, :little, 0x0f) == Word { offset: 2, order: :little, mask: 0x0f_0000 }
@@ -32,4 +37,19 @@ test "words join if one load reaches both, and they share no bit" {
   expect joined == Word { offset: 1, order: :little, mask: 0xff0f_0000_0000_00ff }
   expect first.joined_with(covering(32, each(8, 9, 20), 2, :big, 0xffff)) is none
   expect first.joined_with(covering(32, 0, 2, :little, 0x0100)) is none
+}
+
+type SmallField { offset: u8, order: ByteOrder, mask: u16 } where offset <= 10, mask != 0
+
+test "a joined word has just the bits of its parts" (
+  first: SmallField,
+  second: SmallField,
+  record: [u8; 12],
+) {
+  a = covering(12, first.offset, 2, first.order, first.mask)
+  b = covering(12, second.offset, 2, second.order, second.mask)
+  if a.joined_with(b) is some(joined) {
+    at = joined.offset
+    expect joined.load(record) == a.seen_from(at, a.load(record)) | b.seen_from(at, b.load(record))
+  }
 }
