@@ -135,6 +135,30 @@ pub fn Conditions.satisfy(self, condition: Condition, edit record: [u8]) {
   }
 }
 
+// Adds scalars that a condition holds to one value.
+pub fn Conditions.add_constants(self, condition: Condition, edit constants: Map<Scalar, u64>) {
+  match @formula(condition) {
+    :check(check) => if check.low == check.high {
+      constants[check.scalar] = check.low
+      @add_constants(check.then, edit constants)
+    }
+    :all_of(parts) => for part in parts { @add_constants(part, edit constants) }
+    :any_of(_) => {}
+  }
+}
+
+// Returns what's left of a condition once some scalars are known.
+pub fn Conditions.given(edit self, condition: Condition, constants: Map<Scalar, u64>) -> Condition {
+  match copy @formula(condition) {
+    :check(check) => {
+      value = constants.get(check.scalar) else return condition
+      if check.low <= value <= check.high { @given(check.then, constants) } else { no }
+    }
+    :all_of(parts) => @all_of(parts.map(part => @given(part, constants)))
+    :any_of(parts) => @any_of(parts.map(part => @given(part, constants)))
+  }
+}
+
 // Gives equal sets of conditions equal lists.
 fn put_in_order(edit parts: List<Condition>) {
   parts.sort_by(part => part.index)

@@ -6,7 +6,10 @@
 import ./condition { Check, Condition, Conditions, yes }
 import ./graph { Graph }
 import ./search { avoid_all }
-import ./shape { Shape }
+import ./shape { Scalar, Shape }
+
+// What to try in the bytes that a case ignores.
+const backgrounds: [u8; 3] = [0x00, 0xff, 0xa5]
 
 // Every record that matches this case also matches one of the earlier cases in `hidden_by`. That's
 // empty if its pattern matches nothing.
@@ -19,15 +22,23 @@ pub fn find_dead_cases(
 ) -> List<DeadCase> {
   var dead = List<DeadCase>(), live = List<Size>(), record = List.filled(graph.record_size, u8(0))
   for case, condition in cases {
-    // Most cases win the first record that matches them, which saves a search.
-    conditions.satisfy(condition, edit record)
-    if graph.winner(record) == case {
+    // Most cases win one of the first records that we try, which saves a search.
+    has_won = backgrounds.any(background => {
+      record.fill(background)
+      conditions.satisfy(condition, edit record)
+      graph.winner(record) == case
+    })
+
+    if has_won {
       live.push(case)
       continue
     }
 
-    var obstacles: List<Condition> = [conditions.opposite(condition)]
-    for earlier in live { obstacles.push(cases[earlier]) }
+    // The case's constants are put in all at once, where the search would take a level for each.
+    var constants = Map<Scalar, u64>()
+    conditions.add_constants(condition, edit constants)
+    var obstacles: List<Condition> = [conditions.opposite(conditions.given(condition, constants))]
+    for earlier in live { obstacles.push(conditions.given(cases[earlier], constants)) }
     match avoid_all(edit conditions, obstacles) {
       :avoided(_) => live.push(case)
       :covered(positions) => {

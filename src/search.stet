@@ -77,7 +77,10 @@ fn try_values(
   var sweep = Sweep(edit conditions, waiting.map(index => parts[index]), scalar)
   while sweep.advance() {
     if sweep.remainders.first_where(each => each.condition == yes) is some(met) {
-      blamed.add(waiting[met.index])
+      // The fewer conditions are blamed, the more options their failure rules out.
+      is_explained =
+        sweep.remainders.any(each => each.condition == yes and blamed.has(waiting[each.index]))
+      if not is_explained { blamed.add(waiting[met.index]) }
     } else {
       left = sweep.remainders.map(each => Remainder { ..each, index: waiting[each.index] })
       if not options.has(left) { options[left] = sweep.low }
@@ -86,7 +89,11 @@ fn try_values(
 
   var easiest_first = options.into_list()
   easiest_first.sort_by(((left, _)) => left.size)
+
+  // Each of these is a part of some option that was enough to make it fail.
+  var fatal = List<List<Remainder>>()
   for (left, value) in easiest_first {
+    if fatal.any(part => part.all(remainder => left.has(remainder))) { continue }
     match take avoid(edit conditions, left + copy unaffected, edit dead_ends) {
       :avoided(values) => return :avoided(values + [(scalar.word, value)])
       :covered(culprits) => {
@@ -96,6 +103,7 @@ fn try_values(
         }
 
         blamed.extend(culprits)
+        fatal.push(left.filter(remainder => culprits.has(remainder.index)))
       }
     }
   }

@@ -1,5 +1,7 @@
+import random
 import rawmatch { DeadCase, Pattern, compile }
-import ./samples { body, field, message }
+import ./model
+import ./samples { body, byte_fields, field, message }
 
 fn versions(low: Int, high: Int) -> Pattern { field("version", :between(low, high)) }
 
@@ -40,4 +42,27 @@ test "unknown tags are told apart from a forgotten alternative" {
   every_alternative = compile(message(), [body("stop"), body("move"), body("say")])
   expect every_alternative.coverage == :unknown_tags_only([0, 0, 0, 0, 0, 0])
   expect compile(message(), [versions(0, 9), versions(10, 255)]).coverage == :complete
+}
+
+test "a repeated constant of thousands of bytes" {
+  long: Pattern = :starts_with(List.filled(4096, u8(7)))
+  expect compile(:bytes(4096), [long, long]).dead_cases == [DeadCase { case: 1, hidden_by: [0] }]
+}
+
+// Each field is cut into hundreds of ranges, which is too many to try in every combination.
+test "hundreds of ranges that overlap in four fields" {
+  var rng = random.new(1)
+  cases = List.filled_by(300, _ => Pattern.fields(List.filled_by(4, i => {
+    (a, b) = (rng.below(256), rng.below(256))
+    ("f{i}", Pattern.between(min(a, b), max(a, b)))
+  })))
+
+  layout = byte_fields(4)
+  matcher = compile(layout, cases)
+  expect matcher.dead_cases.size > 0
+  expect model.first_match(layout, cases, try matcher.coverage.example()) is none
+  for _ in 0..200 {
+    first = model.first_match(layout, cases, rng.bytes(4))
+    expect matcher.dead_cases.all(dead => first != dead.case)
+  }
 }
