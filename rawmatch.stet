@@ -50,12 +50,15 @@ TooShort is Shown {
   }
 }
 
+// Builds the decision graph, and reports on the cases in `dead_cases` and `coverage`. Earlier cases
+// win over later ones.
 pub fn compile(layout: Layout, cases: [Pattern]) -> Matcher fails BadLayout | BadPattern {
   whole = shape.resolve(layout)
   var lowering = Lowering {}
   lowered = List.filled_by(cases.size, case => lowering.lower(case, cases[case], whole))
   conditions = lowered.map(case => case.condition)
 
+  // Graphs that locate captures share their nodes with the one that picks the case.
   var lists = lowering.choices.keys()
   lists.insert(0, conditions)
   (decisions, roots) = builder.build_all(lowering.conditions, lists)

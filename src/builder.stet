@@ -43,6 +43,8 @@ fn Builder.first_of(edit self, rows: [Row], fallback: Target, allowance: F64) ->
   choice = @simplified(rows, fallback)
   if choice.rows.is_empty() { return choice.fallback }
   if @built.get(choice) is some(known) { return known }
+
+  // allow(may-not-terminate): each call has fewer checks left
   target = @build(choice.rows, choice.fallback, allowance)
   @built[choice] = target
   target

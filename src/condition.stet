@@ -35,6 +35,7 @@ pub fn Conditions.weight(self, condition: Condition) -> Int { @formulas.value_at
 pub fn Conditions.is_waiting_for(self, condition: Condition, scalar: Scalar) -> Bool {
   match @formula(condition) {
     :check(check) => check.scalar == scalar
+    // allow(may-not-terminate): a formula only refers to earlier ones
     :all_of(parts) | :any_of(parts) => parts.any(part => @is_waiting_for(part, scalar))
   }
 }
@@ -43,6 +44,7 @@ pub fn Conditions.is_waiting_for(self, condition: Condition, scalar: Scalar) -> 
 pub fn Conditions.add_awaited(self, condition: Condition, edit scalars: List<Scalar>) {
   match @formula(condition) {
     :check(check) => scalars.push(check.scalar)
+    // allow(may-not-terminate): a formula only refers to earlier ones
     :all_of(parts) | :any_of(parts) => for part in parts { @add_awaited(part, edit scalars) }
   }
 }
@@ -103,6 +105,7 @@ pub fn Conditions.any_of(edit self, parts: [Condition]) -> Condition {
 pub fn Conditions.opposite(edit self, condition: Condition) -> Condition {
   match copy @formula(condition) {
     :check(check) => {
+      // allow(may-not-terminate): a formula only refers to earlier ones
       then = @opposite(check.then)
       var ways: List<Condition> = [@check(Check { ..check, then })]
       scalar = check.scalar
@@ -128,6 +131,8 @@ pub fn Conditions.satisfy(self, condition: Condition, edit record: [u8]) {
   match @formula(condition) {
     :check(check) => {
       check.scalar.word.store(edit record, check.low)
+
+      // allow(may-not-terminate): a formula only refers to earlier ones
       @satisfy(check.then, edit record)
     }
     :all_of(parts) => for part in parts { @satisfy(part, edit record) }
@@ -140,6 +145,8 @@ pub fn Conditions.add_constants(self, condition: Condition, edit constants: Map<
   match @formula(condition) {
     :check(check) => if check.low == check.high {
       constants[check.scalar] = check.low
+
+      // allow(may-not-terminate): a formula only refers to earlier ones
       @add_constants(check.then, edit constants)
     }
     :all_of(parts) => for part in parts { @add_constants(part, edit constants) }
@@ -152,6 +159,8 @@ pub fn Conditions.given(edit self, condition: Condition, constants: Map<Scalar, 
   match copy @formula(condition) {
     :check(check) => {
       value = constants.get(check.scalar) else return condition
+
+      // allow(may-not-terminate): a formula only refers to earlier ones
       if check.low <= value <= check.high { @given(check.then, constants) } else { no }
     }
     :all_of(parts) => @all_of(parts.map(part => @given(part, constants)))

@@ -59,6 +59,7 @@ fn add_node(edit draft: Draft, word: Word, entries: [Entry], otherwise: Link) ->
   var slots = List<Slot>()
   for bucket in chosen.buckets {
     if bucket is [first, ..] {
+      // allow(may-not-terminate): each table has fewer entries than the last
       outside = add_node(edit draft, word, bucket[1..], otherwise)
       slots.push(Slot { low: first.low, span: first.high - first.low, inside: first.link, outside })
     } else {

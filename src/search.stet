@@ -44,6 +44,7 @@ fn avoid(
 
   if parts.is_empty() { return :avoided([]) }
   if not dead_ends.has(parts) {
+    // allow(may-not-terminate): each level settles at least one check
     match take try_values(edit conditions, parts, edit dead_ends) {
       :avoided(values) => return :avoided(values)
       :covered(blamed) => dead_ends[parts] = blamed

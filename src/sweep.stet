@@ -30,6 +30,7 @@ pub fn Sweep.new(
 ) -> Sweep {
   var remainders = List<Remainder>(), changes = List<Change>()
   for index, condition in swept {
+    // allow(may-not-terminate): it only sweeps again for a part of the condition
     at_zero = add_changes(edit conditions, condition, index, scalar, edit changes)
     if at_zero != omitted { remainders.push(Remainder { index, condition: at_zero }) }
   }
