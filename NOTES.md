@@ -12,3 +12,12 @@
 4. A case is reported as never winning exactly when no record makes it win.
 5. An example of an unhandled record matches no pattern, and one is offered whenever there is one.
 6. No record, whatever its bytes or length, makes a run crash, hang or read outside it.
+
+## Other rules
+- Bytes past the layout's size are ignored. A shorter record is refused, even if its active alternative would fit.
+- Fields that can be active together may share a byte but not a bit. An alternative may have its union's tag in its padding.
+- A union needs at least one alternative, and names and tags can't repeat within one record or union.
+- A constant that doesn't fit its field, a backward range, and a field or a capture name that's used twice are errors. An empty `one_of` is allowed, and matches nothing.
+- Capturing a bit field gives the bytes of the integer that holds it.
+- The cases in `hidden_by` are enough to hide a dead case, but may not be the fewest that do.
+- Compiling holds a few whole records in memory, and recurses as deep as the layout and the patterns nest.
