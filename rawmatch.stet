@@ -3,13 +3,15 @@
 pub module
 
 import ./src/builder
-import ./src/captures { Captures }
+import ./src/captures { Capture, Outcomes }
+import ./src/condition { Conditions }
 import ./src/coverage
 import ./src/graph { Graph }
 import ./src/layout as layouts
-import ./src/lowering { Lowering }
+import ./src/lowering
 import ./src/packing
 import ./src/pattern as patterns
+import ./src/section { Section }
 import ./src/shape
 import ./src/word
 
@@ -36,11 +38,11 @@ pub type Matcher {
   pub readonly dead_cases: List<DeadCase>,  // Exactly the cases that no record can make win.
   pub readonly coverage: Coverage,
   graph: Graph,
-  captures: List<Captures>,
-}
+  outcomes: Outcomes,
+} where graph.answer_count == outcomes.of_term.size
 
 // `case` is the winning pattern's position in the list that was compiled.
-pub type Match { pub readonly case: Size, matcher: read Matcher, record: [u8] }
+pub type Match { pub readonly case: Size, captures: [Capture], matcher: read Matcher, record: [u8] }
 
 pub data TooShort { size: Size, needed: Size }
 
@@ -54,33 +56,37 @@ TooShort is Shown {
 // win over later ones.
 pub fn compile(layout: Layout, cases: [Pattern]) -> Matcher fails BadLayout | BadPattern {
   whole = shape.resolve(layout)
-  var lowering = Lowering {}
-  lowered = List.filled_by(cases.size, case => lowering.lower(case, cases[case], whole))
-  conditions = lowered.map(case => case.condition)
+  terms = lowering.lower(layout, cases)
+  var conditions = Conditions.new()
+  of_case = terms.cases.map(case => conditions.any_term(terms, case))
+  of_term = List.filled_by(terms.terms.size, i => conditions.any_term(terms, Section(i, i + 1)))
 
   // Graphs that locate captures share their nodes with the one that picks the case.
-  var lists = lowering.choices.keys()
-  lists.insert(0, conditions)
-  (decisions, roots) = builder.build_all(lowering.conditions, lists)
-  graph = packing.pack(decisions, whole.span.size, roots[0], roots[1..])
+  outcomes = Outcomes(terms)
+  var lists = outcomes.choosers.map(choice => choice.positions())
+  lists.insert(0, terms.cases.flat_map(case => case.positions()))
+  (decisions, roots) = builder.build_all(conditions, of_term, lists)
+  graph = packing.pack(decisions, whole.span.size, terms.terms.size, roots[0], roots[1..])
   Matcher {
-    dead_cases: coverage.find_dead_cases(edit lowering.conditions, conditions, graph),
-    coverage: coverage.find_gap(edit lowering.conditions, conditions, whole, graph),
+    dead_cases: coverage.find_dead_cases(edit conditions, of_case, terms, graph),
+    coverage: coverage.find_gap(edit conditions, of_case, whole, graph),
     graph,
-    captures: lowered.map(case => case.captures),
+    outcomes,
   }
 }
 
 // Returns the first case that matches, if any does. Bytes past the layout's size are ignored.
 pub fn Matcher.run(self, record: [u8]) -> Match? fails TooShort {
   claim fails == (record.size < @record_size())
-  claim never panics
+  tested claim never panics
   claim terminates
   claim never allocates
 
   needed = @record_size()
   if record.size < needed { fail TooShort { size: record.size, needed } }
-  Match { case: try @graph.winner(record), matcher: self, record }
+  outcome = @outcomes.of_term[try @graph.winner(record)]
+  captures = outcome.captures.of(@outcomes.captures)
+  Match { case: outcome.case, captures, matcher: self, record }
 }
 
 pub fn Matcher.record_size(self) -> Size { @graph.record_size }
@@ -89,7 +95,8 @@ pub fn Matcher.node_count(self) -> Size { @graph.nodes.size }
 
 // Returns where a capture is, or none if the winning case has no capture of that name.
 pub fn Match.capture(self, name: Str) -> Span? {
-  @capture_at(try @matcher.captures[@case].position(name))
+  number = try @matcher.outcomes.names.position(name)
+  @capture_at(try @captures.find_where(capture => capture.name == number))
 }
 
 // This is faster than asking by name. Captures are numbered in the order that the pattern first
@@ -97,7 +104,7 @@ pub fn Match.capture(self, name: Str) -> Span? {
 pub fn Match.capture_at(self, index: Size) -> Span {
   require index < @capture_count()
 
-  @matcher.captures[@case].value_at(index).locate(@matcher.graph, @record)
+  @matcher.outcomes.locate(@captures[index].place, @matcher.graph, @record)
 }
 
-pub fn Match.capture_count(self) -> Size { @matcher.captures[@case].size }
+pub fn Match.capture_count(self) -> Size { @captures.size }

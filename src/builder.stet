@@ -25,12 +25,15 @@ type Row { condition: Condition, target: Target }
 // Go to the target of the first row that holds, or else to the fallback.
 type Choice { rows: List<Row>, fallback: Target }
 
-// Returns the branches, and for each list a target whose answer is the position of the first
-// condition that holds.
-pub fn build_all(conditions: Conditions, lists: [List<Condition>]) -> (Decisions, List<Target>) {
+// Returns the branches, and for each list of terms a target whose answer is the first that holds.
+pub fn build_all(
+  conditions: Conditions,
+  of_term: [Condition],
+  lists: [List<Size>],
+) -> (Decisions, List<Target>) {
   var builder = Builder { conditions, decisions: Decisions.new(), built: Map() }
   roots = lists.map(list => {
-    rows = List.filled_by(list.size, i => Row { condition: list[i], target: Target { answer: i } })
+    rows = list.map(term => Row { condition: of_term[term], target: Target { answer: term } })
     builder.first_of(rows, Target {}, starting_allowance)
   })
 

@@ -4,7 +4,9 @@
 // A scalar inside an alternative is only mentioned in the `then` of a check of that alternative's
 // tag. So whatever a condition is waiting for is active, and no two such scalars share a bit.
 
+import ./section { Section }
 import ./shape { Scalar }
+import ./terms { Terms, Test }
 
 pub type Condition { index: Int }
 
@@ -100,6 +102,41 @@ pub fn Conditions.any_of(edit self, parts: [Condition]) -> Condition {
   if flat is [only] { return only }
   weight = flat.sum(part => @weight(part))
   @intern(:any_of(flat), weight)
+}
+
+// Returns the condition that one of some terms holds.
+pub fn Conditions.any_term(edit self, terms: Terms, section: Section) -> Condition {
+  // allow(may-not-terminate): a choice only refers to earlier terms
+  @any_of(section.of(terms.terms).map(term => @all_tests(terms, term.tests.of(terms.tests))))
+}
+
+fn Conditions.all_tests(edit self, terms: Terms, tests: [Test]) -> Condition {
+  var parts = List<Condition>(), rest = tests
+  while rest is [test, ..] {
+    count = if test.kind is :tag {
+      rest[1..].find_where(later => later.depth <= test.depth) else (rest.size - 1)
+    } else {
+      0
+    }
+
+    if test.kind is :choice {
+      parts.push(@any_term(terms, test.options))
+    } else {
+      then = @all_tests(terms, rest[1..1 + count])
+      scalar = Scalar { ..terms.scalars.key_at(test.scalar), is_tag: test.kind is :tag }
+      ranges = terms.ranges_of(test)
+      parts.push(@any_of(ranges.map(each => @check(Check {
+        scalar,
+        low: each.low,
+        high: each.high,
+        then,
+      }))))
+    }
+
+    rest = rest[1 + count..]
+  }
+
+  @all_of(parts)
 }
 
 pub fn Conditions.opposite(edit self, condition: Condition) -> Condition {

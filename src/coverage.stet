@@ -7,6 +7,7 @@ import ./condition { Check, Condition, Conditions, yes }
 import ./graph { Graph }
 import ./search { avoid_all }
 import ./shape { Scalar, Shape }
+import ./terms { Terms }
 
 // What to try in the bytes that a case ignores.
 const backgrounds: [u8; 3] = [0x00, 0xff, 0xa5]
@@ -18,6 +19,7 @@ pub data DeadCase { case: Size, hidden_by: List<Size> }
 pub fn find_dead_cases(
   edit conditions: Conditions,
   cases: [Condition],
+  terms: Terms,
   graph: Graph,
 ) -> List<DeadCase> {
   var dead = List<DeadCase>(), live = List<Size>(), record = List.filled(graph.record_size, u8(0))
@@ -26,7 +28,7 @@ pub fn find_dead_cases(
     has_won = backgrounds.any(background => {
       record.fill(background)
       conditions.satisfy(condition, edit record)
-      graph.winner(record) == case
+      graph.winner(record) is some(term) and terms.terms[term].case == case
     })
 
     if has_won {

@@ -11,6 +11,8 @@ const no_answer: u32 = 0xffff_ffff
 // An answer to note, and the position of the next node, which is -1 at the end of a walk.
 pub data Link { answer: u32 = no_answer, node: i32 = -1 }
 
+fn Link.has_answer_below(self, count: Size) -> Bool { @answer == no_answer or @answer < count }
+
 pub type Shift = u8 where 32 <= it < 64
 
 pub data Node {
@@ -32,9 +34,14 @@ pub data Graph {
   nodes: List<Node>,
   slots: List<Slot>,
   root: Link,
+  answer_count: Size,
   choosers: List<Link> = [],
 }
   where root.node < nodes.size,
+    root.has_answer_below(answer_count),
+    every slot in slots {
+      slot.inside.has_answer_below(answer_count) and slot.outside.has_answer_below(answer_count)
+    },
     every chooser in choosers { chooser.node < nodes.size },
     every node in nodes { node.offset + word_size <= max(record_size, word_size) },
     every node in nodes { node.last_slot() < slots.size },

@@ -1,6 +1,6 @@
 // How a caller describes the bytes of a record.
 
-import ./word { ByteOrder }
+import ./word { ByteOrder, Word, covering, low_bits }
 
 pub type Layout = integer(Integer) | bytes(Size) | record(Record) | union(Union)
 
@@ -29,6 +29,22 @@ pub data Alternative { name: Text, tag: i128, offset: Size = 0, layout: Layout =
 
 pub fn Field.new(name: Str, offset: Size, take layout: Layout) -> Field {
   Field { name, offset, layout }
+}
+
+internal fn Integer.own_bits(self) -> Bits { @bits else Bits { low: 0, count: 8 * @size } }
+
+// Returns the word that holds a valid integer, which is `offset` bytes into a record.
+internal fn Integer.word(self, record_size: Size, offset: Size) -> Word {
+  bits = @own_bits()
+  covering(record_size, offset, @size, @order, low_bits(bits.count) << bits.low)
+}
+
+// Returns the bits that stand for a value, or none if it doesn't fit.
+internal inline fn Integer.encode(self, value: i128) -> u64? {
+  largest = low_bits(@own_bits().count)
+  lowest = if @is_signed { -i128(largest >> 1) - 1 } else { 0 }
+  if not lowest <= value <= lowest + largest { return none }
+  u64(if value < 0 { value + largest + 1 } else { value })
 }
 
 pub fn Layout.size(self) -> Size {

@@ -14,7 +14,13 @@ const hash_attempts = 32
 const golden: u64 = 0x9e37_79b9_7f4a_7c15
 
 // Branches that no walk leads to are left out.
-pub fn pack(decisions: Decisions, record_size: Size, root: Target, choosers: [Target]) -> Graph {
+pub fn pack(
+  decisions: Decisions,
+  record_size: Size,
+  answer_count: Size,
+  root: Target,
+  choosers: [Target],
+) -> Graph {
   var draft = Draft {}, positions = Map<Size, i32>()
   for number, is_reached in decisions.reached_from(choosers + [root]) {
     if not is_reached { continue }
@@ -31,6 +37,7 @@ pub fn pack(decisions: Decisions, record_size: Size, root: Target, choosers: [Ta
 
   Graph {
     record_size,
+    answer_count,
     nodes: draft.nodes,
     slots: draft.slots,
     root: link_to(root, positions),

@@ -15,7 +15,14 @@ fn exactly(values: [u64]) -> List<Entry> {
 fn packed_size(entries: [Entry]) -> Size {
   var draft = Draft {}
   root = add_node(edit draft, whole_word, entries, Link {})
-  graph = Graph { record_size: 8, nodes: draft.nodes, slots: draft.slots, root }
+  graph = Graph {
+    record_size: 8,
+    nodes: draft.nodes,
+    slots: draft.slots,
+    root,
+    answer_count: entries.size,
+  }
+
   for near in entries {
     for value in [near.low -% 1, near.low, near.high, near.high +% 1, near.low ^ (1 << 40)] {
       expected = entries.find_where(each => each.low <= value <= each.high)

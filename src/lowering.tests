@@ -1,0 +1,34 @@
+import /tests/samples { byte_fields, field }
+import ./layout { Alternative, Field, Record, Union }
+
+fn term_count(layout: Layout, pattern: Pattern) -> Int { lower(layout, [pattern]).cases[0].size() }
+
+test "choices among one field's values make one test" {
+  inner = field("f0", :one_of([:equals(1), :equals(5), :equals(9)]))
+  outer: Pattern = :one_of([1, 5, 9].map(n => field("f0", :equals(n))))
+  terms = lower(byte_fields(2), [each(inner, outer)])
+  [test] = terms.tests_of(terms.cases[0].start) else panic("there's one test")
+  expect terms.cases[0].size() == 1 and terms.ranges_of(test).map(range => range.low) == [1, 5, 9]
+}
+
+test "alternatives make one term if their contents lie in the same place" {
+  alternatives = [("a", 1), ("b", 1), ("c", 2)].map(((name, offset)) => Alternative {
+    name,
+    tag: name[0],
+    offset,
+    layout: byte_fields(1),
+  })
+
+  layout: Layout = :union(Union { size: 3, tag: Integer { size: 1 }, alternatives })
+  seven = field("f0", :equals(7))
+  expect term_count(layout, :one_of([:alternative("a", seven), :alternative("b", seven)])) == 1
+  expect term_count(layout, :one_of([:alternative("a", seven), :alternative("c", seven)])) == 2
+}
+
+test "choices are multiplied out only while they're few" {
+  (count, expected) = each((1, 2), (6, 64), (7, 1), (70, 1))
+  fields = List.filled_by(count, i => Field("p{i}", 2 * i, byte_fields(2)))
+  either: Pattern = :one_of([field("f0", :equals(0)), field("f1", :equals(0))])
+  pattern: Pattern = :fields(fields.map(pair => (pair.name, either)))
+  expect term_count(:record(Record { size: 2 * count, fields }), pattern) == expected
+}

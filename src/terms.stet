@@ -1,0 +1,71 @@
+// What patterns are turned into. A case is a few terms, any of which may hold, and a term is some
+// tests that all have to pass. They're kept in flat lists, so that a case allocates nothing.
+
+import ./captures { Capture }
+import ./section { Section }
+import ./shape { Scalar }
+import ./word { Word }
+
+// Both ends are included.
+pub data Range { low: u64, high: u64 }
+
+pub fn Range.has(self, value: u64) -> Bool { @low <= value <= @high }
+
+pub fn Range.is_constant(self) -> Bool { @low == @high }
+
+// Replaces the ranges from `start` on with the same values, as ranges that rise and don't touch.
+pub fn join_from(edit ranges: List<Range>, start: Size) {
+  if ranges.size - start < 2 { return }
+  ranges[start..].sort_by(range => range.low)
+  var last = start
+  for i in start + 1..ranges.size {
+    range = ranges[i]
+    if range.low == 0 or range.low - 1 <= ranges[last].high {
+      ranges[last].high = max(ranges[last].high, range.high)
+    } else {
+      last += 1
+      ranges[last] = range
+    }
+  }
+
+  ranges.truncate(last + 1)
+}
+
+pub type TestKind =
+  | value   // The scalar is in one of some ranges, which are in no order and may overlap.
+  | tag     // The same for a tag, whose ranges are all constants.
+  | choice  // One of some terms holds. There's no scalar.
+
+// `options` is a section of the ranges, or of the terms for a choice. `depth` counts the
+// alternatives that enclose the test. A tag's contents are the deeper tests that follow it.
+pub data Test { kind: TestKind, depth: u32, scalar: u32 = 0, options: Section }
+
+// `captures` is the number of a list of captures.
+pub data Term { case: u32, tests: Section, captures: u32 }
+
+// Of two terms that hold, the one with the lower number wins.
+pub data Terms {
+  cases: List<Section> = [],  // Each case's terms.
+  scalars: Set<Scalar> = Set(),
+  ranges: List<Range> = [],
+  tests: List<Test> = [],
+  terms: List<Term> = [],
+  names: Set<Text> = Set(),
+  capture_lists: Set<List<Capture>> = Set(),
+}
+
+pub fn Terms.tests_of(self, term: Size) -> [Test] { @terms[term].tests.of(@tests) }
+
+pub fn Terms.ranges_of(self, test: Test) -> [Range] {
+  from self
+
+  test.options.of(@ranges)
+}
+
+pub fn Terms.word(self, scalar: Size) -> Word { @scalars.key_at(scalar).word }
+
+pub fn Terms.captures_of(self, term: Term) -> [Capture] {
+  from self
+
+  @capture_lists.key_at(term.captures)
+}
