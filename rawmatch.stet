@@ -3,7 +3,7 @@
 pub module
 
 import ./src/builder
-import ./src/captures { Capture, Outcomes }
+import ./src/captures as capturing { Capture, Outcomes }
 import ./src/condition { Conditions }
 import ./src/coverage
 import ./src/graph { Graph }
@@ -12,7 +12,7 @@ import ./src/lowering
 import ./src/packing
 import ./src/pattern as patterns
 import ./src/section { Section }
-import ./src/shape
+import ./src/validation
 import ./src/word
 
 pub type Layout = layouts.Layout
@@ -30,7 +30,7 @@ pub type Pattern = patterns.Pattern
 pub type BadPattern = patterns.BadPattern
 pub type PatternProblem = patterns.PatternProblem
 
-pub type Span = shape.Span
+pub type Span = capturing.Span
 pub type DeadCase = coverage.DeadCase
 pub type Coverage = coverage.Coverage
 
@@ -55,8 +55,9 @@ TooShort is Shown {
 // Builds the decision graph, and reports on the cases in `dead_cases` and `coverage`. Earlier cases
 // win over later ones.
 pub fn compile(layout: Layout, cases: [Pattern]) -> Matcher fails BadLayout | BadPattern {
-  whole = shape.resolve(layout)
-  terms = lowering.lower(layout, cases)
+  validation.validate(layout)
+  var lowered = lowering.lower(layout, cases)
+  terms = lowered.out
   var conditions = Conditions.new()
   of_case = terms.cases.map(case => conditions.any_term(terms, case))
   of_term = List.filled_by(terms.terms.size, i => conditions.any_term(terms, Section(i, i + 1)))
@@ -66,10 +67,10 @@ pub fn compile(layout: Layout, cases: [Pattern]) -> Matcher fails BadLayout | Ba
   var lists = outcomes.choosers.map(choice => choice.positions())
   lists.insert(0, terms.cases.flat_map(case => case.positions()))
   (decisions, roots) = builder.build_all(conditions, of_term, lists)
-  graph = packing.pack(decisions, whole.span.size, terms.terms.size, roots[0], roots[1..])
+  graph = packing.pack(decisions, layout.size(), terms.terms.size, roots[0], roots[1..])
   Matcher {
     dead_cases: coverage.find_dead_cases(edit conditions, of_case, terms, graph),
-    coverage: coverage.find_gap(edit conditions, of_case, whole, graph),
+    coverage: coverage.find_gap(edit conditions, of_case, layout, edit lowered, graph),
     graph,
     outcomes,
   }

@@ -11,7 +11,7 @@
 import ./condition { Condition, Conditions, yes }
 import ./decisions { Decisions, Edge, Target }
 import ./numbering { number_in }
-import ./shape { Scalar }
+import ./terms { Scalar }
 import ./sweep { Sweep }
 
 // In the benchmark, larger allowances gave graphs that were far larger and no faster.

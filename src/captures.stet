@@ -7,8 +7,17 @@
 import hint
 import ./graph { Graph }
 import ./section { Section }
-import ./shape { Span }
 import ./terms { Terms }
+
+// A run of bytes, counted from the start of the whole record.
+pub data Span { offset: Size, size: Size }
+
+pub fn Span.bytes_in(self, record: [u8]) -> [u8] {
+  from record
+  require @offset + @size <= record.size
+
+  record[@offset..@offset + @size]
+}
 
 // `chosen` has the terms of a choice, and the capture's position among those of each term.
 pub type Place = fixed(Span) | chosen(Section, u32)

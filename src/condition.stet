@@ -5,8 +5,7 @@
 // tag. So whatever a condition is waiting for is active, and no two such scalars share a bit.
 
 import ./section { Section }
-import ./shape { Scalar }
-import ./terms { Terms, Test }
+import ./terms { Scalar, Terms, Test }
 
 pub type Condition { index: Int }
 

@@ -6,8 +6,10 @@
 import ./condition { Check, Condition, Conditions, yes }
 import ./graph { Graph }
 import ./search { avoid_all }
-import ./shape { Scalar, Shape }
-import ./terms { Terms }
+import ./layout { Layout }
+import ./lowering { Lowering }
+import ./pattern { Pattern }
+import ./terms { Scalar, Terms }
 
 // What to try in the bytes that a case ignores.
 const backgrounds: [u8; 3] = [0x00, 0xff, 0xa5]
@@ -69,7 +71,8 @@ pub fn Coverage.example(self) -> [u8]? {
 pub fn find_gap(
   edit conditions: Conditions,
   cases: [Condition],
-  whole: Shape,
+  layout: Layout,
+  edit lowering: Lowering,
   graph: Graph,
 ) -> Coverage {
   // This rests on the check at the end, and not on the search.
@@ -77,10 +80,11 @@ pub fn find_gap(
     example.size >= graph.record_size and graph.winner(example) is none
   }
 
-  any_example = record_avoiding(edit conditions, cases, whole.span.size) else return :complete
-  well_formed = has_known_tags(edit conditions, whole)
+  any_example = record_avoiding(edit conditions, cases, layout.size()) else return :complete
+  known = lowering.terms_for(has_known_tags(layout)) catch _ { panic("it's made from the layout") }
+  well_formed = conditions.any_term(lowering.out, known)
   obstacles = cases + [conditions.opposite(well_formed)]
-  gap: Coverage = match take record_avoiding(edit conditions, obstacles, whole.span.size) {
+  gap: Coverage = match take record_avoiding(edit conditions, obstacles, layout.size()) {
     some(example) => :unhandled(example)
     none => :unknown_tags_only(any_example)
   }
@@ -99,14 +103,14 @@ fn record_avoiding(edit conditions: Conditions, obstacles: [Condition], size: Si
   record
 }
 
-fn has_known_tags(edit conditions: Conditions, shape: Shape) -> Condition {
-  match shape.form {
-    :number(_) | :bytes => yes
-    :record(fields) =>
-      conditions.all_of(fields.map((_, field) => has_known_tags(edit conditions, field)))
-    :union(scalar, arms) => conditions.any_of(arms.map((_, arm) => {
-      then = has_known_tags(edit conditions, arm.shape)
-      conditions.check(Check { scalar, low: arm.tag, high: arm.tag, then })
+fn has_known_tags(layout: Layout) -> Pattern {
+  match layout {
+    :integer(_) | :bytes(_) => :anything
+    :record(record) => :fields(record.fields.filter_map(field => {
+      if field.layout is :integer(_) | :bytes(_) { return none }
+      (field.name, has_known_tags(field.layout))
     }))
+    :union(union) =>
+      :one_of(union.alternatives.map(each => :alternative(each.name, has_known_tags(each.layout))))
   }
 }

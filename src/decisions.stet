@@ -1,7 +1,7 @@
 // The decision graph while it's being built. Each distinct branch is stored once.
 
 import ./numbering { number_in }
-import ./shape { Scalar }
+import ./terms { Scalar }
 import ./word { Word }
 
 // How many more edges a combined branch may have than its parts did. If this were a factor, a run

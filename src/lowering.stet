@@ -3,40 +3,45 @@
 // A pattern leaves its tests and captures on two stacks. At the end of a case, or of a choice in a
 // `one_of`, they're taken off as terms.
 
-import ./captures { Capture }
+import ./captures { Capture, Span }
 import ./layout { Integer, Layout, Record }
 import ./numbering { number_in }
 import ./parts { Parts }
 import ./pattern { BadPattern, Pattern, PatternProblem }
 import ./section { Section }
-import ./shape { Scalar, Span }
-import ./terms { Range, Term, Terms, Test, TestKind, join_from }
+import ./terms { Range, Scalar, Term, Terms, Test, TestKind, join_from }
 import ./word { Word, covering, low_bits, word_size }
 
 part choices
 
-// The layout has to be valid.
-pub fn lower(layout: Layout, cases: [Pattern]) -> Terms fails BadPattern {
-  var lowering = Lowering { parts: Parts(layout), record_size: layout.size() }
-  for pattern in cases {
-    lowering.add(pattern, 0)
-    lowering.close(Mark {})
-    lowering.captures.clear()
-    terms = lowering.keep_closed(0)
-    lowering.out.cases.push(terms)
-  }
-
-  lowering.out
-}
-
-type Lowering {
+pub type Lowering {
   parts: Parts,
   record_size: Size,
-  out: Terms = Terms {},
+  pub readonly out: Terms = Terms {},
   tests: List<Test> = [],
   captures: List<Capture> = [],
   closed: List<Term> = [],  // The terms so far of each `one_of` that's being lowered.
   mentions: Int = 0,        // How many `fields` patterns have been met.
+}
+
+// The layout has to be valid.
+pub fn lower(layout: Layout, cases: [Pattern]) -> Lowering fails BadPattern {
+  from layout
+
+  var lowering = Lowering { parts: Parts(layout), record_size: layout.size() }
+  for pattern in cases {
+    terms = lowering.terms_for(pattern)
+    lowering.out.cases.push(terms)
+  }
+
+  lowering
+}
+
+pub fn Lowering.terms_for(edit self, pattern: Pattern) -> Section fails BadPattern {
+  @add(pattern, 0)
+  @close(Mark {})
+  @captures.clear()
+  @keep_closed(0)
 }
 
 // Where a pattern's tests, captures, ranges and terms start.

@@ -1,12 +1,15 @@
 import /tests/samples { byte_fields, field }
 import ./layout { Alternative, Field, Record, Union }
 
-fn term_count(layout: Layout, pattern: Pattern) -> Int { lower(layout, [pattern]).cases[0].size() }
+fn term_count(layout: Layout, pattern: Pattern) -> Int {
+  lower(layout, [pattern]).out.cases[0].size()
+}
 
 test "choices among one field's values make one test" {
   inner = field("f0", :one_of([:equals(1), :equals(5), :equals(9)]))
   outer: Pattern = :one_of([1, 5, 9].map(n => field("f0", :equals(n))))
-  terms = lower(byte_fields(2), [each(inner, outer)])
+  layout = byte_fields(2)
+  terms = lower(layout, [each(inner, outer)]).out
   [test] = terms.tests_of(terms.cases[0].start) else panic("there's one test")
   expect terms.cases[0].size() == 1 and terms.ranges_of(test).map(range => range.low) == [1, 5, 9]
 }

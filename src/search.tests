@@ -1,5 +1,5 @@
 import ./condition { Check }
-import ./shape { Scalar }
+import ./terms { Scalar }
 import ./word { covering }
 
 fn flag(edit conditions: Conditions, number: Int, is_set: Bool) -> Condition {

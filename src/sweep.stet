@@ -3,7 +3,7 @@
 // flag does.
 
 import ./condition { Condition, Conditions, no, yes }
-import ./shape { Scalar }
+import ./terms { Scalar }
 
 // What's left of the condition that was at `index` in the list being swept.
 pub data Remainder { index: Int, condition: Condition }

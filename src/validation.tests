@@ -1,4 +1,4 @@
-import ./layout { Alternative, Field, LayoutProblem }
+import ./layout { Alternative, Bits, Field }
 
 const byte: Layout = :integer(Integer { size: 1 })
 
@@ -13,25 +13,15 @@ fn big_endian_bits(low: Size, count: Size) -> Layout {
 }
 
 fn problem(layout: Layout) -> LayoutProblem? {
-  _ = resolve(layout) catch e { return e.problem }
+  validate(layout) catch e { return e.problem }
   none
 }
 
-test "offsets add up through records and unions" {
-  body = union([Alternative { name: "a", tag: 7, offset: 2, layout: byte }])
-  :record(fields) = resolve(record(16, [Field("body", 3, body)])).form else panic("a record")
-  :union(tag, arms) = fields["body"].form else panic("a union")
-  expect tag
-    == Scalar { word: Word { offset: 3, order: :little, mask: 0xff }, depth: 0, is_tag: true }
-  expect arms["a"].shape.span == Span { offset: 5, size: 1 } and arms["a"].shape.depth == 1
-}
-
 test "a value has to fit its field" {
-  scalar = Scalar { word: covering(8, 0, 1, :little, 0xf0), depth: 0 }
-  signed = Number { scalar, is_signed: true }
+  signed = Integer { size: 1, is_signed: true, bits: Bits { low: 4, count: 4 } }
   expect signed.encode(-8) == 8 and signed.encode(-1) == 15 and signed.encode(7) == 7
   expect signed.encode(-9) is none and signed.encode(8) is none
-  unsigned = Number { scalar, is_signed: false }
+  unsigned = Integer { ..signed, is_signed: false }
   expect unsigned.encode(15) == 15 and unsigned.encode(16) is none and unsigned.encode(-1) is none
 }
 
@@ -78,7 +68,7 @@ test "names and tags have to tell parts apart" {
 test "a failure says where the problem is" {
   body = union([Alternative { name: "a", tag: 0, offset: 4, layout: byte }])
   failure = BadLayout { path: ".body.a", problem: :out_of_bounds }
-  expect resolve(record(9, [Field("body", 0, body)])) fails BadLayout {
+  expect validate(record(9, [Field("body", 0, body)])) fails BadLayout {
     path: ".body.a",
     problem: :out_of_bounds,
   }
