@@ -33,6 +33,11 @@ pub fn Word.in_memory_order(self, bits: u64) -> u64 {
   if @order is :big { bits.swap_bytes() } else { bits }
 }
 
+// Returns the masked bits, in place.
+pub inline fn Word.load(self, record: [u8]) -> u64 {
+  @in_memory_order(record.load_le64(@offset)) & @mask
+}
+
 // Returns where the word's bits start, counted from the start of the record.
 pub fn Word.first_bit(self) -> Int { 8 * @offset + @in_memory_order(@mask).trailing_zeros() }
 
@@ -47,7 +52,7 @@ pub fn Word.joined_with(self, other: Word) -> Word? {
 }
 
 // Whether a load at an offset, which is no later than the word's own, gets all of its bits.
-fn Word.is_within_reach(self, offset: Size) -> Bool {
+pub fn Word.is_within_reach(self, offset: Size) -> Bool {
   0 <= @offset - offset < word_size
     and @in_memory_order(@mask) <= u64.max_value() >> (8 * (@offset - offset))
 }

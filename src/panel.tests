@@ -1,0 +1,30 @@
+import /tests/flat
+import /tests/generator { Generator }
+import /tests/model
+import /tests/samples { byte_fields }
+import ./lowering { lower }
+import ./pattern { Pattern }
+
+test "a panel finds the first term that holds" (seed: Int, size: LaneCount) {
+  var generator = Generator(seed, 0, :wide), maker = PanelMaker {}
+  layout = flat.layout()
+  cases = flat.cases(edit generator.rng, size, 1)
+  lanes = List.filled_by(size, term => Lane { term: u32(term), way: 0 })
+  terms = lower(layout, cases).out
+  panel = maker.add(terms, lanes)
+  _ = maker.add(terms, lanes.reversed())  // The first panel's vectors read on into this one.
+  maker.panels.finish()
+  for _ in 0..50 {
+    record = generator.record(layout, cases)
+    expect maker.panels.first_passing(panel, record)
+      == (model.first_match(layout, cases, record) else size)
+  }
+}
+
+test "neighboring constants are compared eight bytes at a time" {
+  count = each(1..=33)
+  pattern: Pattern = :fields(List.filled_by(count, i => ("f{i}", Pattern.equals(i))).reversed())
+  var maker = PanelMaker {}
+  panel = maker.add(lower(byte_fields(count), [pattern]).out, [Lane { term: 0, way: 0 }])
+  expect panel.words.size() == count.ceil_div(8) and panel.fields.size() == 0
+}
