@@ -5,7 +5,7 @@
 
 import ./section { Section }
 import ./terms { Range, Terms }
-import ./word { Word }
+import ./word { Load, Word }
 
 pub const lane_count = 8
 
@@ -17,7 +17,7 @@ pub data Panel { words: Section, fields: Section, first_number: u32, size: LaneC
 // Only the lanes in use are stored. A vector reads on into what follows, and ignores those results.
 pub data Panels {
   offsets: List<Size> = [],  // A word's numbers are its masks and then its values.
-  fields: List<Word> = [],   // A field's numbers are its ranges' lows and then their spans.
+  fields: List<Load> = [],   // A field's numbers are its ranges' lows and then their spans.
   numbers: List<u64> = [],
 }
 
@@ -33,7 +33,7 @@ pub inline fn Panels.first_passing(self, panel: Panel, record: [u8]) -> Int {
   }
 
   for field in panel.fields.of(@fields) {
-    bits = field.load(record)
+    bits = field.from(record)
     numbers = @numbers[at..at + 2 * lane_count]
     for k in 0..lane_count {
       wrong[k] = if bits -% numbers[k] > numbers[size + k] { 1 } else { wrong[k] }
@@ -135,7 +135,7 @@ fn Panels.add_fields(edit self, edit ranges: [Demand], size: Size) -> Section {
   ranges.sort_by(range => range.word.first_bit())
   start = @fields.size
   for i, range in ranges {
-    if i == 0 or range.word != ranges[i - 1].word { @add_open_field(range.word, size) }
+    if i == 0 or range.word != ranges[i - 1].word { @add_open_field(range.word.as_load(), size) }
     at = @numbers.size - 2 * size + range.lane
     @numbers[at] = range.low
     @numbers[at + size] = range.high - range.low
@@ -145,8 +145,8 @@ fn Panels.add_fields(edit self, edit ranges: [Demand], size: Size) -> Section {
 }
 
 // Adds a field that every lane passes.
-fn Panels.add_open_field(edit self, word: Word, size: Size) {
-  @fields.push(word)
+fn Panels.add_open_field(edit self, load: Load, size: Size) {
+  @fields.push(load)
   @numbers.grow_by(size, 0)
   @numbers.grow_by(size, u64.max_value())
 }

@@ -33,9 +33,21 @@ pub fn Word.in_memory_order(self, bits: u64) -> u64 {
   if @order is :big { bits.swap_bytes() } else { bits }
 }
 
+// A word as a finished graph holds it. The default looks at nothing.
+pub data Load { offset: Size = 0, mask: u64 = 0, is_big_endian: Bool = false }
+
+pub fn Word.as_load(self) -> Load {
+  Load { offset: @offset, mask: @mask, is_big_endian: @order is :big }
+}
+
 // Returns the masked bits, in place.
-pub inline fn Word.load(self, record: [u8]) -> u64 {
-  @in_memory_order(record.load_le64(@offset)) & @mask
+pub inline fn Load.from(self, record: [u8]) -> u64 {
+  loaded = record.load_le64(@offset)
+  (if @is_big_endian { loaded.swap_bytes() } else { loaded }) & @mask
+}
+
+pub fn Word.is_in_one_byte(self) -> Bool {
+  @mask.trailing_zeros() / 8 == (@mask.bit_width() - 1) / 8
 }
 
 // Returns where the word's bits start, counted from the start of the record.

@@ -1,5 +1,5 @@
 // Returns the masked bits, in place. A record of under eight bytes reads as if zeros followed it.
-fn Word.load_padded(self, record: [u8]) -> u64 {
+fn Word.load(self, record: [u8]) -> u64 {
   @in_memory_order(record[@offset..].load_le64_padded()) & @mask
 }
 
@@ -25,7 +25,7 @@ test "what's stored is loaded, at every size and position" (bits: u64, order: By
         value = bits & word.largest_value()
         var record = List.filled(record_size, u8(0xa5))
         word.store(edit record, value)
-        expect word.load_padded(record) == word.bits_of(value)
+        expect word.load(record) == word.bits_of(value)
       }
     }
   }
@@ -50,7 +50,6 @@ test "a joined word has just the bits of its parts" (
   b = covering(12, second.offset, 2, second.order, second.mask)
   if a.joined_with(b) is some(joined) {
     at = joined.offset
-    expect joined.load_padded(record)
-      == a.seen_from(at, a.load_padded(record)) | b.seen_from(at, b.load_padded(record))
+    expect joined.load(record) == a.seen_from(at, a.load(record)) | b.seen_from(at, b.load(record))
   }
 }
