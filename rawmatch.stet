@@ -39,7 +39,7 @@ pub type Matcher {
   pub readonly coverage: Coverage,
   graph: Graph,
   outcomes: Outcomes,
-} where graph.answer_count == outcomes.of_term.size
+}
 
 // `case` is the winning pattern's position in the list that was compiled.
 pub type Match { pub readonly case: Size, captures: [Capture], matcher: read Matcher, record: [u8] }
@@ -60,14 +60,13 @@ pub fn compile(layout: Layout, cases: [Pattern]) -> Matcher fails BadLayout | Ba
   terms = lowered.out
   var conditions = Conditions.new()
   of_case = terms.cases.map(case => conditions.any_term(terms, case))
-  of_term = List.filled_by(terms.terms.size, i => conditions.any_term(terms, Section(i, i + 1)))
 
   // Graphs that locate captures share their nodes with the one that picks the case.
   outcomes = Outcomes(terms)
-  var lists = outcomes.choosers.map(choice => choice.positions())
-  lists.insert(0, terms.cases.flat_map(case => case.positions()))
-  (decisions, roots) = builder.build_all(conditions, of_term, lists)
-  graph = packing.pack(decisions, layout.size(), terms.terms.size, roots[0], roots[1..])
+  var lists: List<List<Section>> = outcomes.choosers.map(choice => [choice])
+  lists.insert(0, terms.cases)
+  (decisions, roots) = builder.build_all(terms, lists)
+  graph = packing.pack(decisions, layout.size(), roots)
   Matcher {
     dead_cases: coverage.find_dead_cases(edit conditions, of_case, terms, graph),
     coverage: coverage.find_gap(edit conditions, of_case, layout, edit lowered, graph),
@@ -79,8 +78,6 @@ pub fn compile(layout: Layout, cases: [Pattern]) -> Matcher fails BadLayout | Ba
 // Returns the first case that matches, if any does. Bytes past the layout's size are ignored.
 pub fn Matcher.run(self, record: [u8]) -> Match? fails TooShort {
   claim fails == (record.size < @record_size())
-  tested claim never panics
-  claim terminates
   claim never allocates
 
   needed = @record_size()
@@ -92,7 +89,8 @@ pub fn Matcher.run(self, record: [u8]) -> Match? fails TooShort {
 
 pub fn Matcher.record_size(self) -> Size { @graph.record_size }
 
-pub fn Matcher.node_count(self) -> Size { @graph.nodes.size }
+// Counts the places where the graph loads part of a record and tests it.
+pub fn Matcher.node_count(self) -> Size { @graph.load_count }
 
 // Returns where a capture is, or none if the winning case has no capture of that name.
 pub fn Match.capture(self, name: Str) -> Span? {

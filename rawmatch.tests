@@ -1,5 +1,39 @@
+import ./src/graph { Step }
+import ./src/word { Load }
 import ./tests/generator { Generator, Widths }
 import ./tests/model
+
+// Returns all that a step's result can depend on.
+fn loads_of(graph: Graph, step: Step) -> List<Load> {
+  match step {
+    :branch(branch) => [Load { offset: branch.offset, mask: branch.mask }]
+    :panel(panel) => {
+      var loads = copy panel.fields.of(graph.panels.fields)
+      for i, offset in panel.words.of(graph.panels.offsets) {
+        masks = graph.panels.numbers[panel.first_number..].chunk(2 * i, panel.size)
+        for mask in masks { loads.push(Load { offset, mask }) }
+      }
+
+      loads
+    }
+    :sieve(sieve) => {
+      var loads = sieve.constants.of(graph.sieves.constants).map(lookup => lookup.load)
+      for lookup in sieve.intervals.of(graph.sieves.intervals) { loads.push(lookup.load) }
+      for lookup in sieve.bytes.of(graph.sieves.bytes) {
+        var mask = 0
+        for byte in 0..256 {
+          for bit in 0..8 {
+            if lookup.classes[byte] != lookup.classes[byte ^ (1 << bit)] { mask |= 1 << bit }
+          }
+        }
+
+        loads.push(Load { offset: lookup.offset, mask: u64(mask) })
+      }
+
+      loads
+    }
+  }
+}
 
 // This is stronger than the answer being right. If contents were ever compared before their tag, or
 // along with it, some record's walk would look at an inactive alternative.
@@ -8,17 +42,33 @@ test "no comparison looks at padding or an inactive alternative" (seed: Int, wid
     var generator = Generator(seed, round, widths)
     layout = generator.layout()
     cases = generator.cases(layout)
-    matcher = compile(layout, cases)
+    graph = compile(layout, cases).graph
     for _ in 0..20 {
       record = generator.record(layout, cases) + List.filled(8, u8(0))
       live = model.live_bits(layout, record)
-      var link = matcher.graph.root
-      while link.node >= 0 {
-        node = matcher.graph.nodes[link.node]
-        looked_at = if node.is_big_endian { node.mask.swap_bytes() } else { node.mask }
-        expect looked_at & ~live.load_le64(node.offset) == 0
-        link = matcher.graph.step(node, record)
+      var at = Int(graph.root.node)
+      while at >= 0 {
+        node = graph.nodes[at]
+        for load in loads_of(graph, node.step) { expect load.from(live) == load.mask }
+        at = if node.step is :branch(branch) {
+          graph.take_branch(branch, node.first, record)
+        } else {
+          graph.links[node.first + graph.first_passing(node.step, record)].node
+        }
       }
     }
   }
+}
+
+test "a run ends on any bytes, and fails only if they're too few" (
+  seed: Int,
+  widths: Widths,
+  record: List<u8>,
+) {
+  var generator = Generator(seed, 0, widths)
+  layout = generator.layout()
+  matcher = compile(layout, generator.cases(layout))
+  var has_failed = false
+  _ = matcher.run(record) catch _ { has_failed = true }
+  expect has_failed == (record.size < layout.size())
 }

@@ -1,98 +1,186 @@
-// Turns an ordered list of conditions into branches.
+// Turns an ordered list of terms into decisions.
 //
-// It picks a scalar, works out which rows are left for each range of its values, and does the same
-// for those. It only picks one that a row is waiting for, so tags come before their contents.
+// It branches on the outermost tag that's still unknown, and does the same for the rows that each
+// value leaves. Once no row is waiting for a tag, they all go in a panel or a sieve.
 //
-// A row that ignores the scalar is left for every range, and such copies can multiply without end.
-// So each list of rows has an allowance, the factor by which it may still grow. One that would grow
-// by more is divided into two groups, which are searched one after the other. That may test a
-// scalar twice, but it keeps the graph small.
+// A row that ignores a tag is left for every value, and such copies can multiply without end. So
+// each list of rows has an allowance, the factor by which it may still grow. One that would grow by
+// more is divided into two groups, which are searched one after the other.
 
-import ./condition { Condition, Conditions, yes }
-import ./decisions { Decisions, Edge, Target }
-import ./numbering { number_in }
-import ./terms { Scalar }
-import ./sweep { Sweep }
+import ./decisions { Decision, Decisions, Edge, Target }
+import ./panel { Lane, PanelMaker, count_ways, lane_count }
+import ./section { Section }
+import ./sieve { most_terms }
+import ./sieve_maker { SieveMaker }
+import ./terms { Terms, Test }
 
-// In the benchmark, larger allowances gave graphs that were far larger and no faster.
+part leaves
+
 const starting_allowance = 4.0
 
-// Rows are listed in the order of their answers. A row's target goes on to search every other group
-// that could still hold a lower answer. Inside `chain`, all the rows have the same target, which
-// tests the rest of the case.
-type Row { condition: Condition, target: Target }
+// Rows are listed in the order of their answers. `tags` are those that the term is still waiting
+// for. A row's target goes on to search every other group that could still hold a lower answer. The
+// rows of a choice all have the same target, which tests the rest of the enclosing term.
+type Row { term: u32, tags: Section, target: Target }
 
 // Go to the target of the first row that holds, or else to the fallback.
-type Choice { rows: List<Row>, fallback: Target }
+type Question { rows: List<Row>, fallback: Target }
 
-// Returns the branches, and for each list of terms a target whose answer is the first that holds.
-pub fn build_all(
-  conditions: Conditions,
-  of_term: [Condition],
-  lists: [List<Size>],
-) -> (Decisions, List<Target>) {
-  var builder = Builder { conditions, decisions: Decisions.new(), built: Map() }
+// What a term has to test. Its tags are listed with the outermost first.
+type Summary { tags: Section, has_values: Bool, has_choices: Bool }
+
+type Builder {
+  terms: read Terms,
+  tags: List<Test> = [],
+  summaries: List<Summary> = [],
+  built: Map<Question, Target> = Map(),
+  exits: Map<Target, u32> = Map(),
+  decisions: List<Decision> = [],
+  edges: List<Edge> = [],
+  targets: List<Target> = [],
+  panels: PanelMaker = PanelMaker {},
+  sieves: SieveMaker = SieveMaker {},
+}
+
+// Returns the decisions, and for each list of terms a target whose answer is the first that holds.
+pub fn build_all(terms: Terms, lists: [List<Section>]) -> (Decisions, List<Target>) {
+  var builder = Builder { terms }
+  for term in 0..terms.terms.size { builder.summarize(term) }
   roots = lists.map(list => {
-    rows = list.map(term => Row { condition: of_term[term], target: Target { answer: term } })
+    var rows = List<Row>()
+    for section in list {
+      for term in section.start..section.end {
+        rows.push(builder.row(term, Target { answer: term }))
+      }
+    }
+
     builder.first_of(rows, Target {}, starting_allowance)
   })
 
-  (builder.decisions, roots)
+  Builder { decisions, edges, targets, panels, sieves, .. } = take builder
+  (
+    Decisions { all: decisions, edges, targets, panels: panels.panels, sieves: sieves.sieves },
+    roots,
+  )
 }
 
-type Builder { conditions: Conditions, decisions: Decisions, built: Map<Choice, Target> }
+fn Builder.summarize(edit self, term: Size) {
+  start = @tags.size
+  var has_values = false, has_choices = false
+  for test in @terms.tests_of(term) {
+    match test.kind {
+      :tag => @tags.push(test)
+      :value => has_values = true
+      :choice => has_choices = true
+    }
+  }
 
-fn Builder.first_of(edit self, rows: [Row], fallback: Target, allowance: F64) -> Target {
-  choice = @simplified(rows, fallback)
-  if choice.rows.is_empty() { return choice.fallback }
-  if @built.get(choice) is some(known) { return known }
+  @tags[start..].sort_by(rank)
+  @summaries.push(Summary { tags: Section(start, @tags.size), has_values, has_choices })
+}
 
-  // allow(may-not-terminate): each call has fewer checks left
-  target = @build(choice.rows, choice.fallback, allowance)
-  @built[choice] = target
+fn rank(tag: Test) -> u64 { (u64(tag.depth) << 32) | tag.scalar }
+
+fn Builder.row(self, term: u32, target: Target) -> Row {
+  Row { term, tags: @summaries[term].tags, target }
+}
+
+fn Builder.add(edit self, decision: Decision) -> Target {
+  @decisions.push(decision)
+  Target { decision: u32(@decisions.size - 1) }
+}
+
+// A question that comes up twice gets the same decision, which is how branches are shared.
+fn Builder.first_of(edit self, all_rows: [Row], last_resort: Target, allowance: F64) -> Target {
+  certain = all_rows.find_where(row => @always_holds(row))
+  rows = all_rows[..certain else all_rows.size]
+  fallback = if certain is some(i) { all_rows[i].target } else { last_resort }
+  if rows.is_empty() { return fallback }
+  question = Question { rows: copy rows, fallback }
+  if @built.get(question) is some(known) { return known }
+
+  // allow(may-not-terminate): each call has fewer tests left
+  target = if @outermost_tag(rows) is some(scalar) {
+    @branch(rows, scalar, fallback, allowance)
+  } else {
+    @test_contents(rows, fallback, allowance)
+  }
+
+  @built.put(question, target)
   target
 }
 
-// Gives each part of an `any_of` a row of its own, and stops at a row that always holds.
-fn Builder.simplified(self, rows: [Row], fallback: Target) -> Choice {
-  var choice = Choice { rows: [], fallback }
-  for row in rows {
-    if row.condition == yes {
-      choice.fallback = row.target
-      break
-    }
-
-    if @conditions.formula(row.condition) is :any_of(parts) {
-      for condition in parts { choice.rows.push(Row { ..row, condition }) }
-    } else {
-      choice.rows.push(row)
-    }
-  }
-
-  while choice.rows.last()?.target == choice.fallback { _ = choice.rows.pop() }
-  choice
+fn Builder.always_holds(self, row: Row) -> Bool {
+  summary = @summaries[row.term]
+  row.tags.size() == 0 and not summary.has_values and not summary.has_choices
 }
 
-fn Builder.build(edit self, rows: [Row], fallback: Target, allowance: F64) -> Target {
-  if rows is [only] and @conditions.formula(only.condition) is :all_of(parts) {
-    return @chain(copy parts, only.target, fallback, allowance)
+fn Builder.outermost_tag(self, rows: [Row]) -> u32? {
+  var best: Test? = none
+  for row in rows {
+    if row.tags.of(@tags) is [next, ..]
+        and not (best is some(known) and rank(known) <= rank(next)) {
+      best = next
+    }
   }
 
-  scalar = @conditions.most_awaited(rows[0].condition, rows.map(row => row.condition))
+  best?.scalar
+}
 
-  // The last rows needn't be copied into every branch if they don't care about this scalar.
-  last = rows.find_last_where(row => @conditions.is_waiting_for(row.condition, scalar))
-    else panic("the first row is waiting for it")
-  if last + 1 < rows.size { return @cut(rows, last + 1, fallback, allowance) }
+// Returns the values that a row allows a tag, if it's waiting for that one.
+fn Builder.awaited(self, row: Row, scalar: u32) -> Section? {
+  if row.tags.of(@tags) is [next, ..] and next.scalar == scalar { next.options } else { none }
+}
 
-  fork = @fork(rows, scalar, allowance) else return @divide(rows, scalar, fallback, allowance)
-  var targets = List<Target>()
-  for outcome in fork.outcomes {
-    targets.push(@first_of(outcome, fallback, allowance / fork.growth))
+fn Builder.weight(self, tags: Section) -> Int { 1 + tags.of(@tags).sum(tag => tag.options.size()) }
+
+fn Builder.branch(edit self, rows: [Row], scalar: u32, fallback: Target, allowance: F64) -> Target {
+  var testers = List<(u64, Int)>(), others = List<Int>()
+  var weight_before = 0, testers_weight = 0, others_weight = 0
+  for position, row in rows {
+    weight = @weight(row.tags)
+    weight_before += weight
+    if @awaited(row, scalar) is some(values) {
+      for value in values.of(@terms.ranges) { testers.push((value.low, position)) }
+      testers_weight += values.size() * (weight - values.size())
+    } else {
+      others.push(position)
+      others_weight += weight
+    }
   }
 
-  ranges = fork.ranges.map(((low, high, outcome)) => Edge { low, high, target: targets[outcome] })
-  @decisions.branch_on(scalar, ranges, fallback)
+  testers.sort_by(tester => tester.0)
+  testers.dedup()
+  groups = testers.chunks_by(tester => tester.0)
+  growth = max(F64(testers_weight + others_weight * (groups.size + 1)) / F64(weight_before), 1.0)
+  if growth > allowance and rows.size > 1 { return @divide(rows, scalar, fallback, allowance) }
+
+  remaining = max(allowance / growth, 1.0)
+  var left = others.map(position => rows[position])
+  otherwise = @decision_for(@first_of(left, fallback, remaining))
+  var edges = List<Edge>()
+  for group in groups {
+    left.clear()
+    var rest = others[..]
+    for (_, position) in group {
+      while rest is [other, ..] and other < position {
+        left.push(rows[other])
+        rest = rest[1..]
+      }
+
+      var row = rows[position]
+      row.tags.start += 1
+      left.push(row)
+    }
+
+    for other in rest { left.push(rows[other]) }
+    decision = @decision_for(@first_of(left, fallback, remaining))
+    if decision != otherwise { edges.push(Edge { tag: group[0].0, decision }) }
+  }
+
+  if edges.is_empty() { return Target { decision: otherwise } }
+  @edges.extend(edges)
+  @add(:branch(@terms.word(scalar), Section(@edges.size - edges.size, @edges.size), otherwise))
 }
 
 // Searches the rows before `at`, and the rest only if none of those holds.
@@ -101,26 +189,12 @@ fn Builder.cut(edit self, rows: [Row], at: Size, fallback: Target, allowance: F6
   @first_of(rows[..at], search_rest, allowance)
 }
 
-// Searches the rows that test a scalar, and then those that don't, so that none has to be copied.
-fn Builder.divide(
-  edit self,
-  rows: [Row],
-  scalar: Scalar,
-  fallback: Target,
-  allowance: F64,
-) -> Target {
-  require rows.size >= 2  // A single check never grows.
+// Searches the rows that test a tag, and then those that don't, so that none has to be copied.
+fn Builder.divide(edit self, rows: [Row], scalar: u32, fallback: Target, allowance: F64) -> Target {
+  var testers = rows.filter(row => @awaited(row, scalar) is not none)
+  others = rows.filter(row => @awaited(row, scalar) is none)
 
-  var testers = List<Row>(), others = List<Row>()
-  for row in rows {
-    if @conditions.is_waiting_for(row.condition, scalar) {
-      testers.push(row)
-    } else {
-      others.push(row)
-    }
-  }
-
-  // If they all test it, the growth comes from ranges that overlap.
+  // If they all test it, the growth comes from rows that allow many values.
   lowest_other = others.first() else return @cut(rows, rows.size / 2, fallback, allowance)
 
   // A row that has moved ahead of a lower answer hasn't won until the others have been searched.
@@ -131,60 +205,3 @@ fn Builder.divide(
 
   @first_of(testers, search_others, allowance)
 }
-
-// Tests one row's parts in turn. Constants go first, in the order of their bytes, so that they can
-// be combined.
-fn Builder.chain(
-  edit self,
-  take parts: List<Condition>,
-  target: Target,
-  fallback: Target,
-  allowance: F64,
-) -> Target {
-  parts.sort_by(part => match @conditions.formula(part) {
-    :check(check) if check.low == check.high =>
-      (Int(check.then != yes), check.scalar.word.first_bit())
-    else => (2, 0)
-  })
-
-  var next = target
-  for condition in reverse parts {
-    next = @first_of([Row { condition, target: next }], fallback, allowance)
-  }
-
-  next
-}
-
-type Fork {
-  // The different lists of rows that can be left once a scalar is known.
-  outcomes: Set<List<Row>>,
-
-  // Each range of the scalar's values, with the position of its outcome.
-  ranges: List<(u64, u64, Int)>,
-
-  // How many times as many checks the outcomes have as the rows did, but at least 1.
-  growth: F64,
-}
-
-// Returns none if the rows would grow by more than their allowance.
-fn Builder.fork(edit self, rows: [Row], scalar: Scalar, allowance: F64) -> Fork? {
-  weight_before = @weight(rows)
-  var fork = Fork { outcomes: Set(), ranges: [], growth: 1.0 }, weight_after = 0
-  var sweep = Sweep(edit @conditions, rows.map(row => row.condition), scalar)
-  while sweep.advance() {
-    var left = List<Row>()
-    for remainder in sweep.remainders {
-      left.push(Row { condition: remainder.condition, target: rows[remainder.index].target })
-      if remainder.condition == yes { break }
-    }
-
-    if not fork.outcomes.has(left) { weight_after += @weight(left) }
-    fork.growth = max(F64(weight_after) / F64(weight_before), 1.0)
-    if fork.growth > allowance { return none }
-    fork.ranges.push((sweep.low, sweep.high, number_in(edit fork.outcomes, left)))
-  }
-
-  fork
-}
-
-fn Builder.weight(self, rows: [Row]) -> Int { rows.sum(row => @conditions.weight(row.condition)) }

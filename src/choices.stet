@@ -64,6 +64,8 @@ fn Lowering.merge_last_two(edit self, mark: Mark) {
     if @out.ranges_of(test) != @out.ranges_of(other) {
       if difference is not none { return }
       difference = i
+    } else if test.kind is :tag and test.options.size() > 1 {
+      return  // The builder would take the product of two sets of tags for runaway growth.
     }
   }
 

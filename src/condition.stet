@@ -122,7 +122,7 @@ fn Conditions.all_tests(edit self, terms: Terms, tests: [Test]) -> Condition {
       parts.push(@any_term(terms, test.options))
     } else {
       then = @all_tests(terms, rest[1..1 + count])
-      scalar = Scalar { ..terms.scalars.key_at(test.scalar), is_tag: test.kind is :tag }
+      scalar = terms.scalars.key_at(test.scalar)
       ranges = terms.ranges_of(test)
       parts.push(@any_of(ranges.map(each => @check(Check {
         scalar,

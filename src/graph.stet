@@ -1,9 +1,13 @@
 // The finished decision graph, and the loop that runs it.
 //
-// Every node works the same way, whether it has one comparison or hundreds: it loads and masks a
-// word, hashes that to a slot, and makes the slot's one comparison. So a processor has nothing to
-// predict but the end of the walk.
+// A walk branches on tags until it knows which fields are active. It then reaches a panel or a
+// sieve, which tests those fields for all the terms that are left, with nothing for a processor to
+// predict. That's usually the end.
 
+import hint
+import ./cuckoo { Shift, hash }
+import ./panel { Panel, Panels }
+import ./sieve { Sieve, Sieves }
 import ./word { word_size }
 
 const no_answer: u32 = 0xffff_ffff
@@ -11,52 +15,31 @@ const no_answer: u32 = 0xffff_ffff
 // An answer to note, and the position of the next node, which is -1 at the end of a walk.
 pub data Link { answer: u32 = no_answer, node: i32 = -1 }
 
-fn Link.has_answer_below(self, count: Size) -> Bool { @answer == no_answer or @answer < count }
+// Loads a tag, and hashes it to one of a table of nodes. After the table comes the node for every
+// other tag, and then, in order, the `spilled` nodes whose slots were taken.
+pub data Branch { offset: Size, mask: u64, multiplier: u64, spilled: u32, shift: Shift }
 
-pub type Shift = u8 where 32 <= it < 64
+pub fn Branch.table_size(self) -> Int { Int(u64.max_value() >> @shift) + 1 }
 
-pub data Node {
-  offset: Size,
-  mask: u64,
-  multiplier: u64,
-  first_slot: u32,
-  shift: Shift,
-  is_big_endian: Bool,
-}
+pub type Step = branch(Branch) | panel(Panel) | sieve(Sieve)
 
-// Asks whether the masked word is from `low` to `low + span`.
-pub data Slot { low: u64, span: u64, inside: Link, outside: Link }
+// A branch's table holds whole nodes, which saves a load at each level, and `tag` is the one that
+// leads there. `first` is where a branch's table starts, or else where the links start. There's one
+// for each lane or term, and one for when none passes.
+pub data Node { tag: u64 = 0, first: u32, step: Step }
 
-// A walk from `root` gives the winning case, and one from a chooser the first choice of a `one_of`
-// that matches. The `where` is checked once, and it's what makes every walk safe.
+// A walk from `root` gives the winning term, and one from a chooser the first term of a choice that
+// holds.
 pub data Graph {
   record_size: Size,
+  load_count: Size,
   nodes: List<Node>,
-  slots: List<Slot>,
+  links: List<Link>,
+  panels: Panels,
+  sieves: Sieves,
   root: Link,
-  answer_count: Size,
-  choosers: List<Link> = [],
+  choosers: List<Link>,
 }
-  where root.node < nodes.size,
-    root.has_answer_below(answer_count),
-    every slot in slots {
-      slot.inside.has_answer_below(answer_count) and slot.outside.has_answer_below(answer_count)
-    },
-    every chooser in choosers { chooser.node < nodes.size },
-    every node in nodes { node.offset + word_size <= max(record_size, word_size) },
-    every node in nodes { node.last_slot() < slots.size },
-    every position, node in nodes {
-      every i in node.first_slot..=node.last_slot() {
-        slots[i].inside.node < position and slots[i].outside.node < position
-      }
-    }
-
-// A table with one slot has a multiplier of 0.
-fn Node.last_slot(self) -> Int {
-  Int(@first_slot) + if @multiplier == 0 { 0 } else { Int(u64.max_value() >> @shift) }
-}
-
-pub fn hash(bits: u64, multiplier: u64, shift: Shift) -> Int { Int((bits *% multiplier) >> shift) }
 
 pub inline fn Graph.winner(self, record: [u8]) -> Size? {
   require record.size >= @record_size
@@ -81,24 +64,37 @@ inline fn Graph.walk(self, start: Link, record: [u8]) -> Size? {
   if answer == no_answer { none } else { answer }
 }
 
-inline fn Graph.follow(self, start: Link, record: [u8]) -> u32 {
-  require start.node < @nodes.size, record.size >= max(@record_size, word_size)
-
-  var link = start, answer = start.answer
-  while link.node >= 0 {
-    invariant link.node < @nodes.size
-    decreases link.node + 1
-
-    link = @step(@nodes[link.node], record)
-    answer = min(answer, link.answer)
+simd fn Graph.follow(self, start: Link, record: [u8]) -> u32 {
+  var at = Int(start.node), answer = start.answer
+  while at >= 0 {
+    node: read Node = @nodes[at]
+    if node.step is :branch(branch) {
+      at = @take_branch(branch, node.first, record)
+    } else {
+      link = @links[node.first + @first_passing(node.step, record)]
+      (at, answer) = (link.node, min(answer, link.answer))
+    }
   }
 
   answer
 }
 
-pub inline fn Graph.step(self, node: Node, record: [u8]) -> Link {
-  loaded = record.load_le64(node.offset)
-  bits = (if node.is_big_endian { loaded.swap_bytes() } else { loaded }) & node.mask
-  slot = @slots[node.first_slot + hash(bits, node.multiplier, node.shift)]
-  if bits -% slot.low <= slot.span { slot.inside } else { slot.outside }
+pub inline fn Graph.take_branch(self, branch: Branch, first: Int, record: [u8]) -> Int {
+  tag = record.load_le64(branch.offset) & branch.mask
+  slot = first + hash(tag, branch.multiplier, branch.shift)
+  if @nodes[slot].tag == tag { return slot }
+
+  hint.cold_path()
+  otherwise = first + branch.table_size()
+  spilled = @nodes[otherwise + 1..otherwise + 1 + branch.spilled]
+  position = spilled.partition_point(node => node.tag < tag)
+  if spilled.get(position)?.tag == tag { otherwise + 1 + position } else { otherwise }
+}
+
+pub inline fn Graph.first_passing(self, step: Step, record: [u8]) -> Int {
+  match step {
+    :branch(_) => panic("a branch has no terms")
+    :panel(panel) => @panels.first_passing(panel, record)
+    :sieve(sieve) => @sieves.first_passing(sieve, record)
+  }
 }

@@ -1,146 +1,109 @@
-// Lays branches out as a graph's nodes and slots.
-//
-// A branch's edges go in a table. Where several land in one slot, the slot tests the first, and
-// leads to another table of the rest. So a poor hash costs a step, and never changes the answer.
+// Lays decisions out as a graph's nodes and links.
 
-import ./decisions { Decisions, Target }
-import ./graph { Graph, Link, Node, Shift, Slot, hash }
+import ./cuckoo { golden, hash }
+import ./decisions { Decisions, Edge, Target }
+import ./graph { Branch, Graph, Link, Node }
 import ./word { Word }
 
-// How many multipliers are tried on constants that are too sparse for a plain index.
+// How many multipliers are tried, for each size of table, on tags that are too sparse for a plain
+// index.
 const hash_attempts = 32
 
-// This is 2^64 divided by the golden ratio. Its powers are the multipliers.
-const golden: u64 = 0x9e37_79b9_7f4a_7c15
+// The first root is the graph's own, and the rest are its choosers.
+pub fn pack(take decisions: Decisions, record_size: Size, roots: [Target]) -> Graph {
+  var draft = Draft {}, links = List<Link>()
+  for decision in decisions.all {
+    node = match decision {
+      :branch(word, edges, otherwise) => draft.add_table(word, edges.of(decisions.edges), otherwise)
+      :panel(panel, _) => Node { first: u32(links.size), step: :panel(panel) }
+      :sieve(sieve, _) => Node { first: u32(links.size), step: :sieve(sieve) }
+    }
 
-// Branches that no walk leads to are left out.
-pub fn pack(
-  decisions: Decisions,
-  record_size: Size,
-  answer_count: Size,
-  root: Target,
-  choosers: [Target],
-) -> Graph {
-  var draft = Draft {}, positions = Map<Size, i32>()
-  for number, is_reached in decisions.reached_from(choosers + [root]) {
-    if not is_reached { continue }
-    branch = decisions.branch(number)
-    entries = branch.edges.map(edge => Entry {
-      low: edge.low,
-      high: edge.high,
-      link: link_to(edge.target, positions),
-    })
+    if decision is :panel(_, targets) | :sieve(_, targets) {
+      for target in targets.of(decisions.targets) { links.push(draft.link_to(target)) }
+    }
 
-    otherwise = link_to(branch.otherwise, positions)
-    positions[number] = add_node(edit draft, branch.word, entries, otherwise).node
+    draft.of_decision.push(node)
   }
 
+  starts = roots.map(root => draft.link_to(root))
+  decisions.panels.finish()
+  decisions.sieves.finish()
   Graph {
     record_size,
-    answer_count,
-    nodes: draft.nodes,
-    slots: draft.slots,
-    root: link_to(root, positions),
-    choosers: choosers.map(chooser => link_to(chooser, positions)),
+    load_count: decisions.all.sum(decision => decision.load_count()),
+    nodes: take draft.nodes,
+    links,
+    panels: take decisions.panels,
+    sieves: take decisions.sieves,
+    root: starts[0],
+    choosers: copy starts[1..],
   }
 }
 
-fn link_to(target: Target, positions: Map<Size, i32>) -> Link {
+type Draft {
+  nodes: List<Node> = [],
+  of_decision: List<Node> = [],
+  positions: Map<u32, i32> = Map(),  // Of the decisions that links lead to.
+}
+
+inline fn Draft.link_to(edit self, target: Target) -> Link {
   var link = Link {}
-  if target.answer is some(answer) { link.answer = u32(answer) }
-  if target.branch is some(number) { link.node = positions[number] }
+  if target.answer is some(answer) { link.answer = answer }
+  if target.decision is some(number) {
+    link.node = @positions.get_or_insert(number, i32(@nodes.size))
+    if link.node == @nodes.size { @nodes.push(@of_decision[number]) }
+  }
+
   link
 }
 
-type Draft { nodes: List<Node> = [], slots: List<Slot> = [] }
+fn Draft.add_table(edit self, word: Word, edges: [Edge], otherwise: u32) -> Node {
+  tags = edges.map(edge => word.in_memory_order(word.bits_of(edge.tag)))
+  branch = choose_hash(word, tags)
 
-type Entry { low: u64, high: u64, link: Link }
-
-// A hash, with the entries that land in each slot.
-type Table { multiplier: u64, shift: Shift, buckets: List<List<Entry>> }
-
-// The entries have to be in order.
-fn add_node(edit draft: Draft, word: Word, entries: [Entry], otherwise: Link) -> Link {
-  if entries.is_empty() { return otherwise }
-  chosen = choose_table(entries)
-  var slots = List<Slot>()
-  for bucket in chosen.buckets {
-    if bucket is [first, ..] {
-      // allow(may-not-terminate): each table has fewer entries than the last
-      outside = add_node(edit draft, word, bucket[1..], otherwise)
-      slots.push(Slot { low: first.low, span: first.high - first.low, inside: first.link, outside })
-    } else {
-      slots.push(Slot { low: 0, span: 0, inside: otherwise, outside: otherwise })
-    }
+  // A spare slot leads where any other tag would, so its own tag doesn't matter.
+  first = @nodes.size
+  @nodes.grow_by(branch.table_size() + 1, @of_decision[otherwise])
+  var is_used = List.filled(branch.table_size(), false)
+  for i, tag in tags {
+    node = Node { ..@of_decision[edges[i].decision], tag }
+    slot = hash(tag, branch.multiplier, branch.shift)
+    if replace(edit is_used[slot], true) { @nodes.push(node) } else { @nodes[first + slot] = node }
   }
 
-  draft.nodes.push(Node {
+  @nodes.last_items(branch.spilled).sort_by(node => node.tag)
+  Node { first: u32(first), step: :branch(branch) }
+}
+
+// Tries the smallest table that could hold the tags, and the next two sizes. The first multiplier
+// just picks the lowest bits in which they differ.
+fn choose_hash(word: Word, tags: [u64]) -> Branch {
+  var differing: u64 = 1 << 63
+  for tag in tags { differing |= tag ^ tags[0] }
+  mask = word.in_memory_order(word.mask)
+  var best = Branch {
     offset: word.offset,
-    mask: word.mask,
-    multiplier: chosen.multiplier,
-    first_slot: u32(draft.slots.size),
-    shift: chosen.shift,
-    is_big_endian: word.order is :big,
-  })
-
-  draft.slots.append(slots)
-  Link { node: i32(draft.nodes.size - 1) }
-}
-
-fn choose_table(entries: [Entry]) -> Table {
-  if entries.size == 1 {
-    return Table { multiplier: 0, shift: 63, buckets: [copy entries] }
+    mask,
+    multiplier: 0,
+    spilled: u32(tags.size - 1),
+    shift: 63,
   }
 
-  // Try the smallest table that could hold them all, and the next two sizes.
-  fewest_bits = u64(entries.size - 1).bit_width()
-  var best = indexed_table(entries, fewest_bits)
-  for bits in fewest_bits + 1..=fewest_bits + 2 {
-    if best.collisions() > 0 { best = indexed_table(entries, bits) }
-  }
-
-  if best.collisions() == 0 or entries.any(entry => entry.low != entry.high) { return best }
-  hashed = hashed_table(entries, fewest_bits + 2)
-  if hashed.collisions() < best.collisions() { hashed } else { best }
-}
-
-fn Table.collisions(self) -> Int { @buckets.sum(bucket => max(bucket.size - 1, 0)) }
-
-// Gives each slot an equal, aligned run of values, so that the hash is just some adjacent bits of
-// the word. A value outside all the runs lands in some slot too, and fails its comparisons.
-fn indexed_table(entries: [Entry], bits: Int) -> Table {
-  size = u64(1) << bits
-  var dropped = 0
-  while (entries[entries.size - 1].high >> dropped) - (entries[0].low >> dropped) >= size {
-    dropped += 1
-  }
-
-  var buckets = List.filled(Int(size), List<Entry>())
-  for entry in entries {
-    for run in entry.low >> dropped..=entry.high >> dropped {
-      first = run << dropped
-      last = first + ((u64(1) << dropped) - 1)
-      part = Entry { ..entry, low: max(entry.low, first), high: min(entry.high, last) }
-      buckets[Int(run % size)].push(part)
+  var is_used = List<Bool>()
+  fewest_bits = u64(tags.size - 1).bit_width()
+  for bits in fewest_bits..=fewest_bits + 2 {
+    is_used.grow_to(1 << bits, false)
+    var multiplier = u64(1) << max(64 - bits - differing.trailing_zeros(), 0)
+    for attempt in 0..hash_attempts {
+      if best.spilled == 0 { return best }
+      shift = u8(64 - bits)
+      is_used.fill(false)
+      spilled = u32(tags.count(tag => replace(edit is_used[hash(tag, multiplier, shift)], true)))
+      if spilled < best.spilled { best = Branch { ..best, multiplier, spilled, shift } }
+      multiplier = if attempt == 0 { golden } else { multiplier *% golden }
     }
   }
 
-  Table { multiplier: u64(1) << (64 - bits - dropped), shift: u8(64 - bits), buckets }
-}
-
-fn hashed_table(constants: [Entry], bits: Int) -> Table {
-  shift = u8(64 - bits)
-  var multiplier = u64(1), best = golden, most_used = 0, is_used = List.filled(1 << bits, false)
-  for _ in 0..hash_attempts {
-    multiplier = multiplier *% golden
-    is_used.fill(false)
-    for constant in constants { is_used[hash(constant.low, multiplier, shift)] = true }
-    used = is_used.count(each => each)
-    if used > most_used { (best, most_used) = (multiplier, used) }
-    if used == constants.size { break }
-  }
-
-  var buckets = List.filled(1 << bits, List<Entry>())
-  for constant in constants { buckets[hash(constant.low, best, shift)].push(constant) }
-  Table { multiplier: best, shift, buckets }
+  best
 }

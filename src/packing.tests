@@ -1,56 +1,42 @@
 import random
+import ./panel { Panel, Panels }
+import ./section { Section }
+import ./sieve { Sieves }
 
-const whole_word = Word { offset: 0, order: :little, mask: u64.max_value() }
-
-fn entry(number: Size, low: u64, high: u64) -> Entry {
-  Entry { low, high, link: Link { answer: u32(number) } }
-}
-
-fn exactly(values: [u64]) -> List<Entry> {
-  sorted = Set.of(values).keys().sorted()
-  List.filled_by(sorted.size, i => entry(i, sorted[i], sorted[i]))
-}
-
-// Packs the entries, tries the values at and beside their ends, and returns how many nodes it took.
-fn packed_size(entries: [Entry]) -> Size {
-  var draft = Draft {}
-  root = add_node(edit draft, whole_word, entries, Link {})
-  graph = Graph {
-    record_size: 8,
-    nodes: draft.nodes,
-    slots: draft.slots,
-    root,
-    answer_count: entries.size,
+// Packs a branch, tries the values at and beside its tags, and returns it.
+fn packed(tags: Set<u64>) -> Branch {
+  count = tags.size
+  empty = Panel { words: Section {}, fields: Section {}, first_number: 0, size: 0 }
+  whole_word = Word { offset: 0, order: :little, mask: u64.max_value() }
+  var decisions = Decisions {
+    all: List.filled_by(count + 1, i => :panel(empty, Section(i, i + 1))),
+    edges: List.filled_by(count, i => Edge { tag: tags.key_at(i), decision: u32(i) }),
+    targets: List.filled_by(count, i => Target { answer: u32(i) }) + [Target {}],
+    panels: Panels {},
+    sieves: Sieves {},
   }
 
-  for near in entries {
-    for value in [near.low -% 1, near.low, near.high, near.high +% 1, near.low ^ (1 << 40)] {
-      expected = entries.find_where(each => each.low <= value <= each.high)
-      expect graph.winner(value.le_bytes()) == expected
+  decisions.all.push(:branch(whole_word, Section(0, count), u32(count)))
+  graph = pack(decisions, 8, [Target { decision: u32(count + 1) }])
+  for near in tags {
+    for tag in [near -% 1, near, near +% 1, near ^ (1 << 40), 0] {
+      expect graph.winner(tag.le_bytes()) == tags.position(tag)
     }
   }
 
-  graph.nodes.size
+  :branch(branch) = graph.nodes[graph.root.node].step else panic("the root is the branch")
+  branch
 }
 
-test "any constants are found" (values: List<u64>) { _ = packed_size(exactly(values)) }
+test "any tags are found" (first: u64, others: List<u64>) { _ = packed(Set.of(others + [first])) }
 
-test "any ranges are found" (ends: List<u64>) {
-  sorted = Set.of(ends).keys().sorted()
-  _ = packed_size(List.filled_by(sorted.size / 2, i => entry(i, sorted[2 * i], sorted[2 * i + 1])))
-}
-
-test "dense constants take one table, wherever they start" {
+test "dense tags take the smallest table, wherever they start" {
   start: u64 = each(0, 1000, u64.max_value() - 299)
-  expect packed_size(exactly(List.filled_by(300, n => start + u64(n)))) == 1
+  branch = packed(Set.of(List.filled_by(300, n => start + u64(n))))
+  expect branch.spilled == 0 and branch.table_size() == 512
 }
 
-test "sparse constants seldom need a second step" {
+test "sparse tags seldom need a second step" {
   var rng = random.new(1)
-  expect 1 < packed_size(exactly(List.filled_by(500, _ => rng.next()))) < 60
-}
-
-test "ranges of very different sizes" {
-  expect packed_size(List.filled_by(64, n => entry(n, u64(1) << n, u64.max_value() >> (63 - n))))
-    < 12
+  expect 1 < packed(Set.of(List.filled_by(500, _ => rng.next()))).spilled < 60
 }

@@ -10,5 +10,3 @@ pub inline fn Section.of<T: Any>(self, items: [T]) -> [T] {
 
   items[@start..@end]
 }
-
-pub fn Section.positions(self) -> List<Size> { List.filled_by(@size(), i => @start + i) }

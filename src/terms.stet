@@ -7,7 +7,7 @@ import ./word { Word }
 
 // An integer that can be tested. Two scalars that are active together never share a bit, so each
 // can take any value whatever the other's is. `depth` counts the alternatives that enclose it.
-pub data Scalar { word: Word, depth: Int, is_tag: Bool = false }
+pub data Scalar { word: Word, depth: Int }
 
 // Both ends are included.
 pub data Range { low: u64, high: u64 }

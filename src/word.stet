@@ -53,16 +53,6 @@ pub fn Word.is_in_one_byte(self) -> Bool {
 // Returns where the word's bits start, counted from the start of the record.
 pub fn Word.first_bit(self) -> Int { 8 * @offset + @in_memory_order(@mask).trailing_zeros() }
 
-// Returns a little-endian word that has the bits of both, if they're apart and one load gets them.
-pub fn Word.joined_with(self, other: Word) -> Word? {
-  offset = min(@offset, other.offset)
-  if not (@is_within_reach(offset) and other.is_within_reach(offset)) { return none }
-  mine = @seen_from(offset, @mask)
-  theirs = other.seen_from(offset, other.mask)
-  if mine & theirs != 0 { return none }
-  Word { offset, order: :little, mask: mine | theirs }
-}
-
 // Whether a load at an offset, which is no later than the word's own, gets all of its bits.
 pub fn Word.is_within_reach(self, offset: Size) -> Bool {
   0 <= @offset - offset < word_size

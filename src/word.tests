@@ -31,25 +31,20 @@ test "what's stored is loaded, at every size and position" (bits: u64, order: By
   }
 }
 
-test "words join if one load reaches both, and they share no bit" {
-  first = covering(32, 1, 1, :little, 0xff)
-  joined = first.joined_with(covering(32, 7, 2, :big, 0x0fff))
-  expect joined == Word { offset: 1, order: :little, mask: 0xff0f_0000_0000_00ff }
-  expect first.joined_with(covering(32, each(8, 9, 20), 2, :big, 0xffff)) is none
-  expect first.joined_with(covering(32, 0, 2, :little, 0x0100)) is none
+test "a word is within reach if one load gets all its bits" {
+  near = covering(32, 7, 2, :big, 0x0fff)
+  expect near.is_within_reach(1) and near.seen_from(1, near.mask) == 0xff0f_0000_0000_0000
+  expect not covering(32, each(0, 8, 9, 20), 2, :big, 0xffff).is_within_reach(1)
 }
 
 type SmallField { offset: u8, order: ByteOrder, mask: u16 } where offset <= 10, mask != 0
 
-test "a joined word has just the bits of its parts" (
-  first: SmallField,
-  second: SmallField,
-  record: [u8; 12],
-) {
-  a = covering(12, first.offset, 2, first.order, first.mask)
-  b = covering(12, second.offset, 2, second.order, second.mask)
-  if a.joined_with(b) is some(joined) {
-    at = joined.offset
-    expect joined.load(record) == a.seen_from(at, a.load(record)) | b.seen_from(at, b.load(record))
+test "an earlier load has the same bits" (field: SmallField, record: [u8; 12]) {
+  word = covering(12, field.offset, 2, field.order, field.mask)
+  for at in 0..=4 {
+    if word.is_within_reach(at) {
+      expect record.load_le64(at) & word.seen_from(at, word.mask)
+        == word.seen_from(at, word.load(record))
+    }
   }
 }

@@ -34,7 +34,7 @@ test "many captures that move don't multiply" {
   matcher = compile(:record(Record { size: 80, fields }), [pattern])
   record = List.filled_by(80, i => u8(Int(i % 4 is 1 | 2)))
   found = try matcher.run(record)
-  expect matcher.node_count() == 160
+  expect matcher.node_count() == 80
   expect found.capture("p38")?.offset == 76 and found.capture("p39")?.offset == 79
 }
 

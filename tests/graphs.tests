@@ -57,10 +57,10 @@ test "one word can span padding and both byte orders" {
   expect matcher.node_count() == 1 and winner(matcher, [1, 99, 2, 3, 99, 99, 5, 4]) == 0
 }
 
-test "cases that differ in two neighboring fields take one node" {
+test "cases that differ in two fields look each up once" {
   cases = List.filled_by(300, n => pair(:equals(n / 20), :equals(n % 20)))
   matcher = compile(byte_fields(2), cases)
-  expect matcher.node_count() == 1 and winner(matcher, [14, 19]) == 299
+  expect matcher.node_count() == 2 and winner(matcher, [14, 19]) == 299
 }
 
 test "a header field is combined with a tag, but the contents still wait" {
@@ -110,7 +110,7 @@ test "one case whose choices all lead to the same long constant" {
     field("tail", :equals(30)),
   ])
 
-  expect matcher.node_count() == 52
+  expect matcher.node_count() == 54
   expect winner(matcher, List.filled(403, u8(7))) == 0
   expect winner(matcher, List.filled(403, u8(30))) == 1
 }
@@ -131,4 +131,15 @@ test "a case goes on to its other fields, whichever of many choices matched" {
     record[(n + 2) % 3] = 255
     expect winner(matcher, record) == 0
   }
+}
+
+test "a few cases that differ in two neighboring fields take one node" {
+  matcher = compile(byte_fields(2), List.filled_by(8, n => pair(:equals(n / 3), :equals(n % 3))))
+  expect matcher.node_count() == 1 and winner(matcher, [2, 1]) == 7
+}
+
+test "tags that leave the same cases share a branch" {
+  either: Pattern = :one_of([:alternative("stop", :anything), :alternative("say", :anything)])
+  matcher = compile(message(), [:fields([("version", :between(1, 5)), ("body", either)])])
+  expect matcher.node_count() == 2
 }
