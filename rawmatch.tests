@@ -2,6 +2,7 @@ import ./src/graph { Step }
 import ./src/word { Load }
 import ./tests/generator { Generator, Widths }
 import ./tests/model
+import ./tests/samples { body, message }
 
 // Returns all that a step's result can depend on.
 fn loads_of(graph: Graph, step: Step) -> List<Load> {
@@ -71,4 +72,14 @@ test "a run ends on any bytes, and fails only if they're too few" (
   var has_failed = false
   _ = matcher.run(record) catch _ { has_failed = true }
   expect has_failed == (record.size < layout.size())
+}
+
+test "panels are padded to the same length" {
+  graph = compile(message(), [
+    body("move", :fields([("x", :equals(1)), ("y", :between(1, 5))])),
+    body("say", :starts_with([1])),
+  ]).graph
+  for node in graph.nodes {
+    if node.step is :panel(panel) { expect panel.words.size() == 1 and panel.fields.size() == 1 }
+  }
 }

@@ -2,6 +2,7 @@
 
 import ./cuckoo { golden, hash }
 import ./decisions { Decisions, Edge, Target }
+import ./evening { even_out }
 import ./graph { Branch, Graph, Link, Node }
 import ./word { Word }
 
@@ -11,6 +12,8 @@ const hash_attempts = 32
 
 // The first root is the graph's own, and the rest are its choosers.
 pub fn pack(take decisions: Decisions, record_size: Size, roots: [Target]) -> Graph {
+  load_count = decisions.all.sum(decision => decision.load_count())
+  even_out(edit decisions)
   var draft = Draft {}, links = List<Link>()
   for decision in decisions.all {
     node = match decision {
@@ -31,7 +34,7 @@ pub fn pack(take decisions: Decisions, record_size: Size, roots: [Target]) -> Gr
   decisions.sieves.finish()
   Graph {
     record_size,
-    load_count: decisions.all.sum(decision => decision.load_count()),
+    load_count,
     nodes: take draft.nodes,
     links,
     panels: take decisions.panels,

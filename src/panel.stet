@@ -151,5 +151,32 @@ fn Panels.add_open_field(edit self, load: Load, size: Size) {
   @numbers.grow_by(size, u64.max_value())
 }
 
+// Copies a panel from elsewhere, with at least this many words and fields.
+pub fn Panels.add_padded(
+  edit self,
+  source: Panels,
+  panel: Panel,
+  words: Int,
+  fields: Int,
+) -> Panel {
+  size = Int(panel.size)
+  (first_word, first_field, first_number) = (@offsets.size, @fields.size, @numbers.size)
+  middle = panel.first_number + 2 * size * panel.words.size()
+  @offsets.extend(panel.words.of(source.offsets))
+  @numbers.extend(source.numbers[panel.first_number..middle])
+  @offsets.grow_to(first_word + words, 0)
+  @numbers.grow_to(first_number + 2 * size * words, 0)
+
+  @fields.extend(panel.fields.of(source.fields))
+  @numbers.extend(source.numbers[middle..middle + 2 * size * panel.fields.size()])
+  for _ in panel.fields.size()..fields { @add_open_field(Load {}, size) }
+  Panel {
+    words: Section(first_word, @offsets.size),
+    fields: Section(first_field, @fields.size),
+    first_number: u32(first_number),
+    size: panel.size,
+  }
+}
+
 // Call this after the last panel, so that a vector has something to read beyond it.
 pub fn Panels.finish(edit self) { @numbers.grow_by(2 * lane_count, 0) }

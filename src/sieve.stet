@@ -4,7 +4,7 @@
 // term that's in all the bitmaps wins.
 
 import ./cuckoo { Entry, Table }
-import ./ladder { Ladder }
+import ./ladder { Ladder, add_ladder }
 import ./section { Section }
 import ./word { Load }
 
@@ -31,6 +31,7 @@ pub data Sieves {
   entries: List<Entry> = [],
   ends: List<u64> = [],
   bitmaps: List<u64> = [],
+  spare: (ConstantLookup, IntervalLookup)? = none,  // Lookups that every term passes.
 }
 
 // Returns the position of the first term that passes, or the sieve's size if none does.
@@ -69,6 +70,40 @@ inline fn Sieves.sift<width>(self, sieve: Sieve, record: [u8]) -> Int {
 inline fn Sieves.keep<width>(self, start: Int, edit passed: [u64; width]) {
   bitmap = @bitmaps[start..start + width]
   for k in 0..width { passed[k] &= bitmap[k] }
+}
+
+// Gives a sieve at least this many lookups of each kind.
+pub fn Sieves.pad(edit self, edit sieve: Sieve, bytes: Int, constants: Int, intervals: Int) {
+  spare = @spare else @add_spare()
+  @spare = spare
+  pad(edit @bytes, edit sieve.bytes, bytes, ByteLookup {
+    offset: 0,
+    first_bitmap: spare.1.first_bitmap,
+    classes: [0; 256],
+  })
+
+  pad(edit @constants, edit sieve.constants, constants, spare.0)
+  pad(edit @intervals, edit sieve.intervals, intervals, spare.1)
+}
+
+fn Sieves.add_spare(edit self) -> (ConstantLookup, IntervalLookup) {
+  full = u32(@bitmaps.size)
+  @bitmaps.grow_by(longest_bitmap, u64.max_value())
+  table = Table { multipliers: [0, 0], first_entry: u32(@entries.size), missing: full, shift: 63 }
+  @entries.grow_by(2, Entry { key: 0, value: full })
+  ladder = add_ladder(edit @ends, [])
+  (
+    ConstantLookup { load: Load {}, table },
+    IntervalLookup { load: Load {}, ladder, first_bitmap: full },
+  )
+}
+
+fn pad<T: Plain>(edit lookups: List<T>, edit section: Section, count: Int, spare: T) {
+  if section.size() >= count { return }
+  start = lookups.size
+  lookups.append(copy section.of(lookups))
+  lookups.grow_to(start + count, spare)
+  section = Section(start, lookups.size)
 }
 
 // Call this after the last sieve, so that a vector has something to read beyond it.
