@@ -4,8 +4,7 @@ pub module
 
 import ./src/builder
 import ./src/captures as capturing { Capture, Outcomes }
-import ./src/condition { Conditions }
-import ./src/coverage
+import ./src/coverage { Reporter }
 import ./src/graph { Graph }
 import ./src/layout as layouts
 import ./src/lowering
@@ -58,8 +57,6 @@ pub fn compile(layout: Layout, cases: [Pattern]) -> Matcher fails BadLayout | Ba
   validation.validate(layout)
   var lowered = lowering.lower(layout, cases)
   terms = lowered.out
-  var conditions = Conditions.new()
-  of_case = terms.cases.map(case => conditions.any_term(terms, case))
 
   // Graphs that locate captures share their nodes with the one that picks the case.
   outcomes = Outcomes(terms)
@@ -67,9 +64,10 @@ pub fn compile(layout: Layout, cases: [Pattern]) -> Matcher fails BadLayout | Ba
   lists.insert(0, terms.cases)
   (decisions, roots) = builder.build_all(terms, lists)
   graph = packing.pack(decisions, layout.size(), roots)
+  var reporter = Reporter {}
   Matcher {
-    dead_cases: coverage.find_dead_cases(edit conditions, of_case, terms, graph),
-    coverage: coverage.find_gap(edit conditions, of_case, layout, edit lowered, graph),
+    dead_cases: reporter.find_dead_cases(terms, graph),
+    coverage: reporter.find_gap(layout, edit lowered, graph),
     graph,
     outcomes,
   }

@@ -1,59 +1,20 @@
 // Finds the cases that can never win, and the records that no case handles.
 //
-// The graph alone can't say, since a path that tests a scalar twice may be one that no record
-// takes.
+// Probing the graph settles nearly every question. The rest go to a search, which always answers.
 
-import ./condition { Check, Condition, Conditions, yes }
+import ./condition { Condition, Conditions }
 import ./graph { Graph }
-import ./search { avoid_all }
 import ./layout { Layout }
 import ./lowering { Lowering }
 import ./pattern { Pattern }
+import ./probing { Prober, Verdict, most_probes }
+import ./search { avoid_all }
+import ./section { Section }
 import ./terms { Scalar, Terms }
-
-// What to try in the bytes that a case ignores.
-const backgrounds: [u8; 3] = [0x00, 0xff, 0xa5]
 
 // Every record that matches this case also matches one of the earlier cases in `hidden_by`. That's
 // empty if its pattern matches nothing.
 pub data DeadCase { case: Size, hidden_by: List<Size> }
-
-pub fn find_dead_cases(
-  edit conditions: Conditions,
-  cases: [Condition],
-  terms: Terms,
-  graph: Graph,
-) -> List<DeadCase> {
-  var dead = List<DeadCase>(), live = List<Size>(), record = List.filled(graph.record_size, u8(0))
-  for case, condition in cases {
-    // Most cases win one of the first records that we try, which saves a search.
-    has_won = backgrounds.any(background => {
-      record.fill(background)
-      conditions.satisfy(condition, edit record)
-      graph.winner(record) is some(term) and terms.terms[term].case == case
-    })
-
-    if has_won {
-      live.push(case)
-      continue
-    }
-
-    // The case's constants are put in all at once, where the search would take a level for each.
-    var constants = Map<Scalar, u64>()
-    conditions.add_constants(condition, edit constants)
-    var obstacles: List<Condition> = [conditions.opposite(conditions.given(condition, constants))]
-    for earlier in live { obstacles.push(conditions.given(cases[earlier], constants)) }
-    match avoid_all(edit conditions, obstacles) {
-      :avoided(_) => live.push(case)
-      :covered(positions) => {
-        hidden_by = positions.filter(position => position > 0).map(position => live[position - 1])
-        dead.push(DeadCase { case, hidden_by })
-      }
-    }
-  }
-
-  dead
-}
 
 pub type Coverage =
   | complete                     // Any bytes at all match some case.
@@ -68,9 +29,29 @@ pub fn Coverage.example(self) -> [u8]? {
   }
 }
 
-pub fn find_gap(
-  edit conditions: Conditions,
-  cases: [Condition],
+// The live cases are only turned into conditions once a search needs them.
+pub data Reporter {
+  probes: Int = most_probes,
+  live: List<Size> = [],
+  of_live: List<Condition> = [],
+  conditions: Conditions = Conditions.new(),
+}
+
+pub fn Reporter.find_dead_cases(edit self, terms: Terms, graph: Graph) -> List<DeadCase> {
+  var dead = List<DeadCase>(), prober = Prober(terms, graph)
+  for case, own in terms.cases {
+    match take (prober.judge(case, own, @probes) else @search(terms, own, graph.record_size)) {
+      :wins(_) => @live.push(case)
+      :hidden(hidden_by) => dead.push(DeadCase { case, hidden_by })
+    }
+  }
+
+  dead
+}
+
+// The dead cases have to be found first.
+pub fn Reporter.find_gap(
+  edit self,
   layout: Layout,
   edit lowering: Lowering,
   graph: Graph,
@@ -80,13 +61,15 @@ pub fn find_gap(
     example.size >= graph.record_size and graph.winner(example) is none
   }
 
-  any_example = record_avoiding(edit conditions, cases, layout.size()) else return :complete
-  known = lowering.terms_for(has_known_tags(layout)) catch _ { panic("it's made from the layout") }
-  well_formed = conditions.any_term(lowering.out, known)
-  obstacles = cases + [conditions.opposite(well_formed)]
-  gap: Coverage = match take record_avoiding(edit conditions, obstacles, layout.size()) {
-    some(example) => :unhandled(example)
-    none => :unknown_tags_only(any_example)
+  // The first alternatives usually have a gap, which saves listing the others.
+  well_formed = @unhandled(with_known_tags(layout, 1), edit lowering, graph)
+    else @unhandled(with_known_tags(layout, Int.max_value()), edit lowering, graph)
+  gap: Coverage = if well_formed is some(example) {
+    :unhandled(example)
+  } else if @unhandled(:anything, edit lowering, graph) is some(example) {
+    :unknown_tags_only(example)
+  } else {
+    :complete
   }
 
   if gap.example() is some(example) and graph.winner(example) is not none {
@@ -96,21 +79,60 @@ pub fn find_gap(
   gap
 }
 
-fn record_avoiding(edit conditions: Conditions, obstacles: [Condition], size: Size) -> List<u8>? {
-  :avoided(values) = avoid_all(edit conditions, obstacles) else return none
-  var record = List.filled(size, u8(0))
-  for (word, value) in values { word.store(edit record, value) }
-  record
+// Returns a record that a pattern would win if it came after all the cases.
+fn Reporter.unhandled(
+  edit self,
+  pattern: Pattern,
+  edit lowering: Lowering,
+  graph: Graph,
+) -> List<u8>? {
+  own = lowering.terms_for(pattern) catch _ { panic("the pattern was made from the layout") }
+  terms = lowering.out
+  var prober = Prober(terms, graph)
+  match take (prober.judge(terms.cases.size, own, @probes)
+      else @search(terms, own, graph.record_size)) {
+    :wins(record) => record
+    :hidden(_) => none
+  }
 }
 
-fn has_known_tags(layout: Layout) -> Pattern {
+// Matches the records in which each active union has one of its first `count` alternatives.
+fn with_known_tags(layout: Layout, count: Int) -> Pattern {
   match layout {
     :integer(_) | :bytes(_) => :anything
     :record(record) => :fields(record.fields.filter_map(field => {
       if field.layout is :integer(_) | :bytes(_) { return none }
-      (field.name, has_known_tags(field.layout))
+      (field.name, with_known_tags(field.layout, count))
     }))
-    :union(union) =>
-      :one_of(union.alternatives.map(each => :alternative(each.name, has_known_tags(each.layout))))
+    :union(union) => :one_of(
+      union.alternatives.first_items(count)
+        .map(each => :alternative(each.name, with_known_tags(each.layout, count)))
+    )
+  }
+}
+
+// Judges some terms as if they came after the live cases so far.
+fn Reporter.search(edit self, terms: Terms, own: Section, record_size: Size) -> Verdict {
+  edit conditions = @conditions
+  for case in @live[@of_live.size..] {
+    @of_live.push(conditions.any_term(terms, terms.cases[case]))
+  }
+
+  condition = conditions.any_term(terms, own)
+
+  // The case's constants are put in all at once, where the search would take a level for each.
+  var constants = Map<Scalar, u64>()
+  conditions.add_constants(condition, edit constants)
+  var obstacles: List<Condition> = [conditions.opposite(conditions.given(condition, constants))]
+  for earlier in @of_live { obstacles.push(conditions.given(earlier, constants)) }
+  match avoid_all(edit conditions, obstacles) {
+    :avoided(values) => {
+      var record = List.filled(record_size, u8(0))
+      for scalar, value in constants { scalar.word.store(edit record, value) }
+      for (word, value) in values { word.store(edit record, value) }
+      :wins(record)
+    }
+    :covered(positions) =>
+      :hidden(positions.filter(position => position > 0).map(position => @live[position - 1]))
   }
 }

@@ -75,8 +75,10 @@ pub fn Word.bits_of(self, value: u64) -> u64 { value << @mask.trailing_zeros() }
 pub fn Word.store(self, edit record: [u8], value: u64) {
   require value <= @largest_value()
 
-  kept = record[@offset..].load_le64_padded() & ~@in_memory_order(@mask)
-  bytes = (kept | @in_memory_order(@bits_of(value))).le_bytes()
-  size = min(word_size, record.size)
-  record[@offset..@offset + size].copy_from(bytes[..size])
+  (mask, bits) = (@in_memory_order(@mask), @in_memory_order(@bits_of(value)))
+  if record.size >= word_size {
+    record.store_le64(@offset, (record.load_le64(@offset) & ~mask) | bits)
+  } else {
+    record.copy_from(((record.load_le64_padded() & ~mask) | bits).le_bytes()[..record.size])
+  }
 }

@@ -1,0 +1,39 @@
+import /tests/generator { Generator, Widths }
+import /tests/model
+import ./builder { build_all }
+import ./lowering { lower }
+import ./packing { pack }
+
+fn reports(layout: Layout, cases: [Pattern], probes: Int) -> (List<DeadCase>, Coverage) {
+  var lowered = lower(layout, cases), reporter = Reporter { probes }
+  (decisions, roots) = build_all(lowered.out, [lowered.out.cases])
+  graph = pack(decisions, layout.size(), roots)
+  dead = reporter.find_dead_cases(lowered.out, graph)
+  (dead, reporter.find_gap(layout, edit lowered, graph))
+}
+
+// Few random cases are hard enough to reach the search by themselves.
+test "the reports hold wherever probing gives up" (seed: Int, widths: Widths) {
+  for round in 0..8 {
+    var generator = Generator(seed, round, widths)
+    layout = generator.layout()
+    cases = generator.cases(layout)
+    (probed, probed_gap) = reports(layout, cases, most_probes)
+    (searched, gap) = reports(layout, cases, round % 2 * round)
+    expect searched.map(dead => dead.case) == probed.map(dead => dead.case)
+    expect (gap is :complete) == (probed_gap is :complete)
+    expect (gap is :unhandled(_)) == (probed_gap is :unhandled(_))
+    if gap.example() is some(example) {
+      expect model.first_match(layout, cases, example) is none
+      expect model.has_unknown_tag(layout, 0, example) == (gap is :unknown_tags_only(_))
+    }
+
+    // Each way of finding what hides a case is checked by the other.
+    for (found, probes) in [(probed.first_items(5), 0), (searched.first_items(5), most_probes)] {
+      for dead in found {
+        alone = (dead.hidden_by + [dead.case]).map(case => cases[case])
+        expect reports(layout, alone, probes).0.last()?.case == dead.hidden_by.size
+      }
+    }
+  }
+}
