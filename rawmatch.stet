@@ -3,9 +3,9 @@
 pub module
 
 import ./src/builder
-import ./src/captures as capturing { Capture, Outcomes }
+import ./src/captures as capturing { Capture, Captures }
 import ./src/coverage { Reporter }
-import ./src/graph { Graph }
+import ./src/graph { Graph, Link, no_term }
 import ./src/layout as layouts
 import ./src/lowering
 import ./src/packing
@@ -37,7 +37,7 @@ pub type Matcher {
   pub readonly dead_cases: List<DeadCase>,  // Exactly the cases that no record can make win.
   pub readonly coverage: Coverage,
   graph: Graph,
-  outcomes: Outcomes,
+  captures: Captures,
 }
 
 // `case` is the winning pattern's position in the list that was compiled.
@@ -59,30 +59,30 @@ pub fn compile(layout: Layout, cases: [Pattern]) -> Matcher fails BadLayout | Ba
   terms = lowered.out
 
   // Graphs that locate captures share their nodes with the one that picks the case.
-  outcomes = Outcomes(terms)
-  var lists: List<List<Section>> = outcomes.choosers.map(choice => [choice])
+  (captures, links) = capturing.gather(terms)
+  var lists: List<List<Section>> = captures.choosers.map(choice => [choice])
   lists.insert(0, terms.cases)
   (decisions, roots) = builder.build_all(terms, lists)
-  graph = packing.pack(decisions, layout.size(), roots)
+  graph = packing.pack(decisions, layout.size(), roots, links)
   var reporter = Reporter {}
   Matcher {
     dead_cases: reporter.find_dead_cases(terms, graph),
     coverage: reporter.find_gap(layout, edit lowered, graph),
     graph,
-    outcomes,
+    captures,
   }
 }
 
 // Returns the first case that matches, if any does. Bytes past the layout's size are ignored.
-pub fn Matcher.run(self, record: [u8]) -> Match? fails TooShort {
+pub inline fn Matcher.run(self, record: [u8]) -> Match? fails TooShort {
   claim fails == (record.size < @record_size())
   claim never allocates
 
   needed = @record_size()
   if record.size < needed { fail TooShort { size: record.size, needed } }
-  outcome = @outcomes.of_term[try @graph.winner(record)]
-  captures = outcome.captures.of(@outcomes.captures)
-  Match { case: outcome.case, captures, matcher: self, record }
+  link: read Link = @graph.links[@graph.winning_link(record)]
+  if link.term == no_term { return none }
+  Match { case: link.case, captures: link.captures.of(@captures.all), matcher: self, record }
 }
 
 pub fn Matcher.record_size(self) -> Size { @graph.record_size }
@@ -92,7 +92,7 @@ pub fn Matcher.node_count(self) -> Size { @graph.load_count }
 
 // Returns where a capture is, or none if the winning case has no capture of that name.
 pub fn Match.capture(self, name: Str) -> Span? {
-  number = try @matcher.outcomes.names.position(name)
+  number = try @matcher.captures.names.position(name)
   @capture_at(try @captures.find_where(capture => capture.name == number))
 }
 
@@ -101,7 +101,7 @@ pub fn Match.capture(self, name: Str) -> Span? {
 pub fn Match.capture_at(self, index: Size) -> Span {
   require index < @capture_count()
 
-  @matcher.outcomes.locate(@captures[index].place, @matcher.graph, @record)
+  @matcher.captures.locate(@captures[index].place, @matcher.graph, @record)
 }
 
 pub fn Match.capture_count(self) -> Size { @captures.size }

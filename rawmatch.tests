@@ -47,15 +47,19 @@ test "no comparison looks at padding or an inactive alternative" (seed: Int, wid
     for _ in 0..20 {
       record = generator.record(layout, cases) + List.filled(8, u8(0))
       live = model.live_bits(layout, record)
-      var at = Int(graph.root.node)
-      while at >= 0 {
-        node = graph.nodes[at]
+      var node = graph.nodes[graph.root]
+      loop {
         for load in loads_of(graph, node.step) { expect load.from(live) == load.mask }
-        at = if node.step is :branch(branch) {
-          graph.take_branch(branch, node.first, record)
-        } else {
-          graph.links[node.first + graph.first_passing(node.step, record)].node
+        passing = match node.step {
+          :branch(branch) => {
+            node = graph.take_branch(branch, node.first, record)
+            continue
+          }
+          :panel(panel) => graph.panels.first_passing(panel, record)
+          :sieve(sieve) => graph.sieves.first_passing(sieve, record)
         }
+
+        node = graph.nodes[Size.of(graph.links[node.first + passing].node) else break]
       }
     }
   }

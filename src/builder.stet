@@ -42,8 +42,8 @@ type Builder {
   sieves: SieveMaker = SieveMaker {},
 }
 
-// Returns the decisions, and for each list of terms a target whose answer is the first that holds.
-pub fn build_all(terms: Terms, lists: [List<Section>]) -> (Decisions, List<Target>) {
+// Returns the decisions, and for each list of terms the one that finds the first that holds.
+pub fn build_all(terms: Terms, lists: [List<Section>]) -> (Decisions, List<u32>) {
   var builder = Builder { terms }
   for term in 0..terms.terms.size { builder.summarize(term) }
   roots = lists.map(list => {
@@ -54,7 +54,7 @@ pub fn build_all(terms: Terms, lists: [List<Section>]) -> (Decisions, List<Targe
       }
     }
 
-    builder.first_of(rows, Target {}, starting_allowance)
+    builder.decision_for(builder.first_of(rows, Target {}, starting_allowance))
   })
 
   Builder { decisions, edges, targets, panels, sieves, .. } = take builder

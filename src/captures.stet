@@ -1,11 +1,11 @@
-// What a term stands for once it has won: its case, and where its captures lie.
+// Where a term's captures lie.
 //
 // Nearly all are at a fixed place. One inside a choice that wasn't multiplied out may depend on
 // which option matched. That's settled by a small graph of its own, since the main one would need
 // an answer for every combination of options.
 
 import hint
-import ./graph { Graph }
+import ./graph { Graph, Link }
 import ./section { Section }
 import ./terms { Terms }
 
@@ -24,43 +24,40 @@ pub type Place = fixed(Span) | chosen(Section, u32)
 
 pub data Capture { name: u32, place: Place }
 
-// The captures are in the order that the pattern first names them.
-pub data Outcome { case: u32, captures: Section }
-
-pub data Outcomes {
-  of_term: List<Outcome>,
-  captures: List<Capture>,
+// A term's captures are a section of `all`, in the order that the pattern first names them.
+pub data Captures {
+  all: List<Capture>,
   names: Set<Text>,
   choosers: Set<Section>,  // The choices that some capture's place depends on.
 }
-  where every outcome in of_term {
-    outcome.captures.start <= outcome.captures.end <= captures.size
-  }
 
-pub fn Outcomes.new(terms: Terms) -> Outcomes {
-  var captures = List<Capture>(), choosers = Set<Section>()
+// Also returns a link for each term, which says where its captures are.
+pub fn gather(terms: Terms) -> (Captures, List<Link>) {
+  var all = List<Capture>(), choosers = Set<Section>()
   var placed = List<Section?>.filled(terms.capture_lists.size, none)
-  of_term = terms.terms.map(term => {
-    if placed[term.captures] is some(known) { return Outcome { case: term.case, captures: known } }
-    start = captures.size
-    for capture in terms.captures_of(term) {
-      captures.push(capture)
-      if capture.place is :chosen(choice, _) { choosers.add(choice) }
+  links = List.filled_by(terms.terms.size, number => {
+    term = terms.terms[number]
+    captures = placed[term.captures] else Section(all.size, all.size + terms.captures_of(term).size)
+    if placed[term.captures] is none {
+      placed[term.captures] = captures
+      for capture in terms.captures_of(term) {
+        all.push(capture)
+        if capture.place is :chosen(choice, _) { choosers.add(choice) }
+      }
     }
 
-    placed[term.captures] = Section(start, captures.size)
-    Outcome { case: term.case, captures: Section(start, captures.size) }
+    Link { term: u32(number), case: term.case, captures }
   })
 
-  Outcomes { of_term, captures, names: terms.names, choosers }
+  (Captures { all, names: terms.names, choosers }, links)
 }
 
 // The record has to match the capture's pattern.
-pub inline fn Outcomes.locate(self, place: Place, graph: Graph, record: [u8]) -> Span {
+pub inline fn Captures.locate(self, place: Place, graph: Graph, record: [u8]) -> Span {
   if place is :fixed(span) { span } else { @follow_choices(place, graph, record) }
 }
 
-fn Outcomes.follow_choices(self, start: Place, graph: Graph, record: [u8]) -> Span {
+fn Captures.follow_choices(self, start: Place, graph: Graph, record: [u8]) -> Span {
   hint.no_inline()
   var place = start
   loop {
@@ -68,8 +65,8 @@ fn Outcomes.follow_choices(self, start: Place, graph: Graph, record: [u8]) -> Sp
       :fixed(span) => return span
       :chosen(choice, position) => {
         number = @choosers.position(choice) else panic("each such choice has a graph")
-        term = graph.choice(number, record) else panic("the pattern has matched")
-        place = @of_term[term].captures.of(@captures)[position].place
+        link = graph.links[graph.walk(graph.choosers[number], record)]
+        place = link.captures.of(@all)[position].place
       }
     }
   }

@@ -1,13 +1,14 @@
 import /tests/generator { Generator, Widths }
 import /tests/model
 import ./builder { build_all }
+import ./captures { gather }
 import ./lowering { lower }
 import ./packing { pack }
 
 fn reports(layout: Layout, cases: [Pattern], probes: Int) -> (List<DeadCase>, Coverage) {
   var lowered = lower(layout, cases), reporter = Reporter { probes }
   (decisions, roots) = build_all(lowered.out, [lowered.out.cases])
-  graph = pack(decisions, layout.size(), roots)
+  graph = pack(decisions, layout.size(), roots, gather(lowered.out).1)
   dead = reporter.find_dead_cases(lowered.out, graph)
   (dead, reporter.find_gap(layout, edit lowered, graph))
 }

@@ -7,13 +7,15 @@
 import hint
 import ./cuckoo { Shift, hash }
 import ./panel { Panel, Panels }
+import ./section { Section }
 import ./sieve { Sieve, Sieves }
 import ./word { word_size }
 
-const no_answer: u32 = 0xffff_ffff
+pub const no_term: u32 = 0xffff_ffff
 
-// An answer to note, and the position of the next node, which is -1 at the end of a walk.
-pub data Link { answer: u32 = no_answer, node: i32 = -1 }
+// A term that holds, and the position of the next node, which is -1 at the end of a walk. The
+// term's case and captures are repeated here, since that saves a run a trip to memory.
+pub data Link { term: u32 = no_term, case: u32 = 0, captures: Section = Section {}, node: i32 = -1 }
 
 // Loads a tag, and hashes it to one of a table of nodes. After the table comes the node for every
 // other tag, and then, in order, the `spilled` nodes whose slots were taken.
@@ -37,64 +39,77 @@ pub data Graph {
   links: List<Link>,
   panels: Panels,
   sieves: Sieves,
-  root: Link,
-  choosers: List<Link>,
+  root: u32,
+  choosers: List<u32>,
 }
 
-pub inline fn Graph.winner(self, record: [u8]) -> Size? {
+// Returns the position of the winner's link, which has no term if none holds.
+pub inline fn Graph.winning_link(self, record: [u8]) -> Size {
   require record.size >= @record_size
 
-  @walk(@root, record)
+  // Otherwise the record's end wouldn't be fetched until its tags had arrived.
+  record.prefetch(@record_size - 1)
+  if record.size < word_size { return @walk(@root, record) }
+  first = @next_link(@root, record)
+  if @links[first].node < 0 { first } else { @walk_on(first, record) }
 }
 
-pub fn Graph.choice(self, number: Size, record: [u8]) -> Size? {
+pub fn Graph.winner(self, record: [u8]) -> u32? {
   require record.size >= @record_size
 
-  @walk(@choosers[number], record)
+  term = @links[@winning_link(record)].term
+  if term == no_term { none } else { term }
 }
 
-// Returns the lowest answer that's noted on the way.
-inline fn Graph.walk(self, start: Link, record: [u8]) -> Size? {
-  answer = if record.size >= word_size {
-    @follow(start, record)
-  } else {
-    @follow(start, record.load_le64_padded().le_bytes())
+pub fn Graph.walk(self, start: Size, record: [u8]) -> Size {
+  require record.size >= @record_size
+
+  hint.no_inline()
+  padded = record.load_le64_padded().le_bytes()
+  bytes = if record.size < word_size { padded[..] } else { record }
+  @walk_on(@next_link(start, bytes), bytes)
+}
+
+// Returns the link with the lowest term, of this one and those that are met after it.
+fn Graph.walk_on(self, first: Size, record: [u8]) -> Size {
+  hint.no_inline()
+  var best = first, at = @links[first].node
+  while at >= 0 {
+    next = @next_link(at, record)
+    if @links[next].term < @links[best].term { best = next }
+    at = @links[next].node
   }
 
-  if answer == no_answer { none } else { answer }
+  best
 }
 
-simd fn Graph.follow(self, start: Link, record: [u8]) -> u32 {
-  var at = Int(start.node), answer = start.answer
-  while at >= 0 {
-    node: read Node = @nodes[at]
-    if node.step is :branch(branch) {
-      at = @take_branch(branch, node.first, record)
-    } else {
-      link = @links[node.first + @first_passing(node.step, record)]
-      (at, answer) = (link.node, min(answer, link.answer))
+pub inline fn Graph.next_link(self, start: Size, record: [u8]) -> Size {
+  var node: read Node = @nodes[start]
+  loop {
+    match node.step {
+      :branch(branch) => node = @take_branch(branch, node.first, record)
+      :panel(panel) => {
+        @links.prefetch(node.first)
+        return node.first + @panels.first_passing(panel, record)
+      }
+      :sieve(sieve) => return node.first + @sieves.first_passing(sieve, record)
     }
   }
-
-  answer
 }
 
-pub inline fn Graph.take_branch(self, branch: Branch, first: Int, record: [u8]) -> Int {
-  tag = record.load_le64(branch.offset) & branch.mask
-  slot = first + hash(tag, branch.multiplier, branch.shift)
-  if @nodes[slot].tag == tag { return slot }
+pub inline fn Graph.take_branch(self, branch: Branch, first: Int, record: [u8]) -> read Node {
+  from self
 
+  tag = record.load_le64(branch.offset) & branch.mask
+  node: read Node = @nodes[first + hash(tag, branch.multiplier, branch.shift)]
+  if node.tag == tag { return node }
   hint.cold_path()
-  otherwise = first + branch.table_size()
-  spilled = @nodes[otherwise + 1..otherwise + 1 + branch.spilled]
+  @nodes[@find_spilled(first + branch.table_size(), branch.spilled, tag)]
+}
+
+fn Graph.find_spilled(self, otherwise: Int, count: Int, tag: u64) -> Int {
+  hint.no_inline()
+  spilled = @nodes[otherwise + 1..otherwise + 1 + count]
   position = spilled.partition_point(node => node.tag < tag)
   if spilled.get(position)?.tag == tag { otherwise + 1 + position } else { otherwise }
-}
-
-pub inline fn Graph.first_passing(self, step: Step, record: [u8]) -> Int {
-  match step {
-    :branch(_) => panic("a branch has no terms")
-    :panel(panel) => @panels.first_passing(panel, record)
-    :sieve(sieve) => @sieves.first_passing(sieve, record)
-  }
 }

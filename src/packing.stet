@@ -11,7 +11,7 @@ import ./word { Word }
 const hash_attempts = 32
 
 // The first root is the graph's own, and the rest are its choosers.
-pub fn pack(take decisions: Decisions, record_size: Size, roots: [Target]) -> Graph {
+pub fn pack(take decisions: Decisions, record_size: Size, roots: [u32], of_term: [Link]) -> Graph {
   load_count = decisions.all.sum(decision => decision.load_count())
   even_out(edit decisions)
   var draft = Draft {}, links = List<Link>()
@@ -23,13 +23,13 @@ pub fn pack(take decisions: Decisions, record_size: Size, roots: [Target]) -> Gr
     }
 
     if decision is :panel(_, targets) | :sieve(_, targets) {
-      for target in targets.of(decisions.targets) { links.push(draft.link_to(target)) }
+      for target in targets.of(decisions.targets) { links.push(draft.link_to(target, of_term)) }
     }
 
     draft.of_decision.push(node)
   }
 
-  starts = roots.map(root => draft.link_to(root))
+  starts = roots.map(root => u32(draft.node_for(root)))
   decisions.panels.finish()
   decisions.sieves.finish()
   Graph {
@@ -50,15 +50,16 @@ type Draft {
   positions: Map<u32, i32> = Map(),  // Of the decisions that links lead to.
 }
 
-inline fn Draft.link_to(edit self, target: Target) -> Link {
-  var link = Link {}
-  if target.answer is some(answer) { link.answer = answer }
-  if target.decision is some(number) {
-    link.node = @positions.get_or_insert(number, i32(@nodes.size))
-    if link.node == @nodes.size { @nodes.push(@of_decision[number]) }
-  }
-
+inline fn Draft.link_to(edit self, target: Target, of_term: [Link]) -> Link {
+  var link = if target.answer is some(term) { of_term[term] } else { Link {} }
+  if target.decision is some(number) { link.node = @node_for(number) }
   link
+}
+
+fn Draft.node_for(edit self, decision: u32) -> i32 {
+  position = copy @positions.get_or_insert(decision, i32(@nodes.size))
+  if position == @nodes.size { @nodes.push(@of_decision[decision]) }
+  position
 }
 
 fn Draft.add_table(edit self, word: Word, edges: [Edge], otherwise: u32) -> Node {

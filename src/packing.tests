@@ -17,14 +17,14 @@ fn packed(tags: Set<u64>) -> Branch {
   }
 
   decisions.all.push(:branch(whole_word, Section(0, count), u32(count)))
-  graph = pack(decisions, 8, [Target { decision: u32(count + 1) }])
+  graph = pack(decisions, 8, [u32(count + 1)], List.filled_by(count, i => Link { term: u32(i) }))
   for near in tags {
     for tag in [near -% 1, near, near +% 1, near ^ (1 << 40), 0] {
       expect graph.winner(tag.le_bytes()) == tags.position(tag)
     }
   }
 
-  :branch(branch) = graph.nodes[graph.root.node].step else panic("the root is the branch")
+  :branch(branch) = graph.nodes[graph.root].step else panic("the root is the branch")
   branch
 }
 

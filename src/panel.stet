@@ -22,7 +22,7 @@ pub data Panels {
 }
 
 // Returns the first lane that passes, or the panel's size if none does.
-pub inline fn Panels.first_passing(self, panel: Panel, record: [u8]) -> Int {
+pub simd fn Panels.first_passing(self, panel: Panel, record: [u8]) -> Int {
   size = Int(panel.size)
   var wrong = [u64(0); lane_count], at = Int(panel.first_number)
   for offset in panel.words.of(@offsets) {
@@ -32,19 +32,21 @@ pub inline fn Panels.first_passing(self, panel: Panel, record: [u8]) -> Int {
     at += 2 * size
   }
 
-  for field in panel.fields.of(@fields) {
-    bits = field.from(record)
-    numbers = @numbers[at..at + 2 * lane_count]
-    for k in 0..lane_count {
-      wrong[k] = if bits -% numbers[k] > numbers[size + k] { 1 } else { wrong[k] }
-    }
-
-    at += 2 * size
-  }
-
   var passed: u8 = 0
   for k in 0..lane_count {
     passed |= if wrong[k] == 0 { u8(1) << k } else { 0 }
+  }
+
+  for field in panel.fields.of(@fields) {
+    bits = field.from(record)
+    numbers = @numbers[at..at + 2 * lane_count]
+    var inside: u8 = 0
+    for k in 0..lane_count {
+      inside |= if bits -% numbers[k] <= numbers[size + k] { u8(1) << k } else { 0 }
+    }
+
+    passed &= inside
+    at += 2 * size
   }
 
   (u32(passed) | (u32(1) << size)).trailing_zeros()

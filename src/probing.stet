@@ -108,7 +108,7 @@ fn Prober.narrow_to_first_options(edit self, tests: Section) {
 fn Prober.probe(edit self) -> Finding {
   if @probes_left == 0 { return :unsure }
   @probes_left -= 1
-  winner = u32(@graph.winner(@record) else return :won)
+  winner = @graph.winner(@record) else return :won
   if @terms.terms[winner].case >= @case { return :won }
 
   (mark, first_blamed) = (@trail.size, @blamed.size)

@@ -35,7 +35,7 @@ pub data Sieves {
 }
 
 // Returns the position of the first term that passes, or the sieve's size if none does.
-pub inline fn Sieves.first_passing(self, sieve: Sieve, record: [u8]) -> Int {
+pub simd fn Sieves.first_passing(self, sieve: Sieve, record: [u8]) -> Int {
   first = if sieve.stride <= 8 { @sift<8>(sieve, record) } else { @sift<16>(sieve, record) }
   min(first, Int(sieve.size))
 }
