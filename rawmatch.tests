@@ -1,4 +1,5 @@
 import ./src/graph { Step }
+import ./src/sieve { Lookup }
 import ./src/word { Load }
 import ./tests/generator { Generator, Widths }
 import ./tests/model
@@ -9,31 +10,33 @@ fn loads_of(graph: Graph, step: Step) -> List<Load> {
   match step {
     :branch(branch) => [Load { offset: branch.offset, mask: branch.mask }]
     :panel(panel) => {
-      var loads = copy panel.fields.of(graph.panels.fields)
-      for i, offset in panel.words.of(graph.panels.offsets) {
-        masks = graph.panels.numbers[panel.first_number..].chunk(2 * i, panel.size)
-        for mask in masks { loads.push(Load { offset, mask }) }
-      }
-
-      loads
-    }
-    :sieve(sieve) => {
-      var loads = sieve.constants.of(graph.sieves.constants).map(lookup => lookup.load)
-      for lookup in sieve.intervals.of(graph.sieves.intervals) { loads.push(lookup.load) }
-      for lookup in sieve.bytes.of(graph.sieves.bytes) {
-        var mask = 0
-        for byte in 0..256 {
-          for bit in 0..8 {
-            if lookup.classes[byte] != lookup.classes[byte ^ (1 << bit)] { mask |= 1 << bit }
+      var loads = List<Load>()
+      for round in panel.rounds.of(graph.panels.rounds) {
+        loads.push(round.field.load)
+        for word in [round.words.0, round.words.1] {
+          for mask in graph.panels.numbers[word.first_number..][..panel.size] {
+            loads.push(Load { offset: word.load.offset, mask })
           }
         }
-
-        loads.push(Load { offset: lookup.offset, mask: u64(mask) })
       }
 
       loads
     }
+    :sieve(number) => graph.sieves[number].lookups.map(load_of)
   }
+}
+
+// A byte is looked up whole, so its mask is the bits that can change its class.
+fn load_of(lookup: Lookup) -> Load {
+  :byte(classes) = lookup.classifier else return lookup.load
+  var mask = 0
+  for byte in 0..256 {
+    for bit in 0..8 {
+      if classes.value[byte] != classes.value[byte ^ (1 << bit)] { mask |= 1 << bit }
+    }
+  }
+
+  Load { offset: lookup.load.offset, mask: u64(mask) }
 }
 
 // This is stronger than the answer being right. If contents were ever compared before their tag, or
@@ -56,7 +59,7 @@ test "no comparison looks at padding or an inactive alternative" (seed: Int, wid
             continue
           }
           :panel(panel) => graph.panels.first_passing(panel, record)
-          :sieve(sieve) => graph.sieves.first_passing(sieve, record)
+          :sieve(number) => graph.sieves[number].first_passing(record)
         }
 
         node = graph.nodes[Size.of(graph.links[node.first + passing].node) else break]
@@ -84,6 +87,6 @@ test "panels are padded to the same length" {
     body("say", :starts_with([1])),
   ]).graph
   for node in graph.nodes {
-    if node.step is :panel(panel) { expect panel.words.size() == 1 and panel.fields.size() == 1 }
+    if node.step is :panel(panel) { expect panel.rounds.size() == 1 }
   }
 }

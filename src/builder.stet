@@ -10,7 +10,7 @@
 import ./decisions { Decision, Decisions, Edge, Target }
 import ./panel { Lane, PanelMaker, count_ways, lane_count }
 import ./section { Section }
-import ./sieve { most_terms }
+import ./sieve { Sieve, most_terms }
 import ./sieve_maker { SieveMaker }
 import ./terms { Terms, Test }
 
@@ -39,7 +39,8 @@ type Builder {
   edges: List<Edge> = [],
   targets: List<Target> = [],
   panels: PanelMaker = PanelMaker {},
-  sieves: SieveMaker = SieveMaker {},
+  sieves: List<Sieve> = [],
+  sieve_maker: SieveMaker = SieveMaker {},
 }
 
 // Returns the decisions, and for each list of terms the one that finds the first that holds.
@@ -58,10 +59,7 @@ pub fn build_all(terms: Terms, lists: [List<Section>]) -> (Decisions, List<u32>)
   })
 
   Builder { decisions, edges, targets, panels, sieves, .. } = take builder
-  (
-    Decisions { all: decisions, edges, targets, panels: panels.panels, sieves: sieves.sieves },
-    roots,
-  )
+  (Decisions { all: decisions, edges, targets, panels, sieves }, roots)
 }
 
 fn Builder.summarize(edit self, term: Size) {

@@ -11,53 +11,52 @@ pub type Shift = u8 where 32 <= it < 64
 
 pub fn hash(bits: u64, multiplier: u64, shift: Shift) -> Int { Int((bits *% multiplier) >> shift) }
 
-pub data Entry { key: u64, value: u32 }
+type Entry { key: u64, position: u32 }
 
-pub data Table { multipliers: [u64; 2], first_entry: u32, missing: u32, shift: Shift }
+pub type Table { multipliers: (u64, u64), entries: List<Entry>, key_count: u32, shift: Shift }
 
-pub inline fn Table.find(self, entries: [Entry], key: u64) -> u32 {
-  first = entries[@first_entry + hash(key, @multipliers[0], @shift)]
-  second = entries[@first_entry + hash(key, @multipliers[1], @shift)]
-  otherwise = if second.key == key { second.value } else { @missing }
-  if first.key == key { first.value } else { otherwise }
+// Returns a key's position, or the number of keys if it isn't one of them.
+pub inline fn Table.find(self, key: u64) -> u32 {
+  first = @entries[hash(key, @multipliers.0, @shift)]
+  second = @entries[hash(key, @multipliers.1, @shift)]
+  otherwise = if second.key == key { second.position } else { @key_count }
+  if first.key == key { first.position } else { otherwise }
 }
 
 // The keys have to differ. Returns none in the rare case that no hash that was tried fits them.
-pub fn add_table(edit entries: List<Entry>, listed: [Entry], missing: u32) -> Table? {
-  require listed.size > 0
+pub fn Table.of(keys: [u64]) -> Table? {
+  require keys.size > 0
 
-  start = entries.size
   var multiplier = golden
   for attempt in 0..attempts {
-    bits = u64(2 * listed.size - 1).bit_width() + attempt / 3
-    multipliers = [multiplier, multiplier *% golden]
-    multiplier = multipliers[1] *% golden
-    table = Table { multipliers, first_entry: u32(start), missing, shift: u8(64 - bits) }
-
-    // A spare slot repeats the first entry, which can't give a wrong answer.
-    entries.grow_by(1 << bits, listed[0])
-    if table.insert_all(edit entries[start..], listed) { return table }
-    entries.truncate(start)
+    shift = u8(64 - u64(2 * keys.size - 1).bit_width() - attempt / 3)
+    multipliers = (multiplier, multiplier *% golden)
+    multiplier = multipliers.1 *% golden
+    entries = place_all(keys, multipliers, shift) else continue
+    return Table { multipliers, entries, key_count: u32(keys.size), shift }
   }
 
   none
 }
 
-fn Table.insert_all(self, edit slots: [Entry], listed: [Entry]) -> Bool {
+fn place_all(keys: [u64], multipliers: (u64, u64), shift: Shift) -> List<Entry>? {
+  // A spare slot repeats the first entry, which can't give a wrong answer.
+  var slots = List.filled(1 << (64 - shift), Entry { key: keys[0], position: 0 })
   var is_used = List.filled(slots.size, false)
-  for entry in listed {
-    var homeless = entry, evictions = 0, at = hash(entry.key, @multipliers[0], @shift)
+  for position, key in keys {
+    var homeless = Entry { key, position: u32(position) }
+    var evictions = 0, at = hash(key, multipliers.0, shift)
     while is_used[at] {
-      if evictions == most_evictions { return false }
+      if evictions == most_evictions { return none }
       evictions += 1
       homeless = replace(edit slots[at], homeless)
-      first = hash(homeless.key, @multipliers[0], @shift)
-      at = if at == first { hash(homeless.key, @multipliers[1], @shift) } else { first }
+      first = hash(homeless.key, multipliers.0, shift)
+      at = if at == first { hash(homeless.key, multipliers.1, shift) } else { first }
     }
 
     slots[at] = homeless
     is_used[at] = true
   }
 
-  true
+  slots
 }

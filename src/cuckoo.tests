@@ -1,13 +1,11 @@
 import random
 
 fn check_table(keys: [u64]) -> Table? {
-  var entries: List<Entry> = [Entry { key: 0, value: 7 }]
-  listed = List.filled_by(keys.size, i => Entry { key: keys[i], value: u32(i) })
-  table = try add_table(edit entries, listed, u32(keys.size))
+  table = try Table.of(keys)
   positions = Set.of(keys)
   for near in keys {
     for key in [near -% 1, near, near +% 1, near ^ (1 << 40), 0] {
-      expect table.find(entries, key) == (positions.position(key) else keys.size)
+      expect table.find(key) == (positions.position(key) else keys.size)
     }
   }
 

@@ -1,8 +1,8 @@
 // The decision graph while it's being built.
 
-import ./panel { Panel, Panels }
+import ./panel { Panel, PanelMaker }
 import ./section { Section }
-import ./sieve { Sieve, Sieves }
+import ./sieve { Sieve }
 import ./word { Word }
 
 // Notes an answer, goes on to a decision, or does both. A walk gives the lowest answer that it
@@ -24,21 +24,18 @@ pub data Edge { tag: u64, decision: u32 }
 
 // A branch has its edges, and the decision for any other tag. The others have their targets, of
 // which the last is for when no term passes.
-pub type Decision = branch(Word, Section, u32) | panel(Panel, Section) | sieve(Sieve, Section)
-
-pub fn Decision.load_count(self) -> Int {
-  match self {
-    :branch(_, _, _) => 1
-    :panel(panel, _) => panel.words.size() + panel.fields.size()
-    :sieve(sieve, _) => sieve.bytes.size() + sieve.constants.size() + sieve.intervals.size()
-  }
-}
+pub type Decision = branch(Word, Section, u32) | panel(Panel, Section) | sieve(u32, Section)
 
 // A decision's number is its position, and it only leads to decisions with lower numbers.
 pub data Decisions {
   all: List<Decision>,
   edges: List<Edge>,
   targets: List<Target>,
-  panels: Panels,
-  sieves: Sieves,
+  panels: PanelMaker,
+  sieves: List<Sieve>,
+}
+
+pub fn Decisions.load_count(self) -> Int {
+  branches = @all.count(decision => decision is :branch(_, _, _))
+  branches + @panels.column_count + @sieves.sum(sieve => sieve.lookups.size)
 }

@@ -8,7 +8,7 @@ import hint
 import ./cuckoo { Shift, hash }
 import ./panel { Panel, Panels }
 import ./section { Section }
-import ./sieve { Sieve, Sieves }
+import ./sieve { Sieve }
 import ./word { word_size }
 
 pub const no_term: u32 = 0xffff_ffff
@@ -23,7 +23,7 @@ pub data Branch { offset: Size, mask: u64, multiplier: u64, spilled: u32, shift:
 
 pub fn Branch.table_size(self) -> Int { Int(u64.max_value() >> @shift) + 1 }
 
-pub type Step = branch(Branch) | panel(Panel) | sieve(Sieve)
+pub type Step = branch(Branch) | panel(Panel) | sieve(u32)
 
 // A branch's table holds whole nodes, which saves a load at each level, and `tag` is the one that
 // leads there. `first` is where a branch's table starts, or else where the links start. There's one
@@ -38,7 +38,7 @@ pub data Graph {
   nodes: List<Node>,
   links: List<Link>,
   panels: Panels,
-  sieves: Sieves,
+  sieves: List<Sieve>,
   root: u32,
   choosers: List<u32>,
 }
@@ -92,7 +92,7 @@ pub inline fn Graph.next_link(self, start: Size, record: [u8]) -> Size {
         @links.prefetch(node.first)
         return node.first + @panels.first_passing(panel, record)
       }
-      :sieve(sieve) => return node.first + @sieves.first_passing(sieve, record)
+      :sieve(number) => return node.first + @sieves[number].first_passing(record)
     }
   }
 }

@@ -1,49 +1,30 @@
-// Finds which of some intervals holds a value, by comparing it with a whole vector of ends at a
-// time.
+// Finds which of some intervals holds a value, by comparing it with a whole vector of ends, and
+// then with another. It's slower than a ruler, but doesn't mind how the ends are spread.
 
-import masks
+// The ends are in rungs of n, and `top` has the last of each. Spare places hold the largest value.
+pub type Ladder<T: Ordered + Plain, n> { top: [T; n], rungs: [[T; n]; n + 1] }
 
-const rung_size = 16
-
-// The ends are in a tree, whose levels lie one after the other. Every ladder has at least two
-// levels, so that most searches take the same steps.
-pub data Ladder { first_end: u32, extra_levels: u8 }
-
-// `ends` has the last value of each interval but the last, in order.
-pub fn add_ladder(edit all_ends: List<u64>, ends: [u64]) -> Ladder {
-  first_end = u32(all_ends.size)
-  var step = rung_size, extra_levels: u8 = 0
-  while ends.size >= step * (rung_size + 1) {
-    step *= rung_size
-    extra_levels += 1
-  }
-
-  var level_size = rung_size
-  while step > 1 {
-    for i in 1..=level_size { all_ends.push(ends.get(i * step - 1) else u64.max_value()) }
-    step /= rung_size
-    level_size = rung_size * (level_size + 1)
-  }
-
-  all_ends.extend(ends)
-  all_ends.grow_by(rung_size - ends.size % rung_size, u64.max_value())
-  Ladder { first_end, extra_levels }
+// `ends` has the last value of each interval but the last, in order. Returns none if they don't
+// fit.
+pub fn Ladder.of(ends: [T], largest: T) -> Ladder<T, n>? {
+  if ends.size > n * (n + 1) { return none }
+  var ladder = Ladder<T, n> { top: [largest; n], rungs: [[largest; n]; n + 1] }
+  for i, end in ends { ladder.rungs[i / n][i % n] = end }
+  for i in 0..n { ladder.top[i] = ladder.rungs[i][n - 1] }
+  ladder
 }
 
 // Returns how many of the ends are below a value.
-pub inline fn Ladder.rank(self, all_ends: [u64], value: u64) -> Int {
-  var level = Int(@first_end), level_size = rung_size
-  var rank = count_below(all_ends, level, value)
-  for _ in 0..@extra_levels {
-    level += level_size
-    level_size = rung_size * (level_size + 1)
-    rank = rung_size * rank + count_below(all_ends, level + rung_size * rank, value)
-  }
-
-  rung_size * rank + count_below(all_ends, level + level_size + rung_size * rank, value)
+pub inline fn Ladder.rank(self, value: T) -> Int {
+  rung = count_below(@top, value)
+  n * rung + count_below(@rungs[rung], value)
 }
 
-inline fn count_below(all_ends: [u64], at: Int, value: u64) -> Int {
-  rung = all_ends[at..at + rung_size]
-  masks.bitmask_x16(k => rung[k] < value).count_ones()
+inline fn count_below<T: Ordered + Plain, n>(ends: [T; n], value: T) -> Int {
+  var below: u32 = 0
+  for k in 0..n {
+    below |= if ends[k] < value { u32(1) << k } else { 0 }
+  }
+
+  below.count_ones()
 }

@@ -52,10 +52,10 @@ fn Builder.test_values(edit self, rows: [Row], last: Target, fallback: Target) -
     }
 
     if lanes.size > most_lanes {
-      sieve = @sieves.add(@terms, rows.map(each => each.term))
+      @sieves.push(@sieve_maker.make(@terms, rows.map(each => each.term)))
       targets = rows.map(each => each.target)
       targets[rows.size - 1] = last
-      return @add(:sieve(sieve, @add_targets(targets, fallback)))
+      return @add(:sieve(u32(@sieves.size - 1), @add_targets(targets, fallback)))
     }
   }
 

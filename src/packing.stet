@@ -2,9 +2,8 @@
 
 import ./cuckoo { golden, hash }
 import ./decisions { Decisions, Edge, Target }
-import ./evening { even_out }
 import ./graph { Branch, Graph, Link, Node }
-import ./word { Word }
+import ./word { Word, word_size }
 
 // How many multipliers are tried, for each size of table, on tags that are too sparse for a plain
 // index.
@@ -12,13 +11,17 @@ const hash_attempts = 32
 
 // The first root is the graph's own, and the rest are its choosers.
 pub fn pack(take decisions: Decisions, record_size: Size, roots: [u32], of_term: [Link]) -> Graph {
-  load_count = decisions.all.sum(decision => decision.load_count())
-  even_out(edit decisions)
+  load_count = decisions.load_count()
+  rounds = decisions.panels.usual_rounds()
   var draft = Draft {}, links = List<Link>()
   for decision in decisions.all {
     node = match decision {
       :branch(word, edges, otherwise) => draft.add_table(word, edges.of(decisions.edges), otherwise)
-      :panel(panel, _) => Node { first: u32(links.size), step: :panel(panel) }
+      :panel(panel, _) => {
+        var padded = panel
+        decisions.panels.pad(edit padded, rounds)
+        Node { first: u32(links.size), step: :panel(padded) }
+      }
       :sieve(sieve, _) => Node { first: u32(links.size), step: :sieve(sieve) }
     }
 
@@ -30,14 +33,12 @@ pub fn pack(take decisions: Decisions, record_size: Size, roots: [u32], of_term:
   }
 
   starts = roots.map(root => u32(draft.node_for(root)))
-  decisions.panels.finish()
-  decisions.sieves.finish()
   Graph {
     record_size,
     load_count,
     nodes: take draft.nodes,
     links,
-    panels: take decisions.panels,
+    panels: (take decisions.panels).finish(max(record_size, word_size)),
     sieves: take decisions.sieves,
     root: starts[0],
     choosers: copy starts[1..],

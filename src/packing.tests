@@ -1,19 +1,18 @@
 import random
-import ./panel { Panel, Panels }
+import ./panel { Panel, PanelMaker }
 import ./section { Section }
-import ./sieve { Sieves }
 
 // Packs a branch, tries the values at and beside its tags, and returns it.
 fn packed(tags: Set<u64>) -> Branch {
   count = tags.size
-  empty = Panel { words: Section {}, fields: Section {}, first_number: 0, size: 0 }
+  empty = Panel { rounds: Section {}, size: 0 }
   whole_word = Word { offset: 0, order: :little, mask: u64.max_value() }
   var decisions = Decisions {
     all: List.filled_by(count + 1, i => :panel(empty, Section(i, i + 1))),
     edges: List.filled_by(count, i => Edge { tag: tags.key_at(i), decision: u32(i) }),
     targets: List.filled_by(count, i => Target { answer: u32(i) }) + [Target {}],
-    panels: Panels {},
-    sieves: Sieves {},
+    panels: PanelMaker {},
+    sieves: [],
   }
 
   decisions.all.push(:branch(whole_word, Section(0, count), u32(count)))

@@ -5,51 +5,66 @@
 
 import ./section { Section }
 import ./terms { Range, Terms }
-import ./word { Load, Word }
+import ./word { Load, Word, word_size }
 
 pub const lane_count = 8
 
 pub type LaneCount = u8 where it <= lane_count
 
-// Its columns are `words` and then `fields`. Each has two numbers for each of its `size` lanes.
-pub data Panel { words: Section, fields: Section, first_number: u32, size: LaneCount }
+// Panels that are longer than this don't make the others longer.
+const most_padded_rounds = 3
+
+pub data Panel { rounds: Section, size: LaneCount }
+
+// Compares two words with constants, and one field with ranges. One or two rounds do for most
+// panels, so a processor seldom has to guess how many there are.
+pub data Round { words: (Column, Column) = (Column {}, Column {}), field: Column = Column {} }
+
+// A load, and where its numbers start. A word has a mask for each lane and then a value for each,
+// and a field has the ranges' lows and then their spans. Every lane passes the default.
+pub data Column { load: Load = Load {}, first_number: u32 = 0 }
 
 // Only the lanes in use are stored. A vector reads on into what follows, and ignores those results.
-pub data Panels {
-  offsets: List<Size> = [],  // A word's numbers are its masks and then its values.
-  fields: List<Load> = [],   // A field's numbers are its ranges' lows and then their spans.
-  numbers: List<u64> = [],
+// `reach` is how many bytes a record needs.
+pub data Panels { reach: Size, rounds: List<Round>, numbers: List<u64> }
+  where every round in rounds {
+    round.words.0.fits(reach, numbers.size)
+      and round.words.1.fits(reach, numbers.size)
+      and round.field.fits(reach, numbers.size)
+  }
+
+fn Column.fits(self, reach: Size, number_count: Size) -> Bool {
+  @load.offset + word_size <= reach and Int(@first_number) + 2 * lane_count <= number_count
 }
 
 // Returns the first lane that passes, or the panel's size if none does.
 pub simd fn Panels.first_passing(self, panel: Panel, record: [u8]) -> Int {
+  require record.size >= @reach, panel.rounds.end <= @rounds.size
+  claim 0 <= result <= panel.size
+
   size = Int(panel.size)
-  var wrong = [u64(0); lane_count], at = Int(panel.first_number)
-  for offset in panel.words.of(@offsets) {
-    bits = record.load_le64(offset)
-    numbers = @numbers[at..at + 2 * lane_count]
-    for k in 0..lane_count { wrong[k] |= (bits & numbers[k]) ^ numbers[size + k] }
-    at += 2 * size
-  }
-
-  var passed: u8 = 0
-  for k in 0..lane_count {
-    passed |= if wrong[k] == 0 { u8(1) << k } else { 0 }
-  }
-
-  for field in panel.fields.of(@fields) {
-    bits = field.from(record)
-    numbers = @numbers[at..at + 2 * lane_count]
-    var inside: u8 = 0
+  var passed: u8 = 0xff
+  for i in panel.rounds.start..panel.rounds.end {
+    round: read Round = @rounds[i]
+    (first, second) = (round.words.0, round.words.1)
+    (a, b, c) = (Int(first.first_number), Int(second.first_number), Int(round.field.first_number))
+    (x, y) = (record.load_le64(first.load.offset), record.load_le64(second.load.offset))
+    z = round.field.load.from(record)
+    var equal: u8 = 0, inside: u8 = 0
     for k in 0..lane_count {
-      inside |= if bits -% numbers[k] <= numbers[size + k] { u8(1) << k } else { 0 }
+      wrong = ((x & @numbers[a + k]) ^ @numbers[a + size + k])
+        | ((y & @numbers[b + k]) ^ @numbers[b + size + k])
+      equal |= if wrong == 0 { u8(1) << k } else { 0 }
     }
 
-    passed &= inside
-    at += 2 * size
+    for k in 0..lane_count {
+      inside |= if z -% @numbers[c + k] <= @numbers[c + size + k] { u8(1) << k } else { 0 }
+    }
+
+    passed &= equal & inside
   }
 
-  (u32(passed) | (u32(1) << size)).trailing_zeros()
+  min(u32(passed).trailing_zeros(), size)
 }
 
 // A term takes a lane for each way to pick one range from each of its tests.
@@ -70,7 +85,10 @@ type Demand { lane: Int, word: Word, low: u64, high: u64 }
 
 // Adds panels, and keeps its scratch space from one to the next.
 pub data PanelMaker {
-  panels: Panels = Panels {},
+  rounds: List<Round> = [],
+  numbers: List<u64> = List.filled(2 * lane_count, u64(0)),  // These are the default column's.
+  column_count: Size = 0,
+  lanes_by_rounds: [Int; most_padded_rounds + 1] = [0; most_padded_rounds + 1],
   constants: List<Demand> = [],
   ranges: List<Demand> = [],
 }
@@ -91,17 +109,17 @@ pub fn PanelMaker.add(edit self, terms: Terms, lanes: [Lane]) -> Panel {
     }
   }
 
-  first_number = u32(@panels.numbers.size)
-  words = @panels.add_words(edit @constants, lanes.size)
-  fields = @panels.add_fields(edit @ranges, lanes.size)
-  Panel { words, fields, first_number, size: u8(lanes.size) }
+  start = @rounds.size
+  @add_words(start, lanes.size)
+  @add_fields(start, lanes.size)
+  if edit @lanes_by_rounds.get(@rounds.size - start) is some(count) { count += lanes.size }
+  Panel { rounds: Section(start, @rounds.size), size: u8(lanes.size) }
 }
 
-// A range that only fixes a scalar's upper bits, as a prefix does, is a constant in those bits.
+// A prefix is a constant in the bits that it fixes.
 inline fn PanelMaker.note(edit self, lane: Int, word: Word, range: Range) {
   (low, high) = (word.bits_of(range.low), word.bits_of(range.high))
-  free = range.high - range.low
-  if free & (range.low | (free + 1)) == 0 {
+  if range.is_prefix() {
     @constants.push(Demand {
       lane,
       word: Word { ..word, mask: word.mask ^ (high - low) },
@@ -113,72 +131,69 @@ inline fn PanelMaker.note(edit self, lane: Int, word: Word, range: Range) {
   }
 }
 
-fn Panels.add_words(edit self, edit constants: [Demand], size: Size) -> Section {
-  constants.sort_by(constant => constant.word.offset)
-  start = @offsets.size
-  var offset: Size = 0
-  for i, constant in constants {
-    word = constant.word
-    if i == 0 or not word.is_within_reach(offset) {
-      offset = word.offset
-      @offsets.push(offset)
-      @numbers.grow_by(2 * size, 0)
+fn PanelMaker.add_words(edit self, first_round: Size, size: Size) {
+  @constants.sort_by(constant => constant.word.offset)
+  var column = Column {}, count = 0
+  for i in 0..@constants.size {
+    Demand { lane, word, low, .. } = copy @constants[i]
+    if count == 0 or not word.is_within_reach(column.load.offset) {
+      column = @add_column(Load { offset: word.offset }, first_round + count / 2, size)
+      edit words = @rounds[first_round + count / 2].words
+      if count % 2 == 0 { words.0 = column } else { words.1 = column }
+      count += 1
     }
 
-    at = @numbers.size - 2 * size + constant.lane
-    @numbers[at] |= word.seen_from(offset, word.mask)
-    @numbers[at + size] |= word.seen_from(offset, constant.low)
-  }
-
-  Section(start, @offsets.size)
-}
-
-fn Panels.add_fields(edit self, edit ranges: [Demand], size: Size) -> Section {
-  ranges.sort_by(range => range.word.first_bit())
-  start = @fields.size
-  for i, range in ranges {
-    if i == 0 or range.word != ranges[i - 1].word { @add_open_field(range.word.as_load(), size) }
-    at = @numbers.size - 2 * size + range.lane
-    @numbers[at] = range.low
-    @numbers[at + size] = range.high - range.low
-  }
-
-  Section(start, @fields.size)
-}
-
-// Adds a field that every lane passes.
-fn Panels.add_open_field(edit self, load: Load, size: Size) {
-  @fields.push(load)
-  @numbers.grow_by(size, 0)
-  @numbers.grow_by(size, u64.max_value())
-}
-
-// Copies a panel from elsewhere, with at least this many words and fields.
-pub fn Panels.add_padded(
-  edit self,
-  source: Panels,
-  panel: Panel,
-  words: Int,
-  fields: Int,
-) -> Panel {
-  size = Int(panel.size)
-  (first_word, first_field, first_number) = (@offsets.size, @fields.size, @numbers.size)
-  middle = panel.first_number + 2 * size * panel.words.size()
-  @offsets.extend(panel.words.of(source.offsets))
-  @numbers.extend(source.numbers[panel.first_number..middle])
-  @offsets.grow_to(first_word + words, 0)
-  @numbers.grow_to(first_number + 2 * size * words, 0)
-
-  @fields.extend(panel.fields.of(source.fields))
-  @numbers.extend(source.numbers[middle..middle + 2 * size * panel.fields.size()])
-  for _ in panel.fields.size()..fields { @add_open_field(Load {}, size) }
-  Panel {
-    words: Section(first_word, @offsets.size),
-    fields: Section(first_field, @fields.size),
-    first_number: u32(first_number),
-    size: panel.size,
+    @numbers[column.first_number + lane] |= word.seen_from(column.load.offset, word.mask)
+    @numbers[column.first_number + lane + size] |= word.seen_from(column.load.offset, low)
   }
 }
 
-// Call this after the last panel, so that a vector has something to read beyond it.
-pub fn Panels.finish(edit self) { @numbers.grow_by(2 * lane_count, 0) }
+fn PanelMaker.add_fields(edit self, first_round: Size, size: Size) {
+  @ranges.sort_by(range => range.word.first_bit())
+  var column = Column {}, round = first_round
+  for i in 0..@ranges.size {
+    Demand { lane, word, low, high } = copy @ranges[i]
+    if word.as_load() != column.load {
+      column = @add_column(word.as_load(), round, size)
+      @numbers.last_items(size).fill(u64.max_value())
+      @rounds[round].field = column
+      round += 1
+    }
+
+    @numbers[column.first_number + lane] = low
+    @numbers[column.first_number + lane + size] = high - low
+  }
+}
+
+fn PanelMaker.add_column(edit self, load: Load, round: Size, size: Size) -> Column {
+  @column_count += 1
+  @rounds.grow_to(round + 1, Round {})
+  @numbers.grow_by(2 * size, 0)
+  Column { load, first_number: u32(@numbers.size - 2 * size) }
+}
+
+// Returns a number of rounds that's enough for nine in ten of the lanes so far.
+pub fn PanelMaker.usual_rounds(self) -> Int {
+  var uncovered = @lanes_by_rounds.sum(), count = 0
+  allowed = uncovered / 10
+  for lanes in @lanes_by_rounds {
+    uncovered -= lanes
+    if uncovered > allowed { count += 1 }
+  }
+
+  count
+}
+
+// A wrong guess about a loop's length costs a processor more than a spare round does.
+pub fn PanelMaker.pad(edit self, edit panel: Panel, rounds: Int) {
+  if panel.rounds.size() >= rounds { return }
+  start = @rounds.size
+  for i in panel.rounds.start..panel.rounds.end { @rounds.push(@rounds[i]) }
+  @rounds.grow_to(start + rounds, Round {})
+  panel.rounds = Section(start, @rounds.size)
+}
+
+pub fn PanelMaker.finish(take self, reach: Size) -> Panels {
+  @numbers.grow_by(2 * lane_count, 0)
+  Panels { reach, rounds: take @rounds, numbers: take @numbers }
+}

@@ -13,10 +13,10 @@ test "a panel finds the first term that holds" (seed: Int, size: LaneCount) {
   terms = lower(layout, cases).out
   panel = maker.add(terms, lanes)
   _ = maker.add(terms, lanes.reversed())  // The first panel's vectors read on into this one.
-  maker.panels.finish()
+  panels = maker.finish(layout.size())
   for _ in 0..50 {
     record = generator.record(layout, cases)
-    expect maker.panels.first_passing(panel, record)
+    expect panels.first_passing(panel, record)
       == (model.first_match(layout, cases, record) else size)
   }
 }
@@ -26,5 +26,5 @@ test "neighboring constants are compared eight bytes at a time" {
   pattern: Pattern = :fields(List.filled_by(count, i => ("f{i}", Pattern.equals(i))).reversed())
   var maker = PanelMaker {}
   panel = maker.add(lower(byte_fields(count), [pattern]).out, [Lane { term: 0, way: 0 }])
-  expect panel.words.size() == count.ceil_div(8) and panel.fields.size() == 0
+  expect maker.column_count == count.ceil_div(8) and panel.rounds.size() == count.ceil_div(16)
 }

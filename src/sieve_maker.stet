@@ -1,65 +1,47 @@
 // Works out a sieve's lookups and bitmaps.
 
-import ./cuckoo { Entry, add_table }
-import ./ladder { add_ladder }
+import ./cuckoo { Table }
+import ./ladder { Ladder }
+import ./ruler { Ruler }
 import ./section { Section }
-import ./sieve { ByteLookup, ConstantLookup, IntervalLookup, Sieve, Sieves, most_terms }
+import ./sieve { Classifier, Lookup, Sieve, most_terms, vector_size }
 import ./terms { Range, Terms, join_from }
+import ./word { Load, Word }
 
 // The term at a position in the sieve holds a scalar to some ranges.
 type Use { position: u32, ranges: Section }
 
-// At this value, a term starts or stops passing.
-type Flip { value: u64, position: u32 }
-
-// Adds sieves, and keeps its scratch space from one to the next.
-pub data SieveMaker {
-  sieves: Sieves = Sieves {},
-  uses: List<List<Use>> = [],   // Of each scalar.
-  indifferent: List<u64> = [],  // The bitmap of the terms that don't test the current scalar.
-  flips: List<Flip> = [],
-  joined: List<Range> = [],
-  keys: Map<u64, u32> = Map(),
-}
+// Makes sieves, and keeps its list for each scalar from one to the next.
+pub data SieveMaker { uses: List<List<Use>> = [] }
 
 // The sieve tests the terms' values, and leaves their tags and choices to other steps.
-pub fn SieveMaker.add(edit self, terms: Terms, listed: [u32]) -> Sieve {
+pub fn SieveMaker.make(edit self, terms: Terms, listed: [u32]) -> Sieve {
   require 1 <= listed.size <= most_terms
 
-  (bytes, constants, intervals) =
-    (@sieves.bytes.size, @sieves.constants.size, @sieves.intervals.size)
-  var in_bytes = List<u32>()
+  stride = listed.size.ceil_div(64)
+  var lookups = List<Lookup>(), in_bytes = List<Intervals>()
   for scalar in @collect_uses(terms, listed) {
-    word = terms.word(scalar)
-    if word.is_in_one_byte() {
-      in_bytes.push(scalar)
-      continue
-    }
-
-    @note_indifferent(scalar, listed.size)
-    if not @add_constants(terms, scalar) {
-      first_bitmap = u32(@sieves.bitmaps.size)
-      ends = @sweep(terms, scalar).map(end => word.bits_of(end))
-      ladder = add_ladder(edit @sieves.ends, ends)
-      @sieves.intervals.push(IntervalLookup { load: word.as_load(), ladder, first_bitmap })
+    column = Column { word: terms.word(scalar), uses: @uses[scalar], ranges: terms.ranges, stride }
+    if column.word.is_in_one_byte() {
+      in_bytes.push(column.intervals())
+    } else if column.constant_lookup() is some(lookup) {
+      lookups.push(lookup)
+    } else {
+      lookups.push(column.intervals().into_lookup())
     }
 
     @uses[scalar].clear()
   }
 
-  for scalar in in_bytes.sorted_by(each => terms.word(each).first_bit()) {
-    @note_indifferent(scalar, listed.size)
-    @add_to_byte(terms, scalar, bytes)
-    @uses[scalar].clear()
+  in_bytes.sort_by(each => each.word.first_bit())
+  for neighbors in in_bytes.chunks_by(each => each.word.first_bit() / 8) {
+    lookups.push(byte_lookup(neighbors, stride))
   }
 
-  Sieve {
-    bytes: Section(bytes, @sieves.bytes.size),
-    constants: Section(constants, @sieves.constants.size),
-    intervals: Section(intervals, @sieves.intervals.size),
-    size: u16(listed.size),
-    stride: u8(listed.size.ceil_div(64)),
-  }
+  // The slowest start first. And sieves with the same kinds of lookup then take the same path.
+  lookups.sort_by(lookup => lookup.classifier.speed())
+  for edit lookup in lookups { lookup.bitmaps.grow_by(vector_size(stride) - stride, 0) }
+  Sieve { lookups, size: u16(listed.size), stride: u8(stride) }
 }
 
 // Returns the scalars that are used.
@@ -77,99 +59,110 @@ fn SieveMaker.collect_uses(edit self, terms: Terms, listed: [u32]) -> List<u32> 
   scalars
 }
 
-fn SieveMaker.note_indifferent(edit self, scalar: Size, size: Size) {
-  @indifferent.clear()
-  @indifferent.grow_by(size.ceil_div(64), u64.max_value())
-  for use in @uses[scalar] { @indifferent[use.position / 64] ^= bit(use.position) }
-}
+// All that a sieve's terms ask of one integer.
+type Column { word: Word, uses: [Use], ranges: [Range], stride: Size }
 
 fn bit(position: u32) -> u64 { u64(1) << (position % 64) }
 
-// Adds a lookup if the scalar is only compared with constants, and says whether it did.
-fn SieveMaker.add_constants(edit self, terms: Terms, scalar: Size) -> Bool {
-  (word, start) = (terms.word(scalar), @sieves.bitmaps.size)
-  @sieves.bitmaps.extend(@indifferent)
-  @keys.clear()
-  for use in @uses[scalar] {
-    for range in use.ranges.of(terms.ranges) {
-      if not range.is_constant() {
-        @sieves.bitmaps.truncate(start)
-        return false
-      }
-
-      bitmap = @keys.get_or_insert(range.low, u32(@sieves.bitmaps.size))
-      if bitmap == @sieves.bitmaps.size { @sieves.bitmaps.extend(@indifferent) }
-      @sieves.bitmaps[bitmap + use.position / 64] |= bit(use.position)
-    }
-  }
-
-  entries = @keys.map((constant, bitmap) => Entry { key: word.bits_of(constant), value: bitmap })
-  table = add_table(edit @sieves.entries, entries, missing: u32(start)) else {
-    @sieves.bitmaps.truncate(start)
-    return false
-  }
-
-  @sieves.constants.push(ConstantLookup { load: word.as_load(), table })
-  true
+// Returns the bitmap of the terms that ask nothing.
+fn Column.indifferent(self) -> List<u64> {
+  var bitmap = List.filled(@stride, u64.max_value())
+  for use in @uses { bitmap[use.position / 64] ^= bit(use.position) }
+  bitmap
 }
 
-// Adds a bitmap for each interval of the scalar's values, and returns where all but the last end.
-fn SieveMaker.sweep(edit self, terms: Terms, scalar: Size) -> List<u64> {
-  largest = terms.word(scalar).largest_value()
-  @flips.clear()
-  for use in @uses[scalar] {
-    @joined.clear()
-    @joined.extend(use.ranges.of(terms.ranges))
-    join_from(edit @joined, 0)
-    for range in @joined {
-      @flips.push(Flip { value: range.low, position: use.position })
+// Returns none unless the integer is only compared with constants.
+fn Column.constant_lookup(self) -> Lookup? {
+  indifferent = @indifferent()
+  var keys = Map<u64, ()>(), bitmaps = List<u64>()
+  for use in @uses {
+    for range in use.ranges.of(@ranges) {
+      if not range.is_constant() { return none }
+      start = @stride * keys.position_or_insert(@word.bits_of(range.low), ())
+      if start == bitmaps.size { bitmaps.extend(indifferent) }
+      bitmaps[start + use.position / 64] |= bit(use.position)
+    }
+  }
+
+  bitmaps.extend(indifferent)
+  Lookup { load: @word.as_load(), classifier: :constants(try Table.of(keys.keys())), bitmaps }
+}
+
+// A bitmap for each interval of an integer's values, and where all but the last interval end.
+type Intervals { word: Word, ends: List<u64>, bitmaps: List<u64> }
+
+// At this value, a term starts or stops passing.
+type Flip { value: u64, position: u32 }
+
+fn Column.intervals(self) -> Intervals {
+  largest = @word.largest_value()
+  var flips = List<Flip>(), joined = List<Range>()
+  for use in @uses {
+    joined.clear()
+    joined.extend(use.ranges.of(@ranges))
+    join_from(edit joined, 0)
+    for range in joined {
+      flips.push(Flip { value: range.low, position: use.position })
       if range.high < largest {
-        @flips.push(Flip { value: range.high + 1, position: use.position })
+        flips.push(Flip { value: range.high + 1, position: use.position })
       }
     }
   }
 
-  @flips.sort_by(flip => flip.value)
-  var ends = List<u64>(), passing = copy @indifferent, start: u64 = 0
-  for flip in @flips {
+  flips.sort_by(flip => flip.value)
+  var found = Intervals { word: @word, ends: [], bitmaps: [] }
+  var passing = @indifferent(), start: u64 = 0
+  for flip in flips {
     if flip.value > start {
       start = flip.value
-      ends.push(start - 1)
-      @sieves.bitmaps.extend(passing)
+      found.ends.push(start - 1)
+      found.bitmaps.extend(passing)
     }
 
     passing[flip.position / 64] ^= bit(flip.position)
   }
 
-  @sieves.bitmaps.extend(passing)
-  ends
+  found.bitmaps.extend(passing)
+  found
 }
 
-// If the sieve's last lookup is of the same byte, each of its classes is split by this scalar.
-fn SieveMaker.add_to_byte(edit self, terms: Terms, scalar: Size, first_lookup: Size) {
-  (word, stride) = (terms.word(scalar), @indifferent.size)
-  offset = word.first_bit() / 8
-  if @sieves.bytes[first_lookup..].last()?.offset != offset {
-    first_bitmap = u32(@sieves.bitmaps.size)
-    @sieves.bytes.push(ByteLookup { offset, first_bitmap, classes: [0; 256] })
-    @sieves.bitmaps.grow_by(stride, u64.max_value())
+fn Intervals.into_lookup(take self) -> Lookup {
+  Lookup { load: @word.as_load(), classifier: @fastest_classifier(), bitmaps: take @bitmaps }
+}
+
+fn Intervals.fastest_classifier(self) -> Classifier {
+  unused_bits = @word.mask.trailing_zeros()
+  ends = @ends.map(end => @word.bits_of(end))
+  if take Ruler.of(ends, unused_bits) is some(ruler) { return :ruler(ruler) }
+  if @word.largest_value() <= u32.max_value()
+      and Ladder<u32, 32>.of(@ends.map(end => u32(end)), u32.max_value()) is some(ladder) {
+    return :narrow(Box.of(ladder), u8(unused_bits))
   }
 
-  start = @sieves.bitmaps.size
-  ends = @sweep(terms, scalar)
-  edit lookup = @sieves.bytes[@sieves.bytes.size - 1]
-  own = @sieves.bitmaps.split_off(start)
-  earlier = @sieves.bitmaps.split_off(lookup.first_bitmap)
-  for outer in 0..earlier.size by stride {
-    for inner in 0..own.size by stride {
-      for k in 0..stride { @sieves.bitmaps.push(earlier[outer + k] & own[inner + k]) }
+  if Ladder<u64, 16>.of(ends, u64.max_value()) is some(ladder) { return :wide(Box.of(ladder)) }
+  :search(ends)
+}
+
+// Makes one lookup for integers that share a byte, with a class for each combination of intervals.
+fn byte_lookup(neighbors: [Intervals], stride: Size) -> Lookup {
+  var load = Load { offset: neighbors[0].word.first_bit() / 8 }
+  var classes = [u8(0); 256], bitmaps = List.filled(stride, u64.max_value())
+  for own in neighbors {
+    earlier = bitmaps.take()
+    for outer in 0..earlier.size by stride {
+      for inner in 0..own.bitmaps.size by stride {
+        for k in 0..stride { bitmaps.push(earlier[outer + k] & own.bitmaps[inner + k]) }
+      }
+    }
+
+    var interval_of = [u8(0); 256]
+    for i, end in own.ends { interval_of[Int(end) + 1..].fill(u8(i + 1)) }
+    (shift, largest) = (own.word.first_bit() % 8, Int(own.word.largest_value()))
+    load.mask |= u64(largest << shift)
+    for byte, edit class in classes {
+      class = u8(Int(class) * (own.ends.size + 1) + interval_of[(byte >> shift) & largest])
     }
   }
 
-  var interval_of = [u8(0); 256]
-  for i, end in ends { interval_of[Int(end) + 1..].fill(u8(i + 1)) }
-  (shift, largest) = (word.first_bit() % 8, Int(word.largest_value()))
-  for byte, edit class in lookup.classes {
-    class = u8(Int(class) * (ends.size + 1) + interval_of[(byte >> shift) & largest])
-  }
+  Lookup { load, classifier: :byte(Box.of(classes)), bitmaps }
 }

@@ -1,6 +1,7 @@
 import /tests/flat
 import /tests/generator { Generator }
 import /tests/model
+import ./layout { Integer, Layout }
 import ./lowering { lower }
 import ./pattern { Pattern }
 
@@ -10,13 +11,12 @@ fn check_sieve(seed: Int, size: Size) {
   cases = flat.cases(edit generator.rng, size, 3)
   listed = List.filled_by(size, term => u32(term))
   terms = lower(layout, cases).out
-  _ = maker.add(terms, listed.reversed())
-  sieve = maker.add(terms, listed)
-  maker.sieves.finish()
+  _ = maker.make(terms, listed.reversed())
+  sieve = maker.make(terms, listed)
   for i in 0..30 {
     record = generator.record(layout, if i < 5 { cases.last_items(1) } else { cases[..] })
     expected = model.first_match(layout, cases, record) else size
-    expect maker.sieves.first_passing(sieve, record) == expected
+    expect sieve.first_passing(record) == expected
   }
 }
 
@@ -31,5 +31,26 @@ test "sieves at the sizes where their bitmaps grow" {
 test "the flags in one byte share a lookup" {
   cases: List<Pattern> = [:fields([("0", :equals(1))]), :fields([("1", :between(2, 5))])]
   var maker = SieveMaker {}
-  expect maker.add(lower(flat.layout(), cases).out, [0, 1]).bytes.size() == 1
+  expect maker.make(lower(flat.layout(), cases).out, [0, 1]).lookups.size == 1
+}
+
+test "bunched ranges are found by a ladder, or by a search if they're too many" {
+  (size, count) = (each(4, 8), each(100, 500, 2500))
+  layout: Layout = :integer(Integer { size, order: :big })
+  cases = List.filled_by(10, case => Pattern.one_of(List.filled_by(count / 10, i => {
+    base = (10 * i + case) << 20
+    Pattern.between(base + 1, base + 2)
+  })))
+
+  var maker = SieveMaker {}
+  sieve = maker.make(lower(layout, cases).out, List.filled_by(10, term => u32(term)))
+  classifier = sieve.lookups[0].classifier
+  expect (classifier is :narrow(_, _)) == (size == 4 and count <= 500)
+  expect (classifier is :wide(_)) == (size == 8 and count == 100)
+  for n in 0..count {
+    for step in 0..4 {
+      record = (u64((n << 20) + step) << (64 - 8 * size)).be_bytes()
+      expect sieve.first_passing(record) == if step is 1 | 2 { n % 10 } else { 10 }
+    }
+  }
 }

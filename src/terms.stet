@@ -16,6 +16,12 @@ pub fn Range.has(self, value: u64) -> Bool { @low <= value <= @high }
 
 pub fn Range.is_constant(self) -> Bool { @low == @high }
 
+// Whether the range fixes some upper bits, and leaves the rest free.
+pub fn Range.is_prefix(self) -> Bool {
+  free = @high - @low
+  free & (@low | (free +% 1)) == 0
+}
+
 // Replaces the ranges from `start` on with the same values, as ranges that rise and don't touch.
 pub fn join_from(edit ranges: List<Range>, start: Size) {
   if ranges.size - start < 2 { return }

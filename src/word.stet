@@ -2,6 +2,8 @@
 
 pub const word_size = 8
 
+pub type BitCount = u8 where it < 64
+
 pub type ByteOrder = little | big
 
 // Some of the bits in the eight bytes that start at `offset`.

@@ -1,0 +1,75 @@
+// Finds which of some intervals holds a value, with one load. The values are cut into equal cells,
+// and each cell has a mark that says whether an interval ends there.
+
+import hint
+import ./word { BitCount }
+
+// A ruler has up to about 2^16 cells, which take 12 KB.
+const cell_bits = 16
+
+// 64 cells, and how many ends lie before them.
+type Block { marks: u64, before: u32 }
+
+// The cells cover every end but the last, which often stands for "no limit", and would make them
+// all coarse. There's a spare cell on each side, for the values beyond.
+pub type Ruler {
+  low: u64,
+  high: u64,
+  last: u64,
+  shift: BitCount,
+  is_coarse: Bool,  // A cell holds several values, so one that's marked needs a search.
+  blocks: List<Block>,
+  ends: List<u64>,
+}
+
+// `ends` has the last value of each interval but the last, in order. The lowest `unused_bits` of
+// every value are 0. Returns none if the ends are so bunched that searches would be common.
+pub fn Ruler.of(ends: [u64], unused_bits: Int) -> Ruler? {
+  last = try ends.last()
+  inner = ends[..ends.size - 1]
+  top = inner.last() else last
+  shift = max((top - ends[0]).bit_width() - cell_bits, unused_bits)
+  (low, high) = (ends[0].saturating_sub(u64(1) << shift), top.saturating_add(u64(1) << shift))
+  cells = inner.map(end => Int((end - low) >> shift))
+  var shared = List<Int>()
+  for i in 1..cells.size {
+    if cells[i] == cells[i - 1] { shared.push(cells[i]) }
+  }
+
+  if shared.size > cells.size / 16 { return none }
+  var blocks = List.filled(Int((high - low) >> shift) / 64 + 1, Block { marks: 0, before: 0 })
+  for cell in cells {
+    blocks[cell / 64].marks |= u64(1) << (cell % 64)
+    blocks[cell / 64].before += 1
+  }
+
+  var total: u32 = 0
+  for edit block in blocks { total += replace(edit block.before, total) }
+
+  // Past a cell with two ends, counting marks would fall short, so the rest of its block is
+  // searched.
+  for cell in shared { blocks[cell / 64].marks |= u64.max_value() <<% (cell % 64) }
+  is_coarse = shift > unused_bits
+  Ruler {
+    low,
+    high,
+    last,
+    shift: u8(shift),
+    is_coarse,
+    blocks,
+    ends: if is_coarse { copy ends } else { [] },
+  }
+}
+
+// Returns how many of the ends are below a value.
+pub inline fn Ruler.rank(self, value: u64) -> Int {
+  cell = (max(min(value, @high), @low) - @low) >> @shift
+  block = @blocks[Int(cell / 64)]
+  bit = Int(cell % 64)
+  if (block.marks >> bit) & u64(Int(@is_coarse)) != 0 {
+    hint.cold_path()
+    return @ends.partition_point(end => end < value)
+  }
+
+  (block.marks & ((u64(1) << bit) - 1)).count_ones() + (block.before + Int(value > @last))
+}
