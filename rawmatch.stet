@@ -39,6 +39,9 @@ pub type Matcher {
   graph: Graph,
   captures: Captures,
 }
+  where every link in graph.links {
+    link.captures.start <= link.captures.end <= captures.all.size
+  }
 
 // `case` is the winning pattern's position in the list that was compiled.
 pub type Match { pub readonly case: Size, captures: [Capture], matcher: read Matcher, record: [u8] }

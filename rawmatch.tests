@@ -22,7 +22,7 @@ fn loads_of(graph: Graph, step: Step) -> List<Load> {
 
       loads
     }
-    :sieve(number) => graph.sieves[number].lookups.map(load_of)
+    :sieve(number, _) => graph.sieves[number].lookups.map(load_of)
   }
 }
 
@@ -32,7 +32,7 @@ fn load_of(lookup: Lookup) -> Load {
   var mask = 0
   for byte in 0..256 {
     for bit in 0..8 {
-      if classes.value[byte] != classes.value[byte ^ (1 << bit)] { mask |= 1 << bit }
+      if classes.of_byte[byte] != classes.of_byte[byte ^ (1 << bit)] { mask |= 1 << bit }
     }
   }
 
@@ -55,11 +55,11 @@ test "no comparison looks at padding or an inactive alternative" (seed: Int, wid
         for load in loads_of(graph, node.step) { expect load.from(live) == load.mask }
         passing = match node.step {
           :branch(branch) => {
-            node = graph.take_branch(branch, node.first, record)
+            node = graph.nodes[graph.take_branch(branch, node.first, record)]
             continue
           }
           :panel(panel) => graph.panels.first_passing(panel, record)
-          :sieve(number) => graph.sieves[number].first_passing(record)
+          :sieve(number, _) => graph.sieves[number].first_passing(record)
         }
 
         node = graph.nodes[Size.of(graph.links[node.first + passing].node) else break]

@@ -13,10 +13,19 @@ pub fn hash(bits: u64, multiplier: u64, shift: Shift) -> Int { Int((bits *% mult
 
 type Entry { key: u64, position: u32 }
 
-pub type Table { multipliers: (u64, u64), entries: List<Entry>, key_count: u32, shift: Shift }
+pub type Table {
+  multipliers: (u64, u64),
+  entries: List<Entry>,
+  pub readonly key_count: u32,
+  shift: Shift,
+}
+  where Int(u64.max_value() >> shift) < entries.size,
+    every entry in entries { entry.position <= key_count }
 
 // Returns a key's position, or the number of keys if it isn't one of them.
 pub inline fn Table.find(self, key: u64) -> u32 {
+  claim result <= @key_count
+
   first = @entries[hash(key, @multipliers.0, @shift)]
   second = @entries[hash(key, @multipliers.1, @shift)]
   otherwise = if second.key == key { second.position } else { @key_count }

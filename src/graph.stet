@@ -23,7 +23,8 @@ pub data Branch { offset: Size, mask: u64, multiplier: u64, spilled: u32, shift:
 
 pub fn Branch.table_size(self) -> Int { Int(u64.max_value() >> @shift) + 1 }
 
-pub type Step = branch(Branch) | panel(Panel) | sieve(u32)
+// A sieve has its number and its size.
+pub type Step = branch(Branch) | panel(Panel) | sieve(u32, u16)
 
 // A branch's table holds whole nodes, which saves a load at each level, and `tag` is the one that
 // leads there. `first` is where a branch's table starts, or else where the links start. There's one
@@ -31,7 +32,7 @@ pub type Step = branch(Branch) | panel(Panel) | sieve(u32)
 pub data Node { tag: u64 = 0, first: u32, step: Step }
 
 // A walk from `root` gives the winning term, and one from a chooser the first term of a choice that
-// holds.
+// holds. The `where` is checked once, and it's what makes every walk safe.
 pub data Graph {
   record_size: Size,
   load_count: Size,
@@ -42,10 +43,40 @@ pub data Graph {
   root: u32,
   choosers: List<u32>,
 }
+  where root < nodes.size,
+    panels.reach == max(record_size, word_size),
+    every sieve in sieves { sieve.reach <= panels.reach },
+    every link in links { link.node < nodes.size },
+    every node in nodes { node.fits(panels, sieves) and node.links_end() <= links.size },
+    every position, node in nodes { node.table_end() <= position },
+    every position, node in nodes {
+      every i in node.first..min(node.links_end(), links.size) { links[i].node < position }
+    }
+
+fn Node.table_end(self) -> Int {
+  if @step is :branch(branch) { @first + branch.table_size() + 1 + branch.spilled } else { 0 }
+}
+
+fn Node.links_end(self) -> Int {
+  match @step {
+    :branch(_) => 0
+    :panel(panel) => Int(@first) + panel.size + 1
+    :sieve(_, size) => Int(@first) + size + 1
+  }
+}
+
+fn Node.fits(self, panels: Panels, sieves: [Sieve]) -> Bool {
+  match @step {
+    :branch(branch) => branch.offset + word_size <= panels.reach
+    :panel(panel) => panel.rounds.end <= panels.rounds.size
+    :sieve(number, size) => number < sieves.size and sieves[number].size == size
+  }
+}
 
 // Returns the position of the winner's link, which has no term if none holds.
 pub inline fn Graph.winning_link(self, record: [u8]) -> Size {
   require record.size >= @record_size
+  claim result < @links.size
 
   // Otherwise the record's end wouldn't be fetched until its tags had arrived.
   record.prefetch(@record_size - 1)
@@ -62,7 +93,8 @@ pub fn Graph.winner(self, record: [u8]) -> u32? {
 }
 
 pub fn Graph.walk(self, start: Size, record: [u8]) -> Size {
-  require record.size >= @record_size
+  require start < @nodes.size, record.size >= @record_size
+  claim result < @links.size
 
   hint.no_inline()
   padded = record.load_le64_padded().le_bytes()
@@ -72,9 +104,15 @@ pub fn Graph.walk(self, start: Size, record: [u8]) -> Size {
 
 // Returns the link with the lowest term, of this one and those that are met after it.
 fn Graph.walk_on(self, first: Size, record: [u8]) -> Size {
+  require first < @links.size, record.size >= @panels.reach
+  claim result < @links.size
+
   hint.no_inline()
   var best = first, at = @links[first].node
   while at >= 0 {
+    invariant best < @links.size and at < @nodes.size
+    decreases at + 1
+
     next = @next_link(at, record)
     if @links[next].term < @links[best].term { best = next }
     at = @links[next].node
@@ -83,31 +121,40 @@ fn Graph.walk_on(self, first: Size, record: [u8]) -> Size {
   best
 }
 
-pub inline fn Graph.next_link(self, start: Size, record: [u8]) -> Size {
-  var node: read Node = @nodes[start]
+inline fn Graph.next_link(self, start: Size, record: [u8]) -> Size {
+  require start < @nodes.size, record.size >= @panels.reach
+  claim result < @links.size
+  claim @links[result].node < start
+
+  var at = start
   loop {
+    invariant at <= start
+    decreases at
+
+    node: read Node = @nodes[at]
     match node.step {
-      :branch(branch) => node = @take_branch(branch, node.first, record)
+      :branch(branch) => at = @take_branch(branch, node.first, record)
       :panel(panel) => {
         @links.prefetch(node.first)
         return node.first + @panels.first_passing(panel, record)
       }
-      :sieve(number) => return node.first + @sieves[number].first_passing(record)
+      :sieve(number, _) => return node.first + @sieves[number].first_passing(record)
     }
   }
 }
 
-pub inline fn Graph.take_branch(self, branch: Branch, first: Int, record: [u8]) -> read Node {
-  from self
-
+pub inline fn Graph.take_branch(self, branch: Branch, first: Size, record: [u8]) -> Size {
   tag = record.load_le64(branch.offset) & branch.mask
-  node: read Node = @nodes[first + hash(tag, branch.multiplier, branch.shift)]
-  if node.tag == tag { return node }
+  slot = first + hash(tag, branch.multiplier, branch.shift)
+  if @nodes[slot].tag == tag { return slot }
   hint.cold_path()
-  @nodes[@find_spilled(first + branch.table_size(), branch.spilled, tag)]
+  @find_spilled(first + branch.table_size(), branch.spilled, tag)
 }
 
-fn Graph.find_spilled(self, otherwise: Int, count: Int, tag: u64) -> Int {
+fn Graph.find_spilled(self, otherwise: Size, count: Size, tag: u64) -> Size {
+  require otherwise + count < @nodes.size
+  claim result <= otherwise + count
+
   hint.no_inline()
   spilled = @nodes[otherwise + 1..otherwise + 1 + count]
   position = spilled.partition_point(node => node.tag < tag)

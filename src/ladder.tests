@@ -1,6 +1,6 @@
 fn check_ranks(ends: [u64]) {
-  ladder = Ladder<u64, 16>.of(ends, u64.max_value())
-  expect (ladder is none) == (ends.size > 272)
+  ladder = Ladder<u64, 16>.of(ends)
+  expect (ladder is none) == (ends.size == 0 or ends.size > 272)
   for near in ends + [0] {
     for value in [near -% 1, near, near +% 1, near ^ (1 << 40)] {
       if ladder is some(built) {

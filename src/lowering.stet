@@ -16,8 +16,7 @@ part choices
 
 pub type Lowering {
   parts: Parts,
-  record_size: Size,
-  pub readonly out: Terms = Terms {},
+  pub readonly out: Terms,
   tests: List<Test> = [],
   captures: List<Capture> = [],
   closed: List<Term> = [],  // The terms so far of each `one_of` that's being lowered.
@@ -28,7 +27,7 @@ pub type Lowering {
 pub fn lower(layout: Layout, cases: [Pattern]) -> Lowering fails BadPattern {
   from layout
 
-  var lowering = Lowering { parts: Parts(layout), record_size: layout.size() }
+  var lowering = Lowering { parts: Parts(layout), out: Terms { record_size: layout.size() } }
   for pattern in cases {
     terms = lowering.terms_for(pattern)
     lowering.out.cases.push(terms)
@@ -202,7 +201,7 @@ fn Lowering.add_test(edit self, kind: TestKind, part: Size, scalar: u32, start: 
 
 fn Lowering.integer_scalar(edit self, part: Size, integer: Integer, at: Size) -> u32 {
   if @parts.parts[part].scalar is some(known) { return known }
-  scalar = @scalar(part, integer.word(@record_size, @parts.parts[part].offset + at))
+  scalar = @scalar(part, integer.word(@out.record_size, @parts.parts[part].offset + at))
   @parts.parts[part].scalar = scalar
   scalar
 }
@@ -212,7 +211,7 @@ fn Lowering.bytes_scalar(edit self, part: Size, at: Size, field_size: Size) -> u
   if at == 0 and @parts.parts[part].scalar is some(known) { return known }
   size = min(word_size, field_size - at)
   offset = @parts.parts[part].offset + at
-  scalar = @scalar(part, covering(@record_size, offset, size, :big, low_bits(8 * size)))
+  scalar = @scalar(part, covering(@out.record_size, offset, size, :big, low_bits(8 * size)))
   if at == 0 { @parts.parts[part].scalar = scalar }
   scalar
 }

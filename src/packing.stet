@@ -22,7 +22,10 @@ pub fn pack(take decisions: Decisions, record_size: Size, roots: [u32], of_term:
         decisions.panels.pad(edit padded, rounds)
         Node { first: u32(links.size), step: :panel(padded) }
       }
-      :sieve(sieve, _) => Node { first: u32(links.size), step: :sieve(sieve) }
+      :sieve(sieve, _) => Node {
+        first: u32(links.size),
+        step: :sieve(sieve, decisions.sieves[sieve].size),
+      }
     }
 
     if decision is :panel(_, targets) | :sieve(_, targets) {

@@ -20,7 +20,15 @@ pub type Ruler {
   is_coarse: Bool,  // A cell holds several values, so one that's marked needs a search.
   blocks: List<Block>,
   ends: List<u64>,
+  count: u32,
 }
+  where low <= high,
+    ((high - low) >> shift) / 64 < blocks.size,
+    ends.size <= count,
+    every block in blocks { block.before <= count }
+
+// No rank is really above the count, but this is all that the `where` shows.
+pub fn Ruler.highest_rank(self) -> Int { Int(@count) + 65 }
 
 // `ends` has the last value of each interval but the last, in order. The lowest `unused_bits` of
 // every value are 0. Returns none if the ends are so bunched that searches would be common.
@@ -57,12 +65,15 @@ pub fn Ruler.of(ends: [u64], unused_bits: Int) -> Ruler? {
     shift: u8(shift),
     is_coarse,
     blocks,
+    count: u32(ends.size),
     ends: if is_coarse { copy ends } else { [] },
   }
 }
 
 // Returns how many of the ends are below a value.
 pub inline fn Ruler.rank(self, value: u64) -> Int {
+  claim 0 <= result <= @highest_rank()
+
   cell = (max(min(value, @high), @low) - @low) >> @shift
   block = @blocks[Int(cell / 64)]
   bit = Int(cell % 64)

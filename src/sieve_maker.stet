@@ -4,9 +4,9 @@ import ./cuckoo { Table }
 import ./ladder { Ladder }
 import ./ruler { Ruler }
 import ./section { Section }
-import ./sieve { Classifier, Lookup, Sieve, most_terms, vector_size }
+import ./sieve { ByteClasses, Classifier, Lookup, Sieve, most_terms }
 import ./terms { Range, Terms, join_from }
-import ./word { Load, Word }
+import ./word { Load, Word, word_size }
 
 // The term at a position in the sieve holds a scalar to some ranges.
 type Use { position: u32, ranges: Section }
@@ -27,7 +27,7 @@ pub fn SieveMaker.make(edit self, terms: Terms, listed: [u32]) -> Sieve {
     } else if column.constant_lookup() is some(lookup) {
       lookups.push(lookup)
     } else {
-      lookups.push(column.intervals().into_lookup())
+      lookups.push(column.intervals().into_lookup(stride))
     }
 
     @uses[scalar].clear()
@@ -40,8 +40,12 @@ pub fn SieveMaker.make(edit self, terms: Terms, listed: [u32]) -> Sieve {
 
   // The slowest start first. And sieves with the same kinds of lookup then take the same path.
   lookups.sort_by(lookup => lookup.classifier.speed())
-  for edit lookup in lookups { lookup.bitmaps.grow_by(vector_size(stride) - stride, 0) }
-  Sieve { lookups, size: u16(listed.size), stride: u8(stride) }
+  Sieve {
+    reach: max(terms.record_size, word_size),
+    lookups,
+    size: u16(listed.size),
+    stride: u8(stride),
+  }
 }
 
 // Returns the scalars that are used.
@@ -85,7 +89,7 @@ fn Column.constant_lookup(self) -> Lookup? {
   }
 
   bitmaps.extend(indifferent)
-  Lookup { load: @word.as_load(), classifier: :constants(try Table.of(keys.keys())), bitmaps }
+  Lookup(@word.as_load(), :constants(try Table.of(keys.keys())), bitmaps, @stride)
 }
 
 // A bitmap for each interval of an integer's values, and where all but the last interval end.
@@ -126,8 +130,8 @@ fn Column.intervals(self) -> Intervals {
   found
 }
 
-fn Intervals.into_lookup(take self) -> Lookup {
-  Lookup { load: @word.as_load(), classifier: @fastest_classifier(), bitmaps: take @bitmaps }
+fn Intervals.into_lookup(take self, stride: Size) -> Lookup {
+  Lookup(@word.as_load(), @fastest_classifier(), take @bitmaps, stride)
 }
 
 fn Intervals.fastest_classifier(self) -> Classifier {
@@ -135,18 +139,18 @@ fn Intervals.fastest_classifier(self) -> Classifier {
   ends = @ends.map(end => @word.bits_of(end))
   if take Ruler.of(ends, unused_bits) is some(ruler) { return :ruler(ruler) }
   if @word.largest_value() <= u32.max_value()
-      and Ladder<u32, 32>.of(@ends.map(end => u32(end)), u32.max_value()) is some(ladder) {
+      and Ladder<u32, 32>.of(@ends.map(end => u32(end))) is some(ladder) {
     return :narrow(Box.of(ladder), u8(unused_bits))
   }
 
-  if Ladder<u64, 16>.of(ends, u64.max_value()) is some(ladder) { return :wide(Box.of(ladder)) }
+  if Ladder<u64, 16>.of(ends) is some(ladder) { return :wide(Box.of(ladder)) }
   :search(ends)
 }
 
 // Makes one lookup for integers that share a byte, with a class for each combination of intervals.
 fn byte_lookup(neighbors: [Intervals], stride: Size) -> Lookup {
   var load = Load { offset: neighbors[0].word.first_bit() / 8 }
-  var classes = [u8(0); 256], bitmaps = List.filled(stride, u64.max_value())
+  var classes = List.filled(256, u8(0)), bitmaps = List.filled(stride, u64.max_value())
   for own in neighbors {
     earlier = bitmaps.take()
     for outer in 0..earlier.size by stride {
@@ -164,5 +168,6 @@ fn byte_lookup(neighbors: [Intervals], stride: Size) -> Lookup {
     }
   }
 
-  Lookup { load, classifier: :byte(Box.of(classes)), bitmaps }
+  last = u8(bitmaps.size / stride - 1)
+  Lookup(load, :byte(ByteClasses { of_byte: classes, last }), bitmaps, stride)
 }

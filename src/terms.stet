@@ -54,6 +54,7 @@ pub data Term { case: u32, tests: Section, captures: u32 }
 
 // Of two terms that hold, the one with the lower number wins.
 pub data Terms {
+  record_size: Size,
   cases: List<Section> = [],  // Each case's terms.
   scalars: Set<Scalar> = Set(),
   ranges: List<Range> = [],
