@@ -11,10 +11,10 @@ import ./decisions { Decision, Decisions, Edge, Target }
 import ./panel { Lane, PanelMaker, count_ways, lane_count }
 import ./section { Section }
 import ./sieve { Sieve, most_terms }
-import ./sieve_maker { SieveMaker }
-import ./terms { Terms, Test }
+import ./sieve_maker { SieveMaker, piece_finder }
+import ./terms { Range, Terms, Test }
 
-part leaves
+part leaves, splitting
 
 const starting_allowance = 4.0
 
@@ -101,7 +101,7 @@ fn Builder.first_of(edit self, all_rows: [Row], last_resort: Target, allowance: 
   target = if @outermost_tag(rows) is some(scalar) {
     @branch(rows, scalar, fallback, allowance)
   } else {
-    @test_contents(rows, fallback, allowance)
+    @split(rows, fallback, allowance) else @test_contents(rows, fallback, allowance)
   }
 
   @built.put(question, target)

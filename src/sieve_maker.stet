@@ -48,6 +48,27 @@ pub fn SieveMaker.make(edit self, terms: Terms, listed: [u32]) -> Sieve {
   }
 }
 
+// Returns a sieve whose "terms" are the ranges of a scalar that begin at `starts`.
+pub fn piece_finder(terms: Terms, scalar: Size, starts: [u64]) -> Sieve {
+  require 1 <= starts.size <= most_terms
+
+  stride = starts.size.ceil_div(64)
+  var bitmaps = List.filled(stride * starts.size, u64(0))
+  for i in 0..starts.size { bitmaps[stride * i + i / 64] = bit(u32(i)) }
+  pieces = Intervals {
+    word: terms.word(scalar),
+    ends: starts[1..].map(start => start - 1),
+    bitmaps,
+  }
+
+  Sieve {
+    reach: max(terms.record_size, word_size),
+    lookups: [pieces.into_lookup(stride)],
+    size: u16(starts.size),
+    stride: u8(stride),
+  }
+}
+
 // Returns the scalars that are used.
 fn SieveMaker.collect_uses(edit self, terms: Terms, listed: [u32]) -> List<u32> {
   @uses.grow_to(terms.scalars.size, [])

@@ -115,7 +115,7 @@ pub fn Generator.cases(edit self, layout: Layout) -> List<Pattern> {
 }
 
 // Captures some part of the pattern, which may be a different one in each choice.
-fn Generator.with_capture(edit self, pattern: Pattern, name: Str) -> Pattern {
+pub fn Generator.with_capture(edit self, pattern: Pattern, name: Str) -> Pattern {
   if @rng.chance(0.1) { return :capture(name, pattern) }
   match pattern {
     :one_of(choices) if choices.size > 0 => :one_of(choices.map(each => @with_capture(each, name)))
@@ -130,7 +130,7 @@ fn Generator.with_capture(edit self, pattern: Pattern, name: Str) -> Pattern {
   }
 }
 
-fn Generator.pattern(edit self, layout: Layout) -> Pattern {
+pub fn Generator.pattern(edit self, layout: Layout) -> Pattern {
   if @rng.chance(0.02) { return :anything }
   if @rng.chance(0.12) {
     return :one_of(List.filled_by(@rng.below(4), _ => @pattern(layout)))

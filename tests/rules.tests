@@ -1,7 +1,8 @@
 // Tries the rules of NOTES.md on random layouts, patterns and records.
 
 import random
-import rawmatch { Pattern, compile }
+import rawmatch { Field, Layout, Pattern, Record, compile }
+import ./flat
 import ./generator { Generator, Widths }
 import ./model
 import ./samples { byte_fields, winner }
@@ -56,6 +57,51 @@ test "the first pattern wins among many that overlap" (seed: Int) {
   for _ in 0..200 {
     record = List.filled_by(5, _ => u8(rng.below(40)))
     expect winner(matcher, record) == model.first_match(layout, cases, record)
+  }
+}
+
+test "the first pattern wins among more than one sieve holds" {
+  set_time_limit(120s)
+  var generator = Generator(each(0..6), 0, :wide)
+  layout = flat.layout()
+  cases = flat.cases(edit generator.rng, 1500, 2)
+  matcher = compile(layout, cases)
+  for _ in 0..100 {
+    record = generator.record(layout, cases)
+    expect winner(matcher, record) == model.first_match(layout, cases, record)
+  }
+}
+
+// Tags side by side divide the cases into groups, and so many choices aren't multiplied out.
+test "the first pattern wins among many unions and choices side by side" (
+  seed: Int,
+  has_choices: Bool,
+) {
+  var generator = Generator(seed, 0, :wide), fields = List<Field>(), size = 0
+  for i in 0..8 {
+    fields.push(Field("p{i}", size, generator.layout(1)))
+    size += fields[i].layout.size()
+  }
+
+  layout: Layout = :record(Record { size, fields })
+  cases = List.filled_by(if has_choices { 7 } else { 30 }, _ => {
+    chosen = generator.rng.sample(fields, if has_choices { 8 } else { 3 })
+    Pattern.fields(chosen.map(field => {
+      choices =
+        List.filled_by(if has_choices { 4 } else { 1 }, _ => generator.pattern(field.layout))
+      (field.name, generator.with_capture(:one_of(choices), field.name))
+    }))
+  })
+
+  matcher = compile(layout, cases)
+  for _ in 0..60 {
+    record = generator.record(layout, cases)
+    expect winner(matcher, record) == model.first_match(layout, cases, record)
+    found = matcher.run(record) else continue
+    expect matcher.dead_cases.all(dead => dead.case != found.case)
+    for (name, span) in model.captures(layout, 0, cases[found.case], record) {
+      expect found.capture(name) == span
+    }
   }
 }
 
