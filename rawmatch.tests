@@ -1,5 +1,5 @@
 import ./src/graph { Step }
-import ./src/sieve { Lookup }
+import ./src/lookup { Lookup }
 import ./src/word { Load }
 import ./tests/generator { Generator, Widths }
 import ./tests/model
@@ -22,7 +22,8 @@ fn loads_of(graph: Graph, step: Step) -> List<Load> {
 
       loads
     }
-    :sieve(number, _) => graph.sieves[number].lookups.map(load_of)
+    :sieve(number, _) => graph.sieves[number].layers.map(layer => load_of(layer.lookup))
+    :switch(number, _) => [load_of(graph.switches[number])]
   }
 }
 
@@ -60,6 +61,7 @@ test "no comparison looks at padding or an inactive alternative" (seed: Int, wid
           }
           :panel(panel) => graph.panels.first_passing(panel, record)
           :sieve(number, _) => graph.sieves[number].first_passing(record)
+          :switch(number, _) => graph.switches[number].class(record)
         }
 
         node = graph.nodes[Size.of(graph.links[node.first + passing].node) else break]

@@ -7,14 +7,17 @@
 // each list of rows has an allowance, the factor by which it may still grow. One that would grow by
 // more is divided into two groups, which are searched one after the other.
 
+import ./cuckoo { Table }
 import ./decisions { Decision, Decisions, Edge, Target }
+import ./lookup { Classifier, Lookup }
 import ./panel { Lane, PanelMaker, count_ways, lane_count }
 import ./section { Section }
 import ./sieve { Sieve, most_terms }
-import ./sieve_maker { SieveMaker, piece_finder }
+import ./sieve_maker { SieveMaker }
 import ./terms { Range, Terms, Test }
+import ./word { Word }
 
-part leaves, splitting
+part leaves, splitting, switches
 
 const starting_allowance = 4.0
 
@@ -27,7 +30,7 @@ type Row { term: u32, tags: Section, target: Target }
 type Question { rows: List<Row>, fallback: Target }
 
 // What a term has to test. Its tags are listed with the outermost first.
-type Summary { tags: Section, has_values: Bool, has_choices: Bool }
+type Summary { tags: Section, value_count: u32, has_choices: Bool }
 
 type Builder {
   terms: read Terms,
@@ -40,6 +43,7 @@ type Builder {
   targets: List<Target> = [],
   panels: PanelMaker = PanelMaker {},
   sieves: List<Sieve> = [],
+  switches: List<Lookup> = [],
   sieve_maker: SieveMaker = SieveMaker {},
 }
 
@@ -58,23 +62,23 @@ pub fn build_all(terms: Terms, lists: [List<Section>]) -> (Decisions, List<u32>)
     builder.decision_for(builder.first_of(rows, Target {}, starting_allowance))
   })
 
-  Builder { decisions, edges, targets, panels, sieves, .. } = take builder
-  (Decisions { all: decisions, edges, targets, panels, sieves }, roots)
+  Builder { decisions, edges, targets, panels, sieves, switches, .. } = take builder
+  (Decisions { all: decisions, edges, targets, panels, sieves, switches }, roots)
 }
 
 fn Builder.summarize(edit self, term: Size) {
   start = @tags.size
-  var has_values = false, has_choices = false
+  var value_count: u32 = 0, has_choices = false
   for test in @terms.tests_of(term) {
     match test.kind {
       :tag => @tags.push(test)
-      :value => has_values = true
+      :value => value_count += 1
       :choice => has_choices = true
     }
   }
 
   @tags[start..].sort_by(rank)
-  @summaries.push(Summary { tags: Section(start, @tags.size), has_values, has_choices })
+  @summaries.push(Summary { tags: Section(start, @tags.size), value_count, has_choices })
 }
 
 fn rank(tag: Test) -> u64 { (u64(tag.depth) << 32) | tag.scalar }
@@ -101,7 +105,9 @@ fn Builder.first_of(edit self, all_rows: [Row], last_resort: Target, allowance: 
   target = if @outermost_tag(rows) is some(scalar) {
     @branch(rows, scalar, fallback, allowance)
   } else {
-    @split(rows, fallback, allowance) else @test_contents(rows, fallback, allowance)
+    @switch(rows, fallback)
+      else @split(rows, fallback, allowance)
+      else @test_contents(rows, fallback, allowance)
   }
 
   @built.put(question, target)
@@ -110,7 +116,7 @@ fn Builder.first_of(edit self, all_rows: [Row], last_resort: Target, allowance: 
 
 fn Builder.always_holds(self, row: Row) -> Bool {
   summary = @summaries[row.term]
-  row.tags.size() == 0 and not summary.has_values and not summary.has_choices
+  row.tags.size() == 0 and summary.value_count == 0 and not summary.has_choices
 }
 
 fn Builder.outermost_tag(self, rows: [Row]) -> u32? {

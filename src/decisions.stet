@@ -1,5 +1,6 @@
 // The decision graph while it's being built.
 
+import ./lookup { Lookup }
 import ./panel { Panel, PanelMaker }
 import ./section { Section }
 import ./sieve { Sieve }
@@ -24,7 +25,11 @@ pub data Edge { tag: u64, decision: u32 }
 
 // A branch has its edges, and the decision for any other tag. The others have their targets, of
 // which the last is for when no term passes.
-pub type Decision = branch(Word, Section, u32) | panel(Panel, Section) | sieve(u32, Section)
+pub type Decision =
+  | branch(Word, Section, u32)
+  | panel(Panel, Section)
+  | sieve(u32, Section)
+  | switch(u32, Section)
 
 // A decision's number is its position, and it only leads to decisions with lower numbers.
 pub data Decisions {
@@ -33,9 +38,10 @@ pub data Decisions {
   targets: List<Target>,
   panels: PanelMaker,
   sieves: List<Sieve>,
+  switches: List<Lookup>,
 }
 
 pub fn Decisions.load_count(self) -> Int {
   branches = @all.count(decision => decision is :branch(_, _, _))
-  branches + @panels.column_count + @sieves.sum(sieve => sieve.lookups.size)
+  branches + @panels.column_count + @sieves.sum(sieve => sieve.layers.size) + @switches.size
 }

@@ -6,6 +6,7 @@
 
 import hint
 import ./cuckoo { Shift, hash }
+import ./lookup { Lookup }
 import ./panel { Panel, Panels }
 import ./section { Section }
 import ./sieve { Sieve }
@@ -23,8 +24,8 @@ pub data Branch { offset: Size, mask: u64, multiplier: u64, spilled: u32, shift:
 
 pub fn Branch.table_size(self) -> Int { Int(u64.max_value() >> @shift) + 1 }
 
-// A sieve has its number and its size.
-pub type Step = branch(Branch) | panel(Panel) | sieve(u32, u16)
+// A sieve has its number and its size, and a switch has its number and its last class.
+pub type Step = branch(Branch) | panel(Panel) | sieve(u32, u16) | switch(u32, u32)
 
 // A branch's table holds whole nodes, which saves a load at each level, and `tag` is the one that
 // leads there. `first` is where a branch's table starts, or else where the links start. There's one
@@ -40,14 +41,18 @@ pub data Graph {
   links: List<Link>,
   panels: Panels,
   sieves: List<Sieve>,
+  switches: List<Lookup>,
   root: u32,
   choosers: List<u32>,
 }
   where root < nodes.size,
     panels.reach == max(record_size, word_size),
     every sieve in sieves { sieve.reach <= panels.reach },
+    every lookup in switches { lookup.reach() <= panels.reach },
     every link in links { link.node < nodes.size },
-    every node in nodes { node.fits(panels, sieves) and node.links_end() <= links.size },
+    every node in nodes {
+      node.fits(panels, sieves, switches) and node.links_end() <= links.size
+    },
     every position, node in nodes { node.table_end() <= position },
     every position, node in nodes {
       every i in node.first..min(node.links_end(), links.size) { links[i].node < position }
@@ -62,14 +67,16 @@ fn Node.links_end(self) -> Int {
     :branch(_) => 0
     :panel(panel) => Int(@first) + panel.size + 1
     :sieve(_, size) => Int(@first) + size + 1
+    :switch(_, last) => Int(@first) + last + 1
   }
 }
 
-fn Node.fits(self, panels: Panels, sieves: [Sieve]) -> Bool {
+fn Node.fits(self, panels: Panels, sieves: [Sieve], switches: [Lookup]) -> Bool {
   match @step {
     :branch(branch) => branch.offset + word_size <= panels.reach
     :panel(panel) => panel.rounds.end <= panels.rounds.size
     :sieve(number, size) => number < sieves.size and sieves[number].size == size
+    :switch(number, last) => number < switches.size and switches[number].last_class == last
   }
 }
 
@@ -139,6 +146,7 @@ inline fn Graph.next_link(self, start: Size, record: [u8]) -> Size {
         return node.first + @panels.first_passing(panel, record)
       }
       :sieve(number, _) => return node.first + @sieves[number].first_passing(record)
+      :switch(number, _) => return node.first + @switches[number].class_alone(record)
     }
   }
 }

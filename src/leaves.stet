@@ -42,7 +42,7 @@ fn Builder.test_choices(edit self, row: Row, fallback: Target, allowance: F64) -
 
 // `last` stands in for the last row's target.
 fn Builder.test_values(edit self, rows: [Row], last: Target, fallback: Target) -> Target {
-  if rows is [only] and not @summaries[only.term].has_values { return last }
+  if rows is [only] and @summaries[only.term].value_count == 0 { return last }
   most_lanes = most_panels * lane_count
   var lanes = List<Lane>(), targets = List<Target>()
   for i, row in rows {

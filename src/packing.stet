@@ -26,9 +26,13 @@ pub fn pack(take decisions: Decisions, record_size: Size, roots: [u32], of_term:
         first: u32(links.size),
         step: :sieve(sieve, decisions.sieves[sieve].size),
       }
+      :switch(number, _) => Node {
+        first: u32(links.size),
+        step: :switch(number, decisions.switches[number].last_class),
+      }
     }
 
-    if decision is :panel(_, targets) | :sieve(_, targets) {
+    if decision is :panel(_, targets) | :sieve(_, targets) | :switch(_, targets) {
       for target in targets.of(decisions.targets) { links.push(draft.link_to(target, of_term)) }
     }
 
@@ -43,6 +47,7 @@ pub fn pack(take decisions: Decisions, record_size: Size, roots: [u32], of_term:
     links,
     panels: (take decisions.panels).finish(max(record_size, word_size)),
     sieves: take decisions.sieves,
+    switches: take decisions.switches,
     root: starts[0],
     choosers: copy starts[1..],
   }

@@ -13,6 +13,7 @@ fn packed(tags: Set<u64>) -> Branch {
     targets: List.filled_by(count, i => Target { answer: u32(i) }) + [Target {}],
     panels: PanelMaker {},
     sieves: [],
+    switches: [],
   }
 
   decisions.all.push(:branch(whole_word, Section(0, count), u32(count)))

@@ -1,10 +1,9 @@
-// Works out a sieve's lookups and bitmaps.
+// Works out a sieve's layers.
 
 import ./cuckoo { Table }
-import ./ladder { Ladder }
-import ./ruler { Ruler }
+import ./lookup { ByteClasses, Classifier, Lookup }
 import ./section { Section }
-import ./sieve { ByteClasses, Classifier, Lookup, Sieve, most_terms }
+import ./sieve { Layer, Sieve, most_terms }
 import ./terms { Range, Terms, join_from }
 import ./word { Load, Word, word_size }
 
@@ -19,15 +18,15 @@ pub fn SieveMaker.make(edit self, terms: Terms, listed: [u32]) -> Sieve {
   require 1 <= listed.size <= most_terms
 
   stride = listed.size.ceil_div(64)
-  var lookups = List<Lookup>(), in_bytes = List<Intervals>()
+  var layers = List<Layer>(), in_bytes = List<Intervals>()
   for scalar in @collect_uses(terms, listed) {
     column = Column { word: terms.word(scalar), uses: @uses[scalar], ranges: terms.ranges, stride }
     if column.word.is_in_one_byte() {
       in_bytes.push(column.intervals())
-    } else if column.constant_lookup() is some(lookup) {
-      lookups.push(lookup)
+    } else if column.constant_layer() is some(layer) {
+      layers.push(layer)
     } else {
-      lookups.push(column.intervals().into_lookup(stride))
+      layers.push(column.intervals().into_layer(stride))
     }
 
     @uses[scalar].clear()
@@ -35,37 +34,25 @@ pub fn SieveMaker.make(edit self, terms: Terms, listed: [u32]) -> Sieve {
 
   in_bytes.sort_by(each => each.word.first_bit())
   for neighbors in in_bytes.chunks_by(each => each.word.first_bit() / 8) {
-    lookups.push(byte_lookup(neighbors, stride))
+    layers.push(byte_layer(neighbors, stride))
   }
 
   // The slowest start first. And sieves with the same kinds of lookup then take the same path.
-  lookups.sort_by(lookup => lookup.classifier.speed())
+  layers.sort_by(speed)
   Sieve {
     reach: max(terms.record_size, word_size),
-    lookups,
+    layers,
     size: u16(listed.size),
     stride: u8(stride),
   }
 }
 
-// Returns a sieve whose "terms" are the ranges of a scalar that begin at `starts`.
-pub fn piece_finder(terms: Terms, scalar: Size, starts: [u64]) -> Sieve {
-  require 1 <= starts.size <= most_terms
-
-  stride = starts.size.ceil_div(64)
-  var bitmaps = List.filled(stride * starts.size, u64(0))
-  for i in 0..starts.size { bitmaps[stride * i + i / 64] = bit(u32(i)) }
-  pieces = Intervals {
-    word: terms.word(scalar),
-    ends: starts[1..].map(start => start - 1),
-    bitmaps,
-  }
-
-  Sieve {
-    reach: max(terms.record_size, word_size),
-    lookups: [pieces.into_lookup(stride)],
-    size: u16(starts.size),
-    stride: u8(stride),
+fn speed(layer: Layer) -> Int {
+  match layer.lookup.classifier {
+    :search(_) | :wide(_) | :narrow(_, _) => 0
+    :ruler(_) => 1
+    :constants(_) => 2
+    :byte(_) => 3
   }
 }
 
@@ -97,7 +84,7 @@ fn Column.indifferent(self) -> List<u64> {
 }
 
 // Returns none unless the integer is only compared with constants.
-fn Column.constant_lookup(self) -> Lookup? {
+fn Column.constant_layer(self) -> Layer? {
   indifferent = @indifferent()
   var keys = Map<u64, ()>(), bitmaps = List<u64>()
   for use in @uses {
@@ -110,7 +97,7 @@ fn Column.constant_lookup(self) -> Lookup? {
   }
 
   bitmaps.extend(indifferent)
-  Lookup(@word.as_load(), :constants(try Table.of(keys.keys())), bitmaps, @stride)
+  Layer(Lookup(@word.as_load(), :constants(try Table.of(keys.keys()))), bitmaps, @stride)
 }
 
 // A bitmap for each interval of an integer's values, and where all but the last interval end.
@@ -151,25 +138,12 @@ fn Column.intervals(self) -> Intervals {
   found
 }
 
-fn Intervals.into_lookup(take self, stride: Size) -> Lookup {
-  Lookup(@word.as_load(), @fastest_classifier(), take @bitmaps, stride)
+fn Intervals.into_layer(take self, stride: Size) -> Layer {
+  Layer(Lookup(@word.as_load(), Classifier.of_intervals(@word, @ends)), take @bitmaps, stride)
 }
 
-fn Intervals.fastest_classifier(self) -> Classifier {
-  unused_bits = @word.mask.trailing_zeros()
-  ends = @ends.map(end => @word.bits_of(end))
-  if take Ruler.of(ends, unused_bits) is some(ruler) { return :ruler(ruler) }
-  if @word.largest_value() <= u32.max_value()
-      and Ladder<u32, 32>.of(@ends.map(end => u32(end))) is some(ladder) {
-    return :narrow(Box.of(ladder), u8(unused_bits))
-  }
-
-  if Ladder<u64, 16>.of(ends) is some(ladder) { return :wide(Box.of(ladder)) }
-  :search(ends)
-}
-
-// Makes one lookup for integers that share a byte, with a class for each combination of intervals.
-fn byte_lookup(neighbors: [Intervals], stride: Size) -> Lookup {
+// Makes one layer for integers that share a byte, with a class for each combination of intervals.
+fn byte_layer(neighbors: [Intervals], stride: Size) -> Layer {
   var load = Load { offset: neighbors[0].word.first_bit() / 8 }
   var classes = List.filled(256, u8(0)), bitmaps = List.filled(stride, u64.max_value())
   for own in neighbors {
@@ -190,5 +164,5 @@ fn byte_lookup(neighbors: [Intervals], stride: Size) -> Lookup {
   }
 
   last = u8(bitmaps.size / stride - 1)
-  Lookup(load, :byte(ByteClasses { of_byte: classes, last }), bitmaps, stride)
+  Layer(Lookup(load, :byte(ByteClasses { of_byte: classes, last })), bitmaps, stride)
 }

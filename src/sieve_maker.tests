@@ -31,7 +31,7 @@ test "sieves at the sizes where their bitmaps grow" {
 test "the flags in one byte share a lookup" {
   cases: List<Pattern> = [:fields([("0", :equals(1))]), :fields([("1", :between(2, 5))])]
   var maker = SieveMaker {}
-  expect maker.make(lower(flat.layout(), cases).out, [0, 1]).lookups.size == 1
+  expect maker.make(lower(flat.layout(), cases).out, [0, 1]).layers.size == 1
 }
 
 test "bunched ranges are found by a ladder, or by a search if they're too many" {
@@ -44,7 +44,7 @@ test "bunched ranges are found by a ladder, or by a search if they're too many" 
 
   var maker = SieveMaker {}
   sieve = maker.make(lower(layout, cases).out, List.filled_by(10, term => u32(term)))
-  classifier = sieve.lookups[0].classifier
+  classifier = sieve.layers[0].lookup.classifier
   expect (classifier is :narrow(_, _)) == (size == 4 and count <= 500)
   expect (classifier is :wide(_)) == (size == 8 and count == 100)
   for n in 0..count {

@@ -27,8 +27,9 @@ fn Builder.split(edit self, rows: [Row], fallback: Target, allowance: F64) -> Ta
 
   remaining = most_rows / F64(best.pieces.sum(piece => piece.size))
   targets = best.pieces.map(piece => @first_of(piece, fallback, remaining))
-  @sieves.push(piece_finder(@terms, best.scalar, best.starts))
-  @add(:sieve(u32(@sieves.size - 1), @add_targets(targets, fallback)))
+  word = @terms.word(best.scalar)
+  ends = best.starts[1..].map(start => start - 1)
+  @add_switch(word, Classifier.of_intervals(word, ends), targets, fallback)
 }
 
 fn Builder.most_tested(self, rows: [Row]) -> List<u32> {

@@ -72,6 +72,18 @@ test "the first pattern wins among more than one sieve holds" {
   }
 }
 
+test "the first pattern wins among many on one field" (seed: Int) {
+  var generator = Generator(seed, 0, :wide)
+  layout = generator.layout(0)
+  var cases = List.filled_by(40, _ => generator.pattern(layout))
+  if each(false, true) { cases.retain(case => case is :equals(_)) }
+  matcher = compile(layout, cases)
+  for _ in 0..60 {
+    record = generator.record(layout, cases)
+    expect winner(matcher, record) == model.first_match(layout, cases, record)
+  }
+}
+
 // Tags side by side divide the cases into groups, and so many choices aren't multiplied out.
 test "the first pattern wins among many unions and choices side by side" (
   seed: Int,

@@ -1,0 +1,80 @@
+// Loads part of a record, and sorts its value into a class. The values in a class suit the same
+// terms.
+
+import ./cuckoo { Table }
+import ./ladder { Ladder }
+import ./ruler { Ruler }
+import ./word { BitCount, Load, Word, word_size }
+
+pub data ByteClasses { of_byte: List<u8>, last: u8 }
+  where of_byte.size == 256, every class in of_byte { class <= last }
+
+pub type Classifier =
+  | byte(ByteClasses)  // For all the scalars that lie in the first byte of a load.
+  | ruler(Ruler)
+  | constants(Table)
+  | narrow(Box<Ladder<u32, 32>>, BitCount)  // The load is shifted down by that much.
+  | wide(Box<Ladder<u64, 16>>)
+  | search(List<u64>)
+
+// Returns the fastest way to find an integer's interval, given where all but the last one end.
+pub fn Classifier.of_intervals(word: Word, ends: [u64]) -> Classifier {
+  unused_bits = word.mask.trailing_zeros()
+  in_place = ends.map(end => word.bits_of(end))
+  if take Ruler.of(in_place, unused_bits) is some(ruler) { return :ruler(ruler) }
+  if word.largest_value() <= u32.max_value()
+      and Ladder<u32, 32>.of(ends.map(end => u32(end))) is some(ladder) {
+    return :narrow(Box.of(ladder), u8(unused_bits))
+  }
+
+  if Ladder<u64, 16>.of(in_place) is some(ladder) { return :wide(Box.of(ladder)) }
+  :search(in_place)
+}
+
+pub fn Classifier.last_class(self) -> Int {
+  match self {
+    :byte(classes) => classes.last
+    :ruler(ruler) => ruler.highest_rank()
+    :constants(table) => table.key_count
+    :narrow(ladder, _) => ladder.value.count
+    :wide(ladder) => ladder.value.count
+    :search(ends) => ends.size
+  }
+}
+
+pub data Lookup { load: Load, classifier: Classifier, last_class: u32 }
+  where classifier.last_class() <= last_class
+
+pub fn Lookup.new(load: Load, take classifier: Classifier) -> Lookup {
+  Lookup { load, last_class: u32(classifier.last_class()), classifier }
+}
+
+// Returns how many bytes a record needs.
+pub fn Lookup.reach(self) -> Int {
+  @load.offset + if @classifier is :byte(_) { 1 } else { word_size }
+}
+
+pub inline fn Lookup.class(self, record: [u8]) -> Int {
+  require @reach() <= record.size
+  claim 0 <= result <= @last_class
+
+  match @classifier {
+    :byte(classes) => classes.of_byte[record[@load.offset]]
+    :ruler(ruler) => ruler.rank(@load.from(record))
+    :constants(table) => table.find(@load.from(record))
+    :narrow(ladder, shift) => ladder.value.rank(u32.wrap(@load.from(record) >> shift))
+    :wide(ladder) => ladder.value.rank(@load.from(record))
+    :search(ends) => {
+      value = @load.from(record)
+      ends.partition_point(end => end < value)
+    }
+  }
+}
+
+// The same, for a caller that isn't vector code itself.
+pub simd fn Lookup.class_alone(self, record: [u8]) -> Int {
+  require @reach() <= record.size
+  claim 0 <= result <= @last_class
+
+  @class(record)
+}
