@@ -94,9 +94,9 @@ pub fn Matcher.record_size(self) -> Size { @graph.record_size }
 pub fn Matcher.node_count(self) -> Size { @graph.load_count }
 
 // Returns where a capture is, or none if the winning case has no capture of that name.
-pub fn Match.capture(self, name: Str) -> Span? {
-  number = try @matcher.captures.names.position(name)
-  @capture_at(try @captures.find_where(capture => capture.name == number))
+pub inline fn Match.capture(self, name: Str) -> Span? {
+  names = @matcher.captures.names
+  @capture_at(try @captures.find_where(capture => names[capture.name] == name))
 }
 
 // This is faster than asking by name. Captures are numbered in the order that the pattern first

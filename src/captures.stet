@@ -27,7 +27,7 @@ pub data Capture { name: u32, place: Place }
 // A term's captures are a section of `all`, in the order that the pattern first names them.
 pub data Captures {
   all: List<Capture>,
-  names: Set<Text>,
+  names: List<Text>,
   choosers: Set<Section>,  // The choices that some capture's place depends on.
 }
 
@@ -49,7 +49,7 @@ pub fn gather(terms: Terms) -> (Captures, List<Link>) {
     Link { term: u32(number), case: term.case, captures }
   })
 
-  (Captures { all, names: terms.names, choosers }, links)
+  (Captures { all, names: terms.names.keys(), choosers }, links)
 }
 
 // The record has to match the capture's pattern.

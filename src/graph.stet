@@ -87,9 +87,7 @@ pub inline fn Graph.winning_link(self, record: [u8]) -> Size {
 
   // Otherwise the record's end wouldn't be fetched until its tags had arrived.
   record.prefetch(@record_size - 1)
-  if record.size < word_size { return @walk(@root, record) }
-  first = @next_link(@root, record)
-  if @links[first].node < 0 { first } else { @walk_on(first, record) }
+  @walk(@root, record)
 }
 
 pub fn Graph.winner(self, record: [u8]) -> u32? {
@@ -99,14 +97,15 @@ pub fn Graph.winner(self, record: [u8]) -> u32? {
   if term == no_term { none } else { term }
 }
 
-pub fn Graph.walk(self, start: Size, record: [u8]) -> Size {
+pub inline fn Graph.walk(self, start: Size, record: [u8]) -> Size {
   require start < @nodes.size, record.size >= @record_size
   claim result < @links.size
 
-  hint.no_inline()
-  padded = record.load_le64_padded().le_bytes()
+  var padded = [u8(0); word_size]
+  if record.size < word_size { padded = record.load_le64_padded().le_bytes() }
   bytes = if record.size < word_size { padded[..] } else { record }
-  @walk_on(@next_link(start, bytes), bytes)
+  first = @next_link(start, bytes)
+  if @links[first].node < 0 { first } else { @walk_on(first, bytes) }
 }
 
 // Returns the link with the lowest term, of this one and those that are met after it.

@@ -43,7 +43,7 @@ pub simd fn Panels.first_passing(self, panel: Panel, record: [u8]) -> Int {
   claim 0 <= result <= panel.size
 
   size = Int(panel.size)
-  var passed: u8 = 0xff
+  var passed = u8((1 << size) - 1)
   for i in panel.rounds.start..panel.rounds.end {
     round: read Round = @rounds[i]
     (first, second) = (round.words.0, round.words.1)
@@ -62,6 +62,7 @@ pub simd fn Panels.first_passing(self, panel: Panel, record: [u8]) -> Int {
     }
 
     passed &= equal & inside
+    if passed == 0 { break }
   }
 
   min(u32(passed).trailing_zeros(), size)

@@ -45,18 +45,26 @@ simd fn Sieve.sift<width>(self, record: [u8]) -> Int {
 
   stride = Int(@stride)
   var passed = [u64.max_value(); width]
-  for layer in @layers {
+  for i, layer in @layers {
+    // A long sieve often has no term left well before its end.
+    if i % 8 == 7 and first_set<width>(passed) >= @size { break }
     start = stride * layer.lookup.class(record)
     bitmap = layer.bitmaps[start..start + width]
     for k in 0..width { passed[k] &= bitmap[k] }
   }
 
+  first_set<width>(passed)
+}
+
+inline fn first_set<width>(passed: [u64; width]) -> Int {
   var nonzero: u32 = 0
   for k in 0..width {
     nonzero |= if passed[k] != 0 { u32(1) << k } else { 0 }
   }
 
   lane = (nonzero | (u32(1) << (width - 1))).trailing_zeros()
+
+  // Indexing needs the lanes in memory. With a plain copy, the compiler would test them there too.
   var stored = [u64(0); width]
   for k in 0..width { stored[k] = ~passed[k] }
   64 * lane + (~stored[lane]).trailing_zeros()
