@@ -1,7 +1,7 @@
 // Turns an ordered list of terms into decisions.
 //
 // It branches on the outermost tag that's still unknown, and does the same for the rows that each
-// value leaves. Once no row is waiting for a tag, they all go in a panel or a sieve.
+// value leaves. Once no row is waiting for a tag, they all go in a panel, a sieve or a switch.
 //
 // A row that ignores a tag is left for every value, and such copies can multiply without end. So
 // each list of rows has an allowance, the factor by which it may still grow. One that would grow by
@@ -24,7 +24,12 @@ const starting_allowance = 4.0
 // Rows are listed in the order of their answers. `tags` are those that the term is still waiting
 // for. A row's target goes on to search every other group that could still hold a lower answer. The
 // rows of a choice all have the same target, which tests the rest of the enclosing term.
-type Row { term: u32, tags: Section, target: Target }
+type Row {
+  term: u32,
+  tags: Section,
+  target: Target,
+  is_copy: Bool = false,  // It may be in other lists too.
+}
 
 // Go to the target of the first row that holds, or else to the fallback.
 type Question { rows: List<Row>, fallback: Target }
@@ -92,26 +97,28 @@ fn Builder.add(edit self, decision: Decision) -> Target {
   Target { decision: u32(@decisions.size - 1) }
 }
 
-// A question that comes up twice gets the same decision, which is how branches are shared.
+// A question that comes up twice gets the same decision, which is how branches are shared. Only a
+// list of copies can.
 fn Builder.first_of(edit self, all_rows: [Row], last_resort: Target, allowance: F64) -> Target {
   certain = all_rows.find_where(row => @always_holds(row))
   rows = all_rows[..certain else all_rows.size]
   fallback = if certain is some(i) { all_rows[i].target } else { last_resort }
   if rows.is_empty() { return fallback }
+  if not rows.all(row => row.is_copy) { return @decide(rows, fallback, allowance) }
+
   question = Question { rows: copy rows, fallback }
   if @built.get(question) is some(known) { return known }
-
-  // allow(may-not-terminate): each call has fewer tests left
-  target = if @outermost_tag(rows) is some(scalar) {
-    @branch(rows, scalar, fallback, allowance)
-  } else {
-    @switch(rows, fallback)
-      else @split(rows, fallback, allowance)
-      else @test_contents(rows, fallback, allowance)
-  }
-
+  target = @decide(rows, fallback, allowance)
   @built.put(question, target)
   target
+}
+
+fn Builder.decide(edit self, rows: [Row], fallback: Target, allowance: F64) -> Target {
+  // allow(may-not-terminate): each call has fewer rows, or fewer tests left
+  if @outermost_tag(rows) is some(scalar) { return @branch(rows, scalar, fallback, allowance) }
+  @switch(rows, fallback)
+    else @split(rows, fallback, allowance)
+    else @test_contents(rows, fallback, allowance)
 }
 
 fn Builder.always_holds(self, row: Row) -> Bool {
@@ -160,31 +167,36 @@ fn Builder.branch(edit self, rows: [Row], scalar: u32, fallback: Target, allowan
   if growth > allowance and rows.size > 1 { return @divide(rows, scalar, fallback, allowance) }
 
   remaining = max(allowance / growth, 1.0)
-  var left = others.map(position => rows[position])
-  otherwise = @decision_for(@first_of(left, fallback, remaining))
+  otherwise = @decision_for(@first_of(@rows_left(rows, [], others), fallback, remaining))
   var edges = List<Edge>()
   for group in groups {
-    left.clear()
-    var rest = others[..]
-    for (_, position) in group {
-      while rest is [other, ..] and other < position {
-        left.push(rows[other])
-        rest = rest[1..]
-      }
-
-      var row = rows[position]
-      row.tags.start += 1
-      left.push(row)
-    }
-
-    for other in rest { left.push(rows[other]) }
-    decision = @decision_for(@first_of(left, fallback, remaining))
+    decision = @decision_for(@first_of(@rows_left(rows, group, others), fallback, remaining))
     if decision != otherwise { edges.push(Edge { tag: group[0].0, decision }) }
   }
 
   if edges.is_empty() { return Target { decision: otherwise } }
   @edges.extend(edges)
   @add(:branch(@terms.word(scalar), Section(@edges.size - edges.size, @edges.size), otherwise))
+}
+
+// Merges the rows that allow a tag's value with those that ignore the tag, given their positions.
+fn Builder.rows_left(self, rows: [Row], testers: [(u64, Int)], others: [Int]) -> List<Row> {
+  var left = List<Row>(), rest = others
+  left.reserve_exact(testers.size + others.size)
+  for (_, position) in testers {
+    while rest is [other, ..] and other < position {
+      left.push(Row { ..rows[other], is_copy: true })
+      rest = rest[1..]
+    }
+
+    var row = rows[position]
+    if @tags[row.tags.start].options.size() > 1 { row.is_copy = true }
+    row.tags.start += 1
+    left.push(row)
+  }
+
+  for other in rest { left.push(Row { ..rows[other], is_copy: true }) }
+  left
 }
 
 // Searches the rows before `at`, and the rest only if none of those holds.

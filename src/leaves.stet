@@ -3,7 +3,7 @@
 part of builder
 
 // A sieve is faster than more panels than this in a row.
-const most_panels = 3
+const most_panels = 2
 
 fn Builder.test_contents(edit self, rows: [Row], fallback: Target, allowance: F64) -> Target {
   // A row with choices can pass its panel and still fail, so the rows after it are tested apart.
@@ -32,7 +32,11 @@ fn Builder.test_choices(edit self, row: Row, fallback: Target, allowance: F64) -
   var next = row.target
   for test in reverse @terms.tests_of(row.term) {
     if test.kind is :choice {
-      options = List.filled_by(test.options.size(), i => @row(u32(test.options.start + i), next))
+      options = List.filled_by(test.options.size(), i => Row {
+        ..@row(u32(test.options.start + i), next),
+        is_copy: true,
+      })
+
       next = @first_of(options, fallback, allowance)
     }
   }

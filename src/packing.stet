@@ -14,6 +14,8 @@ pub fn pack(take decisions: Decisions, record_size: Size, roots: [u32], of_term:
   load_count = decisions.load_count()
   rounds = decisions.panels.usual_rounds()
   var draft = Draft {}, links = List<Link>()
+  links.reserve_exact(decisions.targets.size)
+  draft.of_decision.reserve_exact(decisions.all.size)
   for decision in decisions.all {
     node = match decision {
       :branch(word, edges, otherwise) => draft.add_table(word, edges.of(decisions.edges), otherwise)
@@ -40,6 +42,7 @@ pub fn pack(take decisions: Decisions, record_size: Size, roots: [u32], of_term:
   }
 
   starts = roots.map(root => u32(draft.node_for(root)))
+  draft.nodes.shrink_to_fit()
   Graph {
     record_size,
     load_count,

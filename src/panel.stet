@@ -196,5 +196,7 @@ pub fn PanelMaker.pad(edit self, edit panel: Panel, rounds: Int) {
 
 pub fn PanelMaker.finish(take self, reach: Size) -> Panels {
   @numbers.grow_by(2 * lane_count, 0)
+  @numbers.shrink_to_fit()
+  @rounds.shrink_to_fit()
   Panels { reach, rounds: take @rounds, numbers: take @numbers }
 }

@@ -16,6 +16,7 @@ pub data Layer { lookup: Lookup, bitmaps: List<u64> }
 
 pub fn Layer.new(take lookup: Lookup, take bitmaps: List<u64>, stride: Int) -> Layer {
   bitmaps.grow_to(stride * lookup.last_class + vector_size(stride), 0)
+  bitmaps.shrink_to_fit()
   Layer { lookup, bitmaps }
 }
 

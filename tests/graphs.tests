@@ -110,7 +110,7 @@ test "one case whose choices all lead to the same long constant" {
     field("tail", :equals(30)),
   ])
 
-  expect matcher.node_count() == 54
+  expect matcher.node_count() == 53
   expect winner(matcher, List.filled(403, u8(7))) == 0
   expect winner(matcher, List.filled(403, u8(30))) == 1
 }
