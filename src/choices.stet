@@ -108,6 +108,7 @@ fn Lowering.close(edit self, mark: Mark) {
   is_small =
     (choices.size == 1 or product <= most_terms) and product * (count - short_term) <= spare_tests
   if count == 1 and choices is [only] and @has_only_captures_of(only, mark) {
+    // The choice's own terms will do, and they were the last to be numbered.
     @closed.extend(only.of(@out.terms))
     @out.terms.truncate(only.start)
   } else if choices.size > 0 and (is_small or product <= 1) {
@@ -121,9 +122,15 @@ fn Lowering.close(edit self, mark: Mark) {
   @tests.truncate(mark.tests)
 }
 
+// The order counts too, since `align_captures` may have changed it.
 fn Lowering.has_only_captures_of(self, choice: Section, mark: Mark) -> Bool {
-  choice.size() > 0
-    and @out.captures_of(@out.terms[choice.start]).size == @captures.size - mark.captures
+  inner = @out.captures_of(choice.of(@out.terms).first() else return false)
+  if inner.size != @captures.size - mark.captures { return false }
+  for i, capture in inner {
+    if capture.name != @captures[mark.captures + i].name { return false }
+  }
+
+  true
 }
 
 // Makes the term that takes one option of each choice. The last choice varies fastest, so the first

@@ -24,6 +24,17 @@ test "the first choice that matches gives the capture" {
   expect (try matcher.run([0, 9])).capture("zero") == Span { offset: 0, size: 1 }
 }
 
+test "captures keep their numbers when a nested choice names them in another order" {
+  matcher = compile(byte_fields(3), [
+    :one_of([
+      :fields([("f0", :equals(0)), ("f1", grab("a")), ("f2", grab("b"))]),
+      :one_of([:fields([("f1", grab("b")), ("f2", grab("a"))])]),
+    ]),
+  ])
+  expect (try matcher.run([0, 0, 0])).capture_at(0).offset == 1
+  expect (try matcher.run([1, 0, 0])).capture_at(0).offset == 2
+}
+
 test "many captures that move don't multiply" {
   fields = List.filled_by(40, i => Field("p{i}", 2 * i, byte_fields(2)))
   pattern: Pattern = :fields(fields.map(pair => {

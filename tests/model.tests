@@ -59,6 +59,17 @@ pub fn captures(layout: Layout, at: Int, pattern: Pattern, record: [u8]) -> List
   }
 }
 
+// Returns the names of a pattern's captures, in the order that it first mentions them.
+pub fn capture_names(pattern: Pattern) -> List<Text> {
+  match pattern {
+    :anything | :equals(_) | :between(_, _) | :starts_with(_) => []
+    :fields(patterns) => patterns.flat_map(((_, inner)) => capture_names(inner))
+    :alternative(_, inner) => capture_names(inner)
+    :one_of(choices) => Set.of(choices.flat_map(choice => capture_names(choice))).keys()
+    :capture(name, inner) => List.filled(1, name) + capture_names(inner)
+  }
+}
+
 fn active_alternative(union: Union, at: Int, record: [u8]) -> read Alternative? {
   from union
 

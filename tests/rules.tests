@@ -129,6 +129,9 @@ test "captures are where the winning pattern names them" (seed: Int, widths: Wid
       expected = model.captures(layout, 0, cases[found.case], record)
       expect found.capture_count() == expected.size
       for (name, span) in expected { expect found.capture(name) == span }
+      for i, name in model.capture_names(cases[found.case]) {
+        expect found.capture(name) == found.capture_at(i)
+      }
     }
   }
 }
