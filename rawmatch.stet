@@ -79,6 +79,8 @@ pub fn compile(layout: Layout, cases: [Pattern]) -> Matcher fails BadLayout | Ba
 // Returns the first case that matches, if any does. Bytes past the layout's size are ignored.
 pub inline fn Matcher.run(self, record: [u8]) -> Match? fails TooShort {
   claim fails == (record.size < @record_size())
+  claim never panics
+  claim terminates
   claim never allocates
 
   needed = @record_size()

@@ -92,6 +92,8 @@ pub inline fn Graph.winning_link(self, record: [u8]) -> Size {
 
 pub fn Graph.winner(self, record: [u8]) -> u32? {
   require record.size >= @record_size
+  claim never panics
+  claim terminates
 
   term = @links[@winning_link(record)].term
   if term == no_term { none } else { term }

@@ -198,5 +198,7 @@ pub fn PanelMaker.finish(take self, reach: Size) -> Panels {
   @numbers.grow_by(2 * lane_count, 0)
   @numbers.shrink_to_fit()
   @rounds.shrink_to_fit()
+
+  // allow(slow-guard): it's checked once in each compile
   Panels { reach, rounds: take @rounds, numbers: take @numbers }
 }
