@@ -4,7 +4,6 @@
 // which option matched. That's settled by a small graph of its own, since the main one would need
 // an answer for every combination of options.
 
-import hint
 import ./graph { Graph, Link }
 import ./section { Section }
 import ./terms { Terms }
@@ -57,17 +56,16 @@ pub inline fn Captures.locate(self, place: Place, graph: Graph, record: [u8]) ->
   if place is :fixed(span) { span } else { @follow_choices(place, graph, record) }
 }
 
-fn Captures.follow_choices(self, start: Place, graph: Graph, record: [u8]) -> Span {
-  hint.no_inline()
-  var place = start
-  loop {
-    match place {
-      :fixed(span) => return span
-      :chosen(choice, position) => {
-        number = @choosers.position(choice) else panic("each such choice has a graph")
-        link = graph.links[graph.walk(graph.choosers[number], record)]
-        place = link.captures.of(@all)[position].place
-      }
+// This is apart so that its walk isn't inlined into a caller's loop.
+fn Captures.follow_choices(self, place: Place, graph: Graph, record: [u8]) -> Span {
+  match place {
+    :fixed(span) => span
+    :chosen(choice, position) => {
+      number = @choosers.position(choice) else panic("each such choice has a graph")
+      link = graph.links[graph.walk(graph.choosers[number], record)]
+
+      // allow(may-not-terminate): a choice only refers to earlier terms
+      @follow_choices(link.captures.of(@all)[position].place, graph, record)
     }
   }
 }

@@ -4,7 +4,6 @@
 // sieve, which tests those fields for all the terms that are left, with nothing for a processor to
 // predict. That's usually the end.
 
-import hint
 import ./cuckoo { Shift, hash }
 import ./lookup { Lookup }
 import ./panel { Panel, Panels }
@@ -115,7 +114,6 @@ fn Graph.walk_on(self, first: Size, record: [u8]) -> Size {
   require first < @links.size, record.size >= @panels.reach
   claim result < @links.size
 
-  hint.no_inline()
   var best = first, at = @links[first].node
   while at >= 0 {
     invariant best < @links.size and at < @nodes.size
@@ -156,7 +154,6 @@ pub inline fn Graph.take_branch(self, branch: Branch, first: Size, record: [u8])
   tag = record.load_le64(branch.offset) & branch.mask
   slot = first + hash(tag, branch.multiplier, branch.shift)
   if @nodes[slot].tag == tag { return slot }
-  hint.cold_path()
   @find_spilled(first + branch.table_size(), branch.spilled, tag)
 }
 
@@ -164,7 +161,6 @@ fn Graph.find_spilled(self, otherwise: Size, count: Size, tag: u64) -> Size {
   require otherwise + count < @nodes.size
   claim result <= otherwise + count
 
-  hint.no_inline()
   spilled = @nodes[otherwise + 1..otherwise + 1 + count]
   position = spilled.partition_point(node => node.tag < tag)
   if spilled.get(position)?.tag == tag { otherwise + 1 + position } else { otherwise }

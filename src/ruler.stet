@@ -1,7 +1,6 @@
 // Finds which of some intervals holds a value, with one load. The values are cut into equal cells,
 // and each cell has a mark that says whether an interval ends there.
 
-import hint
 import ./word { BitCount }
 
 // A ruler has up to about 2^16 cells, which take 12 KB.
@@ -78,7 +77,6 @@ pub inline fn Ruler.rank(self, value: u64) -> Int {
   block = @blocks[Int(cell / 64)]
   bit = Int(cell % 64)
   if (block.marks >> bit) & u64(Int(@is_coarse)) != 0 {
-    hint.cold_path()
     return @ends.partition_point(end => end < value)
   }
 
