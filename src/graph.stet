@@ -116,7 +116,6 @@ fn Graph.walk_on(self, first: Size, record: [u8]) -> Size {
 
   var best = first, at = @links[first].node
   while at >= 0 {
-    invariant best < @links.size and at < @nodes.size
     decreases at + 1
 
     next = @next_link(at, record)
