@@ -1,8 +1,8 @@
 // The finished decision graph, and the loop that runs it.
 //
-// A walk branches on tags until it knows which fields are active. It then reaches a panel or a
-// sieve, which tests those fields for all the terms that are left, with nothing for a processor to
-// predict. That's usually the end.
+// A walk branches on tags until it knows which fields are active. It then reaches a panel, a
+// sieve or a switch, which tests those fields for all the terms that are left, with nothing for a
+// processor to predict. That's usually the end.
 
 import ./cuckoo { Shift, hash }
 import ./lookup { Lookup }

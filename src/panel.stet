@@ -45,6 +45,8 @@ pub simd fn Panels.first_passing(self, panel: Panel, record: [u8]) -> Int {
   size = Int(panel.size)
   var passed = u8((1 << size) - 1)
   for i in panel.rounds.start..panel.rounds.end {
+    // Leaving early is hard to predict, so it only pays in a long panel.
+    if i - panel.rounds.start >= most_padded_rounds and passed == 0 { break }
     round: read Round = @rounds[i]
     (first, second) = (round.words.0, round.words.1)
     (a, b, c) = (Int(first.first_number), Int(second.first_number), Int(round.field.first_number))
@@ -62,7 +64,6 @@ pub simd fn Panels.first_passing(self, panel: Panel, record: [u8]) -> Int {
     }
 
     passed &= equal & inside
-    if passed == 0 { break }
   }
 
   min(u32(passed).trailing_zeros(), size)
