@@ -20,4 +20,5 @@
 - A constant that doesn't fit its field, a backward range, and a field or a capture name that's used twice are errors. An empty `one_of` is allowed, and matches nothing.
 - Capturing a bit field gives the bytes of the integer that holds it.
 - The cases in `hidden_by` are enough to hide a dead case, but may not be the fewest that do.
+- Where several lists would do for `hidden_by`, or several records as the unhandled example, any of them may be given.
 - Compiling holds a few whole records in memory, and recurses as deep as the layout and the patterns nest.

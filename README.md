@@ -73,22 +73,43 @@ A layout has a fixed size, and each offset is from the start of the enclosing re
 | `found.capture_at(i)`, `found.capture_count()` | The captures in the order that the pattern names them, with no lookup by name |
 | `matcher.dead_cases` | Each `case` that can never win, with the earlier ones that it's `hidden_by` |
 | `matcher.coverage` | `:complete`, `:unhandled(example)`, or `:unknown_tags_only(example)` if only records with unlisted tags are unhandled |
-| `matcher.record_size()`, `matcher.node_count()` | The sizes of the layout and the graph |
+| `matcher.record_size()`, `matcher.node_count()` | The size of the layout, and how many loads the graph has |
 
 ## How it works
-Each node loads eight bytes, masks them, hashes the result to a slot and makes one comparison, so choosing among hundreds of tags costs about as much as testing one. Constants that lie within one load are combined into one mask where they fail to the same place, but a tag is always checked before its contents. Equal branches are stored once. Cases that would multiply the graph are searched in groups, and the lowest match is kept.
+Each case is turned into a few *terms*, which are lists of tests that all have to pass. The graph branches on tags first, with one hashed table for each, and tags that leave the same terms share a branch. Once the tags are known, one of three steps tests the contents for all the terms that are left:
 
-These are the figures for 600 cases on 64-byte messages, on one x86-64 core, from `stet build bench/main.stet -o tmp/bench && tmp/bench 600`:
+| Step | When | What it does |
+|-|-|-|
+| A panel | A few terms | Combines neighboring constants into masked words, and compares each word and range for eight terms at once. |
+| A switch | Many terms that test only one field | Looks the value up, which gives the winner. |
+| A sieve | Up to 1,024 terms that overlap | Looks up each field once, for a bitmap of the terms that it suits, and takes the first that's in them all. Flags in one byte share a lookup. |
 
-| Cases | Nodes | Compiling | A run | Trying them in order |
-|-|-:|-:|-:|-:|
-| 200 tags, with three cases each | 401 | 1 ms | 15 ns | 106 ns |
-| Random 32-bit constants | 30 | under 1 ms | 8 ns | 577 ns |
-| Overlapping ranges of one field | 396 | 6 ms | 11 ns | 385 ns |
-| Firewall rules | 958 | 5 ms | 95 ns | 1,564 ns |
-| Three random fields in each case | 1,994 | 3 ms | 675 ns | 1,669 ns |
+Longer lists are split by a field's values. Cases that would multiply the graph are searched in groups, and the lowest match is kept. The reports come from running chosen records through the graph, and from a full search where that doesn't settle it.
 
-Exact reports are as hard as SAT, so some lists of cases are slow to compile. 500 cases that each test three random flags out of 100 took 15 s. If strangers write the patterns, call `compile` under a limit, with `tasks.isolated`.
+## Speed
+bench/dispatcher compiles each of three lists of 800 cases 20 times. After each compile it runs 500,000 records, picked at random from 50,000, and reads their captures. That takes 1.5 s and 7 MB, of which 6 MB is the program with its own records and patterns. To time it, run `stet build bench/dispatcher/main.stet -o tmp/dispatcher && tmp/dispatcher`.
+
+| Cases | Compiling | A record |
+|-|-:|-:|
+| Handlers for 100 kinds of message, with nested tags | 0.8 ms | 36 ns |
+| Overlapping rules for Ethernet frames | 1.0 ms | 68 ns |
+| Subscriptions to market orders | 1.3 ms | 40 ns |
+
+These are for 600 cases on 64-byte messages that are read in order, from `stet build bench/main.stet -o tmp/bench && tmp/bench 600`. Each list compiles in under 1 ms.
+
+| Cases | Nodes | A run | Trying them in order |
+|-|-:|-:|-:|
+| 200 tags, with three cases each | 401 | 10 ns | 103 ns |
+| Random 32-bit constants | 2 | 7 ns | 343 ns |
+| Overlapping ranges of one field | 2 | 8 ns | 240 ns |
+| Firewall rules | 5 | 25 ns | 1,094 ns |
+| Three random fields in each case | 16 | 50 ns | 1,466 ns |
+
+All are from one x86-64 core with AVX-512. With only AVX2, the dispatcher is about a tenth slower.
+
+Two shapes are slow to run. A sieve looks up its fields even if its first case wins, so 2,000 cases that each test their own field take 2.5 to 7 µs. And cases whose `one_of`s span several fields and have more than 64 combinations may be tried one after another, which took 5 µs for 300 of them.
+
+Exact reports are as hard as SAT, so some lists of cases are slow to compile. 500 cases that each test three random flags out of 100 took 12 s. If strangers write the patterns, call `compile` under a limit, with `tasks.isolated`.
 
 ## What's proved
 - `run` never panics or reads outside the record, always ends and never allocates, whatever the bytes. This rests on a check of the graph's links and offsets, which is made once in each `compile`.
@@ -100,6 +121,6 @@ Exact reports are as hard as SAT, so some lists of cases are slow to compile. 50
 ## What's only tested
 These are compared with a plain model that reads a bit at a time, on random layouts, patterns and records.
 - The first pattern that matches wins, and its captures are at the right offsets.
-- Padding and inactive alternatives don't affect the answer, and no comparison on the way to the winner looks at them.
+- Padding and inactive alternatives don't affect the answer, and no step on the way to the winner depends on them.
 - An unhandled example matches no pattern.
 - The reports are exact. That's tested on small layouts, by trying every value of their fields.
