@@ -1,0 +1,107 @@
+// A long list is split, cut or divided into shorter ones. These check that a record which one of
+// those doesn't take still reaches whatever comes after it.
+
+import random
+import rawmatch { Alternative, Field, Integer, Layout, Pattern, Record, Union, compile }
+import ./model
+import ./samples { byte, field, winner }
+
+const short: Layout = :integer(Integer { size: 2 })
+
+fn two_shorts() -> Layout {
+  :record(Record { size: 4, fields: [Field("a", 0, short), Field("b", 2, short)] })
+}
+
+fn pair(a: Pattern, b: Pattern) -> Pattern { :fields([("a", a), ("b", b)]) }
+
+fn record_of(a: Int, b: Int) -> List<u8> { concat([u16(a).le_bytes(), u16(b).le_bytes()]) }
+
+test "a catch-all follows every piece of a list that's split" {
+  var cases = List.filled_by(1100, i => pair(:equals(i), :equals(i)))
+  cases.push(:anything)
+  matcher = compile(two_shorts(), cases)
+  expect matcher.coverage is :complete and matcher.dead_cases == []
+  for i in 0..1100 {
+    expect winner(matcher, record_of(i, i)) == i
+    expect winner(matcher, record_of(i, i + 1)) == 1100
+  }
+}
+
+// One range is enough to put a case in a piece, wherever the pieces start.
+test "a range that spans pieces is in each of them" {
+  wide = List.filled_by(1100, i => pair(:between(i, i + 3), :equals(i)))
+  matcher = compile(two_shorts(), wide + [field("a", :between(0, 999))])
+  for b in 0..1100 {
+    for a in max(b - 1, 0)..=b + 4 {
+      expected: Int? = if b <= a <= b + 3 { b } else if a < 1000 { 1100 } else { none }
+      expect winner(matcher, record_of(a, b)) == expected
+    }
+  }
+}
+
+// Every case allows nearly every value, so no split helps, and one sieve leads on to the next.
+test "a catch-all follows a list that can't be split" {
+  var cases = List.filled_by(1100, i => pair(:between(0, 2000 + i), :between(0, 4000 - i)))
+  cases.push(:anything)
+  matcher = compile(two_shorts(), cases)
+  for i in 0..1100 {
+    expect winner(matcher, record_of(2000 + i, 4000 - i)) == i
+    expect winner(matcher, record_of(2000 + i, 4001 - i)) == 1100
+  }
+}
+
+// Unions side by side, named u0, u1 and so on. Each has a tag and a byte of contents.
+fn unions(count: Size) -> Layout {
+  alternatives =
+    List.filled_by(8, i => Alternative { name: "a{i}", tag: i, offset: 1, layout: byte })
+  union: Layout = :union(Union { size: 2, tag: Integer { size: 1 }, alternatives })
+  :record(Record {
+    size: 2 * count,
+    fields: List.filled_by(count, i => Field("u{i}", 2 * i, union)),
+  })
+}
+
+fn some_alternatives(edit rng: random.Rng, count: Size, contents: Pattern = :anything) -> Pattern {
+  :one_of(
+    rng.sample(List.filled_by(8, i => "a{i}"), count).map(name => :alternative(name, contents))
+  )
+}
+
+test "a catch-all follows both halves of a list that's cut" (seed: Int) {
+  var rng = random.new(seed)
+  var cases = List.filled_by(6, _ => Pattern.fields(List.filled_by(4, i => {
+    ("u{i}", some_alternatives(edit rng, 3))
+  })))
+
+  cases.push(:anything)
+  layout = unions(4)
+  matcher = compile(layout, cases)
+  expect matcher.coverage is :complete
+  for _ in 0..300 {
+    record = List.filled_by(8, _ => u8(rng.below(9)))
+    expect winner(matcher, record) == model.first_match(layout, cases, record)
+  }
+}
+
+// These are divided again and again, and most records match several, in different groups.
+test "the first pattern wins among cases that ask about different unions" (seed: Int) {
+  var rng = random.new(seed)
+  names = List.filled_by(5, i => "u{i}")
+  var cases = List.filled_by(rng.between(6, 24), _ => {
+    Pattern.fields(rng.sample(names, rng.between(1, 4)).map(name => {
+      contents: Pattern = if rng.chance(0.3) { :between(0, rng.below(9)) } else { :anything }
+      (name, some_alternatives(edit rng, rng.between(1, 4), contents))
+    }))
+  })
+
+  if rng.chance(0.7) {
+    cases.insert(rng.between(cases.size / 2, cases.size), :anything)
+  }
+
+  layout = unions(5)
+  matcher = compile(layout, cases)
+  for _ in 0..200 {
+    record = List.filled_by(10, _ => u8(rng.below(9)))
+    expect winner(matcher, record) == model.first_match(layout, cases, record)
+  }
+}
