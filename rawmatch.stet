@@ -3,7 +3,7 @@
 pub module
 
 import ./src/builder
-import ./src/captures as capturing { Capture, Captures }
+import ./src/captures as capturing { Capture, Captures, options_to_test }
 import ./src/coverage { Reporter }
 import ./src/graph { Graph, Link, no_term }
 import ./src/layout as layouts
@@ -39,12 +39,18 @@ pub type Matcher {
   graph: Graph,
   captures: Captures,
 }
-  where every link in graph.links {
-    link.captures.start <= link.captures.end <= captures.all.size
-  }
+  where captures.record_size == graph.record_size,
+    captures.choosers.size == graph.choosers.size,
+    every link in graph.links {
+      link.captures.start <= link.captures.end <= captures.all.size
+    }
 
 // `case` is the winning pattern's position in the list that was compiled.
 pub type Match { pub readonly case: Size, captures: [Capture], matcher: read Matcher, record: [u8] }
+  claim @record.size >= @matcher.record_size()
+  claim every capture in @captures {
+    capture.name < @matcher.captures.names.size and @matcher.captures.can_locate(capture.place)
+  }
 
 pub data TooShort { size: Size, needed: Size }
 
@@ -63,7 +69,7 @@ pub fn compile(layout: Layout, cases: [Pattern]) -> Matcher fails BadLayout | Ba
 
   // Graphs that locate captures share their nodes with the one that picks the case.
   (captures, links) = capturing.gather(terms)
-  var lists: List<List<Section>> = captures.choosers.map(choice => [choice])
+  var lists: List<List<Section>> = captures.choosers.map(choice => [options_to_test(choice)])
   lists.insert(0, terms.cases)
   (decisions, roots) = builder.build_all(terms, lists)
   graph = packing.pack(decisions, layout.size(), roots, links)
@@ -79,6 +85,7 @@ pub fn compile(layout: Layout, cases: [Pattern]) -> Matcher fails BadLayout | Ba
 // Returns the first case that matches, if any does. Bytes past the layout's size are ignored.
 pub inline fn Matcher.run(self, record: [u8]) -> Match? fails TooShort {
   claim fails == (record.size < @record_size())
+  claim if succeeds and result is some(found) { found.record_size() == @record_size() }
   claim never panics
   claim terminates
   claim never allocates
@@ -97,6 +104,11 @@ pub fn Matcher.node_count(self) -> Size { @graph.load_count }
 
 // Returns where a capture is, or none if the winning case has no capture of that name.
 pub inline fn Match.capture(self, name: Str) -> Span? {
+  claim if result is some(span) { span.offset + span.size <= @record_size() }
+  claim never panics
+  claim terminates
+  claim never allocates
+
   names = @matcher.captures.names
   @capture_at(try @captures.find_where(capture => names[capture.name] == name))
 }
@@ -105,8 +117,14 @@ pub inline fn Match.capture(self, name: Str) -> Span? {
 // names them.
 pub fn Match.capture_at(self, index: Size) -> Span {
   require index < @capture_count()
+  claim result.offset + result.size <= @record_size()
+  claim never panics
+  claim terminates
+  claim never allocates
 
   @matcher.captures.locate(@captures[index].place, @matcher.graph, @record)
 }
 
 pub fn Match.capture_count(self) -> Size { @captures.size }
+
+pub spec fn Match.record_size(self) -> Int { @matcher.record_size() }

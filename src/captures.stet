@@ -23,11 +23,36 @@ pub type Place = fixed(Span) | chosen(Section, u32)
 
 pub data Capture { name: u32, place: Place }
 
-// A term's captures are a section of `all`, in the order that the pattern first names them.
+// A term's captures are a section of `all`, in the order that the pattern first names them. The
+// `where` is checked once, and it's what makes finding any of them safe.
 pub data Captures {
+  record_size: Size,
   all: List<Capture>,
+  of_term: List<Section>,
   names: List<Text>,
   choosers: Set<Section>,  // The choices that some capture's place depends on.
+}
+  where every capture in all { capture.name < names.size },
+    every i, capture in all { capture.place.fits(record_size, of_term, choosers, i) }
+
+// Whether a place is inside the record, or else leads only to captures before `limit`.
+pub fn Place.fits(
+  self,
+  record_size: Size,
+  of_term: [Section],
+  choosers: Set<Section>,
+  limit: Int,
+) -> Bool {
+  match self {
+    :fixed(span) => span.offset + span.size <= record_size
+    :chosen(choice, position) => choosers.has(choice)
+      and choice.start < choice.end <= of_term.size
+      and every term in choice.start..choice.end { Int(of_term[term].start) + position < limit }
+  }
+}
+
+pub spec fn Captures.can_locate(self, place: Place) -> Bool {
+  place.fits(@record_size, @of_term, @choosers, @all.size)
 }
 
 // Also returns a link for each term, which says where its captures are.
@@ -48,24 +73,48 @@ pub fn gather(terms: Terms) -> (Captures, List<Link>) {
     Link { term: u32(number), case: term.case, captures }
   })
 
-  (Captures { all, names: terms.names.keys(), choosers }, links)
+  // Only a choice needs these.
+  of_term = if choosers.is_empty() { [] } else { links.map(link => link.captures) }
+  names = terms.names.keys()
+  (Captures { record_size: terms.record_size, all, of_term, names, choosers }, links)
 }
 
-// The record has to match the capture's pattern.
+// A record that wins matches one of the options, so a choice's graph needn't test the last.
+pub fn options_to_test(choice: Section) -> Section { Section(choice.start, choice.end - 1) }
+
+// The answer is only the right one if the record matches the capture's pattern.
 pub inline fn Captures.locate(self, place: Place, graph: Graph, record: [u8]) -> Span {
+  proved require @can_locate(place), @choosers.size == graph.choosers.size
+  proved require record.size >= graph.record_size
+  claim result.offset + result.size <= @record_size
+
   if place is :fixed(span) { span } else { @follow_choices(place, graph, record) }
 }
 
 // This is apart so that its walk isn't inlined into a caller's loop.
-fn Captures.follow_choices(self, place: Place, graph: Graph, record: [u8]) -> Span {
-  match place {
-    :fixed(span) => span
-    :chosen(choice, position) => {
-      number = @choosers.position(choice) else panic("each such choice has a graph")
-      link = graph.links[graph.walk(graph.choosers[number], record)]
+fn Captures.follow_choices(self, first: Place, graph: Graph, record: [u8]) -> Span {
+  proved require @can_locate(first), @choosers.size == graph.choosers.size
+  proved require record.size >= graph.record_size
+  claim result.offset + result.size <= @record_size
+  claim never panics
+  claim terminates
 
-      // allow(may-not-terminate): a choice only refers to earlier terms
-      @follow_choices(link.captures.of(@all)[position].place, graph, record)
+  var place = first
+  spec var limit = @all.size
+  loop {
+    invariant 0 <= limit <= @all.size and place.fits(@record_size, @of_term, @choosers, limit)
+    decreases limit
+
+    match place {
+      :fixed(span) => return span
+      :chosen(choice, position) => {
+        number = @choosers.position(choice) else panic("each such choice has a graph")
+        term = graph.links[graph.walk(graph.choosers[number], record)].term
+        option = if choice.start <= term < choice.end { term } else { choice.end - 1 }
+        at = Int(@of_term[option].start) + position
+        place = @all[at].place
+        spec limit = at
+      }
     }
   }
 }

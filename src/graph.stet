@@ -45,6 +45,7 @@ pub data Graph {
   choosers: List<u32>,
 }
   where root < nodes.size,
+    every chooser in choosers { chooser < nodes.size },
     panels.reach == max(record_size, word_size),
     every sieve in sieves { sieve.reach <= panels.reach },
     every lookup in switches { lookup.reach() <= panels.reach },

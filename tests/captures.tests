@@ -1,7 +1,11 @@
+import random
 import rawmatch { BadPattern, Field, Pattern, Record, Span, compile }
+import ./model
 import ./samples { body, byte_fields, field, message }
 
 fn grab(name: Str) -> Pattern { :capture(name, :anything) }
+
+fn grab_zero(name: Str) -> Pattern { :capture(name, :equals(0)) }
 
 test "captures are found by name or by number" {
   pattern: Pattern = :fields([
@@ -47,6 +51,31 @@ test "many captures that move don't multiply" {
   found = try matcher.run(record)
   expect matcher.node_count() == 80
   expect found.capture("p38")?.offset == 76 and found.capture("p39")?.offset == 79
+}
+
+// Beside seven other choices, one isn't multiplied out. So this capture's place takes two walks.
+test "a capture follows one choice after another" (seed: Int) {
+  var layout = byte_fields(2)
+  var pattern: Pattern = :one_of([field("f0", grab_zero("x")), field("f1", grab_zero("x"))])
+  for _ in 0..2 {
+    size = layout.size()
+    fields = List.filled_by(7, i => Field("p{i}", 2 * i, byte_fields(2)))
+    fields_end = fields.size * 2
+    inner = fields + [Field("left", fields_end, layout), Field("right", fields_end + size, layout)]
+    either: Pattern = :one_of([field("f0", :equals(0)), field("f1", :between(0, 1))])
+    layout = :record(Record { size: fields_end + 2 * size, fields: inner })
+    pattern = :one_of(["left", "right"].map(side => {
+      Pattern.fields(fields.map(pair => (pair.name, either)) + [(side, pattern)])
+    }))
+  }
+
+  matcher = compile(layout, [pattern])
+  var rng = random.new(seed)
+  for _ in 0..100 {
+    record = List.filled_by(layout.size(), _ => u8(rng.below(2)))
+    found = matcher.run(record) else continue
+    expect found.capture("x") == model.captures(layout, 0, pattern, record)[0].1
+  }
 }
 
 test "a name has to be captured exactly once, whichever choice matches" {
