@@ -5,9 +5,11 @@ pub module
 import ./src/builder
 import ./src/captures as capturing { Capture, Captures, options_to_test }
 import ./src/coverage { Reporter }
+import ./src/decoding
 import ./src/graph { Graph, Link, no_term }
 import ./src/layout as layouts
 import ./src/lowering
+import ./src/meaning { matches }
 import ./src/packing
 import ./src/pattern as patterns
 import ./src/section { Section }
@@ -63,6 +65,12 @@ TooShort is Shown {
 // Builds the decision graph, and reports on the cases in `dead_cases` and `coverage`. Earlier cases
 // win over later ones.
 pub fn compile(layout: Layout, cases: [Pattern]) -> Matcher fails BadLayout | BadPattern {
+  // An example matches no pattern. This rests on a check at the end, and not on the search.
+  claim if succeeds and result.coverage.example() is some(example) {
+    example.size == layout.size()
+      and every pattern in cases { not matches(layout, 0, pattern, example) }
+  }
+
   validation.validate(layout)
   var lowered = lowering.lower(layout, cases)
   terms = lowered.out
@@ -74,12 +82,14 @@ pub fn compile(layout: Layout, cases: [Pattern]) -> Matcher fails BadLayout | Ba
   (decisions, roots) = builder.build_all(terms, lists)
   graph = packing.pack(decisions, layout.size(), roots, links)
   var reporter = Reporter {}
-  Matcher {
-    dead_cases: reporter.find_dead_cases(terms, graph),
-    coverage: reporter.find_gap(layout, edit lowered, graph),
-    graph,
-    captures,
+  dead_cases = reporter.find_dead_cases(terms, graph)
+  gap = reporter.find_gap(layout, edit lowered, graph)
+  if gap.example() is some(example)
+      and (example.size != layout.size() or decoding.any_matches(layout, cases, example)) {
+    panic("the example of an unhandled record matches a pattern")
   }
+
+  Matcher { dead_cases, coverage: gap, graph, captures }
 }
 
 // Returns the first case that matches, if any does. Bytes past the layout's size are ignored.

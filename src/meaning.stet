@@ -1,0 +1,99 @@
+// What it means for a record to match a pattern. The package's claims are stated in these terms,
+// and none of this is compiled.
+
+import ./layout { Alternative, Integer, Layout, Union }
+import ./pattern { Pattern }
+
+// Whether the part of a record that starts at byte `at`, and has this layout, matches a pattern.
+pub spec fn matches(layout: Layout, at: Int, pattern: Pattern, record: [u8]) -> Bool {
+  match pattern {
+    :anything => true
+    :equals(value) => layout is :integer(integer) and integer_at(integer, at, record) == value
+    :between(low, high) =>
+      layout is :integer(integer) and low <= integer_at(integer, at, record) <= high
+    :starts_with(prefix) =>
+      layout is :bytes(size) and prefix.is_prefix_of(bytes_at(at, size, record))
+    :fields(patterns) => layout is :record(described) and every entry in patterns {
+      described.fields.first_where(each => each.name == entry.0) is some(field)
+        and matches(field.layout, at + field.offset, entry.1, record)
+    }
+    :alternative(name, contents) => layout is :union(union)
+      and active_alternative(union, at, record) is some(active)
+      and active.name == name
+      and matches(active.layout, at + active.offset, contents, record)
+    :one_of(choices) => any choice in choices { matches(layout, at, choice, record) }
+    :capture(_, contents) => matches(layout, at, contents, record)
+  }
+}
+
+pub spec fn active_alternative(union: Union, at: Int, record: [u8]) -> Alternative? {
+  tag = integer_at(union.tag, at + union.tag_offset, record)
+  union.alternatives.first_where(each => each.tag == tag)
+}
+
+pub spec fn integer_at(integer: Integer, at: Int, record: [u8]) -> Int {
+  bytes = bytes_at(at, integer.size, record)
+  whole = if integer.order is :big { big_endian(bytes) } else { little_endian(bytes) }
+  (low, count) = if integer.bits is some(bits) {
+    (bits.low, bits.count)
+  } else {
+    (0, 8 * bytes.size)
+  }
+
+  value = whole / (1 << low) % (1 << count)
+  if integer.is_signed and 2 * value >= 1 << count { value - (1 << count) } else { value }
+}
+
+pub spec fn bytes_at(at: Int, size: Int, record: [u8]) -> [u8] {
+  if 0 <= at <= at + size <= record.size { record[at..at + size] } else { [] }
+}
+
+// Whether two records differ only in padding, inactive alternatives and bytes past the end.
+pub spec fn have_same_fields(layout: Layout, at: Int, a: [u8], b: [u8]) -> Bool {
+  match layout {
+    :integer(integer) => integer_at(integer, at, a) == integer_at(integer, at, b)
+    :bytes(size) => bytes_at(at, size, a) == bytes_at(at, size, b)
+    :record(described) => every field in described.fields {
+      have_same_fields(field.layout, at + field.offset, a, b)
+    }
+    :union(union) => {
+      tag = integer_at(union.tag, at + union.tag_offset, a)
+      tag == integer_at(union.tag, at + union.tag_offset, b) and every each in union.alternatives {
+        if each.tag == tag { have_same_fields(each.layout, at + each.offset, a, b) }
+      }
+    }
+  }
+}
+
+pub proof fn padding_is_ignored(layout: Layout, at: Int, pattern: Pattern, a: [u8], b: [u8]) {
+  require have_same_fields(layout, at, a, b)
+  claim matches(layout, at, pattern, a) == matches(layout, at, pattern, b)
+
+  match pattern {
+    :anything | :equals(_) | :between(_, _) | :starts_with(_) => {}
+    :fields(patterns) => if layout is :record(described) {
+      prove every entry in patterns {
+        if described.fields.first_where(each => each.name == entry.0) is some(field) {
+          matches(field.layout, at + field.offset, entry.1, a)
+            == matches(field.layout, at + field.offset, entry.1, b)
+        }
+      } by {
+        if described.fields.first_where(each => each.name == entry.0) is some(field) {
+          padding_is_ignored(field.layout, at + field.offset, entry.1, a, b)
+        }
+      }
+    }
+    :alternative(_, contents) => if layout is :union(union)
+        and active_alternative(union, at, a) is some(active) {
+      padding_is_ignored(active.layout, at + active.offset, contents, a, b)
+    }
+    :one_of(choices) => {
+      prove every choice in choices {
+        matches(layout, at, choice, a) == matches(layout, at, choice, b)
+      } by {
+        padding_is_ignored(layout, at, choice, a, b)
+      }
+    }
+    :capture(_, contents) => padding_is_ignored(layout, at, contents, a, b)
+  }
+}
