@@ -25,6 +25,7 @@ pub type Table {
 // Returns a key's position, or the number of keys if it isn't one of them.
 pub inline fn Table.find(self, key: u64) -> u32 {
   claim result <= @key_count
+  claim never panics
 
   first = @entries[hash(key, @multipliers.0, @shift)]
   second = @entries[hash(key, @multipliers.1, @shift)]
@@ -35,6 +36,11 @@ pub inline fn Table.find(self, key: u64) -> u32 {
 // The keys have to differ. Returns none in the rare case that no hash that was tried fits them.
 pub fn Table.of(keys: [u64]) -> Table? {
   require keys.size > 0
+  claim if result is some(table) {
+    table.key_count == keys.size and every key: u64 {
+      if table.find(key) < keys.size { keys[table.find(key)] == key } else { not keys.has(key) }
+    }
+  }
 
   var multiplier = golden
   for attempt in 0..attempts {
@@ -49,13 +55,31 @@ pub fn Table.of(keys: [u64]) -> Table? {
 }
 
 fn place_all(keys: [u64], multipliers: (u64, u64), shift: Shift) -> List<Entry>? {
+  claim if result is some(slots) {
+    (every entry in slots { entry.is_from(keys) }) and every key in keys {
+      slots.get(hash(key, multipliers.0, shift))?.key == key
+        or slots.get(hash(key, multipliers.1, shift))?.key == key
+    }
+  }
+
   // A spare slot repeats the first entry, which can't give a wrong answer.
   var slots = List.filled(1 << (64 - shift), Entry { key: keys[0], position: 0 })
   var is_used = List.filled(slots.size, false)
   for position, key in keys {
+    invariant slots.size == is_used.size and every entry in slots { entry.is_from(keys) }
+    invariant every i in 0..position { is_placed(keys[i], slots, is_used, multipliers, shift) }
+
     var homeless = Entry { key, position: u32(position) }
     var evictions = 0, at = hash(key, multipliers.0, shift)
     while is_used[at] {
+      invariant slots.size == is_used.size and every entry in slots { entry.is_from(keys) }
+      invariant homeless.is_from(keys)
+      invariant at == hash(homeless.key, multipliers.0, shift)
+        or at == hash(homeless.key, multipliers.1, shift)
+      invariant every i in 0..position + 1 {
+        keys[i] == homeless.key or is_placed(keys[i], slots, is_used, multipliers, shift)
+      }
+
       if evictions == most_evictions { return none }
       evictions += 1
       homeless = replace(edit slots[at], homeless)
@@ -68,4 +92,18 @@ fn place_all(keys: [u64], multipliers: (u64, u64), shift: Shift) -> List<Entry>?
   }
 
   slots
+}
+
+spec fn Entry.is_from(self, keys: [u64]) -> Bool { keys.get(@position) == @key }
+
+spec fn is_placed(
+  key: u64,
+  slots: [Entry],
+  is_used: [Bool],
+  multipliers: (u64, u64),
+  shift: Shift,
+) -> Bool {
+  (first, second) = (hash(key, multipliers.0, shift), hash(key, multipliers.1, shift))
+  (is_used.get(first) == true and slots.get(first)?.key == key)
+    or (is_used.get(second) == true and slots.get(second)?.key == key)
 }

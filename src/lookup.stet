@@ -3,6 +3,7 @@
 
 import ./cuckoo { Table }
 import ./ladder { Ladder }
+import ./ranks { is_multiple, is_rank, is_rising }
 import ./ruler { Ruler }
 import ./word { BitCount, Load, Word, word_size }
 
@@ -19,8 +20,23 @@ pub type Classifier =
 
 // Returns the fastest way to find an integer's interval, given where all but the last one end.
 pub fn Classifier.of_intervals(word: Word, ends: [u64]) -> Classifier {
+  require every i in 1..ends.size { ends[i - 1] < ends[i] }
+  claim result is not :byte(_)
+  claim every record: List<u8> {
+    is_rank(ends, word.value_in(record), result.class_of(word.bits_in(record)))
+  }
+
   unused_bits = word.mask.trailing_zeros()
   in_place = ends.map(end => word.bits_of(end))
+  prove is_rising(ends)
+  prove every i, end in ends { in_place[i] == end << unused_bits }
+  prove is_rising(in_place) and every end in in_place { is_multiple(end, unused_bits) }
+  prove every record: List<u8> {
+    every i, end in ends {
+      (end < word.value_in(record)) == (in_place[i] < word.bits_in(record))
+    }
+  }
+
   if take Ruler.of(in_place, unused_bits) is some(ruler) { return :ruler(ruler) }
   if word.largest_value() <= u32.max_value()
       and Ladder<u32, 32>.of(ends.map(end => u32(end))) is some(ladder) {
@@ -29,6 +45,18 @@ pub fn Classifier.of_intervals(word: Word, ends: [u64]) -> Classifier {
 
   if Ladder<u64, 16>.of(in_place) is some(ladder) { return :wide(Box.of(ladder)) }
   :search(in_place)
+}
+
+// A byte's classes are left to `Lookup.class_in`.
+pub spec fn Classifier.class_of(self, bits: u64) -> Int {
+  match self {
+    :byte(_) => 0
+    :ruler(ruler) => ruler.rank(bits)
+    :constants(table) => table.find(bits)
+    :narrow(ladder, shift) => ladder.value.rank(u32.wrap(bits >> shift))
+    :wide(ladder) => ladder.value.rank(bits)
+    :search(ends) => ends.partition_point(end => end < bits)
+  }
 }
 
 pub fn Classifier.last_class(self) -> Int {
@@ -54,9 +82,19 @@ pub fn Lookup.reach(self) -> Int {
   @load.offset + if @classifier is :byte(_) { 1 } else { word_size }
 }
 
+pub spec fn Lookup.class_in(self, record: [u8]) -> Int {
+  opaque
+
+  claim 0 <= result <= @last_class
+
+  :byte(classes) = @classifier else return @classifier.class_of(@load.bits_in(record))
+  classes.of_byte[record.get(@load.offset) else 0]
+}
+
 pub inline fn Lookup.class(self, record: [u8]) -> Int {
   require @reach() <= record.size
   claim 0 <= result <= @last_class
+  claim result == @class_in(record)
 
   match @classifier {
     :byte(classes) => classes.of_byte[record[@load.offset]]
@@ -75,6 +113,7 @@ pub inline fn Lookup.class(self, record: [u8]) -> Int {
 pub simd fn Lookup.class_alone(self, record: [u8]) -> Int {
   require @reach() <= record.size
   claim 0 <= result <= @last_class
+  claim result == @class_in(record)
 
   @class(record)
 }

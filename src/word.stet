@@ -42,10 +42,20 @@ pub fn Word.as_load(self) -> Load {
   Load { offset: @offset, mask: @mask, is_big_endian: @order is :big }
 }
 
+// What a little-endian load gives. No load is ever outside its record, so that case is arbitrary.
+pub spec fn loaded(record: [u8], offset: Int) -> u64 {
+  if 0 <= offset <= record.size - word_size { record.load_le64(offset) } else { 0 }
+}
+
+pub spec fn Load.bits_in(self, record: [u8]) -> u64 {
+  (if @is_big_endian { loaded(record, @offset).swap_bytes() } else { loaded(record, @offset) })
+    & @mask
+}
+
 // Returns the masked bits, in place.
 pub inline fn Load.from(self, record: [u8]) -> u64 {
-  loaded = record.load_le64(@offset)
-  (if @is_big_endian { loaded.swap_bytes() } else { loaded }) & @mask
+  bits = record.load_le64(@offset)
+  (if @is_big_endian { bits.swap_bytes() } else { bits }) & @mask
 }
 
 pub fn Word.is_in_one_byte(self) -> Bool {
@@ -64,6 +74,17 @@ pub fn Word.is_within_reach(self, offset: Size) -> Bool {
 // Returns where some of this word's bits are in a little-endian load at an earlier offset.
 pub fn Word.seen_from(self, offset: Size, bits: u64) -> u64 {
   @in_memory_order(bits) << (8 * (@offset - offset))
+}
+
+pub spec fn Word.bits_in(self, record: [u8]) -> u64 { @as_load().bits_in(record) }
+
+pub spec fn Word.value_in(self, record: [u8]) -> u64 {
+  opaque
+
+  claim result <= @largest_value()
+  claim result << @mask.trailing_zeros() == @bits_in(record)
+
+  @bits_in(record) >> @mask.trailing_zeros()
 }
 
 // The next three are for a word that holds one integer, whose bits are therefore adjacent.
