@@ -46,7 +46,7 @@ type Builder {
   decisions: List<Decision> = [],
   edges: List<Edge> = [],
   targets: List<Target> = [],
-  panels: PanelMaker = PanelMaker {},
+  panels: PanelMaker = PanelMaker(),
   sieves: List<Sieve> = [],
   switches: List<Lookup> = [],
   sieve_maker: SieveMaker = SieveMaker {},

@@ -21,7 +21,7 @@ pub fn pack(take decisions: Decisions, record_size: Size, roots: [u32], of_term:
       :branch(word, edges, otherwise) => draft.add_table(word, edges.of(decisions.edges), otherwise)
       :panel(panel, _) => {
         var padded = panel
-        decisions.panels.pad(edit padded, rounds)
+        decisions.panels.pad(edit padded, rounds, proof_only([]))
         Node { first: u32(links.size), step: :panel(padded) }
       }
       :sieve(sieve, _) => Node {

@@ -11,7 +11,7 @@ fn packed(tags: Set<u64>) -> Branch {
     all: List.filled_by(count + 1, i => :panel(empty, Section(i, i + 1))),
     edges: List.filled_by(count, i => Edge { tag: tags.key_at(i), decision: u32(i) }),
     targets: List.filled_by(count, i => Target { answer: u32(i) }) + [Target {}],
-    panels: PanelMaker {},
+    panels: PanelMaker(),
     sieves: [],
     switches: [],
   }

@@ -4,8 +4,10 @@
 // mask and a value for it in each lane. A lane that doesn't care has a mask of 0.
 
 import ./section { Section }
-import ./terms { Range, Terms }
-import ./word { Load, Word, word_size }
+import ./terms { Range, Terms, Test }
+import ./word { Load, Word, earlier_load_has_same_bits, load_word, loaded, word_size }
+
+part proofs/panel
 
 pub const lane_count = 8
 
@@ -37,29 +39,80 @@ fn Column.fits(self, reach: Size, number_count: Size) -> Bool {
   @load.offset + word_size <= reach and Int(@first_number) + 2 * lane_count <= number_count
 }
 
+// Whether `first` is the first lane that passes, or the panel's size if none does.
+pub spec fn Panel.picks(self, rounds: [Round], numbers: [u64], record: [u8], first: Int) -> Bool {
+  opaque
+
+  claim if result { 0 <= first <= @size }
+
+  own = @rounds.within(rounds)
+  @rounds.start <= @rounds.end <= rounds.size
+    and stay_before(own, @size, numbers.size)
+    and 0 <= first <= @size
+    and (first == @size or lane_passes(own, numbers, @size, first, record))
+    and every lane in 0..first { not lane_passes(own, numbers, @size, lane, record) }
+}
+
 // Returns the first lane that passes, or the panel's size if none does.
 pub simd fn Panels.first_passing(self, panel: Panel, record: [u8]) -> Int {
   require record.size >= @reach, panel.rounds.end <= @rounds.size
   claim 0 <= result <= panel.size
+  claim every first in 0..lane_count + 1 {
+    if panel.picks(@rounds, @numbers, record, first) { result == first }
+  }
 
   size = Int(panel.size)
   var passed = u8((1 << size) - 1)
   for i in panel.rounds.start..panel.rounds.end {
+    invariant every k in 0..lane_count {
+      has_bit(passed, k)
+        == (k < size
+          and lane_passes(
+            Section(panel.rounds.start, i).within(@rounds),
+            @numbers,
+            size,
+            k,
+            record,
+          ))
+    }
+
     // Leaving early is hard to predict, so it only pays in a long panel.
     if i - panel.rounds.start >= most_padded_rounds and passed == 0 { break }
     round: read Round = @rounds[i]
     (first, second) = (round.words.0, round.words.1)
     (a, b, c) = (Int(first.first_number), Int(second.first_number), Int(round.field.first_number))
-    (x, y) = (record.load_le64(first.load.offset), record.load_le64(second.load.offset))
+    (x, y) = (load_word(record, first.load.offset), load_word(record, second.load.offset))
     z = round.field.load.from(record)
     var equal: u8 = 0, inside: u8 = 0
     for k in 0..lane_count {
+      invariant every j in 0..lane_count {
+        has_bit(equal, j)
+          == (j < k
+            and first.equals(@numbers, size, j, record)
+            and second.equals(@numbers, size, j, record))
+      }
+
       wrong = ((x & @numbers[a + k]) ^ @numbers[a + size + k])
         | ((y & @numbers[b + k]) ^ @numbers[b + size + k])
+      prove (wrong == 0)
+          == (first.equals(@numbers, size, k, record)
+            and second.equals(@numbers, size, k, record)) by {
+        both_are_equal(
+          x & @numbers[a + k],
+          @numbers[a + size + k],
+          y & @numbers[b + k],
+          @numbers[b + size + k],
+        )
+      }
+
       equal |= if wrong == 0 { u8(1) << k } else { 0 }
     }
 
     for k in 0..lane_count {
+      invariant every j in 0..lane_count {
+        has_bit(inside, j) == (j < k and round.field.includes(@numbers, size, j, record))
+      }
+
       inside |= if z -% @numbers[c + k] <= @numbers[c + size + k] { u8(1) << k } else { 0 }
     }
 
@@ -70,108 +123,368 @@ pub simd fn Panels.first_passing(self, panel: Panel, record: [u8]) -> Int {
 }
 
 // A term takes a lane for each way to pick one range from each of its tests.
-pub data Lane { term: u32, way: Int }
+pub data Lane { term: u32, way: Size }
+
+pub spec fn ways_of(tests: [Test]) -> Int {
+  claim result >= 0
+
+  test = tests.first() else return 1
+  ways_of(tests[1..]) * if test.kind is :value { max(test.options.size(), 0) } else { 1 }
+}
+
+pub spec fn way_passes(terms: Terms, tests: [Test], way: Int) -> Bool {
+  test = tests.first() else return true
+  if test.kind is not :value { return way_passes(terms, tests[1..], way) }
+  ranges = test.options.within(terms.ranges)
+  ranges.size > 0
+    and way >= 0
+    and ranges[way % ranges.size].has(terms.value_of(test.scalar))
+    and way_passes(terms, tests[1..], way / ranges.size)
+}
+
+pub spec fn Lane.passes(self, terms: Terms) -> Bool {
+  way_passes(terms, terms.tests_in(@term), @way)
+}
 
 // Returns how many lanes a term takes, or some number above `limit` if it's more.
 pub fn count_ways(terms: Terms, term: Size, limit: Int) -> Int {
+  require limit >= 1
+  claim result == min(ways_of(terms.tests_in(term)), limit + 1)
+
   var ways = 1
-  for test in terms.tests_of(term) {
-    if test.kind is :value { ways = min(ways * test.options.size(), limit + 1) }
+  tests = terms.tests_of(term)
+  for i, test in tests {
+    invariant 0 <= ways <= limit + 1
+    invariant min(ways * ways_of(tests[i..]), limit + 1) == min(ways_of(tests), limit + 1)
+
+    if test.kind is :value { ways = min(ways * terms.ranges_of(test).size, limit + 1) }
   }
 
   ways
 }
 
 // What one lane asks of some bits.
-type Demand { lane: Int, word: Word, low: u64, high: u64 }
+type Demand { lane: Size, word: Word, low: u64, high: u64 }
 
 // Adds panels, and keeps its scratch space from one to the next.
-pub data PanelMaker {
-  rounds: List<Round> = [],
-  numbers: List<u64> = List.filled(2 * lane_count, u64(0)),  // These are the default column's.
-  column_count: Size = 0,
+pub type PanelMaker {
+  pub readonly rounds: List<Round> = [],
+  pub readonly numbers: List<u64> = List.filled(2 * lane_count, u64(0)),
+  pub readonly column_count: Size = 0,
   lanes_by_rounds: [Int; most_padded_rounds + 1] = [0; most_padded_rounds + 1],
   constants: List<Demand> = [],
   ranges: List<Demand> = [],
+  words: List<Column> = [],
+  fields: List<Column> = [],
+}
+  // The first numbers are the default column's.
+  claim starts_with_zeros(@numbers)
+
+pub fn PanelMaker.new() -> PanelMaker { PanelMaker {} }
+
+pub spec fn PanelMaker.extends(self, earlier: PanelMaker) -> Bool {
+  earlier.rounds.is_prefix_of(@rounds) and earlier.numbers.is_prefix_of(@numbers)
 }
 
 // The panel tests the terms' values, and leaves their tags and choices to other steps.
 pub fn PanelMaker.add(edit self, terms: Terms, lanes: [Lane]) -> Panel {
   require lanes.size <= lane_count
+  claim @extends(old self) and result.size == lanes.size
+  claim result.picks(
+    @rounds,
+    @numbers,
+    terms.sample,
+    lanes.find_where(lane => lane.passes(terms)) else lanes.size,
+  )
 
-  @constants.clear()
-  @ranges.clear()
-  for i, lane in lanes {
-    var way = lane.way
-    for test in terms.tests_of(lane.term) {
-      if test.kind is not :value { continue }
-      ranges = terms.ranges_of(test)
-      @note(i, terms.word(test.scalar), ranges[if way == 0 { 0 } else { way % ranges.size }])
-      if way > 0 { way /= ranges.size }
-    }
+  @note_all(terms, lanes)
+  (size, sample) = (lanes.size, terms.sample)
+  spec (constants, ranges) = (@constants, @ranges)
+  @constants.sort_by(constant => constant.word.offset)
+  @ranges.sort_by(range => range.word.first_bit())
+  prove every lane in 0..size {
+    are_met(@constants, lane, sample) == are_met(constants, lane, sample)
   }
 
+  prove every lane in 0..size {
+    are_met(@ranges, lane, sample) == are_met(ranges, lane, sample)
+  }
+
+  add_words(edit @numbers, edit @words, @constants, size, sample)
+  spec after_words = @numbers
+  add_fields(edit @numbers, edit @fields, @ranges, size, sample)
+  proof columns_are_kept(@words, after_words, @numbers, size, after_words.size, sample)
+
   start = @rounds.size
-  @add_words(start, lanes.size)
-  @add_fields(start, lanes.size)
+  @add_rounds(proof_only(size), sample)
+  @column_count += @words.size + @fields.size
+  prove every i, lane in lanes {
+    lane_passes(@rounds[start..], @numbers, size, i, sample) == lane.passes(terms)
+  }
+
   if edit @lanes_by_rounds.get(@rounds.size - start) is some(count) { count += lanes.size }
   Panel { rounds: Section(start, @rounds.size), size: u8(lanes.size) }
 }
 
+inline fn PanelMaker.note_all(edit self, terms: Terms, lanes: [Lane]) {
+  claim every demand in @constants { demand.lane < lanes.size and demand.low == demand.high }
+  claim every demand in @ranges { demand.lane < lanes.size }
+  claim every i, lane in lanes { @is_met(i, terms.sample) == lane.passes(terms) }
+
+  @constants.clear()
+  @ranges.clear()
+  for i, lane in lanes {
+    invariant every demand in @constants { demand.lane < i and demand.low == demand.high }
+    invariant every demand in @ranges { demand.lane < i }
+    invariant every j in 0..i { @is_met(j, terms.sample) == lanes[j].passes(terms) }
+
+    var way = lane.way
+    tests = terms.tests_of(lane.term)
+    for at, test in tests {
+      invariant every demand in @constants { demand.lane <= i and demand.low == demand.high }
+      invariant every demand in @ranges { demand.lane <= i }
+      invariant every j in 0..i { @is_met(j, terms.sample) == lanes[j].passes(terms) }
+      invariant lane.passes(terms)
+        == (@is_met(i, terms.sample) and way_passes(terms, tests[at..], way))
+
+      if test.kind is not :value { continue }
+      ranges = terms.ranges_of(test)
+      range = ranges[if way == 0 { 0 } else { way % ranges.size }]
+      @note(i, terms.word(test.scalar), range, proof_only(terms.sample))
+      if way > 0 { way /= ranges.size }
+    }
+  }
+}
+
+spec fn PanelMaker.is_met(self, lane: Int, record: [u8]) -> Bool {
+  are_met(@constants, lane, record) and are_met(@ranges, lane, record)
+}
+
 // A prefix is a constant in the bits that it fixes.
-inline fn PanelMaker.note(edit self, lane: Int, word: Word, range: Range) {
+inline fn PanelMaker.note(
+  edit self,
+  lane: Size,
+  word: Word,
+  range: Range,
+  sample: ProofOnly<List<u8>>,
+) {
+  claim every demand in @constants {
+    (old @constants).has(demand) or (demand.lane == lane and demand.low == demand.high)
+  }
+
+  claim every demand in @ranges { (old @ranges).has(demand) or demand.lane == lane }
+  claim every i in 0..lane { @is_met(i, sample) == (old self).is_met(i, sample) }
+  claim @is_met(lane, sample)
+    == ((old self).is_met(lane, sample) and range.has(word.value_in(sample)))
+
   (low, high) = (word.bits_of(range.low), word.bits_of(range.high))
   if range.is_prefix() {
-    @constants.push(Demand {
-      lane,
-      word: Word { ..word, mask: word.mask ^ (high - low) },
-      low,
-      high: low,
-    })
+    fixed = Word { ..word, mask: word.mask & ~(high - low) }
+    demand = Demand { lane, word: fixed, low, high: low }
+    prove fixed.bits_in(sample) == word.bits_in(sample) & ~(high - low)
+    prove demand.is_met(sample) == range.has(word.value_in(sample)) by {
+      prefix_is_a_constant(word, range, sample)
+    }
+
+    @constants.push(demand)
   } else {
-    @ranges.push(Demand { lane, word, low, high })
+    demand = Demand { lane, word, low, high }
+    prove demand.is_met(sample) == range.has(word.value_in(sample))
+    @ranges.push(demand)
   }
 }
 
-fn PanelMaker.add_words(edit self, first_round: Size, size: Size) {
-  @constants.sort_by(constant => constant.word.offset)
-  var column = Column {}, count = 0
-  for i in 0..@constants.size {
-    Demand { lane, word, low, .. } = copy @constants[i]
-    if count == 0 or not word.is_within_reach(column.load.offset) {
-      column = @add_column(Load { offset: word.offset }, first_round + count / 2, size)
-      edit words = @rounds[first_round + count / 2].words
-      if count % 2 == 0 { words.0 = column } else { words.1 = column }
-      count += 1
+// Puts each constant in the latest column, or in a new one if that's too far back.
+fn add_words(
+  edit numbers: List<u64>,
+  edit columns: List<Column>,
+  constants: [Demand],
+  size: Size,
+  sample: ProofOnly<List<u8>>,
+) {
+  proved require every demand in constants { demand.lane < size and demand.low == demand.high }
+  claim (old numbers).is_prefix_of(numbers) and are_before(columns, size, numbers.size)
+  claim every lane in 0..size {
+    all_equal(columns, numbers, size, lane, sample) == are_met(constants, lane, sample)
+  }
+
+  columns.clear()
+  for i, constant in constants {
+    invariant (old numbers).is_prefix_of(numbers)
+    invariant are_in_order(columns, size, old numbers.size, numbers.size)
+    invariant if columns.last() is some(last) { last.is_masked(numbers, size) }
+    invariant every lane in 0..size {
+      all_equal(columns, numbers, size, lane, sample) == are_met(constants[..i], lane, sample)
     }
 
-    @numbers[column.first_number + lane] |= word.seen_from(column.load.offset, word.mask)
-    @numbers[column.first_number + lane + size] |= word.seen_from(column.load.offset, low)
-  }
-}
-
-fn PanelMaker.add_fields(edit self, first_round: Size, size: Size) {
-  @ranges.sort_by(range => range.word.first_bit())
-  var column = Column {}, round = first_round
-  for i in 0..@ranges.size {
-    Demand { lane, word, low, high } = copy @ranges[i]
-    if word.as_load() != column.load {
-      column = @add_column(word.as_load(), round, size)
-      @numbers.last_items(size).fill(u64.max_value())
-      @rounds[round].field = column
-      round += 1
+    word = constant.word
+    if not (columns.last() is some(last) and word.is_within_reach(last.load.offset)) {
+      spec before = numbers
+      columns.push(add_column(edit numbers, Load { offset: word.offset }, size))
+      proof columns_are_kept(
+        columns[..columns.size - 1],
+        before,
+        numbers,
+        size,
+        before.size,
+        sample,
+      )
     }
 
-    @numbers[column.first_number + lane] = low
-    @numbers[column.first_number + lane + size] = high - low
+    column = columns[columns.size - 1]
+    prove every lane in 0..size {
+      all_equal(columns, numbers, size, lane, sample) == are_met(constants[..i], lane, sample)
+    }
+
+    spec before = numbers
+    column.add_constant(edit numbers, constant, size, sample)
+    proof columns_are_kept(
+      columns[..columns.size - 1],
+      before,
+      numbers,
+      size,
+      column.first_number,
+      sample,
+    )
   }
 }
 
-fn PanelMaker.add_column(edit self, load: Load, round: Size, size: Size) -> Column {
-  @column_count += 1
-  @rounds.grow_to(round + 1, Round {})
-  @numbers.grow_by(2 * size, 0)
-  Column { load, first_number: u32(@numbers.size - 2 * size) }
+inline fn Column.add_constant(
+  self,
+  edit numbers: [u64],
+  constant: Demand,
+  size: Size,
+  sample: ProofOnly<List<u8>>,
+) {
+  proved require constant.word.is_within_reach(@load.offset), @is_masked(numbers, size)
+  proved require constant.lane < size, constant.low == constant.high
+  claim numbers.size == old numbers.size and @is_masked(numbers, size)
+  claim every i in 0..min(@first_number, numbers.size) { numbers[i] == (old numbers)[i] }
+  claim every lane in 0..size {
+    @equals(numbers, size, lane, sample)
+      == (@equals(old numbers, size, lane, sample)
+        and (lane != constant.lane or constant.is_met(sample)))
+  }
+
+  Demand { lane, word, low, .. } = constant
+  (at, mask) = (@first_number + lane, word.seen_from(@load.offset, word.mask))
+  if numbers[at] & mask != 0 or low & ~word.mask != 0 { panic("a term tests each bit only once") }
+  bits = word.seen_from(@load.offset, low)
+  proof earlier_load_has_same_bits(word, @load.offset, low, sample)
+  proof masks_combine(
+    loaded(sample, @load.offset),
+    numbers[at],
+    number(numbers, at + size),
+    mask,
+    bits,
+  )
+  numbers[at] |= mask
+  numbers[at + size] |= bits
+}
+
+// Gives each field a column, in which a lane that doesn't care has the widest span.
+fn add_fields(
+  edit numbers: List<u64>,
+  edit columns: List<Column>,
+  ranges: [Demand],
+  size: Size,
+  sample: ProofOnly<List<u8>>,
+) {
+  proved require every demand in ranges { demand.lane < size }
+  claim (old numbers).is_prefix_of(numbers) and are_before(columns, size, numbers.size)
+  claim every lane in 0..size {
+    all_include(columns, numbers, size, lane, sample) == are_met(ranges, lane, sample)
+  }
+
+  columns.clear()
+  for i, range in ranges {
+    invariant (old numbers).is_prefix_of(numbers)
+    invariant are_in_order(columns, size, old numbers.size, numbers.size)
+    invariant every lane in 0..size {
+      all_include(columns, numbers, size, lane, sample) == are_met(ranges[..i], lane, sample)
+    }
+
+    if columns.last()?.load != range.word.as_load() {
+      spec before = numbers
+      columns.push(add_column(edit numbers, range.word.as_load(), size))
+      numbers.last_items(size).fill(u64.max_value())
+      proof columns_are_kept(
+        columns[..columns.size - 1],
+        before,
+        numbers,
+        size,
+        before.size,
+        sample,
+      )
+    }
+
+    column = columns[columns.size - 1]
+    prove every lane in 0..size {
+      all_include(columns, numbers, size, lane, sample) == are_met(ranges[..i], lane, sample)
+    }
+
+    spec before = numbers
+    column.add_range(edit numbers, range, size, sample)
+    proof columns_are_kept(
+      columns[..columns.size - 1],
+      before,
+      numbers,
+      size,
+      column.first_number,
+      sample,
+    )
+  }
+}
+
+inline fn Column.add_range(
+  self,
+  edit numbers: [u64],
+  range: Demand,
+  size: Size,
+  sample: ProofOnly<List<u8>>,
+) {
+  proved require @load == range.word.as_load(), range.lane < size
+  claim numbers.size == old numbers.size
+  claim every i in 0..min(@first_number, numbers.size) { numbers[i] == (old numbers)[i] }
+  claim every lane in 0..size {
+    @includes(numbers, size, lane, sample)
+      == (@includes(old numbers, size, lane, sample)
+        and (lane != range.lane or range.is_met(sample)))
+  }
+
+  at = @first_number + range.lane
+  if numbers[at + size] != u64.max_value() { panic("a term tests each field only once") }
+  numbers[at] = range.low
+  numbers[at + size] = range.high - range.low
+}
+
+fn add_column(edit numbers: List<u64>, load: Load, size: Size) -> Column {
+  numbers.grow_by(2 * size, 0)
+  Column { load, first_number: u32(numbers.size - 2 * size) }
+}
+
+inline fn PanelMaker.add_rounds(edit self, size: ProofOnly<Int>, sample: ProofOnly<List<u8>>) {
+  spec start = old @rounds.size
+
+  proved require 0 <= size <= lane_count
+  proved require are_before(@words, size, @numbers.size), are_before(@fields, size, @numbers.size)
+  claim (old @rounds).is_prefix_of(@rounds) and stay_before(@rounds[start..], size, @numbers.size)
+  claim every lane in 0..size {
+    lane_passes(@rounds[start..], @numbers, size, lane, sample)
+      == (all_equal(@words, @numbers, size, lane, sample)
+        and all_include(@fields, @numbers, size, lane, sample))
+  }
+
+  for i in 0..max(@words.size.ceil_div(2), @fields.size) {
+    invariant (old @rounds).is_prefix_of(@rounds) and @rounds.size == start + i
+    invariant every j in 0..i { @rounds[start + j].is_at(j, @words, @fields) }
+
+    spare = Column {}
+    words = (@words.get(2 * i) else spare, @words.get(2 * i + 1) else spare)
+    @rounds.push(Round { words, field: @fields.get(i) else spare })
+  }
+
+  proof rounds_have_every_column(@rounds[start..], @words, @fields, @numbers, size, sample)
 }
 
 // Returns a number of rounds that's enough for nine in ten of the lanes so far.
@@ -187,19 +500,31 @@ pub fn PanelMaker.usual_rounds(self) -> Int {
 }
 
 // A wrong guess about a loop's length costs a processor more than a spare round does.
-pub fn PanelMaker.pad(edit self, edit panel: Panel, rounds: Int) {
+pub fn PanelMaker.pad(edit self, edit panel: Panel, rounds: Int, sample: ProofOnly<List<u8>>) {
+  claim @extends(old self) and panel.size == old panel.size
+  claim every first in 0..lane_count + 1 {
+    if (old panel).picks(old @rounds, old @numbers, sample, first) {
+      panel.picks(@rounds, @numbers, sample, first)
+    }
+  }
+
   if panel.rounds.size() >= rounds { return }
   start = @rounds.size
-  for i in panel.rounds.start..panel.rounds.end { @rounds.push(@rounds[i]) }
+  spec own = panel.rounds.within(@rounds)
+  @rounds.append(copy panel.rounds.of(@rounds))
   @rounds.grow_to(start + rounds, Round {})
   panel.rounds = Section(start, @rounds.size)
+  proof spare_rounds_pass(own, @rounds[start..], @numbers, panel.size, sample)
 }
 
 pub fn PanelMaker.finish(take self, reach: Size) -> Panels {
-  @numbers.grow_by(2 * lane_count, 0)
-  @numbers.shrink_to_fit()
-  @rounds.shrink_to_fit()
+  claim result.rounds == @rounds and @numbers.is_prefix_of(result.numbers)
+
+  var rounds = take @rounds, numbers = take @numbers
+  numbers.grow_by(2 * lane_count, 0)
+  numbers.shrink_to_fit()
+  rounds.shrink_to_fit()
 
   // allow(slow-guard): it's checked once in each compile
-  Panels { reach, rounds: take @rounds, numbers: take @numbers }
+  Panels { reach, rounds, numbers }
 }

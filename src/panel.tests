@@ -6,7 +6,7 @@ import ./lowering { lower }
 import ./pattern { Pattern }
 
 test "a panel finds the first term that holds" (seed: Int, size: LaneCount) {
-  var generator = Generator(seed, 0, :wide), maker = PanelMaker {}
+  var generator = Generator(seed, 0, :wide), maker = PanelMaker()
   layout = flat.layout()
   cases = flat.cases(edit generator.rng, size, 1)
   lanes = List.filled_by(size, term => Lane { term: u32(term), way: 0 })
@@ -24,7 +24,7 @@ test "a panel finds the first term that holds" (seed: Int, size: LaneCount) {
 test "neighboring constants are compared eight bytes at a time" {
   count = each(1..=33)
   pattern: Pattern = :fields(List.filled_by(count, i => ("f{i}", Pattern.equals(i))).reversed())
-  var maker = PanelMaker {}
+  var maker = PanelMaker()
   panel = maker.add(lower(byte_fields(count), [pattern]).out, [Lane { term: 0, way: 0 }])
   expect maker.column_count == count.ceil_div(8) and panel.rounds.size() == count.ceil_div(16)
 }

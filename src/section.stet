@@ -10,3 +10,8 @@ pub inline fn Section.of<T: Any>(self, items: [T]) -> [T] {
 
   items[@start..@end]
 }
+
+// The same for claims, where a section that doesn't fit is empty.
+pub spec fn Section.within<T: Exact>(self, items: [T]) -> [T] {
+  if @start <= @end <= items.size { items[@start..@end] } else { [] }
+}

@@ -10,7 +10,7 @@ import ./word { Word }
 pub data Scalar { word: Word, depth: Int }
 
 // Both ends are included.
-pub data Range { low: u64, high: u64 }
+pub data Range { low: u64, high: u64 } where low <= high
 
 pub fn Range.has(self, value: u64) -> Bool { @low <= value <= @high }
 
@@ -55,6 +55,8 @@ pub data Term { case: u32, tests: Section, captures: u32 }
 // Of two terms that hold, the one with the lower number wins.
 pub data Terms {
   record_size: Size,
+  // The record that the proofs follow. It may be any.
+  sample: ProofOnly<List<u8>> = proof_only([]),
   cases: List<Section> = [],  // Each case's terms.
   scalars: Set<Scalar> = Set(),
   ranges: List<Range> = [],
@@ -78,4 +80,24 @@ pub fn Terms.captures_of(self, term: Term) -> [Capture] {
   from self
 
   @capture_lists.key_at(term.captures)
+}
+
+pub spec fn Terms.value_of(self, scalar: Int) -> u64 {
+  if 0 <= scalar < @scalars.size { @scalars.key_at(scalar).word.value_in(@sample) } else { 0 }
+}
+
+pub spec fn Terms.tests_in(self, term: Int) -> [Test] {
+  if @terms.get(term) is some(found) { found.tests.within(@tests) } else { [] }
+}
+
+// Whether the sample passes a test of a value or a tag.
+pub spec fn Terms.passes(self, test: Test) -> Bool {
+  value = @value_of(test.scalar)
+  any range in test.options.within(@ranges) {
+    if test.kind is :tag { value == range.low } else { range.has(value) }
+  }
+}
+
+pub spec fn Terms.values_pass(self, tests: [Test]) -> Bool {
+  every test in tests { test.kind is not :value or @passes(test) }
 }

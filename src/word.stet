@@ -42,10 +42,52 @@ pub fn Word.as_load(self) -> Load {
   Load { offset: @offset, mask: @mask, is_big_endian: @order is :big }
 }
 
-// What a little-endian load gives. No load is ever outside its record, so that case is arbitrary.
-pub spec fn loaded(record: [u8], offset: Int) -> u64 {
-  if 0 <= offset <= record.size - word_size { record.load_le64(offset) } else { 0 }
+// What a little-endian load gives, as if zeros followed the record.
+pub spec fn loaded(record: [u8], offset: Size) -> u64 {
+  opaque
+
+  claim every k in 0..8 { byte_of(result, k) == (record.get(offset + k) else 0) }
+
+  byte_at(record, offset)
+    | (byte_at(record, offset + 1) << 8)
+    | (byte_at(record, offset + 2) << 16)
+    | (byte_at(record, offset + 3) << 24)
+    | (byte_at(record, offset + 4) << 32)
+    | (byte_at(record, offset + 5) << 40)
+    | (byte_at(record, offset + 6) << 48)
+    | (byte_at(record, offset + 7) << 56)
 }
+
+spec fn byte_at(record: [u8], at: Int) -> u64 { record.get(at) else 0 }
+
+pub inline fn load_word(record: [u8], offset: Size) -> u64 {
+  require offset + word_size <= record.size
+  claim result == loaded(record, offset)
+
+  word = record.load_le64(offset)
+  proof loaded_word_has_bytes(record, offset)
+  proof same_bytes(word, loaded(record, offset))
+  word
+}
+
+proof fn same_bytes(a: u64, b: u64) {
+  require every k in 0..8 { byte_of(a, k) == byte_of(b, k) }
+  claim a == b
+}
+
+proof fn swapping_twice(x: u64, mask: u64, bits: u64) {
+  claim (x.swap_bytes() & mask == bits) == (x & mask.swap_bytes() == bits.swap_bytes())
+  claim (bits & ~mask == 0) == (bits.swap_bytes() & ~mask.swap_bytes() == 0)
+
+  prove (x.swap_bytes() & mask).swap_bytes() == x & mask.swap_bytes()
+  prove (bits & ~mask).swap_bytes() == bits.swap_bytes() & ~mask.swap_bytes()
+
+  swaps_back(x.swap_bytes() & mask)
+  swaps_back(bits)
+  swaps_back(bits & ~mask)
+}
+
+proof fn swaps_back(x: u64) { claim x.swap_bytes().swap_bytes() == x }
 
 pub spec fn Load.bits_in(self, record: [u8]) -> u64 {
   (if @is_big_endian { loaded(record, @offset).swap_bytes() } else { loaded(record, @offset) })
@@ -54,7 +96,10 @@ pub spec fn Load.bits_in(self, record: [u8]) -> u64 {
 
 // Returns the masked bits, in place.
 pub inline fn Load.from(self, record: [u8]) -> u64 {
-  bits = record.load_le64(@offset)
+  require @offset + word_size <= record.size
+  claim result == @bits_in(record)
+
+  bits = load_word(record, @offset)
   (if @is_big_endian { bits.swap_bytes() } else { bits }) & @mask
 }
 
@@ -85,6 +130,39 @@ pub spec fn Word.value_in(self, record: [u8]) -> u64 {
   claim result << @mask.trailing_zeros() == @bits_in(record)
 
   @bits_in(record) >> @mask.trailing_zeros()
+}
+
+pub proof fn earlier_load_has_same_bits(word: Word, offset: Size, bits: u64, record: [u8]) {
+  require word.is_within_reach(offset), bits & ~word.mask == 0
+  claim word.seen_from(offset, bits) & ~word.seen_from(offset, word.mask) == 0
+  claim (loaded(record, offset) & word.seen_from(offset, word.mask) == word.seen_from(offset, bits))
+    == (word.bits_in(record) == bits)
+
+  (near, far, distance) =
+    (loaded(record, offset), loaded(record, word.offset), word.offset - offset)
+  prove every k in 0..8 - distance { byte_of(near, k + distance) == byte_of(far, k) }
+  (mask, own) = (word.in_memory_order(word.mask), word.in_memory_order(bits))
+  swapping_twice(far, word.mask, bits)
+  prove own & ~mask == 0 and (word.bits_in(record) == bits) == (far & mask == own)
+  overlapping_loads(near, far, distance, mask, own)
+  prove word.seen_from(offset, word.mask) == mask <<% (8 * distance)
+  prove word.seen_from(offset, bits) == own <<% (8 * distance)
+}
+
+proof fn overlapping_loads(near: u64, far: u64, distance: Int, mask: u64, bits: u64) {
+  require 0 <= distance < 8, mask <= u64.max_value() >> (8 * distance), bits & ~mask == 0
+  require every k in 0..8 {
+    k + distance >= 8 or byte_of(near, k + distance) == byte_of(far, k)
+  }
+
+  claim (bits <<% (8 * distance)) & ~(mask <<% (8 * distance)) == 0 by { cases distance }
+  claim mask << (8 * distance) <= u64.max_value() and bits << (8 * distance) <= u64.max_value() by {
+    cases distance
+  }
+
+  claim (near & (mask <<% (8 * distance)) == bits <<% (8 * distance)) == (far & mask == bits) by {
+    cases distance
+  }
 }
 
 // The next three are for a word that holds one integer, whose bits are therefore adjacent.
