@@ -49,7 +49,7 @@ type Builder {
   panels: PanelMaker = PanelMaker(),
   sieves: List<Sieve> = [],
   switches: List<Lookup> = [],
-  sieve_maker: SieveMaker = SieveMaker {},
+  sieve_maker: SieveMaker = SieveMaker(),
 }
 
 // Returns the decisions, and for each list of terms the one that finds the first that holds.

@@ -3,7 +3,7 @@
 
 import ./cuckoo { Table }
 import ./ladder { Ladder }
-import ./ranks { is_multiple, is_rank, is_rising }
+import ./ranks { is_multiple, is_rank, is_rising, rank_is_unique, rank_of }
 import ./ruler { Ruler }
 import ./word { BitCount, Load, Word, word_size }
 
@@ -19,12 +19,11 @@ pub type Classifier =
   | search(List<u64>)
 
 // Returns the fastest way to find an integer's interval, given where all but the last one end.
-pub fn Classifier.of_intervals(word: Word, ends: [u64]) -> Classifier {
+pub fn Classifier.of_intervals(word: Word, ends: [u64], sample: ProofOnly<List<u8>>) -> Classifier {
   require every i in 1..ends.size { ends[i - 1] < ends[i] }
   claim result is not :byte(_)
-  claim every record: List<u8> {
-    is_rank(ends, word.value_in(record), result.class_of(word.bits_in(record)))
-  }
+  claim is_rising(ends)
+    and is_rank(ends, word.value_in(sample), result.class_of(word.bits_in(sample)))
 
   unused_bits = word.mask.trailing_zeros()
   in_place = ends.map(end => word.bits_of(end))
@@ -75,6 +74,15 @@ pub data Lookup { load: Load, classifier: Classifier, last_class: u32 }
 
 pub fn Lookup.new(load: Load, take classifier: Classifier) -> Lookup {
   Lookup { load, last_class: u32(classifier.last_class()), classifier }
+}
+
+// A value's class is the number of its interval.
+pub fn Lookup.of_intervals(word: Word, ends: [u64], sample: ProofOnly<List<u8>>) -> Lookup {
+  claim is_rising(ends) and result.class_in(sample) == rank_of(ends, word.value_in(sample))
+
+  lookup = Lookup(word.as_load(), Classifier.of_intervals(word, ends, sample))
+  proof rank_is_unique(ends, word.value_in(sample), lookup.class_in(sample))
+  lookup
 }
 
 // Returns how many bytes a record needs.

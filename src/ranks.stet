@@ -11,6 +11,18 @@ pub spec fn is_rank<T: Ordered + Exact>(ends: [T], value: T, rank: Int) -> Bool 
   0 <= rank <= ends.size and every i, end in ends { (end < value) == (i < rank) }
 }
 
+pub spec fn rank_of(ends: [u64], value: u64) -> Int {
+  claim 0 <= result <= ends.size
+  claim if is_rising(ends) { is_rank(ends, value, result) }
+
+  ends.find_where(end => end >= value) else ends.size
+}
+
+pub proof fn rank_is_unique(ends: [u64], value: u64, rank: Int) {
+  require is_rank(ends, value, rank)
+  claim rank == rank_of(ends, value)
+}
+
 // Whether a value's lowest `count` bits are 0.
 pub spec fn is_multiple(value: u64, count: Int) -> Bool {
   0 <= count < 64 and (value >> count) <<% count == value

@@ -15,14 +15,30 @@ pub type Stride = u8 where 1 <= it <= most_terms / 64
 pub data Layer { lookup: Lookup, bitmaps: List<u64> }
 
 pub fn Layer.new(take lookup: Lookup, take bitmaps: List<u64>, stride: Int) -> Layer {
+  claim identical(result.lookup, lookup) and bitmaps.is_prefix_of(result.bitmaps)
+
   bitmaps.grow_to(stride * lookup.last_class + vector_size(stride), 0)
   bitmaps.shrink_to_fit()
   Layer { lookup, bitmaps }
 }
 
+// Whether the bitmap that's at `start` in a list has the term at a position.
+pub spec fn is_set(bitmaps: [u64], start: Int, position: Int) -> Bool {
+  position >= 0 and has_bit(bitmaps.get(start + position / 64) else 0, position % 64)
+}
+
+pub spec fn Layer.suits(self, stride: Int, position: Int, record: [u8]) -> Bool {
+  is_set(@bitmaps, stride * @lookup.class_in(record), position)
+}
+
+pub spec fn layers_suit(layers: [Layer], stride: Int, position: Int, record: [u8]) -> Bool {
+  every layer in layers { layer.suits(stride, position, record) }
+}
+
 // `reach` is how many bytes a record needs.
 pub data Sieve { reach: Size, layers: List<Layer>, size: u16, stride: Stride }
-  where every layer in layers { layer.lookup.reach() <= reach },
+  where size <= 64 * Int(stride),
+    every layer in layers { layer.lookup.reach() <= reach },
     every layer in layers {
       Int(stride) * layer.lookup.last_class + vector_size(stride) <= layer.bitmaps.size
     }
@@ -32,41 +48,79 @@ pub fn vector_size(stride: Int) -> Int {
   if stride <= 8 { 8 } else { 16 }
 }
 
-// Returns the position of the first term that passes, or the sieve's size if none does.
+pub spec fn Sieve.passes(self, position: Int, record: [u8]) -> Bool {
+  layers_suit(@layers, @stride, position, record)
+}
+
+// Whether `first` is the position of the first term that passes, or the sieve's size if none does.
+pub spec fn Sieve.picks(self, record: [u8], first: Int) -> Bool {
+  0 <= first <= @size
+    and (first == @size or @passes(first, record))
+    and every position in 0..first { not @passes(position, record) }
+}
+
 pub inline fn Sieve.first_passing(self, record: [u8]) -> Int {
   require record.size >= @reach
+  claim @picks(record, result)
 
   first = if vector_size(@stride) == 8 { @sift<8>(record) } else { @sift<16>(record) }
   min(first, Int(@size))
 }
 
 simd fn Sieve.sift<width>(self, record: [u8]) -> Int {
-  require record.size >= @reach, width <= vector_size(@stride)
+  require record.size >= @reach, width == vector_size(@stride)
   claim result >= 0
+  claim @picks(record, min(result, Int(@size)))
 
   stride = Int(@stride)
   var passed = [u64.max_value(); width]
   for i, layer in @layers {
+    invariant every position in 0..@size {
+      is_set(passed, 0, position) == layers_suit(@layers[..i], stride, position, record)
+    }
+
     // A long sieve often has no term left well before its end.
     if i % 8 == 7 and first_set<width>(passed) >= @size { break }
     start = stride * layer.lookup.class(record)
     bitmap = layer.bitmaps[start..start + width]
+    spec before = passed
     for k in 0..width { passed[k] &= bitmap[k] }
+    prove every k in 0..width { passed[k] == before[k] & layer.bitmaps[start + k] }
+    prove every position in 0..@size {
+      is_set(passed, 0, position)
+        == (is_set(before, 0, position) and layer.suits(stride, position, record))
+    } by {
+      both_have_bit(before[position / 64], layer.bitmaps[start + position / 64])
+    }
   }
 
   first_set<width>(passed)
 }
 
+pub proof fn both_have_bit(a: u64, b: u64) {
+  claim every bit in 0..64 { has_bit(a & b, bit) == (has_bit(a, bit) and has_bit(b, bit)) }
+}
+
 inline fn first_set<width>(passed: [u64; width]) -> Int {
+  claim 0 <= result <= 64 * width
+  claim result == 64 * width or is_set(passed, 0, result)
+  claim every position in 0..result { not is_set(passed, 0, position) }
+
   var nonzero: u32 = 0
   for k in 0..width {
+    invariant every j in 0..32 { has_bit32(nonzero, j) == (j < k and passed[j] != 0) }
+
     nonzero |= if passed[k] != 0 { u32(1) << k } else { 0 }
   }
 
   lane = (nonzero | (u32(1) << (width - 1))).trailing_zeros()
+  prove 0 <= lane < width and (lane == width - 1 or has_bit32(nonzero, lane))
+  prove every j in 0..32 { j >= lane or not has_bit32(nonzero, j) }
+  prove every j in 0..lane { passed[j] == 0 }
 
   // Indexing needs the lanes in memory. With a plain copy, the compiler would test them there too.
   var stored = [u64(0); width]
   for k in 0..width { stored[k] = ~passed[k] }
+  prove ~stored[lane] == passed[lane]
   64 * lane + (~stored[lane]).trailing_zeros()
 }

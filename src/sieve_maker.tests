@@ -6,7 +6,7 @@ import ./lowering { lower }
 import ./pattern { Pattern }
 
 fn check_sieve(seed: Int, size: Size) {
-  var generator = Generator(seed, 0, :wide), maker = SieveMaker {}
+  var generator = Generator(seed, 0, :wide), maker = SieveMaker()
   layout = flat.layout()
   cases = flat.cases(edit generator.rng, size, 3)
   listed = List.filled_by(size, term => u32(term))
@@ -30,7 +30,7 @@ test "sieves at the sizes where their bitmaps grow" {
 
 test "the flags in one byte share a lookup" {
   cases: List<Pattern> = [:fields([("0", :equals(1))]), :fields([("1", :between(2, 5))])]
-  var maker = SieveMaker {}
+  var maker = SieveMaker()
   expect maker.make(lower(flat.layout(), cases).out, [0, 1]).layers.size == 1
 }
 
@@ -42,7 +42,7 @@ test "bunched ranges are found by a ladder, or by a search if they're too many" 
     Pattern.between(base + 1, base + 2)
   })))
 
-  var maker = SieveMaker {}
+  var maker = SieveMaker()
   sieve = maker.make(lower(layout, cases).out, List.filled_by(10, term => u32(term)))
   classifier = sieve.layers[0].lookup.classifier
   expect (classifier is :narrow(_, _)) == (size == 4 and count <= 500)

@@ -29,7 +29,7 @@ fn Builder.split(edit self, rows: [Row], fallback: Target, allowance: F64) -> Ta
   targets = best.pieces.map(piece => @first_of(piece, fallback, remaining))
   word = @terms.word(best.scalar)
   ends = best.starts[1..].map(start => start - 1)
-  @add_switch(word, Classifier.of_intervals(word, ends), targets, fallback)
+  @add_switch(word, Classifier.of_intervals(word, ends, @terms.sample), targets, fallback)
 }
 
 fn Builder.most_tested(self, rows: [Row]) -> List<u32> {

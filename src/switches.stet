@@ -30,7 +30,7 @@ fn Builder.switch(edit self, rows: [Row], fallback: Target) -> Target? {
   intervals = first_in_each_interval(ranges, word.largest_value())
   targets = intervals.map(((_, first)) => if first is some(i) { rows[i].target } else { fallback })
   ends = intervals[1..].map(((start, _)) => start - 1)
-  @add_switch(word, Classifier.of_intervals(word, ends), targets, fallback)
+  @add_switch(word, Classifier.of_intervals(word, ends, @terms.sample), targets, fallback)
 }
 
 // Returns where each interval starts, and the lowest position of a range that holds it.

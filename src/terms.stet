@@ -22,18 +22,59 @@ pub fn Range.is_prefix(self) -> Bool {
   free & (@low | (free +% 1)) == 0
 }
 
+pub spec fn is_in(ranges: [Range], value: u64) -> Bool {
+  any range in ranges { range.has(value) }
+}
+
+pub spec fn are_in_order(ranges: [Range]) -> Bool {
+  every j in 0..ranges.size {
+    every i in 0..j { ranges[i].high < ranges[j].low }
+  }
+}
+
 // Replaces the ranges from `start` on with the same values, as ranges that rise and don't touch.
 pub fn join_from(edit ranges: List<Range>, start: Size) {
+  require start <= ranges.size
+  claim start <= ranges.size and ranges[..start] == (old ranges)[..start]
+  claim are_in_order(ranges[start..])
+  claim every value: u64 {
+    is_in(ranges[start..], value) == is_in((old ranges)[start..], value)
+  }
+
   if ranges.size - start < 2 { return }
   ranges[start..].sort_by(range => range.low)
+  spec sorted = ranges
+  prove every value: u64 {
+    is_in(sorted[start..], value) == is_in((old ranges)[start..], value)
+  }
+
   var last = start
   for i in start + 1..ranges.size {
+    invariant start <= last < i
+      and ranges.size == sorted.size
+      and ranges[..start] == sorted[..start]
+    invariant every j in i..ranges.size {
+      ranges[j] == sorted[j] and ranges[last].low <= sorted[j].low
+    }
+
+    invariant are_in_order(ranges[start..last + 1])
+    invariant every value: u64 {
+      is_in(ranges[start..last + 1], value) == is_in(sorted[start..i], value)
+    }
+
     range = ranges[i]
+    spec before = ranges[start..last + 1]
     if range.low == 0 or range.low - 1 <= ranges[last].high {
       ranges[last].high = max(ranges[last].high, range.high)
+      prove ranges[start..last + 1] == before[..before.size - 1] + [ranges[last]]
     } else {
       last += 1
       ranges[last] = range
+      prove ranges[start..last + 1] == before + [range]
+    }
+
+    prove every value: u64 {
+      is_in(ranges[start..last + 1], value) == (is_in(before, value) or range.has(value))
     }
   }
 
@@ -93,8 +134,11 @@ pub spec fn Terms.tests_in(self, term: Int) -> [Test] {
 // Whether the sample passes a test of a value or a tag.
 pub spec fn Terms.passes(self, test: Test) -> Bool {
   value = @value_of(test.scalar)
-  any range in test.options.within(@ranges) {
-    if test.kind is :tag { value == range.low } else { range.has(value) }
+  ranges = test.options.within(@ranges)
+  if test.kind is :tag {
+    any range in ranges { range.low == value }
+  } else {
+    is_in(ranges, value)
   }
 }
 

@@ -58,7 +58,7 @@ pub spec fn loaded(record: [u8], offset: Size) -> u64 {
     | (byte_at(record, offset + 7) << 56)
 }
 
-spec fn byte_at(record: [u8], at: Int) -> u64 { record.get(at) else 0 }
+pub spec fn byte_at(record: [u8], at: Int) -> u64 { record.get(at) else 0 }
 
 pub inline fn load_word(record: [u8], offset: Size) -> u64 {
   require offset + word_size <= record.size
@@ -87,6 +87,10 @@ proof fn swapping_twice(x: u64, mask: u64, bits: u64) {
   swaps_back(bits & ~mask)
 }
 
+proof fn swapped_bytes(x: u64) {
+  claim every k in 0..8 { byte_of(x.swap_bytes(), k) == byte_of(x, 7 - k) }
+}
+
 proof fn swaps_back(x: u64) { claim x.swap_bytes().swap_bytes() == x }
 
 pub spec fn Load.bits_in(self, record: [u8]) -> u64 {
@@ -109,6 +113,34 @@ pub fn Word.is_in_one_byte(self) -> Bool {
 
 // Returns where the word's bits start, counted from the start of the record.
 pub fn Word.first_bit(self) -> Int { 8 * @offset + @in_memory_order(@mask).trailing_zeros() }
+
+pub proof fn byte_has_value(word: Word, record: [u8]) {
+  require word.is_in_one_byte()
+  claim word.largest_value() < 256
+  claim (byte_at(record, word.first_bit() / 8) >> (word.first_bit() % 8)) & word.largest_value()
+    == word.value_in(record)
+
+  first = word.in_memory_order(word.mask).trailing_zeros()
+  prove word.first_bit() / 8 == word.offset + first / 8 and word.first_bit() % 8 == first % 8
+  prove byte_at(record, word.offset + first / 8) == byte_of(loaded(record, word.offset), first / 8)
+  whole = word.in_memory_order(loaded(record, word.offset))
+  one_byte_is_enough(whole, word.mask)
+  swapped_bytes(loaded(record, word.offset))
+  prove byte_of(whole, word.mask.trailing_zeros() / 8)
+    == byte_of(loaded(record, word.offset), first / 8)
+  prove word.value_in(record) == word.bits_in(record) >> word.mask.trailing_zeros()
+}
+
+proof fn one_byte_is_enough(x: u64, mask: u64) {
+  require mask != 0, mask.trailing_zeros() / 8 == (mask.bit_width() - 1) / 8
+
+  spec (low, first) = (mask.trailing_zeros(), mask.swap_bytes().trailing_zeros())
+  claim mask >> low < 256 by { cases low }
+  claim first == 56 - low / 8 * 8 + low % 8 by { cases low }
+  claim (u64(byte_of(x, low / 8)) >> (low % 8)) & (mask >> low) == (x & mask) >> low by {
+    cases low
+  }
+}
 
 // Whether a load at an offset, which is no later than the word's own, gets all of its bits.
 pub fn Word.is_within_reach(self, offset: Size) -> Bool {
