@@ -1,6 +1,9 @@
 // How a caller describes the bytes of a record.
 
-import ./word { ByteOrder, Word, covering, low_bits }
+import ./meaning { bits_at, limit_of, value_of }
+import ./word { ByteOrder, Word, covering, loaded, low_bits, swapped_bytes }
+
+part proofs/layout
 
 pub type Layout = integer(Integer) | bytes(Size) | record(Record) | union(Union)
 
@@ -33,14 +36,44 @@ pub fn Field.new(name: Str, offset: Size, take layout: Layout) -> Field {
 
 internal fn Integer.own_bits(self) -> Bits { @bits else Bits { low: 0, count: 8 * @size } }
 
+internal spec fn Integer.is_valid(self) -> Bool {
+  1 <= @size <= 8
+    and if @bits is some(bits) {
+      bits.count >= 1 and bits.low + bits.count <= 8 * @size
+    } else {
+      true
+    }
+}
+
 // Returns the word that holds a valid integer, which is `offset` bytes into a record.
 internal fn Integer.word(self, record_size: Size, offset: Size) -> Word {
+  claim every record: List<u8> {
+    if @is_valid() and offset + @size <= record.size { reads(result, self, offset, record) }
+  }
+
   bits = @own_bits()
-  covering(record_size, offset, @size, @order, low_bits(bits.count) << bits.low)
+  word = covering(record_size, offset, @size, @order, low_bits(bits.count) << bits.low)
+  spec before = offset - word.offset
+  spec below = if @order is :big { 8 - before - @size } else { before }
+  prove word.mask == ((1 << bits.count) - 1) << (8 * below + bits.low)
+  prove every record: List<u8> {
+    if @is_valid() and offset + @size <= record.size { reads(word, self, offset, record) }
+  } by {
+    word_reads_integer(self, offset, word, below, record)
+  }
+
+  word
+}
+
+internal spec fn reads(word: Word, integer: Integer, at: Int, record: [u8]) -> Bool {
+  word.value_in(record) == bits_at(integer, at, record)
+    and word.largest_value() == limit_of(integer) - 1
 }
 
 // Returns the bits that stand for a value, or none if it doesn't fit.
 internal inline fn Integer.encode(self, value: i128) -> u64? {
+  claim if result is some(bits) { bits < limit_of(self) and value_of(self, bits) == value }
+
   largest = low_bits(@own_bits().count)
   lowest = if @is_signed { -i128(largest >> 1) - 1 } else { 0 }
   if not lowest <= value <= lowest + largest { return none }
@@ -55,6 +88,30 @@ pub fn Layout.size(self) -> Size {
     :union(union) => union.size
   }
 }
+
+// All that a layout needs for its patterns to have one meaning. It leaves out overlaps.
+internal spec fn Layout.is_valid(self) -> Bool {
+  match self {
+    :integer(integer) => integer.is_valid()
+    :bytes(_) => true
+    :record(record) => every j, field in record.fields {
+      field.offset + field.layout.size() <= record.size
+        and field.layout.is_valid()
+        and every i in 0..j { record.fields[i].name != field.name }
+    }
+    :union(union) => union.tag.is_valid()
+      and union.tag_offset + union.tag.size <= union.size
+      and every j, each in union.alternatives {
+        each.offset + each.layout.size() <= union.size
+          and each.layout.is_valid()
+          and every i in 0..j {
+            union.alternatives[i].name != each.name and union.alternatives[i].tag != each.tag
+          }
+      }
+  }
+}
+
+internal spec fn Layout.fits(self, offset: Int, room: Int) -> Bool { @is_valid() and offset + @size() <= room }
 
 // The path names the fields and alternatives that lead to the problem, as in ".body.ping".
 pub data BadLayout { path: Text, problem: LayoutProblem }

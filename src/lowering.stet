@@ -104,8 +104,7 @@ fn Lowering.add_fields(edit self, patterns: [(Text, Pattern)], part: Size) fails
   for (name, pattern) in patterns {
     {
       (_, child) = @parts.child(part, name) else fail @error(:unknown_name)
-      if @parts.parts[child].last_mention == mention { fail @error(:repeated_field) }
-      @parts.parts[child].last_mention = mention
+      if not @parts.mention(child, mention) { fail @error(:repeated_field) }
       first_new = @captures.size
       @add(pattern, child)
       @check_new_captures(start, first_new)
@@ -202,7 +201,7 @@ fn Lowering.add_test(edit self, kind: TestKind, part: Size, scalar: u32, start: 
 fn Lowering.integer_scalar(edit self, part: Size, integer: Integer, at: Size) -> u32 {
   if @parts.parts[part].scalar is some(known) { return known }
   scalar = @scalar(part, integer.word(@out.record_size, @parts.parts[part].offset + at))
-  @parts.parts[part].scalar = scalar
+  @parts.set_scalar(part, scalar)
   scalar
 }
 
@@ -212,7 +211,7 @@ fn Lowering.bytes_scalar(edit self, part: Size, at: Size, field_size: Size) -> u
   size = min(word_size, field_size - at)
   offset = @parts.parts[part].offset + at
   scalar = @scalar(part, covering(@out.record_size, offset, size, :big, low_bits(8 * size)))
-  if at == 0 { @parts.parts[part].scalar = scalar }
+  if at == 0 { @parts.set_scalar(part, scalar) }
   scalar
 }
 

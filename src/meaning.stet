@@ -32,16 +32,26 @@ pub spec fn active_alternative(union: Union, at: Int, record: [u8]) -> Alternati
 }
 
 pub spec fn integer_at(integer: Integer, at: Int, record: [u8]) -> Int {
+  value_of(integer, bits_at(integer, at, record))
+}
+
+// The integer's bits, as a number with no sign.
+pub spec fn bits_at(integer: Integer, at: Int, record: [u8]) -> Int {
   bytes = bytes_at(at, integer.size, record)
   whole = if integer.order is :big { big_endian(bytes) } else { little_endian(bytes) }
-  (low, count) = if integer.bits is some(bits) {
-    (bits.low, bits.count)
-  } else {
-    (0, 8 * bytes.size)
-  }
+  whole / (1 << (integer.bits?.low else 0)) % limit_of(integer)
+}
 
-  value = whole / (1 << low) % (1 << count)
-  if integer.is_signed and 2 * value >= 1 << count { value - (1 << count) } else { value }
+// A signed integer is in two's complement.
+pub spec fn value_of(integer: Integer, bits: Int) -> Int {
+  if integer.is_signed and 2 * bits >= limit_of(integer) { bits - limit_of(integer) } else { bits }
+}
+
+// How many values an integer has.
+pub spec fn limit_of(integer: Integer) -> Int {
+  claim result >= 1
+
+  1 << (integer.bits?.count else (8 * integer.size))
 }
 
 pub spec fn bytes_at(at: Int, size: Int, record: [u8]) -> [u8] {

@@ -7,6 +7,8 @@ import ./word { low_bits, word_size }
 const few_keys = 12
 
 pub fn validate(layout: Layout) fails BadLayout {
+  claim if succeeds { layout.is_valid() }
+
   var used = List<BitRange>()
   place(layout, 0, edit used)
 }
@@ -23,6 +25,8 @@ fn inside(name: Str, inner: BadLayout) -> BadLayout {
 
 // Also adds to `used` every bit that's ever more than padding.
 inline fn place(layout: Layout, offset: Size, edit used: List<BitRange>) fails BadLayout {
+  claim if succeeds { layout.is_valid() }
+
   match layout {
     :integer(integer) => place_integer(integer, offset, edit used)
     :bytes(size) => if size > 0 {
@@ -34,6 +38,8 @@ inline fn place(layout: Layout, offset: Size, edit used: List<BitRange>) fails B
 }
 
 inline fn place_integer(integer: Integer, offset: Size, edit used: List<BitRange>) fails BadLayout {
+  claim if succeeds { integer.is_valid() }
+
   size = integer.size
   if not 1 <= size <= word_size { fail error(:bad_integer_size) }
   bits = integer.own_bits()
@@ -55,9 +61,16 @@ inline fn place_integer(integer: Integer, offset: Size, edit used: List<BitRange
 }
 
 fn place_record(record: Record, offset: Size, edit used: List<BitRange>) fails BadLayout {
+  claim if succeeds { Layout.record(record).is_valid() }
+
   start = used.size
   repeated = first_repeat(record.fields.size, i => record.fields[i].name[..])
   for i, field in record.fields {
+    invariant (repeated else i) >= i
+    invariant every j in 0..i {
+      record.fields[j].layout.fits(record.fields[j].offset, record.size)
+    }
+
     {
       if field.offset + field.layout.size() > record.size { fail error(:out_of_bounds) }
       if repeated == i { fail error(:repeated_name) }
@@ -71,6 +84,8 @@ fn place_record(record: Record, offset: Size, edit used: List<BitRange>) fails B
 }
 
 fn place_union(union: Union, offset: Size, edit used: List<BitRange>) fails BadLayout {
+  claim if succeeds { Layout.union(union).is_valid() }
+
   alternatives = union.alternatives
   if alternatives.is_empty() { fail error(:no_alternatives) }
   start = used.size
@@ -81,6 +96,11 @@ fn place_union(union: Union, offset: Size, edit used: List<BitRange>) fails BadL
   repeated_name = first_repeat(alternatives.size, i => alternatives[i].name[..])
   repeated_tag = first_repeat(alternatives.size, i => alternatives[i].tag)
   for i, alternative in alternatives {
+    invariant (repeated_name else i) >= i and (repeated_tag else i) >= i
+    invariant every j in 0..i {
+      alternatives[j].layout.fits(alternatives[j].offset, union.size)
+    }
+
     {
       if alternative.offset + alternative.layout.size() > union.size { fail error(:out_of_bounds) }
       if union.tag.encode(alternative.tag) is none { fail error(:tag_out_of_range) }
@@ -99,6 +119,14 @@ fn place_union(union: Union, offset: Size, edit used: List<BitRange>) fails BadL
 
 // Returns the position of the first key that equals an earlier one.
 fn first_repeat<K: Key + Copy>(count: Size, key_at: fn(Int) -> K) -> Int? {
+  claim if result is some(i) {
+    0 <= i < count
+  } else {
+    every j in 0..count {
+      every i in 0..j { key_at(i) != key_at(j) }
+    }
+  }
+
   if count <= few_keys {
     for i in 1..count {
       for earlier in 0..i {

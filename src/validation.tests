@@ -75,3 +75,41 @@ test "a failure says where the problem is" {
 
   expect "{failure}" == "layout.body.a: it doesn't fit inside its record or union"
 }
+
+test "a field and a tag have to end inside their record or union" {
+  expect problem(record(2, [Field("a", 1, :bytes(2))])) == :out_of_bounds
+  alternatives: List<Alternative> = [Alternative { name: "a", tag: 0 }]
+  late_tag = Union { size: 2, tag_offset: 1, tag: Integer { size: 2 }, alternatives }
+  expect problem(:union(late_tag)) == :out_of_bounds
+}
+
+test "a repeat is found among few or many" {
+  count = each(few_keys - 1, few_keys, 40)
+  copied = each(0, count - 1)
+  distinct = List.filled_by(count, i => Alternative { name: "a{i}", tag: i })
+  expect problem(union(distinct)) is none
+  expect problem(union(distinct + [Alternative { name: "a{copied}", tag: 99 }])) == :repeated_name
+  expect problem(union(distinct + [Alternative { name: "last", tag: copied }])) == :repeated_tag
+}
+
+// Some bytes of an eight-byte record, whose first byte is a union's tag.
+type Run { offset: u8, size: u8 } where offset >= 1, Int(offset) + size <= 8
+
+fn Run.has(self, at: Int) -> Bool { @offset <= at < @offset + @size }
+
+test "a field overlaps a union exactly if it shares a byte with an alternative" (
+  first: Run,
+  second: Run,
+  third: Run,
+) {
+  runs = [first, second, third]
+  alternatives = List.filled_by(3, i => {
+    Alternative { name: "a{i}", tag: i, offset: runs[i].offset, layout: :bytes(runs[i].size) }
+  })
+
+  body: Layout = :union(Union { size: 8, tag: Integer { size: 1 }, alternatives })
+  for at in 1..8 {
+    found = problem(record(8, [Field("body", 0, body), Field("x", at, byte)]))
+    expect found == if runs.any(run => run.has(at)) { LayoutProblem.overlap } else { none }
+  }
+}

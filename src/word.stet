@@ -26,6 +26,7 @@ pub fn covering(record_size: Size, offset: Size, size: Size, order: ByteOrder, m
 
 pub fn low_bits(count: Int) -> u64 {
   require 1 <= count <= 64
+  claim result == (1 << count) - 1
 
   u64.max_value() >> (64 - count)
 }
@@ -87,7 +88,7 @@ proof fn swapping_twice(x: u64, mask: u64, bits: u64) {
   swaps_back(bits & ~mask)
 }
 
-proof fn swapped_bytes(x: u64) {
+pub proof fn swapped_bytes(x: u64) {
   claim every k in 0..8 { byte_of(x.swap_bytes(), k) == byte_of(x, 7 - k) }
 }
 
