@@ -56,6 +56,8 @@ pub fn Reporter.find_gap(
   edit lowering: Lowering,
   graph: Graph,
 ) -> Coverage {
+  proved require lowering.is_ready()
+
   // This rests on the check at the end, and not on the search.
   claim if result.example() is some(example) {
     example.size >= graph.record_size and graph.winner(example) is none
@@ -86,6 +88,9 @@ fn Reporter.unhandled(
   edit lowering: Lowering,
   graph: Graph,
 ) -> List<u8>? {
+  proved require lowering.is_ready()
+  claim lowering.is_ready()
+
   own = lowering.terms_for(pattern) catch _ { panic("the pattern was made from the layout") }
   terms = lowering.out
   var prober = Prober(terms, graph)

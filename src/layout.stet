@@ -46,20 +46,21 @@ internal spec fn Integer.is_valid(self) -> Bool {
 }
 
 // Returns the word that holds a valid integer, which is `offset` bytes into a record.
-internal fn Integer.word(self, record_size: Size, offset: Size) -> Word {
-  claim every record: List<u8> {
-    if @is_valid() and offset + @size <= record.size { reads(result, self, offset, record) }
-  }
+internal fn Integer.word(
+  self,
+  record_size: Size,
+  offset: Size,
+  sample: ProofOnly<List<u8>>,
+) -> Word {
+  claim if @is_valid() and offset + @size <= sample.size { reads(result, self, offset, sample) }
 
   bits = @own_bits()
   word = covering(record_size, offset, @size, @order, low_bits(bits.count) << bits.low)
   spec before = offset - word.offset
   spec below = if @order is :big { 8 - before - @size } else { before }
   prove word.mask == ((1 << bits.count) - 1) << (8 * below + bits.low)
-  prove every record: List<u8> {
-    if @is_valid() and offset + @size <= record.size { reads(word, self, offset, record) }
-  } by {
-    word_reads_integer(self, offset, word, below, record)
+  proof if @is_valid() and offset + @size <= sample.size {
+    word_reads_integer(self, offset, word, below, sample)
   }
 
   word
@@ -111,7 +112,9 @@ internal spec fn Layout.is_valid(self) -> Bool {
   }
 }
 
-internal spec fn Layout.fits(self, offset: Int, room: Int) -> Bool { @is_valid() and offset + @size() <= room }
+internal spec fn Layout.fits(self, offset: Int, room: Int) -> Bool {
+  @is_valid() and offset + @size() <= room
+}
 
 // The path names the fields and alternatives that lead to the problem, as in ".body.ping".
 pub data BadLayout { path: Text, problem: LayoutProblem }

@@ -4,15 +4,19 @@
 // `one_of`, they're taken off as terms.
 
 import ./captures { Capture, Span }
-import ./layout { Integer, Layout, Record }
+import ./layout { Integer, Layout, Union, reads, word_is_big_endian }
+import ./meaning { bits_at, integer_at, limit_of, matches, value_of }
 import ./numbering { number_in }
-import ./parts { Parts }
+import ./parts { Part, Parts }
 import ./pattern { BadPattern, Pattern, PatternProblem }
 import ./section { Section }
-import ./terms { Range, Scalar, Term, Terms, Test, TestKind, join_from }
-import ./word { Word, covering, low_bits, word_size }
+import ./terms {
+  Range, Scalar, Term, Terms, Test, TestKind, all_are_kept, extensions_combine, is_in, join_from,
+  term_is_kept, tests_are_kept,
+}
+import ./word { Word, low_bits, padded, swapped_bytes, word_size }
 
-part choices
+part choices, proofs/lowering
 
 pub type Lowering {
   parts: Parts,
@@ -22,14 +26,53 @@ pub type Lowering {
   closed: List<Term> = [],  // The terms so far of each `one_of` that's being lowered.
   mentions: Int = 0,        // How many `fields` patterns have been met.
 }
+  claim scalars_are_right(@parts.parts, @out.scalars, @out.sample)
 
-// The layout has to be valid.
-pub fn lower(layout: Layout, cases: [Pattern]) -> Lowering fails BadPattern {
+pub spec fn Lowering.is_ready(self) -> Bool {
+  @has_part(0) and @out.is_sound() and @tests.is_empty() and @closed.is_empty()
+}
+
+// Whether the cases' terms are in order, and one of each holds just if its pattern matches.
+pub spec fn stand_for(terms: Terms, layout: Layout, cases: [Pattern]) -> Bool {
+  terms.cases.size == cases.size and every case, own in terms.cases {
+    own.start <= own.end <= terms.terms.size
+      and (every earlier in 0..case { terms.cases[earlier].end <= own.start })
+      and (every term in own.within(terms.terms) { term.case == case })
+      and terms.any_holds(own) == matches(layout, 0, cases[case], terms.sample)
+  }
+}
+
+pub fn no_record() -> ProofOnly<List<u8>> { proof_only([]) }
+
+pub fn lower(
+  layout: Layout,
+  cases: [Pattern],
+  record: ProofOnly<List<u8>> = no_record(),
+) -> Lowering fails BadPattern {
   from layout
+  proved require layout.is_valid()
+  claim if succeeds {
+    result.is_ready()
+      and result.out.sample == padded(record, layout.size())
+      and stand_for(result.out, layout, cases)
+  }
 
-  var lowering = Lowering { parts: Parts(layout), out: Terms { record_size: layout.size() } }
-  for pattern in cases {
+  sample: ProofOnly<List<u8>> = proof_only(padded(record, layout.size()))
+  var lowering = Lowering {
+    parts: Parts(layout),
+    out: Terms { record_size: layout.size(), sample },
+  }
+
+  for i, pattern in cases {
+    invariant lowering.is_ready()
+      and lowering.out.sample == sample
+      and stand_for(lowering.out, layout, cases[..i])
+    invariant identical(lowering.parts.parts[0].layout, layout)
+      and lowering.parts.parts[0].offset == 0
+
+    spec before = lowering.out
     terms = lowering.terms_for(pattern)
+    prove every own in before.cases { own.within(lowering.out.terms) == own.within(before.terms) }
     lowering.out.cases.push(terms)
   }
 
@@ -37,14 +80,33 @@ pub fn lower(layout: Layout, cases: [Pattern]) -> Lowering fails BadPattern {
 }
 
 pub fn Lowering.terms_for(edit self, pattern: Pattern) -> Section fails BadPattern {
+  proved require @is_ready()
+  claim if succeeds { @is_ready() and @extends(old self) }
+  claim if succeeds {
+    old @out.terms.size <= result.start <= result.end <= @out.terms.size
+      and (every term in result.within(@out.terms) { term.case == @out.cases.size })
+      and @out.any_holds(result) == (old self).matches(pattern, 0)
+  }
+
+  mark = @mark()
   @add(pattern, 0)
-  @close(Mark {})
+  @close(mark, proof_only(old self))
   @captures.clear()
-  @keep_closed(0)
+  @keep_closed(0, proof_only(old self))
 }
 
-// Where a pattern's tests, captures, ranges and terms start.
-type Mark { tests: Size = 0, captures: Size = 0, ranges: Size = 0, terms: Size = 0 }
+// Where a pattern's tests and captures start on their stacks, and how much had been put out.
+type Mark { tests: Size, captures: Size, out_ranges: Size, out_tests: Size, out_terms: Size }
+
+fn Lowering.mark(self) -> Mark {
+  Mark {
+    tests: @tests.size,
+    captures: @captures.size,
+    out_ranges: @out.ranges.size,
+    out_tests: @out.tests.size,
+    out_terms: @out.terms.size,
+  }
+}
 
 // The path is added as the failure passes up, so that a good pattern never pays for one.
 fn Lowering.error(self, problem: PatternProblem) -> BadPattern {
@@ -56,22 +118,22 @@ fn inside(name: Str, error: BadPattern) -> BadPattern {
 }
 
 fn Lowering.add(edit self, pattern: Pattern, part: Size) fails BadPattern {
+  proved require @has_part(part), @out.is_sound()
+  claim if succeeds { @has_added(old self, (old self).matches(pattern, part)) }
+
   layout: read Layout = @parts.parts[part].layout
   match pattern {
     :anything => {}
     :equals(_) | :between(_, _) => {
       :integer(integer) = layout else fail @error(:wrong_kind)
       start = @out.ranges.size
-      @add_values(pattern, integer)
-      @add_test(:value, part, @integer_scalar(part, integer, 0), start)
+      @add_values(pattern, integer, proof_only(@parts.parts[part].offset))
+      @add_test(:value, part, @integer_scalar(part, integer, 0), start, proof_only(old self))
     }
     :starts_with(prefix) => {
       :bytes(size) = layout else fail @error(:wrong_kind)
       if prefix.size > size { fail @error(:out_of_range) }
-      for at in 0..prefix.size by word_size {
-        @out.ranges.push(prefix_range(prefix[at..], size - at))
-        @add_test(:value, part, @bytes_scalar(part, at, size), @out.ranges.size - 1)
-      }
+      @add_prefix(prefix, part, size)
     }
     :fields(patterns) => {
       if layout is not :record(_) { fail @error(:wrong_kind) }
@@ -79,12 +141,16 @@ fn Lowering.add(edit self, pattern: Pattern, part: Size) fails BadPattern {
     }
     :alternative(name, contents) => {
       :union(union) = layout else fail @error(:wrong_kind)
-      (position, child) = @parts.child(part, name) else fail inside(name, @error(:unknown_name))
-      tag = union.tag.encode(union.alternatives[position].tag) else panic("the layout is valid")
-      @out.ranges.push(Range { low: tag, high: tag })
-      scalar = @integer_scalar(part, union.tag, union.tag_offset)
-      @add_test(:tag, part, scalar, @out.ranges.size - 1)
+      child = @add_tag(union, name, part, proof_only(contents))
+      spec tagged = self
       @add(contents, child) catch e { fail inside(name, e) }
+      proof additions_combine(
+        old self,
+        tagged,
+        self,
+        tagged.out.all_hold(tagged.tests[old @tests.size..]),
+        tagged.matches(contents, child),
+      )
     }
     :one_of(choices) => if not @add_value_set(choices, part) { @add_choices(choices, part) }
     :capture(name, contents) => {
@@ -98,15 +164,98 @@ fn Lowering.add(edit self, pattern: Pattern, part: Size) fails BadPattern {
   }
 }
 
+fn Lowering.add_prefix(edit self, prefix: [u8], part: Size, size: Size) {
+  spec bytes = old @out.sample[@parts.parts[part].offset..]
+
+  proved require @has_part(part), @out.is_sound(), prefix.size <= size
+  proved require @parts.parts[part].layout is :bytes(own) and own == size
+  claim @has_added(old self, prefix.is_prefix_of(bytes))
+
+  var at: Size = 0
+  while at < prefix.size {
+    invariant @has_added(old self, prefix[..min(at, prefix.size)].is_prefix_of(bytes))
+
+    spec before = self
+    spec (own, wanted) =
+      (bytes[at..min(at + word_size, size)], prefix[at..min(at + word_size, prefix.size)])
+    start = @out.ranges.size
+    @out.ranges.push(prefix_range(prefix[at..], size - at, proof_only(own)))
+    @add_test(:value, part, @bytes_scalar(part, at, size), start, proof_only(before))
+    proof additions_combine(
+      old self,
+      before,
+      self,
+      prefix[..at].is_prefix_of(bytes),
+      wanted.is_prefix_of(own),
+    )
+    prove prefix[..min(at + word_size, prefix.size)].is_prefix_of(bytes)
+      == (prefix[..at].is_prefix_of(bytes) and wanted.is_prefix_of(own))
+    at += word_size
+  }
+}
+
+// Returns the alternative's number as a part.
+inline fn Lowering.add_tag(
+  edit self,
+  union: Union,
+  name: Str,
+  part: Size,
+  contents: ProofOnly<Pattern>,
+) -> Size fails BadPattern {
+  proved require @has_part(part), @out.is_sound()
+  proved require @parts.parts[part].layout is :union(own) and identical(own, union)
+  claim if succeeds {
+    passes = @out.all_hold(@tests[min(old @tests.size, @tests.size)..])
+    @has_added(old self, passes)
+      and @has_part(result)
+      and (old self).matches(:alternative(name, contents), part)
+        == (passes and @matches(contents, result))
+  }
+
+  (position, child) = @parts.child(part, name) else fail inside(name, @error(:unknown_name))
+  tag = union.tag.encode(union.alternatives[position].tag) else panic("the layout is valid")
+  start = @out.ranges.size
+  @out.ranges.push(Range { low: tag, high: tag })
+  scalar = @integer_scalar(part, union.tag, union.tag_offset)
+  spec at = @parts.parts[part].offset
+  spec is_active = @out.value_of(scalar) == tag
+  prove is_active
+    == (integer_at(union.tag, at + union.tag_offset, @out.sample)
+      == union.alternatives[position].tag)
+  prove (old self).matches(:alternative(name, contents), part)
+    == (is_active and @matches(contents, child))
+  @add_test(:tag, part, scalar, start, proof_only(old self))
+  child
+}
+
 fn Lowering.add_fields(edit self, patterns: [(Text, Pattern)], part: Size) fails BadPattern {
+  proved require @has_part(part), @out.is_sound(), @parts.parts[part].layout is :record(_)
+  claim if succeeds {
+    @has_added(old self, every entry in patterns { (old self).field_matches(entry, part) })
+  }
+
   @mentions += 1
   (mention, start) = (@mentions, @captures.size)
-  for (name, pattern) in patterns {
+  for i, (name, pattern) in patterns {
+    invariant @has_added(old self, every entry in patterns[..i] {
+      (old self).field_matches(entry, part)
+    })
+
     {
+      spec before = self
       (_, child) = @parts.child(part, name) else fail @error(:unknown_name)
       if not @parts.mention(child, mention) { fail @error(:repeated_field) }
       first_new = @captures.size
+      spec is_match = (old self).field_matches(patterns[i], part)
+      prove @has_part(child) and @matches(pattern, child) == is_match
       @add(pattern, child)
+      proof additions_combine(
+        old self,
+        before,
+        self,
+        every entry in patterns[..i] { (old self).field_matches(entry, part) },
+        is_match,
+      )
       @check_new_captures(start, first_new)
     } catch e {
       fail inside(name, e)
@@ -124,22 +273,44 @@ fn Lowering.check_new_captures(self, start: Size, first_new: Size) fails BadPatt
 
 // Adds one test for all the choices if they're plain values of one scalar, and says whether it did.
 fn Lowering.add_value_set(edit self, choices: [Pattern], part: Size) -> Bool fails BadPattern {
+  proved require @has_part(part), @out.is_sound()
+  claim if succeeds {
+    if result {
+      @has_added(old self, (old self).matches(:one_of(choices), part))
+    } else {
+      identical(self, old self)
+    }
+  }
+
   if choices.is_empty() { return false }
   layout: read Layout = @parts.parts[part].layout
   start = @out.ranges.size
+  spec at = @parts.parts[part].offset
   scalar = match layout {
     :integer(integer) if choices.all(choice => choice is :equals(_) | :between(_, _)) => {
-      for choice in choices { @add_values(choice, integer) }
+      for i, choice in choices {
+        invariant (old @out.ranges).is_prefix_of(@out.ranges)
+        invariant has_bits(@out.ranges[start..], bits_at(integer, at, @out.sample))
+          == any earlier in choices[..i] { matches(layout, at, earlier, @out.sample) }
+
+        @add_values(choice, integer, proof_only(at))
+      }
+
       @integer_scalar(part, integer, 0)
     }
-    :bytes(size) => {
-      for choice in choices {
-        if choice is :starts_with(prefix) and 1 <= prefix.size <= min(size, word_size) {
-          @out.ranges.push(prefix_range(prefix, size))
-        } else {
-          @out.ranges.truncate(start)
-          return false
-        }
+    :bytes(size)
+        if choices.all(
+          choice => choice is :starts_with(prefix) and 1 <= prefix.size <= min(size, word_size)
+        ) => {
+      spec own = @out.sample[at..at + min(size, word_size)]
+      for i, choice in choices {
+        invariant (old @out.ranges).is_prefix_of(@out.ranges)
+        invariant has_bits(@out.ranges[start..], big_endian(own))
+          == any earlier in choices[..i] { matches(layout, at, earlier, @out.sample) }
+
+        :starts_with(prefix) = choice else panic("they're all prefixes")
+        prove prefix.is_prefix_of(own) == matches(layout, at, choice, @out.sample)
+        @out.ranges.push(prefix_range(prefix, size, proof_only(own)))
       }
 
       @bytes_scalar(part, 0, size)
@@ -147,16 +318,26 @@ fn Lowering.add_value_set(edit self, choices: [Pattern], part: Size) -> Bool fai
     else => return false
   }
 
+  prove is_in(@out.ranges[start..], @out.value_of(scalar))
+    == (old self).matches(:one_of(choices), part)
+
   // Sorting a list of constants takes time, and seldom shortens it.
   if not @out.ranges[start..].all(range => range.is_constant()) {
     join_from(edit @out.ranges, start)
   }
 
-  @add_test(:value, part, scalar, start)
+  @add_test(:value, part, scalar, start, proof_only(old self))
   true
 }
 
-inline fn Lowering.add_values(edit self, pattern: Pattern, integer: Integer) fails BadPattern {
+inline fn Lowering.add_values(edit self, pattern: Pattern, integer: Integer, at: ProofOnly<Int>)
+    fails BadPattern {
+  claim (old @out.ranges).is_prefix_of(@out.ranges)
+  claim if succeeds {
+    has_bits(@out.ranges[old @out.ranges.size..], bits_at(integer, at, @out.sample))
+      == matches(:integer(integer), at, pattern, @out.sample)
+  }
+
   (first, last) = match pattern {
     :equals(value) => (value, value)
     :between(low, high) => (low, high)
@@ -176,45 +357,84 @@ inline fn Lowering.add_values(edit self, pattern: Pattern, integer: Integer) fai
 }
 
 // Read as big-endian, a scalar whose first bytes are fixed is in a range. `room` is how many bytes
-// of the field are left.
-fn prefix_range(prefix: [u8], room: Size) -> Range {
-  if prefix.size >= word_size {
-    return Range { low: prefix.load_be64(0), high: prefix.load_be64(0) }
-  }
+// of the field are left, and `bytes` are the sample's.
+fn prefix_range(prefix: [u8], room: Size, bytes: ProofOnly<List<u8>>) -> Range {
+  proved require 1 <= prefix.size <= room, bytes.size == min(room, word_size)
+  claim (result.low <= big_endian(bytes) <= result.high)
+    == prefix[..min(prefix.size, word_size)].is_prefix_of(bytes)
 
-  size = min(word_size, room)
-  low = prefix.load_le64_padded().swap_bytes() >> (8 * (word_size - size))
-  Range {
-    low,
-    high: if size > prefix.size { low | low_bits(8 * (size - prefix.size)) } else { low },
-  }
+  fixed = prefix.first_items(word_size)
+  word = fixed.load_le64_padded()
+  value = word.swap_bytes() >> (8 * (word_size - fixed.size))
+  proof swapped_bytes(word)
+  proof word_is_big_endian(word.swap_bytes(), word_size - fixed.size, fixed)
+  prove value == big_endian(fixed) by { cases fixed.size }
+  proof prefix_is_a_range(fixed, bytes)
+  unit = u64(1) << (8 * (min(word_size, room) - fixed.size))
+  Range { low: value * unit, high: value * unit + (unit - 1) }
 }
 
 // Tests a scalar against the ranges from `start` on, unless every value would pass.
-fn Lowering.add_test(edit self, kind: TestKind, part: Size, scalar: u32, start: Size) {
+fn Lowering.add_test(
+  edit self,
+  kind: TestKind,
+  part: Size,
+  scalar: u32,
+  start: Size,
+  earlier: ProofOnly<Lowering>,
+) {
+  proved require earlier.out.is_sound(),
+    @extends(earlier),
+    @out.terms.size == earlier.out.terms.size
+  proved require @tests.size == earlier.tests.size, @closed.size == earlier.closed.size
+  proved require start <= @out.ranges.size, scalar < @out.scalars.size
+  proved require kind is :value
+    or (kind is :tag and every range in @out.ranges[start..] { range.is_constant() })
+  claim @has_added(earlier, is_in(@out.ranges[start..], @out.value_of(scalar)))
+
+  proof nothing_is_added(earlier, self)
   first = @out.ranges[start]
-  if first.high - first.low == @out.word(scalar).largest_value() { return }
+  if first.low == 0 and first.high == @out.word(scalar).largest_value() { return }
   options = Section(start, @out.ranges.size)
   @tests.push(Test { kind, depth: @parts.parts[part].depth, scalar, options })
 }
 
 fn Lowering.integer_scalar(edit self, part: Size, integer: Integer, at: Size) -> u32 {
+  spec offset = old @parts.parts[part].offset + at
+
+  proved require @has_part(part), first_integer(@parts.parts[part]) == (integer, offset)
+  proved require integer.is_valid(), offset + integer.size <= @out.sample.size
+  claim @extends(old self) and is_read_by(integer, offset, @out.scalars, result, @out.sample)
+
   if @parts.parts[part].scalar is some(known) { return known }
-  scalar = @scalar(part, integer.word(@out.record_size, @parts.parts[part].offset + at))
+  scalar = @scalar(part, integer, at)
   @parts.set_scalar(part, scalar)
   scalar
 }
 
 // Every pattern has to cut a field of bytes into the same scalars.
 fn Lowering.bytes_scalar(edit self, part: Size, at: Size, field_size: Size) -> u32 {
-  if at == 0 and @parts.parts[part].scalar is some(known) { return known }
-  size = min(word_size, field_size - at)
-  offset = @parts.parts[part].offset + at
-  scalar = @scalar(part, covering(@out.record_size, offset, size, :big, low_bits(8 * size)))
-  if at == 0 { @parts.set_scalar(part, scalar) }
-  scalar
+  spec offset = old @parts.parts[part].offset
+
+  proved require @has_part(part), at < field_size
+  proved require @parts.parts[part].layout is :bytes(size) and size == field_size
+  claim @extends(old self) and result < @out.scalars.size
+  claim @out.value_of(result)
+    == big_endian(@out.sample[offset + at..offset + min(at + word_size, field_size)])
+
+  integer = Integer { size: min(word_size, field_size - at), order: :big }
+  prove pow256(integer.size) == limit_of(integer) by { cases integer.size }
+  if at == 0 { @integer_scalar(part, integer, 0) } else { @scalar(part, integer, at) }
 }
 
-fn Lowering.scalar(edit self, part: Size, word: Word) -> u32 {
+fn Lowering.scalar(edit self, part: Size, integer: Integer, at: Size) -> u32 {
+  spec offset = old @parts.parts[part].offset + at
+
+  proved require part < @parts.parts.size,
+    integer.is_valid(),
+    offset + integer.size <= @out.sample.size
+  claim @extends(old self) and is_read_by(integer, offset, @out.scalars, result, @out.sample)
+
+  word = integer.word(@out.record_size, @parts.parts[part].offset + at, @out.sample)
   u32(number_in(edit @out.scalars, Scalar { word, depth: @parts.parts[part].depth }))
 }

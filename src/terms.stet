@@ -90,8 +90,8 @@ pub type TestKind =
 // alternatives that enclose the test. A tag's contents are the deeper tests that follow it.
 pub data Test { kind: TestKind, depth: u32, scalar: u32 = 0, options: Section }
 
-// `captures` is the number of a list of captures.
-pub data Term { case: u32, tests: Section, captures: u32 }
+// `captures` is the number of a list of captures. `holds` says whether the sample passes the tests.
+pub data Term { case: u32, tests: Section, captures: u32, holds: ProofOnly<Bool> }
 
 // Of two terms that hold, the one with the lower number wins.
 pub data Terms {
@@ -132,9 +132,10 @@ pub spec fn Terms.tests_in(self, term: Int) -> [Test] {
 }
 
 // Whether the sample passes a test of a value or a tag.
-pub spec fn Terms.passes(self, test: Test) -> Bool {
+pub spec fn Terms.passes(self, test: Test) -> Bool { @allows(test, test.options.within(@ranges)) }
+
+pub spec fn Terms.allows(self, test: Test, ranges: [Range]) -> Bool {
   value = @value_of(test.scalar)
-  ranges = test.options.within(@ranges)
   if test.kind is :tag {
     any range in ranges { range.low == value }
   } else {
@@ -144,4 +145,91 @@ pub spec fn Terms.passes(self, test: Test) -> Bool {
 
 pub spec fn Terms.values_pass(self, tests: [Test]) -> Bool {
   every test in tests { test.kind is not :value or @passes(test) }
+}
+
+pub spec fn Terms.any_holds(self, options: Section) -> Bool {
+  any term in options.within(@terms) { term.holds }
+}
+
+pub spec fn Terms.holds(self, test: Test) -> Bool {
+  if test.kind is :choice { @any_holds(test.options) } else { @passes(test) }
+}
+
+pub spec fn Terms.all_hold(self, tests: [Test]) -> Bool {
+  every test in tests { @holds(test) }
+}
+
+// Whether all that a test refers to is there, and any terms are before `limit`.
+pub spec fn Test.fits(self, terms: Terms, limit: Int) -> Bool {
+  @options.start <= @options.end
+    and if @kind is :choice {
+      @options.end <= limit
+    } else {
+      @options.end <= terms.ranges.size and @scalar < terms.scalars.size
+    }
+}
+
+pub spec fn Term.is_sound(self, terms: Terms, limit: Int) -> Bool {
+  tests = @tests.within(terms.tests)
+  @tests.start <= @tests.end <= terms.tests.size
+    and (every test in tests { test.fits(terms, limit) })
+    and @holds == terms.all_hold(tests)
+}
+
+// Whether each term's `holds` is right.
+pub spec fn Terms.is_sound(self) -> Bool {
+  every i, term in @terms { term.is_sound(self, i) }
+}
+
+// Whether nothing has been lost, but perhaps the terms from `limit` on.
+pub spec fn Terms.agrees_with(self, earlier: Terms, limit: Int) -> Bool {
+  @sample == earlier.sample
+    and @cases == earlier.cases
+    and earlier.ranges.is_prefix_of(@ranges)
+    and earlier.tests.is_prefix_of(@tests)
+    and earlier.scalars.size <= @scalars.size
+    and (every i in 0..earlier.scalars.size { @scalars.key_at(i) == earlier.scalars.key_at(i) })
+    and 0 <= limit <= earlier.terms.size
+    and earlier.terms[..limit].is_prefix_of(@terms)
+}
+
+pub spec fn Terms.extends(self, earlier: Terms) -> Bool {
+  @agrees_with(earlier, earlier.terms.size)
+}
+
+pub proof fn extensions_combine(a: Terms, b: Terms, c: Terms) {
+  require b.extends(a), c.extends(b)
+  claim c.extends(a)
+}
+
+pub proof fn tests_are_kept(tests: [Test], a: Terms, b: Terms, limit: Int) {
+  require b.agrees_with(a, limit), every test in tests { test.fits(a, limit) }
+  claim every test in tests { test.fits(b, limit) and b.holds(test) == a.holds(test) }
+
+  prove every test in tests { b.holds(test) == a.holds(test) } by {
+    if test.kind is :choice {
+      prove test.options.within(b.terms) == test.options.within(a.terms)
+    } else {
+      prove test.options.within(b.ranges) == test.options.within(a.ranges)
+    }
+  }
+}
+
+pub proof fn term_is_kept(term: Term, a: Terms, b: Terms, limit: Int, new_limit: Int) {
+  require term.is_sound(a, limit), b.agrees_with(a, limit), limit <= new_limit
+  claim term.is_sound(b, new_limit)
+
+  prove term.tests.within(b.tests) == term.tests.within(a.tests)
+
+  tests_are_kept(term.tests.within(a.tests), a, b, limit)
+}
+
+pub proof fn all_are_kept(a: Terms, b: Terms) {
+  require a.is_sound(), b.agrees_with(a, min(a.terms.size, b.terms.size))
+  require every i in a.terms.size..b.terms.size { b.terms[i].is_sound(b, i) }
+  claim b.is_sound()
+
+  prove every i in 0..min(a.terms.size, b.terms.size) { b.terms[i].is_sound(b, i) } by {
+    term_is_kept(a.terms[i], a, b, i, i)
+  }
 }

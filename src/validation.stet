@@ -50,7 +50,7 @@ inline fn place_integer(integer: Integer, offset: Size, edit used: List<BitRange
   }
 
   // A big-endian bit field that crosses bytes isn't one run of bits in memory.
-  word = integer.word(size, 0)
+  word = integer.word(size, 0, proof_only([]))
   var rest = word.in_memory_order(word.mask)
   while rest != 0 {
     low = rest.trailing_zeros()

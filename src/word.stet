@@ -59,6 +59,11 @@ pub spec fn loaded(record: [u8], offset: Size) -> u64 {
     | (byte_at(record, offset + 7) << 56)
 }
 
+// Adds zeros to a record until it has `size` bytes, and at least a word.
+pub spec fn padded(record: [u8], size: Int) -> [u8] {
+  record + repeated_byte(0, max(max(size, word_size) - record.size, 0))
+}
+
 pub spec fn byte_at(record: [u8], at: Int) -> u64 { record.get(at) else 0 }
 
 pub inline fn load_word(record: [u8], offset: Size) -> u64 {

@@ -17,7 +17,7 @@ proof fn field_has_bytes(word: u64, below: Int, size: Int) {
   }
 }
 
-pub proof fn word_is_little_endian(word: u64, below: Int, bytes: [u8]) {
+proof fn word_is_little_endian(word: u64, below: Int, bytes: [u8]) {
   require below >= 0, below + bytes.size <= 8
   require every i, byte in bytes { byte == byte_of(word, below + i) }
   decreases bytes.size
