@@ -8,16 +8,18 @@
 // more is divided into two groups, which are searched one after the other.
 
 import ./cuckoo { Table }
-import ./decisions { Decision, Decisions, Edge, Target }
-import ./lookup { Classifier, Lookup }
-import ./panel { Lane, PanelMaker, count_ways, lane_count }
+import ./decisions { Decisions, Edge, Target, leads_to }
+import ./graph { no_term }
+import ./lookup { Lookup }
+import ./panel { Lane, count_ways, lane_count, some_way_passes, way_passes, ways_of }
+import ./ranks { is_rising, rank_is_unique }
 import ./section { Section }
-import ./sieve { Sieve, most_terms }
+import ./sieve { most_terms }
 import ./sieve_maker { SieveMaker }
-import ./terms { Range, Terms, Test }
+import ./terms { Range, Terms, Test, is_in }
 import ./word { Word }
 
-part leaves, splitting, switches
+part leaves, splitting, switches, proofs/builder
 
 const starting_allowance = 4.0
 
@@ -39,70 +41,149 @@ type Summary { tags: Section, value_count: u32, has_choices: Bool }
 
 type Builder {
   terms: read Terms,
-  tags: List<Test> = [],
-  summaries: List<Summary> = [],
+  tags: List<Test>,
+  summaries: List<Summary>,
+  out: Decisions,
   built: Map<Question, Target> = Map(),
   exits: Map<Target, u32> = Map(),
-  decisions: List<Decision> = [],
-  edges: List<Edge> = [],
-  targets: List<Target> = [],
-  panels: PanelMaker = PanelMaker(),
-  sieves: List<Sieve> = [],
-  switches: List<Lookup> = [],
   sieve_maker: SieveMaker = SieveMaker(),
+}
+  claim @out.sample == @terms.sample and @terms.is_sound()
+  claim @summaries.size == @terms.terms.size and are_summaries(@summaries, @terms, @tags)
+  claim are_remembered(@built, @terms, @tags, @out.outcomes) and are_exits(@exits, @out.outcomes)
+
+pub spec fn sections_rise(list: [Section]) -> Bool {
+  every j in 0..list.size {
+    every i in 0..j { list[i].end <= list[j].start }
+  }
+}
+
+pub spec fn is_listed(list: [Section], term: Int) -> Bool {
+  any section in list { section.start <= term < section.end }
+}
+
+// Whether an answer is the first of some terms that holds, or `no_term` if none does.
+pub spec fn is_first(terms: Terms, list: [Section], answer: u32) -> Bool {
+  (answer == no_term
+      or (is_listed(list, answer) and terms.terms.get(answer) is some(term) and term.holds))
+    and every i, term in terms.terms {
+      if term.holds and is_listed(list, i) { answer <= i and answer != no_term }
+    }
 }
 
 // Returns the decisions, and for each list of terms the one that finds the first that holds.
 pub fn build_all(terms: Terms, lists: [List<Section>]) -> (Decisions, List<u32>) {
-  var builder = Builder { terms }
-  for term in 0..terms.terms.size { builder.summarize(term) }
-  roots = lists.map(list => {
-    var rows = List<Row>()
-    for section in list {
-      for term in section.start..section.end {
-        rows.push(builder.row(term, Target { answer: term }))
+  proved require terms.is_sound(), every list in lists { sections_rise(list) }
+  claim result.0.sample == terms.sample and result.1.size == lists.size
+  claim every i, root in result.1 {
+    result.0.outcomes.get(root) is some(answer) and is_first(terms, lists[i], answer)
+  }
+
+  (summaries, tags) = summarize(terms)
+  var builder = Builder { terms, tags, summaries, out: Decisions(terms.sample) }
+  var roots = List<u32>()
+  for done, list in lists {
+    invariant identical(builder.terms, terms) and roots.size == done
+    invariant every i, root in roots {
+      builder.out.outcomes.get(root) is some(answer) and is_first(terms, lists[i], answer)
+    }
+
+    roots.push(builder.root_for(list))
+  }
+
+  (take builder.out, roots)
+}
+
+fn Builder.root_for(edit self, list: [Section]) -> u32 {
+  proved require sections_rise(list)
+  claim (old @out.outcomes).is_prefix_of(@out.outcomes)
+  claim @out.outcomes.get(result) is some(answer) and is_first(@terms, list, answer)
+
+  var rows = List<Row>()
+  for i, section in list {
+    invariant @are_roots(rows) and every row in rows { is_listed(list[..i], row.term) }
+    invariant every term in 0..@terms.terms.size {
+      if is_listed(list[..i], term) {
+        any row in rows { row.term == term }
       }
     }
 
-    builder.decision_for(builder.first_of(rows, Target {}, starting_allowance))
-  })
+    for term in section.start..section.end {
+      invariant @are_roots(rows) and every row in rows {
+        is_listed(list[..i], row.term) or section.start <= row.term < term
+      }
 
-  Builder { decisions, edges, targets, panels, sieves, switches, .. } = take builder
-  (Decisions { all: decisions, edges, targets, panels, sieves, switches }, roots)
-}
+      invariant every each in 0..@terms.terms.size {
+        if is_listed(list[..i], each) or section.start <= each < term {
+          any row in rows { row.term == each }
+        }
+      }
 
-fn Builder.summarize(edit self, term: Size) {
-  start = @tags.size
-  var value_count: u32 = 0, has_choices = false
-  for test in @terms.tests_of(term) {
-    match test.kind {
-      :tag => @tags.push(test)
-      :value => value_count += 1
-      :choice => has_choices = true
+      rows.push(@row(term, Target { answer: term }))
     }
   }
 
-  @tags[start..].sort_by(rank)
-  @summaries.push(Summary { tags: Section(start, @tags.size), value_count, has_choices })
+  prove are_ranked(rows, Target {}, @out.outcomes)
+  proof ranked_pick(rows, Target {}, @terms, @tags, @out.outcomes)
+  spec answer = @outcome(@pick(rows, Target {}))
+  prove is_first(@terms, list, answer)
+  @decision_for(@first_of(rows, Target {}, starting_allowance))
+}
+
+// Also returns the tags that the summaries refer to.
+fn summarize(terms: Terms) -> (List<Summary>, List<Test>) {
+  claim result.0.size == terms.terms.size and are_summaries(result.0, terms, result.1)
+
+  var summaries = List<Summary>(), tags = List<Test>()
+  for term in 0..terms.terms.size {
+    invariant summaries.size == term and are_summaries(summaries, terms, tags)
+
+    (start, tests) = (tags.size, terms.tests_of(term))
+    spec before = tags
+    var value_count: u32 = 0, has_choices = false
+    for i, test in tests {
+      invariant before.is_prefix_of(tags) and every tag in tags { tag.kind is :tag }
+      invariant tags_pass(terms, tags[start..]) == tags_pass(terms, tests[..i])
+      invariant value_count == tests[..i].count(each => each.kind is :value)
+      invariant has_choices == any each in tests[..i] { each.kind is :choice }
+
+      match test.kind {
+        :tag => tags.push(test)
+        :value => value_count += 1
+        :choice => has_choices = true
+      }
+    }
+
+    tags[start..].sort_by(rank)
+    prove tags_pass(terms, tags[start..]) == tags_pass(terms, tests)
+      and every tag in tags[start..] { tag.kind is :tag }
+    prove every summary in summaries { summary.tags.within(tags) == summary.tags.within(before) }
+    summaries.push(Summary { tags: Section(start, tags.size), value_count, has_choices })
+  }
+
+  (summaries, tags)
 }
 
 fn rank(tag: Test) -> u64 { (u64(tag.depth) << 32) | tag.scalar }
 
 fn Builder.row(self, term: u32, target: Target) -> Row {
-  Row { term, tags: @summaries[term].tags, target }
-}
+  claim result.term == term and result.target == target
+  claim @terms.terms.get(term) is some(own) and @holds(result) == own.holds
 
-fn Builder.add(edit self, decision: Decision) -> Target {
-  @decisions.push(decision)
-  Target { decision: u32(@decisions.size - 1) }
+  Row { term, tags: @summaries[term].tags, target }
 }
 
 // A question that comes up twice gets the same decision, which is how branches are shared. Only a
 // list of copies can.
 fn Builder.first_of(edit self, all_rows: [Row], last_resort: Target, allowance: F64) -> Target {
+  proved require @can_ask(all_rows, last_resort)
+  claim @leads(old self, result, @pick(all_rows, last_resort))
+
   certain = all_rows.find_where(row => @always_holds(row))
   rows = all_rows[..certain else all_rows.size]
   fallback = if certain is some(i) { all_rows[i].target } else { last_resort }
+  prove fallback == @pick(all_rows[rows.size..], last_resort)
+  proof start_is_question(all_rows, rows.size, last_resort, fallback, @terms, @tags, @out.outcomes)
   if rows.is_empty() { return fallback }
   if not rows.all(row => row.is_copy) { return @decide(rows, fallback, allowance) }
 
@@ -114,6 +195,9 @@ fn Builder.first_of(edit self, all_rows: [Row], last_resort: Target, allowance: 
 }
 
 fn Builder.decide(edit self, rows: [Row], fallback: Target, allowance: F64) -> Target {
+  proved require @can_ask(rows, fallback)
+  claim @leads(old self, result, @pick(rows, fallback))
+
   // allow(may-not-terminate): each call has fewer rows, or fewer tests left
   if @outermost_tag(rows) is some(scalar) { return @branch(rows, scalar, fallback, allowance) }
   @switch(rows, fallback)
@@ -122,13 +206,19 @@ fn Builder.decide(edit self, rows: [Row], fallback: Target, allowance: F64) -> T
 }
 
 fn Builder.always_holds(self, row: Row) -> Bool {
+  claim if result { @holds(row) }
+
   summary = @summaries[row.term]
   row.tags.size() == 0 and summary.value_count == 0 and not summary.has_choices
 }
 
 fn Builder.outermost_tag(self, rows: [Row]) -> u32? {
+  claim if result is none { @know_tags(rows) }
+
   var best: Test? = none
-  for row in rows {
+  for i, row in rows {
+    invariant best is not none or @know_tags(rows[..i])
+
     if row.tags.of(@tags) is [next, ..]
         and not (best is some(known) and rank(known) <= rank(next)) {
       best = next
@@ -140,19 +230,46 @@ fn Builder.outermost_tag(self, rows: [Row]) -> u32? {
 
 // Returns the values that a row allows a tag, if it's waiting for that one.
 fn Builder.awaited(self, row: Row, scalar: u32) -> Section? {
+  claim result == row.awaits(scalar, @tags)
+
   if row.tags.of(@tags) is [next, ..] and next.scalar == scalar { next.options } else { none }
 }
 
 fn Builder.weight(self, tags: Section) -> Int { 1 + tags.of(@tags).sum(tag => tag.options.size()) }
 
-fn Builder.branch(edit self, rows: [Row], scalar: u32, fallback: Target, allowance: F64) -> Target {
-  var testers = List<(u64, Int)>(), others = List<Int>()
+// The rows that are waiting for a tag, by each value that they allow and then their position, and
+// the positions of the others. `growth` is the factor by which a branch would multiply them.
+type Census { testers: List<(u64, Size)>, others: List<Size>, growth: F64 }
+
+fn Builder.census(self, rows: [Row], scalar: u32) -> Census {
+  claim @are_testers(result.testers, rows, rows.size, scalar) and are_sorted(result.testers)
+  claim @are_others(result.others, rows, rows.size, scalar)
+
+  var testers = List<(u64, Size)>(), others = List<Size>()
   var weight_before = 0, testers_weight = 0, others_weight = 0
   for position, row in rows {
+    invariant @are_testers(testers, rows, position, scalar)
+      and @are_others(others, rows, position, scalar)
+
     weight = @weight(row.tags)
     weight_before += weight
     if @awaited(row, scalar) is some(values) {
-      for value in values.of(@terms.ranges) { testers.push((value.low, position)) }
+      spec before = testers
+      ranges = values.of(@terms.ranges)
+      for i, value in ranges {
+        invariant testers.size == before.size + i and before.is_prefix_of(testers)
+        invariant every j in 0..i {
+          testers[before.size + j].0 == ranges[j].low and testers[before.size + j].1 == position
+        }
+
+        testers.push((value.low, position))
+      }
+
+      prove every j in before.size..testers.size {
+        testers[j].0 == ranges[j - before.size].low and testers[j].1 == position
+      }
+
+      prove every tester in before { testers.has(tester) }
       testers_weight += values.size() * (weight - values.size())
     } else {
       others.push(position)
@@ -160,64 +277,181 @@ fn Builder.branch(edit self, rows: [Row], scalar: u32, fallback: Target, allowan
     }
   }
 
-  testers.sort_by(tester => tester.0)
+  spec unsorted = testers
+  testers.sort()
   testers.dedup()
-  groups = testers.chunks_by(tester => tester.0)
-  growth = max(F64(testers_weight + others_weight * (groups.size + 1)) / F64(weight_before), 1.0)
+  prove are_sorted(testers)
+  prove (every tester in testers { unsorted.has(tester) })
+    and every tester in unsorted { testers.has(tester) }
+  lists = testers.chunks_by(tester => tester.0).size + 1
+  growth = max(F64(testers_weight + others_weight * lists) / F64(weight_before), 1.0)
+  Census { testers, others, growth }
+}
+
+fn Builder.branch(edit self, rows: [Row], scalar: u32, fallback: Target, allowance: F64) -> Target {
+  spec wanted = (old self).pick(rows, fallback)
+
+  proved require @can_ask(rows, fallback)
+  claim @leads(old self, result, wanted)
+
+  Census { testers, others, growth } = @census(rows, scalar)
   if growth > allowance and rows.size > 1 { return @divide(rows, scalar, fallback, allowance) }
 
   remaining = max(allowance / growth, 1.0)
-  otherwise = @decision_for(@first_of(@rows_left(rows, [], others), fallback, remaining))
-  var edges = List<Edge>()
-  for group in groups {
-    decision = @decision_for(@first_of(@rows_left(rows, group, others), fallback, remaining))
-    if decision != otherwise { edges.push(Edge { tag: group[0].0, decision }) }
+  otherwise = @decide_group(rows, [], others, fallback, remaining, proof_only(scalar))
+  var edges = List<Edge>(), start = 0
+  spec value = @terms.value_of(scalar)
+  spec var next = otherwise
+  while start < testers.size {
+    invariant 0 <= start <= testers.size and (old @out.outcomes).is_prefix_of(@out.outcomes)
+    invariant otherwise < @out.outcomes.size and next < @out.outcomes.size
+    invariant start == 0 or start == testers.size or testers[start - 1].0 < testers[start].0
+    invariant leads_to(edges, otherwise, value, next)
+    invariant if any i in start..testers.size { testers[i].0 == value } {
+      every edge in edges { edge.tag != value }
+    } else {
+      are_alike(Target { decision: next }, wanted, @out.outcomes)
+    }
+
+    (rest, tag) = (testers[start..], testers[start].0)
+    group = rest[..rest.find_where(tester => tester.0 != tag) else rest.size]
+    prove every i, tester in testers { (tester.0 == tag) == (start <= i < start + group.size) }
+    prove every i in start..start + group.size { group[i - start] == testers[i] }
+    prove @is_group(group, rows, scalar)
+    prove tag != value or @is_own_group(group, rows, scalar)
+    proof question_is_kept(rows, fallback, old @out.outcomes, @out.outcomes)
+    decision = @decide_group(rows, group, others, fallback, remaining, proof_only(scalar))
+    spec next = if tag == value { decision } else { next }
+    if decision != otherwise { edges.push(Edge { tag, decision }) }
+    start += group.size
   }
 
   if edges.is_empty() { return Target { decision: otherwise } }
-  @edges.extend(edges)
-  @add(:branch(@terms.word(scalar), Section(@edges.size - edges.size, @edges.size), otherwise))
+  Target { decision: @out.add_branch(@terms.word(scalar), edges, otherwise, proof_only(next)) }
+}
+
+// Returns the decision for the rows that one value of a tag leaves.
+inline fn Builder.decide_group(
+  edit self,
+  rows: [Row],
+  group: [(u64, Size)],
+  others: [Size],
+  fallback: Target,
+  allowance: F64,
+  scalar: ProofOnly<u32>,
+) -> u32 {
+  proved require @can_ask(rows, fallback),
+    @is_group(group, rows, scalar),
+    @are_others(others, rows, rows.size, scalar)
+  claim (old @out.outcomes).is_prefix_of(@out.outcomes) and result < @out.outcomes.size
+  claim if (old self).is_own_group(group, rows, scalar) {
+    are_alike(Target { decision: result }, @pick(rows, fallback), @out.outcomes)
+  }
+
+  left = @rows_left(rows, group, others, scalar)
+  proof part_is_question(left, rows, fallback, @out.outcomes, @out.outcomes)
+  proof if @is_own_group(group, rows, scalar) { part_has_pick(left, rows, fallback, @terms, @tags) }
+  @decision_for(@first_of(left, fallback, allowance))
 }
 
 // Merges the rows that allow a tag's value with those that ignore the tag, given their positions.
-fn Builder.rows_left(self, rows: [Row], testers: [(u64, Int)], others: [Int]) -> List<Row> {
-  var left = List<Row>(), rest = others
-  left.reserve_exact(testers.size + others.size)
-  for (_, position) in testers {
-    while rest is [other, ..] and other < position {
-      left.push(Row { ..rows[other], is_copy: true })
-      rest = rest[1..]
-    }
+fn Builder.rows_left(
+  self,
+  rows: [Row],
+  group: [(u64, Size)],
+  others: [Size],
+  scalar: ProofOnly<u32>,
+) -> List<Row> {
+  spec is_own = @is_own_group(group, rows, scalar)
 
-    var row = rows[position]
-    if @tags[row.tags.start].options.size() > 1 { row.is_copy = true }
-    row.tags.start += 1
-    left.push(row)
+  proved require are_in_order(rows),
+    @is_group(group, rows, scalar),
+    @are_others(others, rows, rows.size, scalar)
+  claim is_part(result, rows) and (not is_own or has_winners(result, rows, @terms, @tags))
+
+  var left = List<Row>(), in_group = 0, in_others = 0
+  left.reserve_exact(group.size + others.size)
+  spec var end = 0
+  prove every i, row in rows {
+    if is_own and @holds(row) {
+      others.has(i) or any tester in group { tester.1 == i }
+    }
   }
 
-  for other in rest { left.push(Row { ..rows[other], is_copy: true }) }
+  while in_group < group.size or in_others < others.size {
+    invariant 0 <= in_group <= group.size and 0 <= in_others <= others.size
+    invariant every i, tester in group { (i < in_group) == (tester.1 < end) }
+    invariant every i, other in others { (i < in_others) == (other < end) }
+    invariant @is_left(left, rows, end, is_own)
+
+    (tester, other) = (group.get(in_group)?.1 else rows.size, others.get(in_others) else rows.size)
+    at = min(tester, other)
+    var row = rows[at]
+    if other < tester {
+      row.is_copy = true
+      in_others += 1
+    } else {
+      if @tags[row.tags.start].options.size() > 1 { row.is_copy = true }
+      row.tags.start += 1
+      prove row.tags.within(@tags) == rows[at].tags.within(@tags)[1..]
+      prove not is_own or @terms.passes(rows[at].tags.within(@tags)[0])
+      in_group += 1
+    }
+
+    proof one_more_is_left(self, left, rows, end, at, row, is_own)
+    left.push(row)
+    spec end = at + 1
+  }
+
+  prove every own in rows[..end] { rows.has(own) }
+  prove every i, row in rows { i >= end or rows[..end][i] == row }
   left
 }
 
 // Searches the rows before `at`, and the rest only if none of those holds.
 fn Builder.cut(edit self, rows: [Row], at: Size, fallback: Target, allowance: F64) -> Target {
+  proved require @can_ask(rows, fallback)
+  claim @leads(old self, result, @pick(rows, fallback))
+
   search_rest = @first_of(rows[at..], fallback, allowance)
+  proof question_is_kept(rows, fallback, old @out.outcomes, @out.outcomes)
+  proof start_is_question(rows, at, fallback, search_rest, @terms, @tags, @out.outcomes)
   @first_of(rows[..at], search_rest, allowance)
 }
 
 // Searches the rows that test a tag, and then those that don't, so that none has to be copied.
 fn Builder.divide(edit self, rows: [Row], scalar: u32, fallback: Target, allowance: F64) -> Target {
-  var testers = rows.filter(row => @awaited(row, scalar) is not none)
-  others = rows.filter(row => @awaited(row, scalar) is none)
+  proved require @can_ask(rows, fallback)
+  claim @leads(old self, result, @pick(rows, fallback))
+
+  var testers = List<Row>(), others = List<Row>()
+  for i, row in rows {
+    invariant are_in_order(testers) and are_in_order(others)
+    invariant every each in rows[..i] { testers.has(each) or others.has(each) }
+    invariant (every each in testers { rows[..i].has(each) })
+      and every each in others { rows[..i].has(each) }
+
+    if @awaited(row, scalar) is none { others.push(row) } else { testers.push(row) }
+  }
 
   // If they all test it, the growth comes from rows that allow many values.
   lowest_other = others.first() else return @cut(rows, rows.size / 2, fallback, allowance)
 
   // A row that has moved ahead of a lower answer hasn't won until the others have been searched.
+  proof part_is_question(others, rows, fallback, @out.outcomes, @out.outcomes)
   search_others = @first_of(others, fallback, allowance)
-  for edit row in testers {
-    if lowest_other.target.beats(row.target) { row.target = row.target.followed_by(search_others) }
-  }
+  moved = testers.map(row => row.ahead_of(lowest_other, search_others))
+  proof question_is_kept(rows, fallback, old @out.outcomes, @out.outcomes)
+  proof division_is_right(
+    rows, testers, others, moved, fallback, search_others, @terms, @tags, @out.outcomes,
+  )
+  @first_of(moved, search_others, allowance)
+}
 
-  @first_of(testers, search_others, allowance)
+fn Row.ahead_of(self, other: Row, search_others: Target) -> Row {
+  if other.target.beats(@target) {
+    Row { ..self, target: @target.followed_by(search_others) }
+  } else {
+    self
+  }
 }

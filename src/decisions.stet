@@ -1,9 +1,11 @@
 // The decision graph while it's being built.
 
+import ./graph { no_term }
 import ./lookup { Lookup }
-import ./panel { Panel, PanelMaker }
+import ./panel { Lane, Panel, PanelMaker, Round, panel_is_kept }
 import ./section { Section }
 import ./sieve { Sieve }
+import ./terms { Terms }
 import ./word { Word }
 
 // Notes an answer, goes on to a decision, or does both. A walk gives the lowest answer that it
@@ -20,8 +22,23 @@ pub fn Target.followed_by(self, next: Target) -> Target {
   Target { ..next, answer: min(answer, next.answer else answer) }
 }
 
+pub spec fn Target.is_in(self, outcomes: [u32]) -> Bool { (@decision else -1) < outcomes.size }
+
+// The answer that the sample gets from here, given the one that it gets from each decision.
+pub spec fn Target.outcome(self, outcomes: [u32]) -> u32 {
+  min(
+    @answer else no_term,
+    if @decision is some(next) { outcomes.get(next) else no_term } else { no_term },
+  )
+}
+
 // The decision to make next if a tag has this value.
 pub data Edge { tag: u64, decision: u32 }
+
+pub spec fn leads_to(edges: [Edge], otherwise: u32, tag: u64, next: Int) -> Bool {
+  (every edge in edges { edge.tag != tag or edge.decision == next })
+    and (next == otherwise or any edge in edges { edge.tag == tag })
+}
 
 // A branch has its edges, and the decision for any other tag. The others have their targets, of
 // which the last is for when no term passes.
@@ -31,17 +48,294 @@ pub type Decision =
   | sieve(u32, Section)
   | switch(u32, Section)
 
-// A decision's number is its position, and it only leads to decisions with lower numbers.
-pub data Decisions {
-  all: List<Decision>,
-  edges: List<Edge>,
-  targets: List<Target>,
-  panels: PanelMaker,
-  sieves: List<Sieve>,
-  switches: List<Lookup>,
+// A decision's number is its position, and it only leads to decisions with lower numbers. For each
+// one, `picks` has the decision or the target that the sample takes, and `outcomes` its answer.
+pub type Decisions {
+  pub readonly all: List<Decision> = [],
+  pub readonly edges: List<Edge> = [],
+  pub readonly targets: List<Target> = [],
+  pub readonly panels: PanelMaker = PanelMaker(),
+  pub readonly sieves: List<Sieve> = [],
+  pub readonly switches: List<Lookup> = [],
+  pub readonly sample: ProofOnly<List<u8>>,
+  pub readonly picks: ProofOnly<List<Int>> = proof_only([]),
+  pub readonly outcomes: ProofOnly<List<u32>> = proof_only([]),
+}
+  claim @picks.size == @all.size and @outcomes.size == @all.size
+  claim every i, decision in @all {
+    decision.picks(@edges, @panels.rounds, @panels.numbers, @sieves, @switches, @sample, @picks[i])
+      and decision.gives(@targets, @outcomes[..i], @picks[i], @outcomes[i])
+  }
+
+pub spec fn Decision.picks(
+  self,
+  edges: [Edge],
+  rounds: [Round],
+  numbers: [u64],
+  sieves: [Sieve],
+  switches: [Lookup],
+  sample: [u8],
+  pick: Int,
+) -> Bool {
+  match self {
+    :branch(word, own, otherwise) => own.start <= own.end <= edges.size
+      and leads_to(own.within(edges), otherwise, word.value_in(sample), pick)
+    :panel(panel, _) => panel.picks(rounds, numbers, sample, pick)
+    :sieve(number, _) => sieves.get(number) is some(sieve) and sieve.picks(sample, pick)
+    :switch(number, _) => switches.get(number) is some(lookup) and lookup.class_in(sample) == pick
+  }
+}
+
+pub spec fn Decision.gives(
+  self,
+  targets: [Target],
+  earlier: [u32],
+  pick: Int,
+  outcome: u32,
+) -> Bool {
+  match self {
+    :branch(_, _, _) => earlier.get(pick) == outcome
+    :panel(_, own) | :sieve(_, own) | :switch(_, own) => own.within(targets).get(pick)
+        is some(target)
+      and target.is_in(earlier)
+      and target.outcome(earlier) == outcome
+  }
+}
+
+pub fn Decisions.new(sample: ProofOnly<List<u8>>) -> Decisions {
+  claim result.sample == sample
+
+  Decisions { sample }
 }
 
 pub fn Decisions.load_count(self) -> Int {
   branches = @all.count(decision => decision is :branch(_, _, _))
   branches + @panels.column_count + @sieves.sum(sieve => sieve.layers.size) + @switches.size
+}
+
+// Whether a new decision gives the sample the same answer as a target did before.
+pub spec fn Decisions.has_added(self, earlier: Decisions, number: Int, like: Target) -> Bool {
+  number == earlier.outcomes.size
+    and @outcomes == earlier.outcomes + [like.outcome(earlier.outcomes)]
+}
+
+pub fn Decisions.add_branch(
+  edit self,
+  word: Word,
+  edges: [Edge],
+  otherwise: u32,
+  next: ProofOnly<u32>,
+) -> u32 {
+  proved require next < @outcomes.size, leads_to(edges, otherwise, word.value_in(@sample), next)
+  claim @has_added(old self, result, Target { decision: next })
+
+  own = Section(@edges.size, @edges.size + edges.size)
+  @edges.extend(edges)
+  @all.push(:branch(word, own, otherwise))
+  @picks = proof_only(@picks + [Int(next)])
+  @outcomes = proof_only(@outcomes + [@outcomes[next]])
+  prove own.within(@edges) == edges
+  proof decisions_are_kept(
+    old self,
+    @edges,
+    @targets,
+    @panels.rounds,
+    @panels.numbers,
+    @sieves,
+    @switches,
+  )
+  u32(@all.size - 1)
+}
+
+pub fn Decisions.add_panel(
+  edit self,
+  terms: Terms,
+  lanes: [Lane],
+  targets: [Target],
+  fallback: Target,
+) -> u32 {
+  spec first = lanes.find_where(lane => lane.passes(terms)) else lanes.size
+  spec taken = targets.get(first) else fallback
+
+  proved require terms.sample == @sample, targets.size == lanes.size, taken.is_in(@outcomes)
+  claim @has_added(old self, result, taken)
+
+  panel = @panels.add(terms, lanes)
+  own = add_targets(edit @targets, targets, fallback, targets.size + 1)
+  @all.push(:panel(panel, own))
+  @picks = proof_only(@picks + [first])
+  @outcomes = proof_only(@outcomes + [taken.outcome(@outcomes)])
+  proof decisions_are_kept(
+    old self,
+    @edges,
+    @targets,
+    @panels.rounds,
+    @panels.numbers,
+    @sieves,
+    @switches,
+  )
+  u32(@all.size - 1)
+}
+
+pub fn Decisions.add_sieve(
+  edit self,
+  take sieve: Sieve,
+  targets: [Target],
+  fallback: Target,
+  first: ProofOnly<Int>,
+) -> u32 {
+  spec taken = targets.get(first) else fallback
+
+  proved require sieve.picks(@sample, first), targets.size == sieve.size, taken.is_in(@outcomes)
+  claim @has_added(old self, result, taken)
+
+  own = add_targets(edit @targets, targets, fallback, targets.size + 1)
+  @all.push(:sieve(u32(@sieves.size), own))
+  @sieves.push(sieve)
+  @picks = proof_only(@picks + [first])
+  @outcomes = proof_only(@outcomes + [taken.outcome(@outcomes)])
+  proof decisions_are_kept(
+    old self,
+    @edges,
+    @targets,
+    @panels.rounds,
+    @panels.numbers,
+    @sieves,
+    @switches,
+  )
+  u32(@all.size - 1)
+}
+
+// Any class past the last target goes to the fallback.
+pub fn Decisions.add_switch(
+  edit self,
+  take lookup: Lookup,
+  targets: [Target],
+  fallback: Target,
+) -> u32 {
+  spec class = (old lookup).class_in(old @sample)
+  spec taken = targets.get(class) else fallback
+
+  proved require taken.is_in(@outcomes)
+  claim @has_added(old self, result, taken)
+
+  own = add_targets(edit @targets, targets, fallback, lookup.last_class + 1)
+  @all.push(:switch(u32(@switches.size), own))
+  @picks = proof_only(@picks + [class])
+  @switches.push(lookup)
+  @outcomes = proof_only(@outcomes + [taken.outcome(@outcomes)])
+  proof decisions_are_kept(
+    old self,
+    @edges,
+    @targets,
+    @panels.rounds,
+    @panels.numbers,
+    @sieves,
+    @switches,
+  )
+  u32(@all.size - 1)
+}
+
+// Adds the targets, and then the fallback until there are `count`.
+fn add_targets(
+  edit all: List<Target>,
+  targets: [Target],
+  fallback: Target,
+  count: Size,
+) -> Section {
+  claim (old all).is_prefix_of(all)
+  claim every i in 0..count { result.within(all).get(i) == (targets.get(i) else fallback) }
+
+  start = all.size
+  all.extend(targets)
+  all.grow_to(start + count, fallback)
+  Section(start, all.size)
+}
+
+// Gives most panels the same number of rounds.
+pub fn Decisions.pad_panels(edit self) {
+  rounds = @panels.usual_rounds()
+  for i in 0..@all.size {
+    invariant @all.size == old @all.size and every j, decision in @all {
+      decision.picks(
+        @edges,
+        @panels.rounds,
+        @panels.numbers,
+        @sieves,
+        @switches,
+        @sample,
+        @picks[j],
+      ) and decision.gives(@targets, @outcomes[..j], @picks[j], @outcomes[j])
+    }
+
+    :panel(panel, own) = @all[i] else continue
+    spec (all, earlier) = (@all, @panels)
+    var padded = panel
+    @panels.pad(edit padded, rounds, @sample)
+    prove every j, decision in all {
+      decision.picks(
+        @edges,
+        @panels.rounds,
+        @panels.numbers,
+        @sieves,
+        @switches,
+        @sample,
+        @picks[j],
+      )
+    } by {
+      if decision is :panel(each, _) {
+        panel_is_kept(
+          each,
+          earlier.rounds,
+          earlier.numbers,
+          @panels.rounds,
+          @panels.numbers,
+          @sample,
+          @picks[j],
+        )
+      }
+    }
+
+    @all[i] = :panel(padded, own)
+  }
+}
+
+pub fn Decisions.into_tables(take self) -> (PanelMaker, List<Sieve>, List<Lookup>) {
+  Decisions { panels, sieves, switches, .. } = take self
+  (panels, sieves, switches)
+}
+
+proof fn decisions_are_kept(
+  earlier: Decisions,
+  edges: [Edge],
+  targets: [Target],
+  rounds: [Round],
+  numbers: [u64],
+  sieves: [Sieve],
+  switches: [Lookup],
+) {
+  require earlier.edges.is_prefix_of(edges), earlier.targets.is_prefix_of(targets)
+  require earlier.panels.rounds.is_prefix_of(rounds), earlier.panels.numbers.is_prefix_of(numbers)
+  require earlier.sieves.size <= sieves.size,
+    every i, sieve in earlier.sieves { identical(sieves[i], sieve) }
+  require earlier.switches.size <= switches.size,
+    every i, each in earlier.switches { identical(switches[i], each) }
+  claim every i, decision in earlier.all {
+    decision.picks(edges, rounds, numbers, sieves, switches, earlier.sample, earlier.picks[i])
+      and decision.gives(targets, earlier.outcomes[..i], earlier.picks[i], earlier.outcomes[i])
+  } by {
+    match decision {
+      :branch(_, own, _) => { prove own.within(edges) == own.within(earlier.edges) }
+      :panel(panel, _) => panel_is_kept(
+        panel,
+        earlier.panels.rounds,
+        earlier.panels.numbers,
+        rounds,
+        numbers,
+        earlier.sample,
+        earlier.picks[i],
+      )
+      :sieve(_, _) | :switch(_, _) => {}
+    }
+  }
 }

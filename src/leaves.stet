@@ -6,13 +6,21 @@ part of builder
 const most_panels = 2
 
 fn Builder.test_contents(edit self, rows: [Row], fallback: Target, allowance: F64) -> Target {
+  proved require @can_ask(rows, fallback), @know_tags(rows)
+  claim @leads(old self, result, @pick(rows, fallback))
+
   // A row with choices can pass its panel and still fail, so the rows after it are tested apart.
   var next = fallback, end = rows.size
   while end > 0 {
+    invariant 0 <= end <= rows.size and @leads(old self, next, @pick(rows[end..], fallback))
+
     var start = end - 1
     while start > 0
         and end - start < most_terms
         and not @summaries[rows[start - 1].term].has_choices {
+      invariant 0 <= start < end
+      invariant every i in start..end - 1 { choices_hold(@terms, @terms.tests_in(rows[i].term)) }
+
       start -= 1
     }
 
@@ -21,6 +29,11 @@ fn Builder.test_contents(edit self, rows: [Row], fallback: Target, allowance: F6
       last = @test_choices(rows[end - 1], next, allowance)
     }
 
+    proof last_row_stands_in(rows[start..end], last, next, @terms, @tags, @out.outcomes)
+    proof picks_in_turn(rows[start..], end - start, fallback, @terms, @tags)
+    prove rows[start..][..end - start] == rows[start..end]
+      and rows[start..][end - start..] == rows[end..]
+    prove are_alike(@pick(rows[start..end], next), @pick(rows[start..], fallback), @out.outcomes)
     next = @test_values(rows[start..end], last, next)
     end = start
   }
@@ -29,63 +42,146 @@ fn Builder.test_contents(edit self, rows: [Row], fallback: Target, allowance: F6
 }
 
 fn Builder.test_choices(edit self, row: Row, fallback: Target, allowance: F64) -> Target {
-  var next = row.target
-  for test in reverse @terms.tests_of(row.term) {
-    if test.kind is :choice {
-      options = List.filled_by(test.options.size(), i => Row {
-        ..@row(u32(test.options.start + i), next),
-        is_copy: true,
-      })
+  proved require @knows(row.target), @knows(fallback)
+  claim @leads(
+    old self,
+    result,
+    if choices_hold(@terms, @terms.tests_in(row.term)) { row.target } else { fallback },
+  )
 
-      next = @first_of(options, fallback, allowance)
+  var next = row.target
+  tests = @terms.tests_of(row.term)
+  for i, test in reverse tests {
+    invariant @leads(
+      old self,
+      next,
+      if choices_hold(@terms, tests[i..]) { row.target } else { fallback },
+    )
+
+    if test.kind is :choice {
+      prove test.options.start <= test.options.end <= @terms.terms.size
+      next = @first_of(@options(test.options, next, proof_only(fallback)), fallback, allowance)
     }
   }
 
   next
+}
+
+fn Builder.options(
+  self,
+  choice: Section,
+  target: Target,
+  fallback: ProofOnly<Target>,
+) -> List<Row> {
+  proved require @knows(target), @knows(fallback), choice.start <= choice.end <= @terms.terms.size
+  claim @can_ask(result, fallback)
+  claim @pick(result, fallback) == if @terms.any_holds(choice) { target } else { fallback }
+
+  var rows = List<Row>()
+  for term in choice.start..choice.end {
+    invariant rows.size == term - choice.start and every i, row in rows {
+      row.term == choice.start + i
+        and row.target == target
+        and @holds(row) == @terms.terms[choice.start + i].holds
+    }
+
+    rows.push(Row { ..@row(term, target), is_copy: true })
+  }
+
+  prove every i, term in choice.within(@terms.terms) { @holds(rows[i]) == term.holds }
+  rows
 }
 
 // `last` stands in for the last row's target.
 fn Builder.test_values(edit self, rows: [Row], last: Target, fallback: Target) -> Target {
+  spec first = first_passing(rows, old @terms)
+  spec wanted = pick_by_values(rows, last, fallback, old @terms)
+
+  proved require @knows(last), @knows(fallback), every row in rows { @knows(row.target) }
+  claim @leads(old self, result, wanted)
+
   if rows is [only] and @summaries[only.term].value_count == 0 { return last }
+  if @lanes_for(rows, last, proof_only(fallback)) is some((lanes, targets)) {
+    return @add_panels(lanes, targets, fallback)
+  }
+
+  sieve = @sieve_maker.make(@terms, rows.map(row => row.term))
+  var targets = rows.map(row => row.target)
+  targets[rows.size - 1] = last
+  Target { decision: @out.add_sieve(sieve, targets, fallback, proof_only(first)) }
+}
+
+// Returns each lane and its target, or none if there are too many for panels.
+fn Builder.lanes_for(
+  self,
+  rows: [Row],
+  last: Target,
+  fallback: ProofOnly<Target>,
+) -> (List<Lane>, List<Target>)? {
+  proved require @knows(last), every row in rows { @knows(row.target) }
+  claim if result is some((lanes, targets)) {
+    lanes.size == targets.size
+      and (every target in targets { @knows(target) })
+      and pick_by_lanes(lanes, targets, fallback, @terms)
+        == pick_by_values(rows, last, fallback, @terms)
+  }
+
   most_lanes = most_panels * lane_count
   var lanes = List<Lane>(), targets = List<Target>()
+  spec (first, wanted) = (first_passing(rows, @terms), pick_by_values(rows, last, fallback, @terms))
   for i, row in rows {
-    for way in 0..count_ways(@terms, row.term, most_lanes) {
-      lanes.push(Lane { term: row.term, way })
-      targets.push(if i == rows.size - 1 { last } else { row.target })
-    }
+    invariant lanes.size == targets.size and every target in targets { @knows(target) }
+    invariant lanes.any(lane => lane.passes(@terms)) == (first < i)
+    invariant first >= i or pick_by_lanes(lanes, targets, fallback, @terms) == wanted
 
-    if lanes.size > most_lanes {
-      @sieves.push(@sieve_maker.make(@terms, rows.map(each => each.term)))
-      targets = rows.map(each => each.target)
-      targets[rows.size - 1] = last
-      return @add(:sieve(u32(@sieves.size - 1), @add_targets(targets, fallback)))
+    ways = count_ways(@terms, row.term, most_lanes)
+    if lanes.size + ways > most_lanes { return none }
+    target = if i == rows.size - 1 { last } else { row.target }
+    spec tests = @terms.tests_in(row.term)
+    proof some_way_passes(@terms, tests)
+    for way in 0..ways {
+      invariant lanes.size == targets.size and every each in targets { @knows(each) }
+      invariant lanes.any(lane => lane.passes(@terms))
+        == (first < i or any w in 0..way { way_passes(@terms, tests, w) })
+      invariant not lanes.any(lane => lane.passes(@terms))
+        or pick_by_lanes(lanes, targets, fallback, @terms) == wanted
+
+      lanes.push(Lane { term: row.term, way })
+      targets.push(target)
     }
   }
 
-  var next = fallback
-  for i in reverse 0..lanes.size.ceil_div(lane_count) {
-    panel = @panels.add(@terms, lanes.chunk_up_to(i, lane_count))
-    next = @add(:panel(panel, @add_targets(targets.chunk_up_to(i, lane_count), next)))
+  (lanes, targets)
+}
+
+fn Builder.add_panels(edit self, lanes: [Lane], targets: [Target], fallback: Target) -> Target {
+  proved require lanes.size == targets.size,
+    @knows(fallback),
+    every target in targets { @knows(target) }
+  claim @leads(old self, result, pick_by_lanes(lanes, targets, fallback, @terms))
+
+  var next = fallback, end = lanes.size
+  while end > 0 {
+    invariant 0 <= end <= lanes.size
+    invariant @leads(old self, next, pick_by_lanes(lanes[end..], targets[end..], fallback, @terms))
+
+    start = (end - 1) / lane_count * lane_count
+    proof lanes_pick_in_turn(lanes, targets, start, end, fallback, @terms)
+    next = Target { decision: @out.add_panel(@terms, lanes[start..end], targets[start..end], next) }
+    end = start
   }
 
   next
 }
 
-fn Builder.add_targets(edit self, targets: [Target], fallback: Target) -> Section {
-  start = @targets.size
-  @targets.extend(targets)
-  @targets.push(fallback)
-  Section(start, @targets.size)
-}
-
 // A branch can't note an answer or end the walk, so an empty panel does that for it.
 fn Builder.decision_for(edit self, target: Target) -> u32 {
-  if target.answer is none and target.decision is some(number) { return number }
-  number = copy @exits.get_or_insert(target, u32(@decisions.size))
-  if number == @decisions.size {
-    _ = @add(:panel(@panels.add(@terms, []), @add_targets([], target)))
-  }
+  proved require @knows(target)
+  claim @leads(old self, Target { decision: result }, target)
 
+  if target.answer is none and target.decision is some(number) { return number }
+  if @exits.get(target) is some(number) { return number }
+  number = @out.add_panel(@terms, [], [], target)
+  @exits[target] = number
   number
 }

@@ -12,18 +12,14 @@ const hash_attempts = 32
 // The first root is the graph's own, and the rest are its choosers.
 pub fn pack(take decisions: Decisions, record_size: Size, roots: [u32], of_term: [Link]) -> Graph {
   load_count = decisions.load_count()
-  rounds = decisions.panels.usual_rounds()
+  decisions.pad_panels()
   var draft = Draft {}, links = List<Link>()
   links.reserve_exact(decisions.targets.size)
   draft.of_decision.reserve_exact(decisions.all.size)
   for decision in decisions.all {
     node = match decision {
       :branch(word, edges, otherwise) => draft.add_table(word, edges.of(decisions.edges), otherwise)
-      :panel(panel, _) => {
-        var padded = panel
-        decisions.panels.pad(edit padded, rounds, proof_only([]))
-        Node { first: u32(links.size), step: :panel(padded) }
-      }
+      :panel(panel, _) => Node { first: u32(links.size), step: :panel(panel) }
       :sieve(sieve, _) => Node {
         first: u32(links.size),
         step: :sieve(sieve, decisions.sieves[sieve].size),
@@ -43,14 +39,15 @@ pub fn pack(take decisions: Decisions, record_size: Size, roots: [u32], of_term:
 
   starts = roots.map(root => u32(draft.node_for(root)))
   draft.nodes.shrink_to_fit()
+  (panels, sieves, switches) = decisions.into_tables()
   Graph {
     record_size,
     load_count,
     nodes: take draft.nodes,
     links,
-    panels: (take decisions.panels).finish(max(record_size, word_size)),
-    sieves: take decisions.sieves,
-    switches: take decisions.switches,
+    panels: panels.finish(max(record_size, word_size)),
+    sieves,
+    switches,
     root: starts[0],
     choosers: copy starts[1..],
   }

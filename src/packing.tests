@@ -1,22 +1,19 @@
 import random
-import ./panel { Panel, PanelMaker }
-import ./section { Section }
+import ./terms { Terms }
 
 // Packs a branch, tries the values at and beside its tags, and returns it.
 fn packed(tags: Set<u64>) -> Branch {
   count = tags.size
-  empty = Panel { rounds: Section {}, size: 0 }
   whole_word = Word { offset: 0, order: :little, mask: u64.max_value() }
-  var decisions = Decisions {
-    all: List.filled_by(count + 1, i => :panel(empty, Section(i, i + 1))),
-    edges: List.filled_by(count, i => Edge { tag: tags.key_at(i), decision: u32(i) }),
-    targets: List.filled_by(count, i => Target { answer: u32(i) }) + [Target {}],
-    panels: PanelMaker(),
-    sieves: [],
-    switches: [],
+  terms = Terms { record_size: 8 }
+  var decisions = Decisions(terms.sample), edges = List<Edge>()
+  for i in 0..count {
+    decision = decisions.add_panel(terms, [], [], Target { answer: u32(i) })
+    edges.push(Edge { tag: tags.key_at(i), decision })
   }
 
-  decisions.all.push(:branch(whole_word, Section(0, count), u32(count)))
+  otherwise = decisions.add_panel(terms, [], [], Target {})
+  _ = decisions.add_branch(whole_word, edges, otherwise, proof_only(otherwise))
   graph = pack(decisions, 8, [u32(count + 1)], List.filled_by(count, i => Link { term: u32(i) }))
   for near in tags {
     for tag in [near -% 1, near, near +% 1, near ^ (1 << 40), 0] {
