@@ -1,6 +1,22 @@
 // Rules that take more than one call to state.
 
-import ./rawmatch { Matcher }
+import ./rawmatch { Layout, Matcher, Pattern, compile }
+import ./src/meaning { first_match, have_same_fields, same_fields_match_first }
+
+// The first pattern that matches wins, and a record that matches none has no winner.
+pub fn winner(layout: Layout, cases: [Pattern], record: [u8]) -> Size? {
+  claim if succeeds { result == first_match(layout, cases, record) }
+
+  compile(layout, cases, proof_only(record)).run(record)?.case
+}
+
+// Padding, inactive alternatives and bytes past the layout's end never change the winner.
+pub fn have_same_winner(layout: Layout, cases: [Pattern], a: [u8], b: [u8]) -> Bool {
+  claim if succeeds and have_same_fields(layout, 0, a, b) { result }
+
+  proof if have_same_fields(layout, 0, a, b) { same_fields_match_first(layout, cases, a, b) }
+  winner(layout, cases, a) == winner(layout, cases, b)
+}
 
 // A dispatcher can run any bytes and read all of the winner's captures, by number or by name.
 pub fn reads_every_capture(matcher: Matcher, record: [u8], name: Str) -> Bool {

@@ -8,13 +8,14 @@ import ./src/coverage { Reporter }
 import ./src/decoding
 import ./src/graph { Graph, Link, no_term }
 import ./src/layout as layouts
-import ./src/lowering
-import ./src/meaning { matches }
+import ./src/lowering { no_record }
+import ./src/meaning { extra_bytes_are_ignored, first_match, matches, same_fields_match_first }
 import ./src/packing
 import ./src/pattern as patterns
 import ./src/section { Section }
+import ./src/terms as term_lists { Terms }
 import ./src/validation
-import ./src/word
+import ./src/word { padded }
 
 pub type Layout = layouts.Layout
 pub type Integer = layouts.Integer
@@ -64,7 +65,21 @@ TooShort is Shown {
 
 // Builds the decision graph, and reports on the cases in `dead_cases` and `coverage`. Earlier cases
 // win over later ones.
-pub fn compile(layout: Layout, cases: [Pattern]) -> Matcher fails BadLayout | BadPattern {
+//
+// Leave `record` out, unless you're writing a proof. It isn't compiled, so the Matcher is the same
+// whatever it is, and what's claimed of that record is true of them all.
+pub fn compile(
+  layout: Layout,
+  cases: [Pattern],
+  record: ProofOnly<List<u8>> = no_record(),
+) -> Matcher fails BadLayout | BadPattern {
+  claim if succeeds { result.record_size() == layout.size() }
+
+  // The first pattern that matches wins.
+  claim if succeeds and record.size >= layout.size() {
+    result.winner(record) == first_match(layout, cases, record)
+  }
+
   // An example matches no pattern. This rests on a check at the end, and not on the search.
   claim if succeeds and result.coverage.example() is some(example) {
     example.size == layout.size()
@@ -72,7 +87,7 @@ pub fn compile(layout: Layout, cases: [Pattern]) -> Matcher fails BadLayout | Ba
   }
 
   validation.validate(layout)
-  var lowered = lowering.lower(layout, cases)
+  var lowered = lowering.lower(layout, cases, record)
   terms = lowered.out
 
   // Graphs that locate captures share their nodes with the one that picks the case.
@@ -81,6 +96,14 @@ pub fn compile(layout: Layout, cases: [Pattern]) -> Matcher fails BadLayout | Ba
   lists.insert(0, terms.cases)
   (decisions, roots) = builder.build_all(terms, lists)
   graph = packing.pack(decisions, layout.size(), roots, links)
+  spec best = graph.best(graph.root, terms.sample)
+  proof first_term_is_first_case(terms, layout, cases, best.term)
+  proof if record.size >= layout.size() {
+    extra_bytes_are_ignored(layout, 0, record, terms.sample)
+    same_fields_match_first(layout, cases, record, terms.sample)
+    prove padded(record, 0) == terms.sample
+  }
+
   var reporter = Reporter {}
   dead_cases = reporter.find_dead_cases(terms, graph)
   gap = reporter.find_gap(layout, edit lowered, graph)
@@ -92,10 +115,34 @@ pub fn compile(layout: Layout, cases: [Pattern]) -> Matcher fails BadLayout | Ba
   Matcher { dead_cases, coverage: gap, graph, captures }
 }
 
+proof fn first_term_is_first_case(terms: Terms, layout: Layout, cases: [Pattern], term: u32) {
+  require lowering.stand_for(terms, layout, cases), builder.is_first(terms, terms.cases, term)
+  claim first_match(layout, cases, terms.sample)
+    == if term == no_term { none } else { Int(terms.terms[term].case) }
+
+  prove every own in terms.cases {
+    every i in own.start..own.end { own.within(terms.terms)[i - own.start] == terms.terms[i] }
+  }
+
+  if first_match(layout, cases, terms.sample) is some(case) {
+    own = terms.cases[case]
+    if own.within(terms.terms).find_where(each => each.holds) is some(i) {
+      prove builder.is_listed(terms.cases, own.start + i) and terms.terms[own.start + i].holds
+    }
+  }
+}
+
+// The case that `run` gives a record.
+pub spec fn Matcher.winner(self, record: [u8]) -> Int? {
+  link = @graph.best(@graph.root, padded(record, 0))
+  if link.term == no_term { none } else { Int(link.case) }
+}
+
 // Returns the first case that matches, if any does. Bytes past the layout's size are ignored.
 pub inline fn Matcher.run(self, record: [u8]) -> Match? fails TooShort {
   claim fails == (record.size < @record_size())
   claim if succeeds and result is some(found) { found.record_size() == @record_size() }
+  claim if succeeds { result?.case == @winner(record) }
   claim never panics
   claim terminates
   claim never allocates

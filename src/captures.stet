@@ -57,10 +57,21 @@ pub spec fn Captures.can_locate(self, place: Place) -> Bool {
 
 // Also returns a link for each term, which says where its captures are.
 pub fn gather(terms: Terms) -> (Captures, List<Link>) {
+  claim result.1.size == terms.terms.size
+  claim every i, link in result.1 {
+    link.term == i and link.case == terms.terms[i].case and link.node < 0
+  }
+
   var all = List<Capture>(), choosers = Set<Section>()
   var placed = List<Section?>.filled(terms.capture_lists.size, none)
-  links = List.filled_by(terms.terms.size, number => {
-    term = terms.terms[number]
+  var links = List<Link>()
+  links.reserve_exact(terms.terms.size)
+  for number, term in terms.terms {
+    invariant links.size == number
+    invariant every i, link in links {
+      link.term == i and link.case == terms.terms[i].case and link.node < 0
+    }
+
     captures = placed[term.captures] else Section(all.size, all.size + terms.captures_of(term).size)
     if placed[term.captures] is none {
       placed[term.captures] = captures
@@ -70,8 +81,8 @@ pub fn gather(terms: Terms) -> (Captures, List<Link>) {
       }
     }
 
-    Link { term: u32(number), case: term.case, captures }
-  })
+    links.push(Link { term: u32(number), case: term.case, captures })
+  }
 
   // Only a choice needs these.
   of_term = if choosers.is_empty() { [] } else { links.map(link => link.captures) }

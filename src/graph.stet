@@ -9,7 +9,7 @@ import ./lookup { Lookup }
 import ./panel { Panel, Panels }
 import ./section { Section }
 import ./sieve { Sieve }
-import ./word { word_size }
+import ./word { load_word, loaded, padded, word_size }
 
 pub const no_term: u32 = 0xffff_ffff
 
@@ -17,11 +17,31 @@ pub const no_term: u32 = 0xffff_ffff
 // term's case and captures are repeated here, since that saves a run a trip to memory.
 pub data Link { term: u32 = no_term, case: u32 = 0, captures: Section = Section {}, node: i32 = -1 }
 
+// Whether a link has the case of its term, if it has one.
+pub spec fn Link.has_case(self, of_term: [Link]) -> Bool {
+  @term == no_term or of_term.get(@term)?.case == @case
+}
+
 // Loads a tag, and hashes it to one of a table of nodes. After the table comes the node for every
 // other tag, and then, in order, the `spilled` nodes whose slots were taken.
 pub data Branch { offset: Size, mask: u64, multiplier: u64, spilled: u32, shift: Shift }
 
 pub fn Branch.table_size(self) -> Int { Int(u64.max_value() >> @shift) + 1 }
+
+pub spec fn Branch.node_count(self) -> Int { @table_size() + 1 + @spilled }
+
+// Which of a branch's nodes a record goes to.
+pub spec fn Branch.slot(self, nodes: [Node], record: [u8]) -> Int {
+  require nodes.size == @node_count()
+  claim 0 <= result < nodes.size
+
+  tag = loaded(record, @offset) & @mask
+  slot = hash(tag, @multiplier, @shift)
+  if nodes[slot].tag == tag { return slot }
+  spilled = nodes[@table_size() + 1..]
+  position = spilled.partition_point(node => node.tag < tag)
+  @table_size() + if spilled.get(position)?.tag == tag { 1 + position } else { 0 }
+}
 
 // A sieve has its number and its size, and a switch has its number and its last class.
 pub type Step = branch(Branch) | panel(Panel) | sieve(u32, u16) | switch(u32, u32)
@@ -80,10 +100,53 @@ fn Node.fits(self, panels: Panels, sieves: [Sieve], switches: [Lookup]) -> Bool 
   }
 }
 
+// Which of its links a panel, a sieve or a switch gives a record.
+pub spec fn Graph.exit(self, step: Step, record: [u8]) -> Int {
+  match step {
+    :branch(_) => 0
+    :panel(panel) => panel.first_lane(@panels.rounds, @panels.numbers, record)
+    :sieve(number, _) => if @sieves.get(number) is some(sieve) {
+      sieve.first_term(record)
+    } else {
+      0
+    }
+    :switch(number, _) => if @switches.get(number) is some(lookup) {
+      lookup.class_in(record)
+    } else {
+      0
+    }
+  }
+}
+
+// The link with the lowest term that a record meets, on its way from a node.
+pub spec fn Graph.best(self, at: Int, record: [u8]) -> Link {
+  decreases max(at + 1, 0)
+
+  node = @nodes.get(at) else return Link {}
+  if node.step is :branch(branch) {
+    return @best(
+      node.first + branch.slot(@nodes[node.first..node.first + branch.node_count()], record),
+      record,
+    )
+  }
+
+  link = @links.get(node.first + @exit(node.step, record)) else return Link {}
+  if 0 <= link.node < at { lower_of(link, @best(link.node, record)) } else { link }
+}
+
+spec fn lower_of(first: Link, second: Link) -> Link {
+  if second.term < first.term { second } else { first }
+}
+
+spec fn Graph.best_from(self, link: Link, record: [u8]) -> Link {
+  if link.node >= 0 { lower_of(link, @best(link.node, record)) } else { link }
+}
+
 // Returns the position of the winner's link, which has no term if none holds.
 pub inline fn Graph.winning_link(self, record: [u8]) -> Size {
   require record.size >= @record_size
   claim result < @links.size
+  claim @links[result] == @best(@root, padded(record, 0))
 
   // Otherwise the record's end wouldn't be fetched until its tags had arrived.
   record.prefetch(@record_size - 1)
@@ -102,10 +165,12 @@ pub fn Graph.winner(self, record: [u8]) -> u32? {
 pub inline fn Graph.walk(self, start: Size, record: [u8]) -> Size {
   require start < @nodes.size, record.size >= @record_size
   claim result < @links.size
+  claim @links[result] == @best(start, padded(record, 0))
 
-  var padded = [u8(0); word_size]
-  if record.size < word_size { padded = record.load_le64_padded().le_bytes() }
-  bytes = if record.size < word_size { padded[..] } else { record }
+  var word = [u8(0); word_size]
+  if record.size < word_size { word = record.load_le64_padded().le_bytes() }
+  bytes = if record.size < word_size { word[..] } else { record }
+  prove bytes == padded(record, 0)
   first = @next_link(start, bytes)
   if @links[first].node < 0 { first } else { @walk_on(first, bytes) }
 }
@@ -114,9 +179,12 @@ pub inline fn Graph.walk(self, start: Size, record: [u8]) -> Size {
 fn Graph.walk_on(self, first: Size, record: [u8]) -> Size {
   require first < @links.size, record.size >= @panels.reach
   claim result < @links.size
+  claim @links[result] == @best_from(@links[first], record)
 
   var best = first, at = @links[first].node
   while at >= 0 {
+    invariant @best_from(@links[first], record)
+      == if at >= 0 { lower_of(@links[best], @best(at, record)) } else { @links[best] }
     decreases at + 1
 
     next = @next_link(at, record)
@@ -131,10 +199,12 @@ inline fn Graph.next_link(self, start: Size, record: [u8]) -> Size {
   require start < @nodes.size, record.size >= @panels.reach
   claim result < @links.size
   claim @links[result].node < start
+  claim @best_from(@links[result], record) == @best(start, record)
 
   var at = start
   loop {
     invariant at <= start
+    invariant @best(at, record) == @best(start, record)
     decreases at
 
     node: read Node = @nodes[at]
@@ -151,7 +221,11 @@ inline fn Graph.next_link(self, start: Size, record: [u8]) -> Size {
 }
 
 pub inline fn Graph.take_branch(self, branch: Branch, first: Size, record: [u8]) -> Size {
-  tag = record.load_le64(branch.offset) & branch.mask
+  claim if first + branch.node_count() <= @nodes.size {
+    result == first + branch.slot(@nodes[first..first + branch.node_count()], record)
+  }
+
+  tag = load_word(record, branch.offset) & branch.mask
   slot = first + hash(tag, branch.multiplier, branch.shift)
   if @nodes[slot].tag == tag { return slot }
   @find_spilled(first + branch.table_size(), branch.spilled, tag)

@@ -4,6 +4,11 @@
 import ./layout { Alternative, Integer, Layout, Union }
 import ./pattern { Pattern }
 
+// The position of the first pattern that a record matches.
+pub spec fn first_match(layout: Layout, cases: [Pattern], record: [u8]) -> Int? {
+  cases.find_where(pattern => matches(layout, 0, pattern, record))
+}
+
 // Whether the part of a record that starts at byte `at`, and has this layout, matches a pattern.
 pub spec fn matches(layout: Layout, at: Int, pattern: Pattern, record: [u8]) -> Bool {
   match pattern {
@@ -105,5 +110,44 @@ pub proof fn padding_is_ignored(layout: Layout, at: Int, pattern: Pattern, a: [u
       }
     }
     :capture(_, contents) => padding_is_ignored(layout, at, contents, a, b)
+  }
+}
+
+pub proof fn same_fields_match_first(layout: Layout, cases: [Pattern], a: [u8], b: [u8]) {
+  require have_same_fields(layout, 0, a, b)
+  claim first_match(layout, cases, a) == first_match(layout, cases, b)
+
+  prove every pattern in cases {
+    matches(layout, 0, pattern, a) == matches(layout, 0, pattern, b)
+  } by {
+    padding_is_ignored(layout, 0, pattern, a, b)
+  }
+}
+
+// Bytes that are added to a whole record are in none of its fields.
+pub proof fn extra_bytes_are_ignored(layout: Layout, at: Int, record: [u8], longer: [u8]) {
+  require at >= 0, layout.fits(at, record.size), record.is_prefix_of(longer)
+  claim have_same_fields(layout, at, record, longer)
+
+  prove every start in 0..record.size + 1 {
+    every size in 0..record.size - start + 1 {
+      bytes_at(start, size, record) == bytes_at(start, size, longer)
+    }
+  }
+
+  if layout is :record(described) {
+    prove every field in described.fields {
+      have_same_fields(field.layout, at + field.offset, record, longer)
+    } by {
+      extra_bytes_are_ignored(field.layout, at + field.offset, record, longer)
+    }
+  }
+
+  if layout is :union(union) {
+    prove every each in union.alternatives {
+      have_same_fields(each.layout, at + each.offset, record, longer)
+    } by {
+      extra_bytes_are_ignored(each.layout, at + each.offset, record, longer)
+    }
   }
 }

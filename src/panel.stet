@@ -53,13 +53,16 @@ pub spec fn Panel.picks(self, rounds: [Round], numbers: [u64], record: [u8], fir
     and every lane in 0..first { not lane_passes(own, numbers, @size, lane, record) }
 }
 
+pub spec fn Panel.first_lane(self, rounds: [Round], numbers: [u64], record: [u8]) -> Int {
+  own = @rounds.within(rounds)
+  range_list(0, @size).find_where(lane => lane_passes(own, numbers, @size, lane, record)) else @size
+}
+
 // Returns the first lane that passes, or the panel's size if none does.
 pub simd fn Panels.first_passing(self, panel: Panel, record: [u8]) -> Int {
   require record.size >= @reach, panel.rounds.end <= @rounds.size
   claim 0 <= result <= panel.size
-  claim every first in 0..lane_count + 1 {
-    if panel.picks(@rounds, @numbers, record, first) { result == first }
-  }
+  claim result == panel.first_lane(@rounds, @numbers, record)
 
   size = Int(panel.size)
   var passed = u8((1 << size) - 1)

@@ -59,9 +59,20 @@ pub spec fn Sieve.picks(self, record: [u8], first: Int) -> Bool {
     and every position in 0..first { not @passes(position, record) }
 }
 
+pub spec fn Sieve.first_term(self, record: [u8]) -> Int {
+  opaque
+
+  claim @picks(record, result)
+
+  prove every position in 0..@size { range_list(0, @size)[position] == position }
+
+  range_list(0, @size).find_where(position => @passes(position, record)) else @size
+}
+
 pub inline fn Sieve.first_passing(self, record: [u8]) -> Int {
   require record.size >= @reach
-  claim @picks(record, result)
+  claim result == @first_term(record)
+  claim 0 <= result <= @size
 
   first = if vector_size(@stride) == 8 { @sift<8>(record) } else { @sift<16>(record) }
   min(first, Int(@size))

@@ -203,6 +203,19 @@ proof fn overlapping_loads(near: u64, far: u64, distance: Int, mask: u64, bits: 
   }
 }
 
+// A branch compares a tag as it lies in memory.
+pub proof fn tag_is_value(word: Word, value: u64, record: [u8]) {
+  spec bits = value << word.mask.trailing_zeros()
+
+  require bits <= u64.max_value()
+
+  claim (word.in_memory_order(u64(bits))
+      == loaded(record, word.offset) & word.in_memory_order(word.mask))
+    == (value == word.value_in(record))
+
+  swapping_twice(loaded(record, word.offset), word.mask, u64(bits))
+}
+
 // The next three are for a word that holds one integer, whose bits are therefore adjacent.
 
 pub fn Word.largest_value(self) -> u64 { @mask >> @mask.trailing_zeros() }

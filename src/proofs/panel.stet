@@ -249,3 +249,16 @@ pub proof fn panel_is_kept(
 proof fn both_are_equal(a: u64, b: u64, c: u64, d: u64) {
   claim ((a ^ b) | (c ^ d) == 0) == (a == b and c == d)
 }
+
+pub proof fn pick_is_first_lane(
+  panel: Panel,
+  rounds: [Round],
+  numbers: [u64],
+  record: [u8],
+  first: Int,
+) {
+  require panel.picks(rounds, numbers, record, first)
+  claim panel.first_lane(rounds, numbers, record) == first
+
+  prove every lane in 0..panel.size { range_list(0, panel.size)[lane] == lane }
+}
