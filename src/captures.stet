@@ -102,8 +102,8 @@ pub inline fn Captures.locate(self, place: Place, graph: Graph, record: [u8]) ->
   if place is :fixed(span) { span } else { @follow_choices(place, graph, record) }
 }
 
-// This is apart so that its walk isn't inlined into a caller's loop.
-fn Captures.follow_choices(self, first: Place, graph: Graph, record: [u8]) -> Span {
+// A `simd fn` is never inlined, which keeps this walk and its setup out of a caller's loop.
+simd fn Captures.follow_choices(self, first: Place, graph: Graph, record: [u8]) -> Span {
   proved require @can_locate(first), @choosers.size == graph.choosers.size
   proved require record.size >= graph.record_size
   claim result.offset + result.size <= @record_size
@@ -112,6 +112,8 @@ fn Captures.follow_choices(self, first: Place, graph: Graph, record: [u8]) -> Sp
 
   var place = first
   spec var limit = @all.size
+
+  // allow(may-not-terminate): `stet prove` shows that it ends
   loop {
     invariant 0 <= limit <= @all.size and place.fits(@record_size, @of_term, @choosers, limit)
     decreases limit
