@@ -1,3 +1,5 @@
+import arrays
+import random
 import ./condition { Check }
 import ./terms { Scalar }
 import ./word { covering }
@@ -47,4 +49,42 @@ test "choices that have nothing to do with a dead end aren't retried" {
   }
 
   expect avoid_all(edit conditions, listed) == :covered(List.filled_by(16, i => i))
+}
+
+// Has a range for each of four two-bit scalars.
+type Block = [(u64, u64); 4]
+
+// With flags alone, no value of a scalar leaves just some of the conditions that another does.
+test "either answer about ranges stands up to trying every value" (seed: Int) {
+  var rng = random.new(seed), conditions = Conditions.new()
+  words = List.filled_by(4, n => covering(8, 0, 8, :little, u64(3) << (2 * n)))
+  for _ in 0..10 {
+    blocks: List<Block> = List.filled_by(rng.between(10, 50), _ => arrays.map([0; 4], _ => {
+      (a, b) = (u64(rng.below(4)), u64(rng.below(4)))
+      if rng.chance(0.4) { (u64(0), u64(3)) } else { (min(a, b), max(a, b)) }
+    }))
+
+    listed = blocks.map(block => conditions.all_of(List.filled_by(4, n => {
+      conditions.check(Check {
+        scalar: Scalar { word: words[n], depth: 0 },
+        low: block[n].0,
+        high: block[n].1,
+      })
+    })))
+
+    match avoid_all(edit conditions, listed) {
+      :avoided(values) => {
+        var record = [u8(0); 8]
+        for (word, value) in values { word.store(edit record, value) }
+        expect not blocks.any(block => is_inside(block, record[0]))
+      }
+      :covered(blamed) => for bits in 0..256 {
+        expect blamed.any(i => is_inside(blocks[i], u8(bits)))
+      }
+    }
+  }
+}
+
+fn is_inside(block: Block, bits: u8) -> Bool {
+  [0, 1, 2, 3].all(n => block[n].0 <= (bits >> (2 * n)) & 3 <= block[n].1)
 }

@@ -68,7 +68,8 @@ test "a pattern has to suit its layout" {
   expect problem(each(body("jump"), field("size", :anything))) == :unknown_name
   expect problem(:fields([("version", :anything), ("version", :anything)])) == :repeated_field
   expect problem(field("version", :equals(256))) == :out_of_range
-  expect problem(field("version", :between(-1, 3))) == :out_of_range
+  expect problem(field("version", each(:between(-1, 3), :between(0, 256)))) == :out_of_range
+  expect problem(body("say", :one_of([:starts_with([1, 2, 3, 4])]))) == :out_of_range
   expect problem(body("say", :starts_with([1, 2, 3, 4]))) == :out_of_range
   expect problem(field("version", :between(3, 2))) == :backward_range
 }

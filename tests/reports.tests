@@ -1,5 +1,5 @@
 import random
-import rawmatch { DeadCase, Pattern, compile }
+import rawmatch { Alternative, DeadCase, Integer, Layout, Pattern, Union, compile }
 import ./model
 import ./samples { body, byte_fields, field, message }
 
@@ -42,6 +42,15 @@ test "unknown tags are told apart from a forgotten alternative" {
   every_alternative = compile(message(), [body("stop"), body("move"), body("say")])
   expect every_alternative.coverage == :unknown_tags_only([0, 0, 0, 0, 0, 0])
   expect compile(message(), [versions(0, 9), versions(10, 255)]).coverage == :complete
+}
+
+test "a forgotten alternative is found among many" {
+  alternatives = List.filled_by(40, i => Alternative { name: "a{i}", tag: i })
+  layout: Layout = :union(Union { size: 1, tag: Integer { size: 1 }, alternatives })
+  forgotten = each(0, 1, 20, 39)
+  handled = alternatives.filter(each => each.tag != forgotten)
+  cases = handled.map(each => Pattern.alternative(each.name, :anything))
+  expect compile(layout, cases).coverage == :unhandled([u8(forgotten)])
 }
 
 test "a repeated constant of thousands of bytes" {
