@@ -161,21 +161,6 @@ pub fn Conditions.opposite(edit self, condition: Condition) -> Condition {
   }
 }
 
-// Changes a record so that it meets a pattern's condition, unless that's `no`. There's no need to
-// backtrack, since a pattern mentions each field once.
-pub fn Conditions.satisfy(self, condition: Condition, edit record: [u8]) {
-  match @formula(condition) {
-    :check(check) => {
-      check.scalar.word.store(edit record, check.low)
-
-      // allow(may-not-terminate): a formula only refers to earlier ones
-      @satisfy(check.then, edit record)
-    }
-    :all_of(parts) => for part in parts { @satisfy(part, edit record) }
-    :any_of(parts) => if parts is [first, ..] { @satisfy(first, edit record) }
-  }
-}
-
 // Adds scalars that a condition holds to one value.
 pub fn Conditions.add_constants(self, condition: Condition, edit constants: Map<Scalar, u64>) {
   match @formula(condition) {

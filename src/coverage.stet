@@ -41,7 +41,14 @@ pub fn Reporter.find_dead_cases(edit self, terms: Terms, graph: Graph) -> List<D
   var dead = List<DeadCase>(), prober = Prober(terms, graph)
   for case, own in terms.cases {
     match take (prober.judge(case, own, @probes) else @search(terms, own, graph.record_size)) {
-      :wins(_) => @live.push(case)
+      :wins(record) => {
+        // The graph is proved right, so this shows that the case can win, however it was judged.
+        if not (graph.winner(record) is some(term) and terms.terms[term].case == case) {
+          panic("the search and the graph disagree about a case that can win")
+        }
+
+        @live.push(case)
+      }
       :hidden(hidden_by) => dead.push(DeadCase { case, hidden_by })
     }
   }

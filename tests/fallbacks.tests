@@ -4,7 +4,7 @@
 import random
 import rawmatch { Alternative, Field, Integer, Layout, Pattern, Record, Union, compile }
 import ./model
-import ./samples { byte, field, winner }
+import ./samples { byte, byte_fields, field, winner }
 
 const short: Layout = :integer(Integer { size: 2 })
 
@@ -104,4 +104,19 @@ test "the first pattern wins among cases that ask about different unions" (seed:
     record = List.filled_by(10, _ => u8(rng.below(9)))
     expect winner(matcher, record) == model.first_match(layout, cases, record)
   }
+}
+
+// Each case tests one plain field, as a switch's do, but its choices have to hold too.
+test "a case whose choices fail goes on to the next" {
+  fields = List.filled_by(7, i => Field("p{i}", 2 * i, byte_fields(2)))
+  layout: Layout = :record(Record { size: 15, fields: fields + [Field("kind", 14, byte)] })
+  either: Pattern = :one_of([field("f0", :equals(1)), field("f1", :equals(1))])
+  choices = fields.map(each => (each.name, either))
+  cases = List.filled_by(12, i => Pattern.fields(choices + [("kind", Pattern.equals(i))]))
+  matcher = compile(layout, cases + [Pattern.anything])
+  var record = List.filled(15, u8(1))
+  record[14] = 5
+  expect winner(matcher, record) == 5
+  record[..2].fill(0)
+  expect winner(matcher, record) == 12
 }
