@@ -188,19 +188,64 @@ pub proof fn earlier_load_has_same_bits(word: Word, offset: Size, bits: u64, rec
 }
 
 proof fn overlapping_loads(near: u64, far: u64, distance: Int, mask: u64, bits: u64) {
-  require 0 <= distance < 8, mask <= u64.max_value() >> (8 * distance), bits & ~mask == 0
+  spec shift = 8 * distance
+
+  require 0 <= distance < 8, mask <= u64.max_value() >> shift, bits & ~mask == 0
   require every k in 0..8 {
     k + distance >= 8 or byte_of(near, k + distance) == byte_of(far, k)
   }
 
-  claim (bits <<% (8 * distance)) & ~(mask <<% (8 * distance)) == 0 by { cases distance }
-  claim mask << (8 * distance) <= u64.max_value() and bits << (8 * distance) <= u64.max_value() by {
-    cases distance
+  claim (bits <<% shift) & ~(mask <<% shift) == 0 by { cases distance }
+  claim mask << shift <= u64.max_value() and bits << shift <= u64.max_value() by { cases distance }
+  claim (near & (mask <<% shift) == bits <<% shift) == (far & mask == bits)
+
+  // Each of these is small enough to be proved by bits.
+  shifted_load(near, far, distance)
+  prove mask << shift <= u64.max_value() and bits << shift <= u64.max_value() by { cases distance }
+  shifted_mask(near, distance, mask, bits)
+  spare_bits_are_ignored(far, u64.max_value() >> shift, mask, distance)
+}
+
+proof fn shifted_load(near: u64, far: u64, distance: Int) {
+  require 0 <= distance < 8
+  require every k in 0..8 {
+    k + distance >= 8 or byte_of(near, k + distance) == byte_of(far, k)
   }
 
-  claim (near & (mask <<% (8 * distance)) == bits <<% (8 * distance)) == (far & mask == bits) by {
-    cases distance
+  claim near >> (8 * distance) == far & (u64.max_value() >> (8 * distance))
+
+  (a, b) = (near >> (8 * distance), far & (u64.max_value() >> (8 * distance)))
+  prove every k in 0..8 {
+    byte_of(a, k) == if k + distance < 8 { byte_of(near, k + distance) } else { 0 }
+  } by {
+    cases distance, k
   }
+
+  prove every k in 0..8 {
+    byte_of(b, k) == if k + distance < 8 { byte_of(far, k) } else { 0 }
+  } by {
+    cases distance, k
+  }
+
+  same_bytes(a, b)
+}
+
+proof fn shifted_mask(near: u64, distance: Int, mask: u64, bits: u64) {
+  spec shift = 8 * distance
+
+  require 0 <= distance < 8, mask << shift <= u64.max_value(), bits << shift <= u64.max_value()
+
+  claim (near & (mask <<% shift) == bits <<% shift) == ((near >> shift) & mask == bits)
+
+  own = (near >> shift) & mask
+  prove near & (mask <<% shift) == own <<% shift by { cases distance }
+  prove own <= mask
+  prove (own <<% shift == bits <<% shift) == (own == bits) by { cases distance }
+}
+
+proof fn spare_bits_are_ignored(far: u64, kept: u64, mask: u64, distance: Int) {
+  require 0 <= distance < 8, kept == u64.max_value() >> (8 * distance), mask <= kept
+  claim far & kept & mask == far & mask by { cases distance }
 }
 
 // A branch compares a tag as it lies in memory.
