@@ -119,17 +119,6 @@ proof fn first_term_is_first_case(terms: Terms, layout: Layout, cases: [Pattern]
   require lowering.stand_for(terms, layout, cases), builder.is_first(terms, terms.cases, term)
   claim first_match(layout, cases, terms.sample)
     == if term == no_term { none } else { Int(terms.terms[term].case) }
-
-  prove every own in terms.cases {
-    every i in own.start..own.end { own.within(terms.terms)[i - own.start] == terms.terms[i] }
-  }
-
-  if first_match(layout, cases, terms.sample) is some(case) {
-    own = terms.cases[case]
-    if own.within(terms.terms).find_where(each => each.holds) is some(i) {
-      prove builder.is_listed(terms.cases, own.start + i) and terms.terms[own.start + i].holds
-    }
-  }
 }
 
 // The case that `run` gives a record.

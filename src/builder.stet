@@ -11,8 +11,8 @@ import ./cuckoo { Table }
 import ./decisions { Decisions, Edge, Target, leads_to }
 import ./graph { no_term }
 import ./lookup { Lookup }
-import ./panel { Lane, count_ways, lane_count, some_way_passes, way_passes, ways_of }
-import ./ranks { is_rising, rank_is_unique }
+import ./panel { Lane, count_ways, lane_count, some_way_passes, way_passes }
+import ./ranks { is_rising }
 import ./section { Section }
 import ./sieve { most_terms }
 import ./sieve_maker { SieveMaker }
@@ -84,9 +84,6 @@ pub fn build_all(terms: Terms, lists: [List<Section>]) -> (Decisions, List<u32>)
   var roots = List<u32>()
   for done, list in lists {
     invariant identical(builder.terms, terms) and roots.size == done
-    invariant every i, root in roots {
-      builder.out.outcomes.get(root) is some(answer) and is_first(terms, lists[i], answer)
-    }
 
     roots.push(builder.root_for(list))
   }
@@ -123,7 +120,6 @@ fn Builder.root_for(edit self, list: [Section]) -> u32 {
     }
   }
 
-  prove are_ranked(rows, Target {}, @out.outcomes)
   proof ranked_pick(rows, Target {}, @terms, @tags, @out.outcomes)
   spec answer = @outcome(@pick(rows, Target {}))
   prove is_first(@terms, list, answer)
@@ -157,7 +153,6 @@ fn summarize(terms: Terms) -> (List<Summary>, List<Test>) {
     tags[start..].sort_by(rank)
     prove tags_pass(terms, tags[start..]) == tags_pass(terms, tests)
       and every tag in tags[start..] { tag.kind is :tag }
-    prove every summary in summaries { summary.tags.within(tags) == summary.tags.within(before) }
     summaries.push(Summary { tags: Section(start, tags.size), value_count, has_choices })
   }
 
@@ -183,7 +178,6 @@ fn Builder.first_of(edit self, all_rows: [Row], last_resort: Target, allowance: 
   rows = all_rows[..certain else all_rows.size]
   fallback = if certain is some(i) { all_rows[i].target } else { last_resort }
   prove fallback == @pick(all_rows[rows.size..], last_resort)
-  proof start_is_question(all_rows, rows.size, last_resort, fallback, @terms, @tags, @out.outcomes)
   if rows.is_empty() { return fallback }
   if not rows.all(row => row.is_copy) { return @decide(rows, fallback, allowance) }
 
@@ -216,9 +210,7 @@ fn Builder.outermost_tag(self, rows: [Row]) -> u32? {
   claim if result is none { @know_tags(rows) }
 
   var best: Test? = none
-  for i, row in rows {
-    invariant best is not none or @know_tags(rows[..i])
-
+  for row in rows {
     if row.tags.of(@tags) is [next, ..]
         and not (best is some(known) and rank(known) <= rank(next)) {
       best = next
@@ -303,8 +295,6 @@ fn Builder.branch(edit self, rows: [Row], scalar: u32, fallback: Target, allowan
   spec value = @terms.value_of(scalar)
   spec var next = otherwise
   while start < testers.size {
-    invariant 0 <= start <= testers.size and (old @out.outcomes).is_prefix_of(@out.outcomes)
-    invariant otherwise < @out.outcomes.size and next < @out.outcomes.size
     invariant start == 0 or start == testers.size or testers[start - 1].0 < testers[start].0
     invariant leads_to(edges, otherwise, value, next)
     invariant if any i in start..testers.size { testers[i].0 == value } {
@@ -316,8 +306,6 @@ fn Builder.branch(edit self, rows: [Row], scalar: u32, fallback: Target, allowan
     (rest, tag) = (testers[start..], testers[start].0)
     group = rest[..rest.find_where(tester => tester.0 != tag) else rest.size]
     prove every i, tester in testers { (tester.0 == tag) == (start <= i < start + group.size) }
-    prove every i in start..start + group.size { group[i - start] == testers[i] }
-    prove @is_group(group, rows, scalar)
     prove tag != value or @is_own_group(group, rows, scalar)
     proof question_is_kept(rows, fallback, old @out.outcomes, @out.outcomes)
     decision = @decide_group(rows, group, others, fallback, remaining, proof_only(scalar))
@@ -349,8 +337,6 @@ inline fn Builder.decide_group(
   }
 
   left = @rows_left(rows, group, others, scalar)
-  proof part_is_question(left, rows, fallback, @out.outcomes, @out.outcomes)
-  proof if @is_own_group(group, rows, scalar) { part_has_pick(left, rows, fallback, @terms, @tags) }
   @decision_for(@first_of(left, fallback, allowance))
 }
 
@@ -393,7 +379,6 @@ fn Builder.rows_left(
     } else {
       if @tags[row.tags.start].options.size() > 1 { row.is_copy = true }
       row.tags.start += 1
-      prove row.tags.within(@tags) == rows[at].tags.within(@tags)[1..]
       prove not is_own or @terms.passes(rows[at].tags.within(@tags)[0])
       in_group += 1
     }
@@ -403,8 +388,6 @@ fn Builder.rows_left(
     spec end = at + 1
   }
 
-  prove every own in rows[..end] { rows.has(own) }
-  prove every i, row in rows { i >= end or rows[..end][i] == row }
   left
 }
 
@@ -415,7 +398,9 @@ fn Builder.cut(edit self, rows: [Row], at: Size, fallback: Target, allowance: F6
 
   search_rest = @first_of(rows[at..], fallback, allowance)
   proof question_is_kept(rows, fallback, old @out.outcomes, @out.outcomes)
-  proof start_is_question(rows, at, fallback, search_rest, @terms, @tags, @out.outcomes)
+
+  // The first half's fallback has to be the search of the second.
+  proof picks_in_turn(rows, at, fallback, @terms, @tags)
   @first_of(rows[..at], search_rest, allowance)
 }
 
@@ -427,7 +412,6 @@ fn Builder.divide(edit self, rows: [Row], scalar: u32, fallback: Target, allowan
   var testers = List<Row>(), others = List<Row>()
   for i, row in rows {
     invariant are_in_order(testers) and are_in_order(others)
-    invariant every each in rows[..i] { testers.has(each) or others.has(each) }
     invariant (every each in testers { rows[..i].has(each) })
       and every each in others { rows[..i].has(each) }
 
@@ -441,7 +425,6 @@ fn Builder.divide(edit self, rows: [Row], scalar: u32, fallback: Target, allowan
   proof part_is_question(others, rows, fallback, @out.outcomes, @out.outcomes)
   search_others = @first_of(others, fallback, allowance)
   moved = testers.map(row => row.ahead_of(lowest_other, search_others))
-  proof question_is_kept(rows, fallback, old @out.outcomes, @out.outcomes)
   proof division_is_right(
     rows, testers, others, moved, fallback, search_others, @terms, @tags, @out.outcomes,
   )

@@ -128,9 +128,6 @@ fn only_difference(out: Terms, tests: [Test], others: [Test]) -> Size? {
   if tests.size != others.size { return none }
   var difference = tests.size
   for i, test in tests {
-    invariant difference == tests.size or difference < i
-    invariant are_alike(out, tests[..i], others[..i], difference)
-
     other = others[i]
     if test.kind is :choice or test.kind != other.kind or test.scalar != other.scalar {
       return none
@@ -167,8 +164,6 @@ fn widened(edit out: Terms, term: Term, at: Size, added: [Range]) -> Term {
   out.tests[start + at].options = Section(out.ranges.size - count, out.ranges.size)
   proof tests_are_kept(tests, old out, out, out.terms.size)
   spec test = out.tests[start + at]
-  prove test.options.within(out.ranges) == options.within(old out.ranges) + added
-  prove out.tests[start..] == tests.with_item_at(at, test)
   prove out.passes(test) == ((old out).passes(tests[at]) or (old out).allows(tests[at], added))
   Term {
     ..term,
@@ -191,9 +186,7 @@ fn Lowering.keep_closed(edit self, start: Size, earlier: ProofOnly<Lowering>) ->
   spec kept = @closed[start..]
   @out.terms.extend(@closed[start..])
   @closed.truncate(start)
-  prove @out.terms[first..] == kept
   proof terms_stay_new(kept, old @out, @out, first, first)
-  proof all_are_kept(old @out, @out)
   Section(first, @out.terms.size)
 }
 
@@ -228,13 +221,10 @@ fn Lowering.close(edit self, mark: Mark, marked: ProofOnly<Lowering>) {
     @closed.extend(only.of(@out.terms))
     @out.terms.truncate(only.start)
     proof terms_stay_new(moved, old @out, @out, only.start, only.start)
-    prove @closed[marked.closed.size..] == moved
   } else if choices.size > 0 and (is_small or product <= 1) {
     proof some_combination_holds(@out, tests, marked.out.terms.size)
     for combination in 0..product {
       invariant @tests == old @tests and @out.terms == old @out.terms and @out.extends(old @out)
-      invariant (old @closed).is_prefix_of(@closed)
-        and are_new(@closed[marked.closed.size..], @out, @out.terms.size)
       invariant any_holds(@closed[marked.closed.size..])
         == (others_pass(old @out, tests)
           and any n in 0..combination { combination_holds(@out.terms, choices, n) })
@@ -257,14 +247,11 @@ fn Lowering.close(edit self, mark: Mark, marked: ProofOnly<Lowering>) {
   } else {
     start = @out.tests.size
     @out.tests.extend(@tests[mark.tests..])
-    prove @out.tests[start..] == tests
-    proof tests_are_kept(tests, old @out, @out, @out.terms.size)
     @close_term(start, mark.captures)
   }
 
   @tests.truncate(mark.tests)
   proof all_are_kept(old @out, @out)
-  prove @out.extends(marked.out)
 }
 
 // The order counts too, since `align_captures` may have changed it.
@@ -299,30 +286,24 @@ fn Lowering.close_combination(
   claim @closed[@closed.size - 1].holds
     == (others_pass(old @out, tests) and combination_holds(@out.terms, choices, combination))
 
-  proof choices_are_tests(tests)
   picks = options_in(choices, combination, proof_only(@out.terms))
   (first_test, first_capture) = (@out.tests.size, @captures.size)
   var used: Size = 0
   for i, test in @tests[mark.tests..] {
     invariant (old @out.tests).is_prefix_of(@out.tests) and used == choices_in(tests[..i]).size
-    invariant every added in @out.tests[first_test..] { added.fits(old @out, @out.terms.size) }
     invariant (old @out).all_hold(@out.tests[first_test..])
       == (others_pass(old @out, tests[..i])
         and every j in 0..used { is_holding(@out.terms, picks.get(j) else -1) })
 
-    spec before = @out.tests[first_test..]
     if test.kind is :choice {
       proof choices_come_in_order(tests, i + 1)
-      prove choices[used] == test.options
       picked = @out.terms[picks[used]]
       prove picked == test.options.within(@out.terms)[picks[used] - test.options.start]
       prove picked.is_sound(old @out, test.options.start)
       @out.tests.append(copy picked.tests.of(@out.tests))
-      prove @out.tests[first_test..] == before + picked.tests.within(old @out.tests)
       used += 1
     } else {
       @out.tests.push(test)
-      prove @out.tests[first_test..] == before + [test]
     }
   }
 
@@ -335,7 +316,6 @@ fn Lowering.close_combination(
     @captures.push(capture)
   }
 
-  proof tests_are_kept(@out.tests[first_test..], old @out, @out, @out.terms.size)
   @close_term(first_test, first_capture)
   @captures.truncate(first_capture)
 }
@@ -350,8 +330,6 @@ fn options_in(choices: [Section], combination: Size, terms: ProofOnly<List<Term>
 
   var picks = List.filled(choices.size, 0), rest = combination
   for i, choice in reverse choices {
-    invariant picks.size == choices.size
-      and every j in i..choices.size { choices[j].start <= picks[j] < choices[j].end }
     invariant combination_holds(terms, choices, combination)
       == (combination_holds(terms, choices[..i], rest)
         and every j in i..choices.size { is_holding(terms, picks[j]) })

@@ -134,16 +134,6 @@ pub fn Decisions.add_branch(
   @all.push(:branch(word, own, otherwise))
   @picks = proof_only(@picks + [Int(next)])
   @outcomes = proof_only(@outcomes + [@outcomes[next]])
-  prove own.within(@edges) == edges
-  proof decisions_are_kept(
-    old self,
-    @edges,
-    @targets,
-    @panels.rounds,
-    @panels.numbers,
-    @sieves,
-    @switches,
-  )
   u32(@all.size - 1)
 }
 
@@ -194,15 +184,6 @@ pub fn Decisions.add_sieve(
   @sieves.push(sieve)
   @picks = proof_only(@picks + [first])
   @outcomes = proof_only(@outcomes + [taken.outcome(@outcomes)])
-  proof decisions_are_kept(
-    old self,
-    @edges,
-    @targets,
-    @panels.rounds,
-    @panels.numbers,
-    @sieves,
-    @switches,
-  )
   u32(@all.size - 1)
 }
 
@@ -224,15 +205,6 @@ pub fn Decisions.add_switch(
   @picks = proof_only(@picks + [class])
   @switches.push(lookup)
   @outcomes = proof_only(@outcomes + [taken.outcome(@outcomes)])
-  proof decisions_are_kept(
-    old self,
-    @edges,
-    @targets,
-    @panels.rounds,
-    @panels.numbers,
-    @sieves,
-    @switches,
-  )
   u32(@all.size - 1)
 }
 
@@ -256,18 +228,6 @@ fn add_targets(
 pub fn Decisions.pad_panels(edit self) {
   rounds = @panels.usual_rounds()
   for i in 0..@all.size {
-    invariant @all.size == old @all.size and every j, decision in @all {
-      decision.picks(
-        @edges,
-        @panels.rounds,
-        @panels.numbers,
-        @sieves,
-        @switches,
-        @sample,
-        @picks[j],
-      ) and decision.gives(@targets, @outcomes[..j], @picks[j], @outcomes[j])
-    }
-
     :panel(panel, own) = @all[i] else continue
     spec (all, earlier) = (@all, @panels)
     var padded = panel
@@ -325,7 +285,7 @@ proof fn decisions_are_kept(
       and decision.gives(targets, earlier.outcomes[..i], earlier.picks[i], earlier.outcomes[i])
   } by {
     match decision {
-      :branch(_, own, _) => { prove own.within(edges) == own.within(earlier.edges) }
+      :branch(_, own, _) => {}
       :panel(panel, _) => panel_is_kept(
         panel,
         earlier.panels.rounds,

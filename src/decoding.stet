@@ -56,11 +56,6 @@ fn decode(layout: Layout, at: Size, record: [u8]) -> Value {
       var names = Set<Text>(), values = List<Value>()
       for i, field in described.fields {
         invariant names.size == i and values.size == i
-        invariant every j in 0..i {
-          earlier = described.fields[j]
-          names.key_at(j) == earlier.name
-            and values[j].is_from(earlier.layout, at + earlier.offset, record)
-        }
 
         if not names.add(field.name) { panic("the layout is valid") }
         values.push(decode(field.layout, at + field.offset, record))

@@ -1,7 +1,7 @@
 // How a caller describes the bytes of a record.
 
 import ./meaning { bits_at, limit_of, value_of }
-import ./word { ByteOrder, Word, covering, loaded, low_bits, swapped_bytes }
+import ./word { ByteOrder, Word, covering, loaded, low_bits }
 
 part proofs/layout
 

@@ -18,9 +18,6 @@ fn Builder.test_contents(edit self, rows: [Row], fallback: Target, allowance: F6
     while start > 0
         and end - start < most_terms
         and not @summaries[rows[start - 1].term].has_choices {
-      invariant 0 <= start < end
-      invariant every i in start..end - 1 { choices_hold(@terms, @terms.tests_in(rows[i].term)) }
-
       start -= 1
     }
 
@@ -31,8 +28,6 @@ fn Builder.test_contents(edit self, rows: [Row], fallback: Target, allowance: F6
 
     proof last_row_stands_in(rows[start..end], last, next, @terms, @tags, @out.outcomes)
     proof picks_in_turn(rows[start..], end - start, fallback, @terms, @tags)
-    prove rows[start..][..end - start] == rows[start..end]
-      and rows[start..][end - start..] == rows[end..]
     prove are_alike(@pick(rows[start..end], next), @pick(rows[start..], fallback), @out.outcomes)
     next = @test_values(rows[start..end], last, next)
     end = start
@@ -59,7 +54,6 @@ fn Builder.test_choices(edit self, row: Row, fallback: Target, allowance: F64) -
     )
 
     if test.kind is :choice {
-      prove test.options.start <= test.options.end <= @terms.terms.size
       next = @first_of(@options(test.options, next, proof_only(fallback)), fallback, allowance)
     }
   }
@@ -88,7 +82,6 @@ fn Builder.options(
     rows.push(Row { ..@row(term, target), is_copy: true })
   }
 
-  prove every i, term in choice.within(@terms.terms) { @holds(rows[i]) == term.holds }
   rows
 }
 
@@ -132,7 +125,6 @@ fn Builder.lanes_for(
   for i, row in rows {
     invariant lanes.size == targets.size and every target in targets { @knows(target) }
     invariant lanes.any(lane => lane.passes(@terms)) == (first < i)
-    invariant first >= i or pick_by_lanes(lanes, targets, fallback, @terms) == wanted
 
     ways = count_ways(@terms, row.term, most_lanes)
     if lanes.size + ways > most_lanes { return none }
@@ -140,7 +132,6 @@ fn Builder.lanes_for(
     spec tests = @terms.tests_in(row.term)
     proof some_way_passes(@terms, tests)
     for way in 0..ways {
-      invariant lanes.size == targets.size and every each in targets { @knows(each) }
       invariant lanes.any(lane => lane.passes(@terms))
         == (first < i or any w in 0..way { way_passes(@terms, tests, w) })
       invariant not lanes.any(lane => lane.passes(@terms))
@@ -162,11 +153,9 @@ fn Builder.add_panels(edit self, lanes: [Lane], targets: [Target], fallback: Tar
 
   var next = fallback, end = lanes.size
   while end > 0 {
-    invariant 0 <= end <= lanes.size
     invariant @leads(old self, next, pick_by_lanes(lanes[end..], targets[end..], fallback, @terms))
 
     start = (end - 1) / lane_count * lane_count
-    proof lanes_pick_in_turn(lanes, targets, start, end, fallback, @terms)
     next = Target { decision: @out.add_panel(@terms, lanes[start..end], targets[start..end], next) }
     end = start
   }

@@ -3,7 +3,7 @@
 
 import ./cuckoo { Table }
 import ./ladder { Ladder }
-import ./ranks { is_multiple, is_rank, is_rising, rank_is_unique, rank_of }
+import ./ranks { is_rank, is_rising, rank_of }
 import ./ruler { Ruler }
 import ./word { BitCount, Load, Word, word_size }
 
@@ -29,12 +29,6 @@ pub fn Classifier.of_intervals(word: Word, ends: [u64], sample: ProofOnly<List<u
   in_place = ends.map(end => word.bits_of(end))
   prove is_rising(ends)
   prove every i, end in ends { in_place[i] == end << unused_bits }
-  prove is_rising(in_place) and every end in in_place { is_multiple(end, unused_bits) }
-  prove every record: List<u8> {
-    every i, end in ends {
-      (end < word.value_in(record)) == (in_place[i] < word.bits_in(record))
-    }
-  }
 
   if take Ruler.of(in_place, unused_bits) is some(ruler) { return :ruler(ruler) }
   if word.largest_value() <= u32.max_value()
@@ -80,9 +74,7 @@ pub fn Lookup.new(load: Load, take classifier: Classifier) -> Lookup {
 pub fn Lookup.of_intervals(word: Word, ends: [u64], sample: ProofOnly<List<u8>>) -> Lookup {
   claim is_rising(ends) and result.class_in(sample) == rank_of(ends, word.value_in(sample))
 
-  lookup = Lookup(word.as_load(), Classifier.of_intervals(word, ends, sample))
-  proof rank_is_unique(ends, word.value_in(sample), lookup.class_in(sample))
-  lookup
+  Lookup(word.as_load(), Classifier.of_intervals(word, ends, sample))
 }
 
 // Returns how many bytes a record needs.

@@ -5,7 +5,7 @@
 
 import ./captures { Capture, Span }
 import ./layout { Integer, Layout, Union, reads, word_is_big_endian }
-import ./meaning { bits_at, integer_at, limit_of, matches, value_of }
+import ./meaning { bits_at, limit_of, matches, value_of }
 import ./numbering { number_in }
 import ./parts { Part, Parts }
 import ./pattern { BadPattern, Pattern, PatternProblem }
@@ -14,7 +14,7 @@ import ./terms {
   Range, Scalar, Term, Terms, Test, TestKind, all_are_kept, extensions_combine, is_in, join_from,
   term_is_kept, tests_are_kept,
 }
-import ./word { Word, low_bits, padded, swapped_bytes, word_size }
+import ./word { low_bits, padded, word_size }
 
 part choices, proofs/lowering
 
@@ -64,15 +64,10 @@ pub fn lower(
   }
 
   for i, pattern in cases {
-    invariant lowering.is_ready()
-      and lowering.out.sample == sample
-      and stand_for(lowering.out, layout, cases[..i])
-    invariant identical(lowering.parts.parts[0].layout, layout)
-      and lowering.parts.parts[0].offset == 0
+    // A case's terms are never touched again, so they go on standing for its pattern.
+    invariant lowering.is_ready() and stand_for(lowering.out, layout, cases[..i])
 
-    spec before = lowering.out
     terms = lowering.terms_for(pattern)
-    prove every own in before.cases { own.within(lowering.out.terms) == own.within(before.terms) }
     lowering.out.cases.push(terms)
   }
 
@@ -188,8 +183,6 @@ fn Lowering.add_prefix(edit self, prefix: [u8], part: Size, size: Size) {
       prefix[..at].is_prefix_of(bytes),
       wanted.is_prefix_of(own),
     )
-    prove prefix[..min(at + word_size, prefix.size)].is_prefix_of(bytes)
-      == (prefix[..at].is_prefix_of(bytes) and wanted.is_prefix_of(own))
     at += word_size
   }
 }
@@ -217,11 +210,7 @@ inline fn Lowering.add_tag(
   start = @out.ranges.size
   @out.ranges.push(Range { low: tag, high: tag })
   scalar = @integer_scalar(part, union.tag, union.tag_offset)
-  spec at = @parts.parts[part].offset
   spec is_active = @out.value_of(scalar) == tag
-  prove is_active
-    == (integer_at(union.tag, at + union.tag_offset, @out.sample)
-      == union.alternatives[position].tag)
   prove (old self).matches(:alternative(name, contents), part)
     == (is_active and @matches(contents, child))
   @add_test(:tag, part, scalar, start, proof_only(old self))
@@ -289,7 +278,6 @@ fn Lowering.add_value_set(edit self, choices: [Pattern], part: Size) -> Bool fai
   scalar = match layout {
     :integer(integer) if choices.all(choice => choice is :equals(_) | :between(_, _)) => {
       for i, choice in choices {
-        invariant (old @out.ranges).is_prefix_of(@out.ranges)
         invariant has_bits(@out.ranges[start..], bits_at(integer, at, @out.sample))
           == any earlier in choices[..i] { matches(layout, at, earlier, @out.sample) }
 
@@ -304,12 +292,10 @@ fn Lowering.add_value_set(edit self, choices: [Pattern], part: Size) -> Bool fai
         ) => {
       spec own = @out.sample[at..at + min(size, word_size)]
       for i, choice in choices {
-        invariant (old @out.ranges).is_prefix_of(@out.ranges)
         invariant has_bits(@out.ranges[start..], big_endian(own))
           == any earlier in choices[..i] { matches(layout, at, earlier, @out.sample) }
 
         :starts_with(prefix) = choice else panic("they're all prefixes")
-        prove prefix.is_prefix_of(own) == matches(layout, at, choice, @out.sample)
         @out.ranges.push(prefix_range(prefix, size, proof_only(own)))
       }
 
@@ -317,9 +303,6 @@ fn Lowering.add_value_set(edit self, choices: [Pattern], part: Size) -> Bool fai
     }
     else => return false
   }
-
-  prove is_in(@out.ranges[start..], @out.value_of(scalar))
-    == (old self).matches(:one_of(choices), part)
 
   // Sorting a list of constants takes time, and seldom shortens it.
   if not @out.ranges[start..].all(range => range.is_constant()) {
@@ -366,9 +349,8 @@ fn prefix_range(prefix: [u8], room: Size, bytes: ProofOnly<List<u8>>) -> Range {
   fixed = prefix.first_items(word_size)
   word = fixed.load_le64_padded()
   value = word.swap_bytes() >> (8 * (word_size - fixed.size))
-  proof swapped_bytes(word)
   proof word_is_big_endian(word.swap_bytes(), word_size - fixed.size, fixed)
-  prove value == big_endian(fixed) by { cases fixed.size }
+  prove value == big_endian(fixed)
   proof prefix_is_a_range(fixed, bytes)
   unit = u64(1) << (8 * (min(word_size, room) - fixed.size))
   Range { low: value * unit, high: value * unit + (unit - 1) }
@@ -423,7 +405,7 @@ fn Lowering.bytes_scalar(edit self, part: Size, at: Size, field_size: Size) -> u
     == big_endian(@out.sample[offset + at..offset + min(at + word_size, field_size)])
 
   integer = Integer { size: min(word_size, field_size - at), order: :big }
-  prove pow256(integer.size) == limit_of(integer) by { cases integer.size }
+  prove pow256(integer.size) == limit_of(integer)
   if at == 0 { @integer_scalar(part, integer, 0) } else { @scalar(part, integer, at) }
 }
 

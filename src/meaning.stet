@@ -129,12 +129,6 @@ pub proof fn extra_bytes_are_ignored(layout: Layout, at: Int, record: [u8], long
   require at >= 0, layout.fits(at, record.size), record.is_prefix_of(longer)
   claim have_same_fields(layout, at, record, longer)
 
-  prove every start in 0..record.size + 1 {
-    every size in 0..record.size - start + 1 {
-      bytes_at(start, size, record) == bytes_at(start, size, longer)
-    }
-  }
-
   if layout is :record(described) {
     prove every field in described.fields {
       have_same_fields(field.layout, at + field.offset, record, longer)

@@ -39,12 +39,7 @@ pub fn pack(take decisions: Decisions, record_size: Size, roots: [u32], of_term:
   spec (whole, earlier) = (decisions, draft)
   root = u32(draft.node_for(roots[0]))
   var choosers = List<u32>()
-  for chooser in roots[1..] {
-    invariant draft.extends(earlier) and draft.of_decision == earlier.of_decision
-    invariant stands_for(draft.nodes.get(root), roots[0], draft.of_decision)
-
-    choosers.push(u32(draft.node_for(chooser)))
-  }
+  for chooser in roots[1..] { choosers.push(u32(draft.node_for(chooser))) }
 
   proof nodes_are_kept(earlier, draft, whole, links, links, of_term)
   spec finished = draft

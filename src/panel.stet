@@ -202,21 +202,11 @@ pub fn PanelMaker.add(edit self, terms: Terms, lanes: [Lane]) -> Panel {
 
   @note_all(terms, lanes)
   (size, sample) = (lanes.size, terms.sample)
-  spec (constants, ranges) = (@constants, @ranges)
   @constants.sort_by(constant => constant.word.offset)
   @ranges.sort_by(range => range.word.first_bit())
-  prove every lane in 0..size {
-    are_met(@constants, lane, sample) == are_met(constants, lane, sample)
-  }
-
-  prove every lane in 0..size {
-    are_met(@ranges, lane, sample) == are_met(ranges, lane, sample)
-  }
 
   add_words(edit @numbers, edit @words, @constants, size, sample)
-  spec after_words = @numbers
   add_fields(edit @numbers, edit @fields, @ranges, size, sample)
-  proof columns_are_kept(@words, after_words, @numbers, size, after_words.size, sample)
 
   start = @rounds.size
   @add_rounds(proof_only(size), sample)
@@ -246,7 +236,6 @@ inline fn PanelMaker.note_all(edit self, terms: Terms, lanes: [Lane]) {
     for at, test in tests {
       invariant every demand in @constants { demand.lane <= i and demand.low == demand.high }
       invariant every demand in @ranges { demand.lane <= i }
-      invariant every j in 0..i { @is_met(j, terms.sample) == lanes[j].passes(terms) }
       invariant lane.passes(terms)
         == (@is_met(i, terms.sample) and way_passes(terms, tests[at..], way))
 
@@ -292,7 +281,6 @@ inline fn PanelMaker.note(
     @constants.push(demand)
   } else {
     demand = Demand { lane, word, low, high }
-    prove demand.is_met(sample) == range.has(word.value_in(sample))
     @ranges.push(demand)
   }
 }
@@ -313,42 +301,19 @@ fn add_words(
 
   columns.clear()
   for i, constant in constants {
-    invariant (old numbers).is_prefix_of(numbers)
     invariant are_in_order(columns, size, old numbers.size, numbers.size)
-    invariant if columns.last() is some(last) { last.is_masked(numbers, size) }
     invariant every lane in 0..size {
       all_equal(columns, numbers, size, lane, sample) == are_met(constants[..i], lane, sample)
     }
 
     word = constant.word
     if not (columns.last() is some(last) and word.is_within_reach(last.load.offset)) {
-      spec before = numbers
       columns.push(add_column(edit numbers, Load { offset: word.offset }, size))
-      proof columns_are_kept(
-        columns[..columns.size - 1],
-        before,
-        numbers,
-        size,
-        before.size,
-        sample,
-      )
     }
 
     column = columns[columns.size - 1]
-    prove every lane in 0..size {
-      all_equal(columns, numbers, size, lane, sample) == are_met(constants[..i], lane, sample)
-    }
 
-    spec before = numbers
     column.add_constant(edit numbers, constant, size, sample)
-    proof columns_are_kept(
-      columns[..columns.size - 1],
-      before,
-      numbers,
-      size,
-      column.first_number,
-      sample,
-    )
   }
 }
 
@@ -401,7 +366,6 @@ fn add_fields(
 
   columns.clear()
   for i, range in ranges {
-    invariant (old numbers).is_prefix_of(numbers)
     invariant are_in_order(columns, size, old numbers.size, numbers.size)
     invariant every lane in 0..size {
       all_include(columns, numbers, size, lane, sample) == are_met(ranges[..i], lane, sample)
@@ -422,20 +386,8 @@ fn add_fields(
     }
 
     column = columns[columns.size - 1]
-    prove every lane in 0..size {
-      all_include(columns, numbers, size, lane, sample) == are_met(ranges[..i], lane, sample)
-    }
 
-    spec before = numbers
     column.add_range(edit numbers, range, size, sample)
-    proof columns_are_kept(
-      columns[..columns.size - 1],
-      before,
-      numbers,
-      size,
-      column.first_number,
-      sample,
-    )
   }
 }
 
@@ -479,9 +431,6 @@ inline fn PanelMaker.add_rounds(edit self, size: ProofOnly<Int>, sample: ProofOn
   }
 
   for i in 0..max(@words.size.ceil_div(2), @fields.size) {
-    invariant (old @rounds).is_prefix_of(@rounds) and @rounds.size == start + i
-    invariant every j in 0..i { @rounds[start + j].is_at(j, @words, @fields) }
-
     spare = Column {}
     words = (@words.get(2 * i) else spare, @words.get(2 * i + 1) else spare)
     @rounds.push(Round { words, field: @fields.get(i) else spare })

@@ -173,11 +173,7 @@ fn positions(count: Size, name_at: fn(Int) -> Text) -> Map<Text, Int> {
 
   var found = Map<Text, Int>()
   found.reserve(count)
-  for i in 0..count {
-    invariant every name, j in found { 0 <= j < i and name_at(j) == name }
-
-    found[name_at(i)] = i
-  }
+  for i in 0..count { found[name_at(i)] = i }
 
   found
 }

@@ -18,11 +18,6 @@ pub spec fn rank_of(ends: [u64], value: u64) -> Int {
   ends.find_where(end => end >= value) else ends.size
 }
 
-pub proof fn rank_is_unique(ends: [u64], value: u64, rank: Int) {
-  require is_rank(ends, value, rank)
-  claim rank == rank_of(ends, value)
-}
-
 // Whether a value's lowest `count` bits are 0.
 pub spec fn is_multiple(value: u64, count: Int) -> Bool {
   0 <= count < 64 and (value >> count) <<% count == value

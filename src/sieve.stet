@@ -108,7 +108,7 @@ simd fn Sieve.sift<width>(self, record: [u8]) -> Int {
   first_set<width>(passed)
 }
 
-pub proof fn both_have_bit(a: u64, b: u64) {
+proof fn both_have_bit(a: u64, b: u64) {
   claim every bit in 0..64 { has_bit(a & b, bit) == (has_bit(a, bit) and has_bit(b, bit)) }
 }
 
@@ -125,13 +125,10 @@ inline fn first_set<width>(passed: [u64; width]) -> Int {
   }
 
   lane = (nonzero | (u32(1) << (width - 1))).trailing_zeros()
-  prove 0 <= lane < width and (lane == width - 1 or has_bit32(nonzero, lane))
   prove every j in 0..32 { j >= lane or not has_bit32(nonzero, j) }
-  prove every j in 0..lane { passed[j] == 0 }
 
   // Indexing needs the lanes in memory. With a plain copy, the compiler would test them there too.
   var stored = [u64(0); width]
   for k in 0..width { stored[k] = ~passed[k] }
-  prove ~stored[lane] == passed[lane]
   64 * lane + (~stored[lane]).trailing_zeros()
 }

@@ -1,10 +1,10 @@
 // Works out a sieve's layers.
 
 import ./cuckoo { Table }
-import ./lookup { ByteClasses, Classifier, Lookup }
-import ./ranks { is_rank, is_rising, rank_is_unique, rank_of }
+import ./lookup { ByteClasses, Lookup }
+import ./ranks { is_rising, rank_of }
 import ./section { Section }
-import ./sieve { Layer, Sieve, Stride, both_have_bit, is_set, layers_suit, most_terms }
+import ./sieve { Layer, Sieve, is_set, layers_suit, most_terms }
 import ./terms { Range, Terms, is_in, join_from }
 import ./word { Load, Word, byte_at, byte_has_value, word_size }
 
@@ -116,14 +116,6 @@ fn collect_uses(edit uses: List<List<Use>>, terms: Terms, listed: [u32]) -> List
   uses.grow_to(terms.scalars.size, [])
   var scalars = List<u32>()
   for position, term in listed {
-    invariant every scalar, own in uses {
-      are_apart(own) and (own.is_empty() or any used in scalars { used == scalar })
-    }
-
-    invariant every i, each in listed {
-      all_suit(uses, terms, i) == (i >= position or terms.values_pass(terms.tests_in(each)))
-    }
-
     tests = terms.tests_of(term)
     for at, test in tests {
       invariant every scalar, own in uses {
@@ -151,11 +143,6 @@ fn collect_uses(edit uses: List<List<Use>>, terms: Terms, listed: [u32]) -> List
           == (suit(before[test.scalar], terms.ranges, terms.value_of(test.scalar), i)
             and (i != position or terms.passes(test)))
       }
-
-      prove every i in 0..listed.size {
-        all_suit(uses, terms, i)
-          == (all_suit(before, terms, i) and (i != position or terms.passes(test)))
-      }
     }
   }
 
@@ -175,11 +162,7 @@ inline fn set_bit(edit bitmaps: [u64], start: Size, position: u32, is_on: Bool) 
   }
 
   (at, bit) = (start + position / 64, u64(1) << (position % 64))
-  spec before = bitmaps.get(at) else 0
   bitmaps[at] = if is_on { bitmaps[at] | bit } else { bitmaps[at] & ~bit }
-  prove every k in 0..64 {
-    has_bit(bitmaps[at], k) == if k == position % 64 { is_on } else { has_bit(before, k) }
-  }
 }
 
 // Returns the bitmap of the terms that ask nothing.
@@ -189,7 +172,6 @@ fn Column.indifferent(self) -> List<u64> {
 
   var bitmap = List.filled(@stride, u64.max_value())
   for i, use in @uses {
-    invariant bitmap.size == @stride and every j in 0..i { @uses[j].position < 64 * @stride }
     invariant every position in 0..64 * @stride {
       is_set(bitmap, 0, position) == every j in 0..i { @uses[j].position != position }
     }
@@ -278,23 +260,10 @@ inline fn Column.add_constant(
   }
 
   key = @word.bits_of(value)
-  spec bits = @word.bits_in(@sample)
-  prove (key == bits) == (value == @value())
   class = keys.position_or_insert(key, ())
   start = @stride * class
-  proof rows_are_apart(@stride, class, old keys.size)
   if start == bitmaps.size { bitmaps.extend(indifferent) }
-  proof bitmap_is_added(old bitmaps, indifferent)
-  proof if (old keys).position(bits) is some(own) {
-    rows_are_apart(@stride, own, old keys.size)
-    bitmap_is_kept(old bitmaps, bitmaps, @stride * own, @stride)
-  }
 
-  prove every each in 0..64 * @stride {
-    @has_constant(keys, bitmaps, each) == @has_constant(old keys, old bitmaps, each)
-  }
-
-  proof rows_are_apart(@stride, class, keys.position(bits) else 0)
   set_bit(edit bitmaps, start, position, true)
 }
 
@@ -324,8 +293,6 @@ fn Column.flips(self) -> List<Flip> {
     joined.clear()
     joined.extend(use.ranges.of(@ranges))
     join_from(edit joined, 0)
-    prove is_in(joined, @value()) == use.allows(@ranges, @value())
-      and not @has_allowed(i, use.position)
     for j, range in joined {
       invariant every position: Int {
         flip_count(flips, position, @value()) % 2 == Int(
@@ -337,16 +304,9 @@ fn Column.flips(self) -> List<Flip> {
         )
       }
 
-      prove not (range.has(@value()) and is_in(joined[..j], @value()))
-      spec before = flips
       flips.push(Flip { value: range.low, position: use.position })
       if range.high < largest {
         flips.push(Flip { value: range.high + 1, position: use.position })
-      }
-
-      prove every position: Int {
-        (flip_count(flips, position, @value()) - flip_count(before, position, @value())) % 2
-          == Int(position == use.position and range.has(@value()))
       }
     }
   }
@@ -382,28 +342,16 @@ fn Column.intervals(self) -> Intervals {
 
     if flip.value > start {
       proof if start <= value < flip.value { later_flips_are_ignored(flips, i, value) }
-      prove if start <= value < flip.value {
-        every position in 0..64 * @stride { is_set(passing, 0, position) == @suits(position) }
-      }
-
-      spec (rank, before) = (rank_of(ends, value), bitmaps)
-      proof rows_are_apart(@stride, rank, ends.size)
-      proof bitmap_is_added(bitmaps, passing)
-      proof if value < start {
-        bitmap_is_kept(bitmaps, bitmaps + passing, @stride * rank, @stride)
-      }
 
       start = flip.value
       ends.push(start - 1)
       bitmaps.extend(passing)
-      prove rank_of(ends, value) == if value < start { rank } else { ends.size }
     }
 
     is_on = (passing[flip.position / 64] >> (flip.position % 64)) & 1 == 1
     set_bit(edit passing, 0, flip.position, not is_on)
   }
 
-  proof rows_are_apart(@stride, rank_of(ends, value), ends.size)
   proof bitmap_is_added(bitmaps, passing)
   proof if value < start {
     bitmap_is_kept(bitmaps, bitmaps + passing, @stride * rank_of(ends, value), @stride)
@@ -420,11 +368,7 @@ fn Intervals.into_layer(take self, stride: Size, sample: ProofOnly<List<u8>>) ->
   }
 
   lookup = Lookup.of_intervals(@word, @ends, sample)
-  spec (rank, whole) = (rank_of(@ends, @word.value_in(sample)), @bitmaps)
-  proof rows_are_apart(stride, rank, @ends.size + 1)
-  layer = Layer(lookup, take @bitmaps, stride)
-  proof bitmap_is_kept(whole, layer.bitmaps, stride * rank, stride)
-  layer
+  Layer(lookup, take @bitmaps, stride)
 }
 
 // Adds a layer for each byte that has some of the integers.
@@ -451,7 +395,6 @@ fn add_byte_layers(
 
   var start = 0
   while start < in_bytes.size {
-    invariant 0 <= start <= in_bytes.size
     invariant every position in 0..64 * stride {
       layers_suit(layers, stride, position, sample)
         == (layers_suit(old layers, stride, position, sample)
@@ -461,7 +404,6 @@ fn add_byte_layers(
     (rest, byte) = (in_bytes[start..], in_bytes[start].byte())
     neighbors = rest[..rest.find_where(each => each.byte() != byte) else rest.size]
     layers.push(byte_layer(neighbors, stride, sample))
-    prove in_bytes[..start + neighbors.size] == in_bytes[..start] + neighbors
     start += neighbors.size
   }
 }
@@ -481,7 +423,6 @@ fn byte_layer(neighbors: [Intervals], stride: Size, sample: ProofOnly<List<u8>>)
   var classes = List.filled(256, u8(0)), bitmaps = List.filled(stride, u64.max_value()), count = 1
   spec byte = Int(byte_at(sample, load.offset))
   for i, own in neighbors {
-    invariant load.offset == neighbors[0].byte() and classes.size == 256
     invariant classes[byte] < count and bitmaps.size == stride * count
     invariant every position in 0..64 * stride {
       is_set(bitmaps, stride * classes[byte], position)
@@ -498,7 +439,6 @@ fn byte_layer(neighbors: [Intervals], stride: Size, sample: ProofOnly<List<u8>>)
     count *= own_count
   }
 
-  spec whole = bitmaps
   proof rows_are_apart(stride, classes[byte], count)
   spec class = classes[byte]
   layer = Layer(
@@ -507,7 +447,6 @@ fn byte_layer(neighbors: [Intervals], stride: Size, sample: ProofOnly<List<u8>>)
     stride,
   )
   prove layer.lookup.class_in(sample) == class
-  proof bitmap_is_kept(whole, layer.bitmaps, stride * class, stride)
   layer
 }
 
@@ -531,14 +470,6 @@ fn Intervals.refine(self, edit classes: [u8], sample: ProofOnly<List<u8>>) {
 
   (shift, largest) = (@word.first_bit() % 8, @word.largest_value())
   for byte, edit class in classes {
-    invariant classes.size == 256
-    invariant classes[own]
-      == if own < byte {
-        (old classes)[own] * (@ends.size + 1) + rank_of(@ends, value)
-      } else {
-        (old classes)[own]
-      }
-
     class = u8(Int(class) * (@ends.size + 1) + interval_of[(u64(byte) >> shift) & largest])
   }
 }
@@ -564,27 +495,13 @@ fn intersect_pairs(
   var both = List<u64>()
   for outer in 0..outer_count {
     invariant both.size == stride * (outer * inner_count)
-    invariant outer <= pair.0
-      or is_intersection(both, start, outers, stride * pair.0, inners, stride * pair.1, stride)
 
     for inner in 0..inner_count {
       invariant both.size == stride * (outer * inner_count + inner)
       invariant (outer, inner) <= pair
         or is_intersection(both, start, outers, stride * pair.0, inners, stride * pair.1, stride)
 
-      spec before = both
       for k in 0..stride {
-        invariant both.size == before.size + k and before.is_prefix_of(both)
-        invariant is_intersection(
-          both,
-          before.size,
-          outers,
-          stride * outer,
-          inners,
-          stride * inner,
-          k,
-        )
-
         both.push(outers[stride * outer + k] & inners[stride * inner + k])
       }
     }
@@ -593,8 +510,6 @@ fn intersect_pairs(
   prove every position in 0..64 * stride {
     is_set(both, start, position)
       == (is_set(outers, stride * pair.0, position) and is_set(inners, stride * pair.1, position))
-  } by {
-    both_have_bit(outers[stride * pair.0 + position / 64], inners[stride * pair.1 + position / 64])
   }
 
   both

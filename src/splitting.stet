@@ -30,8 +30,6 @@ fn Builder.split(edit self, rows: [Row], fallback: Target, allowance: F64) -> Ta
   (count, most_rows) = (min(load / piece_size, most_pieces), allowance * F64(rows.size))
   var splits = List<Split>()
   for scalar in @most_tested(rows) {
-    invariant every split in splits { @is_split(split, rows) }
-
     if take @split_by(rows, scalar, count, most_rows) is some(split) { splits.push(split) }
   }
 

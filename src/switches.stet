@@ -19,7 +19,6 @@ fn Builder.switch(edit self, rows: [Row], fallback: Target) -> Target? {
     if entry.0.has(@terms.value_of(scalar)) { @holds(rows[entry.1]) }
   }
 
-  prove is_first_range(ranges, word.value_in(@terms.sample), own)
   (lookup, firsts) = lookup_constants(word, ranges, @terms.sample, proof_only(own))
     else lookup_intervals(word, ranges, @terms.sample, proof_only(own))
   targets = firsts.map(first => if first is some(i) { rows[i].target } else { fallback })
@@ -64,8 +63,6 @@ fn Builder.only_ranges(self, rows: [Row]) -> (u32, List<(Range, Size)>)? {
     prove every j in before.size..ranges.size {
       ranges[j].0 == own[j - before.size] and ranges[j].1 == position
     }
-
-    prove every entry in before { ranges.has(entry) }
   }
 
   (try scalar, ranges)
@@ -116,20 +113,18 @@ fn lookup_intervals(
   var open = Heap<(Range, Size)>(), opened = 0
   var starts = List<u64>(), firsts = List<Size?>()
   spec value = word.value_in(sample)
-  prove (every entry in rising { ranges.has(entry) })
-    and every entry in ranges { rising.has(entry) }
   spec var found = -1
   for i, edge in edges {
     invariant 0 <= opened <= rising.size
       and starts.size == firsts.size
       and (i == 0) == starts.is_empty()
+
+    // The heap has every range that holds the last edge, so its least is that edge's answer.
     invariant is_open(open.items(), rising[..opened], if i == 0 { 0 } else { edges[i - 1] })
     invariant every j, start in starts {
       start <= edges[i - 1] and (start <= value) == (j <= found)
     }
 
-    invariant -1 <= found < starts.size
-      and (i == 0 or (found >= 0 and (edges[i - 1] > value or found == starts.size - 1)))
     invariant i == 0 or (i < edges.size and edges[i] <= value) or firsts[found] == own
 
     first = first_at(
@@ -139,12 +134,6 @@ fn lookup_intervals(
       edit open,
       proof_only(if i == 0 { 0 } else { edges[i - 1] }),
     )
-    prove edge > value or (i + 1 < edges.size and edges[i + 1] <= value) or first == own by {
-      if edge <= value and not (i + 1 < edges.size and edges[i + 1] <= value) {
-        prove every each in edges { each <= edge or each > value }
-        prove every entry in ranges { entry.0.has(edge) == entry.0.has(value) }
-      }
-    }
 
     if not (firsts.last() is some(previous) and previous == first) {
       starts.push(edge)
@@ -201,15 +190,7 @@ inline fn first_at(
     opened += 1
   }
 
-  while open.peek() is some(first) and first.0.high < value {
-    invariant is_open(open.items(), rising[..opened], value)
-
-    _ = open.pop(is_earlier)
-  }
-
-  prove every i, entry in rising {
-    not entry.0.has(value) or (i < opened and rising[..opened][i] == entry)
-  }
+  while open.peek() is some(first) and first.0.high < value { _ = open.pop(is_earlier) }
 
   open.peek()?.1
 }
@@ -227,7 +208,5 @@ fn lookup_by_starts(
   claim result.class_in(sample) == own
 
   ends = starts[1..].map(start => start - 1)
-  prove every i, end in ends { end == starts[i + 1] - 1 }
-  proof rank_is_unique(ends, word.value_in(sample), own)
   Lookup.of_intervals(word, ends, sample)
 }

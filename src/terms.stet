@@ -50,31 +50,20 @@ pub fn join_from(edit ranges: List<Range>, start: Size) {
 
   var last = start
   for i in start + 1..ranges.size {
-    invariant start <= last < i
-      and ranges.size == sorted.size
-      and ranges[..start] == sorted[..start]
     invariant every j in i..ranges.size {
       ranges[j] == sorted[j] and ranges[last].low <= sorted[j].low
     }
 
-    invariant are_in_order(ranges[start..last + 1])
     invariant every value: u64 {
       is_in(ranges[start..last + 1], value) == is_in(sorted[start..i], value)
     }
 
     range = ranges[i]
-    spec before = ranges[start..last + 1]
     if range.low == 0 or range.low - 1 <= ranges[last].high {
       ranges[last].high = max(ranges[last].high, range.high)
-      prove ranges[start..last + 1] == before[..before.size - 1] + [ranges[last]]
     } else {
       last += 1
       ranges[last] = range
-      prove ranges[start..last + 1] == before + [range]
-    }
-
-    prove every value: u64 {
-      is_in(ranges[start..last + 1], value) == (is_in(before, value) or range.has(value))
     }
   }
 
@@ -205,14 +194,6 @@ pub proof fn extensions_combine(a: Terms, b: Terms, c: Terms) {
 pub proof fn tests_are_kept(tests: [Test], a: Terms, b: Terms, limit: Int) {
   require b.agrees_with(a, limit), every test in tests { test.fits(a, limit) }
   claim every test in tests { test.fits(b, limit) and b.holds(test) == a.holds(test) }
-
-  prove every test in tests { b.holds(test) == a.holds(test) } by {
-    if test.kind is :choice {
-      prove test.options.within(b.terms) == test.options.within(a.terms)
-    } else {
-      prove test.options.within(b.ranges) == test.options.within(a.ranges)
-    }
-  }
 }
 
 pub proof fn term_is_kept(term: Term, a: Terms, b: Terms, limit: Int, new_limit: Int) {
@@ -220,8 +201,6 @@ pub proof fn term_is_kept(term: Term, a: Terms, b: Terms, limit: Int, new_limit:
   claim term.is_sound(b, new_limit)
 
   prove term.tests.within(b.tests) == term.tests.within(a.tests)
-
-  tests_are_kept(term.tests.within(a.tests), a, b, limit)
 }
 
 pub proof fn all_are_kept(a: Terms, b: Terms) {

@@ -70,10 +70,7 @@ pub inline fn load_word(record: [u8], offset: Size) -> u64 {
   require offset + word_size <= record.size
   claim result == loaded(record, offset)
 
-  word = record.load_le64(offset)
-  proof loaded_word_has_bytes(record, offset)
-  proof same_bytes(word, loaded(record, offset))
-  word
+  record.load_le64(offset)
 }
 
 proof fn same_bytes(a: u64, b: u64) {
@@ -86,14 +83,12 @@ proof fn swapping_twice(x: u64, mask: u64, bits: u64) {
   claim (bits & ~mask == 0) == (bits.swap_bytes() & ~mask.swap_bytes() == 0)
 
   prove (x.swap_bytes() & mask).swap_bytes() == x & mask.swap_bytes()
-  prove (bits & ~mask).swap_bytes() == bits.swap_bytes() & ~mask.swap_bytes()
 
   swaps_back(x.swap_bytes() & mask)
   swaps_back(bits)
-  swaps_back(bits & ~mask)
 }
 
-pub proof fn swapped_bytes(x: u64) {
+proof fn swapped_bytes(x: u64) {
   claim every k in 0..8 { byte_of(x.swap_bytes(), k) == byte_of(x, 7 - k) }
 }
 
@@ -134,7 +129,6 @@ pub proof fn byte_has_value(word: Word, record: [u8]) {
   swapped_bytes(loaded(record, word.offset))
   prove byte_of(whole, word.mask.trailing_zeros() / 8)
     == byte_of(loaded(record, word.offset), first / 8)
-  prove word.value_in(record) == word.bits_in(record) >> word.mask.trailing_zeros()
 }
 
 proof fn one_byte_is_enough(x: u64, mask: u64) {
@@ -142,10 +136,8 @@ proof fn one_byte_is_enough(x: u64, mask: u64) {
 
   spec (low, first) = (mask.trailing_zeros(), mask.swap_bytes().trailing_zeros())
   claim mask >> low < 256 by { cases low }
-  claim first == 56 - low / 8 * 8 + low % 8 by { cases low }
-  claim (u64(byte_of(x, low / 8)) >> (low % 8)) & (mask >> low) == (x & mask) >> low by {
-    cases low
-  }
+  claim first == 56 - low / 8 * 8 + low % 8
+  claim (u64(byte_of(x, low / 8)) >> (low % 8)) & (mask >> low) == (x & mask) >> low
 }
 
 // Whether a load at an offset, which is no later than the word's own, gets all of its bits.
@@ -178,13 +170,9 @@ pub proof fn earlier_load_has_same_bits(word: Word, offset: Size, bits: u64, rec
 
   (near, far, distance) =
     (loaded(record, offset), loaded(record, word.offset), word.offset - offset)
-  prove every k in 0..8 - distance { byte_of(near, k + distance) == byte_of(far, k) }
   (mask, own) = (word.in_memory_order(word.mask), word.in_memory_order(bits))
   swapping_twice(far, word.mask, bits)
-  prove own & ~mask == 0 and (word.bits_in(record) == bits) == (far & mask == own)
   overlapping_loads(near, far, distance, mask, own)
-  prove word.seen_from(offset, word.mask) == mask <<% (8 * distance)
-  prove word.seen_from(offset, bits) == own <<% (8 * distance)
 }
 
 proof fn overlapping_loads(near: u64, far: u64, distance: Int, mask: u64, bits: u64) {
@@ -195,13 +183,12 @@ proof fn overlapping_loads(near: u64, far: u64, distance: Int, mask: u64, bits: 
     k + distance >= 8 or byte_of(near, k + distance) == byte_of(far, k)
   }
 
-  claim (bits <<% shift) & ~(mask <<% shift) == 0 by { cases distance }
-  claim mask << shift <= u64.max_value() and bits << shift <= u64.max_value() by { cases distance }
+  claim (bits <<% shift) & ~(mask <<% shift) == 0
+  claim mask << shift <= u64.max_value() and bits << shift <= u64.max_value()
   claim (near & (mask <<% shift) == bits <<% shift) == (far & mask == bits)
 
   // Each of these is small enough to be proved by bits.
   shifted_load(near, far, distance)
-  prove mask << shift <= u64.max_value() and bits << shift <= u64.max_value() by { cases distance }
   shifted_mask(near, distance, mask, bits)
   spare_bits_are_ignored(far, u64.max_value() >> shift, mask, distance)
 }
@@ -217,14 +204,10 @@ proof fn shifted_load(near: u64, far: u64, distance: Int) {
   (a, b) = (near >> (8 * distance), far & (u64.max_value() >> (8 * distance)))
   prove every k in 0..8 {
     byte_of(a, k) == if k + distance < 8 { byte_of(near, k + distance) } else { 0 }
-  } by {
-    cases distance, k
   }
 
   prove every k in 0..8 {
     byte_of(b, k) == if k + distance < 8 { byte_of(far, k) } else { 0 }
-  } by {
-    cases distance, k
   }
 
   same_bytes(a, b)
@@ -238,14 +221,12 @@ proof fn shifted_mask(near: u64, distance: Int, mask: u64, bits: u64) {
   claim (near & (mask <<% shift) == bits <<% shift) == ((near >> shift) & mask == bits)
 
   own = (near >> shift) & mask
-  prove near & (mask <<% shift) == own <<% shift by { cases distance }
-  prove own <= mask
-  prove (own <<% shift == bits <<% shift) == (own == bits) by { cases distance }
+  prove near & (mask <<% shift) == own <<% shift
 }
 
 proof fn spare_bits_are_ignored(far: u64, kept: u64, mask: u64, distance: Int) {
   require 0 <= distance < 8, kept == u64.max_value() >> (8 * distance), mask <= kept
-  claim far & kept & mask == far & mask by { cases distance }
+  claim far & kept & mask == far & mask
 }
 
 // A branch compares a tag as it lies in memory.

@@ -99,8 +99,6 @@ spec fn Builder.can_ask(self, rows: [Row], fallback: Target) -> Bool {
 proof fn question_is_kept(rows: [Row], fallback: Target, a: [u32], b: [u32]) {
   require is_question(rows, fallback, a), a.is_prefix_of(b)
   claim is_question(rows, fallback, b)
-
-  prove every row in rows { row.target.outcome(b) == row.target.outcome(a) }
 }
 
 // Whether a list is in order, and each of its rows stands for one of `rows`.
@@ -127,58 +125,17 @@ spec fn has_winners(part: [Row], rows: [Row], terms: Terms, tags: [Test]) -> Boo
 proof fn part_is_question(part: [Row], rows: [Row], fallback: Target, a: [u32], b: [u32]) {
   require is_part(part, rows), is_question(rows, fallback, a), a.is_prefix_of(b)
   claim is_question(part, fallback, b)
-
-  question_is_kept(rows, fallback, a, b)
 }
 
 proof fn part_has_pick(part: [Row], rows: [Row], fallback: Target, terms: Terms, tags: [Test]) {
   require is_part(part, rows), are_in_order(rows), has_winners(part, rows, terms, tags)
   claim pick(part, fallback, terms, tags) == pick(rows, fallback, terms, tags)
-
-  if part.find_where(row => row.holds(terms, tags)) is some(i) {
-    if rows.find_where(row => row.holds(terms, tags)) is some(j) {
-      prove part[i].term <= rows[j].term and rows[j].term <= part[i].term
-    }
-  }
 }
 
 proof fn picks_in_turn(rows: [Row], at: Int, fallback: Target, terms: Terms, tags: [Test]) {
   require 0 <= at <= rows.size
   claim pick(rows, fallback, terms, tags)
     == pick(rows[..at], pick(rows[at..], fallback, terms, tags), terms, tags)
-
-  if rows.find_where(row => row.holds(terms, tags)) is some(i) {
-    if i < at {
-      prove rows[..at][i].holds(terms, tags)
-    } else {
-      prove rows[at..][i - at].holds(terms, tags)
-    }
-  }
-}
-
-// The first rows can be asked about with the answer of the others as their fallback.
-proof fn start_is_question(
-  rows: [Row],
-  at: Int,
-  fallback: Target,
-  rest: Target,
-  terms: Terms,
-  tags: [Test],
-  outcomes: [u32],
-) {
-  require 0 <= at <= rows.size, is_question(rows, fallback, outcomes)
-  require are_alike(rest, pick(rows[at..], fallback, terms, tags), outcomes)
-  claim is_question(rows[..at], rest, outcomes)
-  claim are_alike(pick(rows[..at], rest, terms, tags), pick(rows, fallback, terms, tags), outcomes)
-
-  picks_in_turn(rows, at, fallback, terms, tags)
-  if are_ranked(rows, fallback, outcomes) {
-    prove every row in rows[..at] {
-      min(row.term, fallback.outcome(outcomes))
-        <= rest.outcome(outcomes)
-        <= fallback.outcome(outcomes)
-    }
-  }
 }
 
 // Some rows can be moved ahead of the others, if those that pass a lower one go on to search them.
@@ -215,13 +172,10 @@ proof fn division_is_right(
   }
 
   (outside, inside) = (fallback.outcome(outcomes), rest.outcome(outcomes))
-  prove min(others[0].term, outside) <= inside <= outside
   prove every row in moved {
     row.is_ranked(outcomes, inside) and row.target.is_in(outcomes)
   }
 
-  prove are_ranked(moved, rest, outcomes)
-  ranked_pick(rows, fallback, terms, tags, outcomes)
   ranked_pick(others, fallback, terms, tags, outcomes)
   ranked_pick(moved, rest, terms, tags, outcomes)
   (all, own) = (
@@ -232,8 +186,6 @@ proof fn division_is_right(
     if row.holds(terms, tags) { own <= row.term }
   }
 
-  prove own <= all
-  prove all <= inside
   prove all <= own
 }
 
@@ -353,11 +305,6 @@ proof fn one_more_is_left(
     or (builder.holds(row) == builder.holds(rows[at])
       and every i in end..at { not builder.holds(rows[i]) })
   claim builder.is_left(left + [row], rows, at + 1, is_own)
-
-  prove every own in left { own.term < row.term }
-  prove every own in rows[..end] { rows[..at + 1].has(own) }
-  prove rows[..at + 1][at] == rows[at] and (left + [row])[left.size] == row
-  prove every own in left { (left + [row]).has(own) }
 }
 
 spec fn first_passing(rows: [Row], terms: Terms) -> Int {
@@ -402,30 +349,6 @@ proof fn last_row_stands_in(
     pick(rows, fallback, terms, tags),
     outcomes,
   )
-}
-
-proof fn lanes_pick_in_turn(
-  lanes: [Lane],
-  targets: [Target],
-  start: Int,
-  end: Int,
-  fallback: Target,
-  terms: Terms,
-) {
-  spec rest = pick_by_lanes(lanes[end..], targets[end..], fallback, terms)
-
-  require lanes.size == targets.size, 0 <= start <= end <= lanes.size
-
-  claim pick_by_lanes(lanes[start..], targets[start..], fallback, terms)
-    == pick_by_lanes(lanes[start..end], targets[start..end], rest, terms)
-
-  if lanes[start..].find_where(lane => lane.passes(terms)) is some(i) {
-    if start + i < end {
-      prove lanes[start..end][i].passes(terms)
-    } else {
-      prove lanes[end..][start + i - end].passes(terms)
-    }
-  }
 }
 
 // Whether a piece has rows from the first `count`, and if it's the sample's, all that hold.
@@ -481,13 +404,7 @@ proof fn one_value_decides(terms: Terms, tests: [Test], at: Int) {
     tests[at].kind is :value
   claim terms.values_pass(tests) == terms.passes(tests[at])
 
-  prove tests == tests[..at] + [tests[at]] + tests[at + 1..]
-  prove tests[..at].count(test => test.kind is :value) == 0
-    and tests[at + 1..].count(test => test.kind is :value) == 0
-  prove every i, test in tests { i == at or test.kind is not :value } by {
-    if i < at { prove tests[..at][i] == test }
-    if i > at { prove tests[at + 1..][i - at - 1] == test }
-  }
+  prove every i, test in tests { i == at or test.kind is not :value }
 }
 
 spec fn is_open(heap: [(Range, Size)], opened: [(Range, Size)], value: u64) -> Bool {

@@ -12,9 +12,7 @@ spec fn field_of(word: u64, low: Int, count: Int) -> Int {
 proof fn field_has_bytes(word: u64, below: Int, size: Int) {
   require below >= 0, size >= 1, below + size <= 8
   claim field_of(word, 8 * below, 8 * size)
-      == byte_of(word, below) + 256 * field_of(word, 8 * below + 8, 8 * size - 8) by {
-    cases below, size
-  }
+    == byte_of(word, below) + 256 * field_of(word, 8 * below + 8, 8 * size - 8)
 }
 
 proof fn word_is_little_endian(word: u64, below: Int, bytes: [u8]) {
@@ -38,7 +36,6 @@ pub proof fn word_is_big_endian(word: u64, below: Int, bytes: [u8]) {
   if bytes.size > 0 {
     word_is_big_endian(word, below + 1, bytes[..bytes.size - 1])
     field_has_bytes(word, below, bytes.size)
-    prove big_endian(bytes) == 256 * big_endian(bytes[..bytes.size - 1]) + bytes[bytes.size - 1]
   }
 }
 
@@ -51,7 +48,6 @@ proof fn fields_nest(word: u64, below: Int, size: Int, low: Int, count: Int) {
   prove 1 << size == unit * limit * rest and 1 << (below + low) == (1 << below) * unit
   prove word / (1 << (below + low)) == x / unit
   (high, own) = (x / (1 << size), x % (1 << size))
-  prove x == unit * (limit * rest * high) + own
   prove x / unit == limit * (rest * high) + own / unit
 }
 
@@ -59,10 +55,10 @@ proof fn mask_selects_field(word: u64, low: Int, count: Int) {
   require low >= 0, count >= 1, low + count <= 64
 
   spec mask = low_bits(count) <<% low
-  claim mask == ((1 << count) - 1) << low by { cases low }
-  claim mask.trailing_zeros() == low and mask >> low == low_bits(count) by { cases low }
-  claim (word & mask) >> low == (word >> low) & low_bits(count) by { cases low }
-  claim (word >> low) & low_bits(count) == field_of(word, low, count) by { cases count }
+  claim mask == ((1 << count) - 1) << low
+  claim mask.trailing_zeros() == low and mask >> low == low_bits(count)
+  claim (word & mask) >> low == (word >> low) & low_bits(count)
+  claim (word >> low) & low_bits(count) == field_of(word, low, count)
 }
 
 proof fn word_reads_integer(integer: Integer, offset: Size, word: Word, below: Int, record: [u8]) {
@@ -77,7 +73,6 @@ proof fn word_reads_integer(integer: Integer, offset: Size, word: Word, below: I
 
   bytes = record[offset..offset + integer.size]
   whole = word.in_memory_order(loaded(record, word.offset))
-  swapped_bytes(loaded(record, word.offset))
   if integer.order is :big {
     word_is_big_endian(whole, below, bytes)
   } else {
@@ -86,5 +81,4 @@ proof fn word_reads_integer(integer: Integer, offset: Size, word: Word, below: I
 
   fields_nest(whole, 8 * below, 8 * integer.size, bits.low, bits.count)
   mask_selects_field(whole, 8 * below + bits.low, bits.count)
-  prove word.value_in(record) == (whole & word.mask) >> (8 * below + bits.low)
 }

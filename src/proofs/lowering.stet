@@ -109,7 +109,6 @@ proof fn tests_stay_open(tests: [Test], a: Terms, b: Terms, base: Int) {
   tests_are_kept(tests, a, b, a.terms.size)
   prove every test in tests { is_open(test, b, base) } by {
     if test.kind is :choice {
-      prove test.options.within(b.terms) == test.options.within(a.terms)
       terms_stay_new(test.options.within(a.terms), a, b, test.options.start, test.options.start)
     }
   }
@@ -128,9 +127,7 @@ proof fn additions_combine(a: Lowering, b: Lowering, c: Lowering, first: Bool, s
   require b.has_added(a, first), c.has_added(b, second)
   claim c.has_added(a, first and second)
 
-  extensions_combine(a.out, b.out, c.out)
   tests_stay_open(b.tests[a.tests.size..], b.out, c.out, a.out.terms.size)
-  prove c.tests[a.tests.size..] == b.tests[a.tests.size..] + c.tests[b.tests.size..]
 }
 
 // Ranges and scalars can be added at any time.
@@ -202,7 +199,6 @@ proof fn a_combination_is_enough(terms: [Term], choices: [Section], combination:
 
   if choices.last() is some(last) {
     a_combination_is_enough(terms, choices[..choices.size - 1], combination / last.size())
-    prove last.within(terms)[combination % last.size()].holds
   }
 }
 
@@ -248,10 +244,9 @@ proof fn prefix_is_a_range(prefix: [u8], bytes: [u8]) {
     == (big_endian(prefix) * unit <= big_endian(bytes) < (big_endian(prefix) + 1) * unit)
 
   (start, rest) = (bytes[..prefix.size], bytes[prefix.size..])
-  prove bytes == start + rest
   big_endian_join(start, rest)
   big_endian_order(prefix, start)
-  prove pow256(rest.size) == unit by { cases rest.size }
+  prove pow256(rest.size) == unit
 }
 
 spec fn is_holding(terms: [Term], number: Int) -> Bool {
@@ -269,9 +264,7 @@ proof fn closings_combine(a: Lowering, b: Lowering, c: Lowering, first: Bool, se
   require b.has_closed(a, first), c.has_closed(b, second)
   claim c.has_closed(a, first or second)
 
-  extensions_combine(a.out, b.out, c.out)
   terms_stay_new(b.closed[a.closed.size..], b.out, c.out, b.out.terms.size, c.out.terms.size)
-  prove c.closed[a.closed.size..] == b.closed[a.closed.size..] + c.closed[b.closed.size..]
 }
 
 // Whether two terms' tests are of the same scalars, and have the same ranges but for one.

@@ -92,11 +92,6 @@ proof fn node_is_kept(
     b.extends(a),
     links.is_prefix_of(more)
   claim b.has_node(node, number, decisions, more, of_term)
-
-  if node.step is :branch(branch) {
-    end = node.first + branch.node_count()
-    prove b.nodes[node.first..end] == a.nodes[node.first..end]
-  }
 }
 
 proof fn nodes_are_kept(
@@ -108,11 +103,7 @@ proof fn nodes_are_kept(
   of_term: [Link],
 ) {
   require a.has_all(decisions, links, of_term), b.extends(a), links.is_prefix_of(more)
-  claim every number, node in a.of_decision {
-    b.has_node(node, number, decisions, more, of_term)
-  } by {
-    node_is_kept(a, b, node, number, decisions, links, more, of_term)
-  }
+  claim every number, node in a.of_decision { b.has_node(node, number, decisions, more, of_term) }
 }
 
 spec fn is_packed(graph: Graph, draft: Draft, decisions: Decisions, of_term: [Link]) -> Bool {
@@ -159,7 +150,6 @@ proof fn walk_gives_outcome(
 
       prove graph.exit(node.step, sample) == pick
       link = graph.links[node.first + pick]
-      prove link.node < at
       if own.within(decisions.targets)[pick].decision is some(next) {
         walk_gives_outcome(graph, draft, decisions, of_term, link.node, next)
       }

@@ -52,8 +52,6 @@ proof fn later_numbers_are_ignored(
     words_pass(rounds, a, size, lane, record) == words_pass(rounds, b, size, lane, record)
       and fields_pass(rounds, a, size, lane, record) == fields_pass(rounds, b, size, lane, record)
   }
-
-  prove every i in 0..end { number(a, i) == number(b, i) }
 }
 
 spec fn Demand.is_met(self, record: [u8]) -> Bool { @low <= @word.bits_in(record) <= @high }
@@ -76,10 +74,8 @@ proof fn prefix_in_place(range: Range, value: u64, shift: Int) {
   require range.is_prefix(), 0 <= shift < 64
   require range.high << shift <= u64.max_value(), value << shift <= u64.max_value()
   claim range.has(value)
-      == ((value <<% shift) & ~((range.high <<% shift) -% (range.low <<% shift))
-        == range.low <<% shift) by {
-    cases shift
-  }
+    == ((value <<% shift) & ~((range.high <<% shift) -% (range.low <<% shift))
+      == range.low <<% shift)
 }
 
 proof fn masks_combine(x: u64, mask: u64, bits: u64, new_mask: u64, new_bits: u64) {
@@ -94,24 +90,9 @@ pub proof fn some_way_passes(terms: Terms, tests: [Test]) {
 
   prove every way in 0..ways_of(tests) {
     if way_passes(terms, tests, way) { terms.values_pass(tests) }
-  } by {
-    a_way_is_enough(terms, tests, way)
   }
 
   if terms.values_pass(tests) { prove way_passes(terms, tests, passing_way(terms, tests)) }
-}
-
-proof fn a_way_is_enough(terms: Terms, tests: [Test], way: Int) {
-  require way >= 0, way_passes(terms, tests, way)
-  claim terms.values_pass(tests)
-
-  if tests is [test, ..] {
-    a_way_is_enough(
-      terms,
-      tests[1..],
-      if test.kind is :value { way / test.options.size() } else { way },
-    )
-  }
 }
 
 spec fn passing_way(terms: Terms, tests: [Test]) -> Int {
@@ -171,8 +152,6 @@ proof fn columns_are_kept(
     all_equal(columns, a, size, lane, record) == all_equal(columns, b, size, lane, record)
       and all_include(columns, a, size, lane, record) == all_include(columns, b, size, lane, record)
   }
-
-  prove every i in 0..end { number(a, i) == number(b, i) }
 }
 
 spec fn starts_with_zeros(numbers: [u64]) -> Bool {
@@ -242,7 +221,6 @@ pub proof fn panel_is_kept(
   claim panel.picks(more_rounds, more_numbers, record, first)
 
   own = panel.rounds.within(rounds)
-  prove panel.rounds.within(more_rounds) == own
   later_numbers_are_ignored(own, numbers, more_numbers, panel.size, numbers.size, record)
 }
 

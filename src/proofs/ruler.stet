@@ -38,9 +38,7 @@ proof fn counts_a_prefix(cells: [Int], limit: Int) {
 proof fn one_more_mark(marks: u64, bit: Int) {
   require 0 <= bit < 63
   claim (marks & ((u64(1) << (bit + 1)) - 1)).count_ones()
-      == (marks & ((u64(1) << bit) - 1)).count_ones() + Int(has_bit(marks, bit)) by {
-    cases bit
-  }
+    == (marks & ((u64(1) << bit) - 1)).count_ones() + Int(has_bit(marks, bit))
 }
 
 proof fn marks_count_cells(block: Block, number: Int, cells: [Int], shared: [Int], bit: Int) {
@@ -74,7 +72,7 @@ proof fn fine_cells_differ(ruler: Ruler, top: u64, end: u64, value: u64) {
   require ruler.low <= end <= top, end < value
   require ruler.high == top.saturating_add(u64(1) << ruler.shift)
   require is_multiple(end, ruler.shift), is_multiple(value, ruler.shift)
-  claim ruler.cell_of(end) < ruler.cell_of(value) by { cases ruler.shift }
+  claim ruler.cell_of(end) < ruler.cell_of(value)
 }
 
 spec fn Ruler.is_of(self, ends: [u64], unused_bits: Int, cells: [Int], shared: [Int]) -> Bool {

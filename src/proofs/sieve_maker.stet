@@ -57,8 +57,6 @@ proof fn later_flips_are_ignored(flips: [Flip], done: Int, value: u64) {
   claim every position: Int {
     flip_count(flips[..done], position, value) == flip_count(flips, position, value)
   }
-
-  prove every position: Int { flip_count(flips[done..], position, value) == 0 }
 }
 
 spec fn Intervals.is_whole(self, stride: Int) -> Bool {
