@@ -8,6 +8,8 @@ import ./sieve { Sieve }
 import ./terms { Terms }
 import ./word { Word }
 
+part proofs/decisions
+
 // Notes an answer, goes on to a decision, or does both. A walk gives the lowest answer that it
 // noted.
 pub data Target { answer: u32? = none, decision: u32? = none }
@@ -263,39 +265,4 @@ pub fn Decisions.pad_panels(edit self) {
 pub fn Decisions.into_tables(take self) -> (PanelMaker, List<Sieve>, List<Lookup>) {
   Decisions { panels, sieves, switches, .. } = take self
   (panels, sieves, switches)
-}
-
-proof fn decisions_are_kept(
-  earlier: Decisions,
-  edges: [Edge],
-  targets: [Target],
-  rounds: [Round],
-  numbers: [u64],
-  sieves: [Sieve],
-  switches: [Lookup],
-) {
-  require earlier.edges.is_prefix_of(edges), earlier.targets.is_prefix_of(targets)
-  require earlier.panels.rounds.is_prefix_of(rounds), earlier.panels.numbers.is_prefix_of(numbers)
-  require earlier.sieves.size <= sieves.size,
-    every i, sieve in earlier.sieves { identical(sieves[i], sieve) }
-  require earlier.switches.size <= switches.size,
-    every i, each in earlier.switches { identical(switches[i], each) }
-  claim every i, decision in earlier.all {
-    decision.picks(edges, rounds, numbers, sieves, switches, earlier.sample, earlier.picks[i])
-      and decision.gives(targets, earlier.outcomes[..i], earlier.picks[i], earlier.outcomes[i])
-  } by {
-    match decision {
-      :branch(_, own, _) => {}
-      :panel(panel, _) => panel_is_kept(
-        panel,
-        earlier.panels.rounds,
-        earlier.panels.numbers,
-        rounds,
-        numbers,
-        earlier.sample,
-        earlier.picks[i],
-      )
-      :sieve(_, _) | :switch(_, _) => {}
-    }
-  }
 }

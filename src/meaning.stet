@@ -4,6 +4,8 @@
 import ./layout { Alternative, Integer, Layout, Union }
 import ./pattern { Pattern }
 
+part proofs/meaning
+
 // The position of the first pattern that a record matches.
 pub spec fn first_match(layout: Layout, cases: [Pattern], record: [u8]) -> Int? {
   cases.find_where(pattern => matches(layout, 0, pattern, record))
@@ -76,72 +78,6 @@ pub spec fn have_same_fields(layout: Layout, at: Int, a: [u8], b: [u8]) -> Bool 
       tag == integer_at(union.tag, at + union.tag_offset, b) and every each in union.alternatives {
         if each.tag == tag { have_same_fields(each.layout, at + each.offset, a, b) }
       }
-    }
-  }
-}
-
-pub proof fn padding_is_ignored(layout: Layout, at: Int, pattern: Pattern, a: [u8], b: [u8]) {
-  require have_same_fields(layout, at, a, b)
-  claim matches(layout, at, pattern, a) == matches(layout, at, pattern, b)
-
-  match pattern {
-    :anything | :equals(_) | :between(_, _) | :starts_with(_) => {}
-    :fields(patterns) => if layout is :record(described) {
-      prove every entry in patterns {
-        if described.fields.first_where(each => each.name == entry.0) is some(field) {
-          matches(field.layout, at + field.offset, entry.1, a)
-            == matches(field.layout, at + field.offset, entry.1, b)
-        }
-      } by {
-        if described.fields.first_where(each => each.name == entry.0) is some(field) {
-          padding_is_ignored(field.layout, at + field.offset, entry.1, a, b)
-        }
-      }
-    }
-    :alternative(_, contents) => if layout is :union(union)
-        and active_alternative(union, at, a) is some(active) {
-      padding_is_ignored(active.layout, at + active.offset, contents, a, b)
-    }
-    :one_of(choices) => {
-      prove every choice in choices {
-        matches(layout, at, choice, a) == matches(layout, at, choice, b)
-      } by {
-        padding_is_ignored(layout, at, choice, a, b)
-      }
-    }
-    :capture(_, contents) => padding_is_ignored(layout, at, contents, a, b)
-  }
-}
-
-pub proof fn same_fields_match_first(layout: Layout, cases: [Pattern], a: [u8], b: [u8]) {
-  require have_same_fields(layout, 0, a, b)
-  claim first_match(layout, cases, a) == first_match(layout, cases, b)
-
-  prove every pattern in cases {
-    matches(layout, 0, pattern, a) == matches(layout, 0, pattern, b)
-  } by {
-    padding_is_ignored(layout, 0, pattern, a, b)
-  }
-}
-
-// Bytes that are added to a whole record are in none of its fields.
-pub proof fn extra_bytes_are_ignored(layout: Layout, at: Int, record: [u8], longer: [u8]) {
-  require at >= 0, layout.fits(at, record.size), record.is_prefix_of(longer)
-  claim have_same_fields(layout, at, record, longer)
-
-  if layout is :record(described) {
-    prove every field in described.fields {
-      have_same_fields(field.layout, at + field.offset, record, longer)
-    } by {
-      extra_bytes_are_ignored(field.layout, at + field.offset, record, longer)
-    }
-  }
-
-  if layout is :union(union) {
-    prove every each in union.alternatives {
-      have_same_fields(each.layout, at + each.offset, record, longer)
-    } by {
-      extra_bytes_are_ignored(each.layout, at + each.offset, record, longer)
     }
   }
 }
