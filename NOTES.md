@@ -11,7 +11,7 @@
 3. A capture's offset is that of the field which the winning pattern named.
 4. A case is reported as never winning exactly when no record makes it win.
 5. An example of an unhandled record matches no pattern, and one is offered whenever there is one.
-6. No record, whatever its bytes or length, makes a run crash, hang or read outside it.
+6. No record, whatever its bytes or length, makes a run or the finding of a capture crash, hang or read outside it. A capture's span lies inside the record.
 
 ## Other rules
 - Bytes past the layout's size are ignored. A shorter record is refused, even if its active alternative would fit.

@@ -105,22 +105,39 @@ These are for 600 cases on 64-byte messages that are read in order, from `stet b
 | Firewall rules | 5 | 25 ns | 1,094 ns |
 | Three random fields in each case | 16 | 50 ns | 1,466 ns |
 
-All are from one x86-64 core with AVX-512. With only AVX2, the dispatcher is about a tenth slower.
+All are from one x86-64 core with AVX-512. With only AVX2, the dispatcher is about a tenth slower. Compiling has since gained the checks below, and takes about a sixth longer than shown.
 
 Two shapes are slow to run. A sieve looks up its fields even if its first case wins, so 2,000 cases that each test their own field take 2.5 to 7 µs. And cases whose `one_of`s span several fields and have more than 64 combinations may be tried one after another, which took 5 µs for 300 of them.
 
 Exact reports are as hard as SAT, so some lists of cases are slow to compile. 500 cases that each test three random flags out of 100 took 12 s. If strangers write the patterns, call `compile` under a limit, with `tasks.isolated`.
 
 ## What's proved
-- `run` never panics or reads outside the record, always ends and never allocates, whatever the bytes. This rests on a check of the graph's links and offsets, which is made once in each `compile`.
-- `run` fails exactly when the record is shorter than `record_size()`.
+src/meaning.stet says what it means for a record to match a pattern, in terms of its bytes alone. The claims are in rawmatch.stet and proved.stet. For every layout and list of cases that `compile` accepts, and every record:
+- The first pattern that matches wins, and `run` gives none only if no pattern matches.
+- Padding, inactive alternatives and bytes past the layout's end never change which case wins.
+- `run` fails exactly when the record is shorter than `record_size()`, which is the layout's size.
+- `run`, `capture` and `capture_at` never panic or read outside the record, always end and never allocate. `capture_at` needs an index below `capture_count()`.
+- A capture's span lies inside the record, so `bytes_in(record)` never panics.
+
+The proofs stop here:
+- They say nothing of a `compile` that fails, panics or doesn't end.
+- They say that a span is inside the record, but not that it's the right one.
+- The first two follow one arbitrary record through `compile`, as its last argument. That's `ProofOnly`, so no code can read it, and the Matcher is the same for every record. To use them in a proof of your own, pass `proof_only(record)`, as proved.stet does.
 
 ## What's checked at run time
-- Each `compile` runs its unhandled example through the graph, and panics if a case wins it.
+Each `compile` checks these, and panics if one is false. So a Matcher that you're given keeps them, but that the panic never happens is only tested.
+- The unhandled example matches no pattern. It's decoded and tried on each pattern, without the graph, by code that's proved to follow src/meaning.stet.
+- Each case that isn't reported dead has a record that wins it.
+- The graph's links and offsets, and the places of captures, are in bounds. The proofs of safety rest on this.
+- A few steps of building the graph get what they expect, such as a term that tests each field only once. The proof of the winner rests on these.
 
 ## What's only tested
-These are compared with a plain model that reads a bit at a time, on random layouts, patterns and records.
-- The first pattern that matches wins, and its captures are at the right offsets.
-- Padding and inactive alternatives don't affect the answer, and no step on the way to the winner depends on them.
-- An unhandled example matches no pattern.
-- The reports are exact. That's tested on small layouts, by trying every value of their fields.
+Most of these are compared with a plain model that reads a bit at a time, on random layouts, patterns and records.
+- A capture is at the right offset, and captures are numbered in the right order.
+- A case that's reported dead can never win, and the cases in `hidden_by` do hide it.
+- `:complete` means that every record is handled, and `:unknown_tags_only` that every record with listed tags is. These and the dead cases are tested on small layouts, by trying every value of their fields.
+- `compile` accepts what's valid, and refuses the rest with the right error.
+- No step on the way to the winner depends on padding or an inactive alternative.
+- src/meaning.stet agrees with the model, which shares no code with it.
+- The graph stays small.
+- The built vector code gives the same answers with and without AVX-512 (test/dispatcher.sh).
