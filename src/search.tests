@@ -1,4 +1,3 @@
-import arrays
 import random
 import ./condition { Check }
 import ./terms { Scalar }
@@ -52,14 +51,14 @@ test "choices that have nothing to do with a dead end aren't retried" {
 }
 
 // Has a range for each of four two-bit scalars.
-type Block = [(u64, u64); 4]
+type Block = List<(u64, u64)>
 
 // With flags alone, no value of a scalar leaves just some of the conditions that another does.
 test "either answer about ranges stands up to trying every value" (seed: Int) {
   var rng = random.new(seed), conditions = Conditions.new()
   words = List.filled_by(4, n => covering(8, 0, 8, :little, u64(3) << (2 * n)))
   for _ in 0..10 {
-    blocks: List<Block> = List.filled_by(rng.between(10, 50), _ => arrays.map([0; 4], _ => {
+    blocks: List<Block> = List.filled_by(rng.between(10, 50), _ => List.filled_by(4, _ => {
       (a, b) = (u64(rng.below(4)), u64(rng.below(4)))
       if rng.chance(0.4) { (u64(0), u64(3)) } else { (min(a, b), max(a, b)) }
     }))
