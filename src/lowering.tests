@@ -1,4 +1,4 @@
-import /tests/samples { byte_fields, field }
+import /tests/samples { any_is_one, byte_fields, field, in_order, side_by_side }
 import ./layout { Alternative, Field, Record, Union }
 
 fn term_count(layout: Layout, pattern: Pattern) -> Int {
@@ -34,4 +34,11 @@ test "choices are multiplied out only while they're few" {
   either: Pattern = :one_of([field("f0", :equals(0)), field("f1", :equals(0))])
   pattern: Pattern = :fields(fields.map(pair => (pair.name, either)))
   expect term_count(:record(Record { size: 2 * count, fields }), pattern) == expected
+}
+
+test "a long list of values isn't copied for each option of a choice beside it" {
+  (count, expected) = each((10, 20), (1000, 1))
+  values: Pattern = :one_of(List.filled_by(count, i => :equals(7 * i)))
+  layout = side_by_side([:integer(Integer { size: 4 }), byte_fields(20)])
+  expect term_count(layout, in_order([values, any_is_one(20)])) == expected
 }

@@ -2,9 +2,9 @@
 // those doesn't take still reaches whatever comes after it.
 
 import random
-import rawmatch { Alternative, Field, Integer, Layout, Pattern, Record, Union, compile }
+import rawmatch { Field, Integer, Layout, Pattern, Record, compile }
 import ./model
-import ./samples { byte, byte_fields, field, winner }
+import ./samples { byte, byte_fields, field, tagged_byte, winner }
 
 const short: Layout = :integer(Integer { size: 2 })
 
@@ -52,9 +52,7 @@ test "a catch-all follows a list that can't be split" {
 
 // Unions side by side, named u0, u1 and so on. Each has a tag and a byte of contents.
 fn unions(count: Size) -> Layout {
-  alternatives =
-    List.filled_by(8, i => Alternative { name: "a{i}", tag: i, offset: 1, layout: byte })
-  union: Layout = :union(Union { size: 2, tag: Integer { size: 1 }, alternatives })
+  union = tagged_byte(8)
   :record(Record {
     size: 2 * count,
     fields: List.filled_by(count, i => Field("u{i}", 2 * i, union)),

@@ -3,7 +3,9 @@
 import random
 import rawmatch { Field, Integer, Pattern, Record, compile }
 import ./model
-import ./samples { body, byte, byte_fields, field, message, winner }
+import ./samples {
+  any_is_one, body, byte, byte_fields, field, in_order, message, side_by_side, tagged_byte, winner,
+}
 
 fn pair(first: Pattern, second: Pattern) -> Pattern { :fields([("f0", first), ("f1", second)]) }
 
@@ -142,4 +144,23 @@ test "tags that leave the same cases share a branch" {
   either: Pattern = :one_of([:alternative("stop", :anything), :alternative("say", :anything)])
   matcher = compile(message(), [:fields([("version", :between(1, 5)), ("body", either)])])
   expect matcher.node_count() == 2
+}
+
+test "choices inside choices don't multiply at each level" {
+  var layout = byte, pattern: Pattern = :equals(1)
+  for _ in 0..7 {
+    layout = side_by_side([layout, byte_fields(8)])
+    pattern = :one_of([in_order([pattern, any_is_one(8)])])
+  }
+
+  expect compile(layout, [pattern]).node_count() <= layout.size()
+}
+
+test "a long list of senders is looked up in one place, and not under each tag" {
+  blocked = field("f0", :one_of(List.filled_by(1000, i => :equals(7 * i))))
+  handlers = List.filled_by(100, i => field("f1", :alternative("a{i}", :equals(1))))
+  layout = side_by_side([:integer(Integer { size: 4 }), tagged_byte(100)])
+
+  // There's a load for the sender, one for the tag, and one for each handler.
+  expect compile(layout, List.filled(1, blocked) + handlers).node_count() == 102
 }

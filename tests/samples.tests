@@ -9,6 +9,34 @@ pub fn byte_fields(count: Size) -> Layout {
   :record(Record { size: count, fields: List.filled_by(count, i => Field("f{i}", i, byte)) })
 }
 
+// A record of these parts with no padding, which are named f0, f1 and so on.
+pub fn side_by_side(parts: [Layout]) -> Layout {
+  var fields = List<Field>(), size = 0
+  for i, part in parts {
+    fields.push(Field("f{i}", size, part))
+    size += part.size()
+  }
+
+  :record(Record { size, fields })
+}
+
+// Matches f0 with the first pattern, f1 with the second and so on.
+pub fn in_order(patterns: [Pattern]) -> Pattern {
+  :fields(List.filled_by(patterns.size, i => ("f{i}", patterns[i])))
+}
+
+// A tag and a byte of contents. The alternatives are named a0, a1 and so on.
+pub fn tagged_byte(count: Size) -> Layout {
+  alternatives =
+    List.filled_by(count, i => Alternative { name: "a{i}", tag: i, offset: 1, layout: byte })
+  :union(Union { size: 2, tag: Integer { size: 1 }, alternatives })
+}
+
+// Matches `byte_fields(count)` if any of its bytes is 1.
+pub fn any_is_one(count: Size) -> Pattern {
+  :one_of(List.filled_by(count, i => field("f{i}", :equals(1))))
+}
+
 // Byte 0 is the version, byte 1 the tag, and bytes 2 to 5 belong to the alternatives.
 pub fn message() -> Layout {
   point = Record { size: 4, fields: [Field("x", 0, byte), Field("y", 2, byte)] }
