@@ -4,6 +4,7 @@ import ./src/word { Load }
 import ./tests/generator { Generator, Widths }
 import ./tests/model
 import ./tests/samples { body, message }
+import ./tests/surroundings { LargePart, Surrounding }
 
 // Returns all that a step's result can depend on.
 fn loads_of(graph: Graph, step: Step) -> List<Load> {
@@ -67,6 +68,32 @@ test "no comparison looks at padding or an inactive alternative" (seed: Int, wid
         node = graph.nodes[Size.of(graph.links[node.first + passing].node) else break]
       }
     }
+  }
+}
+
+type Surroundings = List<Surrounding> where it.size <= 3
+
+test "a large part of a pattern is built only a few times, whatever surrounds it" (
+  large: LargePart,
+  around: Surroundings,
+  seed: Int,
+) {
+  var sample = large.sample()
+  for surrounding in around { sample = sample.surrounded(surrounding) }
+  (layout, cases) = (sample.layout, [sample.pattern])
+  matcher = compile(layout, cases)
+
+  // Copies of a node share their links, so those tell the steps apart.
+  first_byte = List.filled(1, u8(0xff)) + List.filled(layout.size() + 8, u8(0))
+  graph = matcher.graph
+  testers =
+    graph.nodes.filter(node => loads_of(graph, node.step).any(load => load.from(first_byte) != 0))
+  expect 1 <= Set.of(testers.map(node => node.first)).size <= 6
+
+  var generator = Generator(seed, 0, :wide)
+  for _ in 0..4 {
+    record = generator.record(layout, cases)
+    expect matcher.run(record)?.case == model.first_match(layout, cases, record)
   }
 }
 

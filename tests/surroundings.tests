@@ -1,0 +1,50 @@
+// Puts a large pattern among the things that can get it copied.
+
+import rawmatch { Integer, Layout, Pattern }
+import ./samples { any_is_one, byte, byte_fields, field, in_order, side_by_side, tagged_byte }
+
+pub data Sample { layout: Layout, pattern: Pattern }
+
+// Each of these tests the record's first byte, which no surrounding does.
+pub type LargePart = many_values | long_prefix | many_choices
+
+pub type Surrounding = beside_choice | before_tags | after_tags | under_many_tags | in_split_list
+
+fn choices(count: Size) -> Sample {
+  Sample {
+    layout: side_by_side(List.filled(count, byte_fields(2))),
+    pattern: in_order(List.filled(count, any_is_one(2))),
+  }
+}
+
+pub fn LargePart.sample(self) -> Sample {
+  match self {
+    :many_values => Sample {
+      layout: :integer(Integer { size: 4 }),
+      pattern: :one_of(List.filled_by(4000, i => :equals(7 * i))),
+    }
+    :long_prefix => Sample { layout: :bytes(4000), pattern: :starts_with(List.filled(4000, u8(7))) }
+    :many_choices => choices(250)
+  }
+}
+
+pub fn Sample.surrounded(self, surrounding: Surrounding) -> Sample {
+  own = List.filled(1, field("f0", @pattern))
+  handlers = List.filled_by(12, i => field("f1", :alternative("a{i}", :equals(i))))
+  (beside, options): (Layout, List<Pattern>) = match surrounding {
+    :beside_choice => (byte_fields(8), [in_order([@pattern, any_is_one(8)])])
+    :before_tags => (tagged_byte(12), own + handlers)
+    :after_tags => (tagged_byte(12), handlers + own)
+    :under_many_tags => {
+      any_tag: Pattern = :one_of(List.filled_by(12, i => :alternative("a{i}", :anything)))
+      (tagged_byte(12), handlers + [in_order([@pattern, any_tag])])
+    }
+    :in_split_list => {
+      slow = choices(7)
+      rivals = List.filled_by(12, i => field("f1", in_order([:equals(i), slow.pattern])))
+      (side_by_side([byte, slow.layout]), own + rivals)
+    }
+  }
+
+  Sample { layout: side_by_side([@layout, beside]), pattern: :one_of(options) }
+}
