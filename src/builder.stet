@@ -4,8 +4,8 @@
 // value leaves. Once no row is waiting for a tag, they all go in a panel, a sieve or a switch.
 //
 // A row that ignores a tag is left for every value, and such copies can multiply without end. So
-// each list of rows has an allowance, the factor by which it may still grow. One that would grow by
-// more is divided into two groups, which are searched one after the other.
+// each list of rows has an allowance, the factor by which its weight may still grow. One that would
+// grow by more is divided into two groups, which are searched one after the other.
 
 import ./cuckoo { Table }
 import ./decisions { Decisions, Edge, Target, leads_to }
@@ -19,7 +19,7 @@ import ./sieve_maker { SieveMaker }
 import ./terms { Range, Terms, Test, is_in }
 import ./word { Word }
 
-part leaves, splitting, switches, proofs/builder
+part leaves, splitting, switches, weights, proofs/builder
 
 const starting_allowance = 4.0
 
@@ -36,8 +36,9 @@ type Row {
 // Go to the target of the first row that holds, or else to the fallback.
 type Question { rows: List<Row>, fallback: Target }
 
-// What a term has to test. Its tags are listed with the outermost first.
-type Summary { tags: Section, value_count: u32, has_choices: Bool }
+// What a term has to test. Its tags are listed with the outermost first. `bulk` is the weight of
+// the rest.
+type Summary { tags: Section, value_count: u32, has_choices: Bool, bulk: Int }
 
 type Builder {
   terms: read Terms,
@@ -153,7 +154,8 @@ fn summarize(terms: Terms) -> (List<Summary>, List<Test>) {
     tags[start..].sort_by(rank)
     prove tags_pass(terms, tags[start..]) == tags_pass(terms, tests)
       and every tag in tags[start..] { tag.kind is :tag }
-    summaries.push(Summary { tags: Section(start, tags.size), value_count, has_choices })
+    bulk = bulk_of(terms, tests, summaries, tags)
+    summaries.push(Summary { tags: Section(start, tags.size), value_count, has_choices, bulk })
   }
 
   (summaries, tags)
@@ -227,8 +229,6 @@ fn Builder.awaited(self, row: Row, scalar: u32) -> Section? {
   if row.tags.of(@tags) is [next, ..] and next.scalar == scalar { next.options } else { none }
 }
 
-fn Builder.weight(self, tags: Section) -> Int { 1 + tags.of(@tags).sum(tag => tag.options.size()) }
-
 // The rows that are waiting for a tag, by each value that they allow and then their position, and
 // the positions of the others. `growth` is the factor by which a branch would multiply them.
 type Census { testers: List<(u64, Size)>, others: List<Size>, growth: F64 }
@@ -243,8 +243,8 @@ fn Builder.census(self, rows: [Row], scalar: u32) -> Census {
     invariant @are_testers(testers, rows, position, scalar)
       and @are_others(others, rows, position, scalar)
 
-    weight = @weight(row.tags)
-    weight_before += weight
+    weight = bare_weight(row.tags.of(@tags))
+    weight_before += weight + @bulk(row)
     if @awaited(row, scalar) is some(values) {
       spec before = testers
       ranges = values.of(@terms.ranges)
@@ -276,7 +276,8 @@ fn Builder.census(self, rows: [Row], scalar: u32) -> Census {
   prove (every tester in testers { unsorted.has(tester) })
     and every tester in unsorted { testers.has(tester) }
   lists = testers.chunks_by(tester => tester.0).size + 1
-  growth = max(F64(testers_weight + others_weight * lists) / F64(weight_before), 1.0)
+  weight_after = testers_weight + others_weight * lists + @bulk_after_branch(rows, testers, others)
+  growth = max(F64(weight_after) / F64(weight_before), 1.0)
   Census { testers, others, growth }
 }
 

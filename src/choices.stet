@@ -212,8 +212,7 @@ fn Lowering.close(edit self, mark: Mark, marked: ProofOnly<Lowering>) {
   }
 
   count = @tests.size - mark.tests
-  is_small =
-    (choices.size == 1 or product <= most_terms) and product * (count - short_term) <= spare_tests
+  are_few = choices.size == 1 or product <= most_terms
   if count == 1 and choices is [only] and @has_only_captures_of(only, mark) {
     // The choice's own terms will do, and they were the last to be numbered.
     prove tests[0].kind is :choice and tests[0].options == only
@@ -221,7 +220,7 @@ fn Lowering.close(edit self, mark: Mark, marked: ProofOnly<Lowering>) {
     @closed.extend(only.of(@out.terms))
     @out.terms.truncate(only.start)
     proof terms_stay_new(moved, old @out, @out, only.start, only.start)
-  } else if choices.size > 0 and (is_small or product <= 1) {
+  } else if choices.size > 0 and (product <= 1 or (are_few and @copies_little(mark, product))) {
     proof some_combination_holds(@out, tests, marked.out.terms.size)
     for combination in 0..product {
       invariant @tests == old @tests and @out.terms == old @out.terms and @out.extends(old @out)
@@ -252,6 +251,16 @@ fn Lowering.close(edit self, mark: Mark, marked: ProofOnly<Lowering>) {
 
   @tests.truncate(mark.tests)
   proof all_are_kept(old @out, @out)
+}
+
+// Whether it's cheap to multiply the tests since a mark out into this many terms.
+fn Lowering.copies_little(self, mark: Mark, term_count: Int) -> Bool {
+  added = @tests[mark.tests..].sum(test => {
+    uses = if test.kind is :choice { term_count / test.options.size() } else { term_count }
+    (uses - 1) * @out.cost(test)
+  })
+
+  added <= term_count * short_term + spare_tests
 }
 
 // The order counts too, since `align_captures` may have changed it.

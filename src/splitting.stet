@@ -27,16 +27,17 @@ fn Builder.split(edit self, rows: [Row], fallback: Target, allowance: F64) -> Ta
   load = rows.sum(row => if @summaries[row.term].has_choices { piece_size } else { 1 })
   if load <= most_terms { return none }
 
-  (count, most_rows) = (min(load / piece_size, most_pieces), allowance * F64(rows.size))
+  count = min(load / piece_size, most_pieces)
+  most_weight = allowance * F64(rows.sum(row => @weight(row)))
   var splits = List<Split>()
   for scalar in @most_tested(rows) {
-    if take @split_by(rows, scalar, count, most_rows) is some(split) { splits.push(split) }
+    if take @split_by(rows, scalar, count, most_weight) is some(split) { splits.push(split) }
   }
 
   best = try splits.min_by(split => split.longest())
   if 4 * best.longest() > 3 * rows.size { return none }
 
-  remaining = most_rows / F64(best.pieces.sum(piece => piece.size))
+  remaining = most_weight / F64(best.pieces.sum(piece => piece.sum(row => @weight(row))))
   prove @is_split(best, rows)
   var targets = List<Target>()
   for i, piece in best.pieces {
@@ -64,8 +65,8 @@ fn Builder.most_tested(self, rows: [Row]) -> List<u32> {
   copy counts.keys().sorted_by(scalar => -counts[scalar]).first_items(split_attempts)
 }
 
-// Returns none if the pieces would have more than `most_rows` between them.
-fn Builder.split_by(self, rows: [Row], scalar: u32, count: Int, most_rows: F64) -> Split? {
+// Returns none if the pieces would weigh more than `most_weight` between them.
+fn Builder.split_by(self, rows: [Row], scalar: u32, count: Int, most_weight: F64) -> Split? {
   proved require are_in_order(rows)
   claim if result is some(split) { @is_split(split, rows) }
 
@@ -117,7 +118,7 @@ fn Builder.split_by(self, rows: [Row], scalar: u32, count: Int, most_rows: F64) 
         prove every row in before.get(at) else [] { row.term < rows[i].term }
         if pieces[at].last()?.term == rows[i].term { continue }
         pieces[at].push(rows[i])
-        total += 1
+        total += @weight(rows[i])
       }
     }
 
@@ -126,7 +127,7 @@ fn Builder.split_by(self, rows: [Row], scalar: u32, count: Int, most_rows: F64) 
       prove every row in before[j] { row.term < rows[i].term and piece.has(row) }
     }
 
-    if F64(total) > most_rows { return none }
+    if F64(total) > most_weight { return none }
   }
 
   Split { scalar, starts, pieces, own: proof_only(own) }

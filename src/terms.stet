@@ -106,6 +106,17 @@ pub fn Terms.ranges_of(self, test: Test) -> [Range] {
   test.options.of(@ranges)
 }
 
+// A test costs about as much again to build for each this many of its ranges.
+const ranges_per_test = 8
+
+// Returns how many plain tests would cost as much to build as this one, with all that it holds.
+pub fn Terms.cost(self, test: Test) -> Int {
+  if test.kind is not :choice { return test.options.size().ceil_div(ranges_per_test) }
+
+  // allow(may-not-terminate): a choice only refers to earlier terms
+  test.options.of(@terms).sum(term => max(term.tests.of(@tests).sum(inner => @cost(inner)), 1))
+}
+
 pub fn Terms.word(self, scalar: Size) -> Word { @scalars.key_at(scalar).word }
 
 pub fn Terms.captures_of(self, term: Term) -> [Capture] {

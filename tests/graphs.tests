@@ -164,3 +164,13 @@ test "a long list of senders is looked up in one place, and not under each tag" 
   // There's a load for the sender, one for the tag, and one for each handler.
   expect compile(layout, List.filled(1, blocked) + handlers).node_count() == 102
 }
+
+test "long lists that allow the same tags still share one branch" {
+  tags: Pattern = :one_of(List.filled_by(30, i => :alternative("a{i}", :anything)))
+  cases = List.filled_by(10, case => {
+    in_order([:one_of(List.filled_by(1000, i => :equals(10 * i + case))), tags])
+  })
+
+  layout = side_by_side([:integer(Integer { size: 4 }), tagged_byte(40)])
+  expect compile(layout, cases).node_count() == 2
+}
