@@ -1,7 +1,7 @@
 import random
 import rawmatch { Alternative, DeadCase, Integer, Layout, Pattern, Union, compile }
 import ./model
-import ./samples { body, byte_fields, field, message }
+import ./samples { body, byte_fields, field, in_order, message, side_by_side }
 
 fn versions(low: Int, high: Int) -> Pattern { field("version", :between(low, high)) }
 
@@ -74,4 +74,16 @@ test "hundreds of ranges that overlap in four fields" {
     first = model.first_match(layout, cases, rng.bytes(4))
     expect matcher.dead_cases.all(dead => first != dead.case)
   }
+}
+
+test "a repeated case with long choices is dead" {
+  choice: Pattern = :one_of(List.filled_by(40, n => {
+    Pattern.fields(
+      [0, 7, 18].map(step => ("f{(n + step) % 30}", Pattern.equals((n + step / 7) % 4)))
+    )
+  }))
+
+  case = in_order([choice, choice, choice])
+  matcher = compile(side_by_side(List.filled(3, byte_fields(30))), [case, case])
+  expect matcher.dead_cases == [DeadCase { case: 1, hidden_by: [0] }]
 }
