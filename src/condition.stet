@@ -189,6 +189,39 @@ pub fn Conditions.given(edit self, condition: Condition, constants: Map<Scalar, 
   }
 }
 
+// Returns the lowest and highest values that some scalars can have, if a condition doesn't hold.
+pub fn Conditions.bounds_outside(self, condition: Condition) -> Map<Scalar, (u64, u64)> {
+  var bounds = Map<Scalar, (u64, u64)>()
+  ways: List<Condition> = if @formula(condition) is :any_of(parts) { parts } else { [condition] }
+  for way in ways {
+    :check(check) = @formula(way) else continue
+    if check.then != yes { continue }
+    edit bound = bounds.get_or_insert(check.scalar, (0, check.scalar.word.largest_value()))
+    if check.low <= bound.0 <= check.high < bound.1 { bound.0 = check.high + 1 }
+    if bound.0 < check.low <= bound.1 <= check.high { bound.1 = check.low - 1 }
+  }
+
+  bounds
+}
+
+// Leaves out the checks that some bounds settle. A tag's contents still wait for their tag.
+pub fn Conditions.within(
+  edit self,
+  condition: Condition,
+  bounds: Map<Scalar, (u64, u64)>,
+) -> Condition {
+  match copy @formula(condition) {
+    :check(check) => {
+      (low, high) = bounds.get(check.scalar) else return condition
+      if high < check.low or check.high < low { return no }
+      if check.low <= low and high <= check.high and check.then == yes { yes } else { condition }
+    }
+    // allow(may-not-terminate): a formula only refers to earlier ones
+    :all_of(parts) => @all_of(parts.map(part => @within(part, bounds)))
+    :any_of(parts) => @any_of(parts.map(part => @within(part, bounds)))
+  }
+}
+
 // Gives equal sets of conditions equal lists.
 fn put_in_order(edit parts: List<Condition>) {
   parts.sort_by(part => part.index)

@@ -1,35 +1,60 @@
 // Looks for a record that meets none of some conditions.
 //
-// That's as hard as SAT, so this is a small backtracking solver. It starts with the condition
-// that's closest to holding, remembers its dead ends, and doesn't retry a choice that had no part
-// in one.
+// That's as hard as SAT, so this is a small backtracking solver. It remembers its dead ends, and
+// doesn't retry a choice that had no part in one.
+//
+// It has two orders. One goes by the scalars of the condition that's closest to holding. The other
+// first tries each option of the case that's being judged, and so soon sees that an earlier case
+// has the same ones. Either can be far slower, so they take longer and longer turns.
 
 import ./condition { Condition, Conditions, yes }
 import ./sweep { Remainder, Sweep }
+import ./terms { Scalar }
 import ./word { Word }
+
+const few_dead_ends = 32
 
 pub type Finding =
   | avoided(List<(Word, u64)>)  // Any record with these values will do.
   | covered(List<Int>)          // Every record meets one of the conditions at these positions.
 
-pub fn avoid_all(edit conditions: Conditions, listed: [Condition]) -> Finding {
-  var dead_ends = DeadEnds()
-  avoid(
-    edit conditions,
-    List.filled_by(listed.size, i => Remainder { index: i, condition: listed[i] }),
-    edit dead_ends,
-  )
+// The first condition should be the opposite of the case that's being judged, which only affects
+// the order of the search. `patience` is how many dead ends it meets in its first turn.
+pub fn avoid_all(
+  edit conditions: Conditions,
+  listed: [Condition],
+  patience: Int = few_dead_ends,
+) -> Finding {
+  remainders = List.filled_by(listed.size, i => Remainder { index: i, condition: listed[i] })
+  var dead_ends = DeadEnds { limit: patience }, by_options = false
+
+  // allow(may-not-terminate): the limit doubles, and there are only so many dead ends
+  loop {
+    is_own = List.filled_by(listed.size, i => by_options and i == 0)
+    finding = avoid(edit conditions, remainders, is_own, edit dead_ends)
+    if not dead_ends.is_full() { return finding }
+    by_options = not by_options
+    dead_ends.limit = 2 * dead_ends.limit + few_dead_ends
+  }
 }
 
-// Lists that cover every record, each with the positions that are enough to do so.
-type DeadEnds = Map<List<Condition>, List<Int>>
+// Lists that cover every record, each with the positions that are enough to do so. A search that
+// reaches the limit has given up, and its finding means nothing.
+type DeadEnds { blame: Map<List<Condition>, List<Int>> = Map(), limit: Int }
 
-// A `covered` result has the indexes of the remainders.
+fn DeadEnds.is_full(self) -> Bool { @blame.size >= @limit }
+
+// A `covered` result has the indexes of the remainders. `is_own` says for each index whether its
+// options are to be tried first.
 fn avoid(
   edit conditions: Conditions,
   remainders: [Remainder],
+  is_own: [Bool],
   edit dead_ends: DeadEnds,
 ) -> Finding {
+  // With nothing to blame, no caller tries another value.
+  if dead_ends.is_full() { return :covered([]) }
+
   var parts = List<Condition>(), sources = List<Int>()
   for remainder in remainders {
     if remainder.condition == yes { return :covered([remainder.index]) }
@@ -43,28 +68,130 @@ fn avoid(
   }
 
   if parts.is_empty() { return :avoided([]) }
-  if not dead_ends.has(parts) {
-    // allow(may-not-terminate): each level settles at least one check
-    match take try_values(edit conditions, parts, edit dead_ends) {
+  if not dead_ends.blame.has(parts) {
+    is_own_part = sources.map(index => is_own[index])
+
+    // allow(may-not-terminate): each level leaves fewer checks
+    match take explore(edit conditions, parts, is_own_part, edit dead_ends) {
       :avoided(values) => return :avoided(values)
-      :covered(blamed) => dead_ends[parts] = blamed
+      :covered(_) if dead_ends.is_full() => return :covered([])
+      :covered(blamed) => dead_ends.blame[parts] = blamed
     }
   }
 
-  var blamed = dead_ends[parts].map(position => sources[position])
+  var blamed = dead_ends.blame[parts].map(position => sources[position])
   blamed.sort()
   blamed.dedup()
   :covered(blamed)
 }
 
-// Picks a scalar, and tries one value for each different list of conditions that it can leave.
+// Picks a choice or a scalar to settle next.
+fn explore(
+  edit conditions: Conditions,
+  parts: [Condition],
+  is_own: [Bool],
+  edit dead_ends: DeadEnds,
+) -> Finding {
+  var choice: Int? = none, plain: Condition? = none
+  for index, part in parts {
+    if not is_own[index] { continue }
+    if is_tangled(edit conditions, part) {
+      choice = choice else index
+    } else {
+      plain = plain else part
+    }
+  }
+
+  // One option's tests are settled before the next choice, so that options meet the same dead ends.
+  leader = if choice is some(index) {
+    plain else return try_options(edit conditions, parts, is_own, index, edit dead_ends)
+  } else {
+    parts.min_by(part => conditions.weight(part)) else panic("there's a condition")
+  }
+
+  try_values(edit conditions, parts, is_own, conditions.most_awaited(leader, parts), edit dead_ends)
+}
+
+// Whether a part's options are best tried one at a time. They aren't if one scalar's values share
+// them out with no copies, since a sweep then takes them all in one pass.
+fn is_tangled(edit conditions: Conditions, part: Condition) -> Bool {
+  :all_of(failures) = copy conditions.formula(part) else return false
+  scalar = conditions.most_awaited(part, failures)
+  if not failures.all(each => conditions.is_waiting_for(each, scalar)) { return true }
+
+  var sweep = Sweep(edit conditions, [part], scalar), seen = Set<Condition>(), weight = 0
+  while sweep.advance() {
+    if sweep.remainders is [left] and seen.add(left.condition) {
+      weight += conditions.weight(left.condition)
+      if weight > conditions.weight(part) { return true }
+    }
+  }
+
+  false
+}
+
+// The part at `choice` says that all of some options fail, so it's avoided if any of them holds.
+fn try_options(
+  edit conditions: Conditions,
+  parts: [Condition],
+  is_own: [Bool],
+  choice: Int,
+  edit dead_ends: DeadEnds,
+) -> Finding {
+  :all_of(failures) = copy conditions.formula(parts[choice]) else panic("the part is tangled")
+  var others = List.filled_by(parts.size, index => Remainder { index, condition: parts[index] })
+  others.remove(choice)
+  var suspects = copy others, blamed = Set<Int>()
+  for condition in failures {
+    option = Remainder { index: choice, condition }
+
+    // What hid the last option often hides this one, and a short list's dead ends come up again.
+    var finding = try_option(edit conditions, option, suspects, is_own, edit dead_ends)
+    if finding is :avoided(_) and suspects.size < others.size {
+      finding = try_option(edit conditions, option, others, is_own, edit dead_ends)
+    }
+
+    :covered(culprits) = finding else return finding
+    if not culprits.has(choice) { return finding }
+    blamed.extend(culprits)
+    suspects = others.filter(other => culprits.has(other.index))
+  }
+
+  :covered(blamed.keys())
+}
+
+// The option's ranges are put in whole, where a sweep would cut them up by every other option's.
+fn try_option(
+  edit conditions: Conditions,
+  option: Remainder,
+  others: [Remainder],
+  is_own: [Bool],
+  edit dead_ends: DeadEnds,
+) -> Finding {
+  bounds = conditions.bounds_outside(option.condition)
+  var left: List<Remainder> = [option], changed = Set<Int>()
+  for other in others {
+    condition = conditions.within(other.condition, bounds)
+    if condition != other.condition { changed.add(other.index) }
+    left.push(Remainder { ..other, condition })
+  }
+
+  var finding = avoid(edit conditions, left, is_own, edit dead_ends)
+  if edit finding is :covered(culprits) and culprits.any(index => changed.has(index)) {
+    culprits.push_unique(option.index)
+  }
+
+  finding
+}
+
+// Tries one value of a scalar for each different list of conditions that it can leave.
 fn try_values(
   edit conditions: Conditions,
   parts: [Condition],
+  is_own: [Bool],
+  scalar: Scalar,
   edit dead_ends: DeadEnds,
 ) -> Finding {
-  lightest = parts.min_by(part => conditions.weight(part)) else panic("there's a condition")
-  scalar = conditions.most_awaited(lightest, parts)
   var waiting = List<Int>(), unaffected = List<Remainder>()
   for index, condition in parts {
     if conditions.is_waiting_for(condition, scalar) {
@@ -95,7 +222,7 @@ fn try_values(
   var fatal = List<List<Remainder>>()
   for (left, value) in easiest_first {
     if fatal.any(part => part.all(remainder => left.has(remainder))) { continue }
-    match take avoid(edit conditions, left + copy unaffected, edit dead_ends) {
+    match take avoid(edit conditions, left + copy unaffected, is_own, edit dead_ends) {
       :avoided(values) => return :avoided(values + [(scalar.word, value)])
       :covered(culprits) => {
         // If none of them depends on this scalar, its other values would fail in the same way.

@@ -87,3 +87,54 @@ test "either answer about ranges stands up to trying every value" (seed: Int) {
 fn is_inside(block: Block, bits: u8) -> Bool {
   [0, 1, 2, 3].all(n => block[n].0 <= (bits >> (2 * n)) & 3 <= block[n].1)
 }
+
+fn two_bits(number: Int) -> Scalar {
+  Scalar { word: covering(8, 0, 8, :little, u64(3) << (2 * number)), depth: 0 }
+}
+
+// Scalar 2 is a tag, and scalar 3 is its contents.
+fn any_condition(edit conditions: Conditions, edit rng: random.Rng, depth: Size) -> Condition {
+  if depth > 0 {
+    parts =
+      List.filled_by(rng.between(1, 4), _ => any_condition(edit conditions, edit rng, depth - 1))
+    return if depth % 2 == 1 { conditions.all_of(parts) } else { conditions.any_of(parts) }
+  }
+
+  (number, a, b) = ([0, 1, 3][rng.below(3)], u64(rng.below(4)), u64(rng.below(4)))
+  range = conditions.check(Check { scalar: two_bits(number), low: min(a, b), high: max(a, b) })
+  if number < 3 { return range }
+  tag = u64(rng.below(2))
+  conditions.check(Check { scalar: two_bits(2), low: tag, high: tag, then: range })
+}
+
+fn holds(conditions: Conditions, condition: Condition, bits: u8) -> Bool {
+  match conditions.formula(condition) {
+    :check(check) => {
+      mask = check.scalar.word.mask
+      check.low <= (u64(bits) & mask) >> mask.trailing_zeros() <= check.high
+        and holds(conditions, check.then, bits)
+    }
+    :all_of(parts) => parts.all(part => holds(conditions, part, bits))
+    :any_of(parts) => parts.any(part => holds(conditions, part, bits))
+  }
+}
+
+// So few scalars seldom make enough dead ends for the search to change its order by itself.
+test "either answer about a case's options stands up to trying every value" (seed: Int) {
+  var rng = random.new(seed), conditions = Conditions.new()
+  for round in 0..20 {
+    var listed =
+      List.filled_by(rng.between(2, 12), _ => any_condition(edit conditions, edit rng, 3))
+    if rng.chance(0.7) { listed[0] = conditions.opposite(listed[0]) }
+    match avoid_all(edit conditions, listed, round % 3) {
+      :avoided(values) => {
+        var record = rng.bytes(8)
+        for (word, value) in values { word.store(edit record, value) }
+        expect not listed.any(each => holds(conditions, each, record[0]))
+      }
+      :covered(blamed) => for bits in 0..256 {
+        expect blamed.any(i => holds(conditions, listed[i], u8(bits)))
+      }
+    }
+  }
+}
