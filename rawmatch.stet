@@ -81,7 +81,7 @@ pub fn compile(
   }
 
   // An example matches no pattern. This rests on a check at the end, and not on the search.
-  claim if succeeds and result.coverage.example() is some(example) {
+  claim if succeeds and result.coverage is :unhandled(example) | :unknown_tags_only(example) {
     example.size == layout.size()
       and every pattern in cases { not matches(layout, 0, pattern, example) }
   }

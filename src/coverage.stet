@@ -23,6 +23,9 @@ pub type Coverage =
 
 // Returns a record that matches no case, if there is one.
 pub fn Coverage.example(self) -> [u8]? {
+  claim (result is none) == (self is :complete)
+  claim if self is :unhandled(record) | :unknown_tags_only(record) { result == record[..] }
+
   match self {
     :complete => none
     :unknown_tags_only(record) | :unhandled(record) => record
