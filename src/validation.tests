@@ -1,3 +1,5 @@
+import random
+import /tests/model
 import ./layout { Alternative, Bits, Field }
 
 const byte: Layout = :integer(Integer { size: 1 })
@@ -111,5 +113,23 @@ test "a field overlaps a union exactly if it shares a byte with an alternative" 
   for at in 1..8 {
     found = problem(record(8, [Field("body", 0, body), Field("x", at, byte)]))
     expect found == if runs.any(run => run.has(at)) { LayoutProblem.overlap } else { none }
+  }
+}
+
+// The reports rely on this, since they take active fields to be independent.
+test "two integers overlap exactly if they share a bit" (seed: Int) {
+  var rng = random.new(seed)
+  for _ in 0..50 {
+    fields = ["a", "b"].map(name => {
+      size = rng.between(1, 8)
+      low = rng.below(8 * size)
+      bits = Bits { low, count: rng.between(1, 8 * size - low) }
+      integer = Integer { size, order: if rng.chance(0.5) { :big } else { :little }, bits }
+      Field(name, rng.below(4), :integer(integer))
+    })
+
+    masks = fields.map(field => model.live_bits(record(12, [field]), [u8(0); 12]))
+    is_shared = List.filled_by(12, i => masks[0][i] & masks[1][i]).any(both => both != 0)
+    expect problem(record(12, fields)) == if is_shared { LayoutProblem.overlap } else { none }
   }
 }

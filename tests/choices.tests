@@ -3,6 +3,7 @@
 
 import random
 import rawmatch { Alternative, Bits, Field, Integer, Layout, Pattern, Record, Union, compile }
+import ./exact { expect_exact }
 import ./model
 
 const groups = ["g0", "g1", "g2"]
@@ -87,23 +88,5 @@ test "the reports on cases with many choices are exact" (seed: Int) {
   var rng = random.new(seed)
   layout = any_layout(edit rng)
   cases = any_cases(edit rng, layout)
-  matcher = compile(layout, cases)
-  var winners = Set<Int?>(), has_real_gap = false
-  for record in try model.every_record(layout, 512) {
-    is_match = cases.map(pattern => model.matches(layout, 0, pattern, record))
-    first = is_match.find(true)
-    expect matcher.run(record)?.case == first
-    winners.add(first)
-    if first is none and not model.has_unknown_tag(layout, 0, record) { has_real_gap = true }
-    for dead in matcher.dead_cases {
-      if is_match[dead.case] {
-        expect dead.hidden_by.any(case => case < dead.case and is_match[case])
-      }
-    }
-  }
-
-  losers = List.filled_by(cases.size, case => case).filter(case => not winners.has(case))
-  expect matcher.dead_cases.map(dead => Int(dead.case)) == losers
-  expect (matcher.coverage is :complete) == (not winners.has(none))
-  expect (matcher.coverage is :unhandled(_)) == has_real_gap
+  expect_exact(layout, cases, try model.every_record(layout, 512))
 }

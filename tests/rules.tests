@@ -36,6 +36,9 @@ test "padding and inactive alternatives don't affect the answer" (seed: Int, wid
       }
 
       expect winner(matcher, scrambled) == winner(matcher, record)
+      found = matcher.run(record) else continue
+      other = try matcher.run(scrambled)
+      for i in 0..found.capture_count() { expect other.capture_at(i) == found.capture_at(i) }
     }
   }
 }

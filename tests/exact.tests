@@ -1,0 +1,31 @@
+import rawmatch { Layout, Pattern, compile }
+import ./model
+
+// Compares the winners, captures and reports with the model. The records have to include each
+// combination of the active fields' values.
+pub fn expect_exact(layout: Layout, cases: [Pattern], records: [List<u8>]) {
+  matcher = compile(layout, cases)
+  var winners = Set<Int?>(), has_real_gap = false
+  for record in records {
+    is_match = cases.map(pattern => model.matches(layout, 0, pattern, record))
+    first = is_match.find(true)
+    expect matcher.run(record)?.case == first
+    winners.add(first)
+    if first is none and not model.has_unknown_tag(layout, 0, record) { has_real_gap = true }
+    for dead in matcher.dead_cases {
+      if is_match[dead.case] {
+        expect dead.hidden_by.any(case => case < dead.case and is_match[case])
+      }
+    }
+
+    found = matcher.run(record) else continue
+    for (name, span) in model.captures(layout, 0, cases[found.case], record) {
+      expect found.capture(name) == span
+    }
+  }
+
+  losers = List.filled_by(cases.size, case => case).filter(case => not winners.has(case))
+  expect matcher.dead_cases.map(dead => Int(dead.case)) == losers
+  expect (matcher.coverage is :complete) == (not winners.has(none))
+  expect (matcher.coverage is :unhandled(_)) == has_real_gap
+}
