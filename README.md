@@ -107,9 +107,18 @@ These are for 600 cases on 64-byte messages that are read in order, from `stet b
 
 All are from one x86-64 core with AVX-512. With only AVX2, the dispatcher is about a tenth slower. Compiling has since gained the checks below, and takes about a sixth longer than shown.
 
-Two shapes are slow to run. A sieve looks up its fields even if its first case wins, so 2,000 cases that each test their own field take 2.5 to 7 µs. And cases whose `one_of`s span several fields and have more than 64 combinations may be tried one after another, which took 5 µs for 300 of them.
+Two shapes are slow to run. A sieve looks up its fields even if its first case wins, so 2,000 cases that each test their own field take 2.5 to 7 µs. And cases whose `one_of`s span several fields may be tried one after another, which took 5 µs for 300 of them. That happens if they have more than 64 combinations, or if a large part would be copied to each.
 
-Exact reports are as hard as SAT, so some lists of cases are slow to compile. 500 cases that each test three random flags out of 100 took 12 s. If strangers write the patterns, call `compile` under a limit, with `tasks.isolated`.
+Exact reports are as hard as SAT, so some lists of cases are slow to compile, above all when overlapping cases cover nearly every record. They can also take cubic time in thousands of cases.
+
+| Cases | Compiling |
+|-|-:|
+| Each tests three random flags out of 100 | 12 s for 500 |
+| Each has a random upper or lower limit on five of eight fields | 8 s for 500, and 90 s for 600 |
+| Each tests its own field for 0 | 0.15 s for 500, and 8 s for 2,000 |
+| Ranges of one field that start at 0, and end higher and higher | 0.1 s for 2,000, and 27 s for 3,000 |
+
+If strangers write the patterns, or a reload mustn't stall, call `compile` with `tasks.isolated`, and limit both its time and its memory.
 
 ## What's proved
 src/meaning.stet says what it means for a record to match a pattern, in terms of its bytes alone. The claims are in rawmatch.stet and proved.stet. For every layout and list of cases that `compile` accepts, and every record:
@@ -121,7 +130,9 @@ src/meaning.stet says what it means for a record to match a pattern, in terms of
 
 The proofs stop here:
 - They say nothing of a `compile` that fails, panics or doesn't end.
-- They say that a span is inside the record, but not that it's the right one.
+- They say that a span is inside the record, but not that it's the right one, or that `capture` finds a name that's there.
+- They assume that two helpers, `Word.seen_from` and `Set.key_at`, return where a claim calls them.
+- That nothing is allocated is checked in this package's own build, and not in an importer's.
 - The first two follow one arbitrary record through `compile`, as its last argument. That's `ProofOnly`, so no code can read it, and the Matcher is the same for every record. To use them in a proof of your own, pass `proof_only(record)`, as proved.stet does.
 
 ## What's checked at run time
@@ -133,11 +144,12 @@ Each `compile` checks these, and panics if one is false. So a Matcher that you'r
 
 ## What's only tested
 Most of these are compared with a plain model that reads a bit at a time, on random layouts, patterns and records.
-- A capture is at the right offset, and captures are numbered in the right order.
+- A capture is found by its name and is at the right offset, whatever the padding, and captures are numbered in the right order.
 - A case that's reported dead can never win, and the cases in `hidden_by` do hide it.
 - `:complete` means that every record is handled, and `:unknown_tags_only` that every record with listed tags is. These and the dead cases are tested on small layouts, by trying every value of their fields.
 - `compile` accepts what's valid, and refuses the rest with the right error.
 - No step on the way to the winner depends on padding or an inactive alternative.
 - src/meaning.stet agrees with the model, which shares no code with it.
-- The graph stays small.
+- The graph stays small, and a large part of a pattern is built only a few times.
+- A case that repeats, narrows or widens another's long choices is judged in good time.
 - The built vector code gives the same answers with and without AVX-512 (test/dispatcher.sh).
