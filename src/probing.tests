@@ -1,0 +1,62 @@
+import random
+import /tests/samples { side_by_side, tagged_byte }
+import ./builder { build_all }
+import ./captures { gather }
+import ./layout { Integer, Layout }
+import ./lowering { lower }
+import ./packing { pack }
+import ./pattern { Pattern }
+
+// How far each end of a range moves from one tier to the next.
+table Growth | low: Int | high: Int {
+  rising     | 0        | 10
+  falling    | -10      | 0
+  spreading  | -10      | 10
+  sliding    | 10       | 10
+}
+
+fn Growth.range(self, start: Int, tier: Int) -> Pattern {
+  :between(start + @low * tier, start + 1000 + @high * tier)
+}
+
+// How a list's families of tiers are kept from hiding one another.
+type Families = far_apart | by_constant | by_tag | by_field | in_either_field | beside_a_limit
+
+fn Families.case(self, growth: Growth, family: Int, tier: Int) -> Pattern {
+  (common, own) = (growth.range(-500, tier), growth.range(100_000 * family, tier))
+  match self {
+    :far_apart => :fields([("f0", own)])
+    :by_constant => :fields([("f0", common), ("f1", :equals(family))])
+    :by_tag => :fields([("f3", :alternative("a{family}", :anything)), ("f0", common)])
+    :by_field => :fields([("f{family}", common)])
+    :in_either_field => :one_of([:fields([("f0", own)]), :fields([("f1", own)])])
+    :beside_a_limit => :fields([("f1", :between(0, 9000 - tier)), ("f0", own)])
+  }
+}
+
+test "a tier takes few probes, however many come before it" (
+  seed: Int,
+  growth: Growth,
+  families: Families,
+) {
+  var rng = random.new(seed), heights = List.filled(rng.between(1, 3), 0)
+  cases = List.filled_by(1900, _ => {
+    family = rng.below(heights.size)
+    heights[family] += 1
+    families.case(growth, family, heights[family])
+  })
+
+  number: Layout = :integer(Integer { size: 4, is_signed: true })
+  layout = side_by_side([number, number, number, tagged_byte(3)])
+  terms = lower(layout, cases).out
+  (decisions, roots) = build_all(terms, [terms.cases])
+  graph = pack(decisions, layout.size(), roots, gather(terms).1)
+
+  var prober = Prober(terms, graph), probes = 0
+  for case, own in terms.cases {
+    expect prober.judge(case, own, most_probes) is some(:wins(_))
+    probes += most_probes - prober.probes_left
+  }
+
+  expect probes <= 100 * cases.size
+}
