@@ -115,8 +115,6 @@ Exact reports are as hard as SAT, so some lists of cases are slow to compile, ab
 |-|-:|
 | Each tests three random flags out of 100 | 12 s for 500 |
 | Each has a random upper or lower limit on five of eight fields | 8 s for 500, and 90 s for 600 |
-| Each tests its own field for 0 | 0.15 s for 500, and 8 s for 2,000 |
-| Ranges of one field that start at 0, and end higher and higher | 0.1 s for 2,000, and 27 s for 3,000 |
 
 If strangers write the patterns, or a reload mustn't stall, call `compile` with `tasks.isolated`, and limit both its time and its memory.
 
@@ -152,4 +150,5 @@ Most of these are compared with a plain model that reads a bit at a time, on ran
 - src/meaning.stet agrees with the model, which shares no code with it.
 - The graph stays small, and a large part of a pattern is built only a few times.
 - A case that repeats, narrows or widens another's long choices is judged in good time.
+- Ranges that rise, fall, spread or slide in tiers take few probes each.
 - The built vector code gives the same answers with and without AVX-512 (test/dispatcher.sh).

@@ -52,7 +52,10 @@ pub fn Reporter.find_dead_cases(edit self, terms: Terms, graph: Graph) -> List<D
 
         @live.push(case)
       }
-      :hidden(hidden_by) => dead.push(DeadCase { case, hidden_by })
+      :hidden(hidden_by) => {
+        dead.push(DeadCase { case, hidden_by })
+        prober.dead.add(case)
+      }
     }
   }
 

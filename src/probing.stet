@@ -4,6 +4,10 @@
 // It keeps a box, which is a range for each scalar, and a record that's inside it. If an earlier
 // case wins that record, the winner's part of the box is cut away, and the pieces that are left are
 // tried in the same way. Pieces can multiply, so it gives up after a while.
+//
+// In a list of tiers, each winner cuts away only a little more than the last. So now and then it
+// looks for a later term that has all of the winner's part, and cuts that away instead. It also
+// tries the box's highest corner once, which is often beyond all the earlier cases.
 
 import ./graph { Graph }
 import ./section { Section }
@@ -11,6 +15,15 @@ import ./terms { Range, Terms, Test }
 
 // How many records are tried for each case.
 pub const most_probes = 2000
+
+// Most cases take fewer probes than this, and never look for a wider term.
+const probes_per_leap = 8
+
+// Several families of tiers may be shuffled together, so this many of the last cases are all tried.
+const recent_cases = 16
+
+// An example is easier to read if its values are low, so the highest corner isn't tried at once.
+const probes_before_top = 64
 
 pub type Verdict =
   | wins(List<u8>)      // This record matches the case, and no earlier one.
@@ -25,7 +38,10 @@ pub type Prober {
   record: List<u8>,
   trail: List<(u32, Range)> = [],  // What each scalar's range was before it was narrowed.
   blamed: List<u32> = [],          // The terms that cover the pieces so far.
+  pub dead: Set<Size> = Set(),     // These cases are never blamed.
+  probes: Int = 0,
   probes_left: Int = 0,
+  next_leap: Int = 0,  // The probe at which to look for a wider term.
   case: Size = 0,
 }
 
@@ -42,7 +58,7 @@ pub fn Prober.new(terms: Terms, graph: Graph) -> Prober {
 
 // Judges some terms as if they were a case at this position. Returns none if it can't tell.
 pub fn Prober.judge(edit self, case: Size, terms: Section, probes: Int) -> Verdict? {
-  (@case, @probes_left) = (case, probes)
+  (@case, @probes, @probes_left, @next_leap) = (case, 0, probes, probes_per_leap)
   @blamed.clear()
   var is_sure = true
   for term in terms.start..terms.end {
@@ -108,14 +124,21 @@ fn Prober.narrow_to_first_options(edit self, tests: Section) {
 fn Prober.probe(edit self) -> Finding {
   if @probes_left == 0 { return :unsure }
   @probes_left -= 1
-  winner = @graph.winner(@record) else return :won
-  if @terms.terms[winner].case >= @case { return :won }
+  @probes += 1
+  winner = @earlier_winner() else return :won
+  if @probes == probes_before_top and @wins_at_top() { return :won }
+
+  var rival = winner
+  if @probes >= @next_leap {
+    rival = @wider_term(winner) else winner
+    if rival == winner { @next_leap = @probes + probes_per_leap }
+  }
 
   (mark, first_blamed) = (@trail.size, @blamed.size)
-  @blamed.push(winner)
+  @blamed.push(rival)
 
   // allow(may-not-terminate): each call uses up a probe
-  finding = @probe_around(winner)
+  finding = @probe_around(rival)
   if finding is :won | :unsure { return finding }
   @widen(mark)
 
@@ -127,6 +150,54 @@ fn Prober.probe(edit self) -> Finding {
   }
 
   :covered
+}
+
+// Returns the term that wins the record, if it comes before the case.
+fn Prober.earlier_winner(self) -> u32? {
+  winner = try @graph.winner(@record)
+  if @terms.terms[winner].case < @case { winner } else { none }
+}
+
+// If the case wins the box's highest corner, the record is left there.
+fn Prober.wins_at_top(edit self) -> Bool {
+  mark = @trail.size
+  for number in 0..@box.size {
+    (side, scalar) = (@box[number], @terms.scalars.key_at(number))
+    is_active = scalar.depth == 0 or side.low > 0 or side.high < scalar.word.largest_value()
+    if is_active {
+      @narrow(u32(number), Range { low: side.high, high: side.high })
+    }
+  }
+
+  if @earlier_winner() is none { return true }
+  @widen(mark)
+  false
+}
+
+// Looks for a term that covers a winner's part of the box. It tries the recent cases, then the one
+// halfway back to the winner, and so on.
+fn Prober.wider_term(edit self, winner: u32) -> u32? {
+  tests = @terms.tests_of(winner)
+  if tests.any(test => test.kind is :choice) or @covers(winner) { return none }
+
+  mark = @trail.size
+  for test in tests {
+    (side, reach) = (@box[test.scalar], @reach(test) else panic("the graph and a term disagree"))
+    @narrow(test.scalar, Range { low: side.low, high: min(side.high, reach) })
+  }
+
+  case = @terms.terms[winner].case
+  position = winner - @terms.cases[case].start
+  var distance = @case - 1 - case, found: u32? = none
+  while distance > 0 and found is none {
+    own = @terms.cases[case + distance]
+    term = own.start + position
+    if term < own.end and @covers(term) and not @dead.has(case + distance) { found = term }
+    distance = if case + distance > @case - recent_cases { distance - 1 } else { distance / 2 }
+  }
+
+  @widen(mark)
+  found
 }
 
 // Tries the pieces of the box that a term leaves, where the term holds for the box's lowest corner.
