@@ -1,9 +1,10 @@
+import random
 import ./src/graph { Step }
 import ./src/lookup { Lookup }
 import ./src/word { Load }
 import ./tests/generator { Generator, Widths }
 import ./tests/model
-import ./tests/samples { body, message }
+import ./tests/samples { body, byte_fields, field, in_order, message, side_by_side, tagged_byte }
 import ./tests/surroundings { LargePart, Surrounding }
 
 // Returns all that a step's result can depend on.
@@ -41,6 +42,25 @@ fn load_of(lookup: Lookup) -> Load {
   Load { offset: lookup.load.offset, mask: u64(mask) }
 }
 
+// The record has to have at least eight bytes.
+fn steps_taken(graph: Graph, record: [u8]) -> List<Step> {
+  var node = graph.nodes[graph.root], steps = List<Step>()
+  loop {
+    steps.push(node.step)
+    passing = match node.step {
+      :branch(branch) => {
+        node = graph.nodes[graph.take_branch(branch, node.first, record)]
+        continue
+      }
+      :panel(panel) => graph.panels.first_passing(panel, record)
+      :sieve(number, _) => graph.sieves[number].first_passing(record)
+      :switch(number, _) => graph.switches[number].class(record)
+    }
+
+    node = graph.nodes[Size.of(graph.links[node.first + passing].node) else return steps]
+  }
+}
+
 // This is stronger than the answer being right. If contents were ever compared before their tag, or
 // along with it, some record's walk would look at an inactive alternative.
 test "no comparison looks at padding or an inactive alternative" (seed: Int, widths: Widths) {
@@ -52,20 +72,8 @@ test "no comparison looks at padding or an inactive alternative" (seed: Int, wid
     for _ in 0..20 {
       record = generator.record(layout, cases) + List.filled(8, u8(0))
       live = model.live_bits(layout, record)
-      var node = graph.nodes[graph.root]
-      loop {
-        for load in loads_of(graph, node.step) { expect load.from(live) == load.mask }
-        passing = match node.step {
-          :branch(branch) => {
-            node = graph.nodes[graph.take_branch(branch, node.first, record)]
-            continue
-          }
-          :panel(panel) => graph.panels.first_passing(panel, record)
-          :sieve(number, _) => graph.sieves[number].first_passing(record)
-          :switch(number, _) => graph.switches[number].class(record)
-        }
-
-        node = graph.nodes[Size.of(graph.links[node.first + passing].node) else break]
+      for step in steps_taken(graph, record) {
+        for load in loads_of(graph, step) { expect load.from(live) == load.mask }
       }
     }
   }
@@ -93,6 +101,50 @@ test "a large part of a pattern is built only a few times, whatever surrounds it
   var generator = Generator(seed, 0, :wide)
   for _ in 0..4 {
     record = generator.record(layout, cases)
+    expect matcher.run(record)?.case == model.first_match(layout, cases, record)
+  }
+}
+
+// What a case has beside its set of values, which could get the set copied.
+type Choice = of_tags | of_contents | of_fields | of_both
+
+fn Choice.beside(self, set: Pattern, edit rng: random.Rng, width: Size) -> Pattern {
+  kinds: Pattern = :one_of(rng.sample(List.filled_by(40, i => i), width).map(kind => {
+    :alternative("a{kind}", if self is :of_tags { :anything } else { :between(0, rng.below(255)) })
+  }))
+
+  fields = List.filled_by(width, i => field("f{i}", :equals(rng.below(256))))
+  match self {
+    :of_tags | :of_contents => in_order([set, kinds])
+    :of_fields => in_order([set, :anything, :one_of(fields)])
+    :of_both => in_order([set, kinds, :one_of(fields[..2])])
+  }
+}
+
+test "a run takes a few steps, however long the sets are that cases have beside a choice" (
+  seed: Int,
+  choice: Choice,
+  has_ranges: Bool,
+  is_nested: Bool,
+) {
+  var generator = Generator(seed, 0, :wide), rng = random.new(seed)
+  width = rng.between(2, 24)
+  size = rng.between(1000, 8000) / width
+  var cases = List.filled_by(40, _ => {
+    set: Pattern = :one_of(List.filled_by(size, _ => {
+      low = rng.below(1 << 31)
+      if has_ranges { :between(low, low + 9) } else { :equals(low) }
+    }))
+
+    choice.beside(set, edit rng, width)
+  })
+
+  if is_nested { cases = cases.chunks(2).map(pair => Pattern.one_of(pair)) }
+  layout = side_by_side([:integer(Integer { size: 4 }), tagged_byte(40), byte_fields(24)])
+  matcher = compile(layout, cases)
+  for _ in 0..4 {
+    record = generator.record(layout, cases)
+    expect steps_taken(matcher.graph, record).size <= 3
     expect matcher.run(record)?.case == model.first_match(layout, cases, record)
   }
 }
