@@ -109,6 +109,8 @@ All are from one x86-64 core with AVX-512. With only AVX2, the dispatcher is abo
 
 Two shapes are slow to run. A sieve looks up its fields even if its first case wins, so 2,000 cases that each test their own field take 2.5 to 7 µs. And cases whose `one_of`s span several fields may be tried one after another, which took 5 µs for 300 of them. That happens if they have more than 64 combinations, or if a large part would be copied to each.
 
+A long set of values, such as a case's senders, is the exception. If many cases have one beside a choice, it's copied to each option, up to about six million copied values for the whole list. So 500 cases with 500 senders each run fast with 20 kinds of message each, but are tried one after another with 40.
+
 Exact reports are as hard as SAT, so some lists of cases are slow to compile, above all when overlapping cases cover nearly every record. They can also take cubic time in thousands of cases.
 
 | Cases | Compiling |
@@ -149,6 +151,7 @@ Most of these are compared with a plain model that reads a bit at a time, on ran
 - No step on the way to the winner depends on padding or an inactive alternative.
 - src/meaning.stet agrees with the model, which shares no code with it.
 - The graph stays small, and a large part of a pattern is built only a few times.
+- A run takes a few steps when many cases have long sets of values beside a choice.
 - A case that repeats, narrows or widens another's long choices is judged in good time.
 - Ranges that rise, fall, spread or slide in tiers take few probes each.
 - The built vector code gives the same answers with and without AVX-512 (test/dispatcher.sh).

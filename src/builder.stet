@@ -16,12 +16,17 @@ import ./ranks { is_rising }
 import ./section { Section }
 import ./sieve { most_terms }
 import ./sieve_maker { SieveMaker }
+import ./spare { Spare, fair_price }
 import ./terms { Range, Terms, Test, is_in }
 import ./word { Word }
 
 part leaves, splitting, switches, weights, proofs/builder
 
-const starting_allowance = 4.0
+// A list that has already been multiplied out far beyond the usual limits gets less, or the two
+// would compound.
+fn starting_allowance(terms: Terms) -> F64 {
+  if terms.spare.is_much_used() { 1.5 } else { 4.0 }
+}
 
 // Rows are listed in the order of their answers. `tags` are those that the term is still waiting
 // for. A row's target goes on to search every other group that could still hold a lower answer. The
@@ -45,6 +50,7 @@ type Builder {
   tags: List<Test>,
   summaries: List<Summary>,
   out: Decisions,
+  spare: Spare,
   built: Map<Question, Target> = Map(),
   exits: Map<Target, u32> = Map(),
   sieve_maker: SieveMaker = SieveMaker(),
@@ -81,7 +87,7 @@ pub fn build_all(terms: Terms, lists: [List<Section>]) -> (Decisions, List<u32>)
   }
 
   (summaries, tags) = summarize(terms)
-  var builder = Builder { terms, tags, summaries, out: Decisions(terms.sample) }
+  var builder = Builder { terms, tags, summaries, out: Decisions(terms.sample), spare: terms.spare }
   var roots = List<u32>()
   for done, list in lists {
     invariant identical(builder.terms, terms) and roots.size == done
@@ -124,7 +130,7 @@ fn Builder.root_for(edit self, list: [Section]) -> u32 {
   proof ranked_pick(rows, Target {}, @terms, @tags, @out.outcomes)
   spec answer = @outcome(@pick(rows, Target {}))
   prove is_first(@terms, list, answer)
-  @decision_for(@first_of(rows, Target {}, starting_allowance))
+  @decision_for(@first_of(rows, Target {}, starting_allowance(@terms)))
 }
 
 // Also returns the tags that the summaries refer to.
@@ -230,8 +236,9 @@ fn Builder.awaited(self, row: Row, scalar: u32) -> Section? {
 }
 
 // The rows that are waiting for a tag, by each value that they allow and then their position, and
-// the positions of the others. `growth` is the factor by which a branch would multiply them.
-type Census { testers: List<(u64, Size)>, others: List<Size>, growth: F64 }
+// the positions of the others. `growth` is the factor by which a branch would multiply them, and
+// `added` is the weight that they'd gain.
+type Census { testers: List<(u64, Size)>, others: List<Size>, growth: F64, added: Int }
 
 fn Builder.census(self, rows: [Row], scalar: u32) -> Census {
   claim @are_testers(result.testers, rows, rows.size, scalar) and are_sorted(result.testers)
@@ -278,7 +285,7 @@ fn Builder.census(self, rows: [Row], scalar: u32) -> Census {
   lists = testers.chunks_by(tester => tester.0).size + 1
   weight_after = testers_weight + others_weight * lists + @bulk_after_branch(rows, testers, others)
   growth = max(F64(weight_after) / F64(weight_before), 1.0)
-  Census { testers, others, growth }
+  Census { testers, others, growth, added: weight_after - weight_before }
 }
 
 fn Builder.branch(edit self, rows: [Row], scalar: u32, fallback: Target, allowance: F64) -> Target {
@@ -287,8 +294,12 @@ fn Builder.branch(edit self, rows: [Row], scalar: u32, fallback: Target, allowan
   proved require @can_ask(rows, fallback)
   claim @leads(old self, result, wanted)
 
-  Census { testers, others, growth } = @census(rows, scalar)
-  if growth > allowance and rows.size > 1 { return @divide(rows, scalar, fallback, allowance) }
+  Census { testers, others, growth, added } = @census(rows, scalar)
+  if growth > allowance and rows.size > 1 {
+    // Rows that all test the tag would be cut in half again and again, until each was tried alone.
+    is_paid_for = others.is_empty() and @pay_for_sets(rows, testers.size, added)
+    if not is_paid_for { return @divide(rows, scalar, fallback, allowance) }
+  }
 
   remaining = max(allowance / growth, 1.0)
   otherwise = @decide_group(rows, [], others, fallback, remaining, proof_only(scalar))

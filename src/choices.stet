@@ -4,7 +4,8 @@ part of lowering
 
 // Terms run faster than a choice inside one does. But multiplying them out copies tests, so it's
 // only done if several choices make at most `most_terms`, and if that copies about `short_term`
-// tests to each, give or take `spare_tests` in all.
+// tests to each, give or take `spare_tests` in all. Long sets of values may also be paid for
+// from the list's spare room.
 const most_terms = 64
 const short_term = 16
 const spare_tests = 128
@@ -220,7 +221,7 @@ fn Lowering.close(edit self, mark: Mark, marked: ProofOnly<Lowering>) {
     @closed.extend(only.of(@out.terms))
     @out.terms.truncate(only.start)
     proof terms_stay_new(moved, old @out, @out, only.start, only.start)
-  } else if choices.size > 0 and (product <= 1 or (are_few and @copies_little(mark, product))) {
+  } else if choices.size > 0 and (product <= 1 or (are_few and @can_copy(mark, product))) {
     proof some_combination_holds(@out, tests, marked.out.terms.size)
     for combination in 0..product {
       invariant @tests == old @tests and @out.terms == old @out.terms and @out.extends(old @out)
@@ -253,14 +254,21 @@ fn Lowering.close(edit self, mark: Mark, marked: ProofOnly<Lowering>) {
   proof all_are_kept(old @out, @out)
 }
 
-// Whether it's cheap to multiply the tests since a mark out into this many terms.
-fn Lowering.copies_little(self, mark: Mark, term_count: Int) -> Bool {
-  added = @tests[mark.tests..].sum(test => {
-    uses = if test.kind is :choice { term_count / test.options.size() } else { term_count }
-    (uses - 1) * @out.cost(test)
-  })
+// Whether to multiply the tests since a mark out into this many terms. It pays for that if need be.
+fn Lowering.can_copy(edit self, mark: Mark, term_count: Int) -> Bool {
+  free = term_count * short_term + spare_tests
+  price = @added_cost(mark, term_count, :in_full)
+  if price <= free { return true }
+  if @added_cost(mark, term_count, :as_one) > free { return false }
+  @prices.push(price)
+  price <= @highest_price and @out.spare.pay(price)
+}
 
-  added <= term_count * short_term + spare_tests
+fn Lowering.added_cost(self, mark: Mark, term_count: Int, sets: Sets) -> Int {
+  @tests[mark.tests..].sum(test => {
+    uses = if test.kind is :choice { term_count / test.options.size() } else { term_count }
+    (uses - 1) * @out.cost(test, sets)
+  })
 }
 
 // The order counts too, since `align_captures` may have changed it.

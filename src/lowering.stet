@@ -10,9 +10,10 @@ import ./numbering { number_in }
 import ./parts { Part, Parts }
 import ./pattern { BadPattern, Pattern, PatternProblem }
 import ./section { Section }
+import ./spare
 import ./terms {
-  Range, Scalar, Term, Terms, Test, TestKind, all_are_kept, extensions_combine, is_in, join_from,
-  term_is_kept, tests_are_kept,
+  Range, Scalar, Sets, Term, Terms, Test, TestKind, all_are_kept, extensions_combine, is_in,
+  join_from, term_is_kept, tests_are_kept,
 }
 import ./word { low_bits, padded, word_size }
 
@@ -25,6 +26,8 @@ pub type Lowering {
   captures: List<Capture> = [],
   closed: List<Term> = [],  // The terms so far of each `one_of` that's being lowered.
   mentions: Int = 0,        // How many `fields` patterns have been met.
+  highest_price: Int,       // The most that's paid to copy one pattern's long sets.
+  prices: List<Int> = [],   // What that would cost for each pattern that has them.
 }
   claim scalars_are_right(@parts.parts, @out.scalars, @out.sample)
 
@@ -57,10 +60,31 @@ pub fn lower(
       and stand_for(result.out, layout, cases)
   }
 
+  // What's worth copying depends on the whole list, so one with long sets may be lowered twice.
+  thrifty = lower_at(0, layout, cases, record)
+  highest_price = spare.highest_price(thrifty.prices) else return thrifty
+  lower_at(highest_price, layout, cases, record)
+}
+
+fn lower_at(
+  highest_price: Int,
+  layout: Layout,
+  cases: [Pattern],
+  record: ProofOnly<List<u8>>,
+) -> Lowering fails BadPattern {
+  from layout
+  proved require layout.is_valid()
+  claim if succeeds {
+    result.is_ready()
+      and result.out.sample == padded(record, layout.size())
+      and stand_for(result.out, layout, cases)
+  }
+
   sample: ProofOnly<List<u8>> = proof_only(padded(record, layout.size()))
   var lowering = Lowering {
     parts: Parts(layout),
     out: Terms { record_size: layout.size(), sample },
+    highest_price,
   }
 
   for i, pattern in cases {

@@ -3,6 +3,7 @@
 
 import ./captures { Capture }
 import ./section { Section }
+import ./spare { Spare }
 import ./word { Word }
 
 part proofs/terms
@@ -96,6 +97,7 @@ pub data Terms {
   terms: List<Term> = [],
   names: Set<Text> = Set(),
   capture_lists: Set<List<Capture>> = Set(),
+  spare: Spare = Spare(),  // What's left once the terms have been made.
 }
 
 pub fn Terms.tests_of(self, term: Size) -> [Test] { @terms[term].tests.of(@tests) }
@@ -109,12 +111,18 @@ pub fn Terms.ranges_of(self, test: Test) -> [Range] {
 // A test costs about as much again to build for each this many of its ranges.
 const ranges_per_test = 8
 
+// How a set of values is counted.
+pub type Sets = in_full | as_one
+
 // Returns how many plain tests would cost as much to build as this one, with all that it holds.
-pub fn Terms.cost(self, test: Test) -> Int {
-  if test.kind is not :choice { return test.options.size().ceil_div(ranges_per_test) }
+pub fn Terms.cost(self, test: Test, sets: Sets = :in_full) -> Int {
+  if test.kind is not :choice {
+    return if sets is :as_one { 1 } else { test.options.size().ceil_div(ranges_per_test) }
+  }
 
   // allow(may-not-terminate): a choice only refers to earlier terms
-  test.options.of(@terms).sum(term => max(term.tests.of(@tests).sum(inner => @cost(inner)), 1))
+  test.options.of(@terms)
+    .sum(term => max(term.tests.of(@tests).sum(inner => @cost(inner, sets)), 1))
 }
 
 pub fn Terms.word(self, scalar: Size) -> Word { @scalars.key_at(scalar).word }

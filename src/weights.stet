@@ -38,3 +38,14 @@ fn Builder.bulk_after_branch(self, rows: [Row], testers: [(u64, Size)], others: 
   groups.sum(group => group.sum(at => @bulk(rows[at])))
     + (groups.size + 1) * others.sum(at => @bulk(rows[at]))
 }
+
+// Pays for a branch that makes `copies` rows of these, if enough of them have long sets of values.
+fn Builder.pay_for_sets(edit self, rows: [Row], copies: Int, added_weight: Int) -> Bool {
+  count = rows.count(row => @summaries[row.term].has_long_set())
+  price = added_weight + free_tests * (copies - rows.size)
+  price <= count * fair_price(count) and @spare.pay(price)
+}
+
+fn Summary.has_long_set(self) -> Bool {
+  not @has_choices and @bulk > max(Int(@value_count) - free_tests, 0)
+}
