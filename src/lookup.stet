@@ -56,7 +56,7 @@ pub fn Classifier.last_class(self) -> Int {
   match self {
     :byte(classes) => classes.last
     :ruler(ruler) => ruler.highest_rank()
-    :constants(table) => table.key_count
+    :constants(table) => table.class_count
     :narrow(ladder, _) => ladder.value.count
     :wide(ladder) => ladder.value.count
     :search(ends) => ends.size

@@ -10,6 +10,9 @@ import ./word { Load, Word, byte_at, byte_has_value, word_size }
 
 part proofs/sieve_maker
 
+// With more constants than this, those that suit the same terms share a bitmap.
+const many_constants = 4096
+
 // The term at a position in the sieve holds a scalar to some ranges.
 type Use { position: u32, ranges: Section }
 
@@ -215,7 +218,7 @@ fn Column.constant_layer(self) -> Layer? {
     }
   }
 
-  table = try Table.of(keys.keys())
+  var table = try Table.of(keys.keys())
   spec before = bitmaps
   bitmaps.extend(indifferent)
   spec class = keys.position(bits) else keys.size
@@ -228,11 +231,49 @@ fn Column.constant_layer(self) -> Layer? {
     is_set(bitmaps, @stride * class, position) == @suits(position)
   }
 
-  spec whole = bitmaps
+  if keys.size > many_constants {
+    share_bitmaps(edit table, edit bitmaps, @stride, proof_only(bits))
+  }
+
+  spec (whole, own) = (bitmaps, table.find(bits))
   layer = Layer(Lookup(@word.as_load(), :constants(table)), bitmaps, @stride)
-  prove layer.lookup.class_in(@sample) == class
-  proof bitmap_is_kept(whole, layer.bitmaps, @stride * class, @stride)
+  prove layer.lookup.class_in(@sample) == own
+  proof bitmap_is_kept(whole, layer.bitmaps, @stride * own, @stride)
   layer
+}
+
+// Merges the classes whose bitmaps are equal, unless too few are. `key` is the sample's.
+fn share_bitmaps(edit table: Table, edit bitmaps: List<u64>, stride: Size, key: ProofOnly<u64>) {
+  proved require stride > 0, stride * table.find(key) + stride <= bitmaps.size
+  claim stride * table.find(key) + stride <= bitmaps.size
+  claim every position in 0..64 * stride {
+    is_set(bitmaps, stride * table.find(key), position)
+      == is_set(old bitmaps, stride * (old table).find(key), position)
+  }
+
+  var distinct = Set<List<u64>>(), shared = List<u64>(), merged = List<u32>()
+  spec own = Int(table.find(key))
+  spec wanted = copy bitmaps[stride * own..stride * own + stride]
+  for class in 0..table.class_count {
+    invariant merged.size == class and shared.size == stride * distinct.size
+    invariant if distinct.position(wanted) is some(at) { has_bitmap(shared, stride * at, wanted) }
+    invariant class <= own or distinct.position(wanted) == Int(merged[own])
+
+    bitmap = bitmaps[stride * class..stride * class + stride]
+    number = distinct.position(bitmap) else distinct.size
+    if number == distinct.size {
+      if 4 * number > table.class_count { return }
+      distinct.add(copy bitmap)
+      shared.extend(bitmap)
+    }
+
+    merged.push(u32(number))
+  }
+
+  shared.extend(bitmaps[stride * table.class_count..])
+  (table, bitmaps) = (table.with_classes(merged, u32(distinct.size)), shared)
+  proof bitmap_is_found(old bitmaps, stride * own, wanted)
+  proof bitmap_is_found(bitmaps, stride * table.find(key), wanted)
 }
 
 // Whether the bitmap for the sample's value has a term, or would start out with it.

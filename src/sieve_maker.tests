@@ -54,3 +54,31 @@ test "bunched ranges are found by a ladder, or by a search if they're too many" 
     }
   }
 }
+
+test "constants that suit the same terms share a bitmap" {
+  // Each set shares half of its values with the next, and the last term takes anything.
+  sets =
+    List.filled_by(100, case => Pattern.one_of(List.filled_by(100, i => :equals(50 * case + i))))
+  terms = lower(:integer(Integer { size: 8 }), sets + [Pattern.anything]).out
+  var maker = SieveMaker()
+  sieve = maker.make(terms, List.filled_by(101, term => u32(term)))
+  expect sieve.layers[0].lookup.last_class == 101
+  for value in 0..5100 {
+    expected = if value < 5050 { max(value / 50 - 1, 0) } else { 100 }
+    expect sieve.first_passing(u64(value).le_bytes()) == expected
+  }
+}
+
+test "constants that all suit different terms keep their own bitmaps" {
+  values = List.filled_by(1 << 13, value => value)
+  sets = List.filled_by(13, bit => {
+    Pattern.one_of(values.filter(value => (value >> bit) & 1 == 1).map(value => :equals(value)))
+  })
+
+  terms = lower(:integer(Integer { size: 8 }), sets).out
+  var maker = SieveMaker()
+  sieve = maker.make(terms, List.filled_by(13, term => u32(term)))
+  for value in values {
+    expect sieve.first_passing(u64(value).le_bytes()) == min(u64(value).trailing_zeros(), 13)
+  }
+}

@@ -3,7 +3,7 @@
 // A case whose set isn't copied has to be tried by itself. That costs a run little if such cases
 // are few, so the more of them there are, the more each may copy. A price is a `Terms.cost`.
 
-// This is about six million values, or 300 MB, for a whole list.
+// This is about six million values, or 250 MB, for a whole list.
 const most_copied = 800_000
 const price_per_case = 128
 
