@@ -22,8 +22,8 @@ fn both(take first: Pattern, take second: Pattern) -> Pattern {
   :fields([("f0", first), ("f1", second)])
 }
 
-fn either(pattern: Pattern) -> Pattern {
-  :one_of([:fields([("f0", pattern)]), :fields([("f1", pattern)])])
+fn either(take pattern: Pattern) -> Pattern {
+  :one_of([:fields([("f0", copy pattern)]), :fields([("f1", pattern)])])
 }
 
 fn addresses(edit rng: random.Rng, count: Size) -> Pattern {
@@ -51,4 +51,31 @@ pub fn connections(edit rng: random.Rng, count: Size, hosts: Size) -> Rules {
   rules(layout, List.filled_by(count, _ => {
     both(either(addresses(edit rng, hosts)), either(:equals(rng.below(1024))))
   }))
+}
+
+// Every record has a large byte, or else two small ones that are equal. So the catch-all at the end
+// can't win, but a search has to try every way to keep the bytes apart.
+pub fn pigeonholes(fields: Size) -> Rules {
+  small = fields - 1
+  var cases = List.filled_by(fields, i => Pattern.fields([("f{i}", :between(small, 255))]))
+  for i in 0..fields {
+    for j in i + 1..fields {
+      for v in 0..small { cases.push(:fields([("f{i}", :equals(v)), ("f{j}", :equals(v))])) }
+    }
+  }
+
+  rules(record_of(List.filled(fields, little(1))), cases + [Pattern.anything])
+}
+
+// Tests `width` of some 16-bit readings, each with an upper or a lower limit.
+fn alarm(edit rng: random.Rng, width: Size, readings: Size) -> Pattern {
+  :fields(rng.sample(List.filled_by(readings, i => "f{i}"), width).map(name => {
+    limit = rng.below(65_536)
+    (name, if rng.chance(0.5) { Pattern.between(0, limit) } else { :between(limit, 65_535) })
+  }))
+}
+
+pub fn alarms(edit rng: random.Rng, count: Size, width: Size, readings: Size) -> Rules {
+  cases = List.filled_by(count, _ => alarm(edit rng, width, readings))
+  rules(record_of(List.filled(readings, little(2))), cases)
 }
