@@ -2,7 +2,7 @@
 
 import random
 import rawmatch { Alternative, Field, Integer, Layout, Pattern, Record, Union }
-import /bench/dispatcher/traffic { Rules, little }
+import /bench/dispatcher/traffic { Rules, flag, little }
 
 fn rules(take layout: Layout, take cases: List<Pattern>) -> Rules {
   Rules { layout, cases, strays: [:anything] }
@@ -60,7 +60,9 @@ pub fn pigeonholes(fields: Size) -> Rules {
   var cases = List.filled_by(fields, i => Pattern.fields([("f{i}", :between(small, 255))]))
   for i in 0..fields {
     for j in i + 1..fields {
-      for v in 0..small { cases.push(:fields([("f{i}", :equals(v)), ("f{j}", :equals(v))])) }
+      for v in 0..small {
+        cases.push(:fields([("f{i}", :equals(v)), ("f{j}", :equals(v))]))
+      }
     }
   }
 
@@ -78,4 +80,27 @@ fn alarm(edit rng: random.Rng, width: Size, readings: Size) -> Pattern {
 pub fn alarms(edit rng: random.Rng, count: Size, width: Size, readings: Size) -> Rules {
   cases = List.filled_by(count, _ => alarm(edit rng, width, readings))
   rules(record_of(List.filled(readings, little(2))), cases)
+}
+
+// Each case has a few alarms for each of three machines, and needs one to go off on all of them.
+pub fn choices(edit rng: random.Rng, count: Size, options: Size) -> Rules {
+  cases = List.filled_by(count, _ => Pattern.fields(List.filled_by(3, machine => {
+    ("f{machine}", Pattern.one_of(List.filled_by(options, _ => alarm(edit rng, 3, 6))))
+  })))
+
+  rules(record_of(List.filled(3, record_of(List.filled(6, little(2))))), cases)
+}
+
+// Each case tests three flags.
+pub fn flags(edit rng: random.Rng, count: Size, flag_count: Size) -> Rules {
+  names = List.filled_by(flag_count, i => "f{i}")
+  cases = List.filled_by(count, _ => {
+    Pattern.fields(rng.sample(names, 3).map(name => (name, Pattern.equals(rng.below(2)))))
+  })
+
+  rules(record_of(List.filled(flag_count, flag(0))), cases)
+}
+
+pub fn tiers(count: Size) -> Rules {
+  rules(little(4), List.filled_by(count, i => :between(0, 10 * (i + 1))))
 }
