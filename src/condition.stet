@@ -4,6 +4,7 @@
 // A scalar inside an alternative is only mentioned in the `then` of a check of that alternative's
 // tag. So whatever a condition is waiting for is active, and no two such scalars share a bit.
 
+import ./budget { Budget }
 import ./section { Section }
 import ./terms { Scalar, Terms, Test }
 
@@ -18,8 +19,9 @@ pub type Formula = check(Check) | all_of(List<Condition>) | any_of(List<Conditio
 // Holds if the scalar is from `low` to `high`, and `then` holds too.
 pub data Check { scalar: Scalar, low: u64, high: u64, then: Condition = yes } where low <= high
 
-// A condition's index is its formula's position here. The value is its weight.
-pub type Conditions { formulas: Map<Formula, Int> }
+// A condition's index is its formula's position here. The value is its weight. All work on the
+// conditions is charged to the budget, but only a sweep or a search stops once that's spent.
+pub type Conditions { formulas: Map<Formula, Int>, pub budget: Budget = Budget(none) }
 
 pub fn Conditions.new() -> Conditions {
   Conditions { formulas: Map.of_pairs([(Formula.any_of([]), 0), (Formula.all_of([]), 0)]) }
@@ -31,6 +33,11 @@ pub fn Conditions.formula(self, condition: Condition) -> read Formula {
 
 // Returns how many checks a condition has.
 pub fn Conditions.weight(self, condition: Condition) -> Int { @formulas.value_at(condition.index) }
+
+// Pays for going once through a condition, and says whether there was enough left.
+pub fn Conditions.affords_pass(edit self, condition: Condition) -> Bool {
+  @budget.affords(2 + 8 * @weight(condition))
+}
 
 // Whether a condition tests a scalar without first testing some tag that encloses it.
 pub fn Conditions.is_waiting_for(self, condition: Condition, scalar: Scalar) -> Bool {
@@ -229,5 +236,10 @@ fn put_in_order(edit parts: List<Condition>) {
 }
 
 fn Conditions.intern(edit self, formula: Formula, weight: Int) -> Condition {
-  Condition { index: @formulas.position_or_insert(formula, weight) }
+  size = if formula is :all_of(parts) | :any_of(parts) { parts.size } else { 0 }
+  known = @formulas.size
+  index = @formulas.position_or_insert(formula, weight)
+  @budget.spend(20 + 4 * size)
+  if index == known { @budget.keep(150 + 12 * size) }
+  Condition { index }
 }

@@ -143,7 +143,7 @@ fn Reporter.search(edit self, terms: Terms, own: Section, record_size: Size) -> 
   conditions.add_constants(condition, edit constants)
   var obstacles: List<Condition> = [conditions.opposite(conditions.given(condition, constants))]
   for earlier in @of_live { obstacles.push(conditions.given(earlier, constants)) }
-  match avoid_all(edit conditions, obstacles) {
+  match avoid_all(edit conditions, obstacles) else panic("the budget has no limit") {
     :avoided(values) => {
       var record = List.filled(record_size, u8(0))
       for scalar, value in constants { scalar.word.store(edit record, value) }

@@ -7,6 +7,7 @@
 // first tries each option of the case that's being judged, and so soon sees that an earlier case
 // has the same ones. Either can be far slower, so they take longer and longer turns.
 
+import ./budget { Budget }
 import ./condition { Condition, Conditions, yes }
 import ./sweep { Remainder, Sweep }
 import ./terms { Scalar }
@@ -20,11 +21,17 @@ pub type Finding =
 
 // The first condition should be the opposite of the case that's being judged, which only affects
 // the order of the search. `patience` is how many dead ends it meets in its first turn.
+//
+// Returns none if the conditions' budget runs out. Whatever was found by then is thrown away, so
+// the steps below can just stop.
 pub fn avoid_all(
   edit conditions: Conditions,
   listed: [Condition],
   patience: Int = few_dead_ends,
-) -> Finding {
+) -> Finding? {
+  claim conditions.budget.limit == old conditions.budget.limit
+  claim (result is none) == conditions.budget.is_spent()
+
   remainders = List.filled_by(listed.size, i => Remainder { index: i, condition: listed[i] })
   var dead_ends = DeadEnds { limit: patience }, by_options = false
 
@@ -32,6 +39,7 @@ pub fn avoid_all(
   loop {
     is_own = List.filled_by(listed.size, i => by_options and i == 0)
     finding = avoid(edit conditions, remainders, is_own, edit dead_ends)
+    if conditions.budget.is_spent() { return none }
     if not dead_ends.is_full() { return finding }
     by_options = not by_options
     dead_ends.limit = 2 * dead_ends.limit + few_dead_ends
@@ -53,7 +61,9 @@ fn avoid(
   edit dead_ends: DeadEnds,
 ) -> Finding {
   // With nothing to blame, no caller tries another value.
-  if dead_ends.is_full() { return :covered([]) }
+  if dead_ends.is_full() or not conditions.budget.affords(100 + 5 * remainders.size) {
+    return :covered([])
+  }
 
   var parts = List<Condition>(), sources = List<Int>()
   for remainder in remainders {
@@ -68,14 +78,23 @@ fn avoid(
   }
 
   if parts.is_empty() { return :avoided([]) }
+  conditions.budget.spend(2 * parts.size)
   if not dead_ends.blame.has(parts) {
+    if not parts.all(part => conditions.affords_pass(part)) { return :covered([]) }
     is_own_part = sources.map(index => is_own[index])
+    held = conditions.budget.held
+    conditions.budget.hold(1000 + 100 * parts.size)
 
     // allow(may-not-terminate): each level leaves fewer checks
-    match take explore(edit conditions, parts, is_own_part, edit dead_ends) {
+    finding = explore(edit conditions, parts, is_own_part, edit dead_ends)
+    conditions.budget.release_to(held)
+    match take finding {
       :avoided(values) => return :avoided(values)
       :covered(_) if dead_ends.is_full() => return :covered([])
-      :covered(blamed) => dead_ends.blame[parts] = blamed
+      :covered(blamed) => {
+        conditions.budget.keep(100 + 8 * (parts.size + blamed.size))
+        dead_ends.blame[parts] = blamed
+      }
     }
   }
 
@@ -120,7 +139,7 @@ fn is_tangled(edit conditions: Conditions, part: Condition) -> Bool {
   if not failures.all(each => conditions.is_waiting_for(each, scalar)) { return true }
 
   var sweep = Sweep(edit conditions, [part], scalar), seen = Set<Condition>(), weight = 0
-  while sweep.advance() {
+  while sweep.advance(edit conditions.budget) {
     if sweep.remainders is [left] and seen.add(left.condition) {
       weight += conditions.weight(left.condition)
       if weight > conditions.weight(part) { return true }
@@ -154,6 +173,7 @@ fn try_options(
     :covered(culprits) = finding else return finding
     if not culprits.has(choice) { return finding }
     blamed.extend(culprits)
+    if not conditions.budget.affords(others.size * culprits.size / 8) { return :covered([]) }
     suspects = others.filter(other => culprits.has(other.index))
   }
 
@@ -171,6 +191,7 @@ fn try_option(
   bounds = conditions.bounds_outside(option.condition)
   var left: List<Remainder> = [option], changed = Set<Int>()
   for other in others {
+    if not conditions.affords_pass(other.condition) { return :covered([]) }
     condition = conditions.within(other.condition, bounds)
     if condition != other.condition { changed.add(other.index) }
     left.push(Remainder { ..other, condition })
@@ -203,7 +224,7 @@ fn try_values(
 
   var options = Map<List<Remainder>, u64>(), blamed = Set<Int>()
   var sweep = Sweep(edit conditions, waiting.map(index => parts[index]), scalar)
-  while sweep.advance() {
+  while sweep.advance(edit conditions.budget) {
     if sweep.remainders.first_where(each => each.condition == yes) is some(met) {
       // The fewer conditions are blamed, the more options their failure rules out.
       is_explained =
@@ -211,7 +232,11 @@ fn try_values(
       if not is_explained { blamed.add(waiting[met.index]) }
     } else {
       left = sweep.remainders.map(each => Remainder { ..each, index: waiting[each.index] })
-      if not options.has(left) { options[left] = sweep.low }
+      conditions.budget.spend(3 * left.size)
+      if not options.has(left) {
+        conditions.budget.hold(100 + 16 * left.size)
+        options[left] = sweep.low
+      }
     }
   }
 
@@ -221,7 +246,7 @@ fn try_values(
   // Each of these is a part of some option that was enough to make it fail.
   var fatal = List<List<Remainder>>()
   for (left, value) in easiest_first {
-    if fatal.any(part => part.all(remainder => left.has(remainder))) { continue }
+    if fatal.any(part => has_all(left, part, edit conditions.budget)) { continue }
     match take avoid(edit conditions, left + copy unaffected, is_own, edit dead_ends) {
       :avoided(values) => return :avoided(values + [(scalar.word, value)])
       :covered(culprits) => {
@@ -237,4 +262,8 @@ fn try_values(
   }
 
   :covered(blamed.keys())
+}
+
+fn has_all(left: [Remainder], part: [Remainder], edit budget: Budget) -> Bool {
+  part.all(remainder => budget.affords(1 + left.size / 8) and left.has(remainder))
 }

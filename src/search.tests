@@ -24,7 +24,7 @@ test "either answer stands up to trying every value" (cubes: List<Cube>) {
     conditions.all_of(flags)
   })
 
-  match avoid_all(edit conditions, listed) {
+  match try avoid_all(edit conditions, listed) {
     :avoided(values) => {
       var record = [u8(0); 8]
       for (word, value) in values { word.store(edit record, value) }
@@ -71,7 +71,7 @@ test "either answer about ranges stands up to trying every value" (seed: Int) {
       })
     })))
 
-    match avoid_all(edit conditions, listed) {
+    match try avoid_all(edit conditions, listed) {
       :avoided(values) => {
         var record = [u8(0); 8]
         for (word, value) in values { word.store(edit record, value) }
@@ -126,7 +126,7 @@ test "either answer about a case's options stands up to trying every value" (see
     var listed =
       List.filled_by(rng.between(2, 12), _ => any_condition(edit conditions, edit rng, 3))
     if rng.chance(0.7) { listed[0] = conditions.opposite(listed[0]) }
-    match avoid_all(edit conditions, listed, round % 3) {
+    match try avoid_all(edit conditions, listed, round % 3) {
       :avoided(values) => {
         var record = rng.bytes(8)
         for (word, value) in values { word.store(edit record, value) }
@@ -136,5 +136,23 @@ test "either answer about a case's options stands up to trying every value" (see
         expect blamed.any(i => holds(conditions, listed[i], u8(bits)))
       }
     }
+  }
+}
+
+test "a search that's short of steps gives up, and never gives another answer" (seed: Int) {
+  var rng = random.new(seed), conditions = Conditions.new()
+  var listed = List.filled_by(rng.between(2, 12), _ => any_condition(edit conditions, edit rng, 3))
+  listed[0] = conditions.opposite(listed[0])
+  conditions.budget.renew(none)
+  patience = rng.below(3)
+
+  var unlimited = copy conditions
+  exact = avoid_all(edit unlimited, listed, patience)
+  needed = unlimited.budget.spent
+  for limit in [rng.below(needed), rng.below(needed), needed, needed + 1] {
+    var limited = copy conditions
+    limited.budget.renew(limit)
+    expect avoid_all(edit limited, listed, patience) == if limit > needed { exact } else { none }
+    expect limited.budget.spent <= limit + 20_000
   }
 }

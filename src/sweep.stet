@@ -2,6 +2,7 @@
 // value is known. It stops only where a condition changes, so a 64-bit scalar costs no more than a
 // flag does.
 
+import ./budget { Budget }
 import ./condition { Condition, Conditions, no, yes }
 import ./terms { Scalar }
 
@@ -30,17 +31,21 @@ pub fn Sweep.new(
 ) -> Sweep {
   var remainders = List<Remainder>(), changes = List<Change>()
   for index, condition in swept {
+    if not conditions.affords_pass(condition) { break }
+
     // allow(may-not-terminate): it only sweeps again for a part of the condition
     at_zero = add_changes(edit conditions, condition, index, scalar, edit changes)
     if at_zero != omitted { remainders.push(Remainder { index, condition: at_zero }) }
   }
 
+  conditions.budget.spend(20 * changes.size)
   changes.sort_by(change => ~change.at)
   Sweep { remainders, omitted, largest: scalar.word.largest_value(), changes }
 }
 
-// Moves to the next range, or returns false if there's none.
-pub fn Sweep.advance(edit self) -> Bool {
+// Moves to the next range, or returns false if there's none. It also stops once the budget is
+// spent, and the ranges so far may then be wrong.
+pub fn Sweep.advance(edit self, edit budget: Budget) -> Bool {
   if @has_started {
     if @high == @largest { return false }
     @low = @high + 1
@@ -48,12 +53,15 @@ pub fn Sweep.advance(edit self) -> Bool {
 
   @has_started = true
   while @changes.last() is some(change) and change.at == @low {
+    if not budget.affords(5 + @remainders.size / 32) { return false }
     @apply(change.remainder)
     _ = @changes.pop()
   }
 
   @high = if @changes.last() is some(next) { next.at - 1 } else { @largest }
-  true
+
+  // This is for the caller, who reads the remainders.
+  budget.affords(10 + @remainders.size)
 }
 
 fn Sweep.apply(edit self, remainder: Remainder) {
@@ -91,7 +99,7 @@ fn add_changes(
       needs_all = formula is :all_of(_)
       var inner = Sweep(edit conditions, parts, scalar, if needs_all { yes } else { no })
       var at_zero = no, previous = no
-      while inner.advance() {
+      while inner.advance(edit conditions.budget) {
         left = inner.remainders.map(remainder => remainder.condition)
         now = if needs_all { conditions.all_of(left) } else { conditions.any_of(left) }
         if inner.low == 0 {

@@ -7,7 +7,7 @@ fn byte_at(offset: Size) -> Scalar {
 
 fn ranges(edit conditions: Conditions, swept: [Condition]) -> List<(u64, u64, List<Condition>)> {
   var sweep = Sweep(edit conditions, swept, byte_at(0)), found = List<(u64, u64, List<Condition>)>()
-  while sweep.advance() {
+  while sweep.advance(edit conditions.budget) {
     found.push((sweep.low, sweep.high, sweep.remainders.map(each => each.condition)))
   }
 

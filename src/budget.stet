@@ -1,0 +1,41 @@
+// Counts the work of the reports, in steps of a few nanoseconds. Memory is paid for in steps too,
+// so one limit bounds both.
+
+const steps_per_byte = 2
+
+pub type Budget {
+  pub readonly limit: Int?,
+  pub readonly spent: Int = 0,
+  pub readonly held: Int = 0,  // Bytes that will be given back.
+  most_held: Int = 0,
+}
+
+pub fn Budget.new(limit: Int?) -> Budget { Budget { limit } }
+
+pub fn Budget.is_spent(self) -> Bool { @limit is some(limit) and @spent >= limit }
+
+// Returns one of this many equal parts of what's left.
+pub fn Budget.share(self, parts: Int) -> Int? { max((try @limit) - @spent, 0).ceil_div(parts) }
+
+// Starts on a new job, which can reuse the memory that earlier ones held.
+pub fn Budget.renew(edit self, limit: Int?) { (@limit, @spent, @held) = (limit, 0, 0) }
+
+pub fn Budget.spend(edit self, steps: Int) { @spent += steps }
+
+// Pays for work before it's done. If there's too little left, that's all spent instead.
+pub fn Budget.affords(edit self, steps: Int) -> Bool {
+  @spent += min(steps, @share(1) else steps)
+  not @is_spent()
+}
+
+// Pays for memory that isn't given back.
+pub fn Budget.keep(edit self, bytes: Int) { @spend(steps_per_byte * bytes) }
+
+// Pays for memory that's given back later, if so much hasn't been held before.
+pub fn Budget.hold(edit self, bytes: Int) {
+  @held += bytes
+  if @held > @most_held { @keep(@held - replace(edit @most_held, @held)) }
+}
+
+// Gives back all but this many bytes.
+pub fn Budget.release_to(edit self, held: Int) { @held = held }
