@@ -162,6 +162,33 @@ pub fn Graph.winner(self, record: [u8]) -> u32? {
   if term == no_term { none } else { term }
 }
 
+// The same, with about how many loads the walk took. Unlike a run, this needs a whole word of
+// bytes.
+pub fn Graph.winner_and_loads(self, record: [u8]) -> (u32?, Int) {
+  require record.size >= @panels.reach
+
+  var term = no_term, loads = 0, at = Int(@root)
+
+  // allow(may-not-terminate): a node only leads to earlier ones
+  while at >= 0 {
+    node: read Node = @nodes[at]
+    loads += match node.step {
+      :branch(_) | :switch(_, _) => 1
+      :panel(panel) => 1 + panel.rounds.size()
+      :sieve(number, _) => 1 + @sieves[number].layers.size
+    }
+
+    if node.step is :branch(branch) {
+      at = @take_branch(branch, node.first, record)
+    } else {
+      link = @links[@next_link(at, record)]
+      (term, at) = (min(term, link.term), link.node)
+    }
+  }
+
+  (if term == no_term { none } else { term }, loads)
+}
+
 pub inline fn Graph.walk(self, start: Size, record: [u8]) -> Size {
   require start < @nodes.size, record.size >= @record_size
   claim result < @links.size

@@ -9,9 +9,11 @@
 // looks for a later term that has all of the winner's part, and cuts that away instead. It also
 // tries the box's highest corner once, which is often beyond all the earlier cases.
 
+import ./budget { Budget }
 import ./graph { Graph }
 import ./section { Section }
 import ./terms { Range, Terms, Test }
+import ./word { word_size }
 
 // How many records are tried for each case.
 pub const most_probes = 2000
@@ -39,6 +41,7 @@ pub type Prober {
   trail: List<(u32, Range)> = [],  // What each scalar's range was before it was narrowed.
   blamed: List<u32> = [],          // The terms that cover the pieces so far.
   pub dead: Set<Size> = Set(),     // These cases are never blamed.
+  pub budget: Budget = Budget(none),
   probes: Int = 0,
   probes_left: Int = 0,
   next_leap: Int = 0,  // The probe at which to look for a wider term.
@@ -53,7 +56,7 @@ type Finding =
 
 pub fn Prober.new(terms: Terms, graph: Graph) -> Prober {
   box = terms.scalars.map(scalar => Range { low: 0, high: scalar.word.largest_value() })
-  Prober { terms, graph, box, record: List.filled(graph.record_size, u8(0)) }
+  Prober { terms, graph, box, record: List.filled(max(graph.record_size, word_size), u8(0)) }
 }
 
 // Judges some terms as if they were a case at this position. Returns none if it can't tell.
@@ -63,7 +66,12 @@ pub fn Prober.judge(edit self, case: Size, terms: Section, probes: Int) -> Verdi
   var is_sure = true
   for term in terms.start..terms.end {
     finding = @try_boxes(@terms.terms[term].tests)
-    verdict: Verdict? = if finding is :won { :wins(@record) } else { none }
+    verdict: Verdict? = if finding is :won {
+      :wins(copy @record[..@graph.record_size])
+    } else {
+      none
+    }
+
     @widen(0)
     if verdict is not none { return verdict }
     if finding is :unsure { is_sure = false }
@@ -122,7 +130,7 @@ fn Prober.narrow_to_first_options(edit self, tests: Section) {
 
 // If the box is covered, it's left as it was.
 fn Prober.probe(edit self) -> Finding {
-  if @probes_left == 0 { return :unsure }
+  if @probes_left == 0 or @budget.is_spent() { return :unsure }
   @probes_left -= 1
   @probes += 1
   winner = @earlier_winner() else return :won
@@ -153,13 +161,16 @@ fn Prober.probe(edit self) -> Finding {
 }
 
 // Returns the term that wins the record, if it comes before the case.
-fn Prober.earlier_winner(self) -> u32? {
-  winner = try @graph.winner(@record)
+fn Prober.earlier_winner(edit self) -> u32? {
+  (found, loads) = @graph.winner_and_loads(@record)
+  @budget.spend(5 + 2 * loads)
+  winner = try found
   if @terms.terms[winner].case < @case { winner } else { none }
 }
 
 // If the case wins the box's highest corner, the record is left there.
 fn Prober.wins_at_top(edit self) -> Bool {
+  @budget.spend(@box.size)
   mark = @trail.size
   for number in 0..@box.size {
     (side, scalar) = (@box[number], @terms.scalars.key_at(number))
@@ -223,12 +234,13 @@ fn Prober.probe_around(edit self, term: u32) -> Finding {
 }
 
 // Returns how far a test goes on passing from the box's low end, or none if it fails there.
-fn Prober.reach(self, test: Test) -> u64? {
+fn Prober.reach(edit self, test: Test) -> u64? {
+  @budget.spend(2 + test.options.size() / 4)
   low = @box[test.scalar].low
   @terms.ranges_of(test).first_where(range => range.has(low))?.high
 }
 
-fn Prober.covers(self, term: u32) -> Bool {
+fn Prober.covers(edit self, term: u32) -> Bool {
   @terms.tests_of(term).all(
     test => test.kind is not :choice
       and @reach(test) is some(reach)
@@ -237,6 +249,7 @@ fn Prober.covers(self, term: u32) -> Bool {
 }
 
 fn Prober.narrow(edit self, scalar: u32, side: Range) {
+  @budget.spend(3)
   @trail.push((scalar, @box[scalar]))
   @set_side(scalar, side)
 }

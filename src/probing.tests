@@ -1,4 +1,5 @@
 import random
+import /tests/generator { Generator, Widths }
 import /tests/samples { side_by_side, tagged_byte }
 import ./builder { build_all }
 import ./captures { gather }
@@ -6,6 +7,12 @@ import ./layout { Integer, Layout }
 import ./lowering { lower }
 import ./packing { pack }
 import ./pattern { Pattern }
+
+fn built(layout: Layout, cases: [Pattern]) -> (Terms, Graph) {
+  terms = lower(layout, cases).out
+  (decisions, roots) = build_all(terms, [terms.cases])
+  (terms, pack(decisions, layout.size(), roots, gather(terms).1))
+}
 
 // How far each end of a range moves from one tier to the next.
 table Growth | low: Int | high: Int {
@@ -48,9 +55,7 @@ test "a tier takes few probes, however many come before it" (
 
   number: Layout = :integer(Integer { size: 4, is_signed: true })
   layout = side_by_side([number, number, number, tagged_byte(3)])
-  terms = lower(layout, cases).out
-  (decisions, roots) = build_all(terms, [terms.cases])
-  graph = pack(decisions, layout.size(), roots, gather(terms).1)
+  (terms, graph) = built(layout, cases)
 
   var prober = Prober(terms, graph), probes = 0
   for case, own in terms.cases {
@@ -59,4 +64,26 @@ test "a tier takes few probes, however many come before it" (
   }
 
   expect probes <= 100 * cases.size
+}
+
+test "a probe's walk finds the winner that a run's does" (seed: Int, widths: Widths) {
+  var generator = Generator(seed, 0, widths)
+  layout = generator.layout()
+  cases = generator.cases(layout)
+  graph = built(layout, cases).1
+  for _ in 0..40 {
+    record = generator.record(layout, cases) + List.filled(word_size, u8(0))
+    expect graph.winner_and_loads(record).0 == graph.winner(record)
+  }
+}
+
+test "probing stops once its budget is spent" {
+  cases = List.filled_by(256, value => Pattern.equals(value)) + [Pattern.anything]
+  (terms, graph) = built(:integer(Integer { size: 1 }), cases)
+  var prober = Prober(terms, graph)
+  prober.budget.renew(500)
+  expect prober.judge(256, terms.cases[256], most_probes) is none
+  expect prober.budget.spent < 600
+  prober.budget.renew(50_000)
+  expect prober.judge(256, terms.cases[256], most_probes) is some(:hidden(_))
 }
