@@ -25,6 +25,7 @@ fn main() {
   ])
 
   for dead in matcher.dead_cases { Console.print("case {dead.case} can never win") }
+  for case in matcher.undecided_cases { Console.print("case {case} is undecided") }
   if matcher.coverage is :unhandled(example) {
     Console.print("nothing handles x = {example.load_be16(2)}")
   }
@@ -67,13 +68,33 @@ A layout has a fixed size, and each offset is from the start of the enclosing re
 | Call | What it gives |
 |-|-|
 | `compile(layout, cases)` | A Matcher. It fails with BadLayout or BadPattern, which say what's wrong and where. |
+| `compile(layout, cases, limit: …)` | The same, with another limit on the work of the reports. See below. |
 | `matcher.run(record)` | A Match, or none if no case matches. It fails with TooShort. |
 | `found.case` | The winner's position in `cases` |
 | `found.capture(name)` | A Span, with an `offset`, a `size` and `bytes_in(record)`, or none if the case has no such capture |
 | `found.capture_at(i)`, `found.capture_count()` | The captures in the order that the pattern names them, with no lookup by name |
 | `matcher.dead_cases` | Each `case` that can never win, with the earlier ones that it's `hidden_by` |
-| `matcher.coverage` | `:complete`, `:unhandled(example)`, or `:unknown_tags_only(example)` if only records with unlisted tags are unhandled |
+| `matcher.undecided_cases` | The cases that weren't settled within the limit, in order. A case in neither list can win. |
+| `matcher.coverage` | `:complete`, `:unhandled(example)`, `:unknown_tags_only(example)` if only records with unlisted tags are unhandled, or `:undecided` |
 | `matcher.record_size()`, `matcher.node_count()` | The size of the layout, and how many loads the graph has |
+
+## The limit on the reports
+Exact reports are as hard as SAT. A few hundred overlapping cases that cover nearly every record can take minutes and gigabytes to judge, so by default the reports give up, and say where they did.
+
+| `limit:` | The work that the reports may do |
+|-|-|
+| `:usual` | The default. It's `usual_steps`, which is 500 million, and about 1,000 more for each case, constant and range. For up to a thousand small cases, that's at most about two seconds and 200 MB. |
+| `:steps(n)` | That many steps. Each takes a few nanoseconds, and less than half a byte. |
+| `:unlimited` | As much as it takes, so nothing is undecided |
+| `:no_reports` | None, so every case and the coverage are undecided. Bad layouts and patterns are still refused. |
+
+```stet
+quick = rawmatch.compile(layout, cases, limit: :steps(rawmatch.usual_steps / 100))
+```
+
+The limit counts work and not time, so the same layout, cases and limit always give the same reports. The steps are shared out evenly among the cases that need them, and a quarter are kept for the coverage. Building the graph isn't counted, and nor are a few passes over the list.
+
+**An undecided case isn't an error.** The matcher is whole, and the case wins whatever it should. It may or may not be dead, so keep it. To find out, compile the list with more steps or `:unlimited` somewhere that can wait, such as a test or a job that checks new rules, and not in a reload. If the coverage is undecided, handle a `run` that gives none, or end the list with `:anything`.
 
 ## How it works
 Each case is turned into a few *terms*, which are lists of tests that all have to pass. The graph branches on tags first, with one hashed table for each, and tags that leave the same terms share a branch. Once the tags are known, one of three steps tests the contents for all the terms that are left:

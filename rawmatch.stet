@@ -2,6 +2,7 @@
 
 pub module
 
+import ./src/budget { Budget }
 import ./src/builder
 import ./src/captures as capturing { Capture, Captures, options_to_test }
 import ./src/coverage { Reporter }
@@ -35,9 +36,15 @@ pub type PatternProblem = patterns.PatternProblem
 pub type Span = capturing.Span
 pub type DeadCase = coverage.DeadCase
 pub type Coverage = coverage.Coverage
+pub type ReportLimit = coverage.ReportLimit
+
+// The steps that the reports get by default, before more are added for a long list.
+pub const usual_steps = coverage.usual_steps
 
 pub type Matcher {
-  pub readonly dead_cases: List<DeadCase>,  // Exactly the cases that no record can make win.
+  pub readonly dead_cases: List<DeadCase>,  // No record can make these win.
+  // These weren't settled. A case in neither list can win.
+  pub readonly undecided_cases: List<Size>,
   pub readonly coverage: Coverage,
   graph: Graph,
   captures: Captures,
@@ -63,8 +70,9 @@ TooShort is Shown {
   }
 }
 
-// Builds the decision graph, and reports on the cases in `dead_cases` and `coverage`. Earlier cases
-// win over later ones.
+// Builds the decision graph, and reports on the cases in `dead_cases`, `undecided_cases` and
+// `coverage`. Earlier cases win over later ones. `limit` bounds the work of the reports, and
+// doesn't affect the graph.
 //
 // Leave `record` out, unless you're writing a proof. It isn't compiled, so the Matcher is the same
 // whatever it is, and what's claimed of that record is true of them all.
@@ -72,6 +80,7 @@ pub fn compile(
   layout: Layout,
   cases: [Pattern],
   record: ProofOnly<List<u8>> = no_record(),
+  limit: ReportLimit = :usual,
 ) -> Matcher fails BadLayout | BadPattern {
   claim if succeeds { result.record_size() == layout.size() }
 
@@ -84,6 +93,19 @@ pub fn compile(
   claim if succeeds and result.coverage is :unhandled(example) | :unknown_tags_only(example) {
     example.size == layout.size()
       and every pattern in cases { not matches(layout, 0, pattern, example) }
+  }
+
+  // With no limit, nothing is undecided.
+  claim if succeeds and limit is :unlimited {
+    result.undecided_cases.is_empty() and result.coverage is not :undecided
+  }
+
+  // With no reports, everything is.
+  claim if succeeds and limit is :no_reports {
+    result.dead_cases.is_empty()
+      and result.coverage is :undecided
+      and result.undecided_cases.size == cases.size
+      and every i, case in result.undecided_cases { case == i }
   }
 
   validation.validate(layout)
@@ -104,15 +126,21 @@ pub fn compile(
     prove padded(record, 0) == terms.sample
   }
 
-  var reporter = Reporter {}
-  dead_cases = reporter.find_dead_cases(terms, graph)
+  var reporter = Reporter { budget: Budget(coverage.steps_for(limit, terms)) }
+  reporter.judge_cases(terms, graph)
   gap = reporter.find_gap(layout, edit lowered, graph)
   if gap.example() is some(example)
       and (example.size != layout.size() or decoding.any_matches(layout, cases, example)) {
     panic("the example of an unhandled record matches a pattern")
   }
 
-  Matcher { dead_cases, coverage: gap, graph, captures }
+  Matcher {
+    dead_cases: take reporter.dead,
+    undecided_cases: take reporter.undecided,
+    coverage: gap,
+    graph,
+    captures,
+  }
 }
 
 proof fn first_term_is_first_case(terms: Terms, layout: Layout, cases: [Pattern], term: u32) {

@@ -50,6 +50,7 @@ fn main() {
     Console.print("{names[dead.case]} can never win, because of {rivals}")
   }
 
+  for case in matcher.undecided_cases { Console.print("{names[case]} may never win") }
   if matcher.coverage is :unhandled(example) {
     Console.print("nothing handles {codec.hex(example)}")
   }

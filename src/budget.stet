@@ -1,10 +1,10 @@
 // Counts the work of the reports, in steps of a few nanoseconds. Memory is paid for in steps too,
 // so one limit bounds both.
 
-const steps_per_byte = 2
+const steps_per_byte = 4
 
 pub type Budget {
-  pub readonly limit: Int?,
+  pub limit: Int?,
   pub readonly spent: Int = 0,
   pub readonly held: Int = 0,  // Bytes that will be given back.
   most_held: Int = 0,
@@ -15,7 +15,9 @@ pub fn Budget.new(limit: Int?) -> Budget { Budget { limit } }
 pub fn Budget.is_spent(self) -> Bool { @limit is some(limit) and @spent >= limit }
 
 // Returns one of this many equal parts of what's left.
-pub fn Budget.share(self, parts: Int) -> Int? { max((try @limit) - @spent, 0).ceil_div(parts) }
+pub fn Budget.share(self, parts: Int) -> Int? {
+  max((try @limit) - @spent, 0).ceil_div(max(parts, 1))
+}
 
 // Starts on a new job, which can reuse the memory that earlier ones held.
 pub fn Budget.renew(edit self, limit: Int?) { (@limit, @spent, @held) = (limit, 0, 0) }

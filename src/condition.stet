@@ -36,7 +36,7 @@ pub fn Conditions.weight(self, condition: Condition) -> Int { @formulas.value_at
 
 // Pays for going once through a condition, and says whether there was enough left.
 pub fn Conditions.affords_pass(edit self, condition: Condition) -> Bool {
-  @budget.affords(2 + 8 * @weight(condition))
+  @budget.affords(2 + 4 * @weight(condition))
 }
 
 // Whether a condition tests a scalar without first testing some tag that encloses it.

@@ -1,8 +1,10 @@
 // Finds the cases that can never win, and the records that no case handles.
 //
-// Probing the graph settles nearly every question. The rest go to a search, which always answers.
+// Probing the graph settles nearly every question. The rest go to a search, which always answers if
+// it's given enough steps.
 
-import ./condition { Condition, Conditions }
+import ./budget { Budget }
+import ./condition { Condition, Conditions, no }
 import ./graph { Graph }
 import ./layout { Layout }
 import ./lowering { Lowering }
@@ -20,49 +22,91 @@ pub type Coverage =
   | complete                     // Any bytes at all match some case.
   | unknown_tags_only(List<u8>)  // Only records with an unlisted tag match none, as this one does.
   | unhandled(List<u8>)          // This record matches no case, though its tags are all listed.
+  | undecided                    // The limit on the reports was reached first.
 
-// Returns a record that matches no case, if there is one.
+// Returns a record that matches no case, if one was found.
 pub fn Coverage.example(self) -> [u8]? {
-  claim (result is none) == (self is :complete)
+  claim (result is none) == (self is :complete | :undecided)
   claim if self is :unhandled(record) | :unknown_tags_only(record) { result == record[..] }
 
   match self {
-    :complete => none
+    :complete | :undecided => none
     :unknown_tags_only(record) | :unhandled(record) => record
   }
 }
 
-// The live cases are only turned into conditions once a search needs them.
+pub type ReportLimit =
+  | usual        // `usual_steps`, and some more for a long list.
+  | steps(Size)  // A step takes a few nanoseconds, and less than half a byte.
+  | unlimited    // Nothing is undecided, however long that takes.
+  | no_reports   // Everything is undecided.
+
+pub const usual_steps = 500_000_000
+
+// The usual limit grows by this much for each case, and for each constant or range in one.
+const steps_per_item = 1000
+
+pub fn steps_for(limit: ReportLimit, terms: Terms) -> Int? {
+  match limit {
+    :usual => usual_steps + steps_per_item * (terms.cases.size + terms.ranges.size)
+    :steps(steps) => steps
+    :unlimited => none
+    :no_reports => 0
+  }
+}
+
+// The cases are only turned into conditions once a search needs them. A dead one's is `no`.
 pub data Reporter {
+  budget: Budget = Budget(none),
   probes: Int = most_probes,
-  live: List<Size> = [],
-  of_live: List<Condition> = [],
+  dead: List<DeadCase> = [],
+  undecided: List<Size> = [],
+  of_case: List<Condition> = [],
   conditions: Conditions = Conditions.new(),
 }
 
-pub fn Reporter.find_dead_cases(edit self, terms: Terms, graph: Graph) -> List<DeadCase> {
-  var dead = List<DeadCase>(), prober = Prober(terms, graph)
-  for case, own in terms.cases {
-    match take (prober.judge(case, own, @probes) else @search(terms, own, graph.record_size)) {
-      :wins(record) => {
-        // The graph is proved right, so this shows that the case can win, however it was judged.
-        if not (graph.winner(record) is some(term) and terms.terms[term].case == case) {
-          panic("the search and the graph disagree about a case that can win")
-        }
+// Fills in `dead` and `undecided`. It goes round the undecided cases, and gives each an equal share
+// of steps, so that a hard one can't use up a plain one's. The shares grow with each round.
+pub fn Reporter.judge_cases(edit self, terms: Terms, graph: Graph) {
+  @undecided = List.filled_by(terms.cases.size, case => case)
 
-        @live.push(case)
-      }
-      :hidden(hidden_by) => {
-        dead.push(DeadCase { case, hidden_by })
-        prober.dead.add(case)
+  // A quarter is kept for the coverage, and the first round takes at most half of the rest.
+  limit = @budget.limit
+  @budget.limit = limit.map(steps => steps - steps / 4)
+  var share = @budget.share(2 * @undecided.size), prober = Prober(terms, graph)
+
+  // allow(may-not-terminate): each try uses some steps, and with no limit it settles its case
+  while not @undecided.is_empty() and not @budget.is_spent() {
+    for case in replace(edit @undecided, []) {
+      match take @judge(edit prober, terms, case, terms.cases[case], share) {
+        some(:wins(record)) => check_win(terms, graph, case, record)
+        some(:hidden(hidden_by)) => {
+          @dead.push(DeadCase { case, hidden_by })
+          prober.dead.add(case)
+          if case < @of_case.size { @of_case[case] = no }
+        }
+        none => @undecided.push(case)
       }
     }
+
+    share = larger_share(share, @budget.share(@undecided.size))
   }
 
-  dead
+  @budget.limit = limit
+  @dead.sort_by(dead => dead.case)
 }
 
-// The dead cases have to be found first.
+// A try starts from nothing, so it's only worth repeating with far more steps.
+fn larger_share(last: Int?, equal: Int?) -> Int? { max((try last).saturating_mul(4), try equal) }
+
+// The graph is proved right, so this shows that the case can win, however it was judged.
+fn check_win(terms: Terms, graph: Graph, case: Size, record: [u8]) {
+  if not (graph.winner(record) is some(term) and terms.terms[term].case == case) {
+    panic("the search and the graph disagree about a case that can win")
+  }
+}
+
+// The cases have to be judged first.
 pub fn Reporter.find_gap(
   edit self,
   layout: Layout,
@@ -76,17 +120,7 @@ pub fn Reporter.find_gap(
     example.size >= graph.record_size and graph.winner(example) is none
   }
 
-  // The first alternatives usually have a gap, which saves listing the others.
-  well_formed = @unhandled(with_known_tags(layout, 1), edit lowering, graph)
-    else @unhandled(with_known_tags(layout, Int.max_value()), edit lowering, graph)
-  gap: Coverage = if well_formed is some(example) {
-    :unhandled(example)
-  } else if @unhandled(:anything, edit lowering, graph) is some(example) {
-    :unknown_tags_only(example)
-  } else {
-    :complete
-  }
-
+  gap = @judge_coverage(layout, edit lowering, graph)
   if gap.example() is some(example) and graph.winner(example) is not none {
     panic("the search and the graph disagree about an unhandled record")
   }
@@ -94,23 +128,59 @@ pub fn Reporter.find_gap(
   gap
 }
 
-// Returns a record that a pattern would win if it came after all the cases.
-fn Reporter.unhandled(
+fn Reporter.judge_coverage(
   edit self,
-  pattern: Pattern,
+  layout: Layout,
   edit lowering: Lowering,
   graph: Graph,
-) -> List<u8>? {
+) -> Coverage {
+  proved require lowering.is_ready()
+
+  // The first alternatives usually have a gap, which saves listing the others.
+  first = @judge_last(
+    with_known_tags(layout, 1),
+    if has_tags(layout) { 3 } else { 1 },
+    edit lowering,
+    graph,
+  )
+  if first is some(:wins(example)) { return :unhandled(example) }
+  if not has_tags(layout) {
+    return if first is none { :undecided } else { :complete }
+  }
+
+  listed = @judge_last(with_known_tags(layout, Int.max_value()), 2, edit lowering, graph)
+  if listed is some(:wins(example)) { return :unhandled(example) }
+  match take @judge_last(:anything, 1, edit lowering, graph) {
+    some(:hidden(_)) => :complete
+    some(:wins(example)) if listed is not none => :unknown_tags_only(example)
+    else => :undecided
+  }
+}
+
+// Judges a pattern as if it came after all the cases, with one of `parts` shares of what's left.
+fn Reporter.judge_last(
+  edit self,
+  pattern: Pattern,
+  parts: Int,
+  edit lowering: Lowering,
+  graph: Graph,
+) -> Verdict? {
   proved require lowering.is_ready()
   claim lowering.is_ready()
 
+  if @budget.is_spent() { return none }
   own = lowering.terms_for(pattern) catch _ { panic("the pattern was made from the layout") }
   terms = lowering.out
   var prober = Prober(terms, graph)
-  match take (prober.judge(terms.cases.size, own, @probes)
-      else @search(terms, own, graph.record_size)) {
-    :wins(record) => record
-    :hidden(_) => none
+  for dead in @dead { prober.dead.add(dead.case) }
+  @judge(edit prober, terms, terms.cases.size, own, @budget.share(parts))
+}
+
+fn has_tags(layout: Layout) -> Bool {
+  match layout {
+    :integer(_) | :bytes(_) => false
+    :record(record) => record.fields.any(field => has_tags(field.layout))
+    :union(_) => true
   }
 }
 
@@ -129,21 +199,57 @@ fn with_known_tags(layout: Layout, count: Int) -> Pattern {
   }
 }
 
-// Judges some terms as if they came after the live cases so far.
-fn Reporter.search(edit self, terms: Terms, own: Section, record_size: Size) -> Verdict {
-  edit conditions = @conditions
-  for case in @live[@of_live.size..] {
-    @of_live.push(conditions.any_term(terms, terms.cases[case]))
+// Judges some terms as if they were a case at this position. Returns none if its share runs out.
+fn Reporter.judge(
+  edit self,
+  edit prober: Prober,
+  terms: Terms,
+  case: Size,
+  own: Section,
+  share: Int?,
+) -> Verdict? {
+  if @budget.is_spent() { return none }
+  steps = @budget.share(1).map(left => min(left, share else left))
+  prober.budget.renew(steps.map(all => all.ceil_div(2)))
+  probed = prober.judge(case, own, @probes)
+  @budget.spend(prober.budget.spent)
+  if probed is not none { return probed }
+
+  // Making conditions isn't counted, since it takes time in proportion to the terms.
+  for earlier in @of_case.size..case {
+    is_dead = prober.dead.has(earlier)
+    @of_case.push(if is_dead { no } else { @conditions.any_term(terms, terms.cases[earlier]) })
   }
 
-  condition = conditions.any_term(terms, own)
+  condition = @conditions.any_term(terms, own)
+  @conditions.budget.renew(steps.map(all => all - prober.budget.spent))
+  searched = search_after(edit @conditions, condition, @of_case[..case], terms.record_size)
+  @budget.spend(@conditions.budget.spent)
+  searched
+}
+
+// Judges a case's condition, given those of the cases before it.
+fn search_after(
+  edit conditions: Conditions,
+  condition: Condition,
+  earlier: [Condition],
+  record_size: Size,
+) -> Verdict? {
+  if condition == no { return :hidden([]) }
+  if not conditions.budget.affords(earlier.size / 4) { return none }
+  if earlier.find(condition) is some(case) { return :hidden([case]) }
 
   // The case's constants are put in all at once, where the search would take a level for each.
   var constants = Map<Scalar, u64>()
   conditions.add_constants(condition, edit constants)
-  var obstacles: List<Condition> = [conditions.opposite(conditions.given(condition, constants))]
-  for earlier in @of_live { obstacles.push(conditions.given(earlier, constants)) }
-  match avoid_all(edit conditions, obstacles) else panic("the budget has no limit") {
+  var obstacles = List<Condition>()
+  for each in [condition] + earlier {
+    if not conditions.affords_pass(each) { return none }
+    obstacles.push(conditions.given(each, constants))
+  }
+
+  obstacles[0] = conditions.opposite(obstacles[0])
+  match try avoid_all(edit conditions, obstacles) {
     :avoided(values) => {
       var record = List.filled(record_size, u8(0))
       for scalar, value in constants { scalar.word.store(edit record, value) }
@@ -151,6 +257,6 @@ fn Reporter.search(edit self, terms: Terms, own: Section, record_size: Size) -> 
       :wins(record)
     }
     :covered(positions) =>
-      :hidden(positions.filter(position => position > 0).map(position => @live[position - 1]))
+      :hidden(positions.filter(position => position > 0).map(position => position - 1))
   }
 }

@@ -9,8 +9,9 @@ fn reports(layout: Layout, cases: [Pattern], probes: Int) -> (List<DeadCase>, Co
   var lowered = lower(layout, cases), reporter = Reporter { probes }
   (decisions, roots) = build_all(lowered.out, [lowered.out.cases])
   graph = pack(decisions, layout.size(), roots, gather(lowered.out).1)
-  dead = reporter.find_dead_cases(lowered.out, graph)
-  (dead, reporter.find_gap(layout, edit lowered, graph))
+  reporter.judge_cases(lowered.out, graph)
+  gap = reporter.find_gap(layout, edit lowered, graph)
+  (reporter.dead, gap)
 }
 
 // Few random cases are hard enough to reach the search by themselves.

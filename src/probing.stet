@@ -25,7 +25,7 @@ const probes_per_leap = 8
 const recent_cases = 16
 
 // An example is easier to read if its values are low, so the highest corner isn't tried at once.
-const probes_before_top = 64
+const probes_before_top = 32
 
 pub type Verdict =
   | wins(List<u8>)      // This record matches the case, and no earlier one.
@@ -163,7 +163,7 @@ fn Prober.probe(edit self) -> Finding {
 // Returns the term that wins the record, if it comes before the case.
 fn Prober.earlier_winner(edit self) -> u32? {
   (found, loads) = @graph.winner_and_loads(@record)
-  @budget.spend(5 + 2 * loads)
+  @budget.spend(5 + 3 * loads)
   winner = try found
   if @terms.terms[winner].case < @case { winner } else { none }
 }

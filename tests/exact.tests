@@ -26,6 +26,7 @@ pub fn expect_exact(layout: Layout, cases: [Pattern], records: [List<u8>]) {
 
   losers = List.filled_by(cases.size, case => case).filter(case => not winners.has(case))
   expect matcher.dead_cases.map(dead => Int(dead.case)) == losers
+  expect matcher.undecided_cases == [] and matcher.coverage is not :undecided
   expect (matcher.coverage is :complete) == (not winners.has(none))
   expect (matcher.coverage is :unhandled(_)) == has_real_gap
 }

@@ -67,7 +67,9 @@ test "cases that share long choices are judged in good time" (
   }
 
   last = others.size + related.size - 1
-  dead = compile(layout(shape), others + related).dead_cases
+  matcher = compile(layout(shape), others + related)
+  expect matcher.undecided_cases == [] and matcher.coverage is not :undecided
+  dead = matcher.dead_cases
   if change is :more_options {
     expect dead == []
   } else {

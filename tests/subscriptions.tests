@@ -8,7 +8,8 @@ import /src/decoding { any_matches }
 fn expect_shared_nodes(edit rng: random.Rng, rules: Rules) {
   (layout, cases) = (rules.layout, rules.cases)
   matcher = compile(layout, cases)
-  expect matcher.node_count() <= 100 and matcher.dead_cases == []
+  expect matcher.node_count() <= 100
+  expect matcher.dead_cases == [] and matcher.undecided_cases == []
 
   // The model would take too long over so many values.
   for record in rules.records(edit rng, 20).chunks(layout.size()) {

@@ -7,7 +7,7 @@ import ./samples { in_order, side_by_side, winner }
 test "10,000 rising tiers can all win" {
   tiers = List.filled_by(10_000, i => Pattern.between(0, 10 * (i + 1)))
   matcher = compile(:integer(Integer { size: 4 }), tiers)
-  expect matcher.dead_cases == []
+  expect matcher.dead_cases == [] and matcher.undecided_cases == []
   expect winner(matcher, u32(10).le_bytes()) == 0
   expect winner(matcher, u32(11).le_bytes()) == 1
   expect winner(matcher, u32(100_000).le_bytes()) == 9999

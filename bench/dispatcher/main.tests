@@ -6,6 +6,7 @@ test "the dispatcher's lists get the plain model's answers" {
   rules = each(Load.all).rules(edit rng, case_count)
   (layout, cases) = (rules.layout, rules.cases)
   matcher = rawmatch.compile(layout, cases)
+  expect matcher.undecided_cases == []
   for record in rules.records(edit rng, 200).chunks(layout.size()) {
     result = matcher.run(record)
     expect result?.case == model.first_match(layout, cases, record)

@@ -22,11 +22,12 @@ fn both(take first: Pattern, take second: Pattern) -> Pattern {
   :fields([("f0", first), ("f1", second)])
 }
 
-fn either(take pattern: Pattern) -> Pattern {
-  :one_of([:fields([("f0", copy pattern)]), :fields([("f1", pattern)])])
+fn either(make: fn() -> Pattern) -> Pattern {
+  :one_of([:fields([("f0", make())]), :fields([("f1", make())])])
 }
 
-fn addresses(edit rng: random.Rng, count: Size) -> Pattern {
+fn addresses(seed: Int, count: Size) -> Pattern {
+  var rng = random.new(seed)
   :one_of(List.filled_by(count, _ => :equals(rng.below(1 << 32))))
 }
 
@@ -40,7 +41,7 @@ pub fn subscriptions(edit rng: random.Rng, count: Size, senders: Size, kinds: Si
     List.filled_by(count, _ => {
       wanted = rng.sample(alternatives, kinds)
         .map(kind => Pattern.alternative(kind.name, :between(0, rng.below(1 << 32))))
-      both(addresses(edit rng, senders), :one_of(wanted))
+      both(addresses(rng.below(1 << 60), senders), :one_of(wanted))
     }),
   )
 }
@@ -49,7 +50,8 @@ pub fn subscriptions(edit rng: random.Rng, count: Size, senders: Size, kinds: Si
 pub fn connections(edit rng: random.Rng, count: Size, hosts: Size) -> Rules {
   layout = record_of([4, 2].map(size => record_of([little(size), little(size)])))
   rules(layout, List.filled_by(count, _ => {
-    both(either(addresses(edit rng, hosts)), either(:equals(rng.below(1024))))
+    (seed, port) = (rng.below(1 << 60), rng.below(1024))
+    both(either(() => addresses(seed, hosts)), either(() => :equals(port)))
   }))
 }
 

@@ -14,13 +14,14 @@ table Shape   | time: Duration | megabytes: Int {
   choices     | 5s             | 200
   flags       | 5s             | 200
   tiers       | 1s             | 50
-  few_kinds   | 5s             | 70
+  few_kinds   | 5s             | 73
   many_kinds  | 5s             | 120
   hosts       | 5s             | 200
 }
 
-fn Shape.rules(self, edit rng: random.Rng) -> Rules {
-  (count, scale) = (rng.between(600, 1000), rng.between(3, 6))
+fn Shape.rules(self, seed: Int) -> Rules {
+  var rng = random.new(seed)
+  (count, scale) = (rng.between(600, 1000), 3 + seed.floor_mod(4))
   match self {
     :pigeonholes => lists.pigeonholes(7 + scale)
     :alarms => lists.alarms(edit rng, count, scale, 2 * scale)
@@ -46,13 +47,13 @@ fn main() -> u8 {
     return 2
   }
 
-  var rng = random.new(args[1].to_int() else return 2)
-  rules = shape.rules(edit rng)
+  rules = shape.rules(args[1].to_int() else return 2)
   start = usage().0
   matcher = rawmatch.compile(rules.layout, rules.cases)
   (end, megabytes) = usage()
 
-  reports = "{rules.cases.size} cases, {matcher.dead_cases.size} dead"
+  (dead, undecided) = (matcher.dead_cases.size, matcher.undecided_cases.size)
+  reports = "{rules.cases.size} cases, {dead} dead and {undecided} undecided"
   Console.print("{shape.name}: {reports}, in {end - start} and {megabytes} MB")
   if end - start <= shape.time and megabytes <= shape.megabytes { 0 } else { 1 }
 }
