@@ -182,6 +182,41 @@ pub fn Conditions.add_constants(self, condition: Condition, edit constants: Map<
   }
 }
 
+// Adds the lowest and highest values that some scalars can have, if a condition holds.
+pub fn Conditions.add_bounds(self, condition: Condition, edit bounds: Map<Scalar, (u64, u64)>) {
+  match @formula(condition) {
+    :check(check) => {
+      bounds[check.scalar] = (check.low, check.high)
+
+      // allow(may-not-terminate): a formula only refers to earlier ones
+      @add_bounds(check.then, edit bounds)
+    }
+    :all_of(parts) => for part in parts { @add_bounds(part, edit bounds) }
+    :any_of(_) => {}
+  }
+}
+
+// Whether some bounds are plainly enough for a condition to hold. It's false once the budget is
+// spent.
+pub fn Conditions.follows_from(
+  self,
+  condition: Condition,
+  bounds: Map<Scalar, (u64, u64)>,
+  edit budget: Budget,
+) -> Bool {
+  if not budget.affords(8) { return false }
+  match @formula(condition) {
+    :check(check) => {
+      (low, high) = bounds.get(check.scalar) else return false
+
+      // allow(may-not-terminate): a formula only refers to earlier ones
+      check.low <= low and high <= check.high and @follows_from(check.then, bounds, edit budget)
+    }
+    :all_of(parts) => parts.all(part => @follows_from(part, bounds, edit budget))
+    :any_of(parts) => parts.any(part => @follows_from(part, bounds, edit budget))
+  }
+}
+
 // Returns what's left of a condition once some scalars are known.
 pub fn Conditions.given(edit self, condition: Condition, constants: Map<Scalar, u64>) -> Condition {
   match copy @formula(condition) {

@@ -236,8 +236,7 @@ fn search_after(
   record_size: Size,
 ) -> Verdict? {
   if condition == no { return :hidden([]) }
-  if not conditions.budget.affords(earlier.size / 4) { return none }
-  if earlier.find(condition) is some(case) { return :hidden([case]) }
+  if plainly_wider(edit conditions, condition, earlier) is some(case) { return :hidden([case]) }
 
   // The case's constants are put in all at once, where the search would take a level for each.
   var constants = Map<Scalar, u64>()
@@ -259,4 +258,17 @@ fn search_after(
     :covered(positions) =>
       :hidden(positions.filter(position => position > 0).map(position => position - 1))
   }
+}
+
+// Returns an earlier case that a condition repeats, or that has all of its ranges. Among hard
+// cases, a search could take very long to see that.
+fn plainly_wider(edit conditions: Conditions, condition: Condition, earlier: [Condition]) -> Size? {
+  if not conditions.budget.affords(earlier.size / 4) { return none }
+  if earlier.find(condition) is some(case) { return case }
+
+  var bounds = Map<Scalar, (u64, u64)>(), budget = conditions.budget
+  conditions.add_bounds(condition, edit bounds)
+  found = earlier.find_where(other => conditions.follows_from(other, bounds, edit budget))
+  conditions.budget = budget
+  found
 }

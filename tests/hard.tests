@@ -1,10 +1,10 @@
 // Lists whose exact reports would take minutes.
 
 import random
-import rawmatch { Alternative, Integer, Pattern, ReportLimit, Union, compile }
+import rawmatch { Alternative, Integer, Pattern, ReportLimit, Union, compile, usual_steps }
 import /bench/stress/lists
 import ./model
-import ./samples { byte, winner }
+import ./samples { byte, in_order, side_by_side, winner }
 
 test "eleven bytes with ten small values between them" {
   set_time_limit(120s)
@@ -71,4 +71,18 @@ test "800 alarms on five of eight readings" {
     first = model.first_match(rules.layout, rules.cases, record)
     expect winner(matcher, record) == first and matcher.dead_cases.all(dead => first != dead.case)
   }
+}
+
+// The limit is low to save time, which only makes this harder.
+test "plain cases are judged after hundreds of hard ones" {
+  var rng = random.new(1)
+  rules = lists.alarms(edit rng, 800, 5, 12)
+  hard = rules.cases.map(alarm => in_order([:between(0, 9), alarm]))
+  narrower = rules.cases.last_items(20).map(alarm => in_order([:between(2, 5), alarm]))
+  apart = List.filled_by(20, i => in_order([:equals(10 + i)]))
+  layout = side_by_side([byte, rules.layout])
+  matcher = compile(layout, hard + narrower + apart, limit: :steps(usual_steps / 2))
+  expect matcher.undecided_cases.size > 200 and matcher.undecided_cases.all(case => case < 800)
+  expect matcher.dead_cases.last_items(20).map(dead => Int(dead.case))
+    == List.filled_by(20, i => 800 + i)
 }
