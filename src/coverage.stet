@@ -68,6 +68,15 @@ pub data Reporter {
 // Fills in `dead` and `undecided`. It goes round the undecided cases, and gives each an equal share
 // of steps, so that a hard one can't use up a plain one's. The shares grow with each round.
 pub fn Reporter.judge_cases(edit self, terms: Terms, graph: Graph) {
+  claim @budget.limit == old @budget.limit
+  claim if @budget.limit is none { @undecided.is_empty() }
+  claim if old @budget.limit == 0 and old @budget.spent == 0 {
+    @budget.is_spent()
+      and @dead.size == old @dead.size
+      and @undecided.size == terms.cases.size
+      and every i, case in @undecided { case == i }
+  }
+
   @undecided = List.filled_by(terms.cases.size, case => case)
 
   // A quarter is kept for the coverage, and the first round takes at most half of the rest.
@@ -114,6 +123,8 @@ pub fn Reporter.find_gap(
   graph: Graph,
 ) -> Coverage {
   proved require lowering.is_ready()
+  claim if old @budget.limit is none { result is not :undecided }
+  claim if (old @budget).is_spent() { result is :undecided }
 
   // This rests on the check at the end, and not on the search.
   claim if result.example() is some(example) {
@@ -135,6 +146,8 @@ fn Reporter.judge_coverage(
   graph: Graph,
 ) -> Coverage {
   proved require lowering.is_ready()
+  claim if old @budget.limit is none { result is not :undecided }
+  claim if (old @budget).is_spent() { result is :undecided }
 
   // The first alternatives usually have a gap, which saves listing the others.
   first = @judge_last(
@@ -166,7 +179,9 @@ fn Reporter.judge_last(
   graph: Graph,
 ) -> Verdict? {
   proved require lowering.is_ready()
-  claim lowering.is_ready()
+  claim lowering.is_ready() and @budget.limit == old @budget.limit
+  claim if @budget.limit is none { result is not none }
+  claim if (old @budget).is_spent() { result is none and @budget.is_spent() }
 
   if @budget.is_spent() { return none }
   own = lowering.terms_for(pattern) catch _ { panic("the pattern was made from the layout") }
@@ -208,6 +223,9 @@ fn Reporter.judge(
   own: Section,
   share: Int?,
 ) -> Verdict? {
+  claim @budget.limit == old @budget.limit
+  claim if @budget.limit is none { result is not none }
+
   if @budget.is_spent() { return none }
   steps = @budget.share(1).map(left => min(left, share else left))
   prober.budget.renew(steps.map(all => all.ceil_div(2)))
@@ -235,6 +253,8 @@ fn search_after(
   earlier: [Condition],
   record_size: Size,
 ) -> Verdict? {
+  claim if old conditions.budget.limit is none { result is not none }
+
   if condition == no { return :hidden([]) }
   if plainly_wider(edit conditions, condition, earlier) is some(case) { return :hidden([case]) }
 
