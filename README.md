@@ -130,7 +130,7 @@ All are from one x86-64 core with AVX-512. With only AVX2, the dispatcher is abo
 
 Two shapes are slow to run. A sieve looks up its fields even if its first case wins, so 2,000 cases that each test their own field take 2.5 to 7 µs. And cases whose `one_of`s span several fields may be tried one after another, which took 5 µs for 300 of them. That happens if they have more than 64 combinations, or if a large part would be copied to each.
 
-A long set of values, such as a case's senders, is the exception. If many cases have one beside a choice, it's copied to each option, up to about six million copied values for the whole list. So 500 cases with 500 senders each run fast with 20 kinds of message each, but are tried one after another with 40.
+A long set of values, such as a case's senders, is the exception. If many cases have one beside a choice, it's copied to each option, up to about six million copied constants for the whole list, or a quarter as many ranges. That takes a few hundred MB. So 500 cases with 500 senders each run fast with 20 kinds of message each, but are tried one after another with 40.
 
 Exact reports are as hard as SAT, so some lists of cases are slow to compile, above all when overlapping cases cover nearly every record. They can also take cubic time in thousands of cases.
 

@@ -10,7 +10,7 @@ import ./numbering { number_in }
 import ./parts { Part, Parts }
 import ./pattern { BadPattern, Pattern, PatternProblem }
 import ./section { Section }
-import ./spare
+import ./spare { Spare }
 import ./terms {
   Range, Scalar, Sets, Term, Terms, Test, TestKind, all_are_kept, extensions_combine, is_in,
   join_from, term_is_kept, tests_are_kept,
@@ -61,13 +61,17 @@ pub fn lower(
   }
 
   // What's worth copying depends on the whole list, so one with long sets may be lowered twice.
-  thrifty = lower_at(0, layout, cases, record)
+  var thrifty = lower_at(0, Spare(0, 0), layout, cases, record)
+  constants = thrifty.out.ranges.count(range => range.is_constant())
+  spare = Spare(constants, thrifty.out.ranges.size - constants)
+  thrifty.out.spare = spare
   highest_price = spare.highest_price(thrifty.prices) else return thrifty
-  lower_at(highest_price, layout, cases, record)
+  lower_at(highest_price, spare, layout, cases, record)
 }
 
 fn lower_at(
   highest_price: Int,
+  spare: Spare,
   layout: Layout,
   cases: [Pattern],
   record: ProofOnly<List<u8>>,
@@ -83,7 +87,7 @@ fn lower_at(
   sample: ProofOnly<List<u8>> = proof_only(padded(record, layout.size()))
   var lowering = Lowering {
     parts: Parts(layout),
-    out: Terms { record_size: layout.size(), sample },
+    out: Terms { record_size: layout.size(), sample, spare },
     highest_price,
   }
 

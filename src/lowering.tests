@@ -42,3 +42,11 @@ test "a long list of values isn't copied for each option of a choice beside it" 
   layout = side_by_side([:integer(Integer { size: 4 }), byte_fields(20)])
   expect term_count(layout, in_order([values, any_is_one(20)])) == expected
 }
+
+test "many cases get fewer copies of ranges than of constants" {
+  (width, expected) = each((0, 40), (1, 1))
+  values: Pattern = :one_of(List.filled_by(1000, i => :between(7 * i, 7 * i + width)))
+  layout = side_by_side([:integer(Integer { size: 4 }), byte_fields(40)])
+  terms = lower(layout, List.filled(100, in_order([values, any_is_one(40)]))).out
+  expect terms.cases.all(own => own.size() == expected)
+}

@@ -97,7 +97,7 @@ pub data Terms {
   terms: List<Term> = [],
   names: Set<Text> = Set(),
   capture_lists: Set<List<Capture>> = Set(),
-  spare: Spare = Spare(),  // What's left once the terms have been made.
+  spare: Spare = Spare(0, 0),  // What's left once the terms have been made.
 }
 
 pub fn Terms.tests_of(self, term: Size) -> [Test] { @terms[term].tests.of(@tests) }
