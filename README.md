@@ -105,7 +105,7 @@ Each case is turned into a few *terms*, which are lists of tests that all have t
 | A switch | Many terms that test only one field | Looks the value up, which gives the winner. |
 | A sieve | Up to 1,024 terms that overlap | Looks up each field once, for a bitmap of the terms that it suits, and takes the first that's in them all. Flags in one byte share a lookup. |
 
-Longer lists are split by a field's values. Cases that would multiply the graph are searched in groups, and the lowest match is kept. The reports come from running chosen records through the graph, and from a full search where that doesn't settle it.
+Longer lists are split by a field's values. Cases that would multiply the graph are searched in groups, and the lowest match is kept. The reports come from running chosen records through the graph, and from a full search where that doesn't settle it. Both count their steps.
 
 ## Speed
 bench/dispatcher compiles each of three lists of 800 cases 20 times. After each compile it runs 500,000 records, picked at random from 50,000, and reads their captures. That takes 1.5 s and 7 MB, of which 6 MB is the program with its own records and patterns. To time it, run `stet build bench/dispatcher/main.stet -o tmp/dispatcher && tmp/dispatcher`.
@@ -132,22 +132,28 @@ Two shapes are slow to run. A sieve looks up its fields even if its first case w
 
 A long set of values, such as a case's senders, is the exception. If many cases have one beside a choice, it's copied to each option, up to about six million copied constants for the whole list, or a quarter as many ranges. That takes a few hundred MB. So 500 cases with 500 senders each run fast with 20 kinds of message each, but are tried one after another with 40.
 
-Exact reports are as hard as SAT, so some lists of cases are slow to compile, above all when overlapping cases cover nearly every record. They can also take cubic time in thousands of cases.
+bench/stress compiles hard and large lists with the usual limit, and test/stress.sh runs it on each shape. These are from a machine that's about half as fast, and the memory includes the patterns.
 
-| Cases | Compiling |
-|-|-:|
-| Each tests three random flags out of 100 | 12 s for 500 |
-| Each has a random upper or lower limit on five of eight fields | 8 s for 500, and 90 s for 600 |
+| Cases | Compiling | Memory | Undecided |
+|-|-:|-:|-|
+| 562 that leave no room for a catch-all, by the pigeonhole principle | 0.5 s | 50 MB | The catch-all |
+| 640, each with an upper or lower limit on five of ten fields | 0.9 s | 10 MB | A fifth |
+| 880, each with three choices among such limits | 1.5 s | 85 MB | Most |
+| 880 that each test three flags | 0.8 s | 20 MB | Three fifths |
+| 10,000 ranges that start at 0, and end higher and higher | 10 ms | 3 MB | None |
+| 500, each with 500 senders and five kinds of message | 0.1 s | 65 MB | None |
+| 500, each with 1,000 hosts and a port at either end | 0.4 s | 135 MB | None |
 
-If strangers write the patterns, or a reload mustn't stall, call `compile` with `tasks.isolated`, and limit both its time and its memory.
+The limit is only on the reports, and a large enough list can still make a large graph. If strangers write the patterns, call `compile` with `tasks.isolated`, and limit both its time and its memory.
 
 ## What's proved
-src/meaning.stet says what it means for a record to match a pattern, in terms of its bytes alone. The claims are in rawmatch.stet and proved.stet. For every layout and list of cases that `compile` accepts, and every record:
+src/meaning.stet says what it means for a record to match a pattern, in terms of its bytes alone. The claims are in rawmatch.stet and proved.stet. For every layout and list of cases that `compile` accepts, every limit on the reports, and every record:
 - The first pattern that matches wins, and `run` gives none only if no pattern matches.
 - Padding, inactive alternatives and bytes past the layout's end never change which case wins.
 - `run` fails exactly when the record is shorter than `record_size()`, which is the layout's size.
 - `run`, `capture` and `capture_at` never panic or read outside the record, always end and never allocate. `capture_at` needs an index below `capture_count()`.
 - A capture's span lies inside the record, so `bytes_in(record)` never panics.
+- With `:unlimited`, no case is undecided, and nor is the coverage. With `:no_reports`, they all are, and no case is called dead.
 
 The proofs stop here:
 - They say nothing of a `compile` that fails, panics or doesn't end.
@@ -159,7 +165,7 @@ The proofs stop here:
 ## What's checked at run time
 Each `compile` checks these, and panics if one is false. So a Matcher that you're given keeps them, but that the panic never happens is only tested.
 - The unhandled example matches no pattern. It's decoded and tried on each pattern, without the graph, by code that's proved to follow src/meaning.stet.
-- Each case that isn't reported dead has a record that wins it.
+- Each case that's neither dead nor undecided has a record that wins it.
 - The graph's links and offsets, and the places of captures, are in bounds. The proofs of safety rest on this.
 - A few steps of building the graph get what they expect, such as a term that tests each field only once. The proof of the winner rests on these.
 
@@ -168,6 +174,8 @@ Most of these are compared with a plain model that reads a bit at a time, on ran
 - A capture is found by its name and is at the right offset, whatever the padding, and captures are numbered in the right order.
 - A case that's reported dead can never win, and the cases in `hidden_by` do hide it.
 - `:complete` means that every record is handled, and `:unknown_tags_only` that every record with listed tags is. These and the dead cases are tested on small layouts, by trying every value of their fields.
+- A limit only turns verdicts into undecided, the undecided cases are in order, and captures don't depend on it.
+- The reports keep to their time and memory (test/stress.sh), are the same each time, and judge plain cases that come after hard ones.
 - `compile` accepts what's valid, and refuses the rest with the right error.
 - No step on the way to the winner depends on padding or an inactive alternative.
 - src/meaning.stet agrees with the model, which shares no code with it.

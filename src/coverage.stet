@@ -35,6 +35,7 @@ pub fn Coverage.example(self) -> [u8]? {
   }
 }
 
+// How much work the reports may do before they give up.
 pub type ReportLimit =
   | usual        // `usual_steps`, and some more for a long list.
   | steps(Size)  // A step takes a few nanoseconds, and less than half a byte.
