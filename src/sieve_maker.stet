@@ -272,8 +272,6 @@ fn share_bitmaps(edit table: Table, edit bitmaps: List<u64>, stride: Size, key: 
 
   shared.extend(bitmaps[stride * table.class_count..])
   (table, bitmaps) = (table.with_classes(merged, u32(distinct.size)), shared)
-  proof bitmap_is_found(old bitmaps, stride * own, wanted)
-  proof bitmap_is_found(bitmaps, stride * table.find(key), wanted)
 }
 
 // Whether the bitmap for the sample's value has a term, or would start out with it.

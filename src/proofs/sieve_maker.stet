@@ -95,13 +95,6 @@ spec fn has_bitmap(bitmaps: [u64], start: Int, bitmap: [u64]) -> Bool {
   0 <= start <= bitmaps.size - bitmap.size and bitmaps[start..start + bitmap.size] == bitmap
 }
 
-proof fn bitmap_is_found(bitmaps: [u64], start: Int, bitmap: [u64]) {
-  require has_bitmap(bitmaps, start, bitmap)
-  claim every position in 0..64 * bitmap.size {
-    is_set(bitmaps, start, position) == is_set(bitmap, 0, position)
-  }
-}
-
 spec fn is_intersection(
   both: [u64],
   start: Int,
