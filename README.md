@@ -160,7 +160,7 @@ The proofs stop here:
 - They say that a span is inside the record, but not that it's the right one, or that `capture` finds a name that's there.
 - They assume that two helpers, `Word.seen_from` and `Set.key_at`, return where a claim calls them.
 - That nothing is allocated is checked in this package's own build, and not in an importer's.
-- The first two follow one arbitrary record through `compile`, as its last argument. That's `ProofOnly`, so no code can read it, and the Matcher is the same for every record. To use them in a proof of your own, pass `proof_only(record)`, as proved.stet does.
+- The first two follow one arbitrary record through `compile`, as its `record` argument. That's `ProofOnly`, so no code can read it, and the Matcher is the same for every record. To use them in a proof of your own, pass `proof_only(record)`, as proved.stet does.
 
 ## What's checked at run time
 Each `compile` checks these, and panics if one is false. So a Matcher that you're given keeps them, but that the panic never happens is only tested.
