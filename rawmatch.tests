@@ -1,6 +1,7 @@
 import random
 import ./src/graph { Step }
 import ./src/lookup { Lookup }
+import ./src/readable { Flat, Readable }
 import ./src/word { Load }
 import ./tests/generator { Generator, Widths }
 import ./tests/model
@@ -49,12 +50,12 @@ fn steps_taken(graph: Graph, record: [u8]) -> List<Step> {
     steps.push(node.step)
     passing = match node.step {
       :branch(branch) => {
-        node = graph.nodes[graph.take_branch(branch, node.first, record)]
+        node = graph.nodes[graph.take_branch(branch, node.first, Flat(record))]
         continue
       }
-      :panel(panel) => graph.panels.first_passing(panel, record)
-      :sieve(number, _) => graph.sieves[number].first_passing(record)
-      :switch(number, _) => graph.switches[number].class(record)
+      :panel(panel) => graph.panels.first_passing(panel, Flat(record))
+      :sieve(number, _) => graph.sieves[number].first_passing(Flat(record))
+      :switch(number, _) => graph.switches[number].class(Flat(record))
     }
 
     node = graph.nodes[Size.of(graph.links[node.first + passing].node) else return steps]
@@ -73,7 +74,7 @@ test "no comparison looks at padding or an inactive alternative" (seed: Int, wid
       record = generator.record(layout, cases) + List.filled(8, u8(0))
       live = model.live_bits(layout, record)
       for step in steps_taken(graph, record) {
-        for load in loads_of(graph, step) { expect load.from(live) == load.mask }
+        for load in loads_of(graph, step) { expect Flat(live).bits_of(load) == load.mask }
       }
     }
   }
@@ -94,8 +95,9 @@ test "a large part of a pattern is built only a few times, whatever surrounds it
   // Copies of a node share their links, so those tell the steps apart.
   first_byte = List.filled(1, u8(0xff)) + List.filled(layout.size() + 8, u8(0))
   graph = matcher.graph
-  testers =
-    graph.nodes.filter(node => loads_of(graph, node.step).any(load => load.from(first_byte) != 0))
+  testers = graph.nodes.filter(
+    node => loads_of(graph, node.step).any(load => Flat(first_byte).bits_of(load) != 0)
+  )
   expect 1 <= Set.of(testers.map(node => node.first)).size <= 6
 
   var generator = Generator(seed, 0, :wide)

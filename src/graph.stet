@@ -7,9 +7,10 @@
 import ./cuckoo { Shift, hash }
 import ./lookup { Lookup }
 import ./panel { Panel, Panels }
+import ./readable { Flat, Readable }
 import ./section { Section }
 import ./sieve { Sieve }
-import ./word { load_word, loaded, padded, word_size }
+import ./word { loaded, padded, word_size }
 
 pub const no_term: u32 = 0xffff_ffff
 
@@ -179,9 +180,9 @@ pub fn Graph.winner_and_loads(self, record: [u8]) -> (u32?, Int) {
     }
 
     if node.step is :branch(branch) {
-      at = @take_branch(branch, node.first, record)
+      at = @take_branch(branch, node.first, Flat(record))
     } else {
-      link = @links[@next_link(at, record)]
+      link = @links[@next_link(at, Flat(record))]
       (term, at) = (min(term, link.term), link.node)
     }
   }
@@ -198,20 +199,28 @@ pub inline fn Graph.walk(self, start: Size, record: [u8]) -> Size {
   if record.size < word_size { word = record.load_le64_padded().le_bytes() }
   bytes = if record.size < word_size { word[..] } else { record }
   prove bytes == padded(record, 0)
-  first = @next_link(start, bytes)
-  if @links[first].node < 0 { first } else { @walk_on(first, bytes) }
+  @walk_over(start, Flat(bytes))
+}
+
+pub inline fn Graph.walk_over(self, start: Size, record: any Readable) -> Size {
+  require start < @nodes.size, record.size() >= @panels.reach
+  claim result < @links.size
+  claim @links[result] == @best(start, record.bytes())
+
+  first = @next_link(start, record)
+  if @links[first].node < 0 { first } else { @walk_on(first, record) }
 }
 
 // Returns the link with the lowest term, of this one and those that are met after it.
-fn Graph.walk_on(self, first: Size, record: [u8]) -> Size {
-  require first < @links.size, record.size >= @panels.reach
+fn Graph.walk_on(self, first: Size, record: any Readable) -> Size {
+  require first < @links.size, record.size() >= @panels.reach
   claim result < @links.size
-  claim @links[result] == @best_from(@links[first], record)
+  claim @links[result] == @best_from(@links[first], record.bytes())
 
   var best = first, at = @links[first].node
   while at >= 0 {
-    invariant @best_from(@links[first], record)
-      == if at >= 0 { lower_of(@links[best], @best(at, record)) } else { @links[best] }
+    invariant @best_from(@links[first], record.bytes())
+      == if at >= 0 { lower_of(@links[best], @best(at, record.bytes())) } else { @links[best] }
     decreases at + 1
 
     next = @next_link(at, record)
@@ -222,16 +231,16 @@ fn Graph.walk_on(self, first: Size, record: [u8]) -> Size {
   best
 }
 
-inline fn Graph.next_link(self, start: Size, record: [u8]) -> Size {
-  require start < @nodes.size, record.size >= @panels.reach
+inline fn Graph.next_link(self, start: Size, record: any Readable) -> Size {
+  require start < @nodes.size, record.size() >= @panels.reach
   claim result < @links.size
   claim @links[result].node < start
-  claim @best_from(@links[result], record) == @best(start, record)
+  claim @best_from(@links[result], record.bytes()) == @best(start, record.bytes())
 
   var at = start
   loop {
     invariant at <= start
-    invariant @best(at, record) == @best(start, record)
+    invariant @best(at, record.bytes()) == @best(start, record.bytes())
     decreases at
 
     node: read Node = @nodes[at]
@@ -247,12 +256,12 @@ inline fn Graph.next_link(self, start: Size, record: [u8]) -> Size {
   }
 }
 
-pub inline fn Graph.take_branch(self, branch: Branch, first: Size, record: [u8]) -> Size {
+pub inline fn Graph.take_branch(self, branch: Branch, first: Size, record: any Readable) -> Size {
   claim if first + branch.node_count() <= @nodes.size {
-    result == first + branch.slot(@nodes[first..first + branch.node_count()], record)
+    result == first + branch.slot(@nodes[first..first + branch.node_count()], record.bytes())
   }
 
-  tag = load_word(record, branch.offset) & branch.mask
+  tag = record.word_at(branch.offset) & branch.mask
   slot = first + hash(tag, branch.multiplier, branch.shift)
   if @nodes[slot].tag == tag { return slot }
   @find_spilled(first + branch.table_size(), branch.spilled, tag)

@@ -4,6 +4,7 @@
 import ./cuckoo { Table }
 import ./ladder { Ladder }
 import ./ranks { is_rank, is_rising, rank_of }
+import ./readable { Readable }
 import ./ruler { Ruler }
 import ./word { BitCount, Load, Word, word_size }
 
@@ -91,29 +92,29 @@ pub spec fn Lookup.class_in(self, record: [u8]) -> Int {
   classes.of_byte[record.get(@load.offset) else 0]
 }
 
-pub inline fn Lookup.class(self, record: [u8]) -> Int {
-  require @reach() <= record.size
+pub inline fn Lookup.class(self, record: any Readable) -> Int {
+  require @reach() <= record.size()
   claim 0 <= result <= @last_class
-  claim result == @class_in(record)
+  claim result == @class_in(record.bytes())
 
   match @classifier {
-    :byte(classes) => classes.of_byte[record[@load.offset]]
-    :ruler(ruler) => ruler.rank(@load.from(record))
-    :constants(table) => table.find(@load.from(record))
-    :narrow(ladder, shift) => ladder.value.rank(u32.wrap(@load.from(record) >> shift))
-    :wide(ladder) => ladder.value.rank(@load.from(record))
+    :byte(classes) => classes.of_byte[record.byte_at(@load.offset)]
+    :ruler(ruler) => ruler.rank(record.bits_of(@load))
+    :constants(table) => table.find(record.bits_of(@load))
+    :narrow(ladder, shift) => ladder.value.rank(u32.wrap(record.bits_of(@load) >> shift))
+    :wide(ladder) => ladder.value.rank(record.bits_of(@load))
     :search(ends) => {
-      value = @load.from(record)
+      value = record.bits_of(@load)
       ends.partition_point(end => end < value)
     }
   }
 }
 
 // The same, for a caller that isn't vector code itself.
-pub simd fn Lookup.class_alone(self, record: [u8]) -> Int {
-  require @reach() <= record.size
+pub simd fn Lookup.class_alone(self, record: any Readable) -> Int {
+  require @reach() <= record.size()
   claim 0 <= result <= @last_class
-  claim result == @class_in(record)
+  claim result == @class_in(record.bytes())
 
   @class(record)
 }

@@ -3,9 +3,10 @@
 // Neighboring constants are combined into a masked word, so a panel loads each word once, and has a
 // mask and a value for it in each lane. A lane that doesn't care has a mask of 0.
 
+import ./readable { Readable }
 import ./section { Section }
 import ./terms { Range, Terms, Test }
-import ./word { Load, Word, earlier_load_has_same_bits, load_word, loaded, word_size }
+import ./word { Load, Word, earlier_load_has_same_bits, loaded, word_size }
 
 part proofs/panel
 
@@ -59,10 +60,10 @@ pub spec fn Panel.first_lane(self, rounds: [Round], numbers: [u64], record: [u8]
 }
 
 // Returns the first lane that passes, or the panel's size if none does.
-pub simd fn Panels.first_passing(self, panel: Panel, record: [u8]) -> Int {
-  require record.size >= @reach, panel.rounds.end <= @rounds.size
+pub simd fn Panels.first_passing(self, panel: Panel, record: any Readable) -> Int {
+  require record.size() >= @reach, panel.rounds.end <= @rounds.size
   claim 0 <= result <= panel.size
-  claim result == panel.first_lane(@rounds, @numbers, record)
+  claim result == panel.first_lane(@rounds, @numbers, record.bytes())
 
   size = Int(panel.size)
   var passed = u8((1 << size) - 1)
@@ -75,7 +76,7 @@ pub simd fn Panels.first_passing(self, panel: Panel, record: [u8]) -> Int {
             @numbers,
             size,
             k,
-            record,
+            record.bytes(),
           ))
     }
 
@@ -84,22 +85,22 @@ pub simd fn Panels.first_passing(self, panel: Panel, record: [u8]) -> Int {
     round: read Round = @rounds[i]
     (first, second) = (round.words.0, round.words.1)
     (a, b, c) = (Int(first.first_number), Int(second.first_number), Int(round.field.first_number))
-    (x, y) = (load_word(record, first.load.offset), load_word(record, second.load.offset))
-    z = round.field.load.from(record)
+    (x, y) = (record.word_at(first.load.offset), record.word_at(second.load.offset))
+    z = record.bits_of(round.field.load)
     var equal: u8 = 0, inside: u8 = 0
     for k in 0..lane_count {
       invariant every j in 0..lane_count {
         has_bit(equal, j)
           == (j < k
-            and first.equals(@numbers, size, j, record)
-            and second.equals(@numbers, size, j, record))
+            and first.equals(@numbers, size, j, record.bytes())
+            and second.equals(@numbers, size, j, record.bytes()))
       }
 
       wrong = ((x & @numbers[a + k]) ^ @numbers[a + size + k])
         | ((y & @numbers[b + k]) ^ @numbers[b + size + k])
       prove (wrong == 0)
-          == (first.equals(@numbers, size, k, record)
-            and second.equals(@numbers, size, k, record)) by {
+          == (first.equals(@numbers, size, k, record.bytes())
+            and second.equals(@numbers, size, k, record.bytes())) by {
         both_are_equal(
           x & @numbers[a + k],
           @numbers[a + size + k],
@@ -113,7 +114,7 @@ pub simd fn Panels.first_passing(self, panel: Panel, record: [u8]) -> Int {
 
     for k in 0..lane_count {
       invariant every j in 0..lane_count {
-        has_bit(inside, j) == (j < k and round.field.includes(@numbers, size, j, record))
+        has_bit(inside, j) == (j < k and round.field.includes(@numbers, size, j, record.bytes()))
       }
 
       inside |= if z -% @numbers[c + k] <= @numbers[c + size + k] { u8(1) << k } else { 0 }

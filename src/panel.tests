@@ -4,6 +4,7 @@ import /tests/model
 import /tests/samples { byte_fields }
 import ./lowering { lower }
 import ./pattern { Pattern }
+import ./readable { Flat }
 
 test "a panel finds the first term that holds" (seed: Int, size: LaneCount) {
   var generator = Generator(seed, 0, :wide), maker = PanelMaker()
@@ -16,7 +17,7 @@ test "a panel finds the first term that holds" (seed: Int, size: LaneCount) {
   panels = maker.finish(layout.size())
   for _ in 0..50 {
     record = generator.record(layout, cases)
-    expect panels.first_passing(panel, record)
+    expect panels.first_passing(panel, Flat(record))
       == (model.first_match(layout, cases, record) else size)
   }
 }

@@ -4,6 +4,7 @@
 // term that's in all the bitmaps wins.
 
 import ./lookup { Lookup }
+import ./readable { Readable }
 
 pub const most_terms = 1024
 
@@ -69,25 +70,25 @@ pub spec fn Sieve.first_term(self, record: [u8]) -> Int {
   range_list(0, @size).find_where(position => @passes(position, record)) else @size
 }
 
-pub inline fn Sieve.first_passing(self, record: [u8]) -> Int {
-  require record.size >= @reach
-  claim result == @first_term(record)
+pub inline fn Sieve.first_passing(self, record: any Readable) -> Int {
+  require record.size() >= @reach
+  claim result == @first_term(record.bytes())
   claim 0 <= result <= @size
 
   first = if vector_size(@stride) == 8 { @sift<8>(record) } else { @sift<16>(record) }
   min(first, Int(@size))
 }
 
-simd fn Sieve.sift<width>(self, record: [u8]) -> Int {
-  require record.size >= @reach, width == vector_size(@stride)
+simd fn Sieve.sift<width>(self, record: any Readable) -> Int {
+  require record.size() >= @reach, width == vector_size(@stride)
   claim result >= 0
-  claim @picks(record, min(result, Int(@size)))
+  claim @picks(record.bytes(), min(result, Int(@size)))
 
   stride = Int(@stride)
   var passed = [u64.max_value(); width]
   for i, layer in @layers {
     invariant every position in 0..@size {
-      is_set(passed, 0, position) == layers_suit(@layers[..i], stride, position, record)
+      is_set(passed, 0, position) == layers_suit(@layers[..i], stride, position, record.bytes())
     }
 
     // A long sieve often has no term left well before its end.
@@ -99,7 +100,7 @@ simd fn Sieve.sift<width>(self, record: [u8]) -> Int {
     prove every k in 0..width { passed[k] == before[k] & layer.bitmaps[start + k] }
     prove every position in 0..@size {
       is_set(passed, 0, position)
-        == (is_set(before, 0, position) and layer.suits(stride, position, record))
+        == (is_set(before, 0, position) and layer.suits(stride, position, record.bytes()))
     } by {
       both_have_bit(before[position / 64], layer.bitmaps[start + position / 64])
     }

@@ -4,6 +4,7 @@ import /tests/model
 import ./layout { Integer, Layout }
 import ./lowering { lower }
 import ./pattern { Pattern }
+import ./readable { Flat }
 
 fn check_sieve(seed: Int, size: Size) {
   var generator = Generator(seed, 0, :wide), maker = SieveMaker()
@@ -16,7 +17,7 @@ fn check_sieve(seed: Int, size: Size) {
   for i in 0..30 {
     record = generator.record(layout, if i < 5 { cases.last_items(1) } else { cases[..] })
     expected = model.first_match(layout, cases, record) else size
-    expect sieve.first_passing(record) == expected
+    expect sieve.first_passing(Flat(record)) == expected
   }
 }
 
@@ -50,7 +51,7 @@ test "bunched ranges are found by a ladder, or by a search if they're too many" 
   for n in 0..count {
     for step in 0..4 {
       record = (u64((n << 20) + step) << (64 - 8 * size)).be_bytes()
-      expect sieve.first_passing(record) == if step is 1 | 2 { n % 10 } else { 10 }
+      expect sieve.first_passing(Flat(record)) == if step is 1 | 2 { n % 10 } else { 10 }
     }
   }
 }
@@ -65,7 +66,7 @@ test "constants that suit the same terms share a bitmap" {
   expect sieve.layers[0].lookup.last_class == 101
   for value in 0..5100 {
     expected = if value < 5050 { max(value / 50 - 1, 0) } else { 100 }
-    expect sieve.first_passing(u64(value).le_bytes()) == expected
+    expect sieve.first_passing(Flat(u64(value).le_bytes())) == expected
   }
 }
 
@@ -79,6 +80,6 @@ test "constants that all suit different terms keep their own bitmaps" {
   var maker = SieveMaker()
   sieve = maker.make(terms, List.filled_by(13, term => u32(term)))
   for value in values {
-    expect sieve.first_passing(u64(value).le_bytes()) == min(u64(value).trailing_zeros(), 13)
+    expect sieve.first_passing(Flat(u64(value).le_bytes())) == min(u64(value).trailing_zeros(), 13)
   }
 }

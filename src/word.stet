@@ -80,15 +80,6 @@ pub spec fn Load.bits_in(self, record: [u8]) -> u64 {
     & @mask
 }
 
-// Returns the masked bits, in place.
-pub inline fn Load.from(self, record: [u8]) -> u64 {
-  require @offset + word_size <= record.size
-  claim result == @bits_in(record)
-
-  bits = load_word(record, @offset)
-  (if @is_big_endian { bits.swap_bytes() } else { bits }) & @mask
-}
-
 pub fn Word.is_in_one_byte(self) -> Bool {
   @mask.trailing_zeros() / 8 == (@mask.bit_width() - 1) / 8
 }
