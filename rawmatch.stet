@@ -26,6 +26,10 @@ pub type Record = layouts.Record
 pub type Field = layouts.Field
 pub type Union = layouts.Union
 pub type Alternative = layouts.Alternative
+pub type Part = layouts.Part
+pub type Counted = layouts.Counted
+pub type Selected = layouts.Selected
+pub type Arm = layouts.Arm
 pub type BadLayout = layouts.BadLayout
 pub type LayoutProblem = layouts.LayoutProblem
 

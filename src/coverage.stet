@@ -197,6 +197,7 @@ fn has_tags(layout: Layout) -> Bool {
     :integer(_) | :bytes(_) => false
     :record(record) => record.fields.any(field => has_tags(field.layout))
     :union(_) => true
+    :sequence(_) | :counted(_) | :selected(_) => panic("the layout is fixed")
   }
 }
 
@@ -212,6 +213,7 @@ fn with_known_tags(layout: Layout, count: Int) -> Pattern {
       union.alternatives.first_items(count)
         .map(each => :alternative(each.name, with_known_tags(each.layout, count)))
     )
+    :sequence(_) | :counted(_) | :selected(_) => panic("the layout is fixed")
   }
 }
 

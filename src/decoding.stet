@@ -43,6 +43,7 @@ spec fn Value.is_from(self, layout: Layout, at: Int, record: [u8]) -> Bool {
     } else {
       self is :unknown_tag
     }
+    :sequence(_) | :counted(_) | :selected(_) => false
   }
 }
 
@@ -68,6 +69,7 @@ fn decode(layout: Layout, at: Size, record: [u8]) -> Value {
       active = union.alternatives.first_where(each => each.tag == tag) else return :unknown_tag
       :alternative(active.name, decode(active.layout, at + active.offset, record))
     }
+    :sequence(_) | :counted(_) | :selected(_) => panic("the layout is fixed")
   }
 }
 

@@ -5,7 +5,14 @@ import ./word { ByteOrder, Word, covering, loaded, low_bits }
 
 part proofs/layout
 
-pub type Layout = integer(Integer) | bytes(Size) | record(Record) | union(Union)
+pub type Layout =
+  | integer(Integer)
+  | bytes(Size)
+  | record(Record)
+  | union(Union)
+  | sequence(List<Part>)  // Parts laid end to end. Only this and the next two vary in length.
+  | counted(Counted)      // This and the next can only be a part of a sequence.
+  | selected(Selected)
 
 // An integer of 1 to 8 bytes, or with `bits`, a bit field inside one.
 pub data Integer {
@@ -30,8 +37,28 @@ pub data Union { size: Size, tag_offset: Size = 0, tag: Integer, alternatives: L
 // The offset is from the start of the union.
 pub data Alternative { name: Text, tag: i128, offset: Size = 0, layout: Layout = :bytes(0) }
 
+pub data Part { name: Text, layout: Layout }
+
+// Bytes whose length is `count * unit + plus`, and at most `greatest`. `count` names an earlier
+// part of the same sequence, and then any fields of records that lead from it to an unsigned
+// integer.
+pub data Counted { count: List<Text>, unit: Size = 1, plus: Int = 0, greatest: Size }
+
+// A union that's as long as its active arm, or empty if the tag isn't listed. `tag` names an
+// earlier integer, as a count does.
+pub data Selected { tag: List<Text>, arms: List<Arm> }
+
+// One of a selected union's alternatives.
+pub data Arm { name: Text, tag: i128, layout: Layout }
+
 pub fn Field.new(name: Str, offset: Size, take layout: Layout) -> Field {
   Field { name, offset, layout }
+}
+
+pub fn Part.new(name: Str, take layout: Layout) -> Part { Part { name, layout } }
+
+pub fn Arm.new(name: Str, tag: i128, take layout: Layout = :bytes(0)) -> Arm {
+  Arm { name, tag, layout }
 }
 
 internal fn Integer.own_bits(self) -> Bits { @bits else Bits { low: 0, count: 8 * @size } }
@@ -81,16 +108,20 @@ internal inline fn Integer.encode(self, value: i128) -> u64? {
   u64(if value < 0 { value + largest + 1 } else { value })
 }
 
+pub fn Layout.is_fixed(self) -> Bool { self is not :sequence(_) | :counted(_) | :selected(_) }
+
+// A layout that isn't fixed has no size of its own, and gives 0.
 pub fn Layout.size(self) -> Size {
   match self {
     :integer(integer) => integer.size
     :bytes(size) => size
     :record(record) => record.size
     :union(union) => union.size
+    :sequence(_) | :counted(_) | :selected(_) => 0
   }
 }
 
-// All that a layout needs for its patterns to have one meaning. It leaves out overlaps.
+// All that a fixed layout needs for its patterns to have one meaning. It leaves out overlaps.
 internal spec fn Layout.is_valid(self) -> Bool {
   match self {
     :integer(integer) => integer.is_valid()
@@ -109,6 +140,7 @@ internal spec fn Layout.is_valid(self) -> Bool {
             union.alternatives[i].name != each.name and union.alternatives[i].tag != each.tag
           }
       }
+    :sequence(_) | :counted(_) | :selected(_) => false
   }
 }
 
@@ -128,6 +160,12 @@ pub table LayoutProblem | message: Str {
   repeated_tag          | "another alternative has the same tag"
   tag_out_of_range      | "the tag doesn't fit in the union's tag field"
   no_alternatives       | "a union needs at least one alternative"
+  sequence_in_fixed     | "a sequence can't be inside a record or a union of fixed size"
+  outside_sequence      | "counted bytes or a selected union have to be a part of a sequence"
+  no_such_integer       | "a count or a tag has to be an earlier integer part, or a field of an earlier record"
+  signed_count          | "a count has to be unsigned"
+  zero_unit             | "the unit has to be at least 1"
+  too_many_varying      | "a record can have at most 32 counted bytes and selected unions"
 }
 
 BadLayout is Shown {

@@ -1,5 +1,5 @@
-// What it means for a record to match a pattern. The package's claims are stated in these terms,
-// and none of this is compiled.
+// What it means for a record of fixed size to match a pattern. The package's claims are stated in
+// these terms, and none of this is compiled.
 
 import ./layout { Alternative, Integer, Layout, Union }
 import ./pattern { Pattern }
@@ -79,5 +79,6 @@ pub spec fn have_same_fields(layout: Layout, at: Int, a: [u8], b: [u8]) -> Bool 
         if each.tag == tag { have_same_fields(each.layout, at + each.offset, a, b) }
       }
     }
+    :sequence(_) | :counted(_) | :selected(_) => false
   }
 }

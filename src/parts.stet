@@ -39,7 +39,7 @@ pub spec fn child_of(layout: Layout, position: Int) -> (Layout, Int)? {
 
 spec fn child_count(layout: Layout) -> Int {
   match layout {
-    :integer(_) | :bytes(_) => 0
+    :integer(_) | :bytes(_) | :sequence(_) | :counted(_) | :selected(_) => 0
     :record(record) => record.fields.size
     :union(union) => union.alternatives.size
   }
@@ -129,7 +129,8 @@ fn Parts.list_children(edit self, parent: Size) -> u32 {
   whole = copy @parts[parent]
   Part { layout, offset, depth, .. } = whole
   match layout {
-    :integer(_) | :bytes(_) => panic("only a record or a union has children")
+    :integer(_) | :bytes(_) | :sequence(_) | :counted(_) | :selected(_) =>
+      panic("only a record or a union has children")
     :record(record) => {
       for i, field in record.fields {
         invariant has_added(@parts, old @parts, whole, i)

@@ -1,4 +1,4 @@
-// Checks that a layout makes sense.
+// Checks that a layout of fixed size makes sense.
 
 import ./layout { BadLayout, Integer, Layout, LayoutProblem, Record, Union }
 import ./word { low_bits, word_size }
@@ -17,9 +17,9 @@ pub fn validate(layout: Layout) fails BadLayout {
 type BitRange { start: Int, end: Int }
 
 // The path is added as the failure passes up, so that a good layout never pays for one.
-fn error(problem: LayoutProblem) -> BadLayout { BadLayout { path: "", problem } }
+pub fn error(problem: LayoutProblem) -> BadLayout { BadLayout { path: "", problem } }
 
-fn inside(name: Str, inner: BadLayout) -> BadLayout {
+pub fn inside(name: Str, inner: BadLayout) -> BadLayout {
   BadLayout { ..inner, path: ".{name}{inner.path}" }
 }
 
@@ -34,6 +34,8 @@ inline fn place(layout: Layout, offset: Size, edit used: List<BitRange>) fails B
     }
     :record(record) => place_record(record, offset, edit used)
     :union(union) => place_union(union, offset, edit used)
+    :sequence(_) => fail error(:sequence_in_fixed)
+    :counted(_) | :selected(_) => fail error(:outside_sequence)
   }
 }
 

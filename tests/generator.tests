@@ -154,6 +154,7 @@ pub fn Generator.pattern(edit self, layout: Layout) -> Pattern {
       chosen = union.alternatives[@rng.below(union.alternatives.size)]
       :alternative(chosen.name, if @rng.chance(0.15) { :anything } else { @pattern(chosen.layout) })
     }
+    :sequence(_) | :counted(_) | :selected(_) => panic("the layout is fixed")
   }
 }
 

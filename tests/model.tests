@@ -86,6 +86,7 @@ pub fn has_unknown_tag(layout: Layout, at: Int, record: [u8]) -> Bool {
       active = active_alternative(union, at, record) else return true
       has_unknown_tag(active.layout, at + active.offset, record)
     }
+    :sequence(_) | :counted(_) | :selected(_) => panic("the layout is fixed")
   }
 }
 
@@ -111,6 +112,7 @@ fn mark_live(layout: Layout, at: Int, record: [u8], edit live: [u8]) {
         mark_live(active.layout, at + active.offset, record, edit live)
       }
     }
+    :sequence(_) | :counted(_) | :selected(_) => panic("the layout is fixed")
   }
 }
 
@@ -145,6 +147,7 @@ fn vary(layout: Layout, at: Int, take records: List<List<u8>>, limit: Int) -> Li
         }
       }
     }
+    :sequence(_) | :counted(_) | :selected(_) => panic("the layout is fixed")
   }
 
   if varied.size > limit { none } else { varied }

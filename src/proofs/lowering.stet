@@ -7,7 +7,7 @@ spec fn first_integer(part: Part) -> (Integer, Int)? {
   match part.layout {
     :integer(integer) => (integer, part.offset)
     :bytes(size) => (Integer { size: min(size, word_size), order: :big }, part.offset)
-    :record(_) => none
+    :record(_) | :sequence(_) | :counted(_) | :selected(_) => none
     :union(union) => (union.tag, part.offset + union.tag_offset)
   }
 }
