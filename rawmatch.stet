@@ -17,6 +17,7 @@ import ./src/section { Section }
 import ./src/terms as term_lists { Terms }
 import ./src/validation
 import ./src/word { padded }
+import ./src/route
 
 pub type Layout = layouts.Layout
 pub type Integer = layouts.Integer
@@ -36,6 +37,9 @@ pub type LayoutProblem = layouts.LayoutProblem
 pub type Pattern = patterns.Pattern
 pub type BadPattern = patterns.BadPattern
 pub type PatternProblem = patterns.PatternProblem
+
+pub type TooShort = route.TooShort
+pub type Malformed = route.Malformed
 
 pub type Span = capturing.Span
 pub type DeadCase = coverage.DeadCase
@@ -65,14 +69,6 @@ pub type Match { pub readonly case: Size, captures: [Capture], matcher: read Mat
   claim every capture in @captures {
     capture.name < @matcher.captures.names.size and @matcher.captures.can_locate(capture.place)
   }
-
-pub data TooShort { size: Size, needed: Size }
-
-TooShort is Shown {
-  fn text(self) -> Text {
-    "the record has {@size} bytes, and its layout needs {@needed}"
-  }
-}
 
 // Builds the decision graph, and reports on the cases in `dead_cases`, `undecided_cases` and
 // `coverage`. Earlier cases win over later ones. `limit` bounds the work of the reports, and

@@ -19,6 +19,12 @@ pub data Source { spot: Spot, integer: Integer }
 
 pub data Length { count: Source, unit: Size, plus: Int, greatest: Size } where unit >= 1
 
+// Returns none if the length would be below zero or above the greatest.
+pub inline fn Length.given(self, count: u64) -> Size? {
+  size = i128(count) * @unit + @plus
+  if 0 <= size <= @greatest { Int(size) } else { none }
+}
+
 // A layout, with where it starts and ends.
 pub data Shape { start: Spot, end: Spot, form: Form }
 

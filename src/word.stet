@@ -75,6 +75,14 @@ pub inline fn load_word(record: [u8], offset: Size) -> u64 {
   record.load_le64(offset)
 }
 
+// The same, for a word that may run past the end.
+pub inline fn word_from(record: [u8], offset: Int) -> u64 {
+  require offset >= 0
+
+  if offset + word_size <= record.size { return load_word(record, offset) }
+  if offset < record.size { record[offset..].load_le64_padded() } else { 0 }
+}
+
 pub spec fn Load.bits_in(self, record: [u8]) -> u64 {
   (if @is_big_endian { loaded(record, @offset).swap_bytes() } else { loaded(record, @offset) })
     & @mask

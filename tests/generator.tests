@@ -93,7 +93,7 @@ fn limits(integer: Integer) -> (i128, i128) {
 }
 
 // Most values are near zero or an end of the range, so that patterns often overlap.
-fn Generator.value(edit self, integer: Integer) -> i128 {
+pub fn Generator.value(edit self, integer: Integer) -> i128 {
   (low, high) = limits(integer)
   wanted: i128 = match @rng.below(4) {
     0 => @rng.between(-2, 3)

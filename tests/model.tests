@@ -162,7 +162,7 @@ fn position(integer: Integer, at: Int, n: Int) -> (Int, Int) {
   (at + byte, bit % 8)
 }
 
-fn value_of(integer: Integer, at: Int, record: [u8]) -> i128 {
+pub fn value_of(integer: Integer, at: Int, record: [u8]) -> i128 {
   var value: i128 = 0, worth: i128 = 1
   for n in 0..bit_count(integer) {
     (byte, bit) = position(integer, at, n)

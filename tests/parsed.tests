@@ -1,0 +1,70 @@
+// The slow and obvious meaning of a sequence, written from the ticket. It takes a record apart into
+// a tree, and leaves the parts of fixed size to the model.
+
+import rawmatch { Integer, Layout, Part, Span }
+import ./model
+
+pub data Parsed { span: Span, contents: Contents }
+
+pub type Contents =
+  | fixed(Layout)  // Counted bytes are just bytes, once their length is known.
+  | parts(List<(Text, Parsed)>)
+  | arm(Text, Parsed)
+  | unknown_tag
+
+pub type Refusal = too_short(Int) | malformed(Text)
+
+pub fn parse(layout: Layout, record: [u8], at: Int = 0, path: Str = "") -> Parsed fails Refusal {
+  :sequence(parts) = layout else {
+    if at + layout.size() > record.size { fail :too_short(at + layout.size()) }
+    return Parsed { span: Span { offset: at, size: layout.size() }, contents: :fixed(layout) }
+  }
+
+  var done = List<(Text, Parsed)>(), end = at
+  for part in parts {
+    parsed = parse_part(part, done, record, end, "{path}.{part.name}")
+    end += parsed.span.size
+    done.push((part.name, parsed))
+  }
+
+  Parsed { span: Span { offset: at, size: end - at }, contents: :parts(done) }
+}
+
+fn parse_part(part: Part, earlier: [(Text, Parsed)], record: [u8], at: Int, path: Str) -> Parsed
+    fails Refusal {
+  match part.layout {
+    :counted(counted) => {
+      (integer, offset) = integer_named(counted.count, earlier)
+      length = model.value_of(integer, offset, record) * counted.unit + counted.plus
+      if length < 0 or length > counted.greatest { fail :malformed(path) }
+      parse(:bytes(Int(length)), record, at, path)
+    }
+    :selected(union) => {
+      (integer, offset) = integer_named(union.tag, earlier)
+      arm = union.arms.first_where(each => each.tag == model.value_of(integer, offset, record))
+        else return Parsed { span: Span { offset: at, size: 0 }, contents: :unknown_tag }
+      inner = parse(arm.layout, record, at, "{path}.{arm.name}")
+      Parsed { span: inner.span, contents: :arm(arm.name, inner) }
+    }
+    else => parse(part.layout, record, at, path)
+  }
+}
+
+pub fn part_named(name: Str, parts: [(Text, Parsed)]) -> Parsed {
+  parts.first_where(part => part.0 == name)?.1 else panic("no such part")
+}
+
+// Returns an integer, and where it is.
+pub fn integer_named(path: [Text], earlier: [(Text, Parsed)]) -> (Integer, Int) {
+  part = part_named(path[0], earlier)
+  :fixed(whole) = part.contents else panic("not of fixed size")
+  var layout = copy whole, at = part.span.offset
+  for name in path[1..] {
+    :record(record) = copy layout else panic("not a record")
+    field = record.fields.first_where(each => each.name == name) else panic("no such field")
+    (layout, at) = (field.layout, at + field.offset)
+  }
+
+  :integer(integer) = layout else panic("not an integer")
+  (integer, at)
+}

@@ -1,0 +1,84 @@
+// Makes random sequences, and records that are nearly right for them.
+
+import rawmatch { Arm, Counted, Integer, Layout, Part, Selected }
+import ./generator { Generator }
+import ./model { write }
+import ./parsed { Parsed, integer_named, parse }
+
+// An integer that a later part could use.
+type Candidate { path: List<Text>, integer: Integer }
+
+fn candidates(path: List<Text>, layout: Layout) -> List<Candidate> {
+  match layout {
+    :integer(integer) => [Candidate { path, integer }]
+    :record(record) =>
+      record.fields.flat_map(field => candidates(path + [field.name], field.layout))
+    else => []
+  }
+}
+
+// The integers are few, so one often serves several parts.
+pub fn sequence(edit generator: Generator, depth: Int = 2) -> Layout {
+  var parts = List<Part>(), integers = List<Candidate>()
+  for i in 0..generator.rng.between(depth, depth + 2) {
+    layout = part(edit generator, integers, depth)
+    integers.append(candidates(["p{i}"], layout))
+    parts.push(Part("p{i}", layout))
+  }
+
+  :sequence(parts)
+}
+
+fn part(edit generator: Generator, integers: [Candidate], depth: Int) -> Layout {
+  source = generator.rng.choice(integers)
+    else return generator.layout(if generator.rng.chance(0.3) { 1 } else { 0 })
+  if generator.rng.chance(0.25) { return whole(edit generator, depth) }
+  if source.integer.is_signed or generator.rng.chance(0.5) {
+    tags = Set.of(List.filled_by(generator.rng.between(1, 3), _ => generator.value(source.integer)))
+    arms = tags.keys().map(tag => Arm("a{tag}", tag, whole(edit generator, depth)))
+    return :selected(Selected { tag: source.path, arms })
+  }
+
+  :counted(Counted {
+    count: source.path,
+    unit: if generator.rng.chance(0.5) { 1 } else { generator.rng.between(2, 5) },
+    plus: if generator.rng.chance(0.5) { 0 } else { generator.rng.between(-5, 3) },
+    greatest: generator.rng.below(if generator.widths is :narrow { 8 } else { 40 }),
+  })
+}
+
+fn whole(edit generator: Generator, depth: Int) -> Layout {
+  if depth > 0 and generator.rng.chance(0.4) { return sequence(edit generator, depth - 1) }
+  generator.layout(if generator.rng.chance(0.25) { 1 } else { 0 })
+}
+
+// Starts from noise, and mends most of the lengths and tags. There are bytes to spare.
+pub fn record_for(edit generator: Generator, layout: Layout) -> List<u8> {
+  var record = generator.rng.bytes(400)
+  mend(edit generator, layout, 0, edit record)
+  record
+}
+
+fn mend(edit generator: Generator, layout: Layout, at: Int, edit record: [u8]) {
+  :sequence(parts) = layout else return
+  for i, part in parts {
+    before = parse(:sequence(copy parts[..i]), record, at) catch _ { return }
+    :parts(earlier) = before.contents else panic("it's a sequence")
+    end = at + before.span.size
+    if generator.rng.chance(0.05) { continue }
+    match part.layout {
+      :counted(counted) => {
+        (integer, offset) = integer_named(counted.count, earlier)
+        length = generator.rng.between(0, counted.greatest)
+        write(integer, offset, (length - counted.plus) / counted.unit, edit record)
+      }
+      :selected(union) => {
+        (integer, offset) = integer_named(union.tag, earlier)
+        arm = union.arms[generator.rng.below(union.arms.size)]
+        write(integer, offset, arm.tag, edit record)
+        mend(edit generator, arm.layout, end, edit record)
+      }
+      else => mend(edit generator, part.layout, end, edit record)
+    }
+  }
+}
