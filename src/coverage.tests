@@ -1,13 +1,15 @@
+import /tests/aliases { aliased, aliased_records }
 import /tests/generator { Generator, Widths }
 import /tests/model
 import ./builder { build_all }
 import ./captures { gather }
 import ./lowering { lower }
+import ./merging { merged }
 import ./packing { pack }
 
 fn reports(layout: Layout, cases: [Pattern], probes: Int) -> (List<DeadCase>, Coverage) {
   var lowered = lower(layout, cases), reporter = Reporter { probes }
-  (decisions, roots) = build_all(lowered.out, [lowered.out.cases])
+  (decisions, roots) = build_all(merged(lowered.out), [lowered.out.cases])
   graph = pack(decisions, layout.size(), roots, gather(lowered.out).1)
   reporter.judge_cases(lowered.out, graph)
   gap = reporter.find_gap(layout, edit lowered, graph)
@@ -38,4 +40,15 @@ test "the reports hold wherever probing gives up" (seed: Int, widths: Widths) {
       }
     }
   }
+}
+
+test "the reports know when two fields are the same" (seed: Int, has_probes: Bool) {
+  var generator = Generator(seed, 0, :narrow)
+  layout = aliased()
+  cases = generator.cases(layout).first_items(6)
+  (dead, gap) = reports(layout, cases, if has_probes { most_probes } else { 0 })
+  winners = Set.of(aliased_records().map(record => model.first_match(layout, cases, record)))
+  expect dead.map(each => Int(each.case))
+    == List.filled_by(cases.size, case => case).filter(case => not winners.has(case))
+  expect (gap is :complete) == (not winners.has(none))
 }

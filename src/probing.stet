@@ -90,13 +90,13 @@ fn Prober.try_boxes(edit self, tests: Section) -> Finding {
     test = @terms.tests[i]
     if test.kind is :choice { return @try_first_options(Section(i, tests.end)) }
     if test.options.size() == 1 {
-      @narrow(test.scalar, @terms.ranges[test.options.start])
+      if not @confine(test.scalar, @terms.ranges[test.options.start]) { return :covered }
       continue
     }
 
     mark = @trail.size
     for option in test.options.start..test.options.end {
-      @narrow(test.scalar, @terms.ranges[option])
+      if not @confine(test.scalar, @terms.ranges[option]) { continue }
 
       // allow(may-not-terminate): each call has fewer tests
       finding = @try_boxes(Section(i + 1, tests.end))
@@ -112,20 +112,23 @@ fn Prober.try_boxes(edit self, tests: Section) -> Finding {
 
 // Only one option of each choice is tried, so this can't show that a term is hidden.
 fn Prober.try_first_options(edit self, tests: Section) -> Finding {
-  @narrow_to_first_options(tests)
-  if @probe() is :won { :won } else { :unsure }
+  if @confine_to_first_options(tests) and @probe() is :won { :won } else { :unsure }
 }
 
-fn Prober.narrow_to_first_options(edit self, tests: Section) {
+fn Prober.confine_to_first_options(edit self, tests: Section) -> Bool {
   for i in tests.start..tests.end {
     test = @terms.tests[i]
-    if test.kind is :choice {
+    has_room = if test.kind is :choice {
       // allow(may-not-terminate): a choice only refers to earlier terms
-      @narrow_to_first_options(@terms.terms[test.options.start].tests)
+      @confine_to_first_options(@terms.terms[test.options.start].tests)
     } else {
-      @narrow(test.scalar, @terms.ranges[test.options.start])
+      @confine(test.scalar, @terms.ranges[test.options.start])
     }
+
+    if not has_room { return false }
   }
+
+  true
 }
 
 // If the box is covered, it's left as it was.
@@ -246,6 +249,17 @@ fn Prober.covers(edit self, term: u32) -> Bool {
       and @reach(test) is some(reach)
       and reach >= @box[test.scalar].high
   )
+}
+
+// A count or a tag may be tested more than once. Returns false if that leaves it no value.
+fn Prober.confine(edit self, scalar: u32, range: Range) -> Bool {
+  side = @box[scalar].overlap(range) else {
+    @budget.spend(1)
+    return false
+  }
+
+  @narrow(scalar, side)
+  true
 }
 
 fn Prober.narrow(edit self, scalar: u32, side: Range) {

@@ -19,6 +19,11 @@ pub fn Range.has(self, value: u64) -> Bool { @low <= value <= @high }
 
 pub fn Range.is_constant(self) -> Bool { @low == @high }
 
+pub fn Range.overlap(self, other: Range) -> Range? {
+  (low, high) = (max(@low, other.low), min(@high, other.high))
+  if low <= high { Range { low, high } } else { none }
+}
+
 // Whether the range fixes some upper bits, and leaves the rest free.
 pub fn Range.is_prefix(self) -> Bool {
   free = @high - @low
