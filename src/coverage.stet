@@ -4,22 +4,25 @@
 // it's given enough steps.
 
 import ./budget { Budget }
+import ./builder { build_all }
+import ./captures { gather }
 import ./condition { Condition, Conditions, no }
 import ./graph { Graph }
 import ./layout { Layout }
 import ./lowering { Lowering }
+import ./packing { pack }
 import ./pattern { Pattern }
 import ./probing { Prober, Verdict, most_probes }
 import ./search { avoid_all }
 import ./section { Section }
 import ./terms { Scalar, Terms }
 
-// Every record that matches this case also matches one of the earlier cases in `hidden_by`. That's
-// empty if its pattern matches nothing.
+// Every accepted record that matches this case also matches one of the earlier cases in
+// `hidden_by`. That's empty if its pattern matches none.
 pub data DeadCase { case: Size, hidden_by: List<Size> }
 
 pub type Coverage =
-  | complete                     // Any bytes at all match some case.
+  | complete                     // Every record that a run accepts matches some case.
   | unknown_tags_only(List<u8>)  // Only records with an unlisted tag match none, as this one does.
   | unhandled(List<u8>)          // This record matches no case, though its tags are all listed.
   | undecided                    // The limit on the reports was reached first.
@@ -66,9 +69,23 @@ pub data Reporter {
   conditions: Conditions = Conditions.new(),
 }
 
+// The records that a run refuses before it tries any case. The reports leave them out.
+pub type Refused { graph: Graph, condition: Condition }
+
+pub fn Reporter.refusing(edit self, pattern: Pattern, edit lowering: Lowering) -> Refused {
+  proved require lowering.is_ready()
+  claim lowering.is_ready() and lowering.out.cases == old lowering.out.cases
+
+  own = lowering.terms_for(pattern) catch _ { panic("the pattern was made from the layout") }
+  terms = lowering.out
+  (decisions, roots) = build_all(terms, [[own]])
+  graph = pack(decisions, terms.record_size, roots, gather(terms).1)
+  Refused { graph, condition: @conditions.any_term(terms, own) }
+}
+
 // Fills in `dead` and `undecided`. It goes round the undecided cases, and gives each an equal share
 // of steps, so that a hard one can't use up a plain one's. The shares grow with each round.
-pub fn Reporter.judge_cases(edit self, terms: Terms, graph: Graph) {
+pub fn Reporter.judge_cases(edit self, terms: Terms, graph: Graph, refused: Refused? = none) {
   claim @budget.limit == old @budget.limit
   claim if @budget.limit is none { @undecided.is_empty() }
   claim if old @budget.limit == 0 and old @budget.spent == 0 {
@@ -83,13 +100,13 @@ pub fn Reporter.judge_cases(edit self, terms: Terms, graph: Graph) {
   // A quarter is kept for the coverage, and the first round takes at most half of the rest.
   limit = @budget.limit
   @budget.limit = limit.map(steps => steps - steps / 4)
-  var share = @budget.share(2 * @undecided.size), prober = Prober(terms, graph)
+  var share = @budget.share(2 * @undecided.size), prober = Prober(terms, graph, refused?.graph)
 
   // allow(may-not-terminate): each try uses some steps, and with no limit it settles its case
   while not @undecided.is_empty() and not @budget.is_spent() {
     for case in replace(edit @undecided, []) {
-      match take @judge(edit prober, terms, case, terms.cases[case], share) {
-        some(:wins(record)) => check_win(terms, graph, case, record)
+      match take @judge(edit prober, terms, case, terms.cases[case], share, refused) {
+        some(:wins(record)) => check_win(terms, graph, refused, case, record)
         some(:hidden(hidden_by)) => {
           @dead.push(DeadCase { case, hidden_by })
           prober.dead.add(case)
@@ -110,8 +127,9 @@ pub fn Reporter.judge_cases(edit self, terms: Terms, graph: Graph) {
 fn larger_share(last: Int?, equal: Int?) -> Int? { max((try last).saturating_mul(4), try equal) }
 
 // The graph is proved right, so this shows that the case can win, however it was judged.
-fn check_win(terms: Terms, graph: Graph, case: Size, record: [u8]) {
-  if not (graph.winner(record) is some(term) and terms.terms[term].case == case) {
+fn check_win(terms: Terms, graph: Graph, refused: Refused?, case: Size, record: [u8]) {
+  is_refused = refused is some(these) and these.graph.winner(record) is not none
+  if is_refused or not (graph.winner(record) is some(term) and terms.terms[term].case == case) {
     panic("the search and the graph disagree about a case that can win")
   }
 }
@@ -122,6 +140,7 @@ pub fn Reporter.find_gap(
   layout: Layout,
   edit lowering: Lowering,
   graph: Graph,
+  refused: Refused? = none,
 ) -> Coverage {
   proved require lowering.is_ready()
   claim if old @budget.limit is none { result is not :undecided }
@@ -132,7 +151,7 @@ pub fn Reporter.find_gap(
     example.size >= graph.record_size and graph.winner(example) is none
   }
 
-  gap = @judge_coverage(layout, edit lowering, graph)
+  gap = @judge_coverage(layout, edit lowering, graph, refused)
   if gap.example() is some(example) and graph.winner(example) is not none {
     panic("the search and the graph disagree about an unhandled record")
   }
@@ -145,6 +164,7 @@ fn Reporter.judge_coverage(
   layout: Layout,
   edit lowering: Lowering,
   graph: Graph,
+  refused: Refused?,
 ) -> Coverage {
   proved require lowering.is_ready()
   claim if old @budget.limit is none { result is not :undecided }
@@ -156,15 +176,16 @@ fn Reporter.judge_coverage(
     if has_tags(layout) { 3 } else { 1 },
     edit lowering,
     graph,
+    refused,
   )
   if first is some(:wins(example)) { return :unhandled(example) }
   if not has_tags(layout) {
     return if first is none { :undecided } else { :complete }
   }
 
-  listed = @judge_last(with_known_tags(layout, Int.max_value()), 2, edit lowering, graph)
+  listed = @judge_last(with_known_tags(layout, Int.max_value()), 2, edit lowering, graph, refused)
   if listed is some(:wins(example)) { return :unhandled(example) }
-  match take @judge_last(:anything, 1, edit lowering, graph) {
+  match take @judge_last(:anything, 1, edit lowering, graph, refused) {
     some(:hidden(_)) => :complete
     some(:wins(example)) if listed is not none => :unknown_tags_only(example)
     else => :undecided
@@ -178,6 +199,7 @@ fn Reporter.judge_last(
   parts: Int,
   edit lowering: Lowering,
   graph: Graph,
+  refused: Refused?,
 ) -> Verdict? {
   proved require lowering.is_ready()
   claim lowering.is_ready() and @budget.limit == old @budget.limit
@@ -187,9 +209,9 @@ fn Reporter.judge_last(
   if @budget.is_spent() { return none }
   own = lowering.terms_for(pattern) catch _ { panic("the pattern was made from the layout") }
   terms = lowering.out
-  var prober = Prober(terms, graph)
+  var prober = Prober(terms, graph, refused?.graph)
   for dead in @dead { prober.dead.add(dead.case) }
-  @judge(edit prober, terms, terms.cases.size, own, @budget.share(parts))
+  @judge(edit prober, terms, terms.cases.size, own, @budget.share(parts), refused)
 }
 
 fn has_tags(layout: Layout) -> Bool {
@@ -225,6 +247,7 @@ fn Reporter.judge(
   case: Size,
   own: Section,
   share: Int?,
+  refused: Refused?,
 ) -> Verdict? {
   claim @budget.limit == old @budget.limit
   claim if @budget.limit is none { result is not none }
@@ -244,16 +267,18 @@ fn Reporter.judge(
 
   condition = @conditions.any_term(terms, own)
   @conditions.budget.renew(steps.map(all => all - prober.budget.spent))
-  searched = search_after(edit @conditions, condition, @of_case[..case], terms.record_size)
+  refusal = refused?.condition else no
+  searched = search_after(edit @conditions, condition, @of_case[..case], refusal, terms.record_size)
   @budget.spend(@conditions.budget.spent)
   searched
 }
 
-// Judges a case's condition, given those of the cases before it.
+// Judges a case's condition, given those of the cases before it and of the refused records.
 fn search_after(
   edit conditions: Conditions,
   condition: Condition,
   earlier: [Condition],
+  refusal: Condition,
   record_size: Size,
 ) -> Verdict? {
   claim if old conditions.budget.limit is none { result is not none }
@@ -264,10 +289,11 @@ fn search_after(
   // The case's constants are put in all at once, where the search would take a level for each.
   var constants = Map<Scalar, u64>()
   conditions.add_constants(condition, edit constants)
-  var obstacles = List<Condition>()
-  for each in [condition] + earlier {
+  var obstacles = [condition] + earlier
+  if refusal != no { obstacles.push(refusal) }
+  for edit each in obstacles {
     if not conditions.affords_pass(each) { return none }
-    obstacles.push(conditions.given(each, constants))
+    each = conditions.given(each, constants)
   }
 
   obstacles[0] = conditions.opposite(obstacles[0])
@@ -278,8 +304,9 @@ fn search_after(
       for (word, value) in values { word.store(edit record, value) }
       :wins(record)
     }
-    :covered(positions) =>
-      :hidden(positions.filter(position => position > 0).map(position => position - 1))
+    :covered(positions) => :hidden(
+      positions.filter(position => 0 < position <= earlier.size).map(position => position - 1)
+    )
   }
 }
 

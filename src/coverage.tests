@@ -1,18 +1,21 @@
 import /tests/aliases { aliased, aliased_records }
 import /tests/generator { Generator, Widths }
 import /tests/model
-import ./builder { build_all }
-import ./captures { gather }
 import ./lowering { lower }
 import ./merging { merged }
-import ./packing { pack }
 
-fn reports(layout: Layout, cases: [Pattern], probes: Int) -> (List<DeadCase>, Coverage) {
+fn reports(
+  layout: Layout,
+  cases: [Pattern],
+  probes: Int,
+  refusal: Pattern? = none,
+) -> (List<DeadCase>, Coverage) {
   var lowered = lower(layout, cases), reporter = Reporter { probes }
   (decisions, roots) = build_all(merged(lowered.out), [lowered.out.cases])
   graph = pack(decisions, layout.size(), roots, gather(lowered.out).1)
-  reporter.judge_cases(lowered.out, graph)
-  gap = reporter.find_gap(layout, edit lowered, graph)
+  refused = refusal.map(pattern => reporter.refusing(pattern, edit lowered))
+  reporter.judge_cases(lowered.out, graph, refused)
+  gap = reporter.find_gap(layout, edit lowered, graph, refused)
   (reporter.dead, gap)
 }
 
@@ -51,4 +54,20 @@ test "the reports know when two fields are the same" (seed: Int, has_probes: Boo
   expect dead.map(each => Int(each.case))
     == List.filled_by(cases.size, case => case).filter(case => not winners.has(case))
   expect (gap is :complete) == (not winners.has(none))
+}
+
+test "refused records count as if an earlier case took them" (seed: Int, widths: Widths) {
+  for round in 0..4 {
+    var generator = Generator(seed, round, widths)
+    layout = generator.layout()
+    (refusal, cases) = (generator.pattern(layout), generator.cases(layout))
+    (expected, expected_gap) = reports(layout, List.filled(1, refusal) + cases, most_probes)
+    (dead, gap) = reports(layout, cases, round % 2 * most_probes, refusal)
+    expect dead.map(each => each.case + 1)
+      == expected.map(each => Int(each.case)).filter(n => n > 0)
+    expect dead.all(each => each.hidden_by.all(case => case < each.case))
+    expect (gap is :complete) == (expected_gap is :complete)
+    expect (gap is :unhandled(_)) == (expected_gap is :unhandled(_))
+    if gap.example() is some(example) { expect not model.matches(layout, 0, refusal, example) }
+  }
 }

@@ -36,6 +36,7 @@ pub type Verdict =
 pub type Prober {
   terms: read Terms,
   graph: read Graph,
+  refused: read Graph?,  // Its terms beat every case, and are never blamed.
   box: List<Range>,
   record: List<u8>,
   trail: List<(u32, Range)> = [],  // What each scalar's range was before it was narrowed.
@@ -54,9 +55,10 @@ type Finding =
   | covered_by(u32)  // One term covers the whole box.
   | unsure
 
-pub fn Prober.new(terms: Terms, graph: Graph) -> Prober {
+pub fn Prober.new(terms: Terms, graph: Graph, refused: read Graph? = none) -> Prober {
   box = terms.scalars.map(scalar => Range { low: 0, high: scalar.word.largest_value() })
-  Prober { terms, graph, box, record: List.filled(max(graph.record_size, word_size), u8(0)) }
+  record = List.filled(max(graph.record_size, word_size), u8(0))
+  Prober { terms, graph, refused, box, record }
 }
 
 // Judges some terms as if they were a case at this position. Returns none if it can't tell.
@@ -79,6 +81,7 @@ pub fn Prober.judge(edit self, case: Size, terms: Section, probes: Int) -> Verdi
 
   if not is_sure { return none }
   var cases = @blamed.map(term => Size(@terms.terms[term].case))
+  cases.retain(blamed => blamed < case)
   cases.sort()
   cases.dedup()
   :hidden(cases)
@@ -163,8 +166,14 @@ fn Prober.probe(edit self) -> Finding {
   :covered
 }
 
-// Returns the term that wins the record, if it comes before the case.
+// Returns a term that refuses the record, or else the one that wins it, if that's before the case.
 fn Prober.earlier_winner(edit self) -> u32? {
+  if @refused is some(refused) {
+    (term, cost) = refused.winner_and_loads(@record)
+    @budget.spend(5 + 3 * cost)
+    if term is not none { return term }
+  }
+
   (found, loads) = @graph.winner_and_loads(@record)
   @budget.spend(5 + 3 * loads)
   winner = try found
@@ -191,8 +200,8 @@ fn Prober.wins_at_top(edit self) -> Bool {
 // Looks for a term that covers a winner's part of the box. It tries the recent cases, then the one
 // halfway back to the winner, and so on.
 fn Prober.wider_term(edit self, winner: u32) -> u32? {
-  tests = @terms.tests_of(winner)
-  if tests.any(test => test.kind is :choice) or @covers(winner) { return none }
+  (case, tests) = (@terms.terms[winner].case, @terms.tests_of(winner))
+  if case >= @case or tests.any(test => test.kind is :choice) or @covers(winner) { return none }
 
   mark = @trail.size
   for test in tests {
@@ -200,7 +209,6 @@ fn Prober.wider_term(edit self, winner: u32) -> u32? {
     @narrow(test.scalar, Range { low: side.low, high: min(side.high, reach) })
   }
 
-  case = @terms.terms[winner].case
   position = winner - @terms.cases[case].start
   var distance = @case - 1 - case, found: u32? = none
   while distance > 0 and found is none {
