@@ -136,7 +136,7 @@ fn Lowering.error(self, problem: PatternProblem) -> BadPattern {
   BadPattern { case: @out.cases.size, path: "", problem }
 }
 
-fn inside(name: Str, error: BadPattern) -> BadPattern {
+pub fn inside(name: Str, error: BadPattern) -> BadPattern {
   BadPattern { ..error, path: ".{name}{error.path}" }
 }
 

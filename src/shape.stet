@@ -6,6 +6,7 @@
 
 import ./layout { BadLayout, Counted, Integer, Layout, Part, Selected }
 import ./validation { error, inside, validate }
+import ./word { low_bits }
 
 // How many counted bytes and selected unions one record can have.
 pub const most_varying = 32
@@ -23,6 +24,13 @@ pub data Length { count: Source, unit: Size, plus: Int, greatest: Size } where u
 pub inline fn Length.given(self, count: u64) -> Size? {
   size = i128(count) * @unit + @plus
   if 0 <= size <= @greatest { Int(size) } else { none }
+}
+
+pub fn Length.largest_count(self) -> i128 { low_bits(@count.integer.own_bits().count) }
+
+// Returns the lowest count that gives at least this length. It may be above the largest.
+pub fn Length.lowest_count(self, size: Int) -> i128 {
+  max(-(i128(@plus) - size).floor_div(@unit), 0)
 }
 
 // A layout, with where it starts and ends.

@@ -154,7 +154,17 @@ pub fn Generator.pattern(edit self, layout: Layout) -> Pattern {
       chosen = union.alternatives[@rng.below(union.alternatives.size)]
       :alternative(chosen.name, if @rng.chance(0.15) { :anything } else { @pattern(chosen.layout) })
     }
-    :sequence(_) | :counted(_) | :selected(_) => panic("the layout is fixed")
+    :sequence(parts) => {
+      if parts.is_empty() { return :anything }
+      chosen = @rng.sample(parts, @rng.between(1, min(parts.size, 3)))
+      :fields(chosen.map(part => (part.name, @pattern(part.layout))))
+    }
+    :counted(counted) =>
+      @pattern(:bytes(min(counted.greatest, if @widths is :narrow { 2 } else { 19 })))
+    :selected(union) => {
+      chosen = union.arms[@rng.below(union.arms.size)]
+      :alternative(chosen.name, if @rng.chance(0.15) { :anything } else { @pattern(chosen.layout) })
+    }
   }
 }
 
@@ -172,7 +182,7 @@ pub fn Generator.record(edit self, layout: Layout, cases: [Pattern]) -> List<u8>
   record
 }
 
-fn Generator.aim(edit self, layout: Layout, at: Int, pattern: Pattern, edit record: [u8]) {
+pub fn Generator.aim(edit self, layout: Layout, at: Int, pattern: Pattern, edit record: [u8]) {
   match pattern {
     :anything => {}
     :capture(_, inner) => @aim(layout, at, inner, edit record)

@@ -1,7 +1,7 @@
 // The slow and obvious meaning of a sequence, written from the ticket. It takes a record apart into
 // a tree, and leaves the parts of fixed size to the model.
 
-import rawmatch { Integer, Layout, Part, Span }
+import rawmatch { Integer, Layout, Part, Pattern, Span }
 import ./model
 
 pub data Parsed { span: Span, contents: Contents }
@@ -67,4 +67,40 @@ pub fn integer_named(path: [Text], earlier: [(Text, Parsed)]) -> (Integer, Int) 
 
   :integer(integer) = layout else panic("not an integer")
   (integer, at)
+}
+
+pub fn Parsed.matches(self, pattern: Pattern, record: [u8]) -> Bool {
+  if @contents is :fixed(layout) {
+    return model.matches(layout, @span.offset, pattern, record[..@span.offset + @span.size])
+  }
+
+  match pattern {
+    :anything => true
+    :capture(_, inner) => @matches(inner, record)
+    :one_of(choices) => choices.any(choice => @matches(choice, record))
+    :fields(patterns) => @contents is :parts(parts)
+      and patterns.all(((name, inner)) => part_named(name, parts).matches(inner, record))
+    :alternative(name, inner) =>
+      @contents is :arm(active, parsed) and active == name and parsed.matches(inner, record)
+    else => panic("the pattern doesn't suit")
+  }
+}
+
+// The pattern has to match.
+pub fn Parsed.captures(self, pattern: Pattern, record: [u8]) -> List<(Text, Span)> {
+  if @contents is :fixed(layout) {
+    return model.captures(layout, @span.offset, pattern, record[..@span.offset + @span.size])
+  }
+
+  match pattern {
+    :capture(name, inner) => List.filled(1, (name, @span)) + @captures(inner, record)
+    :one_of(choices) => @captures(
+      choices.first_where(choice => @matches(choice, record)) else panic("it doesn't match"),
+      record,
+    )
+    :fields(patterns) if @contents is :parts(parts) =>
+      patterns.flat_map(((name, inner)) => part_named(name, parts).captures(inner, record))
+    :alternative(_, inner) if @contents is :arm(_, parsed) => parsed.captures(inner, record)
+    else => []
+  }
 }

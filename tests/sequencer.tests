@@ -1,9 +1,9 @@
 // Makes random sequences, and records that are nearly right for them.
 
-import rawmatch { Arm, Counted, Integer, Layout, Part, Selected }
+import rawmatch { Arm, Counted, Integer, Layout, Part, Pattern, Selected }
 import ./generator { Generator }
 import ./model { write }
-import ./parsed { Parsed, integer_named, parse }
+import ./parsed { Parsed, integer_named, parse, part_named }
 
 // An integer that a later part could use.
 type Candidate { path: List<Text>, integer: Integer }
@@ -80,5 +80,50 @@ fn mend(edit generator: Generator, layout: Layout, at: Int, edit record: [u8]) {
       }
       else => mend(edit generator, part.layout, end, edit record)
     }
+  }
+}
+
+// Returns up to this many records, most of which come close to matching a case.
+pub fn accepted_records(
+  edit generator: Generator,
+  layout: Layout,
+  cases: [Pattern],
+  count: Size,
+) -> List<List<u8>> {
+  var records = List<List<u8>>()
+  for _ in 0..count {
+    var record = record_for(edit generator, layout)
+    tree = parse(layout, record) catch _ { continue }
+    if generator.rng.choice(cases) is some(pattern) {
+      aim(edit generator, tree, pattern, edit record)
+    }
+
+    _ = parse(layout, record) catch _ { continue }
+    records.push(record)
+  }
+
+  records
+}
+
+// A prefix is written even where it doesn't fit, so that what follows can pass for the rest of it.
+fn aim(edit generator: Generator, tree: Parsed, pattern: Pattern, edit record: [u8]) {
+  if tree.contents is :fixed(layout) {
+    if tree.span.offset < record.size / 2 {
+      generator.aim(layout, tree.span.offset, pattern, edit record)
+    }
+
+    return
+  }
+
+  match pattern {
+    :capture(_, inner) => aim(edit generator, tree, inner, edit record)
+    :one_of(choices) if generator.rng.choice(choices) is some(choice) =>
+      aim(edit generator, tree, choice, edit record)
+    :fields(patterns) if tree.contents is :parts(parts) => for (name, inner) in patterns {
+      aim(edit generator, part_named(name, parts), inner, edit record)
+    }
+    :alternative(name, inner) if tree.contents is :arm(active, arm) and active == name =>
+      aim(edit generator, arm, inner, edit record)
+    else => {}
   }
 }

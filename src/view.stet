@@ -1,0 +1,171 @@
+// Restates a sequence and its patterns as a layout of fixed size, so that the graph and the reports
+// needn't know about sequences.
+//
+// The view has each slot's stretch at a fixed offset, with room for as many counted bytes as any
+// prefix tests. A selected union is a plain one, whose tag lies on top of the earlier integer.
+// Counted bytes are a record of their bytes and their count, which lies on top of its integer too.
+// So a prefix can test both, and a count or a tag is the same scalar wherever it's tested.
+//
+// To reach back to those integers, each part that varies starts at byte 0. It ends with a marker
+// byte of its own, by which a capture of it is known.
+
+import ./layout { Alternative, Field, Layout, Record, Union }
+import ./lowering { inside }
+import ./pattern { BadPattern, Pattern }
+import ./placement { Placement }
+import ./route { Starts }
+import ./shape { Length, Shape, Slot, Spot, most_varying }
+import ./word { word_size }
+
+pub data View { layout: Layout, cases: List<Pattern>, placement: Placement }
+
+// How many bytes each slot's stretch needs. The slots in use are the first ones.
+type Rooms = List<Size>
+
+pub fn View.new(shape: Shape, cases: [Pattern]) -> View fails BadPattern {
+  var rooms: Rooms = []
+  make_room(shape, edit rooms)
+  restated = List.filled_by(cases.size, case => restate(cases[case], shape, case, edit rooms))
+
+  // A gap after each stretch keeps a word from reaching into the next.
+  var draft = Draft { rooms }, slot_of = List<Slot>()
+  for slot, room in draft.rooms {
+    draft.bases[slot] = slot_of.size
+    slot_of.grow_by(room + word_size, u8(slot))
+  }
+
+  draft.size = slot_of.size
+  layout = draft.place(shape).1
+  slot_of.grow_to(draft.size, u8(draft.rooms.size - 1))
+  placement = Placement { bases: draft.bases, slot_of, bounds: take draft.bounds }
+  View { layout, cases: restated, placement }
+}
+
+fn make_room(shape: Shape, edit rooms: Rooms) {
+  rooms.grow_to(Int(shape.end.slot) + 1, 0)
+  rooms[shape.end.slot] = max(rooms[shape.end.slot], shape.end.offset)
+  if shape.form is :sequence(inner) | :selected(_, _, inner) {
+    for _, each in inner { make_room(each, edit rooms) }
+  }
+}
+
+type Draft {
+  rooms: Rooms,
+  bases: Starts = [0; most_varying + 1],
+  size: Size = 0,
+  bounds: List<(Spot, Spot)> = [],
+}
+
+fn Draft.offset_of(self, spot: Spot) -> Size { @bases[spot.slot] + spot.offset }
+
+// Returns a shape's offset in the view, and its layout there.
+fn Draft.place(edit self, shape: Shape) -> (Size, Layout) {
+  match shape.form {
+    :fixed(layout) => (@offset_of(shape.start), layout)
+    :counted(length) => {
+      room = @rooms[shape.start.slot] - shape.start.offset
+      fields: List<Field> = [
+        Field("count", @offset_of(length.count.spot), :integer(length.count.integer)),
+        Field("bytes", @offset_of(shape.start), :bytes(room)),
+      ]
+
+      (0, :record(Record { size: @add_marker(shape), fields }))
+    }
+    :selected(tag, tags, arms) => {
+      alternatives = List.filled_by(arms.size, i => {
+        (offset, layout) = @place(arms.value_at(i))
+        Alternative { name: arms.key_at(i), tag: tags[i], offset, layout }
+      })
+
+      tag_offset = @offset_of(tag.spot)
+      (0, :union(Union { size: @add_marker(shape), tag_offset, tag: tag.integer, alternatives }))
+    }
+    :sequence(parts) => {
+      fields = parts.map((name, part) => {
+        (offset, layout) = @place(part)
+        Field(name, offset, layout)
+      })
+
+      (0, :record(Record { size: @add_marker(shape), fields }))
+    }
+  }
+}
+
+// Returns where the marker ends.
+fn Draft.add_marker(edit self, shape: Shape) -> Size {
+  @bounds.push((shape.start, shape.end))
+  @size += 1
+  @size
+}
+
+// Only what's asked of counted bytes changes. Any other mistake is kept, for lowering to find.
+fn restate(pattern: Pattern, shape: Shape, case: Size, edit rooms: Rooms) -> Pattern
+    fails BadPattern {
+  if shape.form is :fixed(_) { return pattern }
+  if shape.form is :counted(length) and prefixes_in(pattern) is some(prefixes) {
+    for prefix in prefixes {
+      if prefix.size > length.greatest {
+        fail BadPattern { case, path: "", problem: :out_of_range }
+      }
+
+      rooms[shape.start.slot] = max(rooms[shape.start.slot], shape.start.offset + prefix.size)
+    }
+
+    return starts_with_any(prefixes, length)
+  }
+
+  match pattern {
+    :anything => :anything
+    :capture(name, inner) => :capture(name, restate(inner, shape, case, edit rooms))
+    :one_of(choices) => :one_of(choices.map(each => restate(each, shape, case, edit rooms)))
+    :fields(patterns) if shape.form is :sequence(parts) => :fields(
+      patterns.map(((name, inner)) => (name, restate_inside(name, inner, parts, case, edit rooms)))
+    )
+    :alternative(name, inner) if shape.form is :selected(_, _, arms) =>
+      :alternative(name, restate_inside(name, inner, arms, case, edit rooms))
+    else => fail BadPattern { case, path: "", problem: :wrong_kind }
+  }
+}
+
+fn restate_inside(
+  name: Str,
+  pattern: Pattern,
+  shapes: Map<Text, Shape>,
+  case: Size,
+  edit rooms: Rooms,
+) -> Pattern fails BadPattern {
+  shape = shapes.get(name) else return pattern
+  restate(pattern, shape, case, edit rooms) catch e { fail inside(name, e) }
+}
+
+// Returns none unless a pattern is a prefix, or a choice of nothing else.
+fn prefixes_in(pattern: Pattern) -> List<List<u8>>? {
+  if pattern is :starts_with(prefix) { return [prefix] }
+  :one_of(choices) = pattern else return none
+  var prefixes = List<List<u8>>()
+  for choice in choices {
+    :starts_with(prefix) = choice else return none
+    prefixes.push(prefix)
+  }
+
+  prefixes
+}
+
+// Prefixes of one size share a test of the count, so that a long list of them stays one set.
+fn starts_with_any(prefixes: [List<u8>], length: Length) -> Pattern {
+  choices = prefixes.group_by(prefix => prefix.size).map((size, group) => Pattern.fields([
+    ("count", any_from(length.lowest_count(size), length.largest_count())),
+    ("bytes", any_of(group.map(prefix => Pattern.starts_with(prefix)))),
+  ]))
+
+  any_of(choices)
+}
+
+fn any_of(take choices: List<Pattern>) -> Pattern {
+  if choices.size == 1 { choices.remove(0) } else { :one_of(choices) }
+}
+
+// Unlike `:between`, this may be empty.
+fn any_from(low: i128, high: i128) -> Pattern {
+  if low <= high { :between(low, high) } else { :one_of([]) }
+}
