@@ -7,17 +7,23 @@ import ./src/builder
 import ./src/captures as capturing { Capture, Captures, options_to_test }
 import ./src/coverage { Reporter }
 import ./src/decoding
+import ./src/examples { Example }
 import ./src/graph { Graph, Link, no_term }
 import ./src/layout as layouts
 import ./src/lowering { no_record }
 import ./src/meaning { extra_bytes_are_ignored, first_match, matches, same_fields_match_first }
+import ./src/merging { merged }
 import ./src/packing
 import ./src/pattern as patterns
 import ./src/section { Section }
+import ./src/shape { Shape }
 import ./src/terms as term_lists { Terms }
 import ./src/validation
+import ./src/view as views { View, malformed }
 import ./src/word { padded }
-import ./src/route
+import ./src/placement { Placed, Placement }
+import ./src/readable { Readable }
+import ./src/route { Extent, Route }
 
 pub type Layout = layouts.Layout
 pub type Integer = layouts.Integer
@@ -56,16 +62,34 @@ pub type Matcher {
   pub readonly coverage: Coverage,
   graph: Graph,
   captures: Captures,
+  sequence: Sequence? = none,
 }
   where captures.record_size == graph.record_size,
+    sequence is not some(own)
+      or own.placement.slot_of.size == graph.panels.reach == graph.record_size,
     captures.choosers.size == graph.choosers.size,
     every link in graph.links {
       link.captures.start <= link.captures.end <= captures.all.size
     }
 
-// `case` is the winning pattern's position in the list that was compiled.
-pub type Match { pub readonly case: Size, captures: [Capture], matcher: read Matcher, record: [u8] }
-  claim @record.size >= @matcher.record_size()
+// A sequence's graph and captures are those of its view.
+type Sequence { route: Route, placement: Placement }
+
+pub type Match {
+  pub readonly case: Size,  // The winning pattern's position in the list that was compiled.
+  pub readonly size: Size,  // Where the record ends, and so where the next one starts.
+  captures: [Capture],
+  matcher: read Matcher,
+  record: [u8],
+  placed: Placed? = none,
+}
+  claim @size <= @record.size
+  claim if @placed is some(placed) {
+    placed.record.size == @size
+      and placed.size() == @matcher.graph.panels.reach == @matcher.graph.record_size
+  } else {
+    @size == @matcher.graph.record_size
+  }
   claim every capture in @captures {
     capture.name < @matcher.captures.names.size and @matcher.captures.can_locate(capture.place)
   }
@@ -82,15 +106,19 @@ pub fn compile(
   record: ProofOnly<List<u8>> = no_record(),
   limit: ReportLimit = :usual,
 ) -> Matcher fails BadLayout | BadPattern {
-  claim if succeeds { result.record_size() == layout.size() }
+  claim if succeeds {
+    result.record_size() == layout.size() and result.is_fixed() == layout.is_fixed()
+  }
 
   // The first pattern that matches wins.
-  claim if succeeds and record.size >= layout.size() {
+  claim if succeeds and layout.is_fixed() and record.size >= layout.size() {
     result.winner(record) == first_match(layout, cases, record)
   }
 
   // An example matches no pattern. This rests on a check at the end, and not on the search.
-  claim if succeeds and result.coverage is :unhandled(example) | :unknown_tags_only(example) {
+  claim if succeeds
+      and layout.is_fixed()
+      and result.coverage is :unhandled(example) | :unknown_tags_only(example) {
     example.size == layout.size()
       and every pattern in cases { not matches(layout, 0, pattern, example) }
   }
@@ -108,16 +136,11 @@ pub fn compile(
       and every i, case in result.undecided_cases { case == i }
   }
 
+  if not layout.is_fixed() { return compile_sequence(layout, cases, limit) }
   validation.validate(layout)
   var lowered = lowering.lower(layout, cases, record)
   terms = lowered.out
-
-  // Graphs that locate captures share their nodes with the one that picks the case.
-  (captures, links) = capturing.gather(terms)
-  var lists: List<List<Section>> = captures.choosers.map(choice => [options_to_test(choice)])
-  lists.insert(0, terms.cases)
-  (decisions, roots) = builder.build_all(terms, lists)
-  graph = packing.pack(decisions, layout.size(), roots, links)
+  (graph, captures) = build(terms, layout.size())
   spec best = graph.best(graph.root, terms.sample)
   proof first_term_is_first_case(terms, layout, cases, best.term)
   proof if record.size >= layout.size() {
@@ -143,42 +166,116 @@ pub fn compile(
   }
 }
 
+fn compile_sequence(layout: Layout, cases: [Pattern], limit: ReportLimit) -> Matcher
+    fails BadLayout | BadPattern {
+  shape = Shape.of(layout)
+  view = View(shape, cases)
+  validation.validate(view.layout, :allowed) catch _ { panic("a good layout has a good view") }
+  var lowered = lowering.lower(view.layout, view.cases)
+  (graph, captures) = build(merged(lowered.out), view.layout.size())
+
+  var reporter = Reporter { budget: Budget(coverage.steps_for(limit, lowered.out)) }
+  refused = reporter.refusing(malformed(shape), edit lowered)
+  reporter.judge_cases(lowered.out, graph, refused)
+  var gap = reporter.find_gap(view.layout, edit lowered, graph, refused)
+  if edit gap is :unhandled(example) | :unknown_tags_only(example) {
+    example = Example(shape, view.placement, example).bytes()
+  }
+
+  matcher = Matcher {
+    dead_cases: take reporter.dead,
+    undecided_cases: take reporter.undecided,
+    coverage: gap,
+    graph,
+    captures,
+    sequence: Sequence { route: Route(shape), placement: take view.placement },
+  }
+
+  if matcher.coverage.example() is some(example) and not matcher.leaves_unhandled(example) {
+    panic("the example of an unhandled record is refused, too long or handled")
+  }
+
+  matcher
+}
+
+fn Matcher.leaves_unhandled(self, record: [u8]) -> Bool {
+  (@size_of(record) == record.size and @run(record) is none) catch _ { false }
+}
+
+// Graphs that locate captures share their nodes with the one that picks the case.
+fn build(terms: Terms, record_size: Size) -> (Graph, Captures) {
+  (captures, links) = capturing.gather(terms)
+  var lists: List<List<Section>> = captures.choosers.map(choice => [options_to_test(choice)])
+  lists.insert(0, terms.cases)
+  (decisions, roots) = builder.build_all(terms, lists)
+  (packing.pack(decisions, record_size, roots, links), captures)
+}
+
 proof fn first_term_is_first_case(terms: Terms, layout: Layout, cases: [Pattern], term: u32) {
   require lowering.stand_for(terms, layout, cases), builder.is_first(terms, terms.cases, term)
   claim first_match(layout, cases, terms.sample)
     == if term == no_term { none } else { Int(terms.terms[term].case) }
 }
 
-// The case that `run` gives a record.
+pub spec fn Matcher.is_fixed(self) -> Bool { @sequence is none }
+
+// The case that `run` gives a record of fixed size.
 pub spec fn Matcher.winner(self, record: [u8]) -> Int? {
   link = @graph.best(@graph.root, padded(record, 0))
   if link.term == no_term { none } else { Int(link.case) }
 }
 
-// Returns the first case that matches, if any does. Bytes past the layout's size are ignored.
-pub inline fn Matcher.run(self, record: [u8]) -> Match? fails TooShort {
-  claim fails == (record.size < @record_size())
-  claim if succeeds and result is some(found) { found.record_size() == @record_size() }
-  claim if succeeds { result?.case == @winner(record) }
+// Returns the first case that matches, if any does. Bytes past the record's end are ignored.
+pub inline fn Matcher.run(self, record: [u8]) -> Match? fails TooShort | Malformed {
+  claim if @is_fixed() { fails == (record.size < @record_size()) }
+  claim if @is_fixed() and succeeds and result is some(found) { found.size == @record_size() }
+  claim if @is_fixed() and succeeds { result?.case == @winner(record) }
+  claim if succeeds and result is some(found) { found.size <= record.size }
   claim never panics
   claim terminates
   claim never allocates
 
-  needed = @record_size()
-  if record.size < needed { fail TooShort { size: record.size, needed } }
+  if @sequence is some(sequence) { return @run_sequence(sequence, record) }
+  size = @size_of(record)
   link: read Link = @graph.links[@graph.winning_link(record)]
   if link.term == no_term { return none }
-  Match { case: link.case, captures: link.captures.of(@captures.all), matcher: self, record }
+  Match { case: link.case, size, captures: link.captures.of(@captures.all), matcher: self, record }
 }
 
-pub fn Matcher.record_size(self) -> Size { @graph.record_size }
+inline fn Matcher.run_sequence(self, sequence: Sequence, record: [u8]) -> Match?
+    fails TooShort | Malformed {
+  Extent { size, starts } = sequence.route.follow(record)
+  placed = Placed { placement: sequence.placement, record: record[..size], starts }
+  link: read Link = @graph.links[@graph.walk_over(@graph.root, placed)]
+  if link.term == no_term { return none }
+  captures = link.captures.of(@captures.all)
+  Match { case: link.case, size, captures, matcher: self, record, placed }
+}
+
+// Returns where a record ends, whether or not any case matches it. It fails just as `run` does.
+pub inline fn Matcher.size_of(self, record: [u8]) -> Size fails TooShort | Malformed {
+  claim if succeeds { result <= record.size }
+  claim never panics
+  claim terminates
+  claim never allocates
+
+  if @sequence is some(sequence) { return sequence.route.follow(record).size }
+  needed = @graph.record_size
+  if record.size < needed { fail TooShort { size: record.size, needed } }
+  needed
+}
+
+// Returns the size of a fixed layout. A sequence has none, and gives 0, so use `size_of` for that.
+pub fn Matcher.record_size(self) -> Size {
+  if @sequence is none { @graph.record_size } else { 0 }
+}
 
 // Counts the places where the graph loads part of a record and tests it.
 pub fn Matcher.node_count(self) -> Size { @graph.load_count }
 
 // Returns where a capture is, or none if the winning case has no capture of that name.
 pub inline fn Match.capture(self, name: Str) -> Span? {
-  claim if result is some(span) { span.offset + span.size <= @record_size() }
+  claim if result is some(span) { span.offset + span.size <= @size }
   claim never panics
   claim terminates
   claim never allocates
@@ -191,14 +288,20 @@ pub inline fn Match.capture(self, name: Str) -> Span? {
 // names them.
 pub fn Match.capture_at(self, index: Size) -> Span {
   require index < @capture_count()
-  claim result.offset + result.size <= @record_size()
+  claim result.offset + result.size <= @size
   claim never panics
   claim terminates
   claim never allocates
 
-  @matcher.captures.locate(@captures[index].place, @matcher.graph, @record)
+  (captures, graph, place) = (@matcher.captures, @matcher.graph, @captures[index].place)
+  placed = @placed else return captures.locate(
+    place,
+    n => graph.links[graph.walk(graph.choosers[n], @record)].term,
+  )
+
+  placed.locate(
+    captures.locate(place, n => graph.links[graph.walk_over(graph.choosers[n], placed)].term)
+  )
 }
 
 pub fn Match.capture_count(self) -> Size { @captures.size }
-
-pub spec fn Match.record_size(self) -> Int { @matcher.record_size() }

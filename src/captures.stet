@@ -4,7 +4,7 @@
 // which option matched. That's settled by a small graph of its own, since the main one would need
 // an answer for every combination of options.
 
-import ./graph { Graph, Link }
+import ./graph { Link }
 import ./section { Section }
 import ./terms { Terms }
 
@@ -93,19 +93,18 @@ pub fn gather(terms: Terms) -> (Captures, List<Link>) {
 // A record that wins matches one of the options, so a choice's graph needn't test the last.
 pub fn options_to_test(choice: Section) -> Section { Section(choice.start, choice.end - 1) }
 
-// The answer is only the right one if the record matches the capture's pattern.
-pub inline fn Captures.locate(self, place: Place, graph: Graph, record: [u8]) -> Span {
-  proved require @can_locate(place), @choosers.size == graph.choosers.size
-  proved require record.size >= graph.record_size
+// The answer is only the right one if the record matches the capture's pattern. `term_from` walks
+// the record from the chooser with that number.
+pub inline fn Captures.locate(self, place: Place, term_from: fn(Size) -> u32) -> Span {
+  proved require @can_locate(place)
   claim result.offset + result.size <= @record_size
 
-  if place is :fixed(span) { span } else { @follow_choices(place, graph, record) }
+  if place is :fixed(span) { span } else { @follow_choices(place, term_from) }
 }
 
 // A `simd fn` is never inlined, which keeps this walk and its setup out of a caller's loop.
-simd fn Captures.follow_choices(self, first: Place, graph: Graph, record: [u8]) -> Span {
-  proved require @can_locate(first), @choosers.size == graph.choosers.size
-  proved require record.size >= graph.record_size
+simd fn Captures.follow_choices(self, first: Place, term_from: fn(Size) -> u32) -> Span {
+  proved require @can_locate(first)
   claim result.offset + result.size <= @record_size
   claim never panics
   claim terminates
@@ -122,7 +121,7 @@ simd fn Captures.follow_choices(self, first: Place, graph: Graph, record: [u8]) 
       :fixed(span) => return span
       :chosen(choice, position) => {
         number = @choosers.position(choice) else panic("each such choice has a graph")
-        term = graph.links[graph.walk(graph.choosers[number], record)].term
+        term = term_from(number)
         option = if choice.start <= term < choice.end { term } else { choice.end - 1 }
         at = Int(@of_term[option].start) + position
         place = @all[at].place

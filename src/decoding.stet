@@ -73,7 +73,7 @@ fn decode(layout: Layout, at: Size, record: [u8]) -> Value {
   }
 }
 
-fn decode_integer(integer: Integer, at: Size, record: [u8]) -> i128 {
+pub fn decode_integer(integer: Integer, at: Size, record: [u8]) -> i128 {
   require 1 <= integer.size <= 8
   claim result == integer_at(integer, at, record)
 

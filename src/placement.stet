@@ -13,6 +13,10 @@ pub data Placement { bases: Starts, slot_of: List<Slot>, bounds: List<(Spot, Spo
     every offset, slot in slot_of { bases[slot] <= offset },
     bounds.size < slot_of.size
 
+pub fn Placement.offset_of(self, spot: Spot) -> Size { @bases[spot.slot] + spot.offset }
+
+pub fn Placement.end_of(self, slot: Slot) -> Size { @slot_of.partition_point(each => each <= slot) }
+
 // An accepted record, with nothing after it.
 pub data Placed { placement: read Placement, record: [u8], starts: Starts }
 

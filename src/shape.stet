@@ -33,6 +33,11 @@ pub fn Length.lowest_count(self, size: Int) -> i128 {
   max(-(i128(@plus) - size).floor_div(@unit), 0)
 }
 
+// Returns the highest count that gives at most this length. It may be below zero.
+pub fn Length.highest_count(self, size: Int) -> i128 {
+  min((i128(size) - @plus).floor_div(@unit), @largest_count())
+}
+
 // A layout, with where it starts and ends.
 pub data Shape { start: Spot, end: Spot, form: Form }
 

@@ -6,11 +6,14 @@ import ./word { low_bits, word_size }
 // Up to this many names or tags are faster to compare in pairs than to hash.
 const few_keys = 12
 
-pub fn validate(layout: Layout) fails BadLayout {
+// Only a sequence's view has fields on top of one another.
+pub type Overlaps = refused | allowed
+
+pub fn validate(layout: Layout, overlaps: Overlaps = :refused) fails BadLayout {
   claim if succeeds { layout.is_valid() }
 
   var used = List<BitRange>()
-  place(layout, 0, edit used)
+  place(layout, 0, overlaps, edit used)
 }
 
 // Bit n of a record is bit n % 8 of its byte n / 8. The end isn't included.
@@ -24,7 +27,8 @@ pub fn inside(name: Str, inner: BadLayout) -> BadLayout {
 }
 
 // Also adds to `used` every bit that's ever more than padding.
-inline fn place(layout: Layout, offset: Size, edit used: List<BitRange>) fails BadLayout {
+inline fn place(layout: Layout, offset: Size, overlaps: Overlaps, edit used: List<BitRange>)
+    fails BadLayout {
   claim if succeeds { layout.is_valid() }
 
   match layout {
@@ -32,8 +36,8 @@ inline fn place(layout: Layout, offset: Size, edit used: List<BitRange>) fails B
     :bytes(size) => if size > 0 {
       used.push(BitRange { start: 8 * offset, end: 8 * (offset + size) })
     }
-    :record(record) => place_record(record, offset, edit used)
-    :union(union) => place_union(union, offset, edit used)
+    :record(record) => place_record(record, offset, overlaps, edit used)
+    :union(union) => place_union(union, offset, overlaps, edit used)
     :sequence(_) => fail error(:sequence_in_fixed)
     :counted(_) | :selected(_) => fail error(:outside_sequence)
   }
@@ -62,7 +66,8 @@ inline fn place_integer(integer: Integer, offset: Size, edit used: List<BitRange
   }
 }
 
-fn place_record(record: Record, offset: Size, edit used: List<BitRange>) fails BadLayout {
+fn place_record(record: Record, offset: Size, overlaps: Overlaps, edit used: List<BitRange>)
+    fails BadLayout {
   claim if succeeds { Layout.record(record).is_valid() }
 
   start = used.size
@@ -76,16 +81,17 @@ fn place_record(record: Record, offset: Size, edit used: List<BitRange>) fails B
     {
       if field.offset + field.layout.size() > record.size { fail error(:out_of_bounds) }
       if repeated == i { fail error(:repeated_name) }
-      place(field.layout, offset + field.offset, edit used)
+      place(field.layout, offset + field.offset, overlaps, edit used)
     } catch e {
       fail inside(field.name, e)
     }
   }
 
-  if join_from(edit used, start) is :overlapped { fail error(:overlap) }
+  if join_from(edit used, start) is :overlapped and overlaps is :refused { fail error(:overlap) }
 }
 
-fn place_union(union: Union, offset: Size, edit used: List<BitRange>) fails BadLayout {
+fn place_union(union: Union, offset: Size, overlaps: Overlaps, edit used: List<BitRange>)
+    fails BadLayout {
   claim if succeeds { Layout.union(union).is_valid() }
 
   alternatives = union.alternatives
@@ -108,7 +114,7 @@ fn place_union(union: Union, offset: Size, edit used: List<BitRange>) fails BadL
       if union.tag.encode(alternative.tag) is none { fail error(:tag_out_of_range) }
       if repeated_name == i { fail error(:repeated_name) }
       if repeated_tag == i { fail error(:repeated_tag) }
-      place(alternative.layout, offset + alternative.offset, edit used)
+      place(alternative.layout, offset + alternative.offset, overlaps, edit used)
     } catch e {
       fail inside(alternative.name, e)
     }
@@ -116,7 +122,7 @@ fn place_union(union: Union, offset: Size, edit used: List<BitRange>) fails BadL
 
   // The alternatives may share bits with each other, but not with the tag.
   _ = join_from(edit used, contents)
-  if join_from(edit used, start) is :overlapped { fail error(:overlap) }
+  if join_from(edit used, start) is :overlapped and overlaps is :refused { fail error(:overlap) }
 }
 
 // Returns the position of the first key that equals an earlier one.
