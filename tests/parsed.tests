@@ -104,3 +104,57 @@ pub fn Parsed.captures(self, pattern: Pattern, record: [u8]) -> List<(Text, Span
     else => []
   }
 }
+
+pub fn Parsed.has_unknown_tag(self, record: [u8]) -> Bool {
+  match @contents {
+    :fixed(layout) => model.has_unknown_tag(layout, @span.offset, record)
+    :parts(parts) => parts.any(part => part.1.has_unknown_tag(record))
+    :arm(_, inner) => inner.has_unknown_tag(record)
+    :unknown_tag => true
+  }
+}
+
+// Returns an accepted record for each combination of the active fields' values, or none if there
+// are more than `limit`. The layout has to be a narrow one.
+pub fn every_accepted(layout: Layout, limit: Int) -> List<List<u8>>? {
+  :sequence(parts) = layout else return model.every_record(layout, limit)
+  var records: List<List<u8>> = [[]]
+  for i, part in parts {
+    (before, starts) = (Layout.sequence(copy parts[..i]), replace(edit records, []))
+    for start in starts {
+      :parts(earlier) = parse(before, start).contents else panic("it's a sequence")
+      for rest in try every_ending(part.layout, earlier, start, limit) {
+        records.push(start + rest)
+      }
+
+      if records.size > limit { return none }
+    }
+  }
+
+  records
+}
+
+// A narrow layout's prefixes have at most two bytes, each of which is 7 or 255.
+fn every_ending(
+  layout: Layout,
+  earlier: [(Text, Parsed)],
+  start: [u8],
+  limit: Int,
+) -> List<List<u8>>? {
+  match layout {
+    :counted(counted) => {
+      (integer, offset) = integer_named(counted.count, earlier)
+      length = model.value_of(integer, offset, start) * counted.unit + counted.plus
+      if length < 0 or length > counted.greatest { return [] }
+      pairs: List<List<u8>> = [[0, 0], [7, 0], [7, 7], [7, 255], [255, 0], [255, 7], [255, 255]]
+      Set.of(pairs.map(pair => List.filled_by(Int(length), i => pair.get(i) else 0))).keys()
+    }
+    :selected(union) => {
+      (integer, offset) = integer_named(union.tag, earlier)
+      arm = union.arms.first_where(each => each.tag == model.value_of(integer, offset, start))
+        else return [[]]
+      every_accepted(arm.layout, limit)
+    }
+    else => every_accepted(layout, limit)
+  }
+}

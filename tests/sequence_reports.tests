@@ -1,0 +1,107 @@
+// The reports on records of varying length.
+
+import rawmatch { Arm, Counted, DeadCase, Layout, Part, Pattern, compile }
+import ./generator { Generator }
+import ./parsed { every_accepted, parse }
+import ./protocols { big, counted_by, many_counted, packet, selected_by }
+import ./samples { field }
+import ./sequencer { sequence }
+
+fn ihl(low: Int, high: Int) -> Pattern { field("header", field("ihl", :between(low, high))) }
+
+fn packet_cases(highest_ihl: Int) -> List<Pattern> {
+  [
+    field("header", field("protocol", :equals(6))),
+    field("transport", :alternative("tcp", field("port", :equals(22)))),
+    ihl(0, 4),
+    :fields([("header", field("ihl", :equals(5))), ("options", :starts_with([1]))]),
+    :fields([
+      ("header", field("protocol", :equals(17))),
+      ("transport", :alternative("tcp", :anything)),
+    ]),
+    ihl(5, highest_ihl),
+  ]
+}
+
+test "a length or a tag is also a field" {
+  matcher = compile(packet(), packet_cases(15))
+  expect matcher.dead_cases.map(dead => dead.case) == [1, 2, 3, 4]
+  expect matcher.dead_cases[0].hidden_by.has(0)
+  expect matcher.undecided_cases == [] and matcher.coverage is :complete
+}
+
+test "an example is an accepted record, with no bytes to spare" {
+  expect compile(packet(), packet_cases(14)).coverage is :unhandled(example)
+    and example.size == 68
+    and example[0] & 15 == 15
+    and example[9] == 17
+}
+
+test "a layout that accepts nothing leaves nothing to handle" {
+  impossible: Layout = :sequence([
+    Part("n", big(1)),
+    Part("b", :counted(Counted { count: ["n"], unit: 4, plus: -2, greatest: 1 })),
+  ])
+
+  matcher = compile(impossible, [:anything])
+  expect matcher.dead_cases == [DeadCase { case: 0, hidden_by: [] }]
+  expect matcher.coverage is :complete
+
+  arms: List<Arm> = [Arm("bad", 0, impossible), Arm("good", 1)]
+  outer: Layout = :sequence([Part("kind", big(1)), Part("body", selected_by("kind", arms))])
+  expect compile(outer, [field("kind", :between(1, 255))]).coverage is :complete
+}
+
+test "a count can serve 32 parts" {
+  cases = List.filled_by(32, i => field("b{i}", :starts_with([1])))
+  matcher = compile(many_counted(32), cases + [field("n", :between(0, 254))])
+  expect matcher.dead_cases == [] and matcher.undecided_cases == []
+  expect matcher.coverage is :unhandled(example) and example.size == 1 + 32 * 255
+}
+
+test "the reports on small sequences are exact" (seed: Int) {
+  var generator = Generator(seed, 0, :narrow)
+  layout = sequence(edit generator, generator.rng.between(1, 2))
+  records = every_accepted(layout, 600) else return
+  cases = generator.cases(layout).first_items(12).list()
+  matcher = compile(layout, cases)
+  var winners = Set<Int?>(), has_real_gap = false
+  for record in records {
+    tree = parse(layout, record)
+    is_match = cases.map(pattern => tree.matches(pattern, record))
+    first = is_match.find(true)
+    expect matcher.run(record)?.case == first
+    winners.add(first)
+    if first is none and not tree.has_unknown_tag(record) { has_real_gap = true }
+    for dead in matcher.dead_cases {
+      if is_match[dead.case] {
+        expect dead.hidden_by.any(case => case < dead.case and is_match[case])
+      }
+    }
+  }
+
+  losers = List.filled_by(cases.size, case => case).filter(case => not winners.has(case))
+  expect matcher.dead_cases.map(dead => Int(dead.case)) == losers
+  expect matcher.undecided_cases == [] and matcher.coverage is not :undecided
+  expect (matcher.coverage is :complete) == (not winners.has(none))
+  expect (matcher.coverage is :unhandled(_)) == has_real_gap
+}
+
+test "a limit leaves a sequence's reports undecided, and never wrong" (seed: Int) {
+  var generator = Generator(seed, 0, :wide)
+  layout = sequence(edit generator)
+  cases = generator.cases(layout)
+  exact = compile(layout, cases, limit: :unlimited)
+  for steps in [generator.rng.below(1000), generator.rng.below(100_000), rawmatch.usual_steps] {
+    matcher = compile(layout, cases, limit: :steps(steps))
+    expect matcher.dead_cases.map(dead => dead.case)
+      == exact.dead_cases
+        .map(dead => dead.case)
+        .filter(case => not matcher.undecided_cases.has(case))
+    if matcher.coverage is :complete { expect exact.coverage is :complete }
+    example = matcher.coverage.example() else continue
+    tree = parse(layout, example)
+    expect tree.span.size == example.size and not cases.any(case => tree.matches(case, example))
+    expect tree.has_unknown_tag(example) == (matcher.coverage is :unknown_tags_only(_))
+  }
+}
