@@ -7,7 +7,7 @@ import ./src/builder
 import ./src/captures as capturing { Capture, Captures, options_to_test }
 import ./src/coverage { Reporter }
 import ./src/decoding
-import ./src/examples { Example }
+import ./src/examples
 import ./src/graph { Graph, Link, no_term }
 import ./src/layout as layouts
 import ./src/lowering { no_record }
@@ -177,11 +177,7 @@ fn compile_sequence(layout: Layout, cases: [Pattern], limit: ReportLimit) -> Mat
   var reporter = Reporter { budget: Budget(coverage.steps_for(limit, lowered.out)) }
   refused = reporter.refusing(malformed(shape), edit lowered)
   reporter.judge_cases(lowered.out, graph, refused)
-  var gap = reporter.find_gap(view.layout, edit lowered, graph, refused)
-  if edit gap is :unhandled(example) | :unknown_tags_only(example) {
-    example = Example(shape, view.placement, example).bytes()
-  }
-
+  gap = examples.find_gap(edit reporter, shape, view, edit lowered, graph, refused)
   matcher = Matcher {
     dead_cases: take reporter.dead,
     undecided_cases: take reporter.undecided,

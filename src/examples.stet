@@ -1,33 +1,77 @@
-// Turns a record of a sequence's view back into a real one.
+// Finds a record of a sequence that no case handles. The reports give one of its view, which is
+// small whatever its counts say, so the real one is only made once it's known not to be too long.
 
+import ./coverage { Coverage, Refused, Reporter }
 import ./decoding { decode_integer }
+import ./graph { Graph }
+import ./lowering { Lowering }
 import ./placement { Placement }
 import ./shape { Shape, Source }
+import ./view { View, malformed }
 
-// The next `size` bytes of a record start with these, and the rest of them are zeros.
-type Piece { start: [u8], size: Size }
+// Counted bytes up to this long aren't worth another search.
+const short_length = 1 << 16
 
-pub type Example { pieces: List<Piece> = [] }
+// What a step of the budget pays for, in an example that has to be longer.
+const bytes_per_step = 8
+
+// The cases have to be judged first.
+pub fn find_gap(
+  edit reporter: Reporter,
+  shape: Shape,
+  view: View,
+  edit lowering: Lowering,
+  graph: Graph,
+  refused: Refused,
+) -> Coverage {
+  proved require lowering.is_ready()
+  claim if old reporter.budget.limit is none { result is not :undecided }
+  claim if (old reporter.budget).is_spent() { result is :undecided }
+
+  gap = reporter.find_gap(view.layout, edit lowering, graph, refused)
+  var example = Example(shape, view.placement, gap.example() else return gap), cap = short_length
+  while cap < example.longest {
+    too_long = reporter.refusing(malformed(shape, cap), edit lowering)
+    shorter = reporter.find_gap(view.layout, edit lowering, graph, too_long)
+    if shorter is :undecided { return :undecided }
+    if shorter.example() is some(record) and (shorter is :unhandled(_)) == (gap is :unhandled(_)) {
+      example = Example(shape, view.placement, record)
+    }
+
+    cap *= 2
+  }
+
+  if example.longest > short_length and not reporter.budget.affords(example.size / bytes_per_step) {
+    return :undecided
+  }
+
+  if gap is :unhandled(_) {
+    :unhandled(example.bytes())
+  } else {
+    :unknown_tags_only(example.bytes())
+  }
+}
+
+// A record, as the bytes at some offsets with zeros between them. `longest` is the greatest length
+// of its counted bytes.
+type Example { pieces: List<(Int, List<u8>)> = [], size: Int = 0, longest: Size = 0 }
 
 // The view's record can't be a malformed one.
-pub fn Example.new(shape: Shape, placement: Placement, view: [u8]) -> Example {
-  from view
-
+fn Example.new(shape: Shape, placement: Placement, view: [u8]) -> Example {
   var example = Example {}
   example.add(shape, placement, view)
   example
 }
 
 fn Example.add(edit self, shape: Shape, placement: Placement, view: [u8]) {
-  from view
-
   rest = view[placement.offset_of(shape.start)..placement.end_of(shape.start.slot)]
   match shape.form {
-    :fixed(layout) => @pieces.push(Piece { start: rest[..layout.size()], size: layout.size() })
+    :fixed(layout) => @add_bytes(rest, layout.size())
     :counted(length) => {
       size = length.given(u64(value_of(length.count, placement, view)))
         else panic("the reports leave out malformed records")
-      @pieces.push(Piece { start: rest.first_items(size), size })
+      @add_bytes(rest, size)
+      @longest = max(@longest, size)
     }
     :selected(tag, tags, arms) => if tags.find(value_of(tag, placement, view)) is some(active) {
       @add(arms.value_at(active), placement, view)
@@ -36,18 +80,17 @@ fn Example.add(edit self, shape: Shape, placement: Placement, view: [u8]) {
   }
 }
 
+fn Example.add_bytes(edit self, start: [u8], size: Size) {
+  @pieces.push((@size, start.first_items(size)))
+  @size += size
+}
+
 fn value_of(source: Source, placement: Placement, view: [u8]) -> i128 {
   decode_integer(source.integer, placement.offset_of(source.spot), view)
 }
 
-pub fn Example.size(self) -> Int { @pieces.sum(piece => piece.size) }
-
-pub fn Example.bytes(self) -> List<u8> {
-  var record = List.filled(@size(), u8(0)), at = 0
-  for piece in @pieces {
-    record[at..at + piece.start.size].copy_from(piece.start)
-    at += piece.size
-  }
-
+fn Example.bytes(self) -> List<u8> {
+  var record = List.filled(@size, u8(0))
+  for (at, piece) in @pieces { record[at..at + piece.size].copy_from(piece) }
   record
 }

@@ -161,19 +161,21 @@ fn starts_with_any(prefixes: [List<u8>], length: Length) -> Pattern {
   any_of(choices)
 }
 
-// Matches the views of malformed records.
-pub fn malformed(shape: Shape) -> Pattern {
+// Matches the views of the records that are malformed, or would be if no counted bytes could be
+// longer than `cap`.
+pub fn malformed(shape: Shape, cap: Int = Size.largest()) -> Pattern {
   match shape.form {
     :fixed(_) => :one_of([])
     :counted(length) => {
-      (low, high) = (length.lowest_count(0), length.highest_count(length.greatest))
+      (low, high) = (length.lowest_count(0), length.highest_count(min(length.greatest, cap)))
       if low > high { return :anything }
       :fields([
         ("count", :one_of([any_from(0, low - 1), any_from(high + 1, length.largest_count())])),
       ])
     }
-    :selected(_, _, arms) => :one_of(arms.map((name, arm) => :alternative(name, malformed(arm))))
-    :sequence(parts) => :one_of(parts.map((name, part) => :fields([(name, malformed(part))])))
+    :selected(_, _, arms) =>
+      :one_of(arms.map((name, arm) => :alternative(name, malformed(arm, cap))))
+    :sequence(parts) => :one_of(parts.map((name, part) => :fields([(name, malformed(part, cap))])))
   }
 }
 

@@ -3,7 +3,7 @@
 import rawmatch { Arm, Counted, DeadCase, Layout, Part, Pattern, compile }
 import ./generator { Generator }
 import ./parsed { every_accepted, parse }
-import ./protocols { big, counted_by, many_counted, packet, selected_by }
+import ./protocols { big, counted_by, many_counted, packet, selected_by, three_blobs }
 import ./samples { field }
 import ./sequencer { sequence }
 
@@ -57,6 +57,39 @@ test "a count can serve 32 parts" {
   matcher = compile(many_counted(32), cases + [field("n", :between(0, 254))])
   expect matcher.dead_cases == [] and matcher.undecided_cases == []
   expect matcher.coverage is :unhandled(example) and example.size == 1 + 32 * 255
+}
+
+fn counts(name: Str, low: i128, high: i128) -> Pattern { field(name, :between(low, high)) }
+
+test "an example is short unless it has to be long" {
+  short_but_for_one: Pattern = :fields([("n0", :between(0, 1 << 26)), ("n1", :equals(0))])
+  expect compile(three_blobs(), [short_but_for_one]).coverage is :unhandled(example)
+    and example.size < 1 << 16
+
+  // Only a long first part, or a far longer second one, gets past this.
+  cases: List<Pattern> = [:fields([("n1", :between(0, 1 << 26)), ("n0", :between(0, 19_999))])]
+  expect compile(three_blobs(), cases).coverage is :unhandled(long) and long.size == 24 + 160_000
+}
+
+test "a short record with an unknown tag doesn't stand in for a long one without" {
+  layout: Layout = :sequence([
+    Part("n", big(4)),
+    Part("b", counted_by("n", 1 << 30)),
+    Part("kind", big(1)),
+    Part("body", selected_by("kind", [Arm("only", 1)])),
+  ])
+
+  case: Pattern = :fields([("n", :between(0, 99_999)), ("kind", :equals(1))])
+  expect compile(layout, [case]).coverage is :unhandled(example) and example.size == 100_005
+}
+
+test "an example that's too long for the limit leaves the coverage undecided" {
+  layout: Layout = :sequence([Part("n", big(8)), Part("b", counted_by("n", Size.largest()))])
+  matcher = compile(layout, [counts("n", 0, 1 << 50)])
+  expect matcher.coverage is :undecided and matcher.undecided_cases == []
+  expect compile(layout, [counts("n", 0, 999_999)], limit: :steps(100_000)).coverage is :undecided
+  expect compile(layout, [counts("n", 0, 999_999)], limit: :steps(200_000)).coverage
+    is :unhandled(_)
 }
 
 test "the reports on small sequences are exact" (seed: Int) {
