@@ -1,5 +1,6 @@
 // The reports on records of varying length.
 
+import random
 import rawmatch { Arm, Counted, DeadCase, Layout, Part, Pattern, compile }
 import ./generator { Generator }
 import ./parsed { every_accepted, parse }
@@ -57,6 +58,17 @@ test "a count can serve 32 parts" {
   matcher = compile(many_counted(32), cases + [field("n", :between(0, 254))])
   expect matcher.dead_cases == [] and matcher.undecided_cases == []
   expect matcher.coverage is :unhandled(example) and example.size == 1 + 32 * 255
+}
+
+test "hundreds of prefixes for parts that can be very long are all decided" {
+  var rng = random.new(1)
+  cases = List.filled_by(800, _ => {
+    Pattern.fields(List.filled_by(3, i => ("b{i}", :starts_with(rng.bytes(4)))))
+  })
+
+  matcher = compile(three_blobs(), cases)
+  expect matcher.dead_cases == [] and matcher.undecided_cases == []
+  expect matcher.coverage is :unhandled(example) and example.size < 100
 }
 
 fn counts(name: Str, low: i128, high: i128) -> Pattern { field(name, :between(low, high)) }

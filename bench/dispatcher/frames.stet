@@ -29,11 +29,25 @@ fn layout() -> Layout {
 }
 
 fn packet(header_size: Size, protocol_at: Size, address_size: Size) -> Layout {
+  (size, alternatives) = (header_size + 20, transports(header_size, address_size))
+  transport = Union { size, tag_offset: protocol_at, tag: Integer { size: 1 }, alternatives }
+  fields = addresses(header_size, address_size) + [Field("transport", 0, :union(transport))]
+  :record(Record { size, fields })
+}
+
+pub fn addresses(header_size: Size, address_size: Size) -> List<Field> {
+  address: Layout = if address_size == 4 { big(4) } else { :bytes(address_size) }
+  [
+    Field("source", header_size - 2 * address_size, address),
+    Field("destination", header_size - address_size, address),
+  ]
+}
+
+pub fn transports(offset: Size, address_size: Size) -> List<Alternative> {
   udp: List<Field> = [Field("source_port", 0, big(2)), Field("port", 2, big(2))]
   tcp = udp + List.filled_by(tcp_flags.size, bit => Field(tcp_flags[bit], 13, flag(bit)))
   icmp: List<Field> = [Field("type", 0, big(1)), Field("code", 1, big(1))]
-  offset = header_size
-  alternatives: List<Alternative> = [
+  [
     Alternative { name: "tcp", tag: 6, offset, layout: :record(Record { size: 20, fields: tcp }) },
     Alternative { name: "udp", tag: 17, offset, layout: :record(Record { size: 8, fields: udp }) },
     Alternative {
@@ -43,16 +57,6 @@ fn packet(header_size: Size, protocol_at: Size, address_size: Size) -> Layout {
       layout: :record(Record { size: 8, fields: icmp }),
     },
   ]
-
-  size = header_size + 20
-  transport = Union { size, tag_offset: protocol_at, tag: Integer { size: 1 }, alternatives }
-  address: Layout = if address_size == 4 { big(4) } else { :bytes(address_size) }
-  fields: List<Field> = [
-    Field("source", header_size - 2 * address_size, address),
-    Field("destination", header_size - address_size, address),
-    Field("transport", 0, :union(transport)),
-  ]
-  :record(Record { size, fields })
 }
 
 // Most rules apply with or without a VLAN tag, so their captures move.

@@ -1,8 +1,8 @@
 // Lists that are hard on the graph or on the reports. Fields are named f0, f1 and so on.
 
 import random
-import rawmatch { Alternative, Field, Integer, Layout, Pattern, Record, Union }
-import /bench/dispatcher/traffic { Rules, flag, little }
+import rawmatch { Alternative, Counted, Field, Integer, Layout, Part, Pattern, Record, Union }
+import /bench/dispatcher/traffic { Rules, big, flag, little }
 
 fn rules(take layout: Layout, take cases: List<Pattern>) -> Rules {
   Rules { layout, cases, strays: [:anything] }
@@ -105,4 +105,21 @@ pub fn flags(edit rng: random.Rng, count: Size, flag_count: Size) -> Rules {
 
 pub fn tiers(count: Size) -> Rules {
   rules(little(4), List.filled_by(count, i => :between(0, 10 * (i + 1))))
+}
+
+// Each case has its own prefix for each of three parts, which can be up to a gigabyte long.
+pub fn blobs(edit rng: random.Rng, count: Size) -> Rules {
+  var parts = List<Part>()
+  for i in 0..3 {
+    parts.push(Part("n{i}", big(8)))
+    parts.push(Part("f{i}", :counted(Counted { count: ["n{i}"], unit: 8, greatest: 1 << 30 })))
+  }
+
+  rules(
+    :sequence(parts),
+    List.filled_by(
+      count,
+      _ => :fields(List.filled_by(3, i => ("f{i}", :starts_with(rng.bytes(4))))),
+    ),
+  )
 }

@@ -17,6 +17,7 @@ table Shape   | time: Duration | megabytes: Int {
   few_kinds   | 5s             | 73
   many_kinds  | 5s             | 120
   hosts       | 5s             | 200
+  blobs       | 1s             | 100
 }
 
 fn Shape.rules(self, seed: Int) -> Rules {
@@ -31,6 +32,7 @@ fn Shape.rules(self, seed: Int) -> Rules {
     :few_kinds => lists.subscriptions(edit rng, 500, 500, 5)
     :many_kinds => lists.subscriptions(edit rng, 500, 200, 20)
     :hosts => lists.connections(edit rng, 500, 1000)
+    :blobs => lists.blobs(edit rng, 800)
   }
 }
 
