@@ -1,22 +1,22 @@
 // Rules that take more than one call to state.
 
-import ./rawmatch { Layout, Matcher, Pattern, ReportLimit, compile }
+import ./rawmatch { Layout, Matcher, Pattern, ReportLimit, TooShort, compile }
 import ./src/meaning { first_match, have_same_fields, same_fields_match_first }
 
-// The first pattern that matches wins, and a record that matches none has no winner, whatever the
-// limit on the reports.
+// On a fixed layout, the first pattern that matches wins, and a record that matches none has no
+// winner, whatever the limit on the reports.
 pub fn winner(
   layout: Layout,
   cases: [Pattern],
   record: [u8],
   limit: ReportLimit = :usual,
 ) -> Size? {
-  claim if succeeds { result == first_match(layout, cases, record) }
+  claim if succeeds and layout.is_fixed() { result == first_match(layout, cases, record) }
 
   compile(layout, cases, proof_only(record), limit).run(record)?.case
 }
 
-// Padding, inactive alternatives and bytes past the layout's end never change the winner.
+// Padding, inactive alternatives and bytes past a fixed layout's end never change the winner.
 pub fn have_same_winner(
   layout: Layout,
   cases: [Pattern],
@@ -24,7 +24,7 @@ pub fn have_same_winner(
   b: [u8],
   limit: ReportLimit = :usual,
 ) -> Bool {
-  claim if succeeds and have_same_fields(layout, 0, a, b) { result }
+  claim if succeeds and layout.is_fixed() and have_same_fields(layout, 0, a, b) { result }
 
   proof if have_same_fields(layout, 0, a, b) { same_fields_match_first(layout, cases, a, b) }
   winner(layout, cases, a, limit) == winner(layout, cases, b, limit)
@@ -32,7 +32,7 @@ pub fn have_same_winner(
 
 // A dispatcher can run any bytes and read all of the winner's captures, by number or by name.
 pub fn reads_every_capture(matcher: Matcher, record: [u8], name: Str) -> Bool {
-  claim result == (record.size >= matcher.record_size())
+  claim if matcher.is_fixed() { result == (record.size >= matcher.record_size()) }
   claim never panics
   claim terminates
 
@@ -40,4 +40,34 @@ pub fn reads_every_capture(matcher: Matcher, record: [u8], name: Str) -> Bool {
   for i in 0..found.capture_count() { _ = found.capture_at(i).bytes_in(record) }
   if found.capture(name) is some(span) { _ = span.bytes_in(record) }
   true
+}
+
+// An accepted record of a sequence gets the same answer whatever follows it.
+pub fn ignores_what_follows(matcher: Matcher, record: [u8], other: [u8], index: Size) -> Bool {
+  claim if not matcher.is_fixed() { result }
+
+  size = matcher.size_of(record) catch _ { return true }
+  if not other.starts_with(record[..size]) { return true }
+  proof matcher.reads_only_own_bytes(record, other)
+  {
+    (first, second) = (matcher.run(record), matcher.run(other))
+    if matcher.size_of(other) != size or first?.case != second?.case { return false }
+    (a, b) = (first else return true, second else return false)
+    a.size == size
+      and b.size == size
+      and a.capture_count() == b.capture_count()
+      and (index >= a.capture_count() or a.capture_at(index) == b.capture_at(index))
+  } catch _ {
+    false
+  }
+}
+
+// Every shorter start of an accepted record is too short.
+pub fn refuses_a_shorter_start(matcher: Matcher, record: [u8], kept: Size) -> Bool {
+  claim result
+
+  if kept >= (matcher.size_of(record) catch _ { 0 }) { return true }
+  proof matcher.reads_only_own_bytes(record, record[..kept])
+  _ = matcher.run(record[..kept]) catch e { return e is TooShort(_) }
+  false
 }

@@ -15,15 +15,15 @@ import ./src/meaning { extra_bytes_are_ignored, first_match, matches, same_field
 import ./src/merging { merged }
 import ./src/packing
 import ./src/pattern as patterns
+import ./src/placement { Placed, Placement }
+import ./src/readable { Readable }
+import ./src/route { Extent, Outcome, Route, agree, only_own_bytes_count }
 import ./src/section { Section }
 import ./src/shape { Shape }
 import ./src/terms as term_lists { Terms }
 import ./src/validation
 import ./src/view as views { View, malformed }
 import ./src/word { padded }
-import ./src/placement { Placed, Placement }
-import ./src/readable { Readable }
-import ./src/route { Extent, Route }
 
 pub type Layout = layouts.Layout
 pub type Integer = layouts.Integer
@@ -98,6 +98,8 @@ pub type Match {
 // `coverage`. Earlier cases win over later ones. `limit` bounds the work of the reports, and
 // doesn't affect the graph.
 //
+// The claims about the winner and the example are for layouts of fixed size.
+//
 // Leave `record` out, unless you're writing a proof. It isn't compiled, so the Matcher is the same
 // whatever it is, and what's claimed of that record is true of them all.
 pub fn compile(
@@ -123,18 +125,8 @@ pub fn compile(
       and every pattern in cases { not matches(layout, 0, pattern, example) }
   }
 
-  // With no limit, nothing is undecided.
-  claim if succeeds and limit is :unlimited {
-    result.undecided_cases.is_empty() and result.coverage is not :undecided
-  }
-
-  // With no reports, everything is.
-  claim if succeeds and limit is :no_reports {
-    result.dead_cases.is_empty()
-      and result.coverage is :undecided
-      and result.undecided_cases.size == cases.size
-      and every i, case in result.undecided_cases { case == i }
-  }
+  // With no limit, nothing is undecided, and with no reports, everything is.
+  claim if succeeds { result.has_reports_for(limit, cases.size) }
 
   if not layout.is_fixed() { return compile_sequence(layout, cases, limit) }
   validation.validate(layout)
@@ -168,6 +160,10 @@ pub fn compile(
 
 fn compile_sequence(layout: Layout, cases: [Pattern], limit: ReportLimit) -> Matcher
     fails BadLayout | BadPattern {
+  claim if succeeds {
+    not result.is_fixed() and result.has_reports_for(limit, cases.size)
+  }
+
   shape = Shape.of(layout)
   view = View(shape, cases)
   validation.validate(view.layout, :allowed) catch _ { panic("a good layout has a good view") }
@@ -194,12 +190,31 @@ fn compile_sequence(layout: Layout, cases: [Pattern], limit: ReportLimit) -> Mat
   matcher
 }
 
+pub spec fn Matcher.has_reports_for(self, limit: ReportLimit, case_count: Int) -> Bool {
+  match limit {
+    :unlimited => @undecided_cases.is_empty() and @coverage is not :undecided
+    :no_reports => @dead_cases.is_empty()
+      and @coverage is :undecided
+      and @undecided_cases.size == case_count
+      and every i, case in @undecided_cases { case == i }
+    :usual | :steps(_) => true
+  }
+}
+
 fn Matcher.leaves_unhandled(self, record: [u8]) -> Bool {
   (@size_of(record) == record.size and @run(record) is none) catch _ { false }
 }
 
 // Graphs that locate captures share their nodes with the one that picks the case.
 fn build(terms: Terms, record_size: Size) -> (Graph, Captures) {
+  proved require terms.is_sound(), builder.sections_rise(terms.cases)
+  claim result.0.record_size == record_size
+  claim {
+    best = result.0.best(result.0.root, terms.sample)
+    builder.is_first(terms, terms.cases, best.term)
+      and (best.term == no_term or terms.terms.get(best.term)?.case == best.case)
+  }
+
   (captures, links) = capturing.gather(terms)
   var lists: List<List<Section>> = captures.choosers.map(choice => [options_to_test(choice)])
   lists.insert(0, terms.cases)
@@ -221,6 +236,17 @@ pub spec fn Matcher.winner(self, record: [u8]) -> Int? {
   if link.term == no_term { none } else { Int(link.case) }
 }
 
+// Whether a sequence's record is accepted and where its parts are, or else how it fails.
+spec fn Matcher.outcome(self, record: [u8]) -> Outcome? { (try @sequence).route.outcome(record) }
+
+internal proof fn Matcher.reads_only_own_bytes(self, record: [u8], other: [u8]) {
+  claim if @outcome(record) is some(:accepted(extent)) and agree(record, other, extent.size) {
+    @outcome(other) == if other.size < extent.size { Outcome.too_short } else { :accepted(extent) }
+  }
+
+  if @sequence is some(sequence) { only_own_bytes_count(sequence.route, record, other) }
+}
+
 // Returns the first case that matches, if any does. Bytes past the record's end are ignored.
 pub inline fn Matcher.run(self, record: [u8]) -> Match? fails TooShort | Malformed {
   claim if @is_fixed() { fails == (record.size < @record_size()) }
@@ -240,12 +266,14 @@ pub inline fn Matcher.run(self, record: [u8]) -> Match? fails TooShort | Malform
 
 inline fn Matcher.run_sequence(self, sequence: Sequence, record: [u8]) -> Match?
     fails TooShort | Malformed {
+  proved require @sequence is some(own) and identical(own, sequence)
+
   Extent { size, starts } = sequence.route.follow(record)
   placed = Placed { placement: sequence.placement, record: record[..size], starts }
   link: read Link = @graph.links[@graph.walk_over(@graph.root, placed)]
   if link.term == no_term { return none }
   captures = link.captures.of(@captures.all)
-  Match { case: link.case, size, captures, matcher: self, record, placed }
+  Match { case: link.case, size, captures, matcher: self, record: placed.record, placed }
 }
 
 // Returns where a record ends, whether or not any case matches it. It fails just as `run` does.
@@ -290,14 +318,8 @@ pub fn Match.capture_at(self, index: Size) -> Span {
   claim never allocates
 
   (captures, graph, place) = (@matcher.captures, @matcher.graph, @captures[index].place)
-  placed = @placed else return captures.locate(
-    place,
-    n => graph.links[graph.walk(graph.choosers[n], @record)].term,
-  )
-
-  placed.locate(
-    captures.locate(place, n => graph.links[graph.walk_over(graph.choosers[n], placed)].term)
-  )
+  placed = @placed else return captures.locate(place, graph, @record, none)
+  placed.locate(captures.locate(place, graph, @record, placed))
 }
 
 pub fn Match.capture_count(self) -> Size { @captures.size }

@@ -4,7 +4,9 @@
 // which option matched. That's settled by a small graph of its own, since the main one would need
 // an answer for every combination of options.
 
-import ./graph { Link }
+import ./graph { Graph, Link }
+import ./placement { Placed }
+import ./readable { Readable }
 import ./section { Section }
 import ./terms { Terms }
 
@@ -93,18 +95,40 @@ pub fn gather(terms: Terms) -> (Captures, List<Link>) {
 // A record that wins matches one of the options, so a choice's graph needn't test the last.
 pub fn options_to_test(choice: Section) -> Section { Section(choice.start, choice.end - 1) }
 
-// The answer is only the right one if the record matches the capture's pattern. `term_from` walks
-// the record from the chooser with that number.
-pub inline fn Captures.locate(self, place: Place, term_from: fn(Size) -> u32) -> Span {
-  proved require @can_locate(place)
+spec fn can_walk(graph: Graph, record: [u8], placed: read Placed?) -> Bool {
+  if placed is some(view) {
+    view.size() >= graph.panels.reach
+  } else {
+    record.size >= graph.record_size
+  }
+}
+
+// The answer is only the right one if the record matches the capture's pattern. A sequence is
+// read from `placed`, and the answer is a span of its view.
+pub inline fn Captures.locate(
+  self,
+  place: Place,
+  graph: Graph,
+  record: [u8],
+  placed: read Placed?,
+) -> Span {
+  proved require @can_locate(place), @choosers.size == graph.choosers.size
+  proved require can_walk(graph, record, placed)
   claim result.offset + result.size <= @record_size
 
-  if place is :fixed(span) { span } else { @follow_choices(place, term_from) }
+  if place is :fixed(span) { span } else { @follow_choices(place, graph, record, placed) }
 }
 
 // A `simd fn` is never inlined, which keeps this walk and its setup out of a caller's loop.
-simd fn Captures.follow_choices(self, first: Place, term_from: fn(Size) -> u32) -> Span {
-  proved require @can_locate(first)
+simd fn Captures.follow_choices(
+  self,
+  first: Place,
+  graph: Graph,
+  record: [u8],
+  placed: read Placed?,
+) -> Span {
+  proved require @can_locate(first), @choosers.size == graph.choosers.size
+  proved require can_walk(graph, record, placed)
   claim result.offset + result.size <= @record_size
   claim never panics
   claim terminates
@@ -121,7 +145,14 @@ simd fn Captures.follow_choices(self, first: Place, term_from: fn(Size) -> u32) 
       :fixed(span) => return span
       :chosen(choice, position) => {
         number = @choosers.position(choice) else panic("each such choice has a graph")
-        term = term_from(number)
+        root = graph.choosers[number]
+        link = if placed is some(view) {
+          graph.walk_over(root, view)
+        } else {
+          graph.walk(root, record)
+        }
+
+        term = graph.links[link].term
         option = if choice.start <= term < choice.end { term } else { choice.end - 1 }
         at = Int(@of_term[option].start) + position
         place = @all[at].place

@@ -31,6 +31,8 @@ pub fn find_gap(
   gap = reporter.find_gap(view.layout, edit lowering, graph, refused)
   var example = Example(shape, view.placement, gap.example() else return gap), cap = short_length
   while cap < example.longest {
+    decreases max(Size.largest() - cap, 0)
+
     too_long = reporter.refusing(malformed(shape, cap), edit lowering)
     shorter = reporter.find_gap(view.layout, edit lowering, graph, too_long)
     if shorter is :undecided { return :undecided }

@@ -4,12 +4,18 @@
 // parts.
 
 import ./section { Section }
-import ./terms { Range, Term, Terms, Test }
+import ./terms { Range, Term, Terms, Test, all_are_kept }
 
 // The terms keep their numbers, so a graph of these gives the same answers as one of the originals.
 pub fn merged(terms: Terms) -> Terms {
+  proved require terms.is_sound()
+  claim result.is_sound() and result.cases == terms.cases
+
   var out = Terms { ..terms, tests: [], terms: [] }
   for number, term in terms.terms {
+    invariant out.terms.size == number and out.is_sound() and terms.ranges.is_prefix_of(out.ranges)
+
+    spec before = out
     start = out.tests.size
     tests = merge(terms.tests_of(number), edit out.ranges)
     out.tests.extend(tests)
@@ -18,14 +24,25 @@ pub fn merged(terms: Terms) -> Terms {
       tests: Section(start, out.tests.size),
       holds: proof_only(out.all_hold(tests)),
     })
+
+    proof all_are_kept(before, out)
   }
 
   out
 }
 
 fn merge(tests: [Test], edit ranges: List<Range>) -> List<Test> {
+  claim (old ranges).is_prefix_of(ranges)
+  claim every test in result { is_from(test, tests, ranges) }
+
   var kept = List<Test>(), positions = Map<u32, Size>()
   for test in tests {
+    invariant (old ranges).is_prefix_of(ranges)
+      and every each in kept { is_from(each, tests, ranges) }
+    invariant every _, position in positions {
+      kept.get(position) is some(each) and each.kind is not :choice
+    }
+
     if test.kind is :choice or not positions.has(test.scalar) {
       if test.kind is not :choice { positions[test.scalar] = kept.size }
       kept.push(test)
@@ -43,6 +60,16 @@ fn merge(tests: [Test], edit ranges: List<Range>) -> List<Test> {
   }
 
   kept
+}
+
+// Whether a test is one of the originals, or else has the scalar of one and some new ranges.
+spec fn is_from(test: Test, originals: [Test], ranges: [Range]) -> Bool {
+  originals.has(test)
+    or (test.kind is not :choice
+      and test.options.start <= test.options.end <= ranges.size
+      and any original in originals {
+        original.kind is not :choice and original.scalar == test.scalar
+      })
 }
 
 fn in_both(first: [Range], second: [Range]) -> List<Range> {

@@ -11,7 +11,7 @@ import ./word { word_from, word_size }
 pub data Placement { bases: Starts, slot_of: List<Slot>, bounds: List<(Spot, Spot)> }
   where slot_of.is_sorted(),
     every offset, slot in slot_of { bases[slot] <= offset },
-    bounds.size < slot_of.size
+    1 <= bounds.size < slot_of.size
 
 pub fn Placement.offset_of(self, spot: Spot) -> Size { @bases[spot.slot] + spot.offset }
 

@@ -1,7 +1,9 @@
 // Goes through the active parts of a record, to find its size and where its stretches start.
 
 import ./shape { Length, Shape, Slot, Source, Spot, most_varying }
-import ./word { Word, word_from, word_size }
+import ./word { Word, loaded, word_from, word_size }
+
+part proofs/route
 
 pub data TooShort { size: Size, needed: Int }
 
@@ -42,6 +44,8 @@ fn Reader.new(source: Source) -> Reader {
 }
 
 inline fn Reader.read_from(self, taken: [u8], starts: Starts) -> u64 {
+  claim result == @value_in(taken, starts)
+
   bits = @word.in_memory_order(word_from(taken, starts[@spot.slot] + @spot.offset))
   (bits & @word.mask) >> @word.mask.trailing_zeros()
 }
@@ -111,11 +115,16 @@ fn add(take leg: Leg, edit legs: List<Leg>) -> Size {
 }
 
 pub fn Route.follow(self, record: [u8]) -> Extent fails TooShort | Malformed {
-  claim if succeeds { result.size <= record.size }
+  claim match @outcome(record) {
+    :accepted(extent) => succeeds and result == extent and extent.size <= record.size
+    :too_short => fails TooShort
+    :malformed => fails Malformed
+  }
 
   var starts: Starts = [0; most_varying + 1], at: Size = 0, number = @legs.size - 1
   loop {
     invariant 0 <= number < @legs.size and at <= record.size
+    invariant @outcome(record) == @outcome_from(number, Extent { size: at, starts }, record)
     decreases number
 
     leg: read Leg = @legs[number]

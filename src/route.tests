@@ -4,9 +4,9 @@ import /tests/protocols { big, counted_by, many_counted, request }
 import /tests/sequencer { record_for, sequence }
 import ./layout { Counted, Layout, Part }
 
-type Outcome = accepted(Int) | refused(Refusal)
+type Sized = accepted(Int) | refused(Refusal)
 
-fn Route.size_of(self, record: [u8]) -> Outcome {
+fn Route.size_of(self, record: [u8]) -> Sized {
   :accepted(@follow(record).size) catch e {
     match e {
       TooShort(short) => :refused(:too_short(short.needed))
@@ -22,7 +22,7 @@ test "a record has the model's size, or its first problem" (seed: Int, widths: W
   for _ in 0..10 {
     whole = record_for(edit generator, layout)
     for record in [whole[..], whole[..generator.rng.below(40)]] {
-      expected = Outcome.accepted(parse(layout, record).span.size) catch e { :refused(e) }
+      expected = Sized.accepted(parse(layout, record).span.size) catch e { :refused(e) }
       expect route.size_of(record) == expected
     }
   }

@@ -78,6 +78,7 @@ pub inline fn load_word(record: [u8], offset: Size) -> u64 {
 // The same, for a word that may run past the end.
 pub inline fn word_from(record: [u8], offset: Int) -> u64 {
   require offset >= 0
+  claim result == if offset < record.size { loaded(record, offset) } else { 0 }
 
   if offset + word_size <= record.size { return load_word(record, offset) }
   if offset < record.size { record[offset..].load_le64_padded() } else { 0 }
