@@ -1,11 +1,14 @@
 // Runs records of varying length.
 
 import codec
-import rawmatch { BadLayout, BadPattern, Malformed, Matcher, Pattern, Span, TooShort, compile }
+import rawmatch {
+  BadLayout, BadPattern, Layout, Malformed, Matcher, Part, Pattern, TooShort, compile,
+}
 import ./generator { Generator, Widths }
-import ./parsed { parse }
-import ./protocols { feed, packet, publication, request, three_blobs }
-import ./samples { field }
+import ./model
+import ./parsed { Parsed, parse }
+import ./protocols { big, counted_by, feed, packet, publication, request, three_blobs }
+import ./samples { byte_fields, field }
 import ./sequencer { accepted_records, sequence }
 
 // The winner, the record's size, and the offset and size of each capture.
@@ -133,6 +136,26 @@ test "a failure names the place in the caller's own terms" {
   }
 }
 
+// There are too many combinations to multiply out, so the choices are tried again for a capture.
+test "a capture follows the choice that matched, after counted bytes" {
+  layout: Layout = :sequence([
+    Part("n", big(1)),
+    Part("skipped", counted_by("n", 9)),
+    Part("left", byte_fields(10)),
+    Part("right", byte_fields(10)),
+  ])
+
+  sides = ["left", "right"].map(side => {
+    ("{side}", Pattern.one_of(List.filled_by(10, i => field("f{i}", :capture(side, :equals(1))))))
+  })
+
+  (skipped, left, right) = (each(0, 3), each(0, 9), each(0, 4))
+  var record = zeros(21 + skipped)
+  (record[0], record[1 + skipped + left], record[11 + skipped + right]) = (u8(skipped), 1, 1)
+  expect answer(compile(layout, [:fields(sides)]), record)
+    == (0, record.size, [(1 + skipped + left, 1), (11 + skipped + right, 1)])
+}
+
 test "an empty sequence takes no bytes" {
   expect answer(compile(:sequence([]), [:capture("all", :anything)]), [7]) == (0, 0, [(0, 0)])
 }
@@ -168,5 +191,29 @@ test "what follows a record doesn't matter, and any less of it is too short" (
     own = record[..expected.1]
     expect answer(matcher, own) == expected and answer(matcher, own.list() + after) == expected
     for size in 0..own.size { expect matcher.run(own[..size]) fails TooShort { .. } }
+  }
+}
+
+fn scramble_padding(tree: Parsed, edit record: [u8]) {
+  match tree.contents {
+    :fixed(layout) => {
+      live = model.live_bits(layout, tree.span.bytes_in(record))
+      for i, bits in live { record[tree.span.offset + i] ^= ~bits }
+    }
+    :parts(parts) => for (_, part) in parts { scramble_padding(part, edit record) }
+    :arm(_, inner) => scramble_padding(inner, edit record)
+    :unknown_tag => {}
+  }
+}
+
+test "a sequence's padding never affects the answer" (seed: Int, widths: Widths) {
+  var generator = Generator(seed, 0, widths)
+  layout = sequence(edit generator)
+  cases = generator.cases(layout)
+  matcher = compile(layout, cases, limit: :no_reports)
+  for record in accepted_records(edit generator, layout, cases, 10) {
+    var scrambled = copy record
+    scramble_padding(parse(layout, record), edit scrambled)
+    expect answer(matcher, scrambled) == answer(matcher, record)
   }
 }
