@@ -4,7 +4,7 @@ pub module
 
 import ./src/budget { Budget }
 import ./src/builder
-import ./src/captures as capturing { Capture, Captures, options_to_test }
+import ./src/captures as capturing { Capture, Captures, Place, options_to_test }
 import ./src/coverage { Reporter }
 import ./src/decoding
 import ./src/examples
@@ -317,9 +317,18 @@ pub fn Match.capture_at(self, index: Size) -> Span {
   claim terminates
   claim never allocates
 
-  (captures, graph, place) = (@matcher.captures, @matcher.graph, @captures[index].place)
-  placed = @placed else return captures.locate(place, graph, @record, none)
-  placed.locate(captures.locate(place, graph, @record, placed))
+  place = @captures[index].place
+  if @placed is some(placed) { return @matcher.locate(place, placed) }
+  @matcher.captures.locate(place, @matcher.graph, @record, none)
+}
+
+// A `simd fn` is never inlined, which keeps this out of a loop over records of fixed size.
+simd fn Matcher.locate(self, place: Place, placed: Placed) -> Span {
+  proved require @captures.can_locate(place),
+    placed.size() == @graph.panels.reach == @graph.record_size
+  claim result.offset + result.size <= placed.record.size
+
+  placed.locate(@captures.locate(place, @graph, placed.record, placed))
 }
 
 pub fn Match.capture_count(self) -> Size { @captures.size }
