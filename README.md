@@ -44,7 +44,7 @@ case 0 wins, with y at byte 4
 demo/main.stet is a small dispatcher: `stet build demo/main.stet -o tmp/demo && tmp/demo`.
 
 ## Layouts
-A layout has a fixed size, and each offset is from the start of the enclosing record or union. Whatever no field covers is padding.
+These layouts have a fixed size, and each offset is from the start of the enclosing record or union. Whatever no field covers is padding.
 
 | Layout | What it is |
 |-|-|
@@ -53,13 +53,79 @@ A layout has a fixed size, and each offset is from the start of the enclosing re
 | `:record(Record { size, fields })` | Each field is `Field(name, offset, layout)`. |
 | `:union(Union { size, tag_offset, tag, alternatives })` | The tag is an Integer. Each alternative is `Alternative { name, tag, offset, layout }`. |
 
+## Records of varying length
+A *sequence* is named parts laid end to end, and ends with its last part. This dispatches a buffer of several messages:
+
+```stet
+import you/rawmatch { Arm, Counted, Integer, Layout, Malformed, Part, Selected, TooShort }
+
+fn main() {
+  byte: Layout = :integer(Integer { size: 1 })
+  say: Layout = :sequence([
+    Part("length", byte),
+    Part("text", :counted(Counted { count: ["length"], greatest: 200 })),
+  ])
+
+  arms: List<Arm> = [Arm("stop", 1), Arm("say", 2, say)]
+  message: Layout = :sequence([
+    Part("kind", byte),
+    Part("body", :selected(Selected { tag: ["kind"], arms })),
+  ])
+
+  matcher = rawmatch.compile(message, [
+    :fields([("body", :alternative("say", :fields([("text", :capture("text", :anything))])))]),
+  ])
+
+  buffer: List<u8> = [2, 2, 'h', 'i', 1, 2, 3, 'b', 'y', 'e', 2, 9, 'm']
+  var rest = buffer[..]
+  while not rest.is_empty() {
+    result = matcher.run(rest) catch e {
+      match e {
+        TooShort(short) => Console.print("waiting for at least {short.needed} bytes")
+        Malformed(bad) => Console.print("{bad.path.value} has a false length")
+      }
+
+      break
+    }
+
+    if result is some(found) {
+      Console.print("says {found.capture_at(0).bytes_in(rest).utf8_lossy()}")
+    }
+
+    rest = rest[result?.size else matcher.size_of(rest)..]
+  }
+}
+```
+```text
+says hi
+says bye
+waiting for at least 11 bytes
+```
+
+| A part's layout | What it is |
+|-|-|
+| Any of the four above | A part of fixed size. It can't hold a sequence. |
+| `:sequence([Part(name, layout), …])` | Another sequence |
+| `:counted(Counted { count, unit, plus, greatest })` | Bytes whose length is `count * unit + plus`. The unit is 1 and `plus` is 0 by default, and the count has to be unsigned. |
+| `:selected(Selected { tag, arms })` | A union that's as long as its active alternative. Each is `Arm(name, tag, layout)`, with a fixed layout or a sequence. |
+
+`count` and `tag` name an earlier integer: a part of the same sequence, as in `["length"]`, or a field at any depth of a record that's such a part, as in `["header", "ihl"]`. It can't be inside an alternative. It may be a bit field, may serve several parts, and can be tested and captured like any other. One record can have at most 32 counted bytes and selected unions.
+
+A run takes the active parts in order, whatever the cases ask about, and the first problem decides:
+- **Malformed:** a length is below zero or above its greatest. The `path` names the part.
+- **TooShort:** a part doesn't fit. `needed` is where that part would end, so later parts may need more.
+
+**A selected union whose tag isn't listed counts as empty.** That isn't an error, but the layout can't know how long such contents really are. So the parts after it, the record's size, and the start of the next message are only right if there are none. If unknown kinds can have contents, stop at one, or frame your messages by a length of their own.
+
+The reports count only the records that a run accepts, and know that a count or a tag is also a field. So a case that only malformed records could match is dead. An example is an accepted record with no bytes to spare.
+
 ## Patterns
 | Pattern | What it matches |
 |-|-|
 | `:anything` | Any bytes, even a union whose tag isn't listed |
 | `:equals(n)`, `:between(low, high)` | An integer. Both ends are included. |
-| `:starts_with(bytes)` | A field of bytes, by a prefix or in full |
-| `:fields([(name, pattern), …])` | A record. Fields that are left out can hold anything. |
+| `:starts_with(bytes)` | A field of bytes or counted bytes, by a prefix or in full. It has to fit in their actual length. |
+| `:fields([(name, pattern), …])` | A record or a sequence. Fields that are left out can hold anything. |
 | `:alternative(name, pattern)` | A union with that tag, whose contents match |
 | `:one_of([pattern, …])` | Any of the choices. Each captures the same names, and the first that matches gives their places. |
 | `:capture(name, pattern)` | What the pattern does, and notes where that part is |
@@ -69,14 +135,15 @@ A layout has a fixed size, and each offset is from the start of the enclosing re
 |-|-|
 | `compile(layout, cases)` | A Matcher. It fails with BadLayout or BadPattern, which say what's wrong and where. |
 | `compile(layout, cases, limit: …)` | The same, with another limit on the work of the reports. See below. |
-| `matcher.run(record)` | A Match, or none if no case matches. It fails with TooShort. |
-| `found.case` | The winner's position in `cases` |
+| `matcher.run(record)` | A Match, or none if no case matches. It fails with TooShort, or for a sequence Malformed. |
+| `matcher.size_of(record)` | Where the record ends, whether or not a case matches. It fails just as `run` does. |
+| `found.case`, `found.size` | The winner's position in `cases`, and where the record ends |
 | `found.capture(name)` | A Span, with an `offset`, a `size` and `bytes_in(record)`, or none if the case has no such capture |
 | `found.capture_at(i)`, `found.capture_count()` | The captures in the order that the pattern names them, with no lookup by name |
 | `matcher.dead_cases` | Each `case` that can never win, with the earlier ones that it's `hidden_by` |
 | `matcher.undecided_cases` | The cases that weren't settled within the limit, in order. A case in neither list can win. |
 | `matcher.coverage` | `:complete`, `:unhandled(example)`, `:unknown_tags_only(example)` if only records with unlisted tags are unhandled, or `:undecided` |
-| `matcher.record_size()`, `matcher.node_count()` | The size of the layout, and how many loads the graph has |
+| `matcher.record_size()`, `matcher.node_count()` | The size of a fixed layout, or 0 for a sequence, and how many loads the graph has |
 
 ## The limit on the reports
 Exact reports are as hard as SAT. A few hundred overlapping cases that cover nearly every record can take minutes and gigabytes to judge, so by default the reports give up, and say where they did.
@@ -94,6 +161,8 @@ quick = rawmatch.compile(layout, cases, limit: :steps(rawmatch.usual_steps / 100
 
 The limit counts work and not time, so the same layout, cases and limit always give the same reports. The steps are shared out evenly among the cases that need them, and a quarter are kept for the coverage. Building the graph isn't counted, and nor are a few passes over the list.
 
+A sequence's example is only long if it has to be, and that's the one exception to these bounds on memory. A step then pays for eight of its bytes, so the default allows about 4 GB, and leaves the coverage undecided beyond that.
+
 **An undecided case isn't an error.** The matcher is whole, and the case wins whatever it should. It may or may not be dead, so keep it. To find out, compile the list with more steps or `:unlimited` somewhere that can wait, such as a test or a job that checks new rules, and not in a reload. If the coverage is undecided, handle a `run` that gives none, or end the list with `:anything`.
 
 ## How it works
@@ -107,14 +176,18 @@ Each case is turned into a few *terms*, which are lists of tests that all have t
 
 Longer lists are split by a field's values. Cases that would multiply the graph are searched in groups, and the lowest match is kept. The reports come from running chosen records through the graph, and from a full search where that doesn't settle it. Both count their steps.
 
+A sequence is restated as a *view* of fixed size, with room for only as many counted bytes as the longest prefix tests. The graph and the reports work on that. A run goes through the record's lengths and tags once, to find where its parts start, and the graph then loads from the record itself.
+
 ## Speed
-bench/dispatcher compiles each of three lists of 800 cases 20 times. After each compile it runs 500,000 records, picked at random from 50,000, and reads their captures. That takes 1.5 s and 7 MB, of which 6 MB is the program with its own records and patterns. To time it, run `stet build bench/dispatcher/main.stet -o tmp/dispatcher && tmp/dispatcher`.
+bench/dispatcher compiles each of four lists of 800 cases 20 times. After each compile it runs 500,000 records, picked at random from 50,000, and reads their captures. The three with fixed layouts take 1.5 s and 7 MB, of which 6 MB is the program with its own records and patterns. To time it, run `stet build bench/dispatcher/main.stet -o tmp/dispatcher && tmp/dispatcher`.
 
 | Cases | Compiling | A record |
 |-|-:|-:|
 | Handlers for 100 kinds of message, with nested tags | 0.8 ms | 36 ns |
 | Overlapping rules for Ethernet frames | 1.0 ms | 68 ns |
 | Subscriptions to market orders | 1.3 ms | 40 ns |
+
+The fourth has the rules for Ethernet frames on a sequence, with each frame at its real length, and options in a tenth of the IPv4 ones. It takes about 1.5 times as long as the fixed layout to compile, and a little over twice as long for a record.
 
 These are for 600 cases on 64-byte messages that are read in order, from `stet build bench/main.stet -o tmp/bench && tmp/bench 600`. Each list compiles in under 1 ms.
 
@@ -143,16 +216,23 @@ bench/stress compiles hard and large lists with the usual limit, and test/stress
 | 10,000 ranges that start at 0, and end higher and higher | 10 ms | 3 MB | None |
 | 500, each with 500 senders and five kinds of message | 0.1 s | 65 MB | None |
 | 500, each with 1,000 hosts and a port at either end | 0.4 s | 135 MB | None |
+| 800, each with prefixes for three counted parts of up to 1 GB | 1 ms | 2 MB | None |
 
 The limit is only on the reports, and a large enough list can still make a large graph. If strangers write the patterns, call `compile` with `tasks.isolated`, and limit both its time and its memory.
 
 ## What's proved
-src/meaning.stet says what it means for a record to match a pattern, in terms of its bytes alone. The claims are in rawmatch.stet and proved.stet. For every layout and list of cases that `compile` accepts, every limit on the reports, and every record:
+src/meaning.stet says what it means for a record of fixed size to match a pattern, in terms of its bytes alone. The claims are in rawmatch.stet and proved.stet. For every fixed layout and list of cases that `compile` accepts, every limit on the reports, and every record:
 - The first pattern that matches wins, and `run` gives none only if no pattern matches.
 - Padding, inactive alternatives and bytes past the layout's end never change which case wins.
 - `run` fails exactly when the record is shorter than `record_size()`, which is the layout's size.
-- `run`, `capture` and `capture_at` never panic or read outside the record, always end and never allocate. `capture_at` needs an index below `capture_count()`.
-- A capture's span lies inside the record, so `bytes_in(record)` never panics.
+
+For every sequence, whatever its lengths and tags say:
+- An accepted record gets the same winner, captures and size whatever follows it. Which records are accepted, and that the winner, captures and size are the right ones, is only tested.
+
+For both:
+- Every shorter start of an accepted record is refused as too short.
+- `run`, `size_of`, `capture` and `capture_at` never panic or read outside the bytes given, always end and never allocate. `capture_at` needs an index below `capture_count()`.
+- A capture's span lies inside the record, so `bytes_in(record)` never panics. For a sequence that's because each span is checked, and one that didn't fit would be given as empty. That none ever is, is only tested.
 - With `:unlimited`, no case is undecided, and nor is the coverage. With `:no_reports`, they all are, and no case is called dead.
 
 The proofs stop here:
@@ -164,13 +244,15 @@ The proofs stop here:
 
 ## What's checked at run time
 Each `compile` checks these, and panics if one is false. So a Matcher that you're given keeps them, but that the panic never happens is only tested.
-- The unhandled example matches no pattern. It's decoded and tried on each pattern, without the graph, by code that's proved to follow src/meaning.stet.
-- Each case that's neither dead nor undecided has a record that wins it.
+- The unhandled example matches no pattern. It's decoded and tried on each pattern, without the graph, by code that's proved to follow src/meaning.stet. A sequence's example is run through the finished Matcher instead, which has to accept it, find no bytes to spare and give no case.
+- Each case that's neither dead nor undecided has a record that wins it. For a sequence, that's a record of its view.
 - The graph's links and offsets, and the places of captures, are in bounds. The proofs of safety rest on this.
 - A few steps of building the graph get what they expect, such as a term that tests each field only once. The proof of the winner rests on these.
 
 ## What's only tested
 Most of these are compared with a plain model that reads a bit at a time, on random layouts, patterns and records.
+- In a sequence, the first pattern that matches wins, and padding never affects the answer. A record's size, the choice between TooShort and Malformed, and what they say are the ones described above.
+- A sequence's reports leave out malformed records, its example matches no pattern, and the example is short unless it has to be long.
 - A capture is found by its name and is at the right offset, whatever the padding, and captures are numbered in the right order.
 - A case that's reported dead can never win, and the cases in `hidden_by` do hide it.
 - `:complete` means that every record is handled, and `:unknown_tags_only` that every record with listed tags is. These and the dead cases are tested on small layouts, by trying every value of their fields.
