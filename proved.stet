@@ -43,10 +43,20 @@ pub fn reads_every_capture(matcher: Matcher, record: [u8], name: Str) -> Bool {
 }
 
 // An accepted record of a sequence gets the same answer whatever follows it.
-pub fn ignores_what_follows(matcher: Matcher, record: [u8], other: [u8], index: Size) -> Bool {
+pub fn ignores_what_follows(
+  matcher: Matcher,
+  record: [u8],
+  other: [u8],
+  index: Size,
+  name: Str,
+) -> Bool {
   claim if not matcher.is_fixed() { result }
 
-  size = matcher.size_of(record) catch _ { return true }
+  size = matcher.size_of(record) catch _ {
+    _ = matcher.run(record) catch _ { return true }
+    return false
+  }
+
   if not other.starts_with(record[..size]) { return true }
   proof matcher.reads_only_own_bytes(record, other)
   {
@@ -56,6 +66,7 @@ pub fn ignores_what_follows(matcher: Matcher, record: [u8], other: [u8], index: 
     a.size == size
       and b.size == size
       and a.capture_count() == b.capture_count()
+      and a.capture(name) == b.capture(name)
       and (index >= a.capture_count() or a.capture_at(index) == b.capture_at(index))
   } catch _ {
     false

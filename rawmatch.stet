@@ -250,6 +250,7 @@ internal proof fn Matcher.reads_only_own_bytes(self, record: [u8], other: [u8]) 
 // Returns the first case that matches, if any does. Bytes past the record's end are ignored.
 pub inline fn Matcher.run(self, record: [u8]) -> Match? fails TooShort | Malformed {
   claim if @is_fixed() { fails == (record.size < @record_size()) }
+  claim if @is_fixed() and fails { fails TooShort }
   claim if @is_fixed() and succeeds and result is some(found) { found.size == @record_size() }
   claim if @is_fixed() and succeeds { result?.case == @winner(record) }
   claim if succeeds and result is some(found) { found.size <= record.size }
