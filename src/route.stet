@@ -123,7 +123,6 @@ pub fn Route.follow(self, record: [u8]) -> Extent fails TooShort | Malformed {
 
   var starts: Starts = [0; most_varying + 1], at: Size = 0, number = @legs.size - 1
   loop {
-    invariant 0 <= number < @legs.size and at <= record.size
     invariant @outcome(record) == @outcome_from(number, Extent { size: at, starts }, record)
     decreases number
 

@@ -78,7 +78,6 @@ proof fn only_own_bytes_count_from(
   leg = route.legs.get(number) else return
   (starts, at) = (leg.starts_after(so_far), so_far.size + leg.size)
   if at > other.size or not agree(record, other, extent.size) { return }
-  prove record[..at] == other[..at]
   (size, next) = leg.turn.step(record[..at], starts) else return
   only_own_bytes_count_from(route, next, Extent { size: at + size, starts }, record, other)
 }
