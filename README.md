@@ -163,6 +163,8 @@ The limit counts work and not time, so the same layout, cases and limit always g
 
 A sequence's example is only long if it has to be, and that's the one exception to these bounds on memory. A step then pays for eight of its bytes, so the default allows about 4 GB, and leaves the coverage undecided beyond that.
 
+**With `:unlimited`, such an example can use up the memory.** It's made whatever its size, and a 64-bit length can call for far more than any machine has. If your counted bytes can be that long, give a number of steps instead.
+
 **An undecided case isn't an error.** The matcher is whole, and the case wins whatever it should. It may or may not be dead, so keep it. To find out, compile the list with more steps or `:unlimited` somewhere that can wait, such as a test or a job that checks new rules, and not in a reload. If the coverage is undecided, handle a `run` that gives none, or end the list with `:anything`.
 
 ## How it works
