@@ -24,9 +24,9 @@ pub fn have_same_winner(
   b: [u8],
   limit: ReportLimit = :usual,
 ) -> Bool {
-  claim if succeeds and layout.is_fixed() and have_same_fields(layout, 0, a, b) { result }
+  claim if succeeds and layout.is_fixed() and have_same_fields(layout, 0, a, 0, b) { result }
 
-  proof if have_same_fields(layout, 0, a, b) { same_fields_match_first(layout, cases, a, b) }
+  proof if have_same_fields(layout, 0, a, 0, b) { same_fields_match_first(layout, cases, a, b) }
   winner(layout, cases, a, limit) == winner(layout, cases, b, limit)
 }
 

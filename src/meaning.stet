@@ -65,19 +65,23 @@ pub spec fn bytes_at(at: Int, size: Int, record: [u8]) -> [u8] {
   if 0 <= at <= at + size <= record.size { record[at..at + size] } else { [] }
 }
 
-// Whether two records differ only in padding, inactive alternatives and bytes past the end.
-pub spec fn have_same_fields(layout: Layout, at: Int, a: [u8], b: [u8]) -> Bool {
+// Whether two parts with this layout, which start at `a_at` and `b_at`, differ only in padding and
+// inactive alternatives. The bytes around them don't count.
+pub spec fn have_same_fields(layout: Layout, a_at: Int, a: [u8], b_at: Int, b: [u8]) -> Bool {
   match layout {
-    :integer(integer) => integer_at(integer, at, a) == integer_at(integer, at, b)
-    :bytes(size) => bytes_at(at, size, a) == bytes_at(at, size, b)
+    :integer(integer) => integer_at(integer, a_at, a) == integer_at(integer, b_at, b)
+    :bytes(size) => bytes_at(a_at, size, a) == bytes_at(b_at, size, b)
     :record(described) => every field in described.fields {
-      have_same_fields(field.layout, at + field.offset, a, b)
+      have_same_fields(field.layout, a_at + field.offset, a, b_at + field.offset, b)
     }
     :union(union) => {
-      tag = integer_at(union.tag, at + union.tag_offset, a)
-      tag == integer_at(union.tag, at + union.tag_offset, b) and every each in union.alternatives {
-        if each.tag == tag { have_same_fields(each.layout, at + each.offset, a, b) }
-      }
+      tag = integer_at(union.tag, a_at + union.tag_offset, a)
+      tag == integer_at(union.tag, b_at + union.tag_offset, b)
+        and every each in union.alternatives {
+          if each.tag == tag {
+            have_same_fields(each.layout, a_at + each.offset, a, b_at + each.offset, b)
+          }
+        }
     }
     :sequence(_) | :counted(_) | :selected(_) => false
   }

@@ -3,7 +3,7 @@
 part of meaning
 
 pub proof fn padding_is_ignored(layout: Layout, at: Int, pattern: Pattern, a: [u8], b: [u8]) {
-  require have_same_fields(layout, at, a, b)
+  require have_same_fields(layout, at, a, at, b)
   claim matches(layout, at, pattern, a) == matches(layout, at, pattern, b)
 
   match pattern {
@@ -36,7 +36,7 @@ pub proof fn padding_is_ignored(layout: Layout, at: Int, pattern: Pattern, a: [u
 }
 
 pub proof fn same_fields_match_first(layout: Layout, cases: [Pattern], a: [u8], b: [u8]) {
-  require have_same_fields(layout, 0, a, b)
+  require have_same_fields(layout, 0, a, 0, b)
   claim first_match(layout, cases, a) == first_match(layout, cases, b)
 
   prove every pattern in cases {
@@ -49,11 +49,11 @@ pub proof fn same_fields_match_first(layout: Layout, cases: [Pattern], a: [u8], 
 // Bytes that are added to a whole record are in none of its fields.
 pub proof fn extra_bytes_are_ignored(layout: Layout, at: Int, record: [u8], longer: [u8]) {
   require at >= 0, layout.fits(at, record.size), record.is_prefix_of(longer)
-  claim have_same_fields(layout, at, record, longer)
+  claim have_same_fields(layout, at, record, at, longer)
 
   if layout is :record(described) {
     prove every field in described.fields {
-      have_same_fields(field.layout, at + field.offset, record, longer)
+      have_same_fields(field.layout, at + field.offset, record, at + field.offset, longer)
     } by {
       extra_bytes_are_ignored(field.layout, at + field.offset, record, longer)
     }
@@ -61,7 +61,7 @@ pub proof fn extra_bytes_are_ignored(layout: Layout, at: Int, record: [u8], long
 
   if layout is :union(union) {
     prove every each in union.alternatives {
-      have_same_fields(each.layout, at + each.offset, record, longer)
+      have_same_fields(each.layout, at + each.offset, record, at + each.offset, longer)
     } by {
       extra_bytes_are_ignored(each.layout, at + each.offset, record, longer)
     }
