@@ -2,18 +2,15 @@
 // shares nothing with the graph, so it can check an example that was found there.
 
 import ./layout { Integer, Layout }
-import ./meaning { active_alternative, bytes_at, integer_at, matches }
+import ./meaning { active_alternative, bytes_at, have_same_fields, integer_at, matches }
 import ./pattern { Pattern }
 
 type Value =
   | integer(i128)
   | bytes(List<u8>)
   | record(Set<Text>, List<Value>)  // The fields' names and their values, in the same order.
-  | alternative(Text, Value)
+  | alternative(Size, Value)        // The active one's position, and its contents.
   | unknown_tag
-
-// Where a value was read from.
-spec data Source { layout: Layout, at: Int, record: List<u8> }
 
 // The layout has to be valid.
 pub fn any_matches(layout: Layout, cases: [Pattern], record: [u8]) -> Bool {
@@ -21,7 +18,7 @@ pub fn any_matches(layout: Layout, cases: [Pattern], record: [u8]) -> Bool {
 
   value = decode(layout, 0, record)
   for pattern in cases {
-    if value.suits(pattern, proof_only(Source { layout, at: 0, record })) { return true }
+    if value.suits(layout, 0, pattern, record) { return true }
   }
 
   false
@@ -37,8 +34,9 @@ spec fn Value.is_from(self, layout: Layout, at: Int, record: [u8]) -> Bool {
         names.key_at(i) == field.name and values[i].is_from(field.layout, at + field.offset, record)
       }
     :union(union) => if active_alternative(union, at, record) is some(active) {
-      self is :alternative(name, contents)
-        and name == active.name
+      self is :alternative(i, contents)
+        and i < union.alternatives.size
+        and identical(union.alternatives[i], active)
         and contents.is_from(active.layout, at + active.offset, record)
     } else {
       self is :unknown_tag
@@ -66,8 +64,9 @@ fn decode(layout: Layout, at: Size, record: [u8]) -> Value {
     }
     :union(union) => {
       tag = decode_integer(union.tag, at + union.tag_offset, record)
-      active = union.alternatives.first_where(each => each.tag == tag) else return :unknown_tag
-      :alternative(active.name, decode(active.layout, at + active.offset, record))
+      i = union.alternatives.find_where(each => each.tag == tag) else return :unknown_tag
+      active = union.alternatives[i]
+      :alternative(i, decode(active.layout, at + active.offset, record))
     }
     :sequence(_) | :counted(_) | :selected(_) => panic("the layout is fixed")
   }
@@ -102,46 +101,71 @@ fn power_of_two(exponent: Size) -> i128 {
   if exponent == 64 { i128(u64.max_value()) + 1 } else { u64(1) << exponent }
 }
 
-fn Value.suits(self, pattern: Pattern, source: ProofOnly<Source>) -> Bool {
-  proved require @is_from(source.layout, source.at, source.record)
-  claim result == matches(source.layout, source.at, pattern, source.record)
+fn Value.suits(self, layout: Layout, at: Size, pattern: Pattern, record: [u8]) -> Bool {
+  proved require @is_from(layout, at, record)
+  claim result == matches(layout, at, pattern, record)
 
   match pattern {
     :anything => true
     :equals(wanted) => self is :integer(value) and value == wanted
     :between(low, high) => self is :integer(value) and low <= value <= high
     :starts_with(prefix) => self is :bytes(bytes) and bytes.starts_with(prefix)
+    :same_as(sample) => sample.size == layout.size() and are_same(layout, at, record, 0, sample)
     :fields(patterns) => {
       :record(names, values) = self else return false
+      :record(described) = layout else return false
       for (name, inner) in patterns {
         i = names.position(name) else return false
-        if not values[i].suits(inner, proof_only(source.field(i))) { return false }
+        field = described.fields[i]
+        if not values[i].suits(field.layout, at + field.offset, inner, record) { return false }
       }
 
       true
     }
-    :alternative(wanted, inner) => self is :alternative(name, contents)
-      and name == wanted
-      and contents.suits(inner, proof_only(source.contents()))
+    :alternative(wanted, inner) => {
+      :alternative(i, contents) = self else return false
+      :union(union) = layout else return false
+      active = union.alternatives[i]
+      active.name == wanted and contents.suits(active.layout, at + active.offset, inner, record)
+    }
     :one_of(choices) => {
       for choice in choices {
-        if @suits(choice, source) { return true }
+        if @suits(layout, at, choice, record) { return true }
       }
 
       false
     }
-    :capture(_, inner) => @suits(inner, source)
+    :capture(_, inner) => @suits(layout, at, inner, record)
   }
 }
 
-spec fn Source.field(self, i: Int) -> Source {
-  :record(described) = @layout else return self
-  field = described.fields.get(i) else return self
-  Source { ..self, layout: field.layout, at: @at + field.offset }
-}
+fn are_same(layout: Layout, a_at: Size, a: [u8], b_at: Size, b: [u8]) -> Bool {
+  claim result == have_same_fields(layout, a_at, a, b_at, b)
 
-spec fn Source.contents(self) -> Source {
-  :union(union) = @layout else return self
-  active = active_alternative(union, @at, @record) else return self
-  Source { ..self, layout: active.layout, at: @at + active.offset }
+  match layout {
+    :integer(integer) => decode_integer(integer, a_at, a) == decode_integer(integer, b_at, b)
+    :bytes(size) => a[a_at..a_at + size] == b[b_at..b_at + size]
+    :record(described) => {
+      for field in described.fields {
+        if not are_same(field.layout, a_at + field.offset, a, b_at + field.offset, b) {
+          return false
+        }
+      }
+
+      true
+    }
+    :union(union) => {
+      tag = decode_integer(union.tag, a_at + union.tag_offset, a)
+      if tag != decode_integer(union.tag, b_at + union.tag_offset, b) { return false }
+      for each in union.alternatives {
+        if each.tag == tag
+            and not are_same(each.layout, a_at + each.offset, a, b_at + each.offset, b) {
+          return false
+        }
+      }
+
+      true
+    }
+    :sequence(_) | :counted(_) | :selected(_) => panic("the layout is fixed")
+  }
 }

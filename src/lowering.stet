@@ -4,6 +4,7 @@
 // `one_of`, they're taken off as terms.
 
 import ./captures { Capture, Span }
+import ./decoding { decode_integer }
 import ./layout { Integer, Layout, Union, reads, word_is_big_endian }
 import ./meaning { bits_at, limit_of, matches, value_of }
 import ./numbering { number_in }
@@ -17,7 +18,7 @@ import ./terms {
 }
 import ./word { low_bits, padded, word_size }
 
-part choices, proofs/lowering
+part choices, samples, proofs/lowering
 
 pub type Lowering {
   parts: Parts,
@@ -157,6 +158,10 @@ fn Lowering.add(edit self, pattern: Pattern, part: Size) fails BadPattern {
       :bytes(size) = layout else fail @error(:wrong_kind)
       if prefix.size > size { fail @error(:out_of_range) }
       @add_prefix(prefix, part, size)
+    }
+    :same_as(bytes) => {
+      if bytes.size != layout.size() { fail @error(:wrong_size) }
+      @add_same_as(bytes, 0, part)
     }
     :fields(patterns) => {
       if layout is not :record(_) { fail @error(:wrong_kind) }

@@ -20,6 +20,8 @@ pub spec fn matches(layout: Layout, at: Int, pattern: Pattern, record: [u8]) -> 
       layout is :integer(integer) and low <= integer_at(integer, at, record) <= high
     :starts_with(prefix) =>
       layout is :bytes(size) and prefix.is_prefix_of(bytes_at(at, size, record))
+    :same_as(sample) =>
+      sample.size == layout.size() and have_same_fields(layout, at, record, 0, sample)
     :fields(patterns) => layout is :record(described) and every entry in patterns {
       described.fields.first_where(each => each.name == entry.0) is some(field)
         and matches(field.layout, at + field.offset, entry.1, record)

@@ -105,6 +105,12 @@ pub fn Parts.child(edit self, parent: Size, name: Str) -> (Int, Size)? {
   (position, first + position)
 }
 
+// Returns the number as a part of the field or the alternative at a position.
+pub fn Parts.child_at(edit self, parent: Size, position: Size) -> Size {
+  first = @parts[parent].first_child else @list_children(parent)
+  first + position
+}
+
 // Returns false if the part has had this mention already.
 pub fn Parts.mention(edit self, part: Size, mention: Int) -> Bool {
   claim @extends(old self) and @has_scalars_of(old self)

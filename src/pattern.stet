@@ -5,6 +5,7 @@ pub type Pattern =
   | equals(i128)
   | between(i128, i128)            // Both ends are included.
   | starts_with(List<u8>)          // For a field of bytes.
+  | same_as(List<u8>)              // A sample: one part's bytes, as a capture gives them.
   | fields(List<(Text, Pattern)>)  // A field that's left out can hold anything.
   | alternative(Text, Pattern)
   | one_of(List<Pattern>)  // The first choice that matches gives the captures.
@@ -21,6 +22,7 @@ pub table PatternProblem | message: Str {
   backward_range         | "the range ends before it starts"
   repeated_capture       | "two captures have the same name"
   uneven_captures        | "every choice has to capture the same names"
+  wrong_size             | "a sample has to be just as long as its part"
 }
 
 BadPattern is Shown {

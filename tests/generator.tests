@@ -191,7 +191,7 @@ pub fn Generator.aim(edit self, layout: Layout, at: Int, pattern: Pattern, edit 
       values = [low - 1, low, low, (low + high) / 2, high, high, high + 1]
       write(integer, at, values[@rng.below(values.size)], edit record)
     }
-    :starts_with(prefix) => record[at..at + prefix.size].copy_from(prefix)
+    :starts_with(bytes) | :same_as(bytes) => record[at..at + bytes.size].copy_from(bytes)
     :fields(patterns) => if layout is :record(described) {
       for (name, inner) in patterns {
         field = described.fields.first_where(each => each.name == name) else panic("no such field")

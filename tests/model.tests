@@ -14,6 +14,8 @@ pub fn matches(layout: Layout, at: Int, pattern: Pattern, record: [u8]) -> Bool 
     :between(low, high) =>
       layout is :integer(integer) and low <= value_of(integer, at, record) <= high
     :starts_with(prefix) => record[at..].starts_with(prefix)
+    :same_as(sample) => sample.size == layout.size()
+      and without_padding(layout, sample) == without_padding(layout, record[at..at + sample.size])
     :fields(patterns) => {
       :record(described) = layout else panic("not a record")
       patterns.all(((name, inner)) => {
@@ -34,7 +36,7 @@ pub fn matches(layout: Layout, at: Int, pattern: Pattern, record: [u8]) -> Bool 
 // The pattern has to match.
 pub fn captures(layout: Layout, at: Int, pattern: Pattern, record: [u8]) -> List<(Text, Span)> {
   match pattern {
-    :anything | :equals(_) | :between(_, _) | :starts_with(_) => []
+    :anything | :equals(_) | :between(_, _) | :starts_with(_) | :same_as(_) => []
     :fields(patterns) => {
       :record(described) = layout else panic("not a record")
       patterns.flat_map(((name, inner)) => {
@@ -62,7 +64,7 @@ pub fn captures(layout: Layout, at: Int, pattern: Pattern, record: [u8]) -> List
 // Returns the names of a pattern's captures, in the order that it first mentions them.
 pub fn capture_names(pattern: Pattern) -> List<Text> {
   match pattern {
-    :anything | :equals(_) | :between(_, _) | :starts_with(_) => []
+    :anything | :equals(_) | :between(_, _) | :starts_with(_) | :same_as(_) => []
     :fields(patterns) => patterns.flat_map(((_, inner)) => capture_names(inner))
     :alternative(_, inner) => capture_names(inner)
     :one_of(choices) => Set.of(choices.flat_map(choice => capture_names(choice))).keys()
@@ -95,6 +97,12 @@ pub fn live_bits(layout: Layout, record: [u8]) -> List<u8> {
   var live = List.filled(record.size, u8(0))
   mark_live(layout, 0, record, edit live)
   live
+}
+
+// Clears the bits of padding and inactive alternatives.
+fn without_padding(layout: Layout, part: [u8]) -> List<u8> {
+  live = live_bits(layout, part)
+  List.filled_by(part.size, i => part[i] & live[i])
 }
 
 fn mark_live(layout: Layout, at: Int, record: [u8], edit live: [u8]) {

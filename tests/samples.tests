@@ -1,5 +1,6 @@
 // Layouts and shorthand that the other tests share.
 
+import codec
 import rawmatch { Alternative, Field, Integer, Layout, Matcher, Pattern, Record, Union }
 
 pub const byte: Layout = :integer(Integer { size: 1 })
@@ -60,3 +61,7 @@ pub fn body(name: Str, contents: Pattern = :anything) -> Pattern {
 }
 
 pub fn winner(matcher: Matcher, record: [u8]) -> Size? { matcher.run(record)?.case }
+
+pub fn hex(text: Str) -> List<u8> {
+  codec.from_hex(text.replace(" ", "")) else panic("it isn't hex")
+}

@@ -1,6 +1,5 @@
 // Runs records of varying length.
 
-import codec
 import rawmatch {
   BadLayout, BadPattern, Layout, Malformed, Matcher, Part, Pattern, TooShort, compile,
 }
@@ -8,7 +7,7 @@ import ./generator { Generator, Widths }
 import ./model
 import ./parsed { Parsed, parse }
 import ./protocols { big, counted_by, feed, packet, publication, request, three_blobs }
-import ./samples { byte_fields, field }
+import ./samples { byte_fields, field, hex }
 import ./sequencer { accepted_records, sequence }
 
 // The winner, the record's size, and the offset and size of each capture.
@@ -20,10 +19,6 @@ fn answer(matcher: Matcher, record: [u8]) -> Answer {
   expect found.size == size
   spans = List.filled_by(found.capture_count(), i => found.capture_at(i))
   (found.case, size, spans.map(span => (Int(span.offset), Int(span.size))))
-}
-
-fn hex(text: Str) -> List<u8> {
-  codec.from_hex(text.replace(" ", "")) else panic("it isn't hex")
 }
 
 fn zeros(count: Size) -> List<u8> { List.filled(count, u8(0)) }

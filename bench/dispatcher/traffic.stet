@@ -43,7 +43,7 @@ fn suit(edit rng: random.Rng, layout: Layout, at: Int, pattern: Pattern, edit by
     :between(low, high) => if layout is :integer(integer) {
       write(integer, at, u64(rng.between(Int(low), Int(high))), edit bytes)
     }
-    :starts_with(prefix) => bytes[at..at + prefix.size].copy_from(prefix)
+    :starts_with(wanted) | :same_as(wanted) => bytes[at..at + wanted.size].copy_from(wanted)
     :fields(patterns) => if layout is :record(record) {
       for (name, inner) in patterns {
         field = record.fields.first_where(each => each.name == name) else panic("no such field")

@@ -7,7 +7,7 @@ pub proof fn padding_is_ignored(layout: Layout, at: Int, pattern: Pattern, a: [u
   claim matches(layout, at, pattern, a) == matches(layout, at, pattern, b)
 
   match pattern {
-    :anything | :equals(_) | :between(_, _) | :starts_with(_) => {}
+    :anything | :equals(_) | :between(_, _) | :starts_with(_) | :same_as(_) => {}
     :fields(patterns) => if layout is :record(described) {
       prove every entry in patterns {
         if described.fields.first_where(each => each.name == entry.0) is some(field) {
