@@ -2,9 +2,9 @@
 // needn't know about sequences.
 //
 // The view has each slot's stretch at a fixed offset, with room for as many counted bytes as any
-// prefix tests. A selected union is a plain one, whose tag lies on top of the earlier integer.
+// pattern tests. A selected union is a plain one, whose tag lies on top of the earlier integer.
 // Counted bytes are a record of their bytes and their count, which lies on top of its integer too.
-// So a prefix can test both, and a count or a tag is the same scalar wherever it's tested.
+// So a pattern can test both, and a count or a tag is the same scalar wherever it's tested.
 //
 // To reach back to those integers, each part that varies starts at byte 0. It ends with a marker
 // byte of its own, by which a capture of it is known.
@@ -104,11 +104,11 @@ fn restate(pattern: Pattern, shape: Shape, case: Size, edit rooms: Rooms) -> Pat
   if shape.form is :fixed(_) { return pattern }
   if shape.form is :counted(length) and prefixes_in(pattern) is some(prefixes) {
     for prefix in prefixes {
-      if prefix.size > length.greatest {
+      if prefix.bytes.size > length.greatest {
         fail BadPattern { case, path: "", problem: :out_of_range }
       }
 
-      rooms[shape.start.slot] = max(rooms[shape.start.slot], shape.start.offset + prefix.size)
+      rooms[shape.start.slot] = max(rooms[shape.start.slot], shape.start.offset + prefix.bytes.size)
     }
 
     return starts_with_any(prefixes, length)
@@ -138,27 +138,42 @@ fn restate_inside(
   restate(pattern, shape, case, edit rooms) catch e { fail inside(name, e) }
 }
 
-// Returns none unless a pattern is a prefix, or a choice of nothing else.
-fn prefixes_in(pattern: Pattern) -> List<List<u8>>? {
-  if pattern is :starts_with(prefix) { return [prefix] }
-  :one_of(choices) = pattern else return none
-  var prefixes = List<List<u8>>()
-  for choice in choices {
-    :starts_with(prefix) = choice else return none
-    prefixes.push(prefix)
-  }
+// For counted bytes, a sample is a prefix that has to be the whole of them.
+type Prefix { bytes: List<u8>, is_whole: Bool }
 
+// Returns none unless a pattern is a prefix, a sample, or a choice of nothing else.
+fn prefixes_in(pattern: Pattern) -> List<Prefix>? {
+  :one_of(choices) = pattern else return [try as_prefix(pattern)]
+  var prefixes = List<Prefix>()
+  for choice in choices { prefixes.push(try as_prefix(choice)) }
   prefixes
 }
 
-// Prefixes of one size share a test of the count, so that a long list of them stays one set.
-fn starts_with_any(prefixes: [List<u8>], length: Length) -> Pattern {
-  choices = prefixes.group_by(prefix => prefix.size).map((size, group) => Pattern.fields([
-    ("count", any_from(length.lowest_count(size), length.largest_count())),
-    ("bytes", any_of(group.map(prefix => Pattern.starts_with(prefix)))),
-  ]))
+fn as_prefix(pattern: Pattern) -> Prefix? {
+  match pattern {
+    :starts_with(bytes) => Prefix { bytes, is_whole: false }
+    :same_as(bytes) => Prefix { bytes, is_whole: true }
+    else => none
+  }
+}
 
-  any_of(choices)
+// Returns the lowest and the highest count that it allows. They cross if there's none.
+fn Prefix.counts(self, length: Length) -> (i128, i128) {
+  highest = if @is_whole { length.highest_count(@bytes.size) } else { length.largest_count() }
+  (length.lowest_count(@bytes.size), highest)
+}
+
+// Prefixes of one size and kind share a test of the count, so that a long list of them stays one
+// set.
+fn starts_with_any(prefixes: [Prefix], length: Length) -> Pattern {
+  groups = prefixes.group_by(prefix => (prefix.bytes.size, prefix.is_whole))
+  any_of(groups.map((_, group) => {
+    (low, high) = group[0].counts(length)
+    Pattern.fields([
+      ("count", any_from(low, high)),
+      ("bytes", any_of(group.map(prefix => Pattern.starts_with(prefix.bytes)))),
+    ])
+  }))
 }
 
 // Matches the views of the records that are malformed, or would be if no counted bytes could be

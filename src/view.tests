@@ -43,7 +43,7 @@ test "a view has room for the longest prefix, and not for the greatest length" {
   expect View(shape, [field("b1", :starts_with([1, 2, 3]))]).layout.size() == bare + 3
 }
 
-test "counted bytes only take prefixes, up to their greatest length" {
+test "counted bytes take prefixes up to their greatest length, and no constants or fields" {
   shape = Shape.of(publication())
   _ = View(shape, [field("topic", :starts_with(List.filled(1000, u8(7))))])
   expect View(shape, [

@@ -1,9 +1,10 @@
 // Matches a part by a sample.
 
 import rawmatch {
-  Alternative, BadPattern, Bits, DeadCase, Field, Integer, Layout, Pattern, Record, Union, compile,
+  Alternative, BadPattern, Bits, Counted, DeadCase, Field, Integer, Layout, Part, Pattern, Record,
+  Union, compile,
 }
-import ./protocols { big }
+import ./protocols { big, packet, publication, request }
 import ./samples { field, hex, message, winner }
 
 fn same_as(digits: Str) -> Pattern { :same_as(hex(digits)) }
@@ -113,4 +114,88 @@ test "a sample has to be just as long as a fixed part" {
     field("key", each(sample, :one_of([sample]))),
   ]) fails BadPattern { case: 1, path: ".key", problem: :wrong_size }
   expect winner(compile(:bytes(0), [same_as("")]), []) == 0
+}
+
+test "counted bytes have to be just as long as their sample" {
+  topics: List<Pattern> = [
+    same_as("61 62"),
+    same_as(""),
+    :starts_with(hex("61 62")),
+    same_as("61 62 63"),
+  ]
+  matcher = compile(publication(), topics.map(topic => field("topic", topic)))
+  expect winner(matcher, hex("00 02 61 62 63")) == 0
+  expect winner(matcher, hex("00 00 07")) == 1
+  expect winner(matcher, hex(each("00 03 61 62 63 07", "00 03 61 62 00 07"))) == 2
+  expect winner(matcher, hex("00 01 61 62")) is none
+  expect matcher.dead_cases is [dead] and dead.case == 3 and dead.hidden_by.has(2)
+}
+
+test "a choice can mix samples and prefixes of one size" {
+  either: Pattern = :one_of([same_as("61"), :starts_with(hex("62")), same_as("63")])
+  matcher = compile(publication(), [field("topic", either)])
+  expect winner(matcher, [0, 1, each('a', 'b', 'c'), 7]) == 0
+  expect winner(matcher, [0, 2, 'b', 0, 7]) == 0
+  expect winner(matcher, [0, 2, each('a', 'c'), 0, 7]) is none
+}
+
+fn counted_as(unit: Size, plus: Int, greatest: Size) -> Layout {
+  :sequence([
+    Part("n", big(1)),
+    Part("b", :counted(Counted { count: ["n"], unit, plus, greatest })),
+  ])
+}
+
+test "a sample that falls between two lengths matches nothing" {
+  matcher = compile(counted_as(4, -4, 8), [
+    field("b", same_as("01 02 03")),
+    field("b", same_as("01 02 03 04")),
+  ])
+  expect winner(matcher, hex("02 01 02 03 04")) == 1
+  expect winner(matcher, hex("03 01 02 03 04 00 00 00 00")) is none
+  expect matcher.dead_cases == [DeadCase { case: 0, hidden_by: [] }]
+}
+
+test "a sample that's too short or too long for any count matches nothing" {
+  (size, is_dead) = each((0, true), (1, true), (2, false), (257, false), (258, true))
+  sample: Pattern = :capture("b", :same_as(List.filled(size, u8(0))))
+  matcher = compile(counted_as(1, 2, 1000), [field("b", sample)])
+  expect matcher.dead_cases.has(DeadCase { case: 0, hidden_by: [] }) == is_dead
+}
+
+test "a header's sample fixes the count and the tag that it holds" {
+  header = hex("45 00 00 00 00 00 00 00 00 06 00 00 00 00 00 00 00 00 00 00")
+  empty_tcp: Pattern =
+    :fields([("options", same_as("")), ("transport", :alternative("tcp", :anything))])
+  var cases: List<Pattern> = [field("header", :same_as(header)), empty_tcp]
+  if each(false, true) { cases.swap(0, 1) }
+  expect compile(packet(), cases).dead_cases == [DeadCase { case: 1, hidden_by: [0] }]
+}
+
+test "a sample can be as long as the greatest length, and no longer" {
+  long = List.filled_by(1000, i => u8.wrap(i))
+  matcher = compile(publication(), [field("topic", :same_as(long))])
+  expect winner(matcher, hex("03 e8") + long + [0]) == 0
+  too_long: Pattern = :same_as(long + [0])
+  expect compile(publication(), [
+    :anything,
+    field("topic", each(too_long, :one_of([too_long]))),
+  ]) fails BadPattern { case: 1, path: ".topic", problem: :out_of_range }
+}
+
+// In the view these are a record and a union, so one of the sizes would suit them there.
+test "no sample suits a sequence or a selected union" {
+  sample: Pattern = :same_as(List.filled(each(0..50), u8(0)))
+  (layout, pattern, place) = each(
+    (publication(), sample, ""),
+    (Layout.sequence([Part("n", big(1))]), sample, ""),
+    (request(), field("address", sample), ".address"),
+    (request(), field("address", :alternative("domain", sample)), ".address.domain"),
+  )
+
+  expect compile(layout, [:anything, pattern]) fails BadPattern {
+    case: 1,
+    path,
+    problem: :wrong_kind,
+  } and path == place
 }
