@@ -132,20 +132,18 @@ pub fn Generator.with_capture(edit self, pattern: Pattern, name: Str) -> Pattern
 
 pub fn Generator.pattern(edit self, layout: Layout) -> Pattern {
   if @rng.chance(0.02) { return :anything }
-  if @rng.chance(0.12) {
+  if @rng.chance(if layout is :counted(_) { 0.25 } else { 0.12 }) {
     return :one_of(List.filled_by(@rng.below(4), _ => @pattern(layout)))
   }
+
+  if layout.is_fixed() and @rng.chance(0.1) { return :same_as(@record(layout, [@pattern(layout)])) }
 
   match layout {
     :integer(integer) => {
       (a, b) = (@value(integer), @value(integer))
       if @rng.chance(0.65) { :equals(a) } else { :between(min(a, b), max(a, b)) }
     }
-    :bytes(size) => :starts_with(List.filled_by(@rng.between(0, size), _ => if @rng.chance(0.8) {
-      u8(7)
-    } else {
-      255
-    }))
+    :bytes(size) => :starts_with(@bytes_up_to(size))
     :record(record) => {
       chosen = @rng.sample(record.fields, @rng.between(1, record.fields.size))
       :fields(chosen.map(field => (field.name, @pattern(field.layout))))
@@ -159,13 +157,19 @@ pub fn Generator.pattern(edit self, layout: Layout) -> Pattern {
       chosen = @rng.sample(parts, @rng.between(1, min(parts.size, 3)))
       :fields(chosen.map(part => (part.name, @pattern(part.layout))))
     }
-    :counted(counted) =>
-      @pattern(:bytes(min(counted.greatest, if @widths is :narrow { 2 } else { 19 })))
+    :counted(counted) => {
+      bytes = @bytes_up_to(min(counted.greatest, if @widths is :narrow { 2 } else { 19 }))
+      if @rng.chance(0.35) { :same_as(bytes) } else { :starts_with(bytes) }
+    }
     :selected(union) => {
       chosen = union.arms[@rng.below(union.arms.size)]
       :alternative(chosen.name, if @rng.chance(0.15) { :anything } else { @pattern(chosen.layout) })
     }
   }
+}
+
+fn Generator.bytes_up_to(edit self, size: Size) -> List<u8> {
+  List.filled_by(@rng.between(0, size), _ => if @rng.chance(0.8) { u8(7) } else { 255 })
 }
 
 // Starts from noise, and then writes what one or two of the patterns ask for, or nearly that.

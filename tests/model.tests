@@ -72,7 +72,7 @@ pub fn capture_names(pattern: Pattern) -> List<Text> {
   }
 }
 
-fn active_alternative(union: Union, at: Int, record: [u8]) -> read Alternative? {
+pub fn active_alternative(union: Union, at: Int, record: [u8]) -> read Alternative? {
   from union
 
   tag = value_of(union.tag, at + union.tag_offset, record)

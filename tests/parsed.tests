@@ -134,7 +134,8 @@ pub fn every_accepted(layout: Layout, limit: Int) -> List<List<u8>>? {
   records
 }
 
-// A narrow layout's prefixes have at most two bytes, each of which is 7 or 255.
+// A narrow layout's prefixes and samples for counted bytes have at most two bytes, each of which is
+// 7 or 255.
 fn every_ending(
   layout: Layout,
   earlier: [(Text, Parsed)],
