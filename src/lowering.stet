@@ -309,7 +309,8 @@ fn Lowering.add_value_set(edit self, choices: [Pattern], part: Size) -> Bool fai
   start = @out.ranges.size
   spec at = @parts.parts[part].offset
   scalar = match layout {
-    :integer(integer) if choices.all(choice => choice is :equals(_) | :between(_, _)) => {
+    :integer(integer)
+        if choices.all(choice => choice is :equals(_) | :between(_, _) | :same_as(_)) => {
       for i, choice in choices {
         invariant has_bits(@out.ranges[start..], bits_at(integer, at, @out.sample))
           == any earlier in choices[..i] { matches(layout, at, earlier, @out.sample) }
@@ -319,16 +320,13 @@ fn Lowering.add_value_set(edit self, choices: [Pattern], part: Size) -> Bool fai
 
       @integer_scalar(part, integer, 0)
     }
-    :bytes(size)
-        if choices.all(
-          choice => choice is :starts_with(prefix) and 1 <= prefix.size <= min(size, word_size)
-        ) => {
+    :bytes(size) if choices.all(choice => is_short_prefix(choice, size)) => {
       spec own = @out.sample[at..at + min(size, word_size)]
       for i, choice in choices {
         invariant has_bits(@out.ranges[start..], big_endian(own))
           == any earlier in choices[..i] { matches(layout, at, earlier, @out.sample) }
 
-        :starts_with(prefix) = choice else panic("they're all prefixes")
+        :starts_with(prefix) | :same_as(prefix) = choice else panic("they're all prefixes")
         @out.ranges.push(prefix_range(prefix, size, proof_only(own)))
       }
 
@@ -346,6 +344,15 @@ fn Lowering.add_value_set(edit self, choices: [Pattern], part: Size) -> Bool fai
   true
 }
 
+// Whether a pattern suits a field of this many bytes, and tests just its first scalar.
+fn is_short_prefix(pattern: Pattern, size: Size) -> Bool {
+  match pattern {
+    :starts_with(prefix) => 1 <= prefix.size <= min(size, word_size)
+    :same_as(bytes) => bytes.size == size and 1 <= size <= word_size
+    else => false
+  }
+}
+
 inline fn Lowering.add_values(edit self, pattern: Pattern, integer: Integer, at: ProofOnly<Int>)
     fails BadPattern {
   claim (old @out.ranges).is_prefix_of(@out.ranges)
@@ -357,6 +364,11 @@ inline fn Lowering.add_values(edit self, pattern: Pattern, integer: Integer, at:
   (first, last) = match pattern {
     :equals(value) => (value, value)
     :between(low, high) => (low, high)
+    :same_as(bytes) => {
+      if bytes.size != integer.size { fail @error(:wrong_size) }
+      value = decode_integer(integer, 0, bytes)
+      (value, value)
+    }
     else => panic("only these name values")
   }
 

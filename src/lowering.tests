@@ -50,3 +50,10 @@ test "many cases get fewer copies of ranges than of constants" {
   terms = lower(layout, List.filled(100, in_order([values, any_is_one(40)]))).out
   expect terms.cases.all(own => own.size() == expected)
 }
+
+test "a choice of short samples is one set, so a wide choice beside it is still multiplied out" {
+  samples: Pattern = :one_of(List.filled_by(5, i => :same_as([1, u8(7 * i)])))
+  part: Layout = each(:integer(Integer { size: 2 }), :bytes(2))
+  expect term_count(side_by_side([part, byte_fields(70)]), in_order([samples, any_is_one(70)]))
+    == 70
+}

@@ -113,6 +113,12 @@ test "a sample has to be just as long as a fixed part" {
     :anything,
     field("key", each(sample, :one_of([sample]))),
   ]) fails BadPattern { case: 1, path: ".key", problem: :wrong_size }
+  expect compile(each(big(8), Layout.bytes(8)), [:one_of([sample])]) fails BadPattern {
+    case: 0,
+    path: "",
+    problem: :wrong_size,
+  }
+
   expect winner(compile(:bytes(0), [same_as("")]), []) == 0
 }
 
