@@ -1,5 +1,6 @@
 // Matches a part by a sample.
 
+import random
 import rawmatch {
   Alternative, BadPattern, Bits, Counted, DeadCase, Field, Integer, Layout, Part, Pattern, Record,
   Union, compile,
@@ -46,6 +47,29 @@ test "a sample and its fields hide each other" {
   var cases = flow_cases()
   if each(false, true) { cases.swap(0, 1) }
   expect compile(flow(), cases).dead_cases == [DeadCase { case: 1, hidden_by: [0] }]
+}
+
+fn field_by_field(key: [u8]) -> Pattern {
+  :fields([
+    ("address", :equals(key.load_be32(0))),
+    ("port", :equals(key.load_be16(4))),
+    ("zone", :equals(i16.wrap(key.load_le16(6)))),
+  ])
+}
+
+test "10,000 samples give the same winners and as many loads as their fields do" {
+  set_time_limit(120s)
+  var rng = random.new(1)
+  records = List.filled_by(11_000, _ => rng.bytes(9))
+  known = records[..10_000]
+  sampled = compile(flow(), known.map(record => field("key", :same_as(record[1..]))))
+  written = compile(flow(), known.map(record => field("key", field_by_field(record[1..]))))
+  expect sampled.undecided_cases == [] and sampled.coverage is :unhandled(_)
+  expect sampled.node_count() == written.node_count()
+  for i, record in records {
+    expected: Int? = if i < known.size { i } else { none }
+    expect winner(sampled, record) == expected and winner(written, record) == expected
+  }
 }
 
 test "a union's sample asks for its tag and its contents" {

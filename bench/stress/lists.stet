@@ -123,3 +123,12 @@ pub fn blobs(edit rng: random.Rng, count: Size) -> Rules {
     ),
   )
 }
+
+// Each case has its own sample for a flow's key, which is an address, a port and a zone.
+pub fn keys(edit rng: random.Rng, count: Size) -> Rules {
+  key = record_of([big(4), big(2), :integer(Integer { size: 2, is_signed: true })])
+  rules(
+    record_of([big(1), key]),
+    List.filled_by(count, _ => :fields([("f1", :same_as(rng.bytes(8)))])),
+  )
+}

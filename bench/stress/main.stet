@@ -18,6 +18,7 @@ table Shape   | time: Duration | megabytes: Int {
   many_kinds  | 5s             | 120
   hosts       | 5s             | 200
   blobs       | 1s             | 100
+  keys        | 1s             | 50
 }
 
 fn Shape.rules(self, seed: Int) -> Rules {
@@ -33,6 +34,7 @@ fn Shape.rules(self, seed: Int) -> Rules {
     :many_kinds => lists.subscriptions(edit rng, 500, 200, 20)
     :hosts => lists.connections(edit rng, 500, 1000)
     :blobs => lists.blobs(edit rng, 800)
+    :keys => lists.keys(edit rng, 10_000)
   }
 }
 
