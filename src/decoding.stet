@@ -1,5 +1,5 @@
 // Decodes a whole record, and tries patterns on it one at a time. That's too slow for a run, but it
-// shares nothing with the graph, so it can check an example that was found there.
+// doesn't use the graph, so it can check an example that was found there.
 
 import ./layout { Integer, Layout }
 import ./meaning { active_alternative, bytes_at, have_same_fields, integer_at, matches }

@@ -5,8 +5,8 @@
 
 import ./captures { Capture, Span }
 import ./decoding { decode_integer }
-import ./layout { Integer, Layout, Union, reads, word_is_big_endian }
-import ./meaning { bits_at, limit_of, matches, value_of }
+import ./layout { Field, Integer, Layout, Record, Union, reads, word_is_big_endian }
+import ./meaning { bits_at, have_same_fields, integer_at, limit_of, matches, value_of }
 import ./numbering { number_in }
 import ./parts { Part, Parts }
 import ./pattern { BadPattern, Pattern, PatternProblem }

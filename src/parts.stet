@@ -107,6 +107,10 @@ pub fn Parts.child(edit self, parent: Size, name: Str) -> (Int, Size)? {
 
 // Returns the number as a part of the field or the alternative at a position.
 pub fn Parts.child_at(edit self, parent: Size, position: Size) -> Size {
+  proved require parent < @parts.size, child_of(@parts[parent].layout, position) is not none
+  claim @extends(old self) and @has_scalars_of(old self)
+  claim result < @parts.size and is_child(@parts[result], @parts[parent], position)
+
   first = @parts[parent].first_child else @list_children(parent)
   first + position
 }

@@ -7,21 +7,71 @@ part of lowering
 
 // The part starts at byte `at` of the sample.
 fn Lowering.add_same_as(edit self, bytes: [u8], at: Size, part: Size) {
+  proved require @has_part(part), @out.is_sound()
+  claim @has_added(old self, (old self).is_same_as(bytes, at, part))
+
   layout: read Layout = @parts.parts[part].layout
   match layout {
     :integer(integer) => @add_constant(:value, part, integer, 0, decode_integer(integer, at, bytes))
     :bytes(size) => @add_prefix(bytes[at..at + size], part, size)
-    :record(record) => for i, field in record.fields {
-      @add_same_as(bytes, at + field.offset, @parts.child_at(part, i))
-    }
-    :union(union) => {
-      tag = decode_integer(union.tag, at + union.tag_offset, bytes)
-      @add_constant(:tag, part, union.tag, union.tag_offset, tag)
-      i = union.alternatives.find_where(each => each.tag == tag) else return
-      @add_same_as(bytes, at + union.alternatives[i].offset, @parts.child_at(part, i))
-    }
+    // allow(may-not-terminate): each call is for a part inside the last
+    :record(record) => @add_same_fields(record, bytes, at, part)
+    :union(union) => @add_same_alternative(union, bytes, at, part)
     :sequence(_) | :counted(_) | :selected(_) => panic("the layout is fixed")
   }
+}
+
+fn Lowering.add_same_fields(edit self, record: Record, bytes: [u8], at: Size, part: Size) {
+  proved require @has_part(part), @out.is_sound()
+  proved require @parts.parts[part].layout is :record(own) and identical(own, record)
+  claim @has_added(old self, (old self).is_same_as(bytes, at, part))
+
+  spec offset = @parts.parts[part].offset
+  for i, field in record.fields {
+    invariant @has_added(
+      old self,
+      all_are_same(record.fields[..i], offset, old @out.sample, at, bytes),
+    )
+
+    spec before = self
+    child = @parts.child_at(part, i)
+    spec is_same = have_same_fields(
+      field.layout,
+      offset + field.offset,
+      old @out.sample,
+      at + field.offset,
+      bytes,
+    )
+    prove @has_part(child) and @is_same_as(bytes, at + field.offset, child) == is_same
+    @add_same_as(bytes, at + field.offset, child)
+    proof additions_combine(
+      old self,
+      before,
+      self,
+      all_are_same(record.fields[..i], offset, old @out.sample, at, bytes),
+      is_same,
+    )
+  }
+}
+
+// A tag that isn't listed has no contents to test.
+fn Lowering.add_same_alternative(edit self, union: Union, bytes: [u8], at: Size, part: Size) {
+  proved require @has_part(part), @out.is_sound()
+  proved require @parts.parts[part].layout is :union(own) and identical(own, union)
+  claim @has_added(old self, (old self).is_same_as(bytes, at, part))
+
+  tag = decode_integer(union.tag, at + union.tag_offset, bytes)
+  spec has_tag =
+    integer_at(union.tag, @parts.parts[part].offset + union.tag_offset, @out.sample) == tag
+  @add_constant(:tag, part, union.tag, union.tag_offset, tag)
+  i = union.alternatives.find_where(each => each.tag == tag) else return
+  start = at + union.alternatives[i].offset
+  child = @parts.child_at(part, i)
+  spec tagged = self
+  spec has_contents = @is_same_as(bytes, start, child)
+  prove @has_part(child) and (old self).is_same_as(bytes, at, part) == (has_tag and has_contents)
+  @add_same_as(bytes, start, child)
+  proof additions_combine(old self, tagged, self, has_tag, has_contents)
 }
 
 // Tests a part's own integer or tag, which is `at` bytes into it.
@@ -33,6 +83,13 @@ fn Lowering.add_constant(
   at: Size,
   value: i128,
 ) {
+  spec offset = old @parts.parts[part].offset + at
+
+  proved require @has_part(part), @out.is_sound(), kind is not :choice
+  proved require first_integer(@parts.parts[part]) == (integer, offset)
+  proved require integer.is_valid(), offset + integer.size <= @out.sample.size
+  claim @has_added(old self, integer_at(integer, offset, @out.sample) == value)
+
   bits = integer.encode(value) else panic("the value was read from such an integer")
   start = @out.ranges.size
   @out.ranges.push(Range { low: bits, high: bits })

@@ -47,6 +47,17 @@ spec fn Lowering.field_matches(self, entry: (Text, Pattern), part: Int) -> Bool 
     and matches(field.layout, found.offset + field.offset, entry.1, @out.sample)
 }
 
+spec fn Lowering.is_same_as(self, bytes: [u8], at: Int, part: Int) -> Bool {
+  @parts.parts.get(part) is some(found)
+    and have_same_fields(found.layout, found.offset, @out.sample, at, bytes)
+}
+
+spec fn all_are_same(fields: [Field], a_at: Int, a: [u8], b_at: Int, b: [u8]) -> Bool {
+  every field in fields {
+    have_same_fields(field.layout, a_at + field.offset, a, b_at + field.offset, b)
+  }
+}
+
 spec fn has_bits(ranges: [Range], bits: Int) -> Bool {
   any range in ranges { range.low <= bits <= range.high }
 }

@@ -7,7 +7,8 @@ pub proof fn padding_is_ignored(layout: Layout, at: Int, pattern: Pattern, a: [u
   claim matches(layout, at, pattern, a) == matches(layout, at, pattern, b)
 
   match pattern {
-    :anything | :equals(_) | :between(_, _) | :starts_with(_) | :same_as(_) => {}
+    :anything | :equals(_) | :between(_, _) | :starts_with(_) => {}
+    :same_as(sample) => same_fields_carry_over(layout, at, a, at, b, 0, sample)
     :fields(patterns) => if layout is :record(described) {
       prove every entry in patterns {
         if described.fields.first_where(each => each.name == entry.0) is some(field) {
@@ -33,6 +34,83 @@ pub proof fn padding_is_ignored(layout: Layout, at: Int, pattern: Pattern, a: [u
     }
     :capture(_, contents) => padding_is_ignored(layout, at, contents, a, b)
   }
+}
+
+// Two parts that have the same fields compare alike with any third.
+proof fn same_fields_carry_over(
+  layout: Layout,
+  a_at: Int,
+  a: [u8],
+  b_at: Int,
+  b: [u8],
+  c_at: Int,
+  c: [u8],
+) {
+  require have_same_fields(layout, a_at, a, b_at, b)
+  claim compare_alike(layout, a_at, a, b_at, b, c_at, c)
+
+  if layout is :record(described) {
+    prove every field in described.fields {
+      compare_alike(
+        field.layout,
+        a_at + field.offset,
+        a,
+        b_at + field.offset,
+        b,
+        c_at + field.offset,
+        c,
+      )
+    } by {
+      same_fields_carry_over(
+        field.layout,
+        a_at + field.offset,
+        a,
+        b_at + field.offset,
+        b,
+        c_at + field.offset,
+        c,
+      )
+    }
+  }
+
+  if layout is :union(union) {
+    prove every each in union.alternatives {
+      if each.tag == integer_at(union.tag, a_at + union.tag_offset, a) {
+        compare_alike(
+          each.layout,
+          a_at + each.offset,
+          a,
+          b_at + each.offset,
+          b,
+          c_at + each.offset,
+          c,
+        )
+      }
+    } by {
+      same_fields_carry_over(
+        each.layout,
+        a_at + each.offset,
+        a,
+        b_at + each.offset,
+        b,
+        c_at + each.offset,
+        c,
+      )
+    }
+  }
+}
+
+spec fn compare_alike(
+  layout: Layout,
+  a_at: Int,
+  a: [u8],
+  b_at: Int,
+  b: [u8],
+  c_at: Int,
+  c: [u8],
+) -> Bool {
+  have_same_fields(layout, a_at, a, c_at, c) == have_same_fields(layout, b_at, b, c_at, c)
+    and have_same_fields(layout, c_at, c, a_at, a) == have_same_fields(layout, c_at, c, b_at, b)
 }
 
 pub proof fn same_fields_match_first(layout: Layout, cases: [Pattern], a: [u8], b: [u8]) {
