@@ -145,3 +145,51 @@ pub proof fn extra_bytes_are_ignored(layout: Layout, at: Int, record: [u8], long
     }
   }
 }
+
+// A sample's own padding and inactive alternatives never change what it matches.
+pub proof fn padding_in_a_sample_is_ignored(
+  layout: Layout,
+  at: Int,
+  a: [u8],
+  b: [u8],
+  record: [u8],
+) {
+  require a.size == b.size, have_same_fields(layout, 0, a, 0, b)
+  claim matches(layout, at, :same_as(a), record) == matches(layout, at, :same_as(b), record)
+
+  same_fields_carry_over(layout, 0, a, 0, b, at, record)
+}
+
+// Any part's bytes, given back as its sample, match the record that they came from.
+pub proof fn own_bytes_match(layout: Layout, at: Int, record: [u8]) {
+  spec own = bytes_at(at, layout.size(), record)
+
+  require at >= 0, layout.fits(at, record.size)
+
+  claim matches(layout, at, :same_as(own), record)
+
+  cutting_keeps_fields(layout, 0, record, at, own)
+}
+
+// Cutting some bytes out of a record doesn't change a part that lies `at` bytes into them.
+proof fn cutting_keeps_fields(layout: Layout, at: Int, record: [u8], start: Int, cut: [u8]) {
+  require start >= 0, start + cut.size <= record.size, cut == record[start..start + cut.size]
+  require at >= 0, layout.fits(at, cut.size)
+  claim have_same_fields(layout, start + at, record, at, cut)
+
+  if layout is :record(described) {
+    prove every field in described.fields {
+      have_same_fields(field.layout, start + at + field.offset, record, at + field.offset, cut)
+    } by {
+      cutting_keeps_fields(field.layout, at + field.offset, record, start, cut)
+    }
+  }
+
+  if layout is :union(union) {
+    prove every each in union.alternatives {
+      have_same_fields(each.layout, start + at + each.offset, record, at + each.offset, cut)
+    } by {
+      cutting_keeps_fields(each.layout, at + each.offset, record, start, cut)
+    }
+  }
+}
