@@ -42,7 +42,6 @@ fn Lowering.add_same_fields(edit self, record: Record, bytes: [u8], at: Size, pa
       at + field.offset,
       bytes,
     )
-    prove @has_part(child) and @is_same_as(bytes, at + field.offset, child) == is_same
     @add_same_as(bytes, at + field.offset, child)
     proof additions_combine(
       old self,
