@@ -125,10 +125,51 @@ The reports count only the records that a run accepts, and know that a count or 
 | `:anything` | Any bytes, even a union whose tag isn't listed |
 | `:equals(n)`, `:between(low, high)` | An integer. Both ends are included. |
 | `:starts_with(bytes)` | A field of bytes or counted bytes, by a prefix or in full. It has to fit in their actual length. |
+| `:same_as(sample)` | Anything of fixed size, or counted bytes, if it's the same as these bytes. See below. |
 | `:fields([(name, pattern), …])` | A record or a sequence. Fields that are left out can hold anything. |
 | `:alternative(name, pattern)` | A union with that tag, whose contents match |
 | `:one_of([pattern, …])` | Any of the choices. Each captures the same names, and the first that matches gives their places. |
 | `:capture(name, pattern)` | What the pattern does, and notes where that part is |
+
+## Making a case from a capture
+A *sample* is the bytes of one part, just as a capture gives them. This gives a new topic its own case at the next reload:
+
+```stet
+import you/rawmatch { Counted, Integer, Layout, Part, Pattern }
+
+fn main() {
+  message: Layout = :sequence([
+    Part("length", :integer(Integer { size: 1 })),
+    Part("topic", :counted(Counted { count: ["length"], greatest: 200 })),
+  ])
+
+  var cases: List<Pattern> = [:fields([("topic", :capture("new", :anything))])]
+  matcher = rawmatch.compile(message, cases)
+
+  ab: List<u8> = [2, 'a', 'b']
+  abc: List<u8> = [3, 'a', 'b', 'c']
+  if matcher.run(ab) is some(found) and found.capture("new") is some(topic) {
+    // It goes before the catch-all, which would hide it.
+    cases.insert(0, :fields([("topic", :same_as(topic.bytes_in(ab)))]))
+  }
+
+  reloaded = rawmatch.compile(message, cases)
+  if reloaded.run(ab) is some(found) { Console.print("ab goes to case {found.case}") }
+  if reloaded.run(abc) is some(found) { Console.print("abc goes to case {found.case}") }
+}
+```
+```text
+ab goes to case 0
+abc goes to case 1
+```
+
+| The part | Its sample |
+|-|-|
+| An integer, bytes, a record or a union, at any depth | Any bytes of exactly its size. Another size is a bad pattern. |
+| Counted bytes | They have to be just as long as the sample. One above their greatest length is a bad pattern, and one of any other length that they can't have matches nothing. |
+| A sequence or a selected union | It's a bad pattern. Use samples for its parts or arms. |
+
+**Only active fields are compared.** Padding, inactive alternatives and the bits around a bit field may differ, so two samples that differ only there are the same case. If a union's tag isn't listed, only that tag is compared. A sample runs as fast as its fields would if they were written out.
 
 ## Calls
 | Call | What it gives |
@@ -178,7 +219,7 @@ Each case is turned into a few *terms*, which are lists of tests that all have t
 
 Longer lists are split by a field's values. Cases that would multiply the graph are searched in groups, and the lowest match is kept. The reports come from running chosen records through the graph, and from a full search where that doesn't settle it. Both count their steps.
 
-A sequence is restated as a *view* of fixed size, with room for only as many counted bytes as the longest prefix tests. The graph and the reports work on that. A run goes through the record's lengths and tags once, to find where its parts start, and the graph then loads from the record itself.
+A sequence is restated as a *view* of fixed size, with room for only as many counted bytes as the longest prefix or sample tests. The graph and the reports work on that. A run goes through the record's lengths and tags once, to find where its parts start, and the graph then loads from the record itself.
 
 ## Speed
 bench/dispatcher compiles each of four lists of 800 cases 20 times. After each compile it runs 500,000 records, picked at random from 50,000, and reads their captures. The three with fixed layouts take 1.5 s and 7 MB, of which 6 MB is the program with its own records and patterns. To time it, run `stet build bench/dispatcher/main.stet -o tmp/dispatcher && tmp/dispatcher`.
@@ -219,14 +260,17 @@ bench/stress compiles hard and large lists with the usual limit, and test/stress
 | 500, each with 500 senders and five kinds of message | 0.1 s | 65 MB | None |
 | 500, each with 1,000 hosts and a port at either end | 0.4 s | 135 MB | None |
 | 800, each with prefixes for three counted parts of up to 1 GB | 1 ms | 2 MB | None |
+| 10,000, each with a sample for a key of three fields | 14 ms | 7 MB | None |
 
 The limit is only on the reports, and a large enough list can still make a large graph. If strangers write the patterns, call `compile` with `tasks.isolated`, and limit both its time and its memory.
 
 ## What's proved
-src/meaning.stet says what it means for a record of fixed size to match a pattern, in terms of its bytes alone. The claims are in rawmatch.stet and proved.stet. For every fixed layout and list of cases that `compile` accepts, every limit on the reports, and every record:
+src/meaning.stet says what it means for a record of fixed size to match a pattern, in terms of its bytes alone. The claims are in rawmatch.stet and proved.stet, and those just about samples are in src/proofs/meaning.stet. For every fixed layout and list of cases that `compile` accepts, every limit on the reports, and every record:
 - The first pattern that matches wins, and `run` gives none only if no pattern matches.
 - Padding, inactive alternatives and bytes past the layout's end never change which case wins.
 - `run` fails exactly when the record is shorter than `record_size()`, which is the layout's size.
+- A part's own bytes, given back as its sample, match it. That a capture gives just those bytes is only tested.
+- The padding and inactive alternatives in a sample never change what it matches.
 
 For every sequence, whatever its lengths and tags say:
 - An accepted record gets the same winner, captures and size whatever follows it. Which records are accepted, and that the winner, captures and size are the right ones, is only tested.
@@ -256,6 +300,8 @@ Most of these are compared with a plain model that reads a bit at a time, on ran
 - In a sequence, the first pattern that matches wins, and padding never affects the answer. A record's size, the choice between TooShort and Malformed, and what they say are the ones described above.
 - A sequence's reports leave out malformed records, its example matches no pattern, and the example is short unless it has to be long.
 - A capture is found by its name and is at the right offset, whatever the padding, and captures are numbered in the right order.
+- A captured part, given back as a sample, matches its record, in a sequence too. Counted bytes match a sample only at its length.
+- 10,000 samples of a key give the same winners and as many loads as their fields do. That they run as fast was timed by hand.
 - A case that's reported dead can never win, and the cases in `hidden_by` do hide it.
 - `:complete` means that every record is handled, and `:unknown_tags_only` that every record with listed tags is. These and the dead cases are tested on small layouts, by trying every value of their fields.
 - A limit only turns verdicts into undecided, the undecided cases are in order, and captures don't depend on it.
