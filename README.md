@@ -275,22 +275,25 @@ src/meaning.stet says what it means for a record of fixed size to match a patter
 For every sequence, whatever its lengths and tags say:
 - An accepted record gets the same winner, captures and size whatever follows it. Which records are accepted, and that the winner, captures and size are the right ones, is only tested.
 
-For both:
+For fixed layouts and sequences alike:
 - Every shorter start of an accepted record is refused as too short.
 - `run`, `size_of`, `capture` and `capture_at` never panic or read outside the bytes given, always end and never allocate. `capture_at` needs an index below `capture_count()`.
-- A capture's span lies inside the record, so `bytes_in(record)` never panics. For a sequence that's because each span is checked, and one that didn't fit would be given as empty. That none ever is, is only tested.
+- A capture's span lies inside the record, so `bytes_in(record)` never panics. For a sequence this is checked on every call, and a span that didn't fit would be given as empty. Only tests show that this never happens.
 - With `:unlimited`, no case is undecided, and nor is the coverage. With `:no_reports`, they all are, and no case is called dead.
 
 The proofs stop here:
-- They say nothing of a `compile` that fails, panics or doesn't end.
+- They say nothing of a `compile` that fails, panics or doesn't end, nor that a limit bounds its time or memory.
+- They don't say that a case that's called dead can never win, or that `:complete` is true.
 - They say that a span is inside the record, but not that it's the right one, or that `capture` finds a name that's there.
 - They assume that two helpers, `Word.seen_from` and `Set.key_at`, return where a claim calls them.
 - That nothing is allocated is checked in this package's own build, and not in an importer's.
-- The first two follow one arbitrary record through `compile`, as its `record` argument. That's `ProofOnly`, so no code can read it, and the Matcher is the same for every record. To use them in a proof of your own, pass `proof_only(record)`, as proved.stet does.
+
+To use the rules about the winner and padding in a proof of your own, pass `proof_only(record)` as `compile`'s `record` argument, as proved.stet does. No code can read that argument, so the Matcher is the same for every record.
 
 ## What's checked at run time
 Each `compile` checks these, and panics if one is false. So a Matcher that you're given keeps them, but that the panic never happens is only tested.
-- The unhandled example matches no pattern. It's decoded and tried on each pattern, without the graph, by code that's proved to follow src/meaning.stet. A sequence's example is run through the finished Matcher instead, which has to accept it, find no bytes to spare and give no case.
+- A fixed layout's unhandled example matches no pattern. It's decoded and tried on each pattern, without the graph, by code that's proved to follow src/meaning.stet.
+- The finished Matcher accepts a sequence's example, finds no bytes to spare and gives no case. That it matches no pattern is only tested.
 - Each case that's neither dead nor undecided has a record that wins it. For a sequence, that's a record of its view.
 - The graph's links and offsets, and the places of captures, are in bounds. The proofs of safety rest on this.
 - A few steps of building the graph get what they expect, such as a term that tests each field only once. The proof of the winner rests on these.
@@ -305,7 +308,8 @@ Most of these are compared with a plain model that reads a bit at a time, on ran
 - A case that's reported dead can never win, and the cases in `hidden_by` do hide it.
 - `:complete` means that every record is handled, and `:unknown_tags_only` that every record with listed tags is. These and the dead cases are tested on small layouts, by trying every value of their fields.
 - A limit only turns verdicts into undecided, the undecided cases are in order, and captures don't depend on it.
-- The reports keep to their time and memory (test/stress.sh), are the same each time, and judge plain cases that come after hard ones.
+- The reports keep to their time and memory. That's only tested on the lists in test/stress.sh, and REVIEWS.md has others on which they take minutes despite the limit.
+- The reports are the same each time, and judge plain cases that come after hard ones.
 - `compile` accepts what's valid, and refuses the rest with the right error.
 - No step on the way to the winner depends on padding or an inactive alternative.
 - src/meaning.stet agrees with the model, which shares no code with it.
