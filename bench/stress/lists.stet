@@ -4,7 +4,7 @@ import random
 import rawmatch { Alternative, Counted, Field, Integer, Layout, Part, Pattern, Record, Union }
 import /bench/dispatcher/traffic { Rules, big, flag, little }
 
-fn rules(take layout: Layout, take cases: List<Pattern>) -> Rules {
+pub fn rules(take layout: Layout, take cases: List<Pattern>) -> Rules {
   Rules { layout, cases, strays: [:anything] }
 }
 

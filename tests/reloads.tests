@@ -1,0 +1,35 @@
+// Lists that a reload should judge at once.
+
+import rawmatch { DeadCase, compile }
+import /bench/reloads/lists
+import ./samples { hex, winner }
+
+test "a case with long sets between a kind and its body can win" {
+  rules = lists.sets_before_body(:one_of([:equals(1), :equals(2)]), 3, 4, 2000)
+  matcher = compile(rules.layout, rules.cases)
+  expect matcher.dead_cases == [] and matcher.undecided_cases == []
+  expect matcher.coverage is :unhandled(example) and example[0] is 1 | 2
+  record = hex("02 00000f9e 00000000 00000002 07")
+  expect matcher.run(record) is some(found) and found.case == 0 and found.size == 14
+  expect winner(matcher, hex("02 00000001 00000000 00000000 07")) is none
+}
+
+test "such a case is dead if its kind isn't its body's" {
+  (set_count, id_size, ids) = each((3, 4, 2000), (10, 1, 10))
+  rules = lists.sets_before_body(:equals(1), set_count, id_size, ids)
+  matcher = compile(rules.layout, rules.cases)
+  expect matcher.dead_cases == [DeadCase { case: 0, hidden_by: [] }]
+  expect matcher.undecided_cases == []
+  expect matcher.coverage is :unhandled(example) and example[0] is 1 | 2
+}
+
+test "a catch-all covers a layout whose tags can't all be listed" {
+  rules = lists.request_or_reply([:anything])
+  matcher = compile(rules.layout, rules.cases)
+  expect matcher.dead_cases == [] and matcher.undecided_cases == []
+  expect matcher.coverage is :complete
+}
+
+test "with no cases, such a layout leaves only unknown tags" {
+  expect compile(lists.request_or_reply([]).layout, []).coverage is :unknown_tags_only(_)
+}
