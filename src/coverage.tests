@@ -1,8 +1,14 @@
 import /tests/aliases { aliased, aliased_records }
 import /tests/generator { Generator, Widths }
 import /tests/model
+import ./layout { Field, Integer, Record }
 import ./lowering { lower }
 import ./merging { merged }
+
+fn graph_of(terms: Terms) -> Graph {
+  (decisions, roots) = build_all(merged(terms), [terms.cases])
+  pack(decisions, terms.record_size, roots, gather(terms).1)
+}
 
 fn reports(
   layout: Layout,
@@ -11,8 +17,7 @@ fn reports(
   refusal: Pattern? = none,
 ) -> (List<DeadCase>, Coverage) {
   var lowered = lower(layout, cases), reporter = Reporter { probes }
-  (decisions, roots) = build_all(merged(lowered.out), [lowered.out.cases])
-  graph = pack(decisions, layout.size(), roots, gather(lowered.out).1)
+  graph = graph_of(lowered.out)
   refused = refusal.map(pattern => reporter.refusing(pattern, edit lowered))
   reporter.judge_cases(lowered.out, graph, refused)
   gap = reporter.find_gap(layout, edit lowered, graph, refused)
@@ -69,5 +74,42 @@ test "refused records count as if an earlier case took them" (seed: Int, widths:
     expect (gap is :complete) == (expected_gap is :complete)
     expect (gap is :unhandled(_)) == (expected_gap is :unhandled(_))
     if gap.example() is some(example) { expect not model.matches(layout, 0, refusal, example) }
+  }
+}
+
+// Each case has sets of ids among its other tests, which may contradict one another.
+fn with_sets(edit generator: Generator) -> (Layout, List<Pattern>) {
+  :record(head) = aliased() else panic("it's a record")
+  ids = List.filled_by(3, i => Field("id{i}", 2 + 2 * i, :integer(Integer { size: 2 })))
+  cases = List.filled_by(generator.rng.between(1, 6), _ => {
+    var wanted = generator.rng.sample(head.fields, 3)
+      .map(field => (field.name, generator.pattern(field.layout)))
+    for id in ids {
+      evens = List.filled_by(generator.rng.between(1, 100), n => Pattern.equals(2 * n))
+      wanted.push((id.name, :one_of(evens)))
+    }
+
+    generator.rng.shuffle(edit wanted)
+    Pattern.fields(wanted)
+  })
+
+  (:record(Record { size: 8, fields: head.fields + ids }), cases)
+}
+
+test "the reports stop within a pass over the list of their limit" (seed: Int, has_probes: Bool) {
+  var generator = Generator(seed, 0, :narrow)
+  (layout, cases) = with_sets(edit generator)
+  for scale in 5..10 {
+    steps = generator.rng.below(1 << (2 * scale))
+    var lowered = lower(layout, cases)
+    var reporter = Reporter {
+      budget: Budget(steps),
+      probes: if has_probes { most_probes } else { 0 },
+    }
+
+    graph = graph_of(lowered.out)
+    reporter.judge_cases(lowered.out, graph)
+    _ = reporter.find_gap(layout, edit lowered, graph)
+    expect reporter.budget.spent <= steps + 10_000 + 50 * lowered.out.ranges.size
   }
 }
