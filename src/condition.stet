@@ -20,7 +20,8 @@ pub type Formula = check(Check) | all_of(List<Condition>) | any_of(List<Conditio
 pub data Check { scalar: Scalar, low: u64, high: u64, then: Condition = yes } where low <= high
 
 // A condition's index is its formula's position here. The value is its weight. All work on the
-// conditions is charged to the budget, but only a sweep or a search stops once that's spent.
+// conditions is charged to the budget. Once that's spent, a sweep, a search, `opposite`, `given`
+// and `within` all stop early, and what they return means nothing.
 pub type Conditions { formulas: Map<Formula, Int>, pub budget: Budget = Budget(none) }
 
 pub fn Conditions.new() -> Conditions {
@@ -85,9 +86,9 @@ pub fn Conditions.check(edit self, check: Check) -> Condition {
 }
 
 pub fn Conditions.all_of(edit self, parts: [Condition]) -> Condition {
+  if parts.has(no) { return no }
   var flat = List<Condition>()
   for part in parts {
-    if part == no { return no }
     if @formula(part) is :all_of(inner) { flat.extend(inner) } else { flat.push(part) }
   }
 
@@ -98,9 +99,9 @@ pub fn Conditions.all_of(edit self, parts: [Condition]) -> Condition {
 }
 
 pub fn Conditions.any_of(edit self, parts: [Condition]) -> Condition {
+  if parts.has(yes) { return yes }
   var flat = List<Condition>()
   for part in parts {
-    if part == yes { return yes }
     if @formula(part) is :any_of(inner) { flat.extend(inner) } else { flat.push(part) }
   }
 
@@ -146,6 +147,7 @@ fn Conditions.all_tests(edit self, terms: Terms, tests: [Test]) -> Condition {
 }
 
 pub fn Conditions.opposite(edit self, condition: Condition) -> Condition {
+  if @budget.is_spent() { return no }
   match copy @formula(condition) {
     :check(check) => {
       // allow(may-not-terminate): a formula only refers to earlier ones
@@ -219,6 +221,7 @@ pub fn Conditions.follows_from(
 
 // Returns what's left of a condition once some scalars are known.
 pub fn Conditions.given(edit self, condition: Condition, constants: Map<Scalar, u64>) -> Condition {
+  if @budget.is_spent() { return no }
   match copy @formula(condition) {
     :check(check) => {
       value = constants.get(check.scalar) else return condition
@@ -252,6 +255,7 @@ pub fn Conditions.within(
   condition: Condition,
   bounds: Map<Scalar, (u64, u64)>,
 ) -> Condition {
+  if @budget.is_spent() { return no }
   match copy @formula(condition) {
     :check(check) => {
       (low, high) = bounds.get(check.scalar) else return condition

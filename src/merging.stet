@@ -4,7 +4,7 @@
 // parts.
 
 import ./section { Section }
-import ./terms { Range, Term, Terms, Test, all_are_kept }
+import ./terms { Range, Term, Terms, Test, all_are_kept, join_from }
 
 // The terms keep their numbers, so a graph of these gives the same answers as one of the originals.
 pub fn merged(terms: Terms) -> Terms {
@@ -51,7 +51,13 @@ fn merge(tests: [Test], edit ranges: List<Range>) -> List<Test> {
 
     edit earlier = kept[positions[test.scalar]]
     start = ranges.size
-    ranges.append(in_both(earlier.options.of(ranges), test.options.of(ranges)))
+    (first, second) = if test.kind is :tag {
+      (test.options, earlier.options)
+    } else {
+      (earlier.options, test.options)
+    }
+
+    ranges.append(in_both(first.of(ranges), second.of(ranges)))
     earlier.options = Section(start, ranges.size)
     if test.kind is :tag { earlier.kind = :tag }
 
@@ -72,6 +78,15 @@ spec fn is_from(test: Test, originals: [Test], ranges: [Range]) -> Bool {
       })
 }
 
-fn in_both(first: [Range], second: [Range]) -> List<Range> {
-  first.flat_map(one => second.filter_map(other => one.overlap(other)))
+// Each range that it gives is part of one in `first`, so a tag's constants stay constants.
+pub fn in_both(first: [Range], second: [Range]) -> List<Range> {
+  var joined = copy second, both = List<Range>()
+  join_from(edit joined, 0)
+  for one in first {
+    for other in joined[joined.partition_point(range => range.high < one.low)..] {
+      both.push(one.overlap(other) else break)
+    }
+  }
+
+  both
 }

@@ -11,6 +11,7 @@
 
 import ./budget { Budget }
 import ./graph { Graph }
+import ./merging { in_both }
 import ./section { Section }
 import ./terms { Range, Terms, Test }
 import ./word { word_size }
@@ -67,7 +68,8 @@ pub fn Prober.judge(edit self, case: Size, terms: Section, probes: Int) -> Verdi
   @blamed.clear()
   var is_sure = true
   for term in terms.start..terms.end {
-    finding = @try_boxes(@terms.terms[term].tests)
+    if @budget.is_spent() { return none }
+    finding = @try_term(@terms.terms[term].tests)
     verdict: Verdict? = if finding is :won {
       :wins(copy @record[..@graph.record_size])
     } else {
@@ -87,30 +89,48 @@ pub fn Prober.judge(edit self, case: Size, terms: Section, probes: Int) -> Verdi
   :hidden(cases)
 }
 
-// Tries the box for each way to pick one range from each test.
-fn Prober.try_boxes(edit self, tests: Section) -> Finding {
+// A count or a tag may be tested more than once. Those tests are put together first, so that no
+// time goes on boxes that are empty.
+fn Prober.try_term(edit self, tests: Section) -> Finding {
+  var sets = Map<u32, List<Range>>(), has_choices = false
   for i in tests.start..tests.end {
     test = @terms.tests[i]
-    if test.kind is :choice { return @try_first_options(Section(i, tests.end)) }
-    if test.options.size() == 1 {
+    if not @budget.affords(test.options.size()) { return :unsure }
+    if test.kind is :choice {
+      has_choices = true
+    } else if test.options.size() == 1 {
       if not @confine(test.scalar, @terms.ranges[test.options.start]) { return :covered }
-      continue
+    } else if edit sets.get(test.scalar) is some(ranges) {
+      if not @budget.affords(10 * (ranges.size + test.options.size())) { return :unsure }
+      ranges = in_both(ranges, @terms.ranges_of(test))
+    } else {
+      sets[test.scalar] = @terms.ranges_of(test)
     }
-
-    mark = @trail.size
-    for option in test.options.start..test.options.end {
-      if not @confine(test.scalar, @terms.ranges[option]) { continue }
-
-      // allow(may-not-terminate): each call has fewer tests
-      finding = @try_boxes(Section(i + 1, tests.end))
-      if finding is :won | :unsure { return finding }
-      @widen(mark)
-    }
-
-    return :covered
   }
 
-  @probe()
+  for scalar, edit ranges in sets {
+    ranges.retain(range => range.overlap(@box[scalar]) is not none)
+    if ranges.is_empty() { return :covered }
+  }
+
+  if has_choices { @try_first_options(tests) } else { @try_boxes(sets, 0) }
+}
+
+// Tries the box for each way to pick one range from each of the sets, from `next` on. Each box
+// takes a probe, so this stops when those or the budget run out.
+fn Prober.try_boxes(edit self, sets: Map<u32, List<Range>>, next: Size) -> Finding {
+  if next == sets.size { return @probe() }
+  (scalar, mark) = (sets.key_at(next), @trail.size)
+  for range in sets.value_at(next) {
+    @narrow(scalar, range.overlap(@box[scalar]) else panic("no box is empty"))
+
+    // allow(may-not-terminate): each call has fewer sets
+    finding = @try_boxes(sets, next + 1)
+    if finding is :won | :unsure { return finding }
+    @widen(mark)
+  }
+
+  :covered
 }
 
 // Only one option of each choice is tried, so this can't show that a term is hidden.
@@ -120,18 +140,29 @@ fn Prober.try_first_options(edit self, tests: Section) -> Finding {
 
 fn Prober.confine_to_first_options(edit self, tests: Section) -> Bool {
   for i in tests.start..tests.end {
-    test = @terms.tests[i]
-    has_room = if test.kind is :choice {
-      // allow(may-not-terminate): a choice only refers to earlier terms
-      @confine_to_first_options(@terms.terms[test.options.start].tests)
-    } else {
-      @confine(test.scalar, @terms.ranges[test.options.start])
-    }
-
-    if not has_room { return false }
+    // allow(may-not-terminate): a choice only refers to earlier terms
+    if not @confine_to_first_option(@terms.tests[i]) { return false }
   }
 
   true
+}
+
+// Takes the first of a test's ranges or terms that the box has room for.
+fn Prober.confine_to_first_option(edit self, test: Test) -> Bool {
+  mark = @trail.size
+  for option in test.options.start..test.options.end {
+    if @budget.is_spent() { return false }
+    has_room = if test.kind is :choice {
+      @confine_to_first_options(@terms.terms[option].tests)
+    } else {
+      @confine(test.scalar, @terms.ranges[option])
+    }
+
+    if has_room { return true }
+    @widen(mark)
+  }
+
+  false
 }
 
 // If the box is covered, it's left as it was.
@@ -228,7 +259,7 @@ fn Prober.probe_around(edit self, term: u32) -> Finding {
   tests = @terms.terms[term].tests
   for i in tests.start..tests.end {
     test = @terms.tests[i]
-    if test.kind is :choice { return :unsure }
+    if test.kind is :choice or @budget.is_spent() { return :unsure }
     (side, reach) = (@box[test.scalar], @reach(test) else panic("the graph and a term disagree"))
     if reach >= side.high { continue }
 
@@ -251,15 +282,17 @@ fn Prober.reach(edit self, test: Test) -> u64? {
   @terms.ranges_of(test).first_where(range => range.has(low))?.high
 }
 
+// This is false once the budget is spent.
 fn Prober.covers(edit self, term: u32) -> Bool {
   @terms.tests_of(term).all(
     test => test.kind is not :choice
+      and not @budget.is_spent()
       and @reach(test) is some(reach)
       and reach >= @box[test.scalar].high
   )
 }
 
-// A count or a tag may be tested more than once. Returns false if that leaves it no value.
+// Returns false if that leaves the scalar no value.
 fn Prober.confine(edit self, scalar: u32, range: Range) -> Bool {
   side = @box[scalar].overlap(range) else {
     @budget.spend(1)

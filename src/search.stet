@@ -52,8 +52,8 @@ type DeadEnds { blame: Map<List<Condition>, List<Int>> = Map(), limit: Int }
 
 fn DeadEnds.is_full(self) -> Bool { @blame.size >= @limit }
 
-// A `covered` result has the indexes of the remainders. `is_own` says for each index whether its
-// options are to be tried first.
+// A `covered` result has the indexes of the remainders, in order. `is_own` says for each index
+// whether its options are to be tried first.
 fn avoid(
   edit conditions: Conditions,
   remainders: [Remainder],
@@ -251,17 +251,18 @@ fn try_values(
       :avoided(values) => return :avoided(values + [(scalar.word, value)])
       :covered(culprits) => {
         // If none of them depends on this scalar, its other values would fail in the same way.
-        if not culprits.any(index => conditions.is_waiting_for(parts[index], scalar)) {
-          return :covered(culprits)
-        }
-
+        if not culprits.any(index => is_among(index, waiting)) { return :covered(culprits) }
         blamed.extend(culprits)
-        fatal.push(left.filter(remainder => culprits.has(remainder.index)))
+        fatal.push(left.filter(remainder => is_among(remainder.index, culprits)))
       }
     }
   }
 
   :covered(blamed.keys())
+}
+
+fn is_among(index: Int, sorted: [Int]) -> Bool {
+  sorted.get(sorted.partition_point(each => each < index)) == index
 }
 
 fn has_all(left: [Remainder], part: [Remainder], edit budget: Budget) -> Bool {
