@@ -1,6 +1,7 @@
 // Lists that a reload should judge at once.
 
 import rawmatch { DeadCase, compile }
+import /bench/dispatcher/traffic { Rules }
 import /bench/reloads/lists
 import ./samples { hex, winner }
 
@@ -33,3 +34,21 @@ test "a catch-all covers a layout whose tags can't all be listed" {
 test "with no cases, such a layout leaves only unknown tags" {
   expect compile(lists.request_or_reply([]).layout, []).coverage is :unknown_tags_only(_)
 }
+
+test "plain cases are judged after a blocklist" {
+  rules = lists.blocklist()
+  matcher = compile(rules.layout, rules.cases)
+  expect matcher.undecided_cases.size == 0 and matcher.coverage is :unhandled(_)
+  expect matcher.dead_cases is [dead] and dead.case == 501 and dead.hidden_by.has(8)
+  expect winner(matcher, hex("000186a0 0007")) == 8 and winner(matcher, hex("0001869f 0007")) == 0
+}
+
+fn expect_all_win(rules: Rules) {
+  matcher = compile(rules.layout, rules.cases)
+  expect matcher.undecided_cases.size == 0 and matcher.dead_cases == []
+  expect matcher.coverage is :unhandled(_)
+}
+
+test "plain cases are judged after a rule with many ranges" { expect_all_win(lists.firewall()) }
+
+test "cases that each test their own field are judged" { expect_all_win(lists.own_fields()) }

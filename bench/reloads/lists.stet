@@ -2,7 +2,7 @@
 
 import rawmatch { Alternative, Arm, Integer, Layout, Part, Pattern, Selected, Union }
 import /bench/dispatcher/traffic { Rules, big }
-import /bench/stress/lists { rules }
+import /bench/stress/lists { both, either, record_of, rules }
 
 fn selected_by_kind(take arms: List<Arm>) -> Layout { :selected(Selected { tag: ["kind"], arms }) }
 
@@ -29,4 +29,26 @@ pub fn request_or_reply(take cases: List<Pattern>) -> Rules {
   parts.push(Part("request", selected_by_kind([Arm("request", 1, big(2))])))
   parts.push(Part("reply", selected_by_kind([Arm("reply", 2, big(2))])))
   rules(:sequence(parts), cases)
+}
+
+// A blocklist of 100,000 ids, then 500 ports, and then one of those again.
+pub fn blocklist() -> Rules {
+  ids: Pattern = :one_of(List.filled_by(100_000, id => :equals(id)))
+  var cases: List<Pattern> = [both(ids, :anything)]
+  for port in 0..500 { cases.push(both(:anything, :equals(port))) }
+  cases.push(both(:anything, :equals(7)))
+  rules(record_of([big(4), big(2)]), cases)
+}
+
+// A rule with 5,000 ranges of hosts at either end, and then 500 ports.
+pub fn firewall() -> Rules {
+  hosts: Pattern = :one_of(List.filled_by(5000, i => :between(512 * i, 512 * i + 255)))
+  var cases: List<Pattern> = [both(either(() => hosts), either(() => :between(0, 1023)))]
+  for port in 1..=500 { cases.push(both(:anything, both(:anything, :equals(port)))) }
+  rules(record_of([4, 2].map(size => record_of([big(size), big(size)]))), cases)
+}
+
+pub fn own_fields() -> Rules {
+  cases = List.filled_by(2000, i => Pattern.fields([("f{i}", :equals(0))]))
+  rules(record_of(List.filled(2000, big(1))), cases)
 }

@@ -8,7 +8,7 @@ pub fn rules(take layout: Layout, take cases: List<Pattern>) -> Rules {
   Rules { layout, cases, strays: [:anything] }
 }
 
-fn record_of(parts: [Layout]) -> Layout {
+pub fn record_of(parts: [Layout]) -> Layout {
   var fields = List<Field>(), size = 0
   for i, part in parts {
     fields.push(Field("f{i}", size, part))
@@ -18,11 +18,11 @@ fn record_of(parts: [Layout]) -> Layout {
   :record(Record { size, fields })
 }
 
-fn both(take first: Pattern, take second: Pattern) -> Pattern {
+pub fn both(take first: Pattern, take second: Pattern) -> Pattern {
   :fields([("f0", first), ("f1", second)])
 }
 
-fn either(make: fn() -> Pattern) -> Pattern {
+pub fn either(make: fn() -> Pattern) -> Pattern {
   :one_of([:fields([("f0", make())]), :fields([("f1", make())])])
 }
 
