@@ -4,7 +4,7 @@
 // parts.
 
 import ./section { Section }
-import ./terms { Range, Term, Terms, Test, all_are_kept, join_from }
+import ./terms { Range, Term, Terms, Test, all_are_kept, joined, reaching }
 
 // The terms keep their numbers, so a graph of these gives the same answers as one of the originals.
 pub fn merged(terms: Terms) -> Terms {
@@ -80,12 +80,9 @@ spec fn is_from(test: Test, originals: [Test], ranges: [Range]) -> Bool {
 
 // Each range that it gives is part of one in `first`, so a tag's constants stay constants.
 pub fn in_both(first: [Range], second: [Range]) -> List<Range> {
-  var joined = copy second, both = List<Range>()
-  join_from(edit joined, 0)
+  var others = joined(second), both = List<Range>()
   for one in first {
-    for other in joined[joined.partition_point(range => range.high < one.low)..] {
-      both.push(one.overlap(other) else break)
-    }
+    for other in reaching(others, one.low) { both.push(one.overlap(other) else break) }
   }
 
   both

@@ -13,7 +13,7 @@ import ./budget { Budget }
 import ./graph { Graph }
 import ./merging { in_both }
 import ./section { Section }
-import ./terms { Range, Terms, Test }
+import ./terms { Range, Terms, Test, joined, reaching }
 import ./word { word_size }
 
 // How many records are tried for each case.
@@ -28,6 +28,9 @@ const recent_cases = 16
 // An example is easier to read if its values are low, so the highest corner isn't tried at once.
 const probes_before_top = 32
 
+// A set with more ranges than this is sorted before it's searched.
+const short_set = 16
+
 pub type Verdict =
   | wins(List<u8>)      // This record matches the case, and no earlier one.
   | hidden(List<Size>)  // Every record that matches the case matches one of these.
@@ -41,8 +44,9 @@ pub type Prober {
   box: List<Range>,
   record: List<u8>,
   trail: List<(u32, Range)> = [],  // What each scalar's range was before it was narrowed.
-  blamed: List<u32> = [],          // The terms that cover the pieces so far.
-  pub dead: Set<Size> = Set(),     // These cases are never blamed.
+  blamed: List<u32> = [],  // The terms that cover the pieces so far.
+  pub dead: Set<Size> = Set(),  // These cases are never blamed.
+  long_sets: Map<Section, List<Range>> = Map(),  // Each is joined when it's first needed.
   pub budget: Budget = Budget(none),
   probes: Int = 0,
   probes_left: Int = 0,
@@ -259,7 +263,15 @@ fn Prober.probe_around(edit self, term: u32) -> Finding {
   tests = @terms.terms[term].tests
   for i in tests.start..tests.end {
     test = @terms.tests[i]
-    if test.kind is :choice or @budget.is_spent() { return :unsure }
+    if @budget.is_spent() { return :unsure }
+    if test.kind is :choice {
+      // Only one option's part is cut away. The others may turn up in the pieces that are left.
+      option = @option_that_holds(test) else panic("the graph and a term disagree")
+      finding = @probe_around(option)
+      if finding != :covered_by(option) { return finding }
+      continue
+    }
+
     (side, reach) = (@box[test.scalar], @reach(test) else panic("the graph and a term disagree"))
     if reach >= side.high { continue }
 
@@ -276,20 +288,51 @@ fn Prober.probe_around(edit self, term: u32) -> Finding {
 }
 
 // Returns how far a test goes on passing from the box's low end, or none if it fails there.
-fn Prober.reach(edit self, test: Test) -> u64? {
-  @budget.spend(2 + test.options.size() / 4)
-  low = @box[test.scalar].low
-  @terms.ranges_of(test).first_where(range => range.has(low))?.high
+fn Prober.reach(edit self, test: Test) -> u64? { @range_around(test, @box[test.scalar].low)?.high }
+
+// Returns a range that has a value and passes a test, or none if the value fails it.
+fn Prober.range_around(edit self, test: Test, value: u64) -> Range? {
+  if test.options.size() <= short_set {
+    @budget.spend(2 + test.options.size() / 4)
+    return @terms.ranges_of(test).first_where(range => range.has(value))
+  }
+
+  @budget.spend(30)
+  ranges = @long_sets.get_or_insert_by(test.options, () => joined(@terms.ranges_of(test)))
+  if reaching(ranges, value) is [range, ..] and range.has(value) { range } else { none }
 }
 
-// This is false once the budget is spent.
+// Returns the first term of a choice that holds for the record.
+fn Prober.option_that_holds(edit self, choice: Test) -> u32? {
+  for option in choice.options.start..choice.options.end {
+    // allow(may-not-terminate): a choice only refers to earlier terms
+    if @terms.tests_of(option).all(test => @passes(test)) { return option }
+  }
+
+  none
+}
+
+fn Prober.passes(edit self, test: Test) -> Bool {
+  if test.kind is :choice { return @option_that_holds(test) is not none }
+  @range_around(test, @terms.word(test.scalar).fetch(@record)) is not none
+}
+
+// Whether a term plainly holds throughout the box. This is false once the budget is spent.
 fn Prober.covers(edit self, term: u32) -> Bool {
-  @terms.tests_of(term).all(
-    test => test.kind is not :choice
-      and not @budget.is_spent()
-      and @reach(test) is some(reach)
-      and reach >= @box[test.scalar].high
-  )
+  // allow(may-not-terminate): a choice only refers to earlier terms
+  @terms.tests_of(term).all(test => not @budget.is_spent() and @always_passes(test))
+}
+
+fn Prober.always_passes(edit self, test: Test) -> Bool {
+  if test.kind is not :choice {
+    return @reach(test) is some(reach) and reach >= @box[test.scalar].high
+  }
+
+  for option in test.options.start..test.options.end {
+    if @covers(option) { return true }
+  }
+
+  false
 }
 
 // Returns false if that leaves the scalar no value.

@@ -78,6 +78,16 @@ pub fn join_from(edit ranges: List<Range>, start: Size) {
   ranges.truncate(last + 1)
 }
 
+pub fn joined(take ranges: List<Range>) -> List<Range> {
+  join_from(edit ranges, 0)
+  ranges
+}
+
+// Leaves out those of some joined ranges that end below a value.
+pub fn reaching(ranges: [Range], value: u64) -> [Range] {
+  ranges[ranges.partition_point(range => range.high < value)..]
+}
+
 pub type TestKind =
   | value   // The scalar is in one of some ranges, which are in no order and may overlap.
   | tag     // The same for a tag, whose ranges are all constants.

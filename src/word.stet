@@ -118,12 +118,16 @@ pub spec fn Word.value_in(self, record: [u8]) -> u64 {
   @bits_in(record) >> @mask.trailing_zeros()
 }
 
-// The next three are for a word that holds one integer, whose bits are therefore adjacent.
+// The next four are for a word that holds one integer, whose bits are therefore adjacent.
 
 pub fn Word.largest_value(self) -> u64 { @mask >> @mask.trailing_zeros() }
 
 // Returns the masked word in which the integer has this value.
 pub fn Word.bits_of(self, value: u64) -> u64 { value << @mask.trailing_zeros() }
+
+pub fn Word.fetch(self, record: [u8]) -> u64 {
+  (@in_memory_order(load_word(record, @offset)) & @mask) >> @mask.trailing_zeros()
+}
 
 // Sets the integer, and leaves the bits around it alone.
 pub fn Word.store(self, edit record: [u8], value: u64) {
