@@ -6,7 +6,7 @@
 import ./budget { Budget }
 import ./builder { build_all }
 import ./captures { gather }
-import ./condition { Condition, Conditions, no }
+import ./condition { Condition, Conditions, no, yes }
 import ./graph { Graph }
 import ./layout { Layout }
 import ./lowering { Lowering }
@@ -66,7 +66,9 @@ pub data Reporter {
   dead: List<DeadCase> = [],
   undecided: List<Size> = [],
   of_case: List<Condition> = [],
+  converted: Size = 0,  // Only this many cases have their own conditions yet.
   conditions: Conditions = Conditions.new(),
+  last_record: List<u8> = [],  // Where probing the cases left off.
 }
 
 // The records that a run refuses before it tries any case. The reports leave them out.
@@ -96,6 +98,7 @@ pub fn Reporter.judge_cases(edit self, terms: Terms, graph: Graph, refused: Refu
   }
 
   @undecided = List.filled_by(terms.cases.size, case => case)
+  @of_case = List.filled(terms.cases.size, yes)
 
   // A quarter is kept for the coverage, and the first round takes at most half of the rest.
   limit = @budget.limit
@@ -109,8 +112,7 @@ pub fn Reporter.judge_cases(edit self, terms: Terms, graph: Graph, refused: Refu
         some(:wins(record)) => check_win(terms, graph, refused, case, record)
         some(:hidden(hidden_by)) => {
           @dead.push(DeadCase { case, hidden_by })
-          prober.dead.add(case)
-          if case < @of_case.size { @of_case[case] = no }
+          @of_case[case] = no
         }
         none => @undecided.push(case)
       }
@@ -119,6 +121,7 @@ pub fn Reporter.judge_cases(edit self, terms: Terms, graph: Graph, refused: Refu
     share = larger_share(share, @budget.share(@undecided.size))
   }
 
+  @last_record = take prober.record
   @budget.limit = limit
   @dead.sort_by(dead => dead.case)
 }
@@ -210,7 +213,13 @@ fn Reporter.judge_last(
   own = lowering.terms_for(pattern) catch _ { panic("the pattern was made from the layout") }
   terms = lowering.out
   var prober = Prober(terms, graph, refused?.graph)
-  for dead in @dead { prober.dead.add(dead.case) }
+
+  // Probing from zeros gives the plainest example, but the cases' last record is nearer to one.
+  prober.budget.renew(@budget.share(4 * parts))
+  from_zeros = prober.judge(terms.cases.size, own, @probes)
+  @budget.spend(prober.budget.spent)
+  if from_zeros is not none { return from_zeros }
+  prober.record = @last_record
   @judge(edit prober, terms, terms.cases.size, own, @budget.share(parts), refused)
 }
 
@@ -260,9 +269,12 @@ fn Reporter.judge(
   if probed is not none { return probed }
 
   // Making conditions isn't counted, since it takes time in proportion to the terms.
-  for earlier in @of_case.size..case {
-    is_dead = prober.dead.has(earlier)
-    @of_case.push(if is_dead { no } else { @conditions.any_term(terms, terms.cases[earlier]) })
+  for earlier in @converted..case {
+    if @of_case[earlier] != no {
+      @of_case[earlier] = @conditions.any_term(terms, terms.cases[earlier])
+    }
+
+    @converted += 1
   }
 
   condition = @conditions.any_term(terms, own)

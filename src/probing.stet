@@ -5,10 +5,11 @@
 // case wins that record, the winner's part of the box is cut away, and the pieces that are left are
 // tried in the same way. Pieces can multiply, so it gives up after a while.
 //
-// In a list of tiers, each winner cuts away only a little more than the last. So now and then it
-// looks for a later term that has all of the winner's part, and cuts that away instead. It also
-// tries the box's highest corner once, which is often beyond all the earlier cases.
+// The record is kept from one case to the next, and a value only changes if the box leaves it out.
+// One that has just won gets past all the cases before that one, however many or large they are, so
+// a plain case takes few probes.
 
+import random
 import ./budget { Budget }
 import ./graph { Graph }
 import ./merging { in_both }
@@ -19,14 +20,8 @@ import ./word { word_size }
 // How many records are tried for each case.
 pub const most_probes = 2000
 
-// Most cases take fewer probes than this, and never look for a wider term.
-const probes_per_leap = 8
-
-// Several families of tiers may be shuffled together, so this many of the last cases are all tried.
-const recent_cases = 16
-
-// An example is easier to read if its values are low, so the highest corner isn't tried at once.
-const probes_before_top = 32
+// An example is easier to read if its values are low, so the coverage's first probes take those.
+const low_probes = 32
 
 // A set with more ranges than this is sorted before it's searched.
 const short_set = 16
@@ -36,23 +31,24 @@ pub type Verdict =
   | hidden(List<Size>)  // Every record that matches the case matches one of these.
 
 // Only scalars that are active throughout the box are narrowed, so no two of those share a bit.
-// Every other bit of the record is 0.
 pub type Prober {
   terms: read Terms,
   graph: read Graph,
   refused: read Graph?,  // Its terms beat every case, and are never blamed.
   box: List<Range>,
-  record: List<u8>,
-  trail: List<(u32, Range)> = [],  // What each scalar's range was before it was narrowed.
-  blamed: List<u32> = [],  // The terms that cover the pieces so far.
-  pub dead: Set<Size> = Set(),  // These cases are never blamed.
+  pub record: List<u8>,  // Between cases, it can be any record of this size.
+  trail: List<Narrowing> = [],
+  blamed: List<u32> = [],                        // The terms that cover the pieces so far.
   long_sets: Map<Section, List<Range>> = Map(),  // Each is joined when it's first needed.
   pub budget: Budget = Budget(none),
+  rng: random.Rng = random.new(0),
   probes: Int = 0,
   probes_left: Int = 0,
-  next_leap: Int = 0,  // The probe at which to look for a wider term.
   case: Size = 0,
 }
+
+// What a scalar's range and value were before it was narrowed.
+type Narrowing { scalar: u32, side: Range, value: u64 }
 
 type Finding =
   | won
@@ -68,20 +64,16 @@ pub fn Prober.new(terms: Terms, graph: Graph, refused: read Graph? = none) -> Pr
 
 // Judges some terms as if they were a case at this position. Returns none if it can't tell.
 pub fn Prober.judge(edit self, case: Size, terms: Section, probes: Int) -> Verdict? {
-  (@case, @probes, @probes_left, @next_leap) = (case, 0, probes, probes_per_leap)
+  (@case, @probes, @probes_left) = (case, 0, probes)
   @blamed.clear()
   var is_sure = true
   for term in terms.start..terms.end {
     if @budget.is_spent() { return none }
     finding = @try_term(@terms.terms[term].tests)
-    verdict: Verdict? = if finding is :won {
-      :wins(copy @record[..@graph.record_size])
-    } else {
-      none
-    }
 
-    @widen(0)
-    if verdict is not none { return verdict }
+    // Unless the term is hidden, the record stays where it has got to.
+    if finding is :won | :unsure { @reopen() } else { @widen(0) }
+    if finding is :won { return :wins(copy @record[..@graph.record_size]) }
     if finding is :unsure { is_sure = false }
   }
 
@@ -169,20 +161,12 @@ fn Prober.confine_to_first_option(edit self, test: Test) -> Bool {
   false
 }
 
-// If the box is covered, it's left as it was.
+// If the box is covered, it and the record are left as they were.
 fn Prober.probe(edit self) -> Finding {
   if @probes_left == 0 or @budget.is_spent() { return :unsure }
   @probes_left -= 1
   @probes += 1
-  winner = @earlier_winner() else return :won
-  if @probes == probes_before_top and @wins_at_top() { return :won }
-
-  var rival = winner
-  if @probes >= @next_leap {
-    rival = @wider_term(winner) else winner
-    if rival == winner { @next_leap = @probes + probes_per_leap }
-  }
-
+  rival = @earlier_winner() else return :won
   (mark, first_blamed) = (@trail.size, @blamed.size)
   @blamed.push(rival)
 
@@ -215,83 +199,56 @@ fn Prober.earlier_winner(edit self) -> u32? {
   if @terms.terms[winner].case < @case { winner } else { none }
 }
 
-// If the case wins the box's highest corner, the record is left there.
-fn Prober.wins_at_top(edit self) -> Bool {
-  @budget.spend(@box.size)
-  mark = @trail.size
-  for number in 0..@box.size {
-    (side, scalar) = (@box[number], @terms.scalars.key_at(number))
-    is_active = scalar.depth == 0 or side.low > 0 or side.high < scalar.word.largest_value()
-    if is_active {
-      @narrow(u32(number), Range { low: side.high, high: side.high })
-    }
-  }
-
-  if @earlier_winner() is none { return true }
-  @widen(mark)
-  false
-}
-
-// Looks for a term that covers a winner's part of the box. It tries the recent cases, then the one
-// halfway back to the winner, and so on.
-fn Prober.wider_term(edit self, winner: u32) -> u32? {
-  (case, tests) = (@terms.terms[winner].case, @terms.tests_of(winner))
-  if case >= @case or tests.any(test => test.kind is :choice) or @covers(winner) { return none }
-
-  mark = @trail.size
-  for test in tests {
-    (side, reach) = (@box[test.scalar], @reach(test) else panic("the graph and a term disagree"))
-    @narrow(test.scalar, Range { low: side.low, high: min(side.high, reach) })
-  }
-
-  position = winner - @terms.cases[case].start
-  var distance = @case - 1 - case, found: u32? = none
-  while distance > 0 and found is none {
-    own = @terms.cases[case + distance]
-    term = own.start + position
-    if term < own.end and @covers(term) and not @dead.has(case + distance) { found = term }
-    distance = if case + distance > @case - recent_cases { distance - 1 } else { distance / 2 }
-  }
-
-  @widen(mark)
-  found
-}
-
-// Tries the pieces of the box that a term leaves, where the term holds for the box's lowest corner.
-// It narrows the box as it goes, and a `covered_by` is about what's left.
+// Tries the pieces of the box that a term leaves, where the term holds for the record. It narrows
+// the box as it goes, and a `covered_by` is about what's left.
 fn Prober.probe_around(edit self, term: u32) -> Finding {
   tests = @terms.terms[term].tests
   for i in tests.start..tests.end {
     test = @terms.tests[i]
-    if @budget.is_spent() { return :unsure }
     if test.kind is :choice {
       // Only one option's part is cut away. The others may turn up in the pieces that are left.
       option = @option_that_holds(test) else panic("the graph and a term disagree")
       finding = @probe_around(option)
       if finding != :covered_by(option) { return finding }
-      continue
+    } else if @probe_outside(test) is some(finding) {
+      return finding
     }
 
-    (side, reach) = (@box[test.scalar], @reach(test) else panic("the graph and a term disagree"))
-    if reach >= side.high { continue }
-
-    mark = @trail.size
-    @narrow(test.scalar, Range { low: reach + 1, high: side.high })
-    finding = @probe()
-    if finding is :won | :unsure { return finding }
-    @widen(mark)
-    if finding is :covered_by(other) and @covers(other) { return finding }
-    @narrow(test.scalar, Range { low: side.low, high: reach })
+    if @budget.is_spent() { return :unsure }
   }
 
   :covered_by(term)
 }
 
-// Returns how far a test goes on passing from the box's low end, or none if it fails there.
-fn Prober.reach(edit self, test: Test) -> u64? { @range_around(test, @box[test.scalar].low)?.high }
+// Cuts away the values above and below those that pass a test. Like `cut_away`, it returns none if
+// the rest of the box is still to be tried.
+fn Prober.probe_outside(edit self, test: Test) -> Finding? {
+  side = @box[test.scalar]
+  inside = @passing_range(test)?.overlap(side) else panic("the graph and a term disagree")
+  if inside.high < side.high {
+    (above, rest) = (Range { ..side, low: inside.high + 1 }, Range { ..side, high: inside.high })
+    if @cut_away(test.scalar, above, rest) is some(finding) { return finding }
+  }
 
-// Returns a range that has a value and passes a test, or none if the value fails it.
-fn Prober.range_around(edit self, test: Test, value: u64) -> Range? {
+  if inside.low == side.low { return none }
+  @cut_away(test.scalar, Range { ..side, high: inside.low - 1 }, inside)
+}
+
+// Tries a piece of a scalar's range. If that settles nothing, it narrows the scalar to the rest.
+fn Prober.cut_away(edit self, scalar: u32, piece: Range, rest: Range) -> Finding? {
+  mark = @trail.size
+  @narrow(scalar, piece)
+  finding = @probe()
+  if finding is :won | :unsure { return finding }
+  @widen(mark)
+  if finding is :covered_by(other) and @covers(other) { return finding }
+  @narrow(scalar, rest)
+  none
+}
+
+// Returns a range around the record's value that passes a test, or none if that value fails it.
+fn Prober.passing_range(edit self, test: Test) -> Range? {
+  value = @terms.word(test.scalar).fetch(@record)
   if test.options.size() <= short_set {
     @budget.spend(2 + test.options.size() / 4)
     return @terms.ranges_of(test).first_where(range => range.has(value))
@@ -314,7 +271,7 @@ fn Prober.option_that_holds(edit self, choice: Test) -> u32? {
 
 fn Prober.passes(edit self, test: Test) -> Bool {
   if test.kind is :choice { return @option_that_holds(test) is not none }
-  @range_around(test, @terms.word(test.scalar).fetch(@record)) is not none
+  @passing_range(test) is not none
 }
 
 // Whether a term plainly holds throughout the box. This is false once the budget is spent.
@@ -325,7 +282,8 @@ fn Prober.covers(edit self, term: u32) -> Bool {
 
 fn Prober.always_passes(edit self, test: Test) -> Bool {
   if test.kind is not :choice {
-    return @reach(test) is some(reach) and reach >= @box[test.scalar].high
+    side = @box[test.scalar]
+    return @passing_range(test)?.overlap(side) == side
   }
 
   for option in test.options.start..test.options.end {
@@ -348,17 +306,27 @@ fn Prober.confine(edit self, scalar: u32, range: Range) -> Bool {
 
 fn Prober.narrow(edit self, scalar: u32, side: Range) {
   @budget.spend(3)
-  @trail.push((scalar, @box[scalar]))
-  @set_side(scalar, side)
+  word = @terms.word(scalar)
+  value = word.fetch(@record)
+  @trail.push(Narrowing { scalar, side: replace(edit @box[scalar], side), value })
+  if not side.has(value) { word.store(edit @record, @value_from(side)) }
+}
+
+// A random value is seldom one that a case asks for, and it gets past half of a list of tiers.
+fn Prober.value_from(edit self, side: Range) -> u64 {
+  if side.is_constant() or (@case == @terms.cases.size and @probes < low_probes) { return side.low }
+  side.low + @rng.next() % (side.high - side.low).saturating_add(1)
 }
 
 // Undoes the narrowing since the trail had this size.
 fn Prober.widen(edit self, mark: Size) {
-  while @trail.size > mark and @trail.pop() is some((scalar, side)) { @set_side(scalar, side) }
+  while @trail.size > mark and @trail.pop() is some(last) {
+    @box[last.scalar] = last.side
+    @terms.word(last.scalar).store(edit @record, last.value)
+  }
 }
 
-// The record is always the box's lowest corner.
-inline fn Prober.set_side(edit self, scalar: u32, side: Range) {
-  @box[scalar] = side
-  @terms.word(scalar).store(edit @record, side.low)
+// Undoes all the narrowing of the box, and leaves the record as it is.
+fn Prober.reopen(edit self) {
+  while @trail.pop() is some(last) { @box[last.scalar] = last.side }
 }
