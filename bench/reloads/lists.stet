@@ -1,10 +1,15 @@
 // Lists that are easy to judge, though a careless report could take minutes over them.
 
-import rawmatch { Alternative, Arm, Integer, Layout, Part, Pattern, Selected, Union }
+import random
+import rawmatch { Alternative, Arm, Counted, Integer, Layout, Part, Pattern, Selected, Union }
 import /bench/dispatcher/traffic { Rules, big }
 import /bench/stress/lists { both, either, record_of, rules }
 
 fn selected_by_kind(take arms: List<Arm>) -> Layout { :selected(Selected { tag: ["kind"], arms }) }
+
+fn counted_by(count: Str, greatest: Size) -> Layout {
+  :counted(Counted { count: [count], greatest })
+}
 
 // The only case tests the kind, some sets of even ids, and then a body that needs a kind of 2.
 pub fn sets_before_body(take kind: Pattern, set_count: Size, id_size: Size, ids: Size) -> Rules {
@@ -51,4 +56,22 @@ pub fn firewall() -> Rules {
 pub fn own_fields() -> Rules {
   cases = List.filled_by(2000, i => Pattern.fields([("f{i}", :equals(0))]))
   rules(record_of(List.filled(2000, big(1))), cases)
+}
+
+// 10,000 topics of 40 bytes, and then one of 16 MB.
+pub fn long_topic(edit rng: random.Rng) -> Rules {
+  layout: Layout = :sequence([
+    Part("length", big(4)),
+    Part("topic", counted_by("length", 1 << 30)),
+    Part("last", big(1)),
+  ])
+  rules(layout, List.filled_by(10_001, case => {
+    :fields([("topic", :same_as(rng.bytes(if case < 10_000 { 40 } else { 16 << 20 })))])
+  }))
+}
+
+// 1,000 ids, beside 64 MB that nothing tests.
+pub fn beside_large_field() -> Rules {
+  cases = List.filled_by(1000, id => both(:equals(id), :anything))
+  rules(record_of([big(4), :bytes(64 << 20)]), cases)
 }
