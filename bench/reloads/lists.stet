@@ -1,7 +1,9 @@
 // Lists that are easy to judge, though a careless report could take minutes over them.
 
 import random
-import rawmatch { Alternative, Arm, Counted, Integer, Layout, Part, Pattern, Selected, Union }
+import rawmatch {
+  Alternative, Arm, Counted, Field, Integer, Layout, Part, Pattern, Record, Selected, Union,
+}
 import /bench/dispatcher/traffic { Rules, big }
 import /bench/stress/lists { both, either, record_of, rules }
 
@@ -74,4 +76,33 @@ pub fn long_topic(edit rng: random.Rng) -> Rules {
 pub fn beside_large_field() -> Rules {
   cases = List.filled_by(1000, id => both(:equals(id), :anything))
   rules(record_of([big(4), :bytes(64 << 20)]), cases)
+}
+
+// Hundreds of ids, and up to three cases that also ask for megabytes. All of them can win.
+pub fn beside_long_samples(edit rng: random.Rng) -> Rules {
+  size = rng.between(1 << 20, 3 << 20)
+  var parts: List<Part> = [
+    Part("id", big(4)),
+    Part("blob", :bytes(size)),
+    Part("unused", :bytes(rng.below(64 << 20))),
+  ]
+  rng.shuffle(edit parts)
+  var cases = List.filled_by(rng.between(500, 3000), id => Pattern.fields([("id", :equals(id))]))
+  for long in 1..=rng.below(4) {
+    sample = if rng.chance(0.5) { rng.bytes(size) } else { List.filled(size, u8(0)) }
+    ids = List.filled_by(
+      if rng.chance(0.5) { 1 } else { 20 },
+      i => Pattern.equals(10_000 * long + i),
+    )
+    position = if rng.chance(0.5) { 0 } else { rng.below(cases.size) }
+    cases.insert(position, :fields([("blob", :same_as(sample)), ("id", :one_of(ids))]))
+  }
+
+  rules(if rng.chance(0.5) { :sequence(parts) } else { as_record(parts) }, cases)
+}
+
+fn as_record(parts: [Part]) -> Layout {
+  :record(record) = record_of(parts.map(part => part.layout)) else panic("it's a record")
+  fields = List.filled_by(parts.size, i => Field { ..record.fields[i], name: parts[i].name })
+  :record(Record { ..record, fields })
 }

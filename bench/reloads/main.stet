@@ -38,6 +38,13 @@ fn all_win_within(name: Str, rules: Rules, most: Duration) -> Size {
 }
 
 fn main() {
+  var rng = random.new(1)
+  for round in 0..12 {
+    drawn = lists.beside_long_samples(edit rng)
+    _ = all_win_within("long samples {round}", drawn, 2s)
+    _ = judge_within("long samples {round}", drawn, :steps(rng.below(1 << (8 + 2 * round))), 2s)
+  }
+
   sets = lists.sets_before_body(:one_of([:equals(1), :equals(2)]), 3, 4, 2000)
   _ = judge_within("sets before a body", sets, :steps(1000), 100ms)
   _ = judge_within("no cases", lists.request_or_reply([]), :steps(1000), 100ms)
@@ -49,7 +56,6 @@ fn main() {
   _ = all_win_within("a large field", lists.beside_large_field(), 2s)
   _ = judge_within("a large field", lists.beside_large_field(), :steps(100_000), 2s)
 
-  var rng = random.new(1)
   if all_win_within("a long topic", lists.long_topic(edit rng), 3s) > 100 {
     fail Missed { list: "a long topic" }
   }
