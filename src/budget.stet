@@ -3,6 +3,12 @@
 
 const steps_per_byte = 4
 
+// An example, or its counted bytes, are short up to this length.
+pub const short_length = 1 << 16
+
+// What a step pays for, in an example that has to be longer.
+const bytes_per_step = 8
+
 pub type Budget {
   pub limit: Int?,
   pub readonly spent: Int = 0,
@@ -29,6 +35,9 @@ pub fn Budget.affords(edit self, steps: Int) -> Bool {
   @spent += min(steps, @share(1) else steps)
   not @is_spent()
 }
+
+// Pays for making a long example.
+pub fn Budget.affords_example(edit self, size: Int) -> Bool { @affords(size / bytes_per_step) }
 
 // Pays for memory that isn't given back.
 pub fn Budget.keep(edit self, bytes: Int) { @spend(steps_per_byte * bytes) }

@@ -3,7 +3,7 @@
 // Probing the graph settles nearly every question. The rest go to a search, which always answers if
 // it's given enough steps.
 
-import ./budget { Budget }
+import ./budget { Budget, short_length }
 import ./builder { build_all }
 import ./captures { gather }
 import ./condition { Condition, Conditions, no, yes }
@@ -13,7 +13,7 @@ import ./lowering { Lowering }
 import ./packing { pack }
 import ./pattern { Pattern }
 import ./probing { Prober, Verdict, most_probes }
-import ./search { avoid_all }
+import ./search { Finding, avoid_all }
 import ./section { Section }
 import ./terms { Scalar, Terms }
 
@@ -49,6 +49,9 @@ pub const usual_steps = 500_000_000
 
 // The usual limit grows by this much for each case, and for each constant or range in one.
 const steps_per_item = 1000
+
+// What it takes to turn a plain test into a condition.
+const steps_per_test = 100
 
 pub fn steps_for(limit: ReportLimit, terms: Terms) -> Int? {
   match limit {
@@ -109,7 +112,7 @@ pub fn Reporter.judge_cases(edit self, terms: Terms, graph: Graph, refused: Refu
   while not @undecided.is_empty() and not @budget.is_spent() {
     for case in replace(edit @undecided, []) {
       match take @judge(edit prober, terms, case, terms.cases[case], share, refused) {
-        some(:wins(record)) => check_win(terms, graph, refused, case, record)
+        some(:wins) => check_win(terms, graph, refused, case, prober.record)
         some(:hidden(hidden_by)) => {
           @dead.push(DeadCase { case, hidden_by })
           @of_case[case] = no
@@ -181,21 +184,19 @@ fn Reporter.judge_coverage(
     graph,
     refused,
   )
-  if first is some(:wins(example)) { return :unhandled(example) }
-  if not has_tags(layout) {
-    return if first is none { :undecided } else { :complete }
-  }
+  if first is :unhandled(_) or not has_tags(layout) { return first }
 
   listed = @judge_last(with_known_tags(layout, Int.max_value()), 2, edit lowering, graph, refused)
-  if listed is some(:wins(example)) { return :unhandled(example) }
+  if listed is :unhandled(_) { return listed }
   match take @judge_last(:anything, 1, edit lowering, graph, refused) {
-    some(:hidden(_)) => :complete
-    some(:wins(example)) if listed is not none => :unknown_tags_only(example)
+    :complete => :complete
+    :unhandled(example) if listed is :complete => :unknown_tags_only(example)
     else => :undecided
   }
 }
 
-// Judges a pattern as if it came after all the cases, with one of `parts` shares of what's left.
+// Judges the coverage of just the records that match a pattern, with one of `parts` shares of
+// what's left. Any gap is given as `unhandled`.
 fn Reporter.judge_last(
   edit self,
   pattern: Pattern,
@@ -203,24 +204,34 @@ fn Reporter.judge_last(
   edit lowering: Lowering,
   graph: Graph,
   refused: Refused?,
-) -> Verdict? {
+) -> Coverage {
   proved require lowering.is_ready()
   claim lowering.is_ready() and @budget.limit == old @budget.limit
-  claim if @budget.limit is none { result is not none }
-  claim if (old @budget).is_spent() { result is none and @budget.is_spent() }
+  claim if @budget.limit is none { result is not :undecided }
+  claim if (old @budget).is_spent() { result is :undecided and @budget.is_spent() }
 
-  if @budget.is_spent() { return none }
+  if @budget.is_spent() { return :undecided }
   own = lowering.terms_for(pattern) catch _ { panic("the pattern was made from the layout") }
   terms = lowering.out
   var prober = Prober(terms, graph, refused?.graph)
 
   // Probing from zeros gives the plainest example, but the cases' last record is nearer to one.
   prober.budget.renew(@budget.share(4 * parts))
-  from_zeros = prober.judge(terms.cases.size, own, @probes)
+  var verdict = prober.judge(terms.cases.size, own, @probes)
   @budget.spend(prober.budget.spent)
-  if from_zeros is not none { return from_zeros }
-  prober.record = @last_record
-  @judge(edit prober, terms, terms.cases.size, own, @budget.share(parts), refused)
+  if verdict is none {
+    prober.record = @last_record
+    verdict = @judge(edit prober, terms, terms.cases.size, own, @budget.share(parts), refused)
+  }
+
+  if verdict is some(:hidden(_)) { return :complete }
+  size = terms.record_size
+  if verdict is none or (size > short_length and not @budget.affords_example(size)) {
+    return :undecided
+  }
+
+  prober.record.truncate(size)
+  :unhandled(take prober.record)
 }
 
 fn has_tags(layout: Layout) -> Bool {
@@ -262,11 +273,18 @@ fn Reporter.judge(
   claim if @budget.limit is none { result is not none }
 
   if @budget.is_spent() { return none }
-  steps = @budget.share(1).map(left => min(left, share else left))
+  steps = @budget.share(1).map(all => min(all, share else all))
   prober.budget.renew(steps.map(all => all.ceil_div(2)))
   probed = prober.judge(case, own, @probes)
   @budget.spend(prober.budget.spent)
   if probed is not none { return probed }
+
+  // A search starts by going through the case, so a large one waits for a large enough share.
+  left = steps.map(all => all - prober.budget.spent)
+  if left is some(few) and few < steps_per_test * terms.cost_of(own) {
+    @budget.spend(max(few, 0))
+    return none
+  }
 
   // Making conditions isn't counted, since it takes time in proportion to the terms.
   for earlier in @converted..case {
@@ -278,25 +296,31 @@ fn Reporter.judge(
   }
 
   condition = @conditions.any_term(terms, own)
-  @conditions.budget.renew(steps.map(all => all - prober.budget.spent))
+  @conditions.budget.renew(left)
   refusal = refused?.condition else no
-  searched = search_after(edit @conditions, condition, @of_case[..case], refusal, terms.record_size)
+  finding = search_after(edit @conditions, condition, @of_case[..case], refusal)
   @budget.spend(@conditions.budget.spent)
-  searched
+  match try finding {
+    :avoided(values) => {
+      prober.adopt(values, edit @budget)
+      :wins
+    }
+    :covered(cases) => :hidden(cases.map(each => Size(each)))
+  }
 }
 
-// Judges a case's condition, given those of the cases before it and of the refused records.
+// Judges a case's condition, given those of the cases before it and of the refused records. A
+// `covered` result has positions in `earlier`.
 fn search_after(
   edit conditions: Conditions,
   condition: Condition,
   earlier: [Condition],
   refusal: Condition,
-  record_size: Size,
-) -> Verdict? {
+) -> Finding? {
   claim if old conditions.budget.limit is none { result is not none }
 
-  if condition == no { return :hidden([]) }
-  if plainly_wider(edit conditions, condition, earlier) is some(case) { return :hidden([case]) }
+  if condition == no { return :covered([]) }
+  if plainly_wider(edit conditions, condition, earlier) is some(case) { return :covered([case]) }
 
   // The case's constants are put in all at once, where the search would take a level for each.
   var constants = Map<Scalar, u64>()
@@ -310,13 +334,8 @@ fn search_after(
 
   obstacles[0] = conditions.opposite(obstacles[0])
   match try avoid_all(edit conditions, obstacles) {
-    :avoided(values) => {
-      var record = List.filled(record_size, u8(0))
-      for scalar, value in constants { scalar.word.store(edit record, value) }
-      for (word, value) in values { word.store(edit record, value) }
-      :wins(record)
-    }
-    :covered(positions) => :hidden(
+    :avoided(values) => :avoided(constants.map((scalar, value) => (scalar.word, value)) + values)
+    :covered(positions) => :covered(
       positions.filter(position => 0 < position <= earlier.size).map(position => position - 1)
     )
   }

@@ -1,6 +1,7 @@
 // Finds a record of a sequence that no case handles. The reports give one of its view, which is
 // small whatever its counts say, so the real one is only made once it's known not to be too long.
 
+import ./budget { short_length }
 import ./coverage { Coverage, Refused, Reporter }
 import ./decoding { decode_integer }
 import ./graph { Graph }
@@ -8,12 +9,6 @@ import ./lowering { Lowering }
 import ./placement { Placement }
 import ./shape { Shape, Source }
 import ./view { View, malformed }
-
-// Counted bytes up to this long aren't worth another search.
-const short_length = 1 << 16
-
-// What a step of the budget pays for, in an example that has to be longer.
-const bytes_per_step = 8
 
 // The cases have to be judged first.
 pub fn find_gap(
@@ -33,6 +28,8 @@ pub fn find_gap(
   while cap < example.longest {
     decreases max(Size.largest() - cap, 0)
 
+    // There can be 40 rounds, which is more than a few passes over the list.
+    if not reporter.budget.affords(lowering.steps_per_pass()) { return :undecided }
     too_long = reporter.refusing(malformed(shape, cap), edit lowering)
     shorter = reporter.find_gap(view.layout, edit lowering, graph, too_long)
     if shorter is :undecided { return :undecided }
@@ -43,7 +40,7 @@ pub fn find_gap(
     cap *= 2
   }
 
-  if example.longest > short_length and not reporter.budget.affords(example.size / bytes_per_step) {
+  if example.longest > short_length and not reporter.budget.affords_example(example.size) {
     return :undecided
   }
 

@@ -119,6 +119,15 @@ pub fn Lowering.terms_for(edit self, pattern: Pattern) -> Section fails BadPatte
   @keep_closed(0, proof_only(old self))
 }
 
+// Returns about what it costs to lower a pattern that names every part, and to go through the terms
+// and a record.
+pub fn Lowering.steps_per_pass(self) -> Int {
+  100 * @parts.parts.size
+    + 20 * @out.terms.size
+    + 4 * (@out.tests.size + @out.ranges.size)
+    + @out.record_size / 8
+}
+
 // Where a pattern's tests and captures start on their stacks, and how much had been put out.
 type Mark { tests: Size, captures: Size, out_ranges: Size, out_tests: Size, out_terms: Size }
 

@@ -15,7 +15,7 @@ import ./graph { Graph }
 import ./merging { in_both }
 import ./section { Section }
 import ./terms { Range, Terms, Test, joined, reaching }
-import ./word { word_size }
+import ./word { Word, word_size }
 
 // How many records are tried for each case.
 pub const most_probes = 2000
@@ -27,7 +27,7 @@ const low_probes = 32
 const short_set = 16
 
 pub type Verdict =
-  | wins(List<u8>)      // This record matches the case, and no earlier one.
+  | wins                // The prober's record matches the case, and no earlier one.
   | hidden(List<Size>)  // Every record that matches the case matches one of these.
 
 // Only scalars that are active throughout the box are narrowed, so no two of those share a bit.
@@ -73,7 +73,7 @@ pub fn Prober.judge(edit self, case: Size, terms: Section, probes: Int) -> Verdi
 
     // Unless the term is hidden, the record stays where it has got to.
     if finding is :won | :unsure { @reopen() } else { @widen(0) }
-    if finding is :won { return :wins(copy @record[..@graph.record_size]) }
+    if finding is :won { return :wins }
     if finding is :unsure { is_sure = false }
   }
 
@@ -84,6 +84,15 @@ pub fn Prober.judge(edit self, case: Size, terms: Section, probes: Int) -> Verdi
   cases.dedup()
   :hidden(cases)
 }
+
+// Takes the values that a search found, and pays for the walk that will check them.
+pub fn Prober.adopt(edit self, values: [(Word, u64)], edit budget: Budget) {
+  if @is_for_coverage() { @record = List.filled(@record.size, u8(0)) }
+  for (word, value) in values { word.store(edit @record, value) }
+  budget.spend(walk(@graph, @record).1)
+}
+
+fn Prober.is_for_coverage(self) -> Bool { @case == @terms.cases.size }
 
 // A count or a tag may be tested more than once. Those tests are put together first, so that no
 // time goes on boxes that are empty.
@@ -188,15 +197,21 @@ fn Prober.probe(edit self) -> Finding {
 // Returns a term that refuses the record, or else the one that wins it, if that's before the case.
 fn Prober.earlier_winner(edit self) -> u32? {
   if @refused is some(refused) {
-    (term, cost) = refused.winner_and_loads(@record)
-    @budget.spend(5 + 3 * cost)
+    (term, cost) = walk(refused, @record)
+    @budget.spend(cost)
     if term is not none { return term }
   }
 
-  (found, loads) = @graph.winner_and_loads(@record)
-  @budget.spend(5 + 3 * loads)
+  (found, steps) = walk(@graph, @record)
+  @budget.spend(steps)
   winner = try found
   if @terms.terms[winner].case < @case { winner } else { none }
+}
+
+// Returns a record's winner, and the steps that finding it took.
+fn walk(graph: Graph, record: [u8]) -> (u32?, Int) {
+  (winner, loads) = graph.winner_and_loads(record)
+  (winner, 5 + 3 * loads)
 }
 
 // Tries the pieces of the box that a term leaves, where the term holds for the record. It narrows
@@ -314,7 +329,7 @@ fn Prober.narrow(edit self, scalar: u32, side: Range) {
 
 // A random value is seldom one that a case asks for, and it gets past half of a list of tiers.
 fn Prober.value_from(edit self, side: Range) -> u64 {
-  if side.is_constant() or (@case == @terms.cases.size and @probes < low_probes) { return side.low }
+  if side.is_constant() or (@is_for_coverage() and @probes < low_probes) { return side.low }
   side.low + @rng.next() % (side.high - side.low).saturating_add(1)
 }
 

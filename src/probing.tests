@@ -59,7 +59,7 @@ test "a tier takes few probes, however many come before it" (
 
   var prober = Prober(terms, graph), probes = 0
   for case, own in terms.cases {
-    expect prober.judge(case, own, most_probes) is some(:wins(_))
+    expect prober.judge(case, own, most_probes) is some(:wins)
     probes += most_probes - prober.probes_left
   }
 

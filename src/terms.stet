@@ -136,8 +136,11 @@ pub fn Terms.cost(self, test: Test, sets: Sets = :in_full) -> Int {
   }
 
   // allow(may-not-terminate): a choice only refers to earlier terms
-  test.options.of(@terms)
-    .sum(term => max(term.tests.of(@tests).sum(inner => @cost(inner, sets)), 1))
+  @cost_of(test.options, sets)
+}
+
+pub fn Terms.cost_of(self, terms: Section, sets: Sets = :in_full) -> Int {
+  terms.of(@terms).sum(term => max(term.tests.of(@tests).sum(inner => @cost(inner, sets)), 1))
 }
 
 pub fn Terms.word(self, scalar: Size) -> Word { @scalars.key_at(scalar).word }
