@@ -17,7 +17,7 @@ import ./section { Section }
 import ./sieve { most_terms }
 import ./sieve_maker { SieveMaker }
 import ./spare { Spare, fair_price }
-import ./terms { Range, Terms, Test, is_in }
+import ./terms { Range, Terms, Test, is_in, many_tests }
 import ./word { Word }
 
 part leaves, splitting, switches, weights, proofs/builder

@@ -107,6 +107,7 @@ pub fn Reporter.judge_cases(edit self, terms: Terms, graph: Graph, refused: Refu
   limit = @budget.limit
   @budget.limit = limit.map(steps => steps - steps / 4)
   var share = @budget.share(2 * @undecided.size), prober = Prober(terms, graph, refused?.graph)
+  if not @budget.is_spent() { prober.scramble() }
 
   // allow(may-not-terminate): each try uses some steps, and with no limit it settles its case
   while not @undecided.is_empty() and not @budget.is_spent() {
@@ -124,7 +125,7 @@ pub fn Reporter.judge_cases(edit self, terms: Terms, graph: Graph, refused: Refu
     share = larger_share(share, @budget.share(@undecided.size))
   }
 
-  @last_record = take prober.record
+  @last_record = prober.into_record()
   @budget.limit = limit
   @dead.sort_by(dead => dead.case)
 }
@@ -220,7 +221,9 @@ fn Reporter.judge_last(
   var verdict = prober.judge(terms.cases.size, own, @probes)
   @budget.spend(prober.budget.spent)
   if verdict is none {
-    prober.record = @last_record
+    prober.budget.renew(@budget.share(4 * parts))
+    prober.resume(@last_record)
+    @budget.spend(prober.budget.spent)
     verdict = @judge(edit prober, terms, terms.cases.size, own, @budget.share(parts), refused)
   }
 
@@ -230,8 +233,9 @@ fn Reporter.judge_last(
     return :undecided
   }
 
-  prober.record.truncate(size)
-  :unhandled(take prober.record)
+  var example = prober.into_record()
+  example.truncate(size)
+  :unhandled(example)
 }
 
 fn has_tags(layout: Layout) -> Bool {

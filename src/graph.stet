@@ -175,8 +175,8 @@ pub fn Graph.winner_and_loads(self, record: [u8]) -> (u32?, Int) {
     node: read Node = @nodes[at]
     loads += match node.step {
       :branch(_) | :switch(_, _) => 1
-      :panel(panel) => 1 + panel.rounds.size()
-      :sieve(number, _) => 1 + @sieves[number].layers.size
+      :panel(panel) => 1 + @panels.rounds_taken(panel, Flat(record))
+      :sieve(number, _) => 1 + @sieves[number].layers_taken(Flat(record))
     }
 
     if node.step is :branch(branch) {

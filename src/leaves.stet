@@ -9,7 +9,7 @@ fn Builder.test_contents(edit self, rows: [Row], fallback: Target, allowance: F6
   proved require @can_ask(rows, fallback), @know_tags(rows)
   claim @leads(old self, result, @pick(rows, fallback))
 
-  // A row with choices can pass its panel and still fail, so the rows after it are tested apart.
+  longest = @longest_shared(rows)
   var next = fallback, end = rows.size
   while end > 0 {
     invariant 0 <= end <= rows.size and @leads(old self, next, @pick(rows[end..], fallback))
@@ -17,7 +17,7 @@ fn Builder.test_contents(edit self, rows: [Row], fallback: Target, allowance: F6
     var start = end - 1
     while start > 0
         and end - start < most_terms
-        and not @summaries[rows[start - 1].term].has_choices {
+        and @can_share(rows[start - 1], rows[start], longest) {
       start -= 1
     }
 
@@ -34,6 +34,19 @@ fn Builder.test_contents(edit self, rows: [Row], fallback: Target, allowance: F6
   }
 
   next
+}
+
+// A step goes through all that its rows test for as long as any passes, so a very long row gets its
+// own. The more such rows there are, the longer they have to be for the extra steps to pay.
+fn Builder.longest_shared(self, rows: [Row]) -> Int {
+  many_tests * rows.count(row => @summaries[row.term].value_count > many_tests) + many_tests
+}
+
+// Whether a row and the next can be tested in one step. One with choices can pass that step and
+// still fail, so the rows after it are tested apart.
+fn Builder.can_share(self, row: Row, next: Row, longest: Int) -> Bool {
+  (first, second) = (@summaries[row.term], @summaries[next.term])
+  not first.has_choices and max(first.value_count, second.value_count) <= longest
 }
 
 fn Builder.test_choices(edit self, row: Row, fallback: Target, allowance: F64) -> Target {

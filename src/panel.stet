@@ -3,9 +3,9 @@
 // Neighboring constants are combined into a masked word, so a panel loads each word once, and has a
 // mask and a value for it in each lane. A lane that doesn't care has a mask of 0.
 
-import ./readable { Readable }
+import ./readable { Flat, Readable }
 import ./section { Section }
-import ./terms { Range, Terms, Test }
+import ./terms { Range, Terms, Test, many_tests }
 import ./word { Load, Word, earlier_load_has_same_bits, loaded, word_size }
 
 part proofs/panel
@@ -124,6 +124,20 @@ pub simd fn Panels.first_passing(self, panel: Panel, record: any Readable) -> In
   }
 
   min(u32(passed).trailing_zeros(), size)
+}
+
+// Returns at least as many rounds as `first_passing` takes. It leaves once no lane is left.
+pub fn Panels.rounds_taken(self, panel: Panel, record: Flat) -> Int {
+  var count = many_tests
+
+  // allow(may-not-terminate): the count grows
+  while count < panel.rounds.size() {
+    start = Panel { ..panel, rounds: Section(panel.rounds.start, panel.rounds.start + count) }
+    if @first_passing(start, record) == panel.size { return count }
+    count *= 4
+  }
+
+  panel.rounds.size()
 }
 
 // A term takes a lane for each way to pick one range from each of its tests.

@@ -14,7 +14,7 @@ import ./budget { Budget }
 import ./graph { Graph }
 import ./merging { in_both }
 import ./section { Section }
-import ./terms { Range, Terms, Test, joined, reaching }
+import ./terms { Range, Terms, Test, joined, many_tests, reaching }
 import ./word { Word, word_size }
 
 // How many records are tried for each case.
@@ -36,9 +36,10 @@ pub type Prober {
   graph: read Graph,
   refused: read Graph?,  // Its terms beat every case, and are never blamed.
   box: List<Range>,
-  pub record: List<u8>,  // Between cases, it can be any record of this size.
+  pub readonly record: List<u8>,
   trail: List<Narrowing> = [],
-  blamed: List<u32> = [],                        // The terms that cover the pieces so far.
+  keeps_record: Bool = false,  // Whether the record stays where the trail has taken it.
+  blamed: List<u32> = [],  // The terms that cover the pieces so far.
   long_sets: Map<Section, List<Range>> = Map(),  // Each is joined when it's first needed.
   pub budget: Budget = Budget(none),
   rng: random.Rng = random.new(0),
@@ -62,6 +63,21 @@ pub fn Prober.new(terms: Terms, graph: Graph, refused: read Graph? = none) -> Pr
   Prober { terms, graph, refused, box, record }
 }
 
+// Goes on from another prober's record, if the budget can pay to copy it.
+pub fn Prober.resume(edit self, record: [u8]) {
+  @reopen()
+  if @budget.affords_example(record.size) { @record.copy_from(record) }
+}
+
+pub fn Prober.into_record(take self) -> List<u8> { take @record }
+
+// Cases often ask for zeros, so a random record starts clear of more of them.
+pub fn Prober.scramble(edit self) {
+  for scalar in @terms.scalars {
+    scalar.word.store(edit @record, @rng.next() & scalar.word.largest_value())
+  }
+}
+
 // Judges some terms as if they were a case at this position. Returns none if it can't tell.
 pub fn Prober.judge(edit self, case: Size, terms: Section, probes: Int) -> Verdict? {
   (@case, @probes, @probes_left) = (case, 0, probes)
@@ -69,10 +85,12 @@ pub fn Prober.judge(edit self, case: Size, terms: Section, probes: Int) -> Verdi
   var is_sure = true
   for term in terms.start..terms.end {
     if @budget.is_spent() { return none }
-    finding = @try_term(@terms.terms[term].tests)
+    @reopen()
+    tests = @terms.terms[term].tests
+    finding = @try_term(tests)
 
-    // Unless the term is hidden, the record stays where it has got to.
-    if finding is :won | :unsure { @reopen() } else { @widen(0) }
+    // A record that kept a long term's values would take every later walk through that term.
+    @keeps_record = finding is :won | :unsure and tests.size() <= many_tests
     if finding is :won { return :wins }
     if finding is :unsure { is_sure = false }
   }
@@ -87,6 +105,7 @@ pub fn Prober.judge(edit self, case: Size, terms: Section, probes: Int) -> Verdi
 
 // Takes the values that a search found, and pays for the walk that will check them.
 pub fn Prober.adopt(edit self, values: [(Word, u64)], edit budget: Budget) {
+  @reopen()
   if @is_for_coverage() { @record = List.filled(@record.size, u8(0)) }
   for (word, value) in values { word.store(edit @record, value) }
   budget.spend(walk(@graph, @record).1)
@@ -341,7 +360,8 @@ fn Prober.widen(edit self, mark: Size) {
   }
 }
 
-// Undoes all the narrowing of the box, and leaves the record as it is.
+// Undoes all the narrowing of the box.
 fn Prober.reopen(edit self) {
+  if not @keeps_record { @widen(0) }
   while @trail.pop() is some(last) { @box[last.scalar] = last.side }
 }

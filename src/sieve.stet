@@ -4,7 +4,7 @@
 // term that's in all the bitmaps wins.
 
 import ./lookup { Lookup }
-import ./readable { Readable }
+import ./readable { Flat, Readable }
 
 pub const most_terms = 1024
 
@@ -77,6 +77,14 @@ pub inline fn Sieve.first_passing(self, record: any Readable) -> Int {
 
   first = if vector_size(@stride) == 8 { @sift<8>(record) } else { @sift<16>(record) }
   min(first, Int(@size))
+}
+
+// Returns about how many layers `first_passing` takes. A long term has a sieve to itself, which is
+// left soon after it fails. Any other is counted in full.
+pub fn Sieve.layers_taken(self, record: Flat) -> Int {
+  if @size > 1 { return @layers.size }
+  @layers.find_where(layer => layer.bitmaps[layer.lookup.class_alone(record)] & 1 == 0)
+    else @layers.size
 }
 
 simd fn Sieve.sift<width>(self, record: any Readable) -> Int {

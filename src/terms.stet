@@ -123,6 +123,9 @@ pub fn Terms.ranges_of(self, test: Test) -> [Range] {
   test.options.of(@ranges)
 }
 
+// A term with more tests than this is long, as one that's made from a long sample is.
+pub const many_tests = 128
+
 // A test costs about as much again to build for each this many of its ranges.
 const ranges_per_test = 8
 
