@@ -1,8 +1,9 @@
 // Lists that a reload should judge at once.
 
+import random
 import rawmatch { DeadCase, compile }
 import /bench/dispatcher/traffic { Rules }
-import /bench/reloads/lists
+import /bench/reloads/lists { Subscription, publication }
 import ./samples { hex, winner }
 
 test "a case with long sets between a kind and its body can win" {
@@ -52,3 +53,17 @@ fn expect_all_win(rules: Rules) {
 test "plain cases are judged after a rule with many ranges" { expect_all_win(lists.firewall()) }
 
 test "cases that each test their own field are judged" { expect_all_win(lists.own_fields()) }
+
+test "a subscription needs one of its own topics and one of its own keys" {
+  var rng = random.new(1)
+  count = each(9, 20)
+  all = List.filled_by(500, _ => Subscription(edit rng, count))
+  rules = lists.topics_and_keys(all)
+  matcher = compile(rules.layout, rules.cases)
+  expect matcher.dead_cases == [] and matcher.undecided_cases == []
+  for case, own in all {
+    (topic, other) = (own.topics[rng.below(count)], all[(case + rng.between(1, 499)) % 500])
+    expect winner(matcher, publication(topic, own.keys[rng.below(count)])) == case
+    expect winner(matcher, publication(topic, other.keys[rng.below(count)])) is none
+  }
+}

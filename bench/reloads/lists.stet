@@ -106,3 +106,28 @@ fn as_record(parts: [Part]) -> Layout {
   fields = List.filled_by(parts.size, i => Field { ..record.fields[i], name: parts[i].name })
   :record(Record { ..record, fields })
 }
+
+pub data Subscription { topics: List<List<u8>>, keys: List<List<u8>> }
+
+pub fn Subscription.new(edit rng: random.Rng, count: Size) -> Subscription {
+  topics = List.filled_by(count, _ => rng.bytes(rng.between(36, 44)))
+  Subscription { topics, keys: List.filled_by(count, _ => rng.bytes(rng.between(36, 44))) }
+}
+
+pub fn any_sample(samples: [List<u8>]) -> Pattern { :one_of(samples.map(each => :same_as(each))) }
+
+// Each case has a choice of topics and a choice of keys.
+pub fn topics_and_keys(subscriptions: [Subscription]) -> Rules {
+  layout: Layout = :sequence([
+    Part("n0", big(1)),
+    Part("f0", counted_by("n0", 255)),
+    Part("n1", big(1)),
+    Part("f1", counted_by("n1", 255)),
+  ])
+
+  rules(layout, subscriptions.map(each => both(any_sample(each.topics), any_sample(each.keys))))
+}
+
+pub fn publication(topic: [u8], key: [u8]) -> List<u8> {
+  concat([[u8(topic.size)], topic, [u8(key.size)], key])
+}

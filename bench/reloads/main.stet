@@ -1,10 +1,11 @@
-// Times the reports on lists that are easy to judge, and fails if any are slow or wrong.
+// Times the reports on lists that are easy to judge, and runs on subscriptions with two choices of
+// samples. It fails if any are slow or wrong.
 
 import random
 import rawmatch { Matcher, ReportLimit }
 import unix
 import /bench/dispatcher/traffic { Rules }
-import ./lists
+import ./lists { Subscription }
 
 data Missed { list: Text }
 
@@ -37,6 +38,35 @@ fn all_win_within(name: Str, rules: Rules, most: Duration) -> Size {
   example.size
 }
 
+fn run_subscriptions(edit rng: random.Rng, samples: Size) {
+  name = "{samples} topics and keys"
+  all = List.filled_by(500, _ => Subscription(edit rng, samples))
+  matcher = judge_within(name, lists.topics_and_keys(all), :usual, 2s)
+
+  // The key is either the same case's as the topic, or the next one's.
+  for shift in 0..2 {
+    records = List.filled_by(5000, _ => {
+      case = rng.below(500)
+      key = all[(case + shift) % 500].keys[rng.below(samples)]
+      (case, lists.publication(all[case].topics[rng.below(samples)], key))
+    })
+
+    // Other programs can slow a round down, so the fastest counts.
+    var best = 1s
+    for _ in 0..10 {
+      start = processor_time()
+      for (case, record) in records {
+        if matcher.run(record)?.case != (if shift == 0 { case } else { none }) { fail Missed { list: name } }
+      }
+
+      best = min(best, processor_time() - start)
+    }
+
+    Console.print("  {1000 * best.micros() / records.size} ns a record")
+    if best > 5us * records.size { fail Missed { list: name } }
+  }
+}
+
 fn main() {
   var rng = random.new(1)
   for round in 0..12 {
@@ -59,4 +89,6 @@ fn main() {
   if all_win_within("a long topic", lists.long_topic(edit rng), 3s) > 100 {
     fail Missed { list: "a long topic" }
   }
+
+  for samples in [8, 9, 20] { run_subscriptions(edit rng, samples) }
 }
