@@ -1,10 +1,12 @@
 import random
+import ./bench/reloads/lists { any_sample }
 import ./src/graph { Step }
 import ./src/lookup { Lookup }
 import ./src/readable { Flat, Readable }
 import ./src/word { Load }
 import ./tests/generator { Generator, Widths }
 import ./tests/model
+import ./tests/protocols { big, counted_by }
 import ./tests/samples { body, byte_fields, field, in_order, message, side_by_side, tagged_byte }
 import ./tests/surroundings { LargePart, Surrounding }
 
@@ -44,18 +46,18 @@ fn load_of(lookup: Lookup) -> Load {
 }
 
 // The record has to have at least eight bytes.
-fn steps_taken(graph: Graph, record: [u8]) -> List<Step> {
+fn steps_taken(graph: Graph, record: any Readable) -> List<Step> {
   var node = graph.nodes[graph.root], steps = List<Step>()
   loop {
     steps.push(node.step)
     passing = match node.step {
       :branch(branch) => {
-        node = graph.nodes[graph.take_branch(branch, node.first, Flat(record))]
+        node = graph.nodes[graph.take_branch(branch, node.first, record)]
         continue
       }
-      :panel(panel) => graph.panels.first_passing(panel, Flat(record))
-      :sieve(number, _) => graph.sieves[number].first_passing(Flat(record))
-      :switch(number, _) => graph.switches[number].class(Flat(record))
+      :panel(panel) => graph.panels.first_passing(panel, record)
+      :sieve(number, _) => graph.sieves[number].first_passing(record)
+      :switch(number, _) => graph.switches[number].class(record)
     }
 
     node = graph.nodes[Size.of(graph.links[node.first + passing].node) else return steps]
@@ -73,7 +75,7 @@ test "no comparison looks at padding or an inactive alternative" (seed: Int, wid
     for _ in 0..20 {
       record = generator.record(layout, cases) + List.filled(8, u8(0))
       live = model.live_bits(layout, record)
-      for step in steps_taken(graph, record) {
+      for step in steps_taken(graph, Flat(record)) {
         for load in loads_of(graph, step) { expect Flat(live).bits_of(load) == load.mask }
       }
     }
@@ -146,8 +148,65 @@ test "a run takes a few steps, however long the sets are that cases have beside 
   matcher = compile(layout, cases)
   for _ in 0..4 {
     record = generator.record(layout, cases)
-    expect steps_taken(matcher.graph, record).size <= 3
+    expect steps_taken(matcher.graph, Flat(record)).size <= 3
     expect matcher.run(record)?.case == model.first_match(layout, cases, record)
+  }
+}
+
+fn Matcher.step_count(self, record: [u8]) -> Size {
+  sequence = @sequence else return steps_taken(@graph, Flat(record)).size
+  starts = sequence.route.follow(record).starts
+  steps_taken(@graph, Placed { placement: sequence.placement, record, starts }).size
+}
+
+// What a list's samples have in common.
+type Likeness = nothing | their_start | a_pool
+
+fn Likeness.sample(self, edit rng: random.Rng, is_counted: Bool) -> List<u8> {
+  var own = random.new(rng.below(if self is :a_pool { 200 } else { 1 << 60 }))
+  var bytes = own.bytes(if is_counted { own.between(20, 28) } else { 20 })
+  if self is :their_start { bytes[..16].fill(7) }
+  bytes
+}
+
+test "a run takes few steps, however many samples are in a case's choices" (
+  seed: Int,
+  likeness: Likeness,
+  is_counted: Bool,
+) {
+  set_time_limit(120s)
+  var rng = random.new(seed)
+  (width, fewest) = (rng.between(2, 3), if rng.chance(0.5) { 1 } else { 9 })
+  wanted = List.filled_by(rng.between(60, 100), _ => List.filled_by(width, _ => {
+    List.filled_by(rng.between(fewest, 14), _ => likeness.sample(edit rng, is_counted))
+  }))
+
+  counted: Layout = :sequence(List.filled_by(width, i => i).flat_map(i => {
+    [Part("n{i}", big(1)), Part("f{i}", counted_by("n{i}", 255))]
+  }))
+
+  layout = if is_counted { counted } else { side_by_side(List.filled(width, Layout.bytes(20))) }
+  cases = wanted.map(choices => in_order(choices.map(samples => any_sample(samples))))
+  matcher = compile(layout, cases, limit: :no_reports)
+  for _ in 0..40 {
+    case = rng.below(cases.size)
+    parts = List.filled_by(width, i => {
+      samples = wanted[if rng.chance(0.8) { case } else { rng.below(cases.size) }][i]
+      var part = copy samples[rng.below(samples.size)]
+      if rng.chance(0.1) { part[part.size - 1] ^= 1 }
+      part
+    })
+
+    var record = List<u8>()
+    for part in parts {
+      if is_counted { record.push(u8(part.size)) }
+      record.extend(part)
+    }
+
+    first =
+      wanted.find_where(own => List.filled_by(width, i => own[i].has(parts[i])).all(has => has))
+    expect matcher.run(record)?.case == first
+    expect matcher.step_count(record) <= 20
   }
 }
 
