@@ -64,6 +64,14 @@ fn steps_taken(graph: Graph, record: any Readable) -> List<Step> {
   }
 }
 
+// The record has to have eight bytes to spare.
+fn expect_only_live_loads(graph: Graph, layout: Layout, record: [u8]) {
+  live = model.live_bits(layout, record)
+  for step in steps_taken(graph, Flat(record)) {
+    for load in loads_of(graph, step) { expect Flat(live).bits_of(load) == load.mask }
+  }
+}
+
 // This is stronger than the answer being right. If contents were ever compared before their tag, or
 // along with it, some record's walk would look at an inactive alternative.
 test "no comparison looks at padding or an inactive alternative" (seed: Int, widths: Widths) {
@@ -74,11 +82,34 @@ test "no comparison looks at padding or an inactive alternative" (seed: Int, wid
     graph = compile(layout, cases).graph
     for _ in 0..20 {
       record = generator.record(layout, cases) + List.filled(8, u8(0))
-      live = model.live_bits(layout, record)
-      for step in steps_taken(graph, Flat(record)) {
-        for load in loads_of(graph, step) { expect Flat(live).bits_of(load) == load.mask }
-      }
+      expect_only_live_loads(graph, layout, record)
     }
+  }
+}
+
+// These have too many combinations to multiply out, so they're screened.
+test "choices of samples give the model's winner, without a look at anything inactive" (
+  seed: Int,
+  widths: Widths,
+) {
+  var generator = Generator(seed, 0, widths)
+  parts = List.filled_by(3, _ => side_by_side([generator.layout(0), generator.layout(1)]))
+  layout = side_by_side(parts)
+  cases = List.filled_by(generator.rng.between(6, 20), _ => {
+    if generator.rng.chance(0.1) { return generator.pattern(layout) }
+    in_order(parts.map(part => {
+      any_sample(List.filled_by(generator.rng.between(3, 8), _ => generator.record(part, [
+        generator.pattern(part),
+      ])))
+    }))
+  })
+
+  matcher = compile(layout, cases, limit: :steps(1_000_000))
+  for _ in 0..20 {
+    record = generator.record(layout, cases) + List.filled(8, u8(0))
+    first = model.first_match(layout, cases, record)
+    expect matcher.run(record)?.case == first and matcher.dead_cases.all(dead => first != dead.case)
+    expect_only_live_loads(matcher.graph, layout, record)
   }
 }
 

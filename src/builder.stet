@@ -11,6 +11,7 @@ import ./cuckoo { Table }
 import ./decisions { Decisions, Edge, Target, leads_to }
 import ./graph { no_term }
 import ./lookup { Lookup }
+import ./outlines { Outline, sieve_of, telling_scalars }
 import ./panel { Lane, count_ways, lane_count, some_way_passes, way_passes }
 import ./ranks { is_rising }
 import ./section { Section }
@@ -20,7 +21,7 @@ import ./spare { Spare, fair_price }
 import ./terms { Range, Terms, Test, is_in, many_tests }
 import ./word { Word }
 
-part leaves, splitting, switches, weights, proofs/builder
+part leaves, screens, splitting, switches, weights, proofs/builder
 
 // A list that has already been multiplied out far beyond the usual limits gets less, or the two
 // would compound.
@@ -204,7 +205,7 @@ fn Builder.decide(edit self, rows: [Row], fallback: Target, allowance: F64) -> T
   if @outermost_tag(rows) is some(scalar) { return @branch(rows, scalar, fallback, allowance) }
   @switch(rows, fallback)
     else @split(rows, fallback, allowance)
-    else @test_contents(rows, fallback, allowance)
+    else @screen(rows, fallback, allowance)
 }
 
 fn Builder.always_holds(self, row: Row) -> Bool {

@@ -56,7 +56,9 @@ fn run_subscriptions(edit rng: random.Rng, samples: Size) {
     for _ in 0..10 {
       start = processor_time()
       for (case, record) in records {
-        if matcher.run(record)?.case != (if shift == 0 { case } else { none }) { fail Missed { list: name } }
+        if matcher.run(record)?.case != (if shift == 0 { case } else { none }) {
+          fail Missed { list: name }
+        }
       }
 
       best = min(best, processor_time() - start)

@@ -351,6 +351,16 @@ proof fn last_row_stands_in(
   )
 }
 
+spec fn Suspects.first(self, record: [u8]) -> Int {
+  @outlines.find_where(outline => outline.passes(record)) else @outlines.size
+}
+
+// Whether the first outline that passes leads to the same answer as trying every row does.
+spec fn Suspects.are_right(self, fallback: Target, record: [u8], outcomes: [u32]) -> Bool {
+  @targets.size == @outlines.size
+    and are_alike(@targets.get(@first(record)) else fallback, @unscreened, outcomes)
+}
+
 // Whether a piece has rows from the first `count`, and if it's the sample's, all that hold.
 spec fn Builder.is_piece(self, piece: [Row], rows: [Row], count: Int, is_own: Bool) -> Bool {
   are_in_order(piece)
