@@ -39,7 +39,8 @@ pub type Prober {
   pub readonly record: List<u8>,
   trail: List<Narrowing> = [],
   keeps_record: Bool = false,  // Whether the record stays where the trail has taken it.
-  blamed: List<u32> = [],  // The terms that cover the pieces so far.
+  last_winner: u32? = none,
+  blamed: List<u32> = [],                        // The terms that cover the pieces so far.
   long_sets: Map<Section, List<Range>> = Map(),  // Each is joined when it's first needed.
   pub budget: Budget = Budget(none),
   rng: random.Rng = random.new(0),
@@ -91,7 +92,11 @@ pub fn Prober.judge(edit self, case: Size, terms: Section, probes: Int) -> Verdi
 
     // A record that kept a long term's values would take every later walk through that term.
     @keeps_record = finding is :won | :unsure and tests.size() <= many_tests
-    if finding is :won { return :wins }
+    if finding is :won {
+      if @keeps_record { @last_winner = term }
+      return :wins
+    }
+
     if finding is :unsure { is_sure = false }
   }
 
@@ -213,12 +218,17 @@ fn Prober.probe(edit self) -> Finding {
   :covered
 }
 
-// Returns a term that refuses the record, or else the one that wins it, if that's before the case.
+// Returns a term that refuses the record, or else one of an earlier case that holds for it.
 fn Prober.earlier_winner(edit self) -> u32? {
   if @refused is some(refused) {
     (term, cost) = walk(refused, @record)
     @budget.spend(cost)
     if term is not none { return term }
+  }
+
+  // The last winner often still holds, and that's quicker to see than by a walk.
+  if @last_winner.take() is some(term) and @terms.terms[term].case < @case and @holds(term) {
+    return term
   }
 
   (found, steps) = walk(@graph, @record)
@@ -297,11 +307,13 @@ fn Prober.passing_range(edit self, test: Test) -> Range? {
 fn Prober.option_that_holds(edit self, choice: Test) -> u32? {
   for option in choice.options.start..choice.options.end {
     // allow(may-not-terminate): a choice only refers to earlier terms
-    if @terms.tests_of(option).all(test => @passes(test)) { return option }
+    if @holds(option) { return option }
   }
 
   none
 }
+
+fn Prober.holds(edit self, term: u32) -> Bool { @terms.tests_of(term).all(test => @passes(test)) }
 
 fn Prober.passes(edit self, test: Test) -> Bool {
   if test.kind is :choice { return @option_that_holds(test) is not none }

@@ -1,6 +1,6 @@
 import random
 import /tests/generator { Generator, Widths }
-import /tests/samples { side_by_side, tagged_byte }
+import /tests/samples { byte_fields, field, side_by_side, tagged_byte }
 import ./builder { build_all }
 import ./captures { gather }
 import ./layout { Integer, Layout }
@@ -64,6 +64,14 @@ test "a tier takes few probes, however many come before it" (
   }
 
   expect probes <= 100 * cases.size
+}
+
+test "a case on a field of its own takes about one walk" {
+  cases = List.filled_by(500, i => field("f{i}", :equals(1)))
+  (terms, graph) = built(byte_fields(500), cases)
+  var prober = Prober(terms, graph)
+  for case, own in terms.cases { expect prober.judge(case, own, most_probes) is some(:wins) }
+  expect prober.budget.spent <= 550 * walk(graph, prober.record).1
 }
 
 test "a probe's walk finds the winner that a run's does" (seed: Int, widths: Widths) {
