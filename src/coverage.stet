@@ -71,7 +71,7 @@ pub data Reporter {
   of_case: List<Condition> = [],
   converted: Size = 0,  // Only this many cases have their own conditions yet.
   conditions: Conditions = Conditions.new(),
-  last_record: List<u8> = [],  // Where probing the cases left off.
+  kept: List<u8>? = none,  // Where probing left off.
 }
 
 // The records that a run refuses before it tries any case. The reports leave them out.
@@ -107,7 +107,6 @@ pub fn Reporter.judge_cases(edit self, terms: Terms, graph: Graph, refused: Refu
   limit = @budget.limit
   @budget.limit = limit.map(steps => steps - steps / 4)
   var share = @budget.share(2 * @undecided.size), prober = Prober(terms, graph, refused?.graph)
-  if not @budget.is_spent() { prober.scramble() }
 
   // allow(may-not-terminate): each try uses some steps, and with no limit it settles its case
   while not @undecided.is_empty() and not @budget.is_spent() {
@@ -125,7 +124,7 @@ pub fn Reporter.judge_cases(edit self, terms: Terms, graph: Graph, refused: Refu
     share = larger_share(share, @budget.share(@undecided.size))
   }
 
-  @last_record = prober.into_record()
+  @kept = prober.into_kept()
   @budget.limit = limit
   @dead.sort_by(dead => dead.case)
 }
@@ -214,28 +213,27 @@ fn Reporter.judge_last(
   if @budget.is_spent() { return :undecided }
   own = lowering.terms_for(pattern) catch _ { panic("the pattern was made from the layout") }
   terms = lowering.out
-  var prober = Prober(terms, graph, refused?.graph)
-
-  // Probing from zeros gives the plainest example, but the cases' last record is nearer to one.
-  prober.budget.renew(@budget.share(4 * parts))
-  var verdict = prober.judge(terms.cases.size, own, @probes)
-  @budget.spend(prober.budget.spent)
-  if verdict is none {
-    prober.budget.renew(@budget.share(4 * parts))
-    prober.resume(@last_record)
-    @budget.spend(prober.budget.spent)
-    verdict = @judge(edit prober, terms, terms.cases.size, own, @budget.share(parts), refused)
-  }
-
-  if verdict is some(:hidden(_)) { return :complete }
+  var prober = Prober(terms, graph, refused?.graph, @kept.take())
   size = terms.record_size
-  if verdict is none or (size > short_length and not @budget.affords_example(size)) {
-    return :undecided
+  gap: Coverage = match @judge(
+    edit prober,
+    terms,
+    terms.cases.size,
+    own,
+    @budget.share(parts),
+    refused,
+  ) {
+    some(:hidden(_)) => :complete
+    some(:wins) => if size <= short_length or @budget.affords_example(size) {
+      :unhandled(prober.record[..size])
+    } else {
+      :undecided
+    }
+    none => :undecided
   }
 
-  var example = prober.into_record()
-  example.truncate(size)
-  :unhandled(example)
+  @kept = prober.into_kept()
+  gap
 }
 
 fn has_tags(layout: Layout) -> Bool {

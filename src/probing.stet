@@ -5,9 +5,9 @@
 // case wins that record, the winner's part of the box is cut away, and the pieces that are left are
 // tried in the same way. Pieces can multiply, so it gives up after a while.
 //
-// The record is kept from one case to the next, and a value only changes if the box leaves it out.
-// One that has just won gets past all the cases before that one, however many or large they are, so
-// a plain case takes few probes.
+// There are two records to start from, and either can be far quicker, so they share the work. One
+// is all zeros. The other is kept from one case to the next. Once that has won, it's past all the
+// cases before the winner, however many or large they are, so a plain case takes few probes.
 
 import random
 import ./budget { Budget }
@@ -17,11 +17,17 @@ import ./section { Section }
 import ./terms { Range, Terms, Test, joined, many_tests, reaching }
 import ./word { Word, word_size }
 
-// How many records are tried for each case.
+// How many records are tried for each case, from each start.
 pub const most_probes = 2000
 
-// An example is easier to read if its values are low, so the coverage's first probes take those.
+// An example is easier to read if its values are low, so the first probes from zeros take those.
 const low_probes = 32
+
+// In choosing a start, a step that settled nothing counts as this many.
+const waste_factor = 8
+
+// Zeros meet fewer cases that have no part in hiding one, so they're tried first for this long.
+const head_start = 500_000
 
 // A set with more ranges than this is sorted before it's searched.
 const short_set = 16
@@ -37,6 +43,9 @@ pub type Prober {
   refused: read Graph?,  // Its terms beat every case, and are never blamed.
   box: List<Range>,
   pub readonly record: List<u8>,
+  other_record: List<u8>,
+  start: Start = :zeros,               // Which of the two `record` is.
+  effort: [Int; 2] = [0, head_start],  // What each start has cost so far.
   trail: List<Narrowing> = [],
   keeps_record: Bool = false,  // Whether the record stays where the trail has taken it.
   last_winner: u32? = none,
@@ -46,8 +55,11 @@ pub type Prober {
   rng: random.Rng = random.new(0),
   probes: Int = 0,
   probes_left: Int = 0,
+  low_until: Int = 0,  // The probe from which new values are random.
   case: Size = 0,
 }
+
+type Start = zeros | kept
 
 // What a scalar's range and value were before it was narrowed.
 type Narrowing { scalar: u32, side: Range, value: u64 }
@@ -58,30 +70,67 @@ type Finding =
   | covered_by(u32)  // One term covers the whole box.
   | unsure
 
-pub fn Prober.new(terms: Terms, graph: Graph, refused: read Graph? = none) -> Prober {
+// `kept` is an earlier prober's, for the same cases.
+pub fn Prober.new(
+  terms: Terms,
+  graph: Graph,
+  refused: read Graph? = none,
+  take kept: List<u8>? = none,
+) -> Prober {
   box = terms.scalars.map(scalar => Range { low: 0, high: scalar.word.largest_value() })
-  record = List.filled(max(graph.record_size, word_size), u8(0))
-  Prober { terms, graph, refused, box, record }
+  size = max(graph.record_size, word_size)
+  other_record = kept else scrambled(terms, size)
+  Prober { terms, graph, refused, box, record: List.filled(size, u8(0)), other_record }
 }
-
-// Goes on from another prober's record, if the budget can pay to copy it.
-pub fn Prober.resume(edit self, record: [u8]) {
-  @reopen()
-  if @budget.affords_example(record.size) { @record.copy_from(record) }
-}
-
-pub fn Prober.into_record(take self) -> List<u8> { take @record }
 
 // Cases often ask for zeros, so a random record starts clear of more of them.
-pub fn Prober.scramble(edit self) {
-  for scalar in @terms.scalars {
-    scalar.word.store(edit @record, @rng.next() & scalar.word.largest_value())
+fn scrambled(terms: Terms, size: Size) -> List<u8> {
+  var record = List.filled(size, u8(0)), rng = random.new(1)
+  for scalar in terms.scalars {
+    scalar.word.store(edit record, rng.next() & scalar.word.largest_value())
   }
+
+  record
+}
+
+pub fn Prober.into_kept(take self) -> List<u8> {
+  @start_from(:kept)
+  take @record
+}
+
+fn Prober.start_from(edit self, start: Start) {
+  @reopen()
+  if replace(edit @start, start) != start { swap(edit @record, edit @other_record) }
 }
 
 // Judges some terms as if they were a case at this position. Returns none if it can't tell.
 pub fn Prober.judge(edit self, case: Size, terms: Section, probes: Int) -> Verdict? {
-  (@case, @probes, @probes_left) = (case, 0, probes)
+  (@case, @probes) = (case, 0)
+  prefers_zeros = @is_for_coverage() or @effort[Int(Start.zeros)] <= @effort[Int(Start.kept)]
+  (first, second) = if prefers_zeros {
+    (Start.zeros, Start.kept)
+  } else {
+    (Start.kept, Start.zeros)
+  }
+
+  limit = @budget.limit
+  @budget.limit = @budget.share(2)
+  verdict = @judge_from(first, terms, probes)
+  @budget.limit = limit
+  verdict else @judge_from(second, terms, probes)
+}
+
+fn Prober.judge_from(edit self, start: Start, terms: Section, probes: Int) -> Verdict? {
+  @start_from(start)
+  (@probes_left, @low_until) = (probes, if start is :zeros { @probes + low_probes } else { 0 })
+  spent_before = @budget.spent
+  verdict = @try_terms(terms)
+  @effort[Int(start)] += (@budget.spent - spent_before)
+    * if verdict is none { waste_factor } else { 1 }
+  verdict
+}
+
+fn Prober.try_terms(edit self, terms: Section) -> Verdict? {
   @blamed.clear()
   var is_sure = true
   for term in terms.start..terms.end {
@@ -91,7 +140,7 @@ pub fn Prober.judge(edit self, case: Size, terms: Section, probes: Int) -> Verdi
     finding = @try_term(tests)
 
     // A record that kept a long term's values would take every later walk through that term.
-    @keeps_record = finding is :won | :unsure and tests.size() <= many_tests
+    @keeps_record = @start is :kept and finding is :won | :unsure and tests.size() <= many_tests
     if finding is :won {
       if @keeps_record { @last_winner = term }
       return :wins
@@ -102,7 +151,7 @@ pub fn Prober.judge(edit self, case: Size, terms: Section, probes: Int) -> Verdi
 
   if not is_sure { return none }
   var cases = @blamed.map(term => Size(@terms.terms[term].case))
-  cases.retain(blamed => blamed < case)
+  cases.retain(blamed => blamed < @case)
   cases.sort()
   cases.dedup()
   :hidden(cases)
@@ -110,8 +159,7 @@ pub fn Prober.judge(edit self, case: Size, terms: Section, probes: Int) -> Verdi
 
 // Takes the values that a search found, and pays for the walk that will check them.
 pub fn Prober.adopt(edit self, values: [(Word, u64)], edit budget: Budget) {
-  @reopen()
-  if @is_for_coverage() { @record = List.filled(@record.size, u8(0)) }
+  @start_from(if @is_for_coverage() { :zeros } else { :kept })
   for (word, value) in values { word.store(edit @record, value) }
   budget.spend(walk(@graph, @record).1)
 }
@@ -227,7 +275,10 @@ fn Prober.earlier_winner(edit self) -> u32? {
   }
 
   // The last winner often still holds, and that's quicker to see than by a walk.
-  if @last_winner.take() is some(term) and @terms.terms[term].case < @case and @holds(term) {
+  if @start is :kept
+      and @last_winner.take() is some(term)
+      and @terms.terms[term].case < @case
+      and @holds(term) {
     return term
   }
 
@@ -360,7 +411,7 @@ fn Prober.narrow(edit self, scalar: u32, side: Range) {
 
 // A random value is seldom one that a case asks for, and it gets past half of a list of tiers.
 fn Prober.value_from(edit self, side: Range) -> u64 {
-  if side.is_constant() or (@is_for_coverage() and @probes < low_probes) { return side.low }
+  if side.is_constant() or @probes < @low_until { return side.low }
   side.low + @rng.next() % (side.high - side.low).saturating_add(1)
 }
 

@@ -60,18 +60,18 @@ test "a tier takes few probes, however many come before it" (
   var prober = Prober(terms, graph), probes = 0
   for case, own in terms.cases {
     expect prober.judge(case, own, most_probes) is some(:wins)
-    probes += most_probes - prober.probes_left
+    probes += prober.probes
   }
 
   expect probes <= 100 * cases.size
 }
 
 test "a case on a field of its own takes about one walk" {
-  cases = List.filled_by(500, i => field("f{i}", :equals(1)))
-  (terms, graph) = built(byte_fields(500), cases)
+  cases = List.filled_by(1000, i => field("f{i}", :equals(1)))
+  (terms, graph) = built(byte_fields(1000), cases)
   var prober = Prober(terms, graph)
   for case, own in terms.cases { expect prober.judge(case, own, most_probes) is some(:wins) }
-  expect prober.budget.spent <= 550 * walk(graph, prober.record).1
+  expect prober.budget.spent <= 1100 * walk(graph, prober.record).1
 }
 
 test "a probe's walk finds the winner that a run's does" (seed: Int, widths: Widths) {

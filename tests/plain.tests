@@ -3,6 +3,7 @@
 
 import random
 import rawmatch { Alternative, Integer, Layout, Matcher, Pattern, Union, compile, usual_steps }
+import /bench/dispatcher/traffic { flag }
 import /bench/stress/lists { either, pigeonholes }
 import ./protocols { big }
 import ./samples { byte_fields, field, in_order, side_by_side }
@@ -72,4 +73,21 @@ test "cases that each test their own field are all judged" (seed: Int, place: Pl
   matcher = place.compile(byte_fields(cases.size), cases, usual_steps / 50)
   expect matcher.undecided_cases.size == 0 and matcher.dead_cases == []
   expect matcher.coverage is :unhandled(_)
+}
+
+// These are as hard as SAT from most records, but each case wins the one that has only its own
+// flags.
+test "cases that win with zeros in every other field are all judged" (seed: Int) {
+  var rng = random.new(seed), cases = List<Pattern>(), pairs = Set<List<Text>>()
+  names = List.filled_by(60, i => "f{i}")
+  for _ in 0..700 {
+    chosen = rng.sample(names, 4)
+    if pairs.add(chosen[..2].sorted()) {
+      wanted = List.filled_by(4, i => (copy chosen[i], Pattern.equals(1 - i / 2)))
+      cases.push(:fields(rng.sample(wanted, 4)))
+    }
+  }
+
+  matcher = compile(side_by_side(List.filled(60, flag(0))), cases, limit: :steps(usual_steps / 50))
+  expect matcher.undecided_cases.size == 0 and matcher.dead_cases == []
 }
