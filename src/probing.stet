@@ -20,6 +20,9 @@ import ./word { Word, word_size }
 // How many records are tried for each case, from each start.
 pub const most_probes = 2000
 
+// How many ways are tried to pick an option from each of a term's choices.
+const options_tried = 16
+
 // An example is easier to read if its values are low, so the first probes from zeros take those.
 const low_probes = 32
 
@@ -190,7 +193,7 @@ fn Prober.try_term(edit self, tests: Section) -> Finding {
     if ranges.is_empty() { return :covered }
   }
 
-  if has_choices { @try_first_options(tests) } else { @try_boxes(sets, 0) }
+  if has_choices { @try_some_options(tests) } else { @try_boxes(sets, 0) }
 }
 
 // Tries the box for each way to pick one range from each of the sets, from `next` on. Each box
@@ -210,27 +213,36 @@ fn Prober.try_boxes(edit self, sets: Map<u32, List<Range>>, next: Size) -> Findi
   :covered
 }
 
-// Only one option of each choice is tried, so this can't show that a term is hidden.
-fn Prober.try_first_options(edit self, tests: Section) -> Finding {
-  if @confine_to_first_options(tests) and @probe() is :won { :won } else { :unsure }
+// Only a few options of each choice are tried, so this can't show that a term is hidden.
+fn Prober.try_some_options(edit self, tests: Section) -> Finding {
+  mark = @trail.size
+  for skipped in 0..options_tried {
+    @widen(mark)
+    if not @confine_to_options(tests, skipped) { continue }
+    finding = @probe()
+    if finding is :won | :unsure { return finding }
+  }
+
+  :unsure
 }
 
-fn Prober.confine_to_first_options(edit self, tests: Section) -> Bool {
+fn Prober.confine_to_options(edit self, tests: Section, skipped: Size) -> Bool {
   for i in tests.start..tests.end {
     // allow(may-not-terminate): a choice only refers to earlier terms
-    if not @confine_to_first_option(@terms.tests[i]) { return false }
+    if not @confine_to_option(@terms.tests[i], skipped) { return false }
   }
 
   true
 }
 
-// Takes the first of a test's ranges or terms that the box has room for.
-fn Prober.confine_to_first_option(edit self, test: Test) -> Bool {
-  mark = @trail.size
-  for option in test.options.start..test.options.end {
+// Skips some of a test's ranges or terms, and takes the next that the box has room for.
+fn Prober.confine_to_option(edit self, test: Test, skipped: Size) -> Bool {
+  (mark, count) = (@trail.size, test.options.size())
+  for i in 0..count {
     if @budget.is_spent() { return false }
+    option = test.options.start + (skipped + i) % count
     has_room = if test.kind is :choice {
-      @confine_to_first_options(@terms.terms[option].tests)
+      @confine_to_options(@terms.terms[option].tests, skipped)
     } else {
       @confine(test.scalar, @terms.ranges[option])
     }

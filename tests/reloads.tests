@@ -67,3 +67,15 @@ test "a subscription needs one of its own topics and one of its own keys" {
     expect winner(matcher, publication(topic, other.keys[rng.below(count)])) is none
   }
 }
+
+test "subscriptions that share their first topic and key are judged without a search" {
+  var rng = random.new(1)
+  common = Subscription(edit rng, 1)
+  rules = lists.topics_and_keys(List.filled_by(500, _ => {
+    own = Subscription(edit rng, 9)
+    Subscription { topics: common.topics + own.topics, keys: common.keys + own.keys }
+  }))
+
+  matcher = compile(rules.layout, rules.cases, limit: :steps(rawmatch.usual_steps / 50))
+  expect matcher.dead_cases == [] and matcher.undecided_cases == []
+}
