@@ -42,10 +42,13 @@ pub fn Budget.affords_example(edit self, size: Int) -> Bool { @affords(size / by
 // Pays for memory that isn't given back.
 pub fn Budget.keep(edit self, bytes: Int) { @spend(steps_per_byte * bytes) }
 
-// Pays for memory that's given back later, if so much hasn't been held before.
-pub fn Budget.hold(edit self, bytes: Int) {
+// Pays for memory that's given back later, if so much hasn't been held before. Like `affords`, it
+// says whether there was enough left.
+pub fn Budget.hold(edit self, bytes: Int) -> Bool {
+  if not @affords(steps_per_byte * max(@held + bytes - @most_held, 0)) { return false }
   @held += bytes
-  if @held > @most_held { @keep(@held - replace(edit @most_held, @held)) }
+  @most_held = max(@most_held, @held)
+  true
 }
 
 // Gives back all but this many bytes.

@@ -83,7 +83,7 @@ fn avoid(
     if not parts.all(part => conditions.affords_pass(part)) { return :covered([]) }
     is_own_part = sources.map(index => is_own[index])
     held = conditions.budget.held
-    conditions.budget.hold(1000 + 100 * parts.size)
+    if not conditions.budget.hold(1000 + 100 * parts.size) { return :covered([]) }
 
     // allow(may-not-terminate): each level leaves fewer checks
     finding = explore(edit conditions, parts, is_own_part, edit dead_ends)
@@ -234,7 +234,7 @@ fn try_values(
       left = sweep.remainders.map(each => Remainder { ..each, index: waiting[each.index] })
       conditions.budget.spend(3 * left.size)
       if not options.has(left) {
-        conditions.budget.hold(100 + 16 * left.size)
+        if not conditions.budget.hold(100 + 16 * left.size) { return :covered([]) }
         options[left] = sweep.low
       }
     }

@@ -156,3 +156,12 @@ test "a search that's short of steps gives up, and never gives another answer" (
     expect limited.budget.spent <= limit + 20_000
   }
 }
+
+test "a search doesn't overspend on memory that its share can't pay for" {
+  var conditions = Conditions.new()
+  scalar = Scalar { word: covering(8, 0, 8, :little, 0xffff), depth: 0 }
+  listed =
+    List.filled_by(10_000, n => conditions.check(Check { scalar, low: u64(n), high: u64(n) }))
+  conditions.budget.renew(200_000)
+  expect avoid_all(edit conditions, listed) is none and conditions.budget.spent <= 220_000
+}
