@@ -117,10 +117,17 @@ pub fn Prober.judge(edit self, case: Size, terms: Section, probes: Int) -> Verdi
   }
 
   limit = @budget.limit
-  @budget.limit = @budget.share(2)
-  verdict = @judge_from(first, terms, probes)
+  @budget.limit = @budget.share(2).map(half => @budget.spent + half)
+  var verdict = @judge_from(first, terms, probes)
   @budget.limit = limit
-  verdict else @judge_from(second, terms, probes)
+
+  // The coverage has no later round in which the kept record could get past thousands of options.
+  more = if @is_for_coverage() { min(@box.size, @terms.terms.size) / most_probes } else { 0 }
+  for _ in 0..=more {
+    if verdict is none { verdict = @judge_from(second, terms, probes) }
+  }
+
+  verdict
 }
 
 fn Prober.judge_from(edit self, start: Start, terms: Section, probes: Int) -> Verdict? {

@@ -91,3 +91,8 @@ test "cases that win with zeros in every other field are all judged" (seed: Int)
   matcher = compile(side_by_side(List.filled(60, flag(0))), cases, limit: :steps(usual_steps / 50))
   expect matcher.undecided_cases.size == 0 and matcher.dead_cases == []
 }
+
+test "the one record that thousands of options leave is found" {
+  case: Pattern = :one_of(List.filled_by(3000, i => field("f{i}", :between(0, 254))))
+  expect compile(byte_fields(3000), [case]).coverage == :unhandled(List.filled(3000, u8(255)))
+}
