@@ -1,7 +1,7 @@
 # Notes
 
 ## Open questions
-- Should "the same as the sample" ever mean byte for byte? That would let padding decide a match, against rule 2, so for now only the part's active fields are compared. A caller who wants every byte to count can describe the part as plain bytes.
+- Is a case still "plain", for rule 15, if it only wins a record in which some 10,000 fields each have one of a few values? That happens after one case with an option for nearly every value of each field. For now such a list counts as hard, and may be left undecided. With 6,000 fields it's decided.
 
 ## Rules that must always hold
 1. The first pattern that matches wins, exactly as if the patterns were tried in order.
@@ -17,6 +17,8 @@
 11. The reports count only the records that a run accepts. An example is one of those, with no bytes to spare.
 12. A run allocates nothing, and takes no longer for longer counted bytes.
 13. A part's captured bytes, given back as its sample, match the record that they came from, wherever a sample suits that part.
+14. The limit bounds the work of the reports, whatever the layout and the cases. Only the graph, a few passes over the list and the memory of a long example are outside it.
+15. Under the default limit, one large or hard case doesn't keep plain ones from being judged.
 
 ## Other rules
 - Only a sequence varies in length. Any other layout has one size, as a C struct or union does. There are no pointers.
@@ -27,9 +29,10 @@
 - A sequence's active parts are taken in order, whatever the cases ask about, and the first that's malformed or doesn't fit decides the failure.
 - An example only has counted bytes of over 64 KB if every example of its kind has some that are at least half as long.
 - A tag that the layout doesn't list isn't an error. It matches no named alternative, and does match a pattern that doesn't ask about it, or a sample with that tag. So a catch-all after every alternative can still win, and isn't reported.
+- A sample is never compared byte for byte. A caller who wants every byte to count can describe the part as plain bytes.
 - A union whose tag isn't listed has no active contents, so a sample of one asks only for that tag.
 - "Alternatives" in the spec means both the arms of a tagged union and a choice between patterns.
-- Under the default limit, a hard case doesn't keep plain ones after it from being judged. The benchmarks' lists, tiers, and repeated cases with long choices are fully decided.
+- Under the default limit, the benchmarks' lists, tiers, cases that each test their own field, and repeated cases with long choices are fully decided.
 - Bytes past a record's end are ignored. A record that's shorter than a fixed layout is refused, even if its active alternative would fit.
 - Fields that can be active together may share a byte but not a bit. An alternative may have its union's tag in its padding.
 - A union needs at least one alternative, and names and tags can't repeat within one record, sequence or union.

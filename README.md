@@ -200,9 +200,11 @@ Exact reports are as hard as SAT. A few hundred overlapping cases that cover nea
 quick = rawmatch.compile(layout, cases, limit: :steps(rawmatch.usual_steps / 100))
 ```
 
-The limit counts work and not time, so the same layout, cases and limit always give the same reports. The steps are shared out evenly among the cases that need them, and a quarter are kept for the coverage. Building the graph isn't counted, and nor are a few passes over the list.
+The limit counts work and not time, so the same layout, cases and limit always give the same reports. The steps are shared out evenly among the cases that need them, and a quarter are kept for the coverage. So a large or hard case can't use up a plain one's steps.
 
-A sequence's example is only long if it has to be, and that's the one exception to these bounds on memory. A step then pays for eight of its bytes, so the default allows about 4 GB, and leaves the coverage undecided beyond that.
+Building the graph isn't counted, and nor are a few passes over the list and its layout. Those grow with the patterns, so a sample of 16 MB takes a second or two under any limit. Judging a case takes at least one run, so a list that's slow to run is slow to judge. Bytes that nothing tests only matter to the example.
+
+A long example is the one exception to these bounds on memory. A fixed layout's is a whole record, and a sequence's is only long if it has to be. Above 64 KB, a step pays for eight of its bytes, and can take 20 ns. So the default allows about 4 GB, and leaves the coverage undecided beyond that. A sequence pays in the same way for its fixed parts and its longest prefixes or samples.
 
 **With `:unlimited`, such an example can use up the memory.** It's made whatever its size, and a 64-bit length can call for far more than any machine has. If your counted bytes can be that long, give a number of steps instead.
 
@@ -217,7 +219,11 @@ Each case is turned into a few *terms*, which are lists of tests that all have t
 | A switch | Many terms that test only one field | Looks the value up, which gives the winner. |
 | A sieve | Up to 1,024 terms that overlap | Looks up each field once, for a bitmap of the terms that it suits, and takes the first that's in them all. Flags in one byte share a lookup. |
 
-Longer lists are split by a field's values. Cases that would multiply the graph are searched in groups, and the lowest match is kept. The reports come from running chosen records through the graph, and from a full search where that doesn't settle it. Both count their steps.
+Longer lists are split by a field's values. Cases that would multiply the graph are searched in groups, and the lowest match is kept. A term with a very long sample gets a step of its own.
+
+A case whose `one_of`s have more than 64 combinations, or would copy a large part to each, keeps them as choices inside one term. Such cases are *screened*. A sieve holds the values that each allows a few fields, whichever options match, and leads to the first case that's worth trying.
+
+The reports come from running chosen records through the graph, and from a full search where that doesn't settle it. Both count their steps.
 
 A sequence is restated as a *view* of fixed size, with room for only as many counted bytes as the longest prefix or sample tests. The graph and the reports work on that. A run goes through the record's lengths and tags once, to find where its parts start, and the graph then loads from the record itself.
 
@@ -244,18 +250,29 @@ These are for 600 cases on 64-byte messages that are read in order, from `stet b
 
 All are from one x86-64 core with AVX-512. With only AVX2, the dispatcher is about a tenth slower. Compiling has since gained the checks below, and takes about a sixth longer than shown.
 
-Two shapes are slow to run. A sieve looks up its fields even if its first case wins, so 2,000 cases that each test their own field take 2.5 to 7 µs. And cases whose `one_of`s span several fields may be tried one after another, which took 5 µs for 300 of them. That happens if they have more than 64 combinations, or if a large part would be copied to each.
+bench/reloads has 500 subscriptions, each with a choice of topics and a choice of keys of about 40 bytes. On a machine that's about half as fast, a record takes under 1 µs with 8 or 9 samples in each choice, and 2 µs with 20. With 100, it takes 3 to 4 µs.
 
-A long set of values, such as a case's senders, is the exception. If many cases have one beside a choice, it's copied to each option, up to about six million copied constants for the whole list, or a quarter as many ranges. That takes a few hundred MB. So 500 cases with 500 senders each run fast with 20 kinds of message each, but are tried one after another with 40.
+These shapes are still slow to run. The last four times are from that slower machine.
+
+| Shape | Why | A record |
+|-|-|-|
+| Cases that each test their own field | A sieve looks up its fields even if its first case wins. | 2.5 to 7 µs for 2,000 |
+| Cases that keep their choices, where the options test different fields, or between them allow nearly every value | A screen can't tell them apart, so they're tried one after another. | 5 µs for 300 |
+| The same, where the options only differ inside their own alternatives, as samples of a union do | A screen can't look there until the tag is known. | 11 µs for 500, with two choices of 20 |
+| Thousands of screened cases | One screen holds at most 1,024. | 6 to 10 µs for 5,000 subscriptions |
+| Cases that test many independent tags | They're searched in many groups. | 4 to 10 µs for 500, on 20 or 30 unions |
+| Long samples | A sample's words are all compared before it wins. | 5 µs for those subscriptions with 20 samples of 200 bytes, and 20 µs among 1,000 of 4 KB |
+
+If many cases have a long set of values beside a choice, such as their senders, it's copied to each option, up to about six million copied constants for the whole list, or a quarter as many ranges. That takes a few hundred MB. Beyond that the cases are screened, but a screen leaves out a field for which a case has over 1,024 values. So 500 cases with 40 kinds of message each run fast with 500 senders each, but are tried one after another with 2,000.
 
 bench/stress compiles hard and large lists with the usual limit, and test/stress.sh runs it on each shape. These are from a machine that's about half as fast, and the memory includes the patterns.
 
 | Cases | Compiling | Memory | Undecided |
 |-|-:|-:|-|
 | 562 that leave no room for a catch-all, by the pigeonhole principle | 0.5 s | 50 MB | The catch-all |
-| 640, each with an upper or lower limit on five of ten fields | 0.9 s | 10 MB | A fifth |
+| 640, each with an upper or lower limit on five of ten fields | 1.2 s | 14 MB | A seventh |
 | 880, each with three choices among such limits | 1.5 s | 85 MB | Most |
-| 880 that each test three flags | 0.8 s | 20 MB | Three fifths |
+| 880 that each test three flags | 0.8 s | 20 MB | Half |
 | 10,000 ranges that start at 0, and end higher and higher | 10 ms | 3 MB | None |
 | 500, each with 500 senders and five kinds of message | 0.1 s | 65 MB | None |
 | 500, each with 1,000 hosts and a port at either end | 0.4 s | 135 MB | None |
@@ -308,13 +325,13 @@ Most of these are compared with a plain model that reads a bit at a time, on ran
 - A case that's reported dead can never win, and the cases in `hidden_by` do hide it.
 - `:complete` means that every record is handled, and `:unknown_tags_only` that every record with listed tags is. These and the dead cases are tested on small layouts, by trying every value of their fields.
 - A limit only turns verdicts into undecided, the undecided cases are in order, and captures don't depend on it.
-- The reports keep to their time and memory. That's only tested on the lists in test/stress.sh, and REVIEWS.md has others on which they take minutes despite the limit.
-- The reports are the same each time, and judge plain cases that come after hard ones.
+- The reports keep to their time and memory. That's tested on the lists in test/stress.sh. Their time is also tested beside long samples and large fields in test/reloads.sh, and their steps on random lists with long sets.
+- The reports are the same each time, and judge plain cases that come after large or hard ones.
 - `compile` accepts what's valid, and refuses the rest with the right error.
 - No step on the way to the winner depends on padding or an inactive alternative.
 - src/meaning.stet agrees with the model, which shares no code with it.
 - The graph stays small, and a large part of a pattern is built only a few times.
-- A run takes a few steps when many cases have long sets of values beside a choice.
+- A run takes a few steps when many cases have long sets of values beside a choice, or several choices of samples.
 - A case that repeats, narrows or widens another's long choices is judged in good time.
 - Ranges that rise, fall, spread or slide in tiers take few probes each.
 - The built vector code gives the same answers with and without AVX-512 (test/dispatcher.sh).
