@@ -202,7 +202,7 @@ quick = rawmatch.compile(layout, cases, limit: :steps(rawmatch.usual_steps / 100
 
 The limit counts work and not time, so the same layout, cases and limit always give the same reports. The steps are shared out evenly among the cases that need them, and a quarter are kept for the coverage. So a large or hard case can't use up a plain one's steps.
 
-Building the graph isn't counted, and nor are a few passes over the list and its layout. Those grow with the patterns, so a sample of 16 MB takes a second or two under any limit. Judging a case takes at least one run, so a list that's slow to run is slow to judge. Bytes that nothing tests only matter to the example.
+Building the graph isn't counted, and nor are a few passes over the list and its layout. Those grow with the patterns, so a sample of 16 MB takes a second or two under any limit. Judging a case takes at least one run, so a list that's slow to run is slow to judge. Bytes that nothing tests only cost the reports anything in an example.
 
 A long example is the one exception to these bounds on memory. A fixed layout's is a whole record, and a sequence's is only long if it has to be. Above 64 KB, a step pays for eight of its bytes, and can take 20 ns. So the default allows about 4 GB, and leaves the coverage undecided beyond that. A sequence pays in the same way for its fixed parts and its longest prefixes or samples.
 
@@ -252,7 +252,7 @@ All are from one x86-64 core with AVX-512. With only AVX2, the dispatcher is abo
 
 bench/reloads has 500 subscriptions, each with a choice of topics and a choice of keys of about 40 bytes. On a machine that's about half as fast, a record takes under 1 µs with 8 or 9 samples in each choice, and 2 µs with 20. With 100, it takes 3 to 4 µs.
 
-These shapes are still slow to run. The last four times are from that slower machine.
+These shapes are still slow to run. The times for samples are from that slower machine.
 
 | Shape | Why | A record |
 |-|-|-|
