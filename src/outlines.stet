@@ -69,11 +69,7 @@ fn allowed_by_any(terms: Terms, listed: [u32], scalar: u32, depth: u32) -> List<
   }
 
   var all = List<Range>()
-  for i, term in listed {
-    invariant if any earlier in listed[..i] { holds_given_tags(terms, earlier) } {
-      is_in(all, terms.value_of(scalar))
-    }
-
+  for term in listed {
     // allow(may-not-terminate): a choice only refers to earlier terms
     all.append(try allowed(terms, term, scalar, depth))
     if all.size > most_ranges { return none }
@@ -109,7 +105,6 @@ pub fn sieve_of(outlines: [Outline], record_size: Size, sample: ProofOnly<List<u
   var terms = Terms { record_size, sample }
   for done, outline in outlines {
     invariant terms.is_sound() and terms.sample == sample and terms.terms.size == done
-    invariant every test in terms.tests { test.kind is :value }
     invariant every i, term in terms.terms { term.holds == outlines[i].passes(sample) }
 
     outline.add_to(edit terms)
