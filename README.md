@@ -117,6 +117,8 @@ A run takes the active parts in order, whatever the cases ask about, and the fir
 
 **A selected union whose tag isn't listed counts as empty.** That isn't an error, but the layout can't know how long such contents really are. So the parts after it, the record's size, and the start of the next message are only right if there are none. If unknown kinds can have contents, stop at one, or frame your messages by a length of their own.
 
+**An optional part needs an empty arm for each other known kind.** Suppose that a kind selects both a request, whose only arm has tag 1, and a reply, whose only arm has tag 2. Then every record has a tag that one of them doesn't list. If you forget to handle replies, the coverage is `:unknown_tags_only`, which hides the missing handler. Give the request an empty arm for tag 2 and the reply one for tag 1, and it's `:unhandled`, with a reply as the example.
+
 The reports count only the records that a run accepts, and know that a count or a tag is also a field. So a case that only malformed records could match is dead. An example is an accepted record with no bytes to spare.
 
 ## Patterns
@@ -169,7 +171,7 @@ abc goes to case 1
 | Counted bytes | They have to be just as long as the sample. One above their greatest length is a bad pattern, and one of any other length that they can't have matches nothing. |
 | A sequence or a selected union | It's a bad pattern. Use samples for its parts or arms. |
 
-**Only active fields are compared.** Padding, inactive alternatives and the bits around a bit field may differ, so two samples that differ only there are the same case. If a union's tag isn't listed, only that tag is compared. A sample runs as fast as its fields would if they were written out.
+**Only active fields are compared.** Padding, inactive alternatives and the bits around a bit field may differ, so two samples that differ only there are the same case. If a union's tag isn't listed, only that tag is compared. If you want every byte to count, describe the part as plain bytes. A sample runs as fast as its fields would if they were written out.
 
 ## Calls
 | Call | What it gives |
@@ -279,7 +281,11 @@ bench/stress compiles hard and large lists with the usual limit, and test/stress
 | 800, each with prefixes for three counted parts of up to 1 GB | 1 ms | 2 MB | None |
 | 10,000, each with a sample for a key of three fields | 14 ms | 7 MB | None |
 
-The limit is only on the reports, and a large enough list can still make a large graph. If strangers write the patterns, call `compile` with `tasks.isolated`, and limit both its time and its memory.
+The limit is only on the reports, and a large enough list can still make a large graph. Two shapes with many unions are costly under any limit:
+- A case that tests tens of thousands of unions can run out of stack. A sample of 80,000 unions compiles, and one of 90,000 doesn't.
+- Cases that each test their own union need memory by the square of their number. That's 0.8 GB for 5,000, and 3.3 GB for 10,000.
+
+If strangers write the patterns, call `compile` with `tasks.isolated`, and limit both its time and its memory.
 
 ## What's proved
 src/meaning.stet says what it means for a record of fixed size to match a pattern, in terms of its bytes alone. The claims are in rawmatch.stet and proved.stet, and those just about samples are in src/proofs/meaning.stet. For every fixed layout and list of cases that `compile` accepts, every limit on the reports, and every record:
