@@ -1,13 +1,14 @@
 import random
-import ./bench/reloads/lists { any_sample }
 import ./src/graph { Step }
 import ./src/lookup { Lookup }
 import ./src/readable { Flat, Readable }
 import ./src/word { Load }
+import ./support/shorthand {
+  any_sample, byte_fields, field, in_order, short_strings, side_by_side, with_lengths,
+}
 import ./tests/generator { Generator, Widths }
 import ./tests/model
-import ./tests/protocols { big, counted_by }
-import ./tests/samples { body, byte_fields, field, in_order, message, side_by_side, tagged_byte }
+import ./tests/samples { body, message, tagged_byte }
 import ./tests/surroundings { LargePart, Surrounding }
 
 // Returns all that a step's result can depend on.
@@ -212,11 +213,8 @@ test "a run takes few steps, however many samples are in a case's choices" (
     List.filled_by(rng.between(fewest, 14), _ => likeness.sample(edit rng, is_counted))
   }))
 
-  counted: Layout = :sequence(List.filled_by(width, i => i).flat_map(i => {
-    [Part("n{i}", big(1)), Part("f{i}", counted_by("n{i}", 255))]
-  }))
-
-  layout = if is_counted { counted } else { side_by_side(List.filled(width, Layout.bytes(20))) }
+  fixed = side_by_side(List.filled(width, Layout.bytes(20)))
+  layout = if is_counted { short_strings(width) } else { fixed }
   cases = wanted.map(choices => in_order(choices.map(samples => any_sample(samples))))
   matcher = compile(layout, cases, limit: :no_reports)
   for _ in 0..40 {
@@ -228,12 +226,7 @@ test "a run takes few steps, however many samples are in a case's choices" (
       part
     })
 
-    var record = List<u8>()
-    for part in parts {
-      if is_counted { record.push(u8(part.size)) }
-      record.extend(part)
-    }
-
+    record = if is_counted { with_lengths(parts) } else { parts.flat_map(part => part) }
     first =
       wanted.find_where(own => List.filled_by(width, i => own[i].has(parts[i])).all(has => has))
     expect matcher.run(record)?.case == first

@@ -1,7 +1,7 @@
+import /support/shorthand { byte_fields }
 import /tests/flat
 import /tests/generator { Generator }
 import /tests/model
-import /tests/samples { byte_fields }
 import ./lowering { lower }
 import ./pattern { Pattern }
 import ./readable { Flat }

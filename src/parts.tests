@@ -1,4 +1,5 @@
-import /tests/samples { byte_fields, message }
+import /support/shorthand { byte_fields }
+import /tests/samples { message }
 
 test "offsets and depths add up through records and unions" {
   layout = message()

@@ -1,6 +1,7 @@
 import random
+import /support/shorthand { byte_fields, field, side_by_side }
 import /tests/generator { Generator, Widths }
-import /tests/samples { byte_fields, field, side_by_side, tagged_byte }
+import /tests/samples { tagged_byte }
 import ./builder { build_all }
 import ./captures { gather }
 import ./layout { Integer, Layout }

@@ -1,6 +1,7 @@
+import /support/shorthand { big, counted_by }
 import /tests/generator { Generator, Widths }
 import /tests/parsed { Refusal, parse }
-import /tests/protocols { big, counted_by, many_counted, request }
+import /tests/protocols { many_counted, request }
 import /tests/sequencer { record_for, sequence }
 import ./layout { Counted, Layout, Part }
 

@@ -1,4 +1,5 @@
-import /tests/protocols { big, counted_by, many_counted, packet, request, selected_by }
+import /support/shorthand { big, counted_by, selected_by }
+import /tests/protocols { many_counted, packet, request }
 import /tests/samples { message }
 import ./layout { Alternative, Arm, Field, LayoutProblem, Record, Union }
 

@@ -1,11 +1,10 @@
+import /support/shorthand { field, three_blobs }
 import /tests/generator { Generator, Widths }
 import /tests/model
 import /tests/parsed
-import /tests/protocols { packet, publication, three_blobs }
-import /tests/samples { field }
+import /tests/protocols { packet, publication }
 import /tests/sequencer { accepted_records, sequence }
 import ./placement { Placed }
-import ./readable { Readable }
 import ./route { Route }
 
 test "a record's view matches and captures what the record does" (seed: Int, widths: Widths) {

@@ -1,7 +1,8 @@
 import random
 import rawmatch { BadPattern, Field, Pattern, Record, Span, compile }
+import /support/shorthand { byte_fields, field }
 import ./model
-import ./samples { body, byte_fields, field, message }
+import ./samples { body, message }
 
 fn grab(name: Str) -> Pattern { :capture(name, :anything) }
 

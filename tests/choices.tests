@@ -3,12 +3,11 @@
 
 import random
 import rawmatch { Alternative, Bits, Field, Integer, Layout, Pattern, Record, Union, compile }
+import /support/shorthand { flag }
 import ./exact { expect_exact }
 import ./model
 
 const groups = ["g0", "g1", "g2"]
-
-fn flag(low: Size) -> Layout { :integer(Integer { size: 1, bits: Bits { low, count: 1 } }) }
 
 // Each flag has a byte of its own, so that a capture shows which one it is.
 fn three_flags() -> Layout {

@@ -3,8 +3,9 @@
 
 import random
 import rawmatch { Field, Integer, Layout, Pattern, Record, compile }
+import /support/shorthand { byte, byte_fields, field }
 import ./model
-import ./samples { byte, byte_fields, field, tagged_byte, winner }
+import ./samples { tagged_byte, winner }
 
 const short: Layout = :integer(Integer { size: 2 })
 
@@ -14,7 +15,7 @@ fn two_shorts() -> Layout {
 
 fn pair(a: Pattern, b: Pattern) -> Pattern { :fields([("a", a), ("b", b)]) }
 
-fn record_of(a: Int, b: Int) -> List<u8> { concat([u16(a).le_bytes(), u16(b).le_bytes()]) }
+fn bytes_of(a: Int, b: Int) -> List<u8> { concat([u16(a).le_bytes(), u16(b).le_bytes()]) }
 
 test "a catch-all follows every piece of a list that's split" {
   var cases = List.filled_by(1100, i => pair(:equals(i), :equals(i)))
@@ -22,8 +23,8 @@ test "a catch-all follows every piece of a list that's split" {
   matcher = compile(two_shorts(), cases)
   expect matcher.coverage is :complete and matcher.dead_cases == []
   for i in 0..1100 {
-    expect winner(matcher, record_of(i, i)) == i
-    expect winner(matcher, record_of(i, i + 1)) == 1100
+    expect winner(matcher, bytes_of(i, i)) == i
+    expect winner(matcher, bytes_of(i, i + 1)) == 1100
   }
 }
 
@@ -34,7 +35,7 @@ test "a range that spans pieces is in each of them" {
   for b in 0..1100 {
     for a in max(b - 1, 0)..=b + 4 {
       expected: Int? = if b <= a <= b + 3 { b } else if a < 1000 { 1100 } else { none }
-      expect winner(matcher, record_of(a, b)) == expected
+      expect winner(matcher, bytes_of(a, b)) == expected
     }
   }
 }
@@ -45,8 +46,8 @@ test "a catch-all follows a list that can't be split" {
   cases.push(:anything)
   matcher = compile(two_shorts(), cases)
   for i in 0..1100 {
-    expect winner(matcher, record_of(2000 + i, 4000 - i)) == i
-    expect winner(matcher, record_of(2000 + i, 4001 - i)) == 1100
+    expect winner(matcher, bytes_of(2000 + i, 4000 - i)) == i
+    expect winner(matcher, bytes_of(2000 + i, 4001 - i)) == 1100
   }
 }
 

@@ -2,12 +2,9 @@
 
 import random
 import rawmatch { Field, Integer, Pattern, Record, compile }
+import /support/shorthand { byte, byte_fields, field, in_order, side_by_side }
 import ./model
-import ./samples {
-  any_is_one, body, byte, byte_fields, field, in_order, message, side_by_side, tagged_byte, winner,
-}
-
-fn pair(first: Pattern, second: Pattern) -> Pattern { :fields([("f0", first), ("f1", second)]) }
+import ./samples { any_is_one, body, message, tagged_byte, winner }
 
 test "hundreds of constants for one field take one node" {
   matcher = compile(byte_fields(1), List.filled_by(200, n => field("f0", :equals(n))))
@@ -16,8 +13,8 @@ test "hundreds of constants for one field take one node" {
 
 test "a repeated branch is shared" {
   matcher = compile(byte_fields(2), [
-    pair(:one_of([:equals(1), :equals(5), :equals(9)]), :between(10, 20)),
-    pair(:equals(3), :anything),
+    in_order([:one_of([:equals(1), :equals(5), :equals(9)]), :between(10, 20)]),
+    in_order([:equals(3), :anything]),
   ])
 
   expect matcher.node_count() == 2
@@ -25,7 +22,7 @@ test "a repeated branch is shared" {
 
 test "a test that decides nothing is left out" {
   halves: Pattern = :one_of([:between(0, 99), :between(100, 255)])
-  expect compile(byte_fields(2), [pair(halves, :between(0, 255))]).node_count() == 0
+  expect compile(byte_fields(2), [in_order([halves, :between(0, 255)])]).node_count() == 0
 }
 
 test "a tag is checked apart from its contents" {
@@ -60,7 +57,7 @@ test "one word can span padding and both byte orders" {
 }
 
 test "cases that differ in two fields look each up once" {
-  cases = List.filled_by(300, n => pair(:equals(n / 20), :equals(n % 20)))
+  cases = List.filled_by(300, n => in_order([:equals(n / 20), :equals(n % 20)]))
   matcher = compile(byte_fields(2), cases)
   expect matcher.node_count() == 2 and winner(matcher, [14, 19]) == 299
 }
@@ -106,7 +103,7 @@ test "one case whose choices all lead to the same long constant" {
     Field("name", 2, :bytes(400)),
     Field("tail", 402, byte),
   ]
-  choices = List.filled_by(20, n => pair(:equals(n), :equals(n)))
+  choices = List.filled_by(20, n => in_order([:equals(n), :equals(n)]))
   matcher = compile(:record(Record { size: 403, fields }), [
     :fields([("head", :one_of(choices)), ("name", :starts_with(List.filled(400, u8(7))))]),
     field("tail", :equals(30)),
@@ -136,7 +133,8 @@ test "a case goes on to its other fields, whichever of many choices matched" {
 }
 
 test "a few cases that differ in two neighboring fields take one node" {
-  matcher = compile(byte_fields(2), List.filled_by(8, n => pair(:equals(n / 3), :equals(n % 3))))
+  matcher =
+    compile(byte_fields(2), List.filled_by(8, n => in_order([:equals(n / 3), :equals(n % 3)])))
   expect matcher.node_count() == 1 and winner(matcher, [2, 1]) == 7
 }
 

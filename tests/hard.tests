@@ -3,8 +3,9 @@
 import random
 import rawmatch { Alternative, Integer, Pattern, ReportLimit, Union, compile, usual_steps }
 import /bench/stress/lists
+import /support/shorthand { byte, in_order, side_by_side }
 import ./model
-import ./samples { byte, in_order, side_by_side, winner }
+import ./samples { winner }
 
 test "eleven bytes with ten small values between them" {
   set_time_limit(120s)

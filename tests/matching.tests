@@ -1,5 +1,6 @@
 import rawmatch { BadPattern, Integer, Pattern, PatternProblem, TooShort, compile }
-import ./samples { body, field, message, winner }
+import /support/shorthand { field }
+import ./samples { body, message, winner }
 
 test "the first case that matches wins" {
   matcher = compile(message(), [

@@ -3,10 +3,8 @@
 
 import random
 import rawmatch { Alternative, Integer, Layout, Matcher, Pattern, Union, compile, usual_steps }
-import /bench/dispatcher/traffic { flag }
-import /bench/stress/lists { either, pigeonholes }
-import ./protocols { big }
-import ./samples { byte_fields, field, in_order, side_by_side }
+import /bench/stress/lists { pigeonholes }
+import /support/shorthand { big, byte_fields, either, field, flag, in_order, side_by_side }
 
 type Place = at_top | in_alternative
 

@@ -1,15 +1,7 @@
-// The sequences that the ticket's cases use, and shorthand for writing others.
+// Sequences that several tests use, most of which are modeled on real protocols.
 
 import rawmatch { Arm, Bits, Counted, Field, Integer, Layout, Part, Record, Selected }
-
-pub fn big(size: Size) -> Layout { :integer(Integer { size, order: :big }) }
-
-// As many bytes as an earlier part says.
-pub fn counted_by(count: Str, greatest: Size) -> Layout {
-  :counted(Counted { count: [count], greatest })
-}
-
-pub fn selected_by(tag: Str, arms: List<Arm>) -> Layout { :selected(Selected { tag: [tag], arms }) }
+import /support/shorthand { big, counted_by, selected_by }
 
 pub fn feed() -> Layout {
   delete: Layout = :record(Record { size: 18, fields: [Field("ref", 10, big(8))] })
@@ -55,14 +47,6 @@ pub fn request() -> Layout {
     Part("address", selected_by("kind", [Arm("ipv4", 1, :bytes(4)), Arm("domain", 3, name)])),
     Part("port", big(2)),
   ])
-}
-
-// The counts are named n0, n1 and n2, and their bytes b0, b1 and b2.
-pub fn three_blobs() -> Layout {
-  :sequence(List.filled_by(3, i => i).flat_map(i => [
-    Part("n{i}", big(8)),
-    Part("b{i}", :counted(Counted { count: ["n{i}"], unit: 8, greatest: 1 << 30 })),
-  ]))
 }
 
 // A one-byte count, which serves this many parts.

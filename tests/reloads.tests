@@ -3,7 +3,8 @@
 import random
 import rawmatch { DeadCase, compile }
 import /bench/dispatcher/traffic { Rules }
-import /bench/reloads/lists { Subscription, publication }
+import /bench/reloads/lists { Subscription }
+import /support/shorthand { with_lengths }
 import ./samples { hex, winner }
 
 test "a case with long sets between a kind and its body can win" {
@@ -63,8 +64,8 @@ test "a subscription needs one of its own topics and one of its own keys" {
   expect matcher.dead_cases == [] and matcher.undecided_cases == []
   for case, own in all {
     (topic, other) = (own.topics[rng.below(count)], all[(case + rng.between(1, 499)) % 500])
-    expect winner(matcher, publication(topic, own.keys[rng.below(count)])) == case
-    expect winner(matcher, publication(topic, other.keys[rng.below(count)])) is none
+    expect winner(matcher, with_lengths([topic, own.keys[rng.below(count)]])) == case
+    expect winner(matcher, with_lengths([topic, other.keys[rng.below(count)]])) is none
   }
 }
 

@@ -3,7 +3,7 @@
 
 import random
 import rawmatch { Alternative, Integer, Layout, Pattern, Union, compile }
-import ./samples { byte, byte_fields, in_order, side_by_side }
+import /support/shorthand { byte, byte_fields, in_order, side_by_side }
 
 // How the last case differs from the one or two before it.
 type Change = same | fewer_options | more_options | joined_halves

@@ -1,10 +1,11 @@
 // Captures parts of random records, and gives their bytes back as samples.
 
 import rawmatch { Layout, Pattern, compile }
+import /support/shorthand { field }
 import ./generator { Generator, Widths }
 import ./model
 import ./parsed { Parsed, parse }
-import ./samples { field, winner }
+import ./samples { winner }
 import ./sequencer { accepted_records, sequence }
 
 // Returns a pattern for each active part, which captures just that one.

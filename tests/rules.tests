@@ -2,10 +2,11 @@
 
 import random
 import rawmatch { Field, Layout, Pattern, Record, compile }
+import /support/shorthand { byte_fields }
 import ./flat
 import ./generator { Generator, Widths }
 import ./model
-import ./samples { byte_fields, winner }
+import ./samples { winner }
 
 const rounds = 8
 

@@ -5,8 +5,9 @@ import rawmatch {
   Alternative, BadPattern, Bits, Counted, DeadCase, Field, Integer, Layout, Part, Pattern, Record,
   Union, compile,
 }
-import ./protocols { big, packet, publication, request }
-import ./samples { field, hex, message, winner }
+import /support/shorthand { big, field }
+import ./protocols { packet, publication, request }
+import ./samples { hex, message, winner }
 
 fn same_as(digits: Str) -> Pattern { :same_as(hex(digits)) }
 

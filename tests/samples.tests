@@ -1,30 +1,8 @@
-// Layouts and shorthand that the other tests share.
+// Fixed layouts and helpers that several tests use.
 
 import codec
 import rawmatch { Alternative, Field, Integer, Layout, Matcher, Pattern, Record, Union }
-
-pub const byte: Layout = :integer(Integer { size: 1 })
-
-// A record of `count` bytes, which are named f0, f1 and so on.
-pub fn byte_fields(count: Size) -> Layout {
-  :record(Record { size: count, fields: List.filled_by(count, i => Field("f{i}", i, byte)) })
-}
-
-// A record of these parts with no padding, which are named f0, f1 and so on.
-pub fn side_by_side(parts: [Layout]) -> Layout {
-  var fields = List<Field>(), size = 0
-  for i, part in parts {
-    fields.push(Field("f{i}", size, part))
-    size += part.size()
-  }
-
-  :record(Record { size, fields })
-}
-
-// Matches f0 with the first pattern, f1 with the second and so on.
-pub fn in_order(patterns: [Pattern]) -> Pattern {
-  :fields(List.filled_by(patterns.size, i => ("f{i}", patterns[i])))
-}
+import /support/shorthand { byte, field }
 
 // A tag and a byte of contents. The alternatives are named a0, a1 and so on.
 pub fn tagged_byte(count: Size) -> Layout {
@@ -53,8 +31,6 @@ pub fn message() -> Layout {
 
   :record(Record { size: 6, fields: [Field("version", 0, byte), Field("body", 1, :union(body))] })
 }
-
-pub fn field(name: Str, pattern: Pattern) -> Pattern { :fields([(name, pattern)]) }
 
 pub fn body(name: Str, contents: Pattern = :anything) -> Pattern {
   field("body", :alternative(name, contents))

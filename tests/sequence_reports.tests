@@ -2,10 +2,10 @@
 
 import random
 import rawmatch { Arm, Counted, DeadCase, Layout, Part, Pattern, compile }
+import /support/shorthand { big, counted_by, field, selected_by, three_blobs }
 import ./generator { Generator }
 import ./parsed { every_accepted, parse }
-import ./protocols { big, counted_by, many_counted, packet, selected_by, three_blobs }
-import ./samples { field }
+import ./protocols { many_counted, packet }
 import ./sequencer { sequence }
 
 fn ihl(low: Int, high: Int) -> Pattern { field("header", field("ihl", :between(low, high))) }

@@ -3,11 +3,12 @@
 import rawmatch {
   BadLayout, BadPattern, Layout, Malformed, Matcher, Part, Pattern, TooShort, compile,
 }
+import /support/shorthand { big, byte_fields, counted_by, field, three_blobs }
 import ./generator { Generator, Widths }
 import ./model
 import ./parsed { Parsed, parse }
-import ./protocols { big, counted_by, feed, packet, publication, request, three_blobs }
-import ./samples { byte_fields, field, hex }
+import ./protocols { feed, packet, publication, request }
+import ./samples { hex }
 import ./sequencer { accepted_records, sequence }
 
 // The winner, the record's size, and the offset and size of each capture.

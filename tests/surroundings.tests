@@ -1,7 +1,8 @@
 // Puts a large pattern among the things that can get it copied.
 
 import rawmatch { Integer, Layout, Pattern }
-import ./samples { any_is_one, byte, byte_fields, field, in_order, side_by_side, tagged_byte }
+import /support/shorthand { byte, byte_fields, field, in_order, side_by_side }
+import ./samples { any_is_one, tagged_byte }
 
 pub data Sample { layout: Layout, pattern: Pattern }
 

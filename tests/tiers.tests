@@ -1,8 +1,9 @@
 import random
 import rawmatch { Bits, Integer, Layout, Pattern, compile }
+import /support/shorthand { in_order, side_by_side }
 import ./exact { expect_exact }
 import ./model
-import ./samples { in_order, side_by_side, winner }
+import ./samples { winner }
 
 test "10,000 rising tiers can all win" {
   tiers = List.filled_by(10_000, i => Pattern.between(0, 10 * (i + 1)))

@@ -2,7 +2,8 @@
 
 import random
 import rawmatch { Alternative, Field, Integer, Layout, Pattern, Record, Union }
-import ./traffic { Rules, big, flag }
+import /support/shorthand { big, flag }
+import ./traffic { Rules }
 
 const tcp_flags: List<Text> = ["fin", "syn", "rst", "psh", "ack"]
 const services = [21, 22, 23, 25, 53, 80, 110, 123, 143, 161, 443, 993, 3306, 5432, 6379, 8080]

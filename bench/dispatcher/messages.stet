@@ -2,7 +2,8 @@
 
 import random
 import rawmatch { Alternative, Field, Integer, Layout, Pattern, Record, Union }
-import ./traffic { Rules, flag, little }
+import /support/shorthand { flag, little }
+import ./traffic { Rules }
 
 const flags: List<Text> = ["urgent", "reply", "retry", "signed"]
 

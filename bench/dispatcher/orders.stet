@@ -2,7 +2,8 @@
 
 import random
 import rawmatch { Alternative, Field, Integer, Layout, Pattern, Record, Union }
-import ./traffic { Rules, big }
+import /support/shorthand { big }
+import ./traffic { Rules }
 
 const kinds: List<Text> = ["Add", "Cancel", "Execute", "Quote", "Replace", "Trade"]
 

@@ -3,8 +3,8 @@
 
 import random
 import rawmatch { Arm, Bits, Counted, Field, Integer, Layout, Part, Pattern, Record, Selected }
+import /support/shorthand { big }
 import ./frames
-import ./traffic { big }
 
 pub fn layout() -> Layout {
   packets: List<Arm> = [

@@ -11,14 +11,6 @@ pub fn Rules.new(take layout: Layout, count: Size, make: fn() -> Pattern) -> Rul
   Rules { layout, cases, strays: List.filled_by(100, _ => make()) }
 }
 
-pub fn little(size: Size) -> Layout { :integer(Integer { size }) }
-
-pub fn big(size: Size) -> Layout { :integer(Integer { size, order: :big }) }
-
-pub fn flag(bit: Size) -> Layout {
-  :integer(Integer { size: 1, bits: Bits { low: bit, count: 1 } })
-}
-
 // Returns records end to end. Nine in ten suit some case, and each starts out as noise.
 pub fn Rules.records(self, edit rng: random.Rng, count: Size) -> List<u8> {
   size = @layout.size()

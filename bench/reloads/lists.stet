@@ -1,16 +1,11 @@
 // Lists that are easy to judge, though a careless report could take minutes over them.
 
 import random
-import rawmatch {
-  Alternative, Arm, Counted, Field, Integer, Layout, Part, Pattern, Record, Selected, Union,
-}
-import /bench/dispatcher/traffic { Rules, big }
-import /bench/stress/lists { both, either, record_of, rules }
-
-fn selected_by_kind(take arms: List<Arm>) -> Layout { :selected(Selected { tag: ["kind"], arms }) }
-
-fn counted_by(count: Str, greatest: Size) -> Layout {
-  :counted(Counted { count: [count], greatest })
+import rawmatch { Alternative, Arm, Field, Integer, Layout, Part, Pattern, Record, Union }
+import /bench/dispatcher/traffic { Rules }
+import /bench/stress/lists { rules }
+import /support/shorthand {
+  any_sample, big, counted_by, either, in_order, selected_by, short_strings, side_by_side,
 }
 
 // The only case tests the kind, some sets of even ids, and then a body that needs a kind of 2.
@@ -21,7 +16,7 @@ pub fn sets_before_body(take kind: Pattern, set_count: Size, id_size: Size, ids:
     wanted.push(("id{i}", :one_of(List.filled_by(ids, n => :equals(2 * n)))))
   }
 
-  parts.push(Part("body", selected_by_kind([Arm("ping", 1), Arm("data", 2, big(1))])))
+  parts.push(Part("body", selected_by("kind", [Arm("ping", 1), Arm("data", 2, big(1))])))
   wanted.push(("body", :alternative("data", :anything)))
   rules(:sequence(parts), [:fields(wanted)])
 }
@@ -33,31 +28,34 @@ pub fn request_or_reply(take cases: List<Pattern>) -> Rules {
   union = Union { size: 4, tag: Integer { size: 2, order: :big }, alternatives }
   var parts: List<Part> = [Part("kind", big(1))]
   for i in 0..9 { parts.push(Part("u{i}", :union(union))) }
-  parts.push(Part("request", selected_by_kind([Arm("request", 1, big(2))])))
-  parts.push(Part("reply", selected_by_kind([Arm("reply", 2, big(2))])))
+  parts.push(Part("request", selected_by("kind", [Arm("request", 1, big(2))])))
+  parts.push(Part("reply", selected_by("kind", [Arm("reply", 2, big(2))])))
   rules(:sequence(parts), cases)
 }
 
 // A blocklist of 100,000 ids, then 500 ports, and then one of those again.
 pub fn blocklist() -> Rules {
   ids: Pattern = :one_of(List.filled_by(100_000, id => :equals(id)))
-  var cases: List<Pattern> = [both(ids, :anything)]
-  for port in 0..500 { cases.push(both(:anything, :equals(port))) }
-  cases.push(both(:anything, :equals(7)))
-  rules(record_of([big(4), big(2)]), cases)
+  var cases: List<Pattern> = [in_order([ids, :anything])]
+  for port in 0..500 { cases.push(in_order([:anything, :equals(port)])) }
+  cases.push(in_order([:anything, :equals(7)]))
+  rules(side_by_side([big(4), big(2)]), cases)
 }
 
 // A rule with 5,000 ranges of hosts at either end, and then 500 ports.
 pub fn firewall() -> Rules {
   hosts: Pattern = :one_of(List.filled_by(5000, i => :between(512 * i, 512 * i + 255)))
-  var cases: List<Pattern> = [both(either(() => hosts), either(() => :between(0, 1023)))]
-  for port in 1..=500 { cases.push(both(:anything, both(:anything, :equals(port)))) }
-  rules(record_of([4, 2].map(size => record_of([big(size), big(size)]))), cases)
+  var cases: List<Pattern> = [in_order([either(() => hosts), either(() => :between(0, 1023))])]
+  for port in 1..=500 {
+    cases.push(in_order([:anything, in_order([:anything, :equals(port)])]))
+  }
+
+  rules(side_by_side([4, 2].map(size => side_by_side([big(size), big(size)]))), cases)
 }
 
 pub fn own_fields() -> Rules {
   cases = List.filled_by(2000, i => Pattern.fields([("f{i}", :equals(0))]))
-  rules(record_of(List.filled(2000, big(1))), cases)
+  rules(side_by_side(List.filled(2000, big(1))), cases)
 }
 
 // 10,000 topics of 40 bytes, and then one of 16 MB.
@@ -74,8 +72,8 @@ pub fn long_topic(edit rng: random.Rng) -> Rules {
 
 // 1,000 ids, beside 64 MB that nothing tests.
 pub fn beside_large_field() -> Rules {
-  cases = List.filled_by(1000, id => both(:equals(id), :anything))
-  rules(record_of([big(4), :bytes(64 << 20)]), cases)
+  cases = List.filled_by(1000, id => in_order([:equals(id), :anything]))
+  rules(side_by_side([big(4), :bytes(64 << 20)]), cases)
 }
 
 // Hundreds of ids, and up to three cases that also ask for megabytes. All of them can win.
@@ -102,7 +100,7 @@ pub fn beside_long_samples(edit rng: random.Rng) -> Rules {
 }
 
 fn as_record(parts: [Part]) -> Layout {
-  :record(record) = record_of(parts.map(part => part.layout)) else panic("it's a record")
+  :record(record) = side_by_side(parts.map(part => part.layout)) else panic("it's a record")
   fields = List.filled_by(parts.size, i => Field { ..record.fields[i], name: parts[i].name })
   :record(Record { ..record, fields })
 }
@@ -114,20 +112,8 @@ pub fn Subscription.new(edit rng: random.Rng, count: Size) -> Subscription {
   Subscription { topics, keys: List.filled_by(count, _ => rng.bytes(rng.between(36, 44))) }
 }
 
-pub fn any_sample(samples: [List<u8>]) -> Pattern { :one_of(samples.map(each => :same_as(each))) }
-
 // Each case has a choice of topics and a choice of keys.
 pub fn topics_and_keys(subscriptions: [Subscription]) -> Rules {
-  layout: Layout = :sequence([
-    Part("n0", big(1)),
-    Part("f0", counted_by("n0", 255)),
-    Part("n1", big(1)),
-    Part("f1", counted_by("n1", 255)),
-  ])
-
-  rules(layout, subscriptions.map(each => both(any_sample(each.topics), any_sample(each.keys))))
-}
-
-pub fn publication(topic: [u8], key: [u8]) -> List<u8> {
-  concat([[u8(topic.size)], topic, [u8(key.size)], key])
+  cases = subscriptions.map(each => in_order([any_sample(each.topics), any_sample(each.keys)]))
+  rules(short_strings(2), cases)
 }

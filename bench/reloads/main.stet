@@ -5,6 +5,7 @@ import random
 import rawmatch { Matcher, ReportLimit }
 import unix
 import /bench/dispatcher/traffic { Rules }
+import /support/shorthand { with_lengths }
 import ./lists { Subscription }
 
 data Missed { list: Text }
@@ -48,7 +49,7 @@ fn run_subscriptions(edit rng: random.Rng, samples: Size) {
     records = List.filled_by(5000, _ => {
       case = rng.below(500)
       key = all[(case + shift) % 500].keys[rng.below(samples)]
-      (case, lists.publication(all[case].topics[rng.below(samples)], key))
+      (case, with_lengths([all[case].topics[rng.below(samples)], key]))
     })
 
     // Other programs can slow a round down, so the fastest counts.
