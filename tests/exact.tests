@@ -1,17 +1,18 @@
 import rawmatch { Layout, Pattern, compile }
-import ./model
+import ./parsed { parse }
 
-// Compares the winners, captures and reports with the model. The records have to include each
-// combination of the active fields' values.
+// Compares the winners, captures and reports with the models, for a fixed layout or a sequence. The
+// records have to be accepted, and to include each combination of the active fields' values.
 pub fn expect_exact(layout: Layout, cases: [Pattern], records: [List<u8>]) {
   matcher = compile(layout, cases)
   var winners = Set<Int?>(), has_real_gap = false
   for record in records {
-    is_match = cases.map(pattern => model.matches(layout, 0, pattern, record))
+    tree = parse(layout, record)
+    is_match = cases.map(pattern => tree.matches(pattern, record))
     first = is_match.find(true)
     expect matcher.run(record)?.case == first
     winners.add(first)
-    if first is none and not model.has_unknown_tag(layout, 0, record) { has_real_gap = true }
+    if first is none and not tree.has_unknown_tag(record) { has_real_gap = true }
     for dead in matcher.dead_cases {
       if is_match[dead.case] {
         expect dead.hidden_by.any(case => case < dead.case and is_match[case])
@@ -19,7 +20,7 @@ pub fn expect_exact(layout: Layout, cases: [Pattern], records: [List<u8>]) {
     }
 
     found = matcher.run(record) else continue
-    for (name, span) in model.captures(layout, 0, cases[found.case], record) {
+    for (name, span) in tree.captures(cases[found.case], record) {
       expect found.capture(name) == span
     }
   }

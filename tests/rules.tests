@@ -3,6 +3,7 @@
 import random
 import rawmatch { Field, Layout, Pattern, Record, compile }
 import /support/shorthand { byte_fields }
+import ./exact { expect_exact }
 import ./flat
 import ./generator { Generator, Widths }
 import ./model
@@ -145,18 +146,7 @@ test "the report is exact, by trying every record of a small layout" (seed: Int)
     var generator = Generator(seed, round, :narrow)
     layout = generator.layout()
     records = model.every_record(layout, 300) else continue
-    cases = generator.cases(layout)
-    matcher = compile(layout, cases)
-    winners = records.map(record => model.first_match(layout, cases, record))
-    for i, record in records { expect winner(matcher, record) == winners[i] }
-
-    losers = List.filled_by(cases.size, case => case).filter(case => not winners.has(case))
-    expect matcher.dead_cases.map(dead => Int(dead.case)) == losers
-
-    unhandled = records.filter(record => model.first_match(layout, cases, record) is none)
-    has_real_gap = unhandled.any(record => not model.has_unknown_tag(layout, 0, record))
-    expect (matcher.coverage is :complete) == unhandled.is_empty()
-    expect (matcher.coverage is :unhandled(_)) == has_real_gap
+    expect_exact(layout, generator.cases(layout), records)
   }
 }
 

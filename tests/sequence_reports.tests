@@ -3,6 +3,7 @@
 import random
 import rawmatch { Arm, Counted, DeadCase, Layout, Part, Pattern, compile }
 import /support/shorthand { big, counted_by, field, selected_by, three_blobs }
+import ./exact { expect_exact }
 import ./generator { Generator }
 import ./parsed { every_accepted, parse }
 import ./protocols { many_counted, packet }
@@ -108,28 +109,7 @@ test "the reports on small sequences are exact" (seed: Int) {
   var generator = Generator(seed, 0, :narrow)
   layout = sequence(edit generator, generator.rng.between(1, 2))
   records = every_accepted(layout, 600) else return
-  cases = generator.cases(layout).first_items(12).list()
-  matcher = compile(layout, cases)
-  var winners = Set<Int?>(), has_real_gap = false
-  for record in records {
-    tree = parse(layout, record)
-    is_match = cases.map(pattern => tree.matches(pattern, record))
-    first = is_match.find(true)
-    expect matcher.run(record)?.case == first
-    winners.add(first)
-    if first is none and not tree.has_unknown_tag(record) { has_real_gap = true }
-    for dead in matcher.dead_cases {
-      if is_match[dead.case] {
-        expect dead.hidden_by.any(case => case < dead.case and is_match[case])
-      }
-    }
-  }
-
-  losers = List.filled_by(cases.size, case => case).filter(case => not winners.has(case))
-  expect matcher.dead_cases.map(dead => Int(dead.case)) == losers
-  expect matcher.undecided_cases == [] and matcher.coverage is not :undecided
-  expect (matcher.coverage is :complete) == (not winners.has(none))
-  expect (matcher.coverage is :unhandled(_)) == has_real_gap
+  expect_exact(layout, generator.cases(layout).first_items(12), records)
 }
 
 test "a limit leaves a sequence's reports undecided, and never wrong" (seed: Int) {
