@@ -2,9 +2,10 @@
 
 pub module
 
+import ./src/assembly { graph_with_captures }
 import ./src/budget { Budget }
 import ./src/builder
-import ./src/captures as capturing { Capture, Captures, Place, options_to_test }
+import ./src/captures as capturing { Capture, Captures, Place }
 import ./src/coverage { Reporter }
 import ./src/decoding
 import ./src/examples
@@ -13,12 +14,10 @@ import ./src/layout as layouts
 import ./src/lowering { no_record }
 import ./src/meaning { extra_bytes_are_ignored, first_match, matches, same_fields_match_first }
 import ./src/merging { merged }
-import ./src/packing
 import ./src/pattern as patterns
 import ./src/placement { Placed, Placement }
 import ./src/readable { Readable }
 import ./src/route { Extent, Outcome, Route, agree, only_own_bytes_count }
-import ./src/section { Section }
 import ./src/shape { Shape }
 import ./src/terms as term_lists { Terms }
 import ./src/validation
@@ -132,7 +131,7 @@ pub fn compile(
   validation.validate(layout)
   var lowered = lowering.lower(layout, cases, record)
   terms = lowered.out
-  (graph, captures) = build(terms, layout.size())
+  (graph, captures) = graph_with_captures(terms, layout.size())
   spec best = graph.best(graph.root, terms.sample)
   proof first_term_is_first_case(terms, layout, cases, best.term)
   proof if record.size >= layout.size() {
@@ -168,7 +167,7 @@ fn compile_sequence(layout: Layout, cases: [Pattern], limit: ReportLimit) -> Mat
   view = View(shape, cases)
   validation.validate(view.layout, :allowed) catch _ { panic("a good layout has a good view") }
   var lowered = lowering.lower(view.layout, view.cases)
-  (graph, captures) = build(merged(lowered.out), view.layout.size())
+  (graph, captures) = graph_with_captures(merged(lowered.out), view.layout.size())
 
   var reporter = Reporter { budget: Budget(coverage.steps_for(limit, lowered.out)) }
   refused = reporter.refusing(malformed(shape), edit lowered)
@@ -203,23 +202,6 @@ pub spec fn Matcher.has_reports_for(self, limit: ReportLimit, case_count: Int) -
 
 fn Matcher.leaves_unhandled(self, record: [u8]) -> Bool {
   (@size_of(record) == record.size and @run(record) is none) catch _ { false }
-}
-
-// Graphs that locate captures share their nodes with the one that picks the case.
-fn build(terms: Terms, record_size: Size) -> (Graph, Captures) {
-  proved require terms.is_sound(), builder.sections_rise(terms.cases)
-  claim result.0.record_size == record_size
-  claim {
-    best = result.0.best(result.0.root, terms.sample)
-    builder.is_first(terms, terms.cases, best.term)
-      and (best.term == no_term or terms.terms.get(best.term)?.case == best.case)
-  }
-
-  (captures, links) = capturing.gather(terms)
-  var lists: List<List<Section>> = captures.choosers.map(choice => [options_to_test(choice)])
-  lists.insert(0, terms.cases)
-  (decisions, roots) = builder.build_all(terms, lists)
-  (packing.pack(decisions, record_size, roots, links), captures)
 }
 
 proof fn first_term_is_first_case(terms: Terms, layout: Layout, cases: [Pattern], term: u32) {

@@ -3,14 +3,12 @@
 // Probing the graph settles nearly every question. The rest go to a search, which always answers if
 // it's given enough steps.
 
+import ./assembly { graph_of }
 import ./budget { Budget, short_length }
-import ./builder { build_all }
-import ./captures { gather }
 import ./condition { Condition, Conditions, no, yes }
 import ./graph { Graph }
 import ./layout { Layout }
 import ./lowering { Lowering }
-import ./packing { pack }
 import ./pattern { Pattern }
 import ./probing { Prober, Verdict, most_probes }
 import ./search { Finding, avoid_all }
@@ -83,9 +81,7 @@ pub fn Reporter.refusing(edit self, pattern: Pattern, edit lowering: Lowering) -
 
   own = lowering.terms_for(pattern) catch _ { panic("the pattern was made from the layout") }
   terms = lowering.out
-  (decisions, roots) = build_all(terms, [[own]])
-  graph = pack(decisions, terms.record_size, roots, gather(terms).1)
-  Refused { graph, condition: @conditions.any_term(terms, own) }
+  Refused { graph: graph_of(terms, [own]), condition: @conditions.any_term(terms, own) }
 }
 
 // Fills in `dead` and `undecided`. It goes round the undecided cases, and gives each an equal share

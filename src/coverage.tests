@@ -5,11 +5,6 @@ import ./layout { Field, Integer, Record }
 import ./lowering { lower }
 import ./merging { merged }
 
-fn graph_of(terms: Terms) -> Graph {
-  (decisions, roots) = build_all(merged(terms), [terms.cases])
-  pack(decisions, terms.record_size, roots, gather(terms).1)
-}
-
 fn reports(
   layout: Layout,
   cases: [Pattern],
@@ -17,7 +12,7 @@ fn reports(
   refusal: Pattern? = none,
 ) -> (List<DeadCase>, Coverage) {
   var lowered = lower(layout, cases), reporter = Reporter { probes }
-  graph = graph_of(lowered.out)
+  graph = graph_of(merged(lowered.out), lowered.out.cases)
   refused = refusal.map(pattern => reporter.refusing(pattern, edit lowered))
   reporter.judge_cases(lowered.out, graph, refused)
   gap = reporter.find_gap(layout, edit lowered, graph, refused)
@@ -107,7 +102,7 @@ test "the reports stop within a pass over the list of their limit" (seed: Int, h
       probes: if has_probes { most_probes } else { 0 },
     }
 
-    graph = graph_of(lowered.out)
+    graph = graph_of(merged(lowered.out), lowered.out.cases)
     reporter.judge_cases(lowered.out, graph)
     _ = reporter.find_gap(layout, edit lowered, graph)
     expect reporter.budget.spent <= steps + 10_000 + 50 * lowered.out.ranges.size

@@ -2,17 +2,14 @@ import random
 import /support/shorthand { byte_fields, field, side_by_side }
 import /tests/generator { Generator, Widths }
 import /tests/samples { tagged_byte }
-import ./builder { build_all }
-import ./captures { gather }
+import ./assembly { graph_of }
 import ./layout { Integer, Layout }
 import ./lowering { lower }
-import ./packing { pack }
 import ./pattern { Pattern }
 
 fn built(layout: Layout, cases: [Pattern]) -> (Terms, Graph) {
   terms = lower(layout, cases).out
-  (decisions, roots) = build_all(terms, [terms.cases])
-  (terms, pack(decisions, layout.size(), roots, gather(terms).1))
+  (terms, graph_of(terms, terms.cases))
 }
 
 // How far each end of a range moves from one tier to the next.
