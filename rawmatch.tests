@@ -6,10 +6,10 @@ import ./src/word { Load }
 import ./support/shorthand {
   any_sample, byte_fields, field, in_order, short_strings, side_by_side, with_lengths,
 }
-import ./tests/generator { Generator, Widths }
-import ./tests/model
-import ./tests/samples { body, message, tagged_byte }
-import ./tests/surroundings { LargePart, Surrounding }
+import ./tests/generators/generator { Generator, Widths }
+import ./tests/generators/surroundings { LargePart, Surrounding }
+import ./tests/helpers/layouts as samples { body, message, tagged_byte }
+import ./tests/models/model
 
 // Returns all that a step's result can depend on.
 fn loads_of(graph: Graph, step: Step) -> List<Load> {

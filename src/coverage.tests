@@ -1,6 +1,6 @@
-import /tests/aliases { aliased, aliased_records }
-import /tests/generator { Generator, Widths }
-import /tests/model
+import /tests/generators/generator { Generator, Widths }
+import /tests/helpers/aliases { aliased, aliased_records }
+import /tests/models/model
 import ./layout { Field, Integer, Record }
 import ./lowering { lower }
 import ./merging { merged }

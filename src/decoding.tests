@@ -1,5 +1,5 @@
-import /tests/generator { Generator, Widths }
-import /tests/model
+import /tests/generators/generator { Generator, Widths }
+import /tests/models/model
 
 // `any_matches` is proved to follow meaning.stet, so this checks that file against the model too.
 test "a decoded record matches the patterns that the model says" (seed: Int, widths: Widths) {

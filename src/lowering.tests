@@ -1,5 +1,5 @@
 import /support/shorthand { byte_fields, field, in_order, side_by_side }
-import /tests/samples { any_is_one }
+import /tests/helpers/layouts { any_is_one }
 import ./layout { Alternative, Field, Record, Union }
 
 fn term_count(layout: Layout, pattern: Pattern) -> Int {

@@ -1,6 +1,6 @@
-import /tests/aliases { aliased, aliased_records }
-import /tests/generator { Generator }
-import /tests/model
+import /tests/generators/generator { Generator }
+import /tests/helpers/aliases { aliased, aliased_records }
+import /tests/models/model
 import ./assembly { graph_of }
 import ./lowering { lower }
 

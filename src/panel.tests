@@ -1,15 +1,15 @@
 import /support/shorthand { byte_fields }
-import /tests/flat
-import /tests/generator { Generator }
-import /tests/model
+import /tests/generators/generator { Generator }
+import /tests/generators/untagged
+import /tests/models/model
 import ./lowering { lower }
 import ./pattern { Pattern }
 import ./readable { Flat }
 
 test "a panel finds the first term that holds" (seed: Int, size: LaneCount) {
   var generator = Generator(seed, 0, :wide), maker = PanelMaker()
-  layout = flat.layout()
-  cases = flat.cases(edit generator.rng, size, 1)
+  layout = untagged.layout()
+  cases = untagged.cases(edit generator.rng, size, 1)
   lanes = List.filled_by(size, term => Lane { term: u32(term), way: 0 })
   terms = lower(layout, cases).out
   panel = maker.add(terms, lanes)

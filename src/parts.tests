@@ -1,5 +1,5 @@
 import /support/shorthand { byte_fields }
-import /tests/samples { message }
+import /tests/helpers/layouts { message }
 
 test "offsets and depths add up through records and unions" {
   layout = message()

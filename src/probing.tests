@@ -1,7 +1,7 @@
 import random
 import /support/shorthand { byte_fields, field, side_by_side }
-import /tests/generator { Generator, Widths }
-import /tests/samples { tagged_byte }
+import /tests/generators/generator { Generator, Widths }
+import /tests/helpers/layouts { tagged_byte }
 import ./assembly { graph_of }
 import ./layout { Integer, Layout }
 import ./lowering { lower }

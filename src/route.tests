@@ -1,8 +1,8 @@
 import /support/shorthand { big, counted_by }
-import /tests/generator { Generator, Widths }
-import /tests/parsed { Refusal, parse }
-import /tests/protocols { many_counted, request }
-import /tests/sequencer { record_for, sequence }
+import /tests/generators/generator { Generator, Widths }
+import /tests/generators/sequences { record_for, sequence }
+import /tests/helpers/protocols { many_counted, request }
+import /tests/models/sequence_model { Refusal, parse }
 import ./layout { Counted, Layout, Part }
 
 type Sized = accepted(Int) | refused(Refusal)

@@ -1,6 +1,6 @@
 import /support/shorthand { big, counted_by, selected_by }
-import /tests/protocols { many_counted, packet, request }
-import /tests/samples { message }
+import /tests/helpers/layouts { message }
+import /tests/helpers/protocols { many_counted, packet, request }
 import ./layout { Alternative, Arm, Field, LayoutProblem, Record, Union }
 
 fn fault(layout: Layout) -> (Text, LayoutProblem)? {

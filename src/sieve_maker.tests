@@ -1,6 +1,6 @@
-import /tests/flat
-import /tests/generator { Generator }
-import /tests/model
+import /tests/generators/generator { Generator }
+import /tests/generators/untagged
+import /tests/models/model
 import ./layout { Integer, Layout }
 import ./lowering { lower }
 import ./pattern { Pattern }
@@ -8,8 +8,8 @@ import ./readable { Flat }
 
 fn check_sieve(seed: Int, size: Size) {
   var generator = Generator(seed, 0, :wide), maker = SieveMaker()
-  layout = flat.layout()
-  cases = flat.cases(edit generator.rng, size, 3)
+  layout = untagged.layout()
+  cases = untagged.cases(edit generator.rng, size, 3)
   listed = List.filled_by(size, term => u32(term))
   terms = lower(layout, cases).out
   _ = maker.make(terms, listed.reversed())
@@ -32,7 +32,7 @@ test "sieves at the sizes where their bitmaps grow" {
 test "the flags in one byte share a lookup" {
   cases: List<Pattern> = [:fields([("0", :equals(1))]), :fields([("1", :between(2, 5))])]
   var maker = SieveMaker()
-  expect maker.make(lower(flat.layout(), cases).out, [0, 1]).layers.size == 1
+  expect maker.make(lower(untagged.layout(), cases).out, [0, 1]).layers.size == 1
 }
 
 test "bunched ranges are found by a ladder, or by a search if they're too many" {

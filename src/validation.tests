@@ -1,5 +1,5 @@
 import random
-import /tests/model
+import /tests/models/model
 import ./layout { Alternative, Bits, Field }
 
 const byte: Layout = :integer(Integer { size: 1 })

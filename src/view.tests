@@ -1,9 +1,9 @@
 import /support/shorthand { field, three_blobs }
-import /tests/generator { Generator, Widths }
-import /tests/model
-import /tests/parsed
-import /tests/protocols { packet, publication }
-import /tests/sequencer { accepted_records, sequence }
+import /tests/generators/generator { Generator, Widths }
+import /tests/generators/sequences { accepted_records, sequence }
+import /tests/helpers/protocols { packet, publication }
+import /tests/models/model
+import /tests/models/sequence_model
 import ./placement { Placed }
 import ./route { Route }
 
@@ -13,7 +13,7 @@ test "a record's view matches and captures what the record does" (seed: Int, wid
   (shape, cases) = (Shape.of(layout), generator.cases(layout).first_items(8).list())
   (view, route) = (View(shape, cases), Route(shape))
   for record in accepted_records(edit generator, layout, cases, 5) {
-    (extent, tree) = (route.follow(record), parsed.parse(layout, record))
+    (extent, tree) = (route.follow(record), sequence_model.parse(layout, record))
     placed = Placed {
       placement: view.placement,
       record: record[..extent.size],

@@ -1,8 +1,8 @@
 import random
 import rawmatch { BadPattern, Field, Pattern, Record, Span, compile }
 import /support/shorthand { byte_fields, field }
-import ./model
-import ./samples { body, message }
+import /tests/helpers/layouts { body, message }
+import /tests/models/model
 
 fn grab(name: Str) -> Pattern { :capture(name, :anything) }
 

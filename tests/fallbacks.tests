@@ -4,8 +4,9 @@
 import random
 import rawmatch { Field, Integer, Layout, Pattern, Record, compile }
 import /support/shorthand { byte, byte_fields, field }
-import ./model
-import ./samples { tagged_byte, winner }
+import /tests/helpers/checks { winner }
+import /tests/helpers/layouts { tagged_byte }
+import /tests/models/model
 
 const short: Layout = :integer(Integer { size: 2 })
 

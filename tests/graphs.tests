@@ -3,8 +3,9 @@
 import random
 import rawmatch { Field, Integer, Pattern, Record, compile }
 import /support/shorthand { byte, byte_fields, field, in_order, side_by_side }
-import ./model
-import ./samples { any_is_one, body, message, tagged_byte, winner }
+import /tests/helpers/checks { winner }
+import /tests/helpers/layouts { any_is_one, body, message, tagged_byte }
+import /tests/models/model
 
 test "hundreds of constants for one field take one node" {
   matcher = compile(byte_fields(1), List.filled_by(200, n => field("f0", :equals(n))))

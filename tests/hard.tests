@@ -4,8 +4,8 @@ import random
 import rawmatch { Alternative, Integer, Pattern, ReportLimit, Union, compile, usual_steps }
 import /bench/stress/lists
 import /support/shorthand { byte, in_order, side_by_side }
-import ./model
-import ./samples { winner }
+import /tests/helpers/checks { winner }
+import /tests/models/model
 
 test "eleven bytes with ten small values between them" {
   set_time_limit(120s)

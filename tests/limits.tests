@@ -1,8 +1,8 @@
 // What holds whatever the limit on the reports.
 
 import rawmatch { Alternative, BadPattern, Field, Integer, Layout, Pattern, Record, Union, compile }
-import ./generator { Generator, Widths }
-import ./model
+import /tests/generators/generator { Generator, Widths }
+import /tests/models/model
 
 test "with no reports, everything is undecided and the matcher is whole" {
   short: Layout = :integer(Integer { size: 2, order: :big })

@@ -1,6 +1,7 @@
 import rawmatch { BadPattern, Integer, Pattern, PatternProblem, TooShort, compile }
 import /support/shorthand { field }
-import ./samples { body, message, winner }
+import /tests/helpers/checks { winner }
+import /tests/helpers/layouts { body, message }
 
 test "the first case that matches wins" {
   matcher = compile(message(), [

@@ -5,7 +5,7 @@ import rawmatch { DeadCase, compile }
 import /bench/dispatcher/traffic { Rules }
 import /bench/reloads/lists { Subscription }
 import /support/shorthand { with_lengths }
-import ./samples { hex, winner }
+import /tests/helpers/checks { hex, winner }
 
 test "a case with long sets between a kind and its body can win" {
   rules = lists.sets_before_body(:one_of([:equals(1), :equals(2)]), 3, 4, 2000)

@@ -1,8 +1,8 @@
 import random
 import rawmatch { Alternative, DeadCase, Integer, Layout, Pattern, Union, compile }
 import /support/shorthand { byte_fields, field, in_order, side_by_side }
-import ./model
-import ./samples { body, message }
+import /tests/helpers/layouts { body, message }
+import /tests/models/model
 
 fn versions(low: Int, high: Int) -> Pattern { field("version", :between(low, high)) }
 

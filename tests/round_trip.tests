@@ -2,11 +2,11 @@
 
 import rawmatch { Layout, Pattern, compile }
 import /support/shorthand { field }
-import ./generator { Generator, Widths }
-import ./model
-import ./parsed { Parsed, parse }
-import ./samples { winner }
-import ./sequencer { accepted_records, sequence }
+import /tests/generators/generator { Generator, Widths }
+import /tests/generators/sequences { accepted_records, sequence }
+import /tests/helpers/checks { winner }
+import /tests/models/model
+import /tests/models/sequence_model { Parsed, parse }
 
 // Returns a pattern for each active part, which captures just that one.
 fn fixed_captures(layout: Layout, at: Int, record: [u8]) -> List<Pattern> {

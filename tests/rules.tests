@@ -3,11 +3,10 @@
 import random
 import rawmatch { Field, Layout, Pattern, Record, compile }
 import /support/shorthand { byte_fields }
-import ./exact { expect_exact }
-import ./flat
-import ./generator { Generator, Widths }
-import ./model
-import ./samples { winner }
+import /tests/generators/generator { Generator, Widths }
+import /tests/generators/untagged
+import /tests/helpers/checks { expect_exact, winner }
+import /tests/models/model
 
 const rounds = 8
 
@@ -68,8 +67,8 @@ test "the first pattern wins among many that overlap" (seed: Int) {
 test "the first pattern wins among more than one sieve holds" {
   set_time_limit(120s)
   var generator = Generator(each(0..6), 0, :wide)
-  layout = flat.layout()
-  cases = flat.cases(edit generator.rng, 1500, 2)
+  layout = untagged.layout()
+  cases = untagged.cases(edit generator.rng, 1500, 2)
   matcher = compile(layout, cases)
   for _ in 0..100 {
     record = generator.record(layout, cases)

@@ -6,8 +6,9 @@ import rawmatch {
   Union, compile,
 }
 import /support/shorthand { big, field }
-import ./protocols { packet, publication, request }
-import ./samples { hex, message, winner }
+import /tests/helpers/checks { hex, winner }
+import /tests/helpers/layouts { message }
+import /tests/helpers/protocols { packet, publication, request }
 
 fn same_as(digits: Str) -> Pattern { :same_as(hex(digits)) }
 

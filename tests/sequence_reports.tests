@@ -3,11 +3,11 @@
 import random
 import rawmatch { Arm, Counted, DeadCase, Layout, Part, Pattern, compile }
 import /support/shorthand { big, counted_by, field, selected_by, three_blobs }
-import ./exact { expect_exact }
-import ./generator { Generator }
-import ./parsed { every_accepted, parse }
-import ./protocols { many_counted, packet }
-import ./sequencer { sequence }
+import /tests/generators/generator { Generator }
+import /tests/generators/sequences { sequence }
+import /tests/helpers/checks { expect_exact }
+import /tests/helpers/protocols { many_counted, packet }
+import /tests/models/sequence_model { every_accepted, parse }
 
 fn ihl(low: Int, high: Int) -> Pattern { field("header", field("ihl", :between(low, high))) }
 

@@ -4,12 +4,12 @@ import rawmatch {
   BadLayout, BadPattern, Layout, Malformed, Matcher, Part, Pattern, TooShort, compile,
 }
 import /support/shorthand { big, byte_fields, counted_by, field, three_blobs }
-import ./generator { Generator, Widths }
-import ./model
-import ./parsed { Parsed, parse }
-import ./protocols { feed, packet, publication, request }
-import ./samples { hex }
-import ./sequencer { accepted_records, sequence }
+import /tests/generators/generator { Generator, Widths }
+import /tests/generators/sequences { accepted_records, sequence }
+import /tests/helpers/checks { hex }
+import /tests/helpers/protocols { feed, packet, publication, request }
+import /tests/models/model
+import /tests/models/sequence_model { Parsed, parse }
 
 // The winner, the record's size, and the offset and size of each capture.
 type Answer = (Int?, Int, List<(Int, Int)>)

@@ -1,9 +1,8 @@
 import random
 import rawmatch { Bits, Integer, Layout, Pattern, compile }
 import /support/shorthand { in_order, side_by_side }
-import ./exact { expect_exact }
-import ./model
-import ./samples { winner }
+import /tests/helpers/checks { expect_exact, winner }
+import /tests/models/model
 
 test "10,000 rising tiers can all win" {
   tiers = List.filled_by(10_000, i => Pattern.between(0, 10 * (i + 1)))

@@ -1,5 +1,5 @@
-import /tests/model
-import /tests/parsed { parse }
+import /tests/models/model
+import /tests/models/sequence_model { parse }
 
 test "the dispatcher's lists get the plain model's answers" {
   set_time_limit(120s)

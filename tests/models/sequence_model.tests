@@ -1,5 +1,5 @@
-// The slow and obvious meaning of a sequence, written from the ticket. It takes a record apart into
-// a tree, and leaves the parts of fixed size to the model.
+// The slow and obvious meaning of a sequence, as README.md gives it. It takes a record apart into a
+// tree, and leaves the parts of fixed size to the model.
 
 import rawmatch { Integer, Layout, Part, Pattern, Span }
 import ./model

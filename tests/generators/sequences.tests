@@ -1,9 +1,9 @@
 // Makes random sequences, and records that are nearly right for them.
 
 import rawmatch { Arm, Counted, Integer, Layout, Part, Pattern, Selected }
+import /tests/models/model { write }
+import /tests/models/sequence_model { Parsed, integer_named, parse, part_named }
 import ./generator { Generator }
-import ./model { write }
-import ./parsed { Parsed, integer_named, parse, part_named }
 
 // An integer that a later part could use.
 type Candidate { path: List<Text>, integer: Integer }

@@ -1,5 +1,14 @@
-import rawmatch { Layout, Pattern, compile }
-import ./parsed { parse }
+// Writes records, and checks what a Matcher does with them.
+
+import codec
+import rawmatch { Layout, Matcher, Pattern, compile }
+import /tests/models/sequence_model { parse }
+
+pub fn hex(text: Str) -> List<u8> {
+  codec.from_hex(text.replace(" ", "")) else panic("it isn't hex")
+}
+
+pub fn winner(matcher: Matcher, record: [u8]) -> Size? { matcher.run(record)?.case }
 
 // Compares the winners, captures and reports with the models, for a fixed layout or a sequence. The
 // records have to be accepted, and to include each combination of the active fields' values.

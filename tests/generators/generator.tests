@@ -2,7 +2,7 @@
 
 import random
 import rawmatch { Alternative, Bits, Field, Integer, Layout, Pattern, Record, Union }
-import ./model { bit_count, write }
+import /tests/models/model { bit_count, write }
 
 // A narrow layout has fields of only a few bits, so that a test can try every value.
 pub type Widths = narrow | wide

@@ -1,7 +1,6 @@
-// Fixed layouts and helpers that several tests use.
+// Fixed layouts that several tests use, and patterns for them.
 
-import codec
-import rawmatch { Alternative, Field, Integer, Layout, Matcher, Pattern, Record, Union }
+import rawmatch { Alternative, Field, Integer, Layout, Pattern, Record, Union }
 import /support/shorthand { byte, field }
 
 // A tag and a byte of contents. The alternatives are named a0, a1 and so on.
@@ -34,10 +33,4 @@ pub fn message() -> Layout {
 
 pub fn body(name: Str, contents: Pattern = :anything) -> Pattern {
   field("body", :alternative(name, contents))
-}
-
-pub fn winner(matcher: Matcher, record: [u8]) -> Size? { matcher.run(record)?.case }
-
-pub fn hex(text: Str) -> List<u8> {
-  codec.from_hex(text.replace(" ", "")) else panic("it isn't hex")
 }

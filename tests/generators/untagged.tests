@@ -3,7 +3,7 @@
 import random
 import /src/layout { Bits, Field, Integer, Layout, Record }
 import /src/pattern { Pattern }
-import ./model
+import /tests/models/model
 
 const integers = [
   (0, Integer { size: 1, bits: Bits { low: 0, count: 1 } }),

@@ -2,7 +2,7 @@
 
 import rawmatch { Integer, Layout, Pattern }
 import /support/shorthand { byte, byte_fields, field, in_order, side_by_side }
-import ./samples { any_is_one, tagged_byte }
+import /tests/helpers/layouts { any_is_one, tagged_byte }
 
 pub data Sample { layout: Layout, pattern: Pattern }
 
