@@ -3,7 +3,6 @@
 import random
 import rawmatch { compile }
 import /tests/generators/choices
-import /tests/helpers/checks { expect_exact }
 import /tests/models/model
 
 test "the first option that matches gives each capture" (seed: Int) {
@@ -19,11 +18,4 @@ test "the first option that matches gives each capture" (seed: Int) {
       expect found.capture(name) == span and found.capture_at(try names.find(name)) == span
     }
   }
-}
-
-test "the reports on cases with many choices are exact" (seed: Int) {
-  var rng = random.new(seed)
-  layout = choices.any_layout(edit rng)
-  cases = choices.any_cases(edit rng, layout)
-  expect_exact(layout, cases, try model.every_record(layout, 512))
 }

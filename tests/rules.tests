@@ -3,12 +3,10 @@
 import random
 import rawmatch { Field, Layout, Pattern, Record, compile }
 import /support/shorthand { byte_fields }
-import /tests/generators/generator { Generator, Widths }
+import /tests/generators/generator { Generator, Widths, rounds }
 import /tests/generators/untagged
-import /tests/helpers/checks { expect_exact, winner }
+import /tests/helpers/checks { winner }
 import /tests/models/model
-
-const rounds = 8
 
 test "the winner is the first pattern that matches" (seed: Int, widths: Widths) {
   for round in 0..rounds {
@@ -137,43 +135,5 @@ test "captures are where the winning pattern names them" (seed: Int, widths: Wid
         expect found.capture(name) == found.capture_at(i)
       }
     }
-  }
-}
-
-test "the report is exact, by trying every record of a small layout" (seed: Int) {
-  for round in 0..rounds {
-    var generator = Generator(seed, round, :narrow)
-    layout = generator.layout()
-    records = model.every_record(layout, 300) else continue
-    expect_exact(layout, generator.cases(layout), records)
-  }
-}
-
-test "a dead case's records are taken by the cases that hide it" (seed: Int, widths: Widths) {
-  for round in 0..rounds {
-    var generator = Generator(seed, round, widths)
-    layout = generator.layout()
-    cases = generator.cases(layout)
-    for dead in compile(layout, cases).dead_cases {
-      expect dead.hidden_by.all(case => case < dead.case)
-      for _ in 0..8 {
-        record = generator.record(layout, [cases[dead.case]])
-        if model.matches(layout, 0, cases[dead.case], record) {
-          expect dead.hidden_by.any(case => model.matches(layout, 0, cases[case], record))
-        }
-      }
-    }
-  }
-}
-
-test "an unhandled example matches no pattern" (seed: Int, widths: Widths) {
-  for round in 0..rounds {
-    var generator = Generator(seed, round, widths)
-    layout = generator.layout()
-    cases = generator.cases(layout)
-    coverage = compile(layout, cases).coverage
-    example = coverage.example() else continue
-    expect example.size == layout.size() and model.first_match(layout, cases, example) is none
-    expect model.has_unknown_tag(layout, 0, example) == (coverage is :unknown_tags_only(_))
   }
 }

@@ -7,6 +7,9 @@ import /tests/models/model { bit_count, write }
 // A narrow layout has fields of only a few bits, so that a test can try every value.
 pub type Widths = narrow | wide
 
+// How many layouts a test draws from one seed.
+pub const rounds = 8
+
 pub data Generator { rng: random.Rng, widths: Widths }
 
 pub fn Generator.new(seed: Int, round: Int, widths: Widths) -> Generator {

@@ -31,6 +31,8 @@ pub fn message() -> Layout {
   :record(Record { size: 6, fields: [Field("version", 0, byte), Field("body", 1, :union(body))] })
 }
 
+pub fn versions(low: Int, high: Int) -> Pattern { field("version", :between(low, high)) }
+
 pub fn body(name: Str, contents: Pattern = :anything) -> Pattern {
   field("body", :alternative(name, contents))
 }

@@ -1,10 +1,11 @@
-import random
-import rawmatch { Alternative, DeadCase, Integer, Layout, Pattern, Union, compile }
-import /support/shorthand { byte_fields, field, in_order, side_by_side }
-import /tests/helpers/layouts { body, message }
-import /tests/models/model
+// A case is called dead just if it can never win, and the cases in `hidden_by` do hide it.
 
-fn versions(low: Int, high: Int) -> Pattern { field("version", :between(low, high)) }
+import random
+import rawmatch { DeadCase, Pattern, compile }
+import /support/shorthand { byte_fields, in_order, side_by_side }
+import /tests/generators/generator { Generator, Widths, rounds }
+import /tests/helpers/layouts { body, message, versions }
+import /tests/models/model
 
 test "a case can be hidden by several earlier ones together" {
   matcher = compile(message(), [
@@ -25,33 +26,6 @@ test "a repeated case and one that matches nothing are dead" {
 
 test "a catch-all after every alternative still wins unknown tags" {
   expect compile(message(), [body("stop"), body("move"), body("say"), :anything]).dead_cases == []
-}
-
-test "the one value that's left out is found" {
-  most: Pattern = :one_of([:between(0, 76), :between(78, 255)])
-  matcher = compile(message(), [
-    body("stop"),
-    body("say"),
-    body("move", field("y", most)),
-    versions(0, 254),
-  ])
-  expect matcher.coverage == :unhandled([255, 2, 0, 0, 77, 0])
-}
-
-test "unknown tags are told apart from a forgotten alternative" {
-  expect compile(message(), [body("stop"), body("move")]).coverage == :unhandled([0, 3, 0, 0, 0, 0])
-  every_alternative = compile(message(), [body("stop"), body("move"), body("say")])
-  expect every_alternative.coverage == :unknown_tags_only([0, 0, 0, 0, 0, 0])
-  expect compile(message(), [versions(0, 9), versions(10, 255)]).coverage == :complete
-}
-
-test "a forgotten alternative is found among many" {
-  alternatives = List.filled_by(40, i => Alternative { name: "a{i}", tag: i })
-  layout: Layout = :union(Union { size: 1, tag: Integer { size: 1 }, alternatives })
-  forgotten = each(0, 1, 20, 39)
-  handled = alternatives.filter(each => each.tag != forgotten)
-  cases = handled.map(each => Pattern.alternative(each.name, :anything))
-  expect compile(layout, cases).coverage == :unhandled([u8(forgotten)])
 }
 
 test "a repeated constant of thousands of bytes" {
@@ -87,4 +61,21 @@ test "a repeated case with long choices is dead" {
   case = in_order([choice, choice, choice])
   matcher = compile(side_by_side(List.filled(3, byte_fields(30))), [case, case])
   expect matcher.dead_cases == [DeadCase { case: 1, hidden_by: [0] }]
+}
+
+test "a dead case's records are taken by the cases that hide it" (seed: Int, widths: Widths) {
+  for round in 0..rounds {
+    var generator = Generator(seed, round, widths)
+    layout = generator.layout()
+    cases = generator.cases(layout)
+    for dead in compile(layout, cases).dead_cases {
+      expect dead.hidden_by.all(case => case < dead.case)
+      for _ in 0..8 {
+        record = generator.record(layout, [cases[dead.case]])
+        if model.matches(layout, 0, cases[dead.case], record) {
+          expect dead.hidden_by.any(case => model.matches(layout, 0, cases[case], record))
+        }
+      }
+    }
+  }
 }

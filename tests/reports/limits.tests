@@ -1,8 +1,17 @@
-// What holds whatever the limit on the reports.
+// A limit can leave verdicts undecided, but never makes one wrong or changes a winner. The same
+// limit always gives the same reports.
 
-import rawmatch { Alternative, BadPattern, Field, Integer, Layout, Pattern, Record, Union, compile }
+import random
+import rawmatch {
+  Alternative, BadPattern, Field, Integer, Layout, Part, Pattern, Record, Union, compile,
+}
+import /bench/stress/lists as hard_lists
+import /support/shorthand { big, counted_by, field }
 import /tests/generators/generator { Generator, Widths }
+import /tests/generators/sequences { sequence }
+import /tests/helpers/checks { winner }
 import /tests/models/model
+import /tests/models/sequence_model { parse }
 
 test "with no reports, everything is undecided and the matcher is whole" {
   short: Layout = :integer(Integer { size: 2, order: :big })
@@ -81,5 +90,55 @@ test "the winner and its captures don't depend on the limit" (
     for (name, span) in model.captures(layout, 0, cases[found.case], record) {
       expect found.capture(name) == span
     }
+  }
+}
+
+test "a limit leaves a sequence's reports undecided, and never wrong" (seed: Int) {
+  var generator = Generator(seed, 0, :wide)
+  layout = sequence(edit generator)
+  cases = generator.cases(layout)
+  exact = compile(layout, cases, limit: :unlimited)
+  for steps in [generator.rng.below(1000), generator.rng.below(100_000), rawmatch.usual_steps] {
+    matcher = compile(layout, cases, limit: :steps(steps))
+    expect matcher.dead_cases.map(dead => dead.case)
+      == exact.dead_cases
+        .map(dead => dead.case)
+        .filter(case => not matcher.undecided_cases.has(case))
+    if matcher.coverage is :complete { expect exact.coverage is :complete }
+    example = matcher.coverage.example() else continue
+    tree = parse(layout, example)
+    expect tree.span.size == example.size and not cases.any(case => tree.matches(case, example))
+    expect tree.has_unknown_tag(example) == (matcher.coverage is :unknown_tags_only(_))
+  }
+}
+
+fn counts(name: Str, low: i128, high: i128) -> Pattern { field(name, :between(low, high)) }
+
+test "an example that's too long for the limit leaves the coverage undecided" {
+  layout: Layout = :sequence([Part("n", big(8)), Part("b", counted_by("n", Size.largest()))])
+  matcher = compile(layout, [counts("n", 0, 1 << 50)])
+  expect matcher.coverage is :undecided and matcher.undecided_cases == []
+  expect compile(layout, [counts("n", 0, 999_999)], limit: :steps(100_000)).coverage is :undecided
+  expect compile(layout, [counts("n", 0, 999_999)], limit: :steps(200_000)).coverage
+    is :unhandled(_)
+}
+
+test "a higher limit settles what a lower one doesn't" {
+  rules = hard_lists.pigeonholes(6)
+  expect compile(rules.layout, rules.cases, limit: :steps(100_000)).undecided_cases == [81]
+  expect compile(rules.layout, rules.cases, limit: :steps(100_000_000)).undecided_cases == []
+}
+
+test "800 alarms on five of eight readings" {
+  set_time_limit(240s)
+  var rng = random.new(1)
+  rules = hard_lists.alarms(edit rng, 800, 5, 8)
+  matcher = compile(rules.layout, rules.cases)
+  again = compile(rules.layout, rules.cases)
+  expect again.dead_cases == matcher.dead_cases and again.coverage == matcher.coverage
+  expect again.undecided_cases == matcher.undecided_cases
+  for record in rules.records(edit rng, 300).chunks(16) {
+    first = model.first_match(rules.layout, rules.cases, record)
+    expect winner(matcher, record) == first and matcher.dead_cases.all(dead => first != dead.case)
   }
 }
