@@ -1,3 +1,6 @@
+// Tests that have to look inside a Matcher's graph. Those that only use the public calls are in
+// tests/.
+
 import random
 import ./src/graph { Step }
 import ./src/lookup { Lookup }

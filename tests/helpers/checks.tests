@@ -8,7 +8,20 @@ pub fn hex(text: Str) -> List<u8> {
   codec.from_hex(text.replace(" ", "")) else panic("it isn't hex")
 }
 
+pub fn zeros(count: Size) -> List<u8> { List.filled(count, u8(0)) }
+
 pub fn winner(matcher: Matcher, record: [u8]) -> Size? { matcher.run(record)?.case }
+
+// The winner, the record's size, and the offset and size of each capture.
+pub type Answer = (Int?, Int, List<(Int, Int)>)
+
+pub fn answer(matcher: Matcher, record: [u8]) -> Answer {
+  size = matcher.size_of(record)
+  found = matcher.run(record) else return (none, size, [])
+  expect found.size == size
+  spans = List.filled_by(found.capture_count(), i => found.capture_at(i))
+  (found.case, size, spans.map(span => (Int(span.offset), Int(span.size))))
+}
 
 // Compares the winners, captures and reports with the models, for a fixed layout or a sequence. The
 // records have to be accepted, and to include each combination of the active fields' values.

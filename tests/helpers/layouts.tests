@@ -33,6 +33,8 @@ pub fn message() -> Layout {
 
 pub fn versions(low: Int, high: Int) -> Pattern { field("version", :between(low, high)) }
 
+pub fn grab(name: Str) -> Pattern { :capture(name, :anything) }
+
 pub fn body(name: Str, contents: Pattern = :anything) -> Pattern {
   field("body", :alternative(name, contents))
 }

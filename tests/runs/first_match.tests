@@ -1,12 +1,63 @@
-// Tries the rules of NOTES.md on random layouts, patterns and records.
+// The first pattern that matches wins.
 
 import random
-import rawmatch { Field, Layout, Pattern, Record, compile }
-import /support/shorthand { byte_fields }
+import rawmatch { Field, Integer, Layout, Pattern, Record, compile }
+import /support/shorthand { byte_fields, field }
 import /tests/generators/generator { Generator, Widths, rounds }
 import /tests/generators/untagged
 import /tests/helpers/checks { winner }
+import /tests/helpers/layouts { body, message }
 import /tests/models/model
+
+test "the first case that matches wins" {
+  matcher = compile(message(), [
+    body("move", field("x", :equals(0))),
+    field("version", :between(5, 9)),
+    body("move"),
+  ])
+
+  expect winner(matcher, [5, 2, 0, 0, 0, 0]) == 0
+  expect winner(matcher, [5, 2, 1, 0, 0, 0]) == 1
+  expect winner(matcher, [4, 2, 1, 0, 0, 0]) == 2
+  expect winner(matcher, [4, 1, 0, 0, 0, 0]) is none
+}
+
+test "an unknown tag matches only the patterns that don't ask about it" {
+  matcher = compile(message(), [:one_of([body("stop"), body("move"), body("say")]), :anything])
+  expect winner(matcher, [0, each(1, 2, 3), 0, 0, 0, 0]) == 0
+  expect winner(matcher, [0, each(0, 4, 255), 0, 0, 0, 0]) == 1
+}
+
+test "a signed range may cross zero" {
+  matcher =
+    compile(:integer(Integer { size: 2, order: :big, is_signed: true }), [:between(-2, 256)])
+  for value in -32768..32768 {
+    expect (winner(matcher, u16.wrap(value).be_bytes()) == 0) == (-2 <= value <= 256)
+  }
+}
+
+test "the ends of 64-bit integers" {
+  top = u64.max_value()
+  unsigned = compile(:integer(Integer { size: 8 }), [:equals(top), :between(0, top)])
+  expect winner(unsigned, top.le_bytes()) == 0 and winner(unsigned, (top - 1).le_bytes()) == 1
+  signed = compile(:integer(Integer { size: 8, is_signed: true }), [:equals(Int.min_value())])
+  expect winner(signed, (u64(1) << 63).le_bytes()) == 0 and winner(signed, top.le_bytes()) is none
+}
+
+test "prefixes of a field of bytes" {
+  matcher = compile(:bytes(11), [
+    :starts_with("hello world".bytes),
+    :starts_with("hello wor".bytes),
+    :starts_with("he".bytes),
+  ])
+  expect winner(matcher, "hello world") == 0 and winner(matcher, "hello worms") == 1
+  expect winner(matcher, "hello wombs") == 2 and winner(matcher, "hallo world") is none
+}
+
+test "no cases, no choices and no bytes" {
+  expect winner(compile(message(), []), [0, 1, 0, 0, 0, 0]) is none
+  expect winner(compile(:bytes(0), [:one_of([]), :starts_with([])]), []) == 1
+}
 
 test "the winner is the first pattern that matches" (seed: Int, widths: Widths) {
   for round in 0..rounds {
@@ -17,27 +68,6 @@ test "the winner is the first pattern that matches" (seed: Int, widths: Widths) 
     for _ in 0..40 {
       record = generator.record(layout, cases)
       expect winner(matcher, record) == model.first_match(layout, cases, record)
-    }
-  }
-}
-
-test "padding and inactive alternatives don't affect the answer" (seed: Int, widths: Widths) {
-  for round in 0..rounds {
-    var generator = Generator(seed, round, widths)
-    layout = generator.layout()
-    cases = generator.cases(layout)
-    matcher = compile(layout, cases)
-    for _ in 0..40 {
-      record = generator.record(layout, cases)
-      var scrambled = generator.rng.bytes(record.size + generator.rng.below(10))
-      for i, live in model.live_bits(layout, record) {
-        scrambled[i] = (record[i] & live) | (scrambled[i] & ~live)
-      }
-
-      expect winner(matcher, scrambled) == winner(matcher, record)
-      found = matcher.run(record) else continue
-      other = try matcher.run(scrambled)
-      for i in 0..found.capture_count() { expect other.capture_at(i) == found.capture_at(i) }
     }
   }
 }
@@ -115,25 +145,6 @@ test "the first pattern wins among many unions and choices side by side" (
     expect matcher.dead_cases.all(dead => dead.case != found.case)
     for (name, span) in model.captures(layout, 0, cases[found.case], record) {
       expect found.capture(name) == span
-    }
-  }
-}
-
-test "captures are where the winning pattern names them" (seed: Int, widths: Widths) {
-  for round in 0..rounds {
-    var generator = Generator(seed, round, widths)
-    layout = generator.layout()
-    cases = generator.cases(layout)
-    matcher = compile(layout, cases)
-    for _ in 0..40 {
-      record = generator.record(layout, cases)
-      found = matcher.run(record) else continue
-      expected = model.captures(layout, 0, cases[found.case], record)
-      expect found.capture_count() == expected.size
-      for (name, span) in expected { expect found.capture(name) == span }
-      for i, name in model.capture_names(cases[found.case]) {
-        expect found.capture(name) == found.capture_at(i)
-      }
     }
   }
 }

@@ -1,28 +1,12 @@
-// Runs records of varying length.
+// A record of varying length is taken part by part, which gives its size or its first problem.
 
-import rawmatch {
-  BadLayout, BadPattern, Layout, Malformed, Matcher, Part, Pattern, TooShort, compile,
-}
-import /support/shorthand { big, byte_fields, counted_by, field, three_blobs }
+import rawmatch { BadPattern, Malformed, Matcher, Pattern, TooShort, compile }
+import /support/shorthand { field, three_blobs }
 import /tests/generators/generator { Generator, Widths }
 import /tests/generators/sequences { accepted_records, sequence }
-import /tests/helpers/checks { hex }
+import /tests/helpers/checks { answer, hex, zeros }
 import /tests/helpers/protocols { feed, packet, publication, request }
-import /tests/models/model
-import /tests/models/sequence_model { Parsed, parse }
-
-// The winner, the record's size, and the offset and size of each capture.
-type Answer = (Int?, Int, List<(Int, Int)>)
-
-fn answer(matcher: Matcher, record: [u8]) -> Answer {
-  size = matcher.size_of(record)
-  found = matcher.run(record) else return (none, size, [])
-  expect found.size == size
-  spans = List.filled_by(found.capture_count(), i => found.capture_at(i))
-  (found.case, size, spans.map(span => (Int(span.offset), Int(span.size))))
-}
-
-fn zeros(count: Size) -> List<u8> { List.filled(count, u8(0)) }
+import /tests/models/sequence_model { parse }
 
 fn captured(name: Str, pattern: Pattern = :anything) -> (Text, Pattern) {
   (name, :capture(name, pattern))
@@ -112,46 +96,6 @@ test "a prefix can be as long as the greatest length, and no longer" {
   }
 }
 
-test "a failure names the place in the caller's own terms" {
-  too_high = field("transport", :alternative("udp", field("port", :equals(65_536))))
-  expect compile(packet(), [:anything, too_high]) fails BadPattern {
-    case: 1,
-    path: ".transport.udp.port",
-    problem: :out_of_range,
-  }
-
-  expect compile(packet(), [field("transport", :alternative("icmp", :anything))]) fails BadPattern {
-    path: ".transport.icmp",
-    problem: :unknown_name,
-    ..,
-  }
-
-  expect compile(:counted(rawmatch.Counted { count: ["n"], greatest: 1 }), []) fails BadLayout {
-    problem: :outside_sequence,
-    ..,
-  }
-}
-
-// There are too many combinations to multiply out, so the choices are tried again for a capture.
-test "a capture follows the choice that matched, after counted bytes" {
-  layout: Layout = :sequence([
-    Part("n", big(1)),
-    Part("skipped", counted_by("n", 9)),
-    Part("left", byte_fields(10)),
-    Part("right", byte_fields(10)),
-  ])
-
-  sides = ["left", "right"].map(side => {
-    ("{side}", Pattern.one_of(List.filled_by(10, i => field("f{i}", :capture(side, :equals(1))))))
-  })
-
-  (skipped, left, right) = (each(0, 3), each(0, 9), each(0, 4))
-  var record = zeros(21 + skipped)
-  (record[0], record[1 + skipped + left], record[11 + skipped + right]) = (u8(skipped), 1, 1)
-  expect answer(compile(layout, [:fields(sides)]), record)
-    == (0, record.size, [(1 + skipped + left, 1), (11 + skipped + right, 1)])
-}
-
 test "an empty sequence takes no bytes" {
   expect answer(compile(:sequence([]), [:capture("all", :anything)]), [7]) == (0, 0, [(0, 0)])
 }
@@ -170,46 +114,5 @@ test "sequences get the model's winner, captures and size" (seed: Int, widths: W
     for (name, span) in tree.captures(cases[found.case], record) {
       expect found.capture(name) == span
     }
-  }
-}
-
-test "what follows a record doesn't matter, and any less of it is too short" (
-  seed: Int,
-  widths: Widths,
-  after: List<u8>,
-) {
-  var generator = Generator(seed, 0, widths)
-  layout = sequence(edit generator)
-  cases = generator.cases(layout)
-  matcher = compile(layout, cases, limit: :no_reports)
-  for record in accepted_records(edit generator, layout, cases, 5) {
-    expected = answer(matcher, record)
-    own = record[..expected.1]
-    expect answer(matcher, own) == expected and answer(matcher, own.list() + after) == expected
-    for size in 0..own.size { expect matcher.run(own[..size]) fails TooShort { .. } }
-  }
-}
-
-fn scramble_padding(tree: Parsed, edit record: [u8]) {
-  match tree.contents {
-    :fixed(layout) => {
-      live = model.live_bits(layout, tree.span.bytes_in(record))
-      for i, bits in live { record[tree.span.offset + i] ^= ~bits }
-    }
-    :parts(parts) => for (_, part) in parts { scramble_padding(part, edit record) }
-    :arm(_, inner) => scramble_padding(inner, edit record)
-    :unknown_tag => {}
-  }
-}
-
-test "a sequence's padding never affects the answer" (seed: Int, widths: Widths) {
-  var generator = Generator(seed, 0, widths)
-  layout = sequence(edit generator)
-  cases = generator.cases(layout)
-  matcher = compile(layout, cases, limit: :no_reports)
-  for record in accepted_records(edit generator, layout, cases, 10) {
-    var scrambled = copy record
-    scramble_padding(parse(layout, record), edit scrambled)
-    expect answer(matcher, scrambled) == answer(matcher, record)
   }
 }

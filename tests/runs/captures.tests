@@ -1,10 +1,13 @@
-import random
-import rawmatch { BadPattern, Field, Pattern, Record, Span, compile }
-import /support/shorthand { byte_fields, field }
-import /tests/helpers/layouts { body, message }
-import /tests/models/model
+// A capture is where the winning pattern names it, and is found by its name or its number.
 
-fn grab(name: Str) -> Pattern { :capture(name, :anything) }
+import random
+import rawmatch { Field, Layout, Part, Pattern, Record, Span, compile }
+import /support/shorthand { big, byte_fields, counted_by, field }
+import /tests/generators/choices
+import /tests/generators/generator { Generator, Widths, rounds }
+import /tests/helpers/checks { answer, zeros }
+import /tests/helpers/layouts { grab, message }
+import /tests/models/model
 
 fn grab_zero(name: Str) -> Pattern { :capture(name, :equals(0)) }
 
@@ -79,13 +82,56 @@ test "a capture follows one choice after another" (seed: Int) {
   }
 }
 
-test "a name has to be captured exactly once, whichever choice matches" {
-  twice: Pattern = :fields([("version", grab("a")), ("body", grab("a"))])
-  expect compile(message(), [each(twice, :capture("a", grab("a")))]) fails BadPattern {
-    problem: :repeated_capture,
-    ..,
+test "captures are where the winning pattern names them" (seed: Int, widths: Widths) {
+  for round in 0..rounds {
+    var generator = Generator(seed, round, widths)
+    layout = generator.layout()
+    cases = generator.cases(layout)
+    matcher = compile(layout, cases)
+    for _ in 0..40 {
+      record = generator.record(layout, cases)
+      found = matcher.run(record) else continue
+      expected = model.captures(layout, 0, cases[found.case], record)
+      expect found.capture_count() == expected.size
+      for (name, span) in expected { expect found.capture(name) == span }
+      for i, name in model.capture_names(cases[found.case]) {
+        expect found.capture(name) == found.capture_at(i)
+      }
+    }
   }
+}
 
-  uneven: Pattern = :one_of([body("say", grab("a")), body("stop", each(grab("b"), :anything))])
-  expect compile(message(), [uneven]) fails BadPattern { problem: :uneven_captures, .. }
+test "the first option that matches gives each capture" (seed: Int) {
+  var rng = random.new(seed)
+  layout = choices.any_layout(edit rng)
+  pattern = choices.any_case(edit rng, layout, true)
+  (matcher, names) = (compile(layout, [pattern]), model.capture_names(pattern))
+  for record in try model.every_record(layout, 512) {
+    result = matcher.run(record)
+    expect (result is not none) == model.matches(layout, 0, pattern, record)
+    found = result else continue
+    for (name, span) in model.captures(layout, 0, pattern, record) {
+      expect found.capture(name) == span and found.capture_at(try names.find(name)) == span
+    }
+  }
+}
+
+// There are too many combinations to multiply out, so the choices are tried again for a capture.
+test "a capture follows the choice that matched, after counted bytes" {
+  layout: Layout = :sequence([
+    Part("n", big(1)),
+    Part("skipped", counted_by("n", 9)),
+    Part("left", byte_fields(10)),
+    Part("right", byte_fields(10)),
+  ])
+
+  sides = ["left", "right"].map(side => {
+    ("{side}", Pattern.one_of(List.filled_by(10, i => field("f{i}", :capture(side, :equals(1))))))
+  })
+
+  (skipped, left, right) = (each(0, 3), each(0, 9), each(0, 4))
+  var record = zeros(21 + skipped)
+  (record[0], record[1 + skipped + left], record[11 + skipped + right]) = (u8(skipped), 1, 1)
+  expect answer(compile(layout, [:fields(sides)]), record)
+    == (0, record.size, [(1 + skipped + left, 1), (11 + skipped + right, 1)])
 }

@@ -1,7 +1,10 @@
-// Tests that graphs are as small as they should be.
+// A graph is as small as it should be.
 
 import random
 import rawmatch { Field, Integer, Pattern, Record, compile }
+import /bench/dispatcher/traffic { Rules }
+import /bench/stress/lists
+import /src/decoding { any_matches }
 import /support/shorthand { byte, byte_fields, field, in_order, side_by_side }
 import /tests/helpers/checks { winner }
 import /tests/helpers/layouts { any_is_one, body, message, tagged_byte }
@@ -172,4 +175,31 @@ test "long lists that allow the same tags still share one branch" {
 
   layout = side_by_side([:integer(Integer { size: 4 }), tagged_byte(40)])
   expect compile(layout, cases).node_count() == 2
+}
+
+// A case that's tried by itself needs nodes of its own.
+fn expect_shared_nodes(edit rng: random.Rng, rules: Rules) {
+  (layout, cases) = (rules.layout, rules.cases)
+  matcher = compile(layout, cases)
+  expect matcher.node_count() <= 100
+  expect matcher.dead_cases == [] and matcher.undecided_cases == []
+
+  // The model would take too long over so many values.
+  for record in rules.records(edit rng, 20).chunks(layout.size()) {
+    first = cases.chunks(1).list().find_where(case => any_matches(layout, case, record))
+    expect matcher.run(record)?.case == first
+  }
+}
+
+test "subscriptions to many senders aren't tried one by one" {
+  var rng = random.new(1)
+  (senders, kinds) = each((500, 5), (200, 20))
+  rules = lists.subscriptions(edit rng, 500, senders, kinds)
+  expect_shared_nodes(edit rng, rules)
+}
+
+test "cases with many hosts at either end aren't tried one by one" {
+  var rng = random.new(1)
+  rules = lists.connections(edit rng, 500, 1000)
+  expect_shared_nodes(edit rng, rules)
 }
