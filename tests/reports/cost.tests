@@ -11,10 +11,12 @@ import /bench/dispatcher/traffic { Rules }
 import /bench/reloads/lists as easy_lists { Subscription }
 import /bench/stress/lists as hard_lists
 import /support/shorthand {
-  big, byte, byte_fields, either, field, flag, in_order, side_by_side, three_blobs, with_lengths,
+  any_sample, big, byte, byte_fields, either, field, flag, in_order, side_by_side, three_blobs,
+  with_lengths,
 }
 import /tests/generators/long_choices { Shape, any_choices }
 import /tests/helpers/checks { hex, winner }
+import /tests/helpers/layouts { any_is_one }
 
 // Lists whose exact reports would take minutes still compile in good time.
 
@@ -317,4 +319,14 @@ test "cases that share long choices are judged in good time" (
     expect dead.map(each => Int(each.case)) == [last]
     for needed in others.size..last { expect dead[0].hidden_by.has(needed) }
   }
+}
+
+test "a case that adds a long sample to another's choice can win" {
+  var rng = random.new(1)
+  samples = List.filled_by(3, _ => rng.bytes(65_536))
+  cases = [2, 3].map(count => in_order([any_is_one(2), any_sample(samples[..count])]))
+  layout = side_by_side([byte_fields(2), :bytes(65_536)])
+  matcher = compile(layout, cases, limit: each(ReportLimit.usual, :unlimited))
+  expect matcher.dead_cases == [] and matcher.undecided_cases == []
+  expect matcher.coverage is :unhandled(_)
 }

@@ -1,8 +1,9 @@
 // The coverage says whether some record is unhandled, and its example matches no pattern.
 
 import rawmatch { Alternative, Arm, Integer, Layout, Part, Pattern, Union, compile }
-import /support/shorthand { big, counted_by, field, selected_by, three_blobs }
+import /support/shorthand { big, byte, counted_by, field, selected_by, three_blobs }
 import /tests/generators/generator { Generator, Widths, rounds }
+import /tests/helpers/checks { answer, hex }
 import /tests/helpers/layouts { body, message, versions }
 import /tests/models/model
 
@@ -65,4 +66,28 @@ test "a short record with an unknown tag doesn't stand in for a long one without
 
   case: Pattern = :fields([("n", :between(0, 99_999)), ("kind", :equals(1))])
   expect compile(layout, [case]).coverage is :unhandled(example) and example.size == 100_005
+}
+
+test "an optional part hides a missing handler, unless it has an empty arm for the other kind" {
+  has_empty_arms = each(false, true)
+  var request: List<Arm> = [Arm("request", 1, big(2))], reply: List<Arm> = [Arm("reply", 2, big(2))]
+  if has_empty_arms {
+    request.push(Arm("absent", 2))
+    reply.push(Arm("absent", 1))
+  }
+
+  layout: Layout = :sequence([
+    Part("kind", byte),
+    Part("request", selected_by("kind", request)),
+    Part("reply", selected_by("kind", reply)),
+  ])
+
+  matcher = compile(layout, [field("request", :alternative("request", :anything))])
+  expect answer(matcher, hex("01 00 05")) == (0, 3, [])
+  expect answer(matcher, hex("02 00 05")) == (none, 3, [])
+  if has_empty_arms {
+    expect matcher.coverage is :unhandled(example) and example.size == 3 and example[0] == 2
+  } else {
+    expect matcher.coverage is :unknown_tags_only(_)
+  }
 }

@@ -6,7 +6,7 @@ import rawmatch {
   Alternative, BadPattern, Field, Integer, Layout, Part, Pattern, Record, Union, compile,
 }
 import /bench/stress/lists as hard_lists
-import /support/shorthand { big, counted_by, field }
+import /support/shorthand { big, byte, counted_by, field, side_by_side }
 import /tests/generators/generator { Generator, Widths }
 import /tests/generators/sequences { sequence }
 import /tests/helpers/checks { winner }
@@ -141,4 +141,35 @@ test "800 alarms on five of eight readings" {
     first = model.first_match(rules.layout, rules.cases, record)
     expect winner(matcher, record) == first and matcher.dead_cases.all(dead => first != dead.case)
   }
+}
+
+test "a fixed layout's example costs steps once it's over 64 KB" {
+  (size, steps, is_found) = each(
+    (65_536, 5000, true),
+    (65_537, 5000, false),
+    (1_048_576, 100_000, false),
+    (1_048_576, 200_000, true),
+  )
+
+  layout = side_by_side([big(4), :bytes(size - 4)])
+  matcher = compile(layout, [field("f0", :equals(0))], limit: :steps(steps))
+  expect matcher.dead_cases == [] and matcher.undecided_cases == []
+  expect if is_found { matcher.coverage is :unhandled(_) } else { matcher.coverage is :undecided }
+}
+
+// Some of these limits leave case 254 for a second round, after the catch-all has won a record that
+// case 254 matches too. A later case's win mustn't count against it.
+test "no limit gets a case called dead because a later one was judged first" {
+  set_time_limit(120s)
+  var cases = List.filled_by(254, value => Pattern.equals(value))
+  cases.append([:between(0, 254), :anything])
+  for steps in 0..=20_000 by 100 {
+    limited = compile(byte, cases, limit: :steps(steps))
+    expect limited.dead_cases == [] and limited.coverage is :complete | :undecided
+  }
+
+  matcher = compile(byte, cases)
+  expect matcher.dead_cases == [] and matcher.undecided_cases == []
+  expect matcher.coverage is :complete
+  for value in 0..256 { expect winner(matcher, [u8(value)]) == value }
 }

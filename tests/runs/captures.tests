@@ -2,10 +2,10 @@
 
 import random
 import rawmatch { Field, Layout, Part, Pattern, Record, Span, compile }
-import /support/shorthand { big, byte_fields, counted_by, field }
+import /support/shorthand { big, byte_fields, counted_by, field, in_order }
 import /tests/generators/choices
 import /tests/generators/generator { Generator, Widths, rounds }
-import /tests/helpers/checks { answer, zeros }
+import /tests/helpers/checks { answer, hex, zeros }
 import /tests/helpers/layouts { grab, message }
 import /tests/models/model
 
@@ -134,4 +134,25 @@ test "a capture follows the choice that matched, after counted bytes" {
   (record[0], record[1 + skipped + left], record[11 + skipped + right]) = (u8(skipped), 1, 1)
   expect answer(compile(layout, [:fields(sides)]), record)
     == (0, record.size, [(1 + skipped + left, 1), (11 + skipped + right, 1)])
+}
+
+fn step(distance: Int) -> Pattern {
+  :one_of(List.filled_by(9, n => in_order([:equals(n), :equals((n + distance) % 9)])))
+}
+
+// Two choices of nine are too many to multiply out, and seven such cases are screened.
+test "a screened case gives its capture, and hides a repeat of itself" {
+  fields: List<Field> = [Field("p", 0, byte_fields(2)), Field("q", 2, byte_fields(2))]
+  cases = [0, 1, 2, 3, 4, 5, 2].map(distance => {
+    Pattern.fields([("p", step(distance)), ("q", :capture("q", step(distance)))])
+  })
+
+  matcher = compile(:record(Record { size: 4, fields }), cases + [Pattern.anything])
+  expect answer(matcher, hex("03 03 08 08")) == (0, 4, [(2, 2)])
+  expect answer(matcher, hex("00 02 08 01")) == (2, 4, [(2, 2)])
+  expect answer(matcher, hex("04 00 00 05")) == (5, 4, [(2, 2)])
+  expect answer(matcher, hex("00 02 00 03")) == (7, 4, [])
+  expect answer(matcher, hex("09 09 09 09")) == (7, 4, [])
+  expect matcher.dead_cases is [dead] and dead.case == 6 and dead.hidden_by.has(2)
+  expect matcher.undecided_cases == [] and matcher.coverage is :complete
 }

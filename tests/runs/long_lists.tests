@@ -3,8 +3,10 @@
 
 import random
 import rawmatch { Field, Integer, Layout, Pattern, Record, compile }
-import /support/shorthand { byte, byte_fields, field }
-import /tests/helpers/checks { winner }
+import /support/shorthand {
+  any_sample, byte, byte_fields, field, in_order, short_strings, with_lengths,
+}
+import /tests/helpers/checks { answer, winner }
 import /tests/helpers/layouts { tagged_byte }
 import /tests/models/model
 
@@ -119,4 +121,25 @@ test "a case whose choices fail goes on to the next" {
   expect winner(matcher, record) == 5
   record[..2].fill(0)
   expect winner(matcher, record) == 12
+}
+
+fn numbered(filler: u8, case: Int, option: Int) -> List<u8> {
+  List.filled(20, filler) + u16(case).be_bytes() + [u8(option)] + List.filled(option, filler)
+}
+
+test "a catch-all follows more cases with choices than one screen holds" {
+  set_time_limit(120s)
+  cases = List.filled_by(1100, case => in_order([u8('t'), 'k'].map(filler => {
+    any_sample(List.filled_by(9, option => numbered(filler, case, option)))
+  })))
+
+  matcher = compile(short_strings(2), cases + [Pattern.anything])
+  for case in [0, 549, 550, 1099] {
+    record = with_lengths([numbered('t', case, 0), numbered('k', case, 8)])
+    expect answer(matcher, record) == (case, 56, [])
+  }
+
+  expect winner(matcher, with_lengths([numbered('t', 549, 0), numbered('k', 550, 8)])) == 1100
+  expect matcher.dead_cases == [] and matcher.undecided_cases == []
+  expect matcher.coverage is :complete
 }

@@ -1,7 +1,9 @@
 // A record of varying length is taken part by part, which gives its size or its first problem.
 
-import rawmatch { BadPattern, Malformed, Matcher, Pattern, TooShort, compile }
-import /support/shorthand { field, three_blobs }
+import rawmatch {
+  Arm, BadPattern, DeadCase, Integer, Layout, Malformed, Matcher, Part, Pattern, TooShort, compile,
+}
+import /support/shorthand { big, field, selected_by, three_blobs }
 import /tests/generators/generator { Generator, Widths }
 import /tests/generators/sequences { accepted_records, sequence }
 import /tests/helpers/checks { answer, hex, zeros }
@@ -115,4 +117,24 @@ test "sequences get the model's winner, captures and size" (seed: Int, widths: W
       expect found.capture(name) == span
     }
   }
+}
+
+test "a signed kind selects an arm, and can be tested as a range" {
+  layout: Layout = :sequence([
+    Part("kind", :integer(Integer { size: 1, is_signed: true })),
+    Part("body", selected_by("kind", [Arm("error", -1, big(2)), Arm("ok", 1)])),
+  ])
+
+  matcher = compile(layout, [
+    :fields([("kind", :between(-128, -1)), captured("body")]),
+    field("body", :alternative("error", :anything)),
+    field("body", :alternative("ok", :anything)),
+  ])
+
+  expect answer(matcher, hex("ff 00 05")) == (0, 3, [(1, 2)])
+  expect answer(matcher, hex("fe 00 05")) == (0, 1, [(1, 0)])
+  expect answer(matcher, hex("01")) == (2, 1, []) and answer(matcher, hex("00")) == (none, 1, [])
+  expect matcher.run(hex("ff 00")) fails TooShort { size: 2, needed: 3 }
+  expect matcher.dead_cases == [DeadCase { case: 1, hidden_by: [0] }]
+  expect matcher.coverage is :unknown_tags_only(_)
 }
