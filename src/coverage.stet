@@ -108,7 +108,7 @@ pub fn Reporter.judge_cases(edit self, terms: Terms, graph: Graph, refused: Refu
   while not @undecided.is_empty() and not @budget.is_spent() {
     for case in replace(edit @undecided, []) {
       match take @judge(edit prober, terms, case, terms.cases[case], share, refused) {
-        some(:wins) => check_win(terms, graph, refused, case, prober.record)
+        some(:wins) => check_win(terms, graph, refused, case, prober.record())
         some(:hidden(hidden_by)) => {
           @dead.push(DeadCase { case, hidden_by })
           @of_case[case] = no
@@ -221,7 +221,7 @@ fn Reporter.judge_last(
   ) {
     some(:hidden(_)) => :complete
     some(:wins) => if size <= short_length or @budget.affords_example(size) {
-      :unhandled(prober.record[..size])
+      :unhandled(prober.record()[..size])
     } else {
       :undecided
     }

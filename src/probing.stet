@@ -9,13 +9,13 @@
 // is all zeros. The other is kept from one case to the next. Once that has won, it's past all the
 // cases before the winner, however many or large they are, so a plain case takes few probes.
 
-import random
 import ./budget { Budget }
 import ./graph { Graph }
 import ./merging { in_both }
+import ./region { Region, Start }
 import ./section { Section }
 import ./terms { Range, Terms, Test, joined, many_tests, reaching }
-import ./word { Word, word_size }
+import ./word { Word }
 
 // How many records are tried for each case, from each start.
 pub const most_probes = 2000
@@ -39,33 +39,21 @@ pub type Verdict =
   | wins                // The prober's record matches the case, and no earlier one.
   | hidden(List<Size>)  // Every record that matches the case matches one of these.
 
-// Only scalars that are active throughout the box are narrowed, so no two of those share a bit.
 pub type Prober {
   terms: read Terms,
   graph: read Graph,
   refused: read Graph?,  // Its terms beat every case, and are never blamed.
-  box: List<Range>,
-  pub readonly record: List<u8>,
-  other_record: List<u8>,
-  start: Start = :zeros,               // Which of the two `record` is.
+  region: Region,
   effort: [Int; 2] = [0, head_start],  // What each start has cost so far.
-  trail: List<Narrowing> = [],
-  keeps_record: Bool = false,  // Whether the record stays where the trail has taken it.
   last_winner: u32? = none,
   blamed: List<u32> = [],                        // The terms that cover the pieces so far.
   long_sets: Map<Section, List<Range>> = Map(),  // Each is joined when it's first needed.
   pub budget: Budget = Budget(none),
-  rng: random.Rng = random.new(0),
   probes: Int = 0,
   probes_left: Int = 0,
   low_until: Int = 0,  // The probe from which new values are random.
   case: Size = 0,
 }
-
-type Start = zeros | kept
-
-// What a scalar's range and value were before it was narrowed.
-type Narrowing { scalar: u32, side: Range, value: u64 }
 
 type Finding =
   | won
@@ -80,30 +68,16 @@ pub fn Prober.new(
   refused: read Graph? = none,
   take kept: List<u8>? = none,
 ) -> Prober {
-  box = terms.scalars.map(scalar => Range { low: 0, high: scalar.word.largest_value() })
-  size = max(graph.record_size, word_size)
-  other_record = kept else scrambled(terms, size)
-  Prober { terms, graph, refused, box, record: List.filled(size, u8(0)), other_record }
+  Prober { terms, graph, refused, region: Region(terms, kept) }
 }
 
-// Cases often ask for zeros, so a random record starts clear of more of them.
-fn scrambled(terms: Terms, size: Size) -> List<u8> {
-  var record = List.filled(size, u8(0)), rng = random.new(1)
-  for scalar in terms.scalars {
-    scalar.word.store(edit record, rng.next() & scalar.word.largest_value())
-  }
+pub fn Prober.into_kept(take self) -> List<u8> { (take @region).into_kept() }
 
-  record
-}
+// After a verdict of `wins`, this is the record that the terms win.
+pub fn Prober.record(self) -> [u8] {
+  from self
 
-pub fn Prober.into_kept(take self) -> List<u8> {
-  @start_from(:kept)
-  take @record
-}
-
-fn Prober.start_from(edit self, start: Start) {
-  @reopen()
-  if replace(edit @start, start) != start { swap(edit @record, edit @other_record) }
+  @region.record()
 }
 
 // Judges some terms as if they were a case at this position. Returns none if it can't tell.
@@ -122,7 +96,12 @@ pub fn Prober.judge(edit self, case: Size, terms: Section, probes: Int) -> Verdi
   @budget.limit = limit
 
   // The coverage has no later round in which the kept record could get past thousands of options.
-  more = if @is_for_coverage() { min(@box.size, @terms.terms.size) / most_probes } else { 0 }
+  more = if @is_for_coverage() {
+    min(@terms.scalars.size, @terms.terms.size) / most_probes
+  } else {
+    0
+  }
+
   for _ in 0..=more {
     if verdict is none { verdict = @judge_from(second, terms, probes) }
   }
@@ -131,7 +110,7 @@ pub fn Prober.judge(edit self, case: Size, terms: Section, probes: Int) -> Verdi
 }
 
 fn Prober.judge_from(edit self, start: Start, terms: Section, probes: Int) -> Verdict? {
-  @start_from(start)
+  @region.restart(start)
   (@probes_left, @low_until) = (probes, if start is :zeros { @probes + low_probes } else { 0 })
   spent_before = @budget.spent
   verdict = @try_terms(terms)
@@ -145,17 +124,17 @@ fn Prober.try_terms(edit self, terms: Section) -> Verdict? {
   var is_sure = true
   for term in terms.start..terms.end {
     if @budget.is_spent() { return none }
-    @reopen()
+    @region.widen(0)
     tests = @terms.terms[term].tests
     finding = @try_term(tests)
 
     // A record that kept a long term's values would take every later walk through that term.
-    @keeps_record = @start is :kept and finding is :won | :unsure and tests.size() <= many_tests
-    if finding is :won {
-      if @keeps_record { @last_winner = term }
-      return :wins
+    if @region.start is :kept and finding is :won | :unsure and tests.size() <= many_tests {
+      @region.keep_record()
+      if finding is :won { @last_winner = term }
     }
 
+    if finding is :won { return :wins }
     if finding is :unsure { is_sure = false }
   }
 
@@ -169,9 +148,9 @@ fn Prober.try_terms(edit self, terms: Section) -> Verdict? {
 
 // Takes the values that a search found, and pays for the walk that will check them.
 pub fn Prober.adopt(edit self, values: [(Word, u64)], edit budget: Budget) {
-  @start_from(if @is_for_coverage() { :zeros } else { :kept })
-  for (word, value) in values { word.store(edit @record, value) }
-  budget.spend(walk(@graph, @record).1)
+  @region.restart(if @is_for_coverage() { :zeros } else { :kept })
+  @region.move_record(values)
+  budget.spend(walk(@graph, @record()).1)
 }
 
 fn Prober.is_for_coverage(self) -> Bool { @case == @terms.cases.size }
@@ -196,7 +175,7 @@ fn Prober.try_term(edit self, tests: Section) -> Finding {
   }
 
   for scalar, edit ranges in sets {
-    ranges.retain(range => range.overlap(@box[scalar]) is not none)
+    ranges.retain(range => range.overlap(@region.side(scalar)) is not none)
     if ranges.is_empty() { return :covered }
   }
 
@@ -207,14 +186,14 @@ fn Prober.try_term(edit self, tests: Section) -> Finding {
 // takes a probe, so this stops when those or the budget run out.
 fn Prober.try_boxes(edit self, sets: Map<u32, List<Range>>, next: Size) -> Finding {
   if next == sets.size { return @probe() }
-  (scalar, mark) = (sets.key_at(next), @trail.size)
+  (scalar, mark) = (sets.key_at(next), @region.mark())
   for range in sets.value_at(next) {
-    @narrow(scalar, range.overlap(@box[scalar]) else panic("no box is empty"))
+    @narrow(scalar, range.overlap(@region.side(scalar)) else panic("no box is empty"))
 
     // allow(may-not-terminate): each call has fewer sets
     finding = @try_boxes(sets, next + 1)
     if finding is :won | :unsure { return finding }
-    @widen(mark)
+    @region.widen(mark)
   }
 
   :covered
@@ -222,9 +201,9 @@ fn Prober.try_boxes(edit self, sets: Map<u32, List<Range>>, next: Size) -> Findi
 
 // Only a few options of each choice are tried, so this can't show that a term is hidden.
 fn Prober.try_some_options(edit self, tests: Section) -> Finding {
-  mark = @trail.size
+  mark = @region.mark()
   for skipped in 0..options_tried {
-    @widen(mark)
+    @region.widen(mark)
     if not @confine_to_options(tests, skipped) { continue }
     finding = @probe()
     if finding is :won | :unsure { return finding }
@@ -244,7 +223,7 @@ fn Prober.confine_to_options(edit self, tests: Section, skipped: Size) -> Bool {
 
 // Skips some of a test's ranges or terms, and takes the next that the box has room for.
 fn Prober.confine_to_option(edit self, test: Test, skipped: Size) -> Bool {
-  (mark, count) = (@trail.size, test.options.size())
+  (mark, count) = (@region.mark(), test.options.size())
   for i in 0..count {
     if @budget.is_spent() { return false }
     option = test.options.start + (skipped + i) % count
@@ -255,7 +234,7 @@ fn Prober.confine_to_option(edit self, test: Test, skipped: Size) -> Bool {
     }
 
     if has_room { return true }
-    @widen(mark)
+    @region.widen(mark)
   }
 
   false
@@ -267,13 +246,13 @@ fn Prober.probe(edit self) -> Finding {
   @probes_left -= 1
   @probes += 1
   rival = @earlier_winner() else return :won
-  (mark, first_blamed) = (@trail.size, @blamed.size)
+  (mark, first_blamed) = (@region.mark(), @blamed.size)
   @blamed.push(rival)
 
   // allow(may-not-terminate): each call uses up a probe
   finding = @probe_around(rival)
   if finding is :won | :unsure { return finding }
-  @widen(mark)
+  @region.widen(mark)
 
   // A term that was met in one piece may cover them all.
   if finding is :covered_by(term) and @covers(term) {
@@ -288,20 +267,20 @@ fn Prober.probe(edit self) -> Finding {
 // Returns a term that refuses the record, or else one of an earlier case that holds for it.
 fn Prober.earlier_winner(edit self) -> u32? {
   if @refused is some(refused) {
-    (term, cost) = walk(refused, @record)
+    (term, cost) = walk(refused, @record())
     @budget.spend(cost)
     if term is not none { return term }
   }
 
   // The last winner often still holds, and that's quicker to see than by a walk.
-  if @start is :kept
+  if @region.start is :kept
       and @last_winner.take() is some(term)
       and @terms.terms[term].case < @case
       and @holds(term) {
     return term
   }
 
-  (found, steps) = walk(@graph, @record)
+  (found, steps) = walk(@graph, @record())
   @budget.spend(steps)
   winner = try found
   if @terms.terms[winner].case < @case { winner } else { none }
@@ -337,7 +316,7 @@ fn Prober.probe_around(edit self, term: u32) -> Finding {
 // Cuts away the values above and below those that pass a test. Like `cut_away`, it returns none if
 // the rest of the box is still to be tried.
 fn Prober.probe_outside(edit self, test: Test) -> Finding? {
-  side = @box[test.scalar]
+  side = @region.side(test.scalar)
   inside = @passing_range(test)?.overlap(side) else panic("the graph and a term disagree")
   if inside.high < side.high {
     (above, rest) = (Range { ..side, low: inside.high + 1 }, Range { ..side, high: inside.high })
@@ -350,11 +329,11 @@ fn Prober.probe_outside(edit self, test: Test) -> Finding? {
 
 // Tries a piece of a scalar's range. If that settles nothing, it narrows the scalar to the rest.
 fn Prober.cut_away(edit self, scalar: u32, piece: Range, rest: Range) -> Finding? {
-  mark = @trail.size
+  mark = @region.mark()
   @narrow(scalar, piece)
   finding = @probe()
   if finding is :won | :unsure { return finding }
-  @widen(mark)
+  @region.widen(mark)
   if finding is :covered_by(other) and @covers(other) { return finding }
   @narrow(scalar, rest)
   none
@@ -362,7 +341,7 @@ fn Prober.cut_away(edit self, scalar: u32, piece: Range, rest: Range) -> Finding
 
 // Returns a range around the record's value that passes a test, or none if that value fails it.
 fn Prober.passing_range(edit self, test: Test) -> Range? {
-  value = @terms.word(test.scalar).fetch(@record)
+  value = @terms.word(test.scalar).fetch(@record())
   if test.options.size() <= short_set {
     @budget.spend(2 + test.options.size() / 4)
     return @terms.ranges_of(test).first_where(range => range.has(value))
@@ -398,7 +377,7 @@ fn Prober.covers(edit self, term: u32) -> Bool {
 
 fn Prober.always_passes(edit self, test: Test) -> Bool {
   if test.kind is not :choice {
-    side = @box[test.scalar]
+    side = @region.side(test.scalar)
     return @passing_range(test)?.overlap(side) == side
   }
 
@@ -411,7 +390,7 @@ fn Prober.always_passes(edit self, test: Test) -> Bool {
 
 // Returns false if that leaves the scalar no value.
 fn Prober.confine(edit self, scalar: u32, range: Range) -> Bool {
-  side = @box[scalar].overlap(range) else {
+  side = @region.side(scalar).overlap(range) else {
     @budget.spend(1)
     return false
   }
@@ -422,28 +401,5 @@ fn Prober.confine(edit self, scalar: u32, range: Range) -> Bool {
 
 fn Prober.narrow(edit self, scalar: u32, side: Range) {
   @budget.spend(3)
-  word = @terms.word(scalar)
-  value = word.fetch(@record)
-  @trail.push(Narrowing { scalar, side: replace(edit @box[scalar], side), value })
-  if not side.has(value) { word.store(edit @record, @value_from(side)) }
-}
-
-// A random value is seldom one that a case asks for, and it gets past half of a list of tiers.
-fn Prober.value_from(edit self, side: Range) -> u64 {
-  if side.is_constant() or @probes < @low_until { return side.low }
-  side.low + @rng.next() % (side.high - side.low).saturating_add(1)
-}
-
-// Undoes the narrowing since the trail had this size.
-fn Prober.widen(edit self, mark: Size) {
-  while @trail.size > mark and @trail.pop() is some(last) {
-    @box[last.scalar] = last.side
-    @terms.word(last.scalar).store(edit @record, last.value)
-  }
-}
-
-// Undoes all the narrowing of the box.
-fn Prober.reopen(edit self) {
-  if not @keeps_record { @widen(0) }
-  while @trail.pop() is some(last) { @box[last.scalar] = last.side }
+  @region.narrow(scalar, side, if @probes < @low_until { :lowest } else { :random })
 }

@@ -6,6 +6,7 @@ import ./assembly { graph_of }
 import ./layout { Integer, Layout }
 import ./lowering { lower }
 import ./pattern { Pattern }
+import ./word { word_size }
 
 fn built(layout: Layout, cases: [Pattern]) -> (Terms, Graph) {
   terms = lower(layout, cases).out
@@ -69,7 +70,7 @@ test "a case on a field of its own takes about one walk" {
   (terms, graph) = built(byte_fields(1000), cases)
   var prober = Prober(terms, graph)
   for case, own in terms.cases { expect prober.judge(case, own, most_probes) is some(:wins) }
-  expect prober.budget.spent <= 1100 * walk(graph, prober.record).1
+  expect prober.budget.spent <= 1100 * walk(graph, prober.record()).1
 }
 
 test "a probe's walk finds the winner that a run's does" (seed: Int, widths: Widths) {
