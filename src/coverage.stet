@@ -10,9 +10,10 @@ import ./graph { Graph }
 import ./layout { Layout }
 import ./lowering { Lowering }
 import ./pattern { Pattern }
-import ./probing { Prober, Verdict, most_probes }
+import ./plans { plan_for_case, plan_for_coverage }
+import ./probe_count { most_probes }
+import ./probing { Prober, Question, Verdict }
 import ./search { Finding, avoid_all }
-import ./section { Section }
 import ./terms { Scalar, Terms }
 
 // Every accepted record that matches this case also matches one of the earlier cases in
@@ -63,7 +64,7 @@ pub fn steps_for(limit: ReportLimit, terms: Terms) -> Int? {
 // The cases are only turned into conditions once a search needs them. A dead one's is `no`.
 pub data Reporter {
   budget: Budget = Budget(none),
-  probes: Int = most_probes,
+  probe_allowance: Int = most_probes,
   dead: List<DeadCase> = [],
   undecided: List<Size> = [],
   of_case: List<Condition> = [],
@@ -102,12 +103,15 @@ pub fn Reporter.judge_cases(edit self, terms: Terms, graph: Graph, refused: Refu
   // A quarter is kept for the coverage, and the first round takes at most half of the rest.
   limit = @budget.limit
   @budget.limit = limit.map(steps => steps - steps / 4)
-  var share = @budget.share(2 * @undecided.size), prober = Prober(terms, graph, refused?.graph)
+  var share = @budget.share(2 * @undecided.size)
+  var prober = Prober(terms, graph, @probe_allowance, refused?.graph)
 
   // allow(may-not-terminate): each try uses some steps, and with no limit it settles its case
   while not @undecided.is_empty() and not @budget.is_spent() {
     for case in replace(edit @undecided, []) {
-      match take @judge(edit prober, terms, case, terms.cases[case], share, refused) {
+      plan = plan_for_case(prober.efforts)
+      question = Question { terms: terms.cases[case], earlier_cases: case, plan }
+      match take @judge(edit prober, terms, question, share, refused) {
         some(:wins) => check_win(terms, graph, refused, case, prober.record())
         some(:hidden(hidden_by)) => {
           @dead.push(DeadCase { case, hidden_by })
@@ -209,16 +213,15 @@ fn Reporter.judge_last(
   if @budget.is_spent() { return :undecided }
   own = lowering.terms_for(pattern) catch _ { panic("the pattern was made from the layout") }
   terms = lowering.out
-  var prober = Prober(terms, graph, refused?.graph, @kept.take())
+  var prober = Prober(terms, graph, @probe_allowance, refused?.graph, @kept.take())
   size = terms.record_size
-  gap: Coverage = match @judge(
-    edit prober,
-    terms,
-    terms.cases.size,
-    own,
-    @budget.share(parts),
-    refused,
-  ) {
+  question = Question {
+    terms: own,
+    earlier_cases: terms.cases.size,
+    plan: plan_for_coverage(terms),
+  }
+
+  gap: Coverage = match @judge(edit prober, terms, question, @budget.share(parts), refused) {
     some(:hidden(_)) => :complete
     some(:wins) => if size <= short_length or @budget.affords_example(size) {
       :unhandled(prober.record()[..size])
@@ -257,13 +260,12 @@ fn with_known_tags(layout: Layout, count: Int) -> Pattern {
   }
 }
 
-// Judges some terms as if they were a case at this position. Returns none if its share runs out.
+// Returns none if its share runs out.
 fn Reporter.judge(
   edit self,
   edit prober: Prober,
   terms: Terms,
-  case: Size,
-  own: Section,
+  question: Question,
   share: Int?,
   refused: Refused?,
 ) -> Verdict? {
@@ -272,13 +274,14 @@ fn Reporter.judge(
 
   if @budget.is_spent() { return none }
   steps = @budget.share(1).map(all => min(all, share else all))
-  prober.budget.renew(steps.map(all => all.ceil_div(2)))
-  probed = prober.judge(case, own, @probes)
-  @budget.spend(prober.budget.spent)
+  (case, own) = (question.earlier_cases, question.terms)
+  var half = Budget(steps.map(all => all.ceil_div(2)))
+  probed = prober.judge(question, edit half)
+  @budget.spend(half.spent)
   if probed is not none { return probed }
 
   // A search starts by going through the case, so a large one waits for a large enough share.
-  left = steps.map(all => all - prober.budget.spent)
+  left = steps.map(all => all - half.spent)
   if left is some(few) and few < steps_per_test * terms.cost_of(own) {
     @budget.spend(max(few, 0))
     return none
@@ -300,7 +303,7 @@ fn Reporter.judge(
   @budget.spend(@conditions.budget.spent)
   match try finding {
     :avoided(values) => {
-      prober.adopt(values, edit @budget)
+      prober.adopt(question.plan.after_search, values, edit @budget)
       :wins
     }
     :covered(cases) => :hidden(cases.map(each => Size(each)))

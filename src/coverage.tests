@@ -8,10 +8,10 @@ import ./merging { merged }
 fn reports(
   layout: Layout,
   cases: [Pattern],
-  probes: Int,
+  probe_allowance: Int,
   refusal: Pattern? = none,
 ) -> (List<DeadCase>, Coverage) {
-  var lowered = lower(layout, cases), reporter = Reporter { probes }
+  var lowered = lower(layout, cases), reporter = Reporter { probe_allowance }
   graph = graph_of(merged(lowered.out), lowered.out.cases)
   refused = refusal.map(pattern => reporter.refusing(pattern, edit lowered))
   reporter.judge_cases(lowered.out, graph, refused)
@@ -99,7 +99,7 @@ test "the reports stop within a pass over the list of their limit" (seed: Int, h
     var lowered = lower(layout, cases)
     var reporter = Reporter {
       budget: Budget(steps),
-      probes: if has_probes { most_probes } else { 0 },
+      probe_allowance: if has_probes { most_probes } else { 0 },
     }
 
     graph = graph_of(merged(lowered.out), lowered.out.cases)

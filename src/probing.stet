@@ -1,36 +1,22 @@
 // Settles whether a case can win by running records through the graph, which is far quicker than a
 // search.
 //
-// It keeps a box, which is a range for each scalar, and a record that's inside it. If an earlier
-// case wins that record, the winner's part of the box is cut away, and the pieces that are left are
-// tried in the same way. Pieces can multiply, so it gives up after a while.
-//
-// There are two records to start from, and either can be far quicker, so they share the work. One
-// is all zeros. The other is kept from one case to the next. Once that has won, it's past all the
-// cases before the winner, however many or large they are, so a plain case takes few probes.
+// It keeps a region, which is a box of records. If an earlier case wins the record that stands for
+// the box, the winner's part of the box is cut away, and the pieces that are left are tried in the
+// same way. Pieces can multiply, so it gives up after a while.
 
 import ./budget { Budget }
 import ./graph { Graph }
 import ./merging { in_both }
+import ./plans { Efforts, Plan }
+import ./probe_count { ProbeCount }
 import ./region { Region, Start }
 import ./section { Section }
 import ./terms { Range, Terms, Test, joined, many_tests, reaching }
 import ./word { Word }
 
-// How many records are tried for each case, from each start.
-pub const most_probes = 2000
-
 // How many ways are tried to pick an option from each of a term's choices.
 const options_tried = 16
-
-// An example is easier to read if its values are low, so the first probes from zeros take those.
-const low_probes = 32
-
-// In choosing a start, a step that settled nothing counts as this many.
-const waste_factor = 8
-
-// Zeros meet fewer cases that have no part in hiding one, so they're tried first for this long.
-const head_start = 500_000
 
 // A set with more ranges than this is sorted before it's searched.
 const short_set = 16
@@ -39,20 +25,23 @@ pub type Verdict =
   | wins                // The prober's record matches the case, and no earlier one.
   | hidden(List<Size>)  // Every record that matches the case matches one of these.
 
+// Asks whether any record matches some terms and none of the first `earlier_cases` cases.
+pub data Question { terms: Section, earlier_cases: Size, plan: Plan }
+
 pub type Prober {
   terms: read Terms,
   graph: read Graph,
   refused: read Graph?,  // Its terms beat every case, and are never blamed.
   region: Region,
-  effort: [Int; 2] = [0, head_start],  // What each start has cost so far.
-  last_winner: u32? = none,
-  blamed: List<u32> = [],                        // The terms that cover the pieces so far.
+  count: ProbeCount,
+  pub readonly efforts: Efforts = Efforts(),
+  last_winner: u32? = none,                      // The last term that the kept record won.
   long_sets: Map<Section, List<Range>> = Map(),  // Each is joined when it's first needed.
-  pub budget: Budget = Budget(none),
-  probes: Int = 0,
-  probes_left: Int = 0,
-  low_until: Int = 0,  // The probe from which new values are random.
-  case: Size = 0,
+
+  // Each try starts these afresh.
+  earlier_cases: Size = 0,
+  budget: Budget = Budget(none),
+  blamed: List<u32> = [],  // The terms that cover the pieces so far.
 }
 
 type Finding =
@@ -61,14 +50,16 @@ type Finding =
   | covered_by(u32)  // One term covers the whole box.
   | unsure
 
-// `kept` is an earlier prober's, for the same cases.
+// `allowance` is how many probes each try may make. `kept` is an earlier prober's record, for the
+// same cases.
 pub fn Prober.new(
   terms: Terms,
   graph: Graph,
+  allowance: Int,
   refused: read Graph? = none,
   take kept: List<u8>? = none,
 ) -> Prober {
-  Prober { terms, graph, refused, region: Region(terms, kept) }
+  Prober { terms, graph, refused, region: Region(terms, kept), count: ProbeCount(allowance) }
 }
 
 pub fn Prober.into_kept(take self) -> List<u8> { (take @region).into_kept() }
@@ -80,42 +71,33 @@ pub fn Prober.record(self) -> [u8] {
   @region.record()
 }
 
-// Judges some terms as if they were a case at this position. Returns none if it can't tell.
-pub fn Prober.judge(edit self, case: Size, terms: Section, probes: Int) -> Verdict? {
-  (@case, @probes) = (case, 0)
-  prefers_zeros = @is_for_coverage() or @effort[Int(Start.zeros)] <= @effort[Int(Start.kept)]
-  (first, second) = if prefers_zeros {
-    (Start.zeros, Start.kept)
-  } else {
-    (Start.kept, Start.zeros)
-  }
-
-  limit = @budget.limit
-  @budget.limit = @budget.share(2).map(half => @budget.spent + half)
-  var verdict = @judge_from(first, terms, probes)
-  @budget.limit = limit
-
-  // The coverage has no later round in which the kept record could get past thousands of options.
-  more = if @is_for_coverage() {
-    min(@terms.scalars.size, @terms.terms.size) / most_probes
-  } else {
-    0
-  }
-
-  for _ in 0..=more {
-    if verdict is none { verdict = @judge_from(second, terms, probes) }
+// Returns none if it can't tell. The first start gets half of the steps, and the second the rest.
+pub fn Prober.judge(edit self, question: Question, edit budget: Budget) -> Verdict? {
+  plan = question.plan
+  var verdict = @try_from(plan.first, question, budget.share(2), edit budget)
+  for _ in 0..plan.second_tries {
+    if verdict is none {
+      verdict = @try_from(plan.second, question, budget.share(1), edit budget)
+    }
   }
 
   verdict
 }
 
-fn Prober.judge_from(edit self, start: Start, terms: Section, probes: Int) -> Verdict? {
+// Gives one start some steps, and charges the budget for those that it uses.
+fn Prober.try_from(
+  edit self,
+  start: Start,
+  question: Question,
+  steps: Int?,
+  edit budget: Budget,
+) -> Verdict? {
   @region.restart(start)
-  (@probes_left, @low_until) = (probes, if start is :zeros { @probes + low_probes } else { 0 })
-  spent_before = @budget.spent
-  verdict = @try_terms(terms)
-  @effort[Int(start)] += (@budget.spent - spent_before)
-    * if verdict is none { waste_factor } else { 1 }
+  @count.begin_try(start)
+  (@earlier_cases, @budget) = (question.earlier_cases, Budget(steps))
+  verdict = @try_terms(question.terms)
+  @efforts.add(start, @budget.spent, is_wasted: verdict is none)
+  budget.spend(@budget.spent)
   verdict
 }
 
@@ -140,20 +122,18 @@ fn Prober.try_terms(edit self, terms: Section) -> Verdict? {
 
   if not is_sure { return none }
   var cases = @blamed.map(term => Size(@terms.terms[term].case))
-  cases.retain(blamed => blamed < @case)
+  cases.retain(blamed => blamed < @earlier_cases)
   cases.sort()
   cases.dedup()
   :hidden(cases)
 }
 
 // Takes the values that a search found, and pays for the walk that will check them.
-pub fn Prober.adopt(edit self, values: [(Word, u64)], edit budget: Budget) {
-  @region.restart(if @is_for_coverage() { :zeros } else { :kept })
+pub fn Prober.adopt(edit self, start: Start, values: [(Word, u64)], edit budget: Budget) {
+  @region.restart(start)
   @region.move_record(values)
   budget.spend(walk(@graph, @record()).1)
 }
-
-fn Prober.is_for_coverage(self) -> Bool { @case == @terms.cases.size }
 
 // A count or a tag may be tested more than once. Those tests are put together first, so that no
 // time goes on boxes that are empty.
@@ -242,9 +222,7 @@ fn Prober.confine_to_option(edit self, test: Test, skipped: Size) -> Bool {
 
 // If the box is covered, it and the record are left as they were.
 fn Prober.probe(edit self) -> Finding {
-  if @probes_left == 0 or @budget.is_spent() { return :unsure }
-  @probes_left -= 1
-  @probes += 1
+  if @budget.is_spent() or not @count.allows_another() { return :unsure }
   rival = @earlier_winner() else return :won
   (mark, first_blamed) = (@region.mark(), @blamed.size)
   @blamed.push(rival)
@@ -272,10 +250,11 @@ fn Prober.earlier_winner(edit self) -> u32? {
     if term is not none { return term }
   }
 
-  // The last winner often still holds, and that's quicker to see than by a walk.
+  // The last winner often still holds, and that's quicker to see than by a walk. A case that
+  // waited for a later round comes before it, and mustn't be blamed on it.
   if @region.start is :kept
       and @last_winner.take() is some(term)
-      and @terms.terms[term].case < @case
+      and @terms.terms[term].case < @earlier_cases
       and @holds(term) {
     return term
   }
@@ -283,7 +262,7 @@ fn Prober.earlier_winner(edit self) -> u32? {
   (found, steps) = walk(@graph, @record())
   @budget.spend(steps)
   winner = try found
-  if @terms.terms[winner].case < @case { winner } else { none }
+  if @terms.terms[winner].case < @earlier_cases { winner } else { none }
 }
 
 // Returns a record's winner, and the steps that finding it took.
@@ -401,5 +380,5 @@ fn Prober.confine(edit self, scalar: u32, range: Range) -> Bool {
 
 fn Prober.narrow(edit self, scalar: u32, side: Range) {
   @budget.spend(3)
-  @region.narrow(scalar, side, if @probes < @low_until { :lowest } else { :random })
+  @region.narrow(scalar, side, @count.pick())
 }

@@ -6,11 +6,18 @@ import ./assembly { graph_of }
 import ./layout { Integer, Layout }
 import ./lowering { lower }
 import ./pattern { Pattern }
+import ./plans { plan_for_case }
+import ./probe_count { most_probes }
 import ./word { word_size }
 
 fn built(layout: Layout, cases: [Pattern]) -> (Terms, Graph) {
   terms = lower(layout, cases).out
   (terms, graph_of(terms, terms.cases))
+}
+
+fn Prober.judge_case(edit self, case: Size, edit budget: Budget) -> Verdict? {
+  plan = plan_for_case(@efforts)
+  @judge(Question { terms: @terms.cases[case], earlier_cases: case, plan }, edit budget)
 }
 
 // How far each end of a range moves from one tier to the next.
@@ -56,21 +63,17 @@ test "a tier takes few probes, however many come before it" (
   layout = side_by_side([number, number, number, tagged_byte(3)])
   (terms, graph) = built(layout, cases)
 
-  var prober = Prober(terms, graph), probes = 0
-  for case, own in terms.cases {
-    expect prober.judge(case, own, most_probes) is some(:wins)
-    probes += prober.probes
-  }
-
-  expect probes <= 100 * cases.size
+  var prober = Prober(terms, graph, most_probes), budget = Budget(none)
+  for case in 0..cases.size { expect prober.judge_case(case, edit budget) is some(:wins) }
+  expect prober.count.made <= 100 * cases.size
 }
 
 test "a case on a field of its own takes about one walk" {
   cases = List.filled_by(1000, i => field("f{i}", :equals(1)))
   (terms, graph) = built(byte_fields(1000), cases)
-  var prober = Prober(terms, graph)
-  for case, own in terms.cases { expect prober.judge(case, own, most_probes) is some(:wins) }
-  expect prober.budget.spent <= 1100 * walk(graph, prober.record()).1
+  var prober = Prober(terms, graph, most_probes), budget = Budget(none)
+  for case in 0..cases.size { expect prober.judge_case(case, edit budget) is some(:wins) }
+  expect budget.spent <= 1100 * walk(graph, prober.record()).1
 }
 
 test "a probe's walk finds the winner that a run's does" (seed: Int, widths: Widths) {
@@ -87,10 +90,8 @@ test "a probe's walk finds the winner that a run's does" (seed: Int, widths: Wid
 test "probing stops once its budget is spent" {
   cases = List.filled_by(256, value => Pattern.equals(value)) + [Pattern.anything]
   (terms, graph) = built(:integer(Integer { size: 1 }), cases)
-  var prober = Prober(terms, graph)
-  prober.budget.renew(500)
-  expect prober.judge(256, terms.cases[256], most_probes) is none
-  expect prober.budget.spent < 600
-  prober.budget.renew(50_000)
-  expect prober.judge(256, terms.cases[256], most_probes) is some(:hidden(_))
+  var prober = Prober(terms, graph, most_probes), small = Budget(500), large = Budget(50_000)
+  expect prober.judge_case(256, edit small) is none
+  expect small.spent < 600
+  expect prober.judge_case(256, edit large) is some(:hidden(_))
 }
