@@ -6,10 +6,12 @@ import ./src/assembly { graph_with_captures }
 import ./src/budget { Budget }
 import ./src/builder
 import ./src/captures as capturing { Capture, Captures, Place }
+import ./src/case_search { CaseSearch }
 import ./src/coverage { Reporter }
 import ./src/decoding
 import ./src/examples
 import ./src/graph { Graph, Link, no_term }
+import ./src/judging { Refused }
 import ./src/layout as layouts
 import ./src/lowering { no_record }
 import ./src/meaning { extra_bytes_are_ignored, first_match, matches, same_fields_match_first }
@@ -140,7 +142,11 @@ pub fn compile(
     prove padded(record, 0) == terms.sample
   }
 
-  var reporter = Reporter { budget: Budget(coverage.steps_for(limit, terms)) }
+  var reporter = Reporter {
+    budget: Budget(coverage.steps_for(limit, terms)),
+    search: CaseSearch(cases.size),
+  }
+
   reporter.judge_cases(terms, graph)
   gap = reporter.find_gap(layout, edit lowered, graph)
   if gap.example() is some(example)
@@ -169,8 +175,12 @@ fn compile_sequence(layout: Layout, cases: [Pattern], limit: ReportLimit) -> Mat
   var lowered = lowering.lower(view.layout, view.cases)
   (graph, captures) = graph_with_captures(merged(lowered.out), view.layout.size())
 
-  var reporter = Reporter { budget: Budget(coverage.steps_for(limit, lowered.out)) }
-  refused = reporter.refusing(malformed(shape), edit lowered)
+  var reporter = Reporter {
+    budget: Budget(coverage.steps_for(limit, lowered.out)),
+    search: CaseSearch(cases.size),
+  }
+
+  refused = Refused(malformed(shape), edit lowered, edit reporter.search)
   reporter.judge_cases(lowered.out, graph, refused)
   gap = examples.find_gap(edit reporter, shape, view, edit lowered, graph, refused)
   matcher = Matcher {

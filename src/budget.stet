@@ -1,5 +1,8 @@
 // Counts the work of the reports, in steps of a few nanoseconds. Memory is paid for in steps too,
 // so one limit bounds both.
+//
+// A job that may only use some of the steps gets a Budget of its own, and what it spent is charged
+// to the larger one afterward.
 
 const steps_per_byte = 4
 
@@ -10,7 +13,7 @@ pub const short_length = 1 << 16
 const bytes_per_step = 8
 
 pub type Budget {
-  pub limit: Int?,
+  pub readonly limit: Int?,
   pub readonly spent: Int = 0,
   pub readonly held: Int = 0,  // Bytes that will be given back.
   most_held: Int = 0,
@@ -24,6 +27,9 @@ pub fn Budget.is_spent(self) -> Bool { @limit is some(limit) and @spent >= limit
 pub fn Budget.share(self, parts: Int) -> Int? {
   max((try @limit) - @spent, 0).ceil_div(max(parts, 1))
 }
+
+// Returns this many steps, or what's left if that's less.
+pub fn Budget.up_to(self, steps: Int?) -> Int? { @share(1).map(left => min(left, steps else left)) }
 
 // Starts on a new job, which can reuse the memory that earlier ones held.
 pub fn Budget.renew(edit self, limit: Int?) { (@limit, @spent, @held) = (limit, 0, 0) }

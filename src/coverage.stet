@@ -1,20 +1,17 @@
 // Finds the cases that can never win, and the records that no case handles.
-//
-// Probing the graph settles nearly every question. The rest go to a search, which always answers if
-// it's given enough steps.
 
-import ./assembly { graph_of }
 import ./budget { Budget, short_length }
-import ./condition { Condition, Conditions, no, yes }
+import ./case_search { CaseSearch }
 import ./graph { Graph }
+import ./judging { Refused, judge }
 import ./layout { Layout }
 import ./lowering { Lowering }
 import ./pattern { Pattern }
 import ./plans { plan_for_case, plan_for_coverage }
 import ./probe_count { most_probes }
-import ./probing { Prober, Question, Verdict }
-import ./search { Finding, avoid_all }
-import ./terms { Scalar, Terms }
+import ./probing { Prober, Question }
+import ./search
+import ./terms { Terms }
 
 // Every accepted record that matches this case also matches one of the earlier cases in
 // `hidden_by`. That's empty if its pattern matches none.
@@ -49,9 +46,6 @@ pub const usual_steps = 500_000_000
 // The usual limit grows by this much for each case, and for each constant or range in one.
 const steps_per_item = 1000
 
-// What it takes to turn a plain test into a condition.
-const steps_per_test = 100
-
 pub fn steps_for(limit: ReportLimit, terms: Terms) -> Int? {
   match limit {
     :usual => usual_steps + steps_per_item * (terms.cases.size + terms.ranges.size)
@@ -61,28 +55,13 @@ pub fn steps_for(limit: ReportLimit, terms: Terms) -> Int? {
   }
 }
 
-// The cases are only turned into conditions once a search needs them. A dead one's is `no`.
 pub data Reporter {
-  budget: Budget = Budget(none),
+  budget: Budget,
+  search: CaseSearch,
   probe_allowance: Int = most_probes,
   dead: List<DeadCase> = [],
   undecided: List<Size> = [],
-  of_case: List<Condition> = [],
-  converted: Size = 0,  // Only this many cases have their own conditions yet.
-  conditions: Conditions = Conditions.new(),
   kept: List<u8>? = none,  // Where probing left off.
-}
-
-// The records that a run refuses before it tries any case. The reports leave them out.
-pub type Refused { graph: Graph, condition: Condition }
-
-pub fn Reporter.refusing(edit self, pattern: Pattern, edit lowering: Lowering) -> Refused {
-  proved require lowering.is_ready()
-  claim lowering.is_ready() and lowering.out.cases == old lowering.out.cases
-
-  own = lowering.terms_for(pattern) catch _ { panic("the pattern was made from the layout") }
-  terms = lowering.out
-  Refused { graph: graph_of(terms, [own]), condition: @conditions.any_term(terms, own) }
 }
 
 // Fills in `dead` and `undecided`. It goes round the undecided cases, and gives each an equal share
@@ -98,34 +77,35 @@ pub fn Reporter.judge_cases(edit self, terms: Terms, graph: Graph, refused: Refu
   }
 
   @undecided = List.filled_by(terms.cases.size, case => case)
-  @of_case = List.filled(terms.cases.size, yes)
 
   // A quarter is kept for the coverage, and the first round takes at most half of the rest.
-  limit = @budget.limit
-  @budget.limit = limit.map(steps => steps - steps / 4)
-  var share = @budget.share(2 * @undecided.size)
+  var budget = Budget(@budget.share(1).map(steps => steps - steps / 4))
+  var steps_each = budget.share(2 * @undecided.size)
   var prober = Prober(terms, graph, @probe_allowance, refused?.graph)
 
   // allow(may-not-terminate): each try uses some steps, and with no limit it settles its case
-  while not @undecided.is_empty() and not @budget.is_spent() {
+  while not @undecided.is_empty() and not budget.is_spent() {
     for case in replace(edit @undecided, []) {
       plan = plan_for_case(prober.efforts)
       question = Question { terms: terms.cases[case], earlier_cases: case, plan }
-      match take @judge(edit prober, terms, question, share, refused) {
+      var share = Budget(budget.up_to(steps_each))
+      match take judge(question, terms, refused, edit prober, edit @search, edit share) {
         some(:wins) => check_win(terms, graph, refused, case, prober.record())
         some(:hidden(hidden_by)) => {
           @dead.push(DeadCase { case, hidden_by })
-          @of_case[case] = no
+          @search.leave_out(case)
         }
         none => @undecided.push(case)
       }
+
+      budget.spend(share.spent)
     }
 
-    share = larger_share(share, @budget.share(@undecided.size))
+    steps_each = larger_share(steps_each, budget.share(@undecided.size))
   }
 
   @kept = prober.into_kept()
-  @budget.limit = limit
+  @budget.spend(budget.spent)
   @dead.sort_by(dead => dead.case)
 }
 
@@ -221,7 +201,10 @@ fn Reporter.judge_last(
     plan: plan_for_coverage(terms),
   }
 
-  gap: Coverage = match @judge(edit prober, terms, question, @budget.share(parts), refused) {
+  var share = Budget(@budget.share(parts))
+  verdict = judge(question, terms, refused, edit prober, edit @search, edit share)
+  @budget.spend(share.spent)
+  gap: Coverage = match verdict {
     some(:hidden(_)) => :complete
     some(:wins) => if size <= short_length or @budget.affords_example(size) {
       :unhandled(prober.record()[..size])
@@ -258,99 +241,4 @@ fn with_known_tags(layout: Layout, count: Int) -> Pattern {
     )
     :sequence(_) | :counted(_) | :selected(_) => panic("the layout is fixed")
   }
-}
-
-// Returns none if its share runs out.
-fn Reporter.judge(
-  edit self,
-  edit prober: Prober,
-  terms: Terms,
-  question: Question,
-  share: Int?,
-  refused: Refused?,
-) -> Verdict? {
-  claim @budget.limit == old @budget.limit
-  claim if @budget.limit is none { result is not none }
-
-  if @budget.is_spent() { return none }
-  steps = @budget.share(1).map(all => min(all, share else all))
-  (case, own) = (question.earlier_cases, question.terms)
-  var half = Budget(steps.map(all => all.ceil_div(2)))
-  probed = prober.judge(question, edit half)
-  @budget.spend(half.spent)
-  if probed is not none { return probed }
-
-  // A search starts by going through the case, so a large one waits for a large enough share.
-  left = steps.map(all => all - half.spent)
-  if left is some(few) and few < steps_per_test * terms.cost_of(own) {
-    @budget.spend(max(few, 0))
-    return none
-  }
-
-  // Making conditions isn't counted, since it takes time in proportion to the terms.
-  for earlier in @converted..case {
-    if @of_case[earlier] != no {
-      @of_case[earlier] = @conditions.any_term(terms, terms.cases[earlier])
-    }
-
-    @converted += 1
-  }
-
-  condition = @conditions.any_term(terms, own)
-  @conditions.budget.renew(left)
-  refusal = refused?.condition else no
-  finding = search_after(edit @conditions, condition, @of_case[..case], refusal)
-  @budget.spend(@conditions.budget.spent)
-  match try finding {
-    :avoided(values) => {
-      prober.adopt(question.plan.after_search, values, edit @budget)
-      :wins
-    }
-    :covered(cases) => :hidden(cases.map(each => Size(each)))
-  }
-}
-
-// Judges a case's condition, given those of the cases before it and of the refused records. A
-// `covered` result has positions in `earlier`.
-fn search_after(
-  edit conditions: Conditions,
-  condition: Condition,
-  earlier: [Condition],
-  refusal: Condition,
-) -> Finding? {
-  claim if old conditions.budget.limit is none { result is not none }
-
-  if condition == no { return :covered([]) }
-  if plainly_wider(edit conditions, condition, earlier) is some(case) { return :covered([case]) }
-
-  // The case's constants are put in all at once, where the search would take a level for each.
-  var constants = Map<Scalar, u64>()
-  conditions.add_constants(condition, edit constants)
-  var obstacles = [condition] + earlier
-  if refusal != no { obstacles.push(refusal) }
-  for edit each in obstacles {
-    if not conditions.affords_pass(each) { return none }
-    each = conditions.given(each, constants)
-  }
-
-  obstacles[0] = conditions.opposite(obstacles[0])
-  match try avoid_all(edit conditions, obstacles) {
-    :avoided(values) => :avoided(constants.map((scalar, value) => (scalar.word, value)) + values)
-    :covered(positions) => :covered(
-      positions.filter(position => 0 < position <= earlier.size).map(position => position - 1)
-    )
-  }
-}
-
-// Returns an earlier case that a condition repeats, or that has all of its ranges. Among hard
-// cases, a search could take very long to see that.
-fn plainly_wider(edit conditions: Conditions, condition: Condition, earlier: [Condition]) -> Size? {
-  if not conditions.budget.affords(earlier.size / 4) { return none }
-  if earlier.find(condition) is some(case) { return case }
-
-  var bounds = Map<Scalar, (u64, u64)>(), budget = conditions.budget
-  conditions.add_bounds(condition, edit bounds)
-  found = earlier.find_where(other => conditions.follows_from(other, bounds, edit budget))
-  conditions.budget = budget
-  found
 }

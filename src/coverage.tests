@@ -1,6 +1,7 @@
 import /tests/generators/generator { Generator, Widths }
 import /tests/helpers/aliases { aliased, aliased_records }
 import /tests/models/model
+import ./assembly { graph_of }
 import ./layout { Field, Integer, Record }
 import ./lowering { lower }
 import ./merging { merged }
@@ -11,9 +12,10 @@ fn reports(
   probe_allowance: Int,
   refusal: Pattern? = none,
 ) -> (List<DeadCase>, Coverage) {
-  var lowered = lower(layout, cases), reporter = Reporter { probe_allowance }
+  var lowered = lower(layout, cases)
+  var reporter = Reporter { budget: Budget(none), search: CaseSearch(cases.size), probe_allowance }
   graph = graph_of(merged(lowered.out), lowered.out.cases)
-  refused = refusal.map(pattern => reporter.refusing(pattern, edit lowered))
+  refused = refusal.map(pattern => Refused(pattern, edit lowered, edit reporter.search))
   reporter.judge_cases(lowered.out, graph, refused)
   gap = reporter.find_gap(layout, edit lowered, graph, refused)
   (reporter.dead, gap)
@@ -99,6 +101,7 @@ test "the reports stop within a pass over the list of their limit" (seed: Int, h
     var lowered = lower(layout, cases)
     var reporter = Reporter {
       budget: Budget(steps),
+      search: CaseSearch(cases.size),
       probe_allowance: if has_probes { most_probes } else { 0 },
     }
 

@@ -2,9 +2,10 @@
 // small whatever its counts say, so the real one is only made once it's known not to be too long.
 
 import ./budget { short_length }
-import ./coverage { Coverage, Refused, Reporter }
+import ./coverage { Coverage, Reporter }
 import ./decoding { decode_integer }
 import ./graph { Graph }
+import ./judging { Refused }
 import ./lowering { Lowering }
 import ./placement { Placement }
 import ./shape { Shape, Source }
@@ -30,7 +31,7 @@ pub fn find_gap(
 
     // There can be 40 rounds, which is more than a few passes over the list.
     if not reporter.budget.affords(lowering.steps_per_pass()) { return :undecided }
-    too_long = reporter.refusing(malformed(shape, cap), edit lowering)
+    too_long = Refused(malformed(shape, cap), edit lowering, edit reporter.search)
     shorter = reporter.find_gap(view.layout, edit lowering, graph, too_long)
     if shorter is :undecided { return :undecided }
     if shorter.example() is some(record) and (shorter is :unhandled(_)) == (gap is :unhandled(_)) {
