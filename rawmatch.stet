@@ -3,15 +3,10 @@
 pub module
 
 import ./src/assembly { graph_with_captures }
-import ./src/budget { Budget }
 import ./src/builder
 import ./src/captures as capturing { Capture, Captures, Place }
-import ./src/case_search { CaseSearch }
-import ./src/coverage { Reporter }
 import ./src/decoding
-import ./src/examples
 import ./src/graph { Graph, Link, no_term }
-import ./src/judging { Refused }
 import ./src/layout as layouts
 import ./src/lowering { no_record }
 import ./src/meaning { extra_bytes_are_ignored, first_match, matches, same_fields_match_first }
@@ -19,11 +14,12 @@ import ./src/merging { merged }
 import ./src/pattern as patterns
 import ./src/placement { Placed, Placement }
 import ./src/readable { Readable }
+import ./src/reports { Reports }
 import ./src/route { Extent, Outcome, Route, agree, only_own_bytes_count }
 import ./src/shape { Shape }
 import ./src/terms as term_lists { Terms }
 import ./src/validation
-import ./src/view as views { View, malformed }
+import ./src/view as views { View }
 import ./src/word { padded }
 
 pub type Layout = layouts.Layout
@@ -49,12 +45,12 @@ pub type TooShort = route.TooShort
 pub type Malformed = route.Malformed
 
 pub type Span = capturing.Span
-pub type DeadCase = coverage.DeadCase
-pub type Coverage = coverage.Coverage
-pub type ReportLimit = coverage.ReportLimit
+pub type DeadCase = reports.DeadCase
+pub type Coverage = reports.Coverage
+pub type ReportLimit = reports.ReportLimit
 
 // The steps that the reports get by default, before more are added for a long list.
-pub const usual_steps = coverage.usual_steps
+pub const usual_steps = reports.usual_steps
 
 pub type Matcher {
   pub readonly dead_cases: List<DeadCase>,  // No record can make these win.
@@ -142,25 +138,14 @@ pub fn compile(
     prove padded(record, 0) == terms.sample
   }
 
-  var reporter = Reporter {
-    budget: Budget(coverage.steps_for(limit, terms)),
-    search: CaseSearch(cases.size),
-  }
-
-  reporter.judge_cases(terms, graph)
-  gap = reporter.find_gap(layout, edit lowered, graph)
-  if gap.example() is some(example)
+  Reports { dead_cases, undecided_cases, coverage } =
+    reports.on_fixed(layout, edit lowered, graph, limit)
+  if coverage.example() is some(example)
       and (example.size != layout.size() or decoding.any_matches(layout, cases, example)) {
     panic("the example of an unhandled record matches a pattern")
   }
 
-  Matcher {
-    dead_cases: take reporter.dead,
-    undecided_cases: take reporter.undecided,
-    coverage: gap,
-    graph,
-    captures,
-  }
+  Matcher { dead_cases, undecided_cases, coverage, graph, captures }
 }
 
 fn compile_sequence(layout: Layout, cases: [Pattern], limit: ReportLimit) -> Matcher
@@ -175,23 +160,10 @@ fn compile_sequence(layout: Layout, cases: [Pattern], limit: ReportLimit) -> Mat
   var lowered = lowering.lower(view.layout, view.cases)
   (graph, captures) = graph_with_captures(merged(lowered.out), view.layout.size())
 
-  var reporter = Reporter {
-    budget: Budget(coverage.steps_for(limit, lowered.out)),
-    search: CaseSearch(cases.size),
-  }
-
-  refused = Refused(malformed(shape), edit lowered, edit reporter.search)
-  reporter.judge_cases(lowered.out, graph, refused)
-  gap = examples.find_gap(edit reporter, shape, view, edit lowered, graph, refused)
-  matcher = Matcher {
-    dead_cases: take reporter.dead,
-    undecided_cases: take reporter.undecided,
-    coverage: gap,
-    graph,
-    captures,
-    sequence: Sequence { route: Route(shape), placement: take view.placement },
-  }
-
+  Reports { dead_cases, undecided_cases, coverage } =
+    reports.on_sequence(shape, view, edit lowered, graph, limit)
+  sequence = Sequence { route: Route(shape), placement: take view.placement }
+  matcher = Matcher { dead_cases, undecided_cases, coverage, graph, captures, sequence }
   if matcher.coverage.example() is some(example) and not matcher.leaves_unhandled(example) {
     panic("the example of an unhandled record is refused, too long or handled")
   }

@@ -1,55 +1,45 @@
 // Finds a record of a sequence that no case handles. The reports give one of its view, which is
 // small whatever its counts say, so the real one is only made once it's known not to be too long.
 
-import ./budget { short_length }
-import ./coverage { Coverage, Reporter }
-import ./decoding { decode_integer }
-import ./graph { Graph }
-import ./judging { Refused }
-import ./lowering { Lowering }
-import ./placement { Placement }
-import ./shape { Shape, Source }
-import ./view { View, malformed }
+part of reports
 
-// The cases have to be judged first.
-pub fn find_gap(
-  edit reporter: Reporter,
+// Turns the coverage of a view into that of its sequence. If the example would be long, it first
+// looks for a shorter one of the same kind.
+fn Reporter.with_real_example(
+  edit self,
+  of_view: Coverage,
   shape: Shape,
   view: View,
   edit lowering: Lowering,
   graph: Graph,
-  refused: Refused,
 ) -> Coverage {
   proved require lowering.is_ready()
-  claim if old reporter.budget.limit is none { result is not :undecided }
-  claim if (old reporter.budget).is_spent() { result is :undecided }
+  claim if old @budget.limit is none and of_view is not :undecided { result is not :undecided }
+  claim if of_view is :undecided { result is :undecided }
 
-  gap = reporter.find_gap(view.layout, edit lowering, graph, refused)
-  var example = Example(shape, view.placement, gap.example() else return gap), cap = short_length
+  var example = Example(shape, view.placement, of_view.example() else return of_view)
+  has_listed_tags = of_view is :unhandled(_)
+  var cap = short_length
   while cap < example.longest {
     decreases max(Size.largest() - cap, 0)
 
     // There can be 40 rounds, which is more than a few passes over the list.
-    if not reporter.budget.affords(lowering.steps_per_pass()) { return :undecided }
-    too_long = Refused(malformed(shape, cap), edit lowering, edit reporter.search)
-    shorter = reporter.find_gap(view.layout, edit lowering, graph, too_long)
+    if not @budget.affords(lowering.steps_per_pass()) { return :undecided }
+    too_long = Refused(malformed(shape, cap), edit lowering, edit @search)
+    shorter = @judge_coverage(view.layout, edit lowering, graph, too_long)
     if shorter is :undecided { return :undecided }
-    if shorter.example() is some(record) and (shorter is :unhandled(_)) == (gap is :unhandled(_)) {
+    if shorter.example() is some(record) and (shorter is :unhandled(_)) == has_listed_tags {
       example = Example(shape, view.placement, record)
     }
 
     cap *= 2
   }
 
-  if example.longest > short_length and not reporter.budget.affords_example(example.size) {
+  if example.longest > short_length and not @budget.affords_example(example.size) {
     return :undecided
   }
 
-  if gap is :unhandled(_) {
-    :unhandled(example.bytes())
-  } else {
-    :unknown_tags_only(example.bytes())
-  }
+  if has_listed_tags { :unhandled(example.bytes()) } else { :unknown_tags_only(example.bytes()) }
 }
 
 // A record, as the bytes at some offsets with zeros between them. `longest` is the greatest length

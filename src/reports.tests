@@ -12,13 +12,10 @@ fn reports(
   probe_allowance: Int,
   refusal: Pattern? = none,
 ) -> (List<DeadCase>, Coverage) {
-  var lowered = lower(layout, cases)
-  var reporter = Reporter { budget: Budget(none), search: CaseSearch(cases.size), probe_allowance }
+  var lowered = lower(layout, cases), reporter = Reporter(lowered.out, none, probe_allowance)
   graph = graph_of(merged(lowered.out), lowered.out.cases)
-  refused = refusal.map(pattern => Refused(pattern, edit lowered, edit reporter.search))
-  reporter.judge_cases(lowered.out, graph, refused)
-  gap = reporter.find_gap(layout, edit lowered, graph, refused)
-  (reporter.dead, gap)
+  found = reporter.report(layout, edit lowered, graph, refusal)
+  (found.dead_cases, found.coverage)
 }
 
 // Few random cases are hard enough to reach the search by themselves.
@@ -99,15 +96,9 @@ test "the reports stop within a pass over the list of their limit" (seed: Int, h
   for scale in 5..10 {
     steps = generator.rng.below(1 << (2 * scale))
     var lowered = lower(layout, cases)
-    var reporter = Reporter {
-      budget: Budget(steps),
-      search: CaseSearch(cases.size),
-      probe_allowance: if has_probes { most_probes } else { 0 },
-    }
-
+    var reporter = Reporter(lowered.out, steps, if has_probes { most_probes } else { 0 })
     graph = graph_of(merged(lowered.out), lowered.out.cases)
-    reporter.judge_cases(lowered.out, graph)
-    _ = reporter.find_gap(layout, edit lowered, graph)
+    _ = reporter.report(layout, edit lowered, graph)
     expect reporter.budget.spent <= steps + 10_000 + 50 * lowered.out.ranges.size
   }
 }
