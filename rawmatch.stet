@@ -130,12 +130,12 @@ pub fn compile(
   var lowered = lowering.lower(layout, cases, record)
   terms = lowered.out
   (graph, captures) = graph_with_captures(terms, layout.size())
-  spec best = graph.best(graph.root, terms.sample)
+  spec best = graph.best(graph.root, terms.subject)
   proof first_term_is_first_case(terms, layout, cases, best.term)
   proof if record.size >= layout.size() {
-    extra_bytes_are_ignored(layout, 0, record, terms.sample)
-    same_fields_match_first(layout, cases, record, terms.sample)
-    prove padded(record, 0) == terms.sample
+    extra_bytes_are_ignored(layout, 0, record, terms.subject)
+    same_fields_match_first(layout, cases, record, terms.subject)
+    prove padded(record, 0) == terms.subject
   }
 
   Reports { dead_cases, undecided_cases, coverage } =
@@ -188,7 +188,7 @@ fn Matcher.leaves_unhandled(self, record: [u8]) -> Bool {
 
 proof fn first_term_is_first_case(terms: Terms, layout: Layout, cases: [Pattern], term: u32) {
   require lowering.stand_for(terms, layout, cases), builder.is_first(terms, terms.cases, term)
-  claim first_match(layout, cases, terms.sample)
+  claim first_match(layout, cases, terms.subject)
     == if term == no_term { none } else { Int(terms.terms[term].case) }
 }
 

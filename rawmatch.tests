@@ -124,9 +124,9 @@ test "a large part of a pattern is built only a few times, whatever surrounds it
   around: Surroundings,
   seed: Int,
 ) {
-  var sample = large.sample()
-  for surrounding in around { sample = sample.surrounded(surrounding) }
-  (layout, cases) = (sample.layout, [sample.pattern])
+  var case = large.case()
+  for surrounding in around { case = case.surrounded(surrounding) }
+  (layout, cases) = (case.layout, [case.pattern])
   matcher = compile(layout, cases)
 
   // Copies of a node share their links, so those tell the steps apart.

@@ -42,7 +42,7 @@ fn assemble(terms: Terms, lists: [List<Section>], links: [Link], record_size: Si
 
 // Whether a walk gives the first term of a list that holds, along with that term's case.
 pub spec fn finds_first(graph: Graph, terms: Terms, list: [Section]) -> Bool {
-  best = graph.best(graph.root, terms.sample)
+  best = graph.best(graph.root, terms.subject)
   is_first(terms, list, best.term)
     and (best.term == no_term or terms.terms.get(best.term)?.case == best.case)
 }

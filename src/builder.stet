@@ -56,7 +56,7 @@ type Builder {
   exits: Map<Target, u32> = Map(),
   sieve_maker: SieveMaker = SieveMaker(),
 }
-  claim @out.sample == @terms.sample and @terms.is_sound()
+  claim @out.subject == @terms.subject and @terms.is_sound()
   claim @summaries.size == @terms.terms.size and are_summaries(@summaries, @terms, @tags)
   claim are_remembered(@built, @terms, @tags, @out.outcomes) and are_exits(@exits, @out.outcomes)
 
@@ -82,13 +82,20 @@ pub spec fn is_first(terms: Terms, list: [Section], answer: u32) -> Bool {
 // Returns the decisions, and for each list of terms the one that finds the first that holds.
 pub fn build_all(terms: Terms, lists: [List<Section>]) -> (Decisions, List<u32>) {
   proved require terms.is_sound(), every list in lists { sections_rise(list) }
-  claim result.0.sample == terms.sample and result.1.size == lists.size
+  claim result.0.subject == terms.subject and result.1.size == lists.size
   claim every i, root in result.1 {
     result.0.outcomes.get(root) is some(answer) and is_first(terms, lists[i], answer)
   }
 
   (summaries, tags) = summarize(terms)
-  var builder = Builder { terms, tags, summaries, out: Decisions(terms.sample), spare: terms.spare }
+  var builder = Builder {
+    terms,
+    tags,
+    summaries,
+    out: Decisions(terms.subject),
+    spare: terms.spare,
+  }
+
   var roots = List<u32>()
   for done, list in lists {
     invariant identical(builder.terms, terms) and roots.size == done

@@ -26,7 +26,7 @@ pub fn Target.followed_by(self, next: Target) -> Target {
 
 pub spec fn Target.is_in(self, outcomes: [u32]) -> Bool { (@decision else -1) < outcomes.size }
 
-// The answer that the sample gets from here, given the one that it gets from each decision.
+// The answer that the subject gets from here, given the one that it gets from each decision.
 pub spec fn Target.outcome(self, outcomes: [u32]) -> u32 {
   min(
     @answer else no_term,
@@ -51,7 +51,7 @@ pub type Decision =
   | switch(u32, Section)
 
 // A decision's number is its position, and it only leads to decisions with lower numbers. For each
-// one, `picks` has the decision or the target that the sample takes, and `outcomes` its answer.
+// one, `picks` has the decision or the target that the subject takes, and `outcomes` its answer.
 pub type Decisions {
   pub readonly all: List<Decision> = [],
   pub readonly edges: List<Edge> = [],
@@ -59,13 +59,13 @@ pub type Decisions {
   pub readonly panels: PanelMaker = PanelMaker(),
   pub readonly sieves: List<Sieve> = [],
   pub readonly switches: List<Lookup> = [],
-  pub readonly sample: ProofOnly<List<u8>>,
+  pub readonly subject: ProofOnly<List<u8>>,
   pub readonly picks: ProofOnly<List<Int>> = proof_only([]),
   pub readonly outcomes: ProofOnly<List<u32>> = proof_only([]),
 }
   claim @picks.size == @all.size and @outcomes.size == @all.size
   claim every i, decision in @all {
-    decision.picks(@edges, @panels.rounds, @panels.numbers, @sieves, @switches, @sample, @picks[i])
+    decision.picks(@edges, @panels.rounds, @panels.numbers, @sieves, @switches, @subject, @picks[i])
       and decision.gives(@targets, @outcomes[..i], @picks[i], @outcomes[i])
   }
 
@@ -76,15 +76,15 @@ pub spec fn Decision.picks(
   numbers: [u64],
   sieves: [Sieve],
   switches: [Lookup],
-  sample: [u8],
+  subject: [u8],
   pick: Int,
 ) -> Bool {
   match self {
     :branch(word, own, otherwise) => own.start <= own.end <= edges.size
-      and leads_to(own.within(edges), otherwise, word.value_in(sample), pick)
-    :panel(panel, _) => panel.picks(rounds, numbers, sample, pick)
-    :sieve(number, _) => sieves.get(number) is some(sieve) and sieve.picks(sample, pick)
-    :switch(number, _) => switches.get(number) is some(lookup) and lookup.class_in(sample) == pick
+      and leads_to(own.within(edges), otherwise, word.value_in(subject), pick)
+    :panel(panel, _) => panel.picks(rounds, numbers, subject, pick)
+    :sieve(number, _) => sieves.get(number) is some(sieve) and sieve.picks(subject, pick)
+    :switch(number, _) => switches.get(number) is some(lookup) and lookup.class_in(subject) == pick
   }
 }
 
@@ -104,10 +104,10 @@ pub spec fn Decision.gives(
   }
 }
 
-pub fn Decisions.new(sample: ProofOnly<List<u8>>) -> Decisions {
-  claim result.sample == sample
+pub fn Decisions.new(subject: ProofOnly<List<u8>>) -> Decisions {
+  claim result.subject == subject
 
-  Decisions { sample }
+  Decisions { subject }
 }
 
 pub fn Decisions.load_count(self) -> Int {
@@ -115,7 +115,7 @@ pub fn Decisions.load_count(self) -> Int {
   branches + @panels.column_count + @sieves.sum(sieve => sieve.layers.size) + @switches.size
 }
 
-// Whether a new decision gives the sample the same answer as a target did before.
+// Whether a new decision gives the subject the same answer as a target did before.
 pub spec fn Decisions.has_added(self, earlier: Decisions, number: Int, like: Target) -> Bool {
   number == earlier.outcomes.size
     and @outcomes == earlier.outcomes + [like.outcome(earlier.outcomes)]
@@ -128,7 +128,7 @@ pub fn Decisions.add_branch(
   otherwise: u32,
   next: ProofOnly<u32>,
 ) -> u32 {
-  proved require next < @outcomes.size, leads_to(edges, otherwise, word.value_in(@sample), next)
+  proved require next < @outcomes.size, leads_to(edges, otherwise, word.value_in(@subject), next)
   claim @has_added(old self, result, Target { decision: next })
 
   own = Section(@edges.size, @edges.size + edges.size)
@@ -149,7 +149,7 @@ pub fn Decisions.add_panel(
   spec first = lanes.find_where(lane => lane.passes(terms)) else lanes.size
   spec taken = targets.get(first) else fallback
 
-  proved require terms.sample == @sample, targets.size == lanes.size, taken.is_in(@outcomes)
+  proved require terms.subject == @subject, targets.size == lanes.size, taken.is_in(@outcomes)
   claim @has_added(old self, result, taken)
 
   panel = @panels.add(terms, lanes)
@@ -178,7 +178,7 @@ pub fn Decisions.add_sieve(
 ) -> u32 {
   spec taken = targets.get(first) else fallback
 
-  proved require sieve.picks(@sample, first), targets.size == sieve.size, taken.is_in(@outcomes)
+  proved require sieve.picks(@subject, first), targets.size == sieve.size, taken.is_in(@outcomes)
   claim @has_added(old self, result, taken)
 
   own = add_targets(edit @targets, targets, fallback, targets.size + 1)
@@ -196,7 +196,7 @@ pub fn Decisions.add_switch(
   targets: [Target],
   fallback: Target,
 ) -> u32 {
-  spec class = (old lookup).class_in(old @sample)
+  spec class = (old lookup).class_in(old @subject)
   spec taken = targets.get(class) else fallback
 
   proved require taken.is_in(@outcomes)
@@ -233,7 +233,7 @@ pub fn Decisions.pad_panels(edit self) {
     :panel(panel, own) = @all[i] else continue
     spec (all, earlier) = (@all, @panels)
     var padded = panel
-    @panels.pad(edit padded, rounds, @sample)
+    @panels.pad(edit padded, rounds, @subject)
     prove every j, decision in all {
       decision.picks(
         @edges,
@@ -241,7 +241,7 @@ pub fn Decisions.pad_panels(edit self) {
         @panels.numbers,
         @sieves,
         @switches,
-        @sample,
+        @subject,
         @picks[j],
       )
     } by {
@@ -252,7 +252,7 @@ pub fn Decisions.pad_panels(edit self) {
           earlier.numbers,
           @panels.rounds,
           @panels.numbers,
-          @sample,
+          @subject,
           @picks[j],
         )
       }

@@ -77,17 +77,17 @@ internal fn Integer.word(
   self,
   record_size: Size,
   offset: Size,
-  sample: ProofOnly<List<u8>>,
+  subject: ProofOnly<List<u8>>,
 ) -> Word {
-  claim if @is_valid() and offset + @size <= sample.size { reads(result, self, offset, sample) }
+  claim if @is_valid() and offset + @size <= subject.size { reads(result, self, offset, subject) }
 
   bits = @own_bits()
   word = covering(record_size, offset, @size, @order, low_bits(bits.count) << bits.low)
   spec before = offset - word.offset
   spec below = if @order is :big { 8 - before - @size } else { before }
   prove word.mask == ((1 << bits.count) - 1) << (8 * below + bits.low)
-  proof if @is_valid() and offset + @size <= sample.size {
-    word_reads_integer(self, offset, word, below, sample)
+  proof if @is_valid() and offset + @size <= subject.size {
+    word_reads_integer(self, offset, word, below, subject)
   }
 
   word

@@ -20,11 +20,15 @@ pub type Classifier =
   | search(List<u64>)
 
 // Returns the fastest way to find an integer's interval, given where all but the last one end.
-pub fn Classifier.of_intervals(word: Word, ends: [u64], sample: ProofOnly<List<u8>>) -> Classifier {
+pub fn Classifier.of_intervals(
+  word: Word,
+  ends: [u64],
+  subject: ProofOnly<List<u8>>,
+) -> Classifier {
   require every i in 1..ends.size { ends[i - 1] < ends[i] }
   claim result is not :byte(_)
   claim is_rising(ends)
-    and is_rank(ends, word.value_in(sample), result.class_of(word.bits_in(sample)))
+    and is_rank(ends, word.value_in(subject), result.class_of(word.bits_in(subject)))
 
   unused_bits = word.mask.trailing_zeros()
   in_place = ends.map(end => word.bits_of(end))
@@ -72,10 +76,10 @@ pub fn Lookup.new(load: Load, take classifier: Classifier) -> Lookup {
 }
 
 // A value's class is the number of its interval.
-pub fn Lookup.of_intervals(word: Word, ends: [u64], sample: ProofOnly<List<u8>>) -> Lookup {
-  claim is_rising(ends) and result.class_in(sample) == rank_of(ends, word.value_in(sample))
+pub fn Lookup.of_intervals(word: Word, ends: [u64], subject: ProofOnly<List<u8>>) -> Lookup {
+  claim is_rising(ends) and result.class_in(subject) == rank_of(ends, word.value_in(subject))
 
-  Lookup(word.as_load(), Classifier.of_intervals(word, ends, sample))
+  Lookup(word.as_load(), Classifier.of_intervals(word, ends, subject))
 }
 
 // Returns how many bytes a record needs.

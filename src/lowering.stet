@@ -30,7 +30,7 @@ pub type Lowering {
   highest_price: Int,       // The most that's paid to copy one pattern's long sets.
   prices: List<Int> = [],   // What that would cost for each pattern that has them.
 }
-  claim scalars_are_right(@parts.parts, @out.scalars, @out.sample)
+  claim scalars_are_right(@parts.parts, @out.scalars, @out.subject)
 
 pub spec fn Lowering.is_ready(self) -> Bool {
   @has_part(0) and @out.is_sound() and @tests.is_empty() and @closed.is_empty()
@@ -42,7 +42,7 @@ pub spec fn stand_for(terms: Terms, layout: Layout, cases: [Pattern]) -> Bool {
     own.start <= own.end <= terms.terms.size
       and (every earlier in 0..case { terms.cases[earlier].end <= own.start })
       and (every term in own.within(terms.terms) { term.case == case })
-      and terms.any_holds(own) == matches(layout, 0, cases[case], terms.sample)
+      and terms.any_holds(own) == matches(layout, 0, cases[case], terms.subject)
   }
 }
 
@@ -57,7 +57,7 @@ pub fn lower(
   proved require layout.is_valid()
   claim if succeeds {
     result.is_ready()
-      and result.out.sample == padded(record, layout.size())
+      and result.out.subject == padded(record, layout.size())
       and stand_for(result.out, layout, cases)
   }
 
@@ -81,14 +81,14 @@ fn lower_at(
   proved require layout.is_valid()
   claim if succeeds {
     result.is_ready()
-      and result.out.sample == padded(record, layout.size())
+      and result.out.subject == padded(record, layout.size())
       and stand_for(result.out, layout, cases)
   }
 
-  sample: ProofOnly<List<u8>> = proof_only(padded(record, layout.size()))
+  subject: ProofOnly<List<u8>> = proof_only(padded(record, layout.size()))
   var lowering = Lowering {
     parts: Parts(layout),
-    out: Terms { record_size: layout.size(), sample, spare },
+    out: Terms { record_size: layout.size(), subject, spare },
     highest_price,
   }
 
@@ -202,7 +202,7 @@ fn Lowering.add(edit self, pattern: Pattern, part: Size) fails BadPattern {
 }
 
 fn Lowering.add_prefix(edit self, prefix: [u8], part: Size, size: Size) {
-  spec bytes = old @out.sample[@parts.parts[part].offset..]
+  spec bytes = old @out.subject[@parts.parts[part].offset..]
 
   proved require @has_part(part), @out.is_sound(), prefix.size <= size
   proved require @parts.parts[part].layout is :bytes(own) and own == size
@@ -321,8 +321,8 @@ fn Lowering.add_value_set(edit self, choices: [Pattern], part: Size) -> Bool fai
     :integer(integer)
         if choices.all(choice => choice is :equals(_) | :between(_, _) | :same_as(_)) => {
       for i, choice in choices {
-        invariant has_bits(@out.ranges[start..], bits_at(integer, at, @out.sample))
-          == any earlier in choices[..i] { matches(layout, at, earlier, @out.sample) }
+        invariant has_bits(@out.ranges[start..], bits_at(integer, at, @out.subject))
+          == any earlier in choices[..i] { matches(layout, at, earlier, @out.subject) }
 
         @add_values(choice, integer, proof_only(at))
       }
@@ -330,10 +330,10 @@ fn Lowering.add_value_set(edit self, choices: [Pattern], part: Size) -> Bool fai
       @integer_scalar(part, integer, 0)
     }
     :bytes(size) if choices.all(choice => is_short_prefix(choice, size)) => {
-      spec own = @out.sample[at..at + min(size, word_size)]
+      spec own = @out.subject[at..at + min(size, word_size)]
       for i, choice in choices {
         invariant has_bits(@out.ranges[start..], big_endian(own))
-          == any earlier in choices[..i] { matches(layout, at, earlier, @out.sample) }
+          == any earlier in choices[..i] { matches(layout, at, earlier, @out.subject) }
 
         :starts_with(prefix) | :same_as(prefix) = choice else panic("they're all prefixes")
         @out.ranges.push(prefix_range(prefix, size, proof_only(own)))
@@ -366,8 +366,8 @@ inline fn Lowering.add_values(edit self, pattern: Pattern, integer: Integer, at:
     fails BadPattern {
   claim (old @out.ranges).is_prefix_of(@out.ranges)
   claim if succeeds {
-    has_bits(@out.ranges[old @out.ranges.size..], bits_at(integer, at, @out.sample))
-      == matches(:integer(integer), at, pattern, @out.sample)
+    has_bits(@out.ranges[old @out.ranges.size..], bits_at(integer, at, @out.subject))
+      == matches(:integer(integer), at, pattern, @out.subject)
   }
 
   (first, last) = match pattern {
@@ -394,7 +394,7 @@ inline fn Lowering.add_values(edit self, pattern: Pattern, integer: Integer, at:
 }
 
 // Read as big-endian, a scalar whose first bytes are fixed is in a range. `room` is how many bytes
-// of the field are left, and `bytes` are the sample's.
+// of the field are left, and `bytes` are the subject's.
 fn prefix_range(prefix: [u8], room: Size, bytes: ProofOnly<List<u8>>) -> Range {
   proved require 1 <= prefix.size <= room, bytes.size == min(room, word_size)
   claim (result.low <= big_endian(bytes) <= result.high)
@@ -439,8 +439,8 @@ fn Lowering.integer_scalar(edit self, part: Size, integer: Integer, at: Size) ->
   spec offset = old @parts.parts[part].offset + at
 
   proved require @has_part(part), first_integer(@parts.parts[part]) == (integer, offset)
-  proved require integer.is_valid(), offset + integer.size <= @out.sample.size
-  claim @extends(old self) and is_read_by(integer, offset, @out.scalars, result, @out.sample)
+  proved require integer.is_valid(), offset + integer.size <= @out.subject.size
+  claim @extends(old self) and is_read_by(integer, offset, @out.scalars, result, @out.subject)
 
   if @parts.parts[part].scalar is some(known) { return known }
   scalar = @scalar(part, integer, at)
@@ -456,7 +456,7 @@ fn Lowering.bytes_scalar(edit self, part: Size, at: Size, field_size: Size) -> u
   proved require @parts.parts[part].layout is :bytes(size) and size == field_size
   claim @extends(old self) and result < @out.scalars.size
   claim @out.value_of(result)
-    == big_endian(@out.sample[offset + at..offset + min(at + word_size, field_size)])
+    == big_endian(@out.subject[offset + at..offset + min(at + word_size, field_size)])
 
   integer = Integer { size: min(word_size, field_size - at), order: :big }
   prove pow256(integer.size) == limit_of(integer)
@@ -468,9 +468,9 @@ fn Lowering.scalar(edit self, part: Size, integer: Integer, at: Size) -> u32 {
 
   proved require part < @parts.parts.size,
     integer.is_valid(),
-    offset + integer.size <= @out.sample.size
-  claim @extends(old self) and is_read_by(integer, offset, @out.scalars, result, @out.sample)
+    offset + integer.size <= @out.subject.size
+  claim @extends(old self) and is_read_by(integer, offset, @out.scalars, result, @out.subject)
 
-  word = integer.word(@out.record_size, @parts.parts[part].offset + at, @out.sample)
+  word = integer.word(@out.record_size, @parts.parts[part].offset + at, @out.subject)
   u32(number_in(edit @out.scalars, Scalar { word, depth: @parts.parts[part].depth }))
 }

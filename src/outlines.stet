@@ -17,7 +17,7 @@ pub spec fn Outline.passes(self, record: [u8]) -> Bool {
   every set in @sets { is_in(set.1, set.0.word.value_in(record)) }
 }
 
-// Whether the sample passes all of a term's tests, but perhaps its tags.
+// Whether the subject passes all of a term's tests, but perhaps its tags.
 pub spec fn holds_given_tags(terms: Terms, term: Int) -> Bool {
   every test in terms.tests_in(term) { test.kind is :tag or terms.holds(test) }
 }
@@ -48,7 +48,7 @@ fn add_asked(terms: Terms, term: u32, edit asked: Set<(u32, Range)>) {
 // The terms' own tags have to be known to pass.
 pub fn Outline.new(terms: Terms, listed: [u32], scalars: [u32]) -> Outline {
   proved require terms.is_sound()
-  claim if any term in listed { holds_given_tags(terms, term) } { result.passes(terms.sample) }
+  claim if any term in listed { holds_given_tags(terms, term) } { result.passes(terms.subject) }
 
   var sets = List<(Scalar, List<Range>)>()
   for scalar in scalars {
@@ -97,15 +97,15 @@ fn allowed(terms: Terms, term: u32, scalar: u32, depth: u32) -> List<Range>? {
 }
 
 // Finds the first outline that a record passes.
-pub fn sieve_of(outlines: [Outline], record_size: Size, sample: ProofOnly<List<u8>>) -> Sieve {
+pub fn sieve_of(outlines: [Outline], record_size: Size, subject: ProofOnly<List<u8>>) -> Sieve {
   require 1 <= outlines.size <= most_terms
   claim result.size == outlines.size
-  claim every i, outline in outlines { result.passes(i, sample) == outline.passes(sample) }
+  claim every i, outline in outlines { result.passes(i, subject) == outline.passes(subject) }
 
-  var terms = Terms { record_size, sample }
+  var terms = Terms { record_size, subject }
   for done, outline in outlines {
-    invariant terms.is_sound() and terms.sample == sample and terms.terms.size == done
-    invariant every i, term in terms.terms { term.holds == outlines[i].passes(sample) }
+    invariant terms.is_sound() and terms.subject == subject and terms.terms.size == done
+    invariant every i, term in terms.terms { term.holds == outlines[i].passes(subject) }
 
     outline.add_to(edit terms)
   }
@@ -120,7 +120,7 @@ fn Outline.add_to(self, edit terms: Terms) {
     and terms.extends(old terms)
     and every test in terms.tests { test.kind is :value }
   claim terms.terms.size == old terms.terms.size + 1
-    and terms.terms[terms.terms.size - 1].holds == @passes(terms.sample)
+    and terms.terms[terms.terms.size - 1].holds == @passes(terms.subject)
 
   start = terms.tests.size
   for done, (scalar, ranges) in @sets {
@@ -129,7 +129,7 @@ fn Outline.add_to(self, edit terms: Terms) {
       test = terms.tests[start + i]
       test.kind is :value
         and test.fits(terms, 0)
-        and terms.passes(test) == is_in(@sets[i].1, @sets[i].0.word.value_in(terms.sample))
+        and terms.passes(test) == is_in(@sets[i].1, @sets[i].0.word.value_in(terms.subject))
     }
 
     options = Section(terms.ranges.size, terms.ranges.size + ranges.size)

@@ -17,8 +17,8 @@ const hash_attempts = 32
 pub fn pack(take decisions: Decisions, record_size: Size, roots: [u32], of_term: [Link]) -> Graph {
   proved require every i, link in of_term { link.term == i and link.node < 0 }
   claim result.record_size == record_size and roots.size > 0
-  claim result.best(result.root, decisions.sample).term == decisions.outcomes.get(roots[0])
-  claim result.best(result.root, decisions.sample).has_case(of_term)
+  claim result.best(result.root, decisions.subject).term == decisions.outcomes.get(roots[0])
+  claim result.best(result.root, decisions.subject).has_case(of_term)
 
   load_count = decisions.load_count()
   decisions.pad_panels()
@@ -82,7 +82,7 @@ inline fn Draft.add_node(
         word,
         edges.of(decisions.edges),
         otherwise,
-        decisions.sample,
+        decisions.subject,
         proof_only(decisions.picks[number]),
       )
     }
@@ -124,19 +124,19 @@ fn Draft.add_table(
   word: Word,
   edges: [Edge],
   otherwise: u32,
-  sample: ProofOnly<List<u8>>,
+  subject: ProofOnly<List<u8>>,
   next: ProofOnly<Int>,
 ) -> Node {
-  proved require leads_to(edges, otherwise, word.value_in(sample), next)
-  claim @extends(old self) and @has_table(result, next, sample)
+  proved require leads_to(edges, otherwise, word.value_in(subject), next)
+  claim @extends(old self) and @has_table(result, next, subject)
 
   tags = edges.map(edge => word.in_memory_order(word.bits_of(edge.tag)))
   var branch = choose_hash(word, tags)
   (first, size) = (@nodes.size, branch.table_size())
-  spec own = loaded(sample, branch.offset) & branch.mask
+  spec own = loaded(subject, branch.offset) & branch.mask
   spec own_slot = hash(own, branch.multiplier, branch.shift)
-  prove every i, tag in tags { (tag == own) == (edges[i].tag == word.value_in(sample)) } by {
-    tag_is_value(word, edges[i].tag, sample)
+  prove every i, tag in tags { (tag == own) == (edges[i].tag == word.value_in(subject)) } by {
+    tag_is_value(word, edges[i].tag, subject)
   }
 
   // A spare slot leads where any other tag would, so its own tag doesn't matter.
@@ -182,7 +182,7 @@ fn Draft.add_table(
   proof table_leads_on(
     branch,
     @nodes[first..],
-    sample,
+    subject,
     is_used[own_slot],
     tags.has(own),
     next,

@@ -6,7 +6,7 @@ fn packed(tags: Set<u64>) -> Branch {
   count = tags.size
   whole_word = Word { offset: 0, order: :little, mask: u64.max_value() }
   terms = Terms { record_size: 8 }
-  var decisions = Decisions(terms.sample), edges = List<Edge>()
+  var decisions = Decisions(terms.subject), edges = List<Edge>()
   for i in 0..count {
     decision = decisions.add_panel(terms, [], [], Target { answer: u32(i) })
     edges.push(Edge { tag: tags.key_at(i), decision })

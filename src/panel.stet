@@ -211,23 +211,23 @@ pub fn PanelMaker.add(edit self, terms: Terms, lanes: [Lane]) -> Panel {
   claim result.picks(
     @rounds,
     @numbers,
-    terms.sample,
+    terms.subject,
     lanes.find_where(lane => lane.passes(terms)) else lanes.size,
   )
 
   @note_all(terms, lanes)
-  (size, sample) = (lanes.size, terms.sample)
+  (size, subject) = (lanes.size, terms.subject)
   @constants.sort_by(constant => constant.word.offset)
   @ranges.sort_by(range => range.word.first_bit())
 
-  add_words(edit @numbers, edit @words, @constants, size, sample)
-  add_fields(edit @numbers, edit @fields, @ranges, size, sample)
+  add_words(edit @numbers, edit @words, @constants, size, subject)
+  add_fields(edit @numbers, edit @fields, @ranges, size, subject)
 
   start = @rounds.size
-  @add_rounds(proof_only(size), sample)
+  @add_rounds(proof_only(size), subject)
   @column_count += @words.size + @fields.size
   prove every i, lane in lanes {
-    lane_passes(@rounds[start..], @numbers, size, i, sample) == lane.passes(terms)
+    lane_passes(@rounds[start..], @numbers, size, i, subject) == lane.passes(terms)
   }
 
   if edit @lanes_by_rounds.get(@rounds.size - start) is some(count) { count += lanes.size }
@@ -237,14 +237,14 @@ pub fn PanelMaker.add(edit self, terms: Terms, lanes: [Lane]) -> Panel {
 inline fn PanelMaker.note_all(edit self, terms: Terms, lanes: [Lane]) {
   claim every demand in @constants { demand.lane < lanes.size and demand.low == demand.high }
   claim every demand in @ranges { demand.lane < lanes.size }
-  claim every i, lane in lanes { @is_met(i, terms.sample) == lane.passes(terms) }
+  claim every i, lane in lanes { @is_met(i, terms.subject) == lane.passes(terms) }
 
   @constants.clear()
   @ranges.clear()
   for i, lane in lanes {
     invariant every demand in @constants { demand.lane < i and demand.low == demand.high }
     invariant every demand in @ranges { demand.lane < i }
-    invariant every j in 0..i { @is_met(j, terms.sample) == lanes[j].passes(terms) }
+    invariant every j in 0..i { @is_met(j, terms.subject) == lanes[j].passes(terms) }
 
     var way = lane.way
     tests = terms.tests_of(lane.term)
@@ -252,12 +252,12 @@ inline fn PanelMaker.note_all(edit self, terms: Terms, lanes: [Lane]) {
       invariant every demand in @constants { demand.lane <= i and demand.low == demand.high }
       invariant every demand in @ranges { demand.lane <= i }
       invariant lane.passes(terms)
-        == (@is_met(i, terms.sample) and way_passes(terms, tests[at..], way))
+        == (@is_met(i, terms.subject) and way_passes(terms, tests[at..], way))
 
       if test.kind is not :value { continue }
       ranges = terms.ranges_of(test)
       range = ranges[if way == 0 { 0 } else { way % ranges.size }]
-      @note(i, terms.word(test.scalar), range, proof_only(terms.sample))
+      @note(i, terms.word(test.scalar), range, proof_only(terms.subject))
       if way > 0 { way /= ranges.size }
     }
   }
@@ -273,24 +273,24 @@ inline fn PanelMaker.note(
   lane: Size,
   word: Word,
   range: Range,
-  sample: ProofOnly<List<u8>>,
+  subject: ProofOnly<List<u8>>,
 ) {
   claim every demand in @constants {
     (old @constants).has(demand) or (demand.lane == lane and demand.low == demand.high)
   }
 
   claim every demand in @ranges { (old @ranges).has(demand) or demand.lane == lane }
-  claim every i in 0..lane { @is_met(i, sample) == (old self).is_met(i, sample) }
-  claim @is_met(lane, sample)
-    == ((old self).is_met(lane, sample) and range.has(word.value_in(sample)))
+  claim every i in 0..lane { @is_met(i, subject) == (old self).is_met(i, subject) }
+  claim @is_met(lane, subject)
+    == ((old self).is_met(lane, subject) and range.has(word.value_in(subject)))
 
   (low, high) = (word.bits_of(range.low), word.bits_of(range.high))
   if range.is_prefix() {
     fixed = Word { ..word, mask: word.mask & ~(high - low) }
     demand = Demand { lane, word: fixed, low, high: low }
-    prove fixed.bits_in(sample) == word.bits_in(sample) & ~(high - low)
-    prove demand.is_met(sample) == range.has(word.value_in(sample)) by {
-      prefix_is_a_constant(word, range, sample)
+    prove fixed.bits_in(subject) == word.bits_in(subject) & ~(high - low)
+    prove demand.is_met(subject) == range.has(word.value_in(subject)) by {
+      prefix_is_a_constant(word, range, subject)
     }
 
     @constants.push(demand)
@@ -306,19 +306,19 @@ fn add_words(
   edit columns: List<Column>,
   constants: [Demand],
   size: Size,
-  sample: ProofOnly<List<u8>>,
+  subject: ProofOnly<List<u8>>,
 ) {
   proved require every demand in constants { demand.lane < size and demand.low == demand.high }
   claim (old numbers).is_prefix_of(numbers) and are_before(columns, size, numbers.size)
   claim every lane in 0..size {
-    all_equal(columns, numbers, size, lane, sample) == are_met(constants, lane, sample)
+    all_equal(columns, numbers, size, lane, subject) == are_met(constants, lane, subject)
   }
 
   columns.clear()
   for i, constant in constants {
     invariant are_in_order(columns, size, old numbers.size, numbers.size)
     invariant every lane in 0..size {
-      all_equal(columns, numbers, size, lane, sample) == are_met(constants[..i], lane, sample)
+      all_equal(columns, numbers, size, lane, subject) == are_met(constants[..i], lane, subject)
     }
 
     word = constant.word
@@ -328,7 +328,7 @@ fn add_words(
 
     column = columns[columns.size - 1]
 
-    column.add_constant(edit numbers, constant, size, sample)
+    column.add_constant(edit numbers, constant, size, subject)
   }
 }
 
@@ -337,25 +337,25 @@ inline fn Column.add_constant(
   edit numbers: [u64],
   constant: Demand,
   size: Size,
-  sample: ProofOnly<List<u8>>,
+  subject: ProofOnly<List<u8>>,
 ) {
   proved require constant.word.is_within_reach(@load.offset), @is_masked(numbers, size)
   proved require constant.lane < size, constant.low == constant.high
   claim numbers.size == old numbers.size and @is_masked(numbers, size)
   claim every i in 0..min(@first_number, numbers.size) { numbers[i] == (old numbers)[i] }
   claim every lane in 0..size {
-    @equals(numbers, size, lane, sample)
-      == (@equals(old numbers, size, lane, sample)
-        and (lane != constant.lane or constant.is_met(sample)))
+    @equals(numbers, size, lane, subject)
+      == (@equals(old numbers, size, lane, subject)
+        and (lane != constant.lane or constant.is_met(subject)))
   }
 
   Demand { lane, word, low, .. } = constant
   (at, mask) = (@first_number + lane, word.seen_from(@load.offset, word.mask))
   if numbers[at] & mask != 0 or low & ~word.mask != 0 { panic("a term tests each bit only once") }
   bits = word.seen_from(@load.offset, low)
-  proof earlier_load_has_same_bits(word, @load.offset, low, sample)
+  proof earlier_load_has_same_bits(word, @load.offset, low, subject)
   proof masks_combine(
-    loaded(sample, @load.offset),
+    loaded(subject, @load.offset),
     numbers[at],
     number(numbers, at + size),
     mask,
@@ -371,19 +371,19 @@ fn add_fields(
   edit columns: List<Column>,
   ranges: [Demand],
   size: Size,
-  sample: ProofOnly<List<u8>>,
+  subject: ProofOnly<List<u8>>,
 ) {
   proved require every demand in ranges { demand.lane < size }
   claim (old numbers).is_prefix_of(numbers) and are_before(columns, size, numbers.size)
   claim every lane in 0..size {
-    all_include(columns, numbers, size, lane, sample) == are_met(ranges, lane, sample)
+    all_include(columns, numbers, size, lane, subject) == are_met(ranges, lane, subject)
   }
 
   columns.clear()
   for i, range in ranges {
     invariant are_in_order(columns, size, old numbers.size, numbers.size)
     invariant every lane in 0..size {
-      all_include(columns, numbers, size, lane, sample) == are_met(ranges[..i], lane, sample)
+      all_include(columns, numbers, size, lane, subject) == are_met(ranges[..i], lane, subject)
     }
 
     if columns.last()?.load != range.word.as_load() {
@@ -396,13 +396,13 @@ fn add_fields(
         numbers,
         size,
         before.size,
-        sample,
+        subject,
       )
     }
 
     column = columns[columns.size - 1]
 
-    column.add_range(edit numbers, range, size, sample)
+    column.add_range(edit numbers, range, size, subject)
   }
 }
 
@@ -411,15 +411,15 @@ inline fn Column.add_range(
   edit numbers: [u64],
   range: Demand,
   size: Size,
-  sample: ProofOnly<List<u8>>,
+  subject: ProofOnly<List<u8>>,
 ) {
   proved require @load == range.word.as_load(), range.lane < size
   claim numbers.size == old numbers.size
   claim every i in 0..min(@first_number, numbers.size) { numbers[i] == (old numbers)[i] }
   claim every lane in 0..size {
-    @includes(numbers, size, lane, sample)
-      == (@includes(old numbers, size, lane, sample)
-        and (lane != range.lane or range.is_met(sample)))
+    @includes(numbers, size, lane, subject)
+      == (@includes(old numbers, size, lane, subject)
+        and (lane != range.lane or range.is_met(subject)))
   }
 
   at = @first_number + range.lane
@@ -433,16 +433,16 @@ fn add_column(edit numbers: List<u64>, load: Load, size: Size) -> Column {
   Column { load, first_number: u32(numbers.size - 2 * size) }
 }
 
-inline fn PanelMaker.add_rounds(edit self, size: ProofOnly<Int>, sample: ProofOnly<List<u8>>) {
+inline fn PanelMaker.add_rounds(edit self, size: ProofOnly<Int>, subject: ProofOnly<List<u8>>) {
   spec start = old @rounds.size
 
   proved require 0 <= size <= lane_count
   proved require are_before(@words, size, @numbers.size), are_before(@fields, size, @numbers.size)
   claim (old @rounds).is_prefix_of(@rounds) and stay_before(@rounds[start..], size, @numbers.size)
   claim every lane in 0..size {
-    lane_passes(@rounds[start..], @numbers, size, lane, sample)
-      == (all_equal(@words, @numbers, size, lane, sample)
-        and all_include(@fields, @numbers, size, lane, sample))
+    lane_passes(@rounds[start..], @numbers, size, lane, subject)
+      == (all_equal(@words, @numbers, size, lane, subject)
+        and all_include(@fields, @numbers, size, lane, subject))
   }
 
   for i in 0..max(@words.size.ceil_div(2), @fields.size) {
@@ -451,7 +451,7 @@ inline fn PanelMaker.add_rounds(edit self, size: ProofOnly<Int>, sample: ProofOn
     @rounds.push(Round { words, field: @fields.get(i) else spare })
   }
 
-  proof rounds_have_every_column(@rounds[start..], @words, @fields, @numbers, size, sample)
+  proof rounds_have_every_column(@rounds[start..], @words, @fields, @numbers, size, subject)
 }
 
 // Returns a number of rounds that's enough for nine in ten of the lanes so far.
@@ -467,11 +467,11 @@ pub fn PanelMaker.usual_rounds(self) -> Int {
 }
 
 // A wrong guess about a loop's length costs a processor more than a spare round does.
-pub fn PanelMaker.pad(edit self, edit panel: Panel, rounds: Int, sample: ProofOnly<List<u8>>) {
+pub fn PanelMaker.pad(edit self, edit panel: Panel, rounds: Int, subject: ProofOnly<List<u8>>) {
   claim @extends(old self) and panel.size == old panel.size
   claim every first in 0..lane_count + 1 {
-    if (old panel).picks(old @rounds, old @numbers, sample, first) {
-      panel.picks(@rounds, @numbers, sample, first)
+    if (old panel).picks(old @rounds, old @numbers, subject, first) {
+      panel.picks(@rounds, @numbers, subject, first)
     }
   }
 
@@ -481,7 +481,7 @@ pub fn PanelMaker.pad(edit self, edit panel: Panel, rounds: Int, sample: ProofOn
   @rounds.append(copy panel.rounds.of(@rounds))
   @rounds.grow_to(start + rounds, Round {})
   panel.rounds = Section(start, @rounds.size)
-  proof spare_rounds_pass(own, @rounds[start..], @numbers, panel.size, sample)
+  proof spare_rounds_pass(own, @rounds[start..], @numbers, panel.size, subject)
 }
 
 pub fn PanelMaker.finish(take self, reach: Size) -> Panels {

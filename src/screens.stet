@@ -36,7 +36,7 @@ fn Builder.suspects(
 ) -> Suspects {
   proved require @can_ask(rows, fallback), @know_tags(rows)
   claim @leads(old self, result.unscreened, @pick(rows, fallback))
-  claim result.are_right(fallback, @terms.sample, @out.outcomes)
+  claim result.are_right(fallback, @terms.subject, @out.outcomes)
 
   half = @halfway(rows) else {
     (outlines, target) = (@outlines(rows, scalars), @test_contents(rows, fallback, allowance))
@@ -65,7 +65,7 @@ fn Builder.halfway(self, rows: [Row]) -> Size? {
 
 fn Builder.outlines(self, rows: [Row], scalars: [u32]) -> List<Outline> {
   claim if any row in rows { @holds(row) } {
-    any outline in result { outline.passes(@terms.sample) }
+    any outline in result { outline.passes(@terms.subject) }
   }
 
   listed = rows.map(row => row.term)
@@ -73,7 +73,7 @@ fn Builder.outlines(self, rows: [Row], scalars: [u32]) -> List<Outline> {
   for end in 1..rows.size + 1 {
     invariant 0 <= start < end and (end <= rows.size or start == rows.size)
     invariant if any i in 0..start { @holds(rows[i]) } {
-      any outline in outlines { outline.passes(@terms.sample) }
+      any outline in outlines { outline.passes(@terms.subject) }
     }
 
     if end == rows.size or @case_of(rows[end]) != @case_of(rows[start]) {
@@ -89,15 +89,15 @@ fn Builder.case_of(self, row: Row) -> u32 { @terms.terms[row.term].case }
 
 // Nothing after an outline that always passes can be skipped.
 fn Builder.add_screen(edit self, suspects: Suspects, fallback: Target) -> Target {
-  proved require suspects.are_right(fallback, @terms.sample, @out.outcomes)
+  proved require suspects.are_right(fallback, @terms.subject, @out.outcomes)
   claim @leads(old self, result, suspects.unscreened)
 
   Suspects { outlines, targets, unscreened } = suspects
   reach = outlines.find_where(outline => outline.asks_nothing()) else outlines.size
   if Set.of(targets[..reach]).size < 2 or outlines.size > most_terms { return unscreened }
 
-  sieve = sieve_of(outlines, @terms.record_size, @terms.sample)
+  sieve = sieve_of(outlines, @terms.record_size, @terms.subject)
   Target {
-    decision: @out.add_sieve(sieve, targets, fallback, proof_only(suspects.first(@terms.sample))),
+    decision: @out.add_sieve(sieve, targets, fallback, proof_only(suspects.first(@terms.subject))),
   }
 }

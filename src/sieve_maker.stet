@@ -27,10 +27,10 @@ pub fn SieveMaker.make(edit self, terms: Terms, listed: [u32]) -> Sieve {
   require 1 <= listed.size <= most_terms
   claim result.size == listed.size
   claim every position, term in listed {
-    result.passes(position, terms.sample) == terms.values_pass(terms.tests_in(term))
+    result.passes(position, terms.subject) == terms.values_pass(terms.tests_in(term))
   }
 
-  (stride, sample) = (listed.size.ceil_div(64), terms.sample)
+  (stride, subject) = (listed.size.ceil_div(64), terms.subject)
   var layers = List<Layer>(), in_bytes = List<Intervals>()
   scalars = collect_uses(edit @uses, terms, listed)
   for i, scalar in scalars {
@@ -41,8 +41,8 @@ pub fn SieveMaker.make(edit self, terms: Terms, listed: [u32]) -> Sieve {
     invariant every each in in_bytes { each.is_whole(stride) and each.word.is_in_one_byte() }
     invariant every position, term in listed {
       terms.values_pass(terms.tests_in(term))
-        == (layers_suit(layers, stride, position, sample)
-          and intervals_suit(in_bytes, stride, position, sample)
+        == (layers_suit(layers, stride, position, subject)
+          and intervals_suit(in_bytes, stride, position, subject)
           and all_suit(@uses, terms, position))
     }
 
@@ -51,7 +51,7 @@ pub fn SieveMaker.make(edit self, terms: Terms, listed: [u32]) -> Sieve {
       uses: @uses[scalar],
       ranges: terms.ranges,
       stride,
-      sample,
+      subject,
     }
 
     spec (uses, layers_before, bytes_before) = (@uses, layers, in_bytes)
@@ -60,14 +60,14 @@ pub fn SieveMaker.make(edit self, terms: Terms, listed: [u32]) -> Sieve {
     } else if column.constant_layer() is some(layer) {
       layers.push(layer)
     } else {
-      layers.push(column.intervals().into_layer(stride, sample))
+      layers.push(column.intervals().into_layer(stride, subject))
     }
 
     prove every position in 0..listed.size {
-      (layers_suit(layers, stride, position, sample)
-          and intervals_suit(in_bytes, stride, position, sample))
-        == (layers_suit(layers_before, stride, position, sample)
-          and intervals_suit(bytes_before, stride, position, sample)
+      (layers_suit(layers, stride, position, subject)
+          and intervals_suit(in_bytes, stride, position, subject))
+        == (layers_suit(layers_before, stride, position, subject)
+          and intervals_suit(bytes_before, stride, position, subject)
           and suit(uses[scalar], terms.ranges, terms.value_of(scalar), position))
     }
 
@@ -79,13 +79,14 @@ pub fn SieveMaker.make(edit self, terms: Terms, listed: [u32]) -> Sieve {
     }
   }
 
-  add_byte_layers(edit layers, in_bytes, stride, sample)
+  add_byte_layers(edit layers, in_bytes, stride, subject)
 
   // The slowest start first. And sieves with the same kinds of lookup then take the same path.
   spec unsorted = layers
   layers.sort_by(speed)
   prove every position in 0..listed.size {
-    layers_suit(layers, stride, position, sample) == layers_suit(unsorted, stride, position, sample)
+    layers_suit(layers, stride, position, subject)
+      == layers_suit(unsorted, stride, position, subject)
   }
 
   Sieve {
@@ -153,7 +154,7 @@ fn collect_uses(edit uses: List<List<Use>>, terms: Terms, listed: [u32]) -> List
 }
 
 // All that a sieve's terms ask of one integer.
-type Column { word: Word, uses: [Use], ranges: [Range], stride: Size, sample: ProofOnly<List<u8>> }
+type Column { word: Word, uses: [Use], ranges: [Range], stride: Size, subject: ProofOnly<List<u8>> }
 
 // Adds a term to the bitmap at `start`, or removes it.
 inline fn set_bit(edit bitmaps: [u64], start: Size, position: u32, is_on: Bool) {
@@ -190,13 +191,13 @@ fn Column.constant_layer(self) -> Layer? {
   proved require are_apart(@uses), @stride > 0
   claim if result is some(layer) {
     every position in 0..64 * @stride {
-      layer.suits(@stride, position, @sample) == @suits(position)
+      layer.suits(@stride, position, @subject) == @suits(position)
     }
   }
 
   indifferent = @indifferent()
   var keys = Map<u64, ()>(), bitmaps = List<u64>()
-  spec bits = @word.bits_in(@sample)
+  spec bits = @word.bits_in(@subject)
   for i, use in @uses {
     invariant bitmaps.size == @stride * keys.size
     invariant every position in 0..64 * @stride {
@@ -237,12 +238,12 @@ fn Column.constant_layer(self) -> Layer? {
 
   spec (whole, own) = (bitmaps, table.find(bits))
   layer = Layer(Lookup(@word.as_load(), :constants(table)), bitmaps, @stride)
-  prove layer.lookup.class_in(@sample) == own
+  prove layer.lookup.class_in(@subject) == own
   proof bitmap_is_kept(whole, layer.bitmaps, @stride * own, @stride)
   layer
 }
 
-// Merges the classes whose bitmaps are equal, unless too few are. `key` is the sample's.
+// Merges the classes whose bitmaps are equal, unless too few are. `key` is the subject's.
 fn share_bitmaps(edit table: Table, edit bitmaps: List<u64>, stride: Size, key: ProofOnly<u64>) {
   proved require stride > 0, stride * table.find(key) + stride <= bitmaps.size
   claim stride * table.find(key) + stride <= bitmaps.size
@@ -274,9 +275,9 @@ fn share_bitmaps(edit table: Table, edit bitmaps: List<u64>, stride: Size, key: 
   (table, bitmaps) = (table.with_classes(merged, u32(distinct.size)), shared)
 }
 
-// Whether the bitmap for the sample's value has a term, or would start out with it.
+// Whether the bitmap for the subject's value has a term, or would start out with it.
 spec fn Column.has_constant(self, keys: Map<u64, ()>, bitmaps: [u64], position: Int) -> Bool {
-  class = keys.position(@word.bits_in(@sample)) else return @ignores(position)
+  class = keys.position(@word.bits_in(@subject)) else return @ignores(position)
   is_set(bitmaps, @stride * class, position)
 }
 
@@ -358,7 +359,7 @@ fn Column.intervals(self) -> Intervals {
   proved require are_apart(@uses), @stride > 0
   claim result.word == @word and result.is_whole(@stride)
   claim every position in 0..64 * @stride {
-    result.suits(@stride, position, @sample) == @suits(position)
+    result.suits(@stride, position, @subject) == @suits(position)
   }
 
   flips = @flips()
@@ -400,13 +401,13 @@ fn Column.intervals(self) -> Intervals {
   Intervals { word: @word, ends, bitmaps }
 }
 
-fn Intervals.into_layer(take self, stride: Size, sample: ProofOnly<List<u8>>) -> Layer {
+fn Intervals.into_layer(take self, stride: Size, subject: ProofOnly<List<u8>>) -> Layer {
   proved require @is_whole(stride), stride > 0
   claim every position in 0..64 * stride {
-    result.suits(stride, position, sample) == @suits(stride, position, sample)
+    result.suits(stride, position, subject) == @suits(stride, position, subject)
   }
 
-  lookup = Lookup.of_intervals(@word, @ends, sample)
+  lookup = Lookup.of_intervals(@word, @ends, subject)
   Layer(lookup, take @bitmaps, stride)
 }
 
@@ -415,64 +416,64 @@ fn add_byte_layers(
   edit layers: List<Layer>,
   take in_bytes: List<Intervals>,
   stride: Size,
-  sample: ProofOnly<List<u8>>,
+  subject: ProofOnly<List<u8>>,
 ) {
   proved require stride > 0,
     every each in in_bytes { each.is_whole(stride) and each.word.is_in_one_byte() }
   claim every position in 0..64 * stride {
-    layers_suit(layers, stride, position, sample)
-      == (layers_suit(old layers, stride, position, sample)
-        and intervals_suit(in_bytes, stride, position, sample))
+    layers_suit(layers, stride, position, subject)
+      == (layers_suit(old layers, stride, position, subject)
+        and intervals_suit(in_bytes, stride, position, subject))
   }
 
   spec unsorted = in_bytes
   in_bytes.sort_by(each => each.word.first_bit())
   prove every position in 0..64 * stride {
-    intervals_suit(in_bytes, stride, position, sample)
-      == intervals_suit(unsorted, stride, position, sample)
+    intervals_suit(in_bytes, stride, position, subject)
+      == intervals_suit(unsorted, stride, position, subject)
   }
 
   var start = 0
   while start < in_bytes.size {
     invariant every position in 0..64 * stride {
-      layers_suit(layers, stride, position, sample)
-        == (layers_suit(old layers, stride, position, sample)
-          and intervals_suit(in_bytes[..start], stride, position, sample))
+      layers_suit(layers, stride, position, subject)
+        == (layers_suit(old layers, stride, position, subject)
+          and intervals_suit(in_bytes[..start], stride, position, subject))
     }
 
     (rest, byte) = (in_bytes[start..], in_bytes[start].byte())
     neighbors = rest[..rest.find_where(each => each.byte() != byte) else rest.size]
-    layers.push(byte_layer(neighbors, stride, sample))
+    layers.push(byte_layer(neighbors, stride, subject))
     start += neighbors.size
   }
 }
 
 // Makes one layer for integers that share a byte, with a class for each combination of intervals.
-fn byte_layer(neighbors: [Intervals], stride: Size, sample: ProofOnly<List<u8>>) -> Layer {
+fn byte_layer(neighbors: [Intervals], stride: Size, subject: ProofOnly<List<u8>>) -> Layer {
   proved require stride > 0,
     every each in neighbors {
       each.is_whole(stride) and each.word.is_in_one_byte() and each.byte() == neighbors[0].byte()
     }
 
   claim every position in 0..64 * stride {
-    result.suits(stride, position, sample) == intervals_suit(neighbors, stride, position, sample)
+    result.suits(stride, position, subject) == intervals_suit(neighbors, stride, position, subject)
   }
 
   var load = Load { offset: neighbors[0].byte() }
   var classes = List.filled(256, u8(0)), bitmaps = List.filled(stride, u64.max_value()), count = 1
-  spec byte = Int(byte_at(sample, load.offset))
+  spec byte = Int(byte_at(subject, load.offset))
   for i, own in neighbors {
     invariant classes[byte] < count and bitmaps.size == stride * count
     invariant every position in 0..64 * stride {
       is_set(bitmaps, stride * classes[byte], position)
-        == intervals_suit(neighbors[..i], stride, position, sample)
+        == intervals_suit(neighbors[..i], stride, position, subject)
     }
 
-    spec (outer, inner) = (Int(classes[byte]), rank_of(own.ends, own.word.value_in(sample)))
+    spec (outer, inner) = (Int(classes[byte]), rank_of(own.ends, own.word.value_in(subject)))
     own_count = own.ends.size + 1
     bitmaps =
       intersect_pairs(bitmaps, count, own.bitmaps, own_count, stride, proof_only((outer, inner)))
-    own.refine(edit classes, sample)
+    own.refine(edit classes, subject)
     load.mask |= own.word.largest_value() << (own.word.first_bit() % 8)
     proof rows_are_apart(own_count, outer, count)
     count *= own_count
@@ -485,22 +486,22 @@ fn byte_layer(neighbors: [Intervals], stride: Size, sample: ProofOnly<List<u8>>)
     bitmaps,
     stride,
   )
-  prove layer.lookup.class_in(sample) == class
+  prove layer.lookup.class_in(subject) == class
   layer
 }
 
 // Divides each class of a byte's values into one for each of this integer's intervals.
-fn Intervals.refine(self, edit classes: [u8], sample: ProofOnly<List<u8>>) {
-  spec own = Int(byte_at(sample, @byte()))
+fn Intervals.refine(self, edit classes: [u8], subject: ProofOnly<List<u8>>) {
+  spec own = Int(byte_at(subject, @byte()))
 
   proved require classes.size == 256, is_rising(@ends), @word.is_in_one_byte()
   claim classes.size == 256
   claim classes[own]
-    == (old classes)[own] * (@ends.size + 1) + rank_of(@ends, @word.value_in(sample))
+    == (old classes)[own] * (@ends.size + 1) + rank_of(@ends, @word.value_in(subject))
 
-  proof byte_has_value(@word, sample)
+  proof byte_has_value(@word, subject)
   var interval_of = [u8(0); 256]
-  spec value = @word.value_in(sample)
+  spec value = @word.value_in(subject)
   for i, end in @ends {
     invariant interval_of[value] == min(i, rank_of(@ends, value))
 

@@ -9,7 +9,7 @@ const most_pieces = 256
 // How many of the most tested scalars are tried.
 const split_attempts = 4
 
-// `starts` has the lowest value of each piece, and `own` is the piece that the sample goes to.
+// `starts` has the lowest value of each piece, and `own` is the piece that the subject goes to.
 type Split { scalar: u32, starts: List<u64>, pieces: List<List<Row>>, own: ProofOnly<Int> }
 
 fn Split.longest(self) -> Int { @pieces.map(piece => piece.size).max() else 0 }
@@ -50,7 +50,7 @@ fn Builder.split(edit self, rows: [Row], fallback: Target, allowance: F64) -> Ta
     targets.push(@first_of(piece, fallback, remaining))
   }
 
-  lookup = lookup_by_starts(@terms.word(best.scalar), best.starts, @terms.sample, best.own)
+  lookup = lookup_by_starts(@terms.word(best.scalar), best.starts, @terms.subject, best.own)
   Target { decision: @out.add_switch(lookup, targets, fallback) }
 }
 

@@ -19,8 +19,8 @@ fn Builder.switch(edit self, rows: [Row], fallback: Target) -> Target? {
     if entry.0.has(@terms.value_of(scalar)) { @holds(rows[entry.1]) }
   }
 
-  (lookup, firsts) = lookup_constants(word, ranges, @terms.sample, proof_only(own))
-    else lookup_intervals(word, ranges, @terms.sample, proof_only(own))
+  (lookup, firsts) = lookup_constants(word, ranges, @terms.subject, proof_only(own))
+    else lookup_intervals(word, ranges, @terms.subject, proof_only(own))
   targets = firsts.map(first => if first is some(i) { rows[i].target } else { fallback })
   Target { decision: @out.add_switch(lookup, targets, fallback) }
 }
@@ -73,17 +73,17 @@ fn Builder.only_ranges(self, rows: [Row]) -> (u32, List<(Range, Size)>)? {
 fn lookup_constants(
   word: Word,
   ranges: [(Range, Size)],
-  sample: ProofOnly<List<u8>>,
+  subject: ProofOnly<List<u8>>,
   own: ProofOnly<Size?>,
 ) -> (Lookup, List<Size?>)? {
-  proved require is_first_range(ranges, word.value_in(sample), own)
+  proved require is_first_range(ranges, word.value_in(subject), own)
   claim if result is some((lookup, firsts)) {
-    (firsts.get(lookup.class_in(sample)) else none) == own
+    (firsts.get(lookup.class_in(subject)) else none) == own
   }
 
   if not ranges.all(entry => entry.0.is_constant()) { return none }
   var firsts = Map<u64, Size>()
-  spec (value, bits) = (word.value_in(sample), word.bits_in(sample))
+  spec (value, bits) = (word.value_in(subject), word.bits_in(subject))
   for i, (range, position) in ranges {
     invariant is_first_range(ranges[..i], value, firsts.get(bits))
 
@@ -102,17 +102,17 @@ fn lookup_constants(
 fn lookup_intervals(
   word: Word,
   ranges: [(Range, Size)],
-  sample: ProofOnly<List<u8>>,
+  subject: ProofOnly<List<u8>>,
   own: ProofOnly<Size?>,
 ) -> (Lookup, List<Size?>) {
-  proved require is_first_range(ranges, word.value_in(sample), own)
-  claim result.1.get(result.0.class_in(sample)) is some(first) and first == own
+  proved require is_first_range(ranges, word.value_in(subject), own)
+  claim result.1.get(result.0.class_in(subject)) is some(first) and first == own
 
   edges = edges_of(ranges, word.largest_value())
   rising = ranges.sorted_by(entry => entry.0.low)
   var open = Heap<(Range, Size)>(), opened = 0
   var starts = List<u64>(), firsts = List<Size?>()
-  spec value = word.value_in(sample)
+  spec value = word.value_in(subject)
   spec var found = -1
   for i, edge in edges {
     invariant 0 <= opened <= rising.size
@@ -143,7 +143,7 @@ fn lookup_intervals(
     spec found = if edge <= value { starts.size - 1 } else { found }
   }
 
-  (lookup_by_starts(word, starts, sample, proof_only(found)), firsts)
+  (lookup_by_starts(word, starts, subject, proof_only(found)), firsts)
 }
 
 // Returns 0, and each value at which a range starts or has ended, in order.
@@ -201,12 +201,12 @@ fn is_earlier(a: (Range, Size), b: (Range, Size)) -> Bool { a.1 < b.1 }
 fn lookup_by_starts(
   word: Word,
   starts: [u64],
-  sample: ProofOnly<List<u8>>,
+  subject: ProofOnly<List<u8>>,
   own: ProofOnly<Int>,
 ) -> Lookup {
-  proved require is_piece_of(starts, word.value_in(sample), own)
-  claim result.class_in(sample) == own
+  proved require is_piece_of(starts, word.value_in(subject), own)
+  claim result.class_in(subject) == own
 
   ends = starts[1..].map(start => start - 1)
-  Lookup.of_intervals(word, ends, sample)
+  Lookup.of_intervals(word, ends, subject)
 }

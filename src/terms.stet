@@ -97,14 +97,15 @@ pub type TestKind =
 // alternatives that enclose the test. A tag's contents are the deeper tests that follow it.
 pub data Test { kind: TestKind, depth: u32, scalar: u32 = 0, options: Section }
 
-// `captures` is the number of a list of captures. `holds` says whether the sample passes the tests.
+// `captures` is the number of a list of captures. `holds` says whether the subject passes the
+// tests.
 pub data Term { case: u32, tests: Section, captures: u32, holds: ProofOnly<Bool> }
 
 // Of two terms that hold, the one with the lower number wins.
 pub data Terms {
   record_size: Size,
-  // The record that the proofs follow. It may be any.
-  sample: ProofOnly<List<u8>> = proof_only([]),
+  // The record that the proofs are about. It may be any, so what they show holds for them all.
+  subject: ProofOnly<List<u8>> = proof_only([]),
   cases: List<Section> = [],  // Each case's terms.
   scalars: Set<Scalar> = Set(),
   ranges: List<Range> = [],
@@ -155,14 +156,14 @@ pub fn Terms.captures_of(self, term: Term) -> [Capture] {
 }
 
 pub spec fn Terms.value_of(self, scalar: Int) -> u64 {
-  if 0 <= scalar < @scalars.size { @scalars.key_at(scalar).word.value_in(@sample) } else { 0 }
+  if 0 <= scalar < @scalars.size { @scalars.key_at(scalar).word.value_in(@subject) } else { 0 }
 }
 
 pub spec fn Terms.tests_in(self, term: Int) -> [Test] {
   if @terms.get(term) is some(found) { found.tests.within(@tests) } else { [] }
 }
 
-// Whether the sample passes a test of a value or a tag.
+// Whether the subject passes a test of a value or a tag.
 pub spec fn Terms.passes(self, test: Test) -> Bool { @allows(test, test.options.within(@ranges)) }
 
 pub spec fn Terms.allows(self, test: Test, ranges: [Range]) -> Bool {
@@ -214,7 +215,7 @@ pub spec fn Terms.is_sound(self) -> Bool {
 
 // Whether nothing has been lost, but perhaps the terms from `limit` on.
 pub spec fn Terms.agrees_with(self, earlier: Terms, limit: Int) -> Bool {
-  @sample == earlier.sample
+  @subject == earlier.subject
     and @cases == earlier.cases
     and earlier.ranges.is_prefix_of(@ranges)
     and earlier.tests.is_prefix_of(@tests)

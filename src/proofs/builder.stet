@@ -22,13 +22,13 @@ spec fn are_summaries(summaries: [Summary], terms: Terms, tags: [Test]) -> Bool 
     and every term, summary in summaries { summary.is_of(terms, tags, terms.tests_in(term)) }
 }
 
-// Whether the sample passes all that a row still has to test.
+// Whether the subject passes all that a row still has to test.
 spec fn Row.holds(self, terms: Terms, tags: [Test]) -> Bool {
   tests = terms.tests_in(@term)
   tags_pass(terms, @tags.within(tags)) and terms.values_pass(tests) and choices_hold(terms, tests)
 }
 
-// The target that the sample should be sent to.
+// The target that the subject should be sent to.
 spec fn pick(rows: [Row], fallback: Target, terms: Terms, tags: [Test]) -> Target {
   rows.first_where(row => row.holds(terms, tags))?.target else fallback
 }
@@ -276,7 +276,7 @@ spec fn Builder.is_group(self, group: [(u64, Size)], rows: [Row], scalar: u32) -
   }
 }
 
-// Whether a group is the one for the sample's value.
+// Whether a group is the one for the subject's value.
 spec fn Builder.is_own_group(self, group: [(u64, Size)], rows: [Row], scalar: u32) -> Bool {
   every i, row in rows {
     @allows(row, scalar, @terms.value_of(scalar)) == any tester in group { tester.1 == i }
@@ -361,7 +361,7 @@ spec fn Suspects.are_right(self, fallback: Target, record: [u8], outcomes: [u32]
     and are_alike(@targets.get(@first(record)) else fallback, @unscreened, outcomes)
 }
 
-// Whether a piece has rows from the first `count`, and if it's the sample's, all that hold.
+// Whether a piece has rows from the first `count`, and if it's the subject's, all that hold.
 spec fn Builder.is_piece(self, piece: [Row], rows: [Row], count: Int, is_own: Bool) -> Bool {
   are_in_order(piece)
     and (every own in piece {

@@ -18,7 +18,7 @@ proof fn decisions_are_kept(
   require earlier.switches.size <= switches.size,
     every i, each in earlier.switches { identical(switches[i], each) }
   claim every i, decision in earlier.all {
-    decision.picks(edges, rounds, numbers, sieves, switches, earlier.sample, earlier.picks[i])
+    decision.picks(edges, rounds, numbers, sieves, switches, earlier.subject, earlier.picks[i])
       and decision.gives(targets, earlier.outcomes[..i], earlier.picks[i], earlier.outcomes[i])
   } by {
     match decision {
@@ -29,7 +29,7 @@ proof fn decisions_are_kept(
         earlier.panels.numbers,
         rounds,
         numbers,
-        earlier.sample,
+        earlier.subject,
         earlier.picks[i],
       )
       :sieve(_, _) | :switch(_, _) => {}

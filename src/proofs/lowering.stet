@@ -17,39 +17,39 @@ spec fn is_read_by(
   at: Int,
   scalars: Set<Scalar>,
   scalar: Int,
-  sample: [u8],
+  subject: [u8],
 ) -> Bool {
-  0 <= scalar < scalars.size and reads(scalars.key_at(scalar).word, integer, at, sample)
+  0 <= scalar < scalars.size and reads(scalars.key_at(scalar).word, integer, at, subject)
 }
 
-spec fn scalars_are_right(parts: [Part], scalars: Set<Scalar>, sample: [u8]) -> Bool {
+spec fn scalars_are_right(parts: [Part], scalars: Set<Scalar>, subject: [u8]) -> Bool {
   every part in parts {
     if part.scalar is some(scalar) {
       first_integer(part) is some((integer, at))
-        and is_read_by(integer, at, scalars, scalar, sample)
+        and is_read_by(integer, at, scalars, scalar, subject)
     }
   }
 }
 
 spec fn Lowering.has_part(self, part: Int) -> Bool {
-  @parts.parts.get(part) is some(found) and found.layout.fits(found.offset, @out.sample.size)
+  @parts.parts.get(part) is some(found) and found.layout.fits(found.offset, @out.subject.size)
 }
 
 spec fn Lowering.matches(self, pattern: Pattern, part: Int) -> Bool {
   @parts.parts.get(part) is some(found)
-    and matches(found.layout, found.offset, pattern, @out.sample)
+    and matches(found.layout, found.offset, pattern, @out.subject)
 }
 
 spec fn Lowering.field_matches(self, entry: (Text, Pattern), part: Int) -> Bool {
   @parts.parts.get(part) is some(found)
     and found.layout is :record(record)
     and record.fields.first_where(each => each.name == entry.0) is some(field)
-    and matches(field.layout, found.offset + field.offset, entry.1, @out.sample)
+    and matches(field.layout, found.offset + field.offset, entry.1, @out.subject)
 }
 
 spec fn Lowering.is_same_as(self, bytes: [u8], at: Int, part: Int) -> Bool {
   @parts.parts.get(part) is some(found)
-    and have_same_fields(found.layout, found.offset, @out.sample, at, bytes)
+    and have_same_fields(found.layout, found.offset, @out.subject, at, bytes)
 }
 
 spec fn all_are_same(fields: [Field], a_at: Int, a: [u8], b_at: Int, b: [u8]) -> Bool {

@@ -47,7 +47,7 @@ spec fn Draft.has_exit(
     and @has_link(links.get(node.first + pick), target, of_term)
 }
 
-// Whether a node does with the sample what a decision does.
+// Whether a node does with the subject what a decision does.
 spec fn Draft.has_node(
   self,
   node: Node,
@@ -58,7 +58,7 @@ spec fn Draft.has_node(
 ) -> Bool {
   pick = decisions.picks.get(number) else return false
   match decisions.all[number] {
-    :branch(_, _, _) => @has_table(node, pick, decisions.sample)
+    :branch(_, _, _) => @has_table(node, pick, decisions.subject)
     :panel(panel, own) =>
       node.step == :panel(panel) and @has_exit(node, own, pick, decisions, links, of_term)
     :sieve(sieve, own) => node.step is :sieve(same, _)
@@ -123,7 +123,7 @@ proof fn walk_gives_outcome(
   at: Int,
   number: Int,
 ) {
-  spec best = graph.best(at, decisions.sample)
+  spec best = graph.best(at, decisions.subject)
 
   require is_packed(graph, draft, decisions, of_term),
     stands_for(graph.nodes.get(at), number, draft.of_decision)
@@ -132,23 +132,23 @@ proof fn walk_gives_outcome(
   claim decisions.outcomes.get(number) == best.term and best.has_case(of_term)
 
   prove draft.has_node(draft.of_decision[number], number, decisions, graph.links, of_term)
-  (node, pick, sample) = (graph.nodes[at], decisions.picks[number], decisions.sample)
+  (node, pick, subject) = (graph.nodes[at], decisions.picks[number], decisions.subject)
   match decisions.all[number] {
     :branch(_, _, _) => if node.step is :branch(branch) {
       next =
-        node.first + branch.slot(graph.nodes[node.first..node.first + branch.node_count()], sample)
+        node.first + branch.slot(graph.nodes[node.first..node.first + branch.node_count()], subject)
       walk_gives_outcome(graph, draft, decisions, of_term, next, pick)
     }
     :panel(_, own) | :sieve(_, own) | :switch(_, own) => {
       if decisions.all[number] is :panel(panel, _) {
         panel_is_kept(
           panel, decisions.panels.rounds, decisions.panels.numbers, graph.panels.rounds,
-          graph.panels.numbers, sample, pick,
+          graph.panels.numbers, subject, pick,
         )
-        pick_is_first_lane(panel, graph.panels.rounds, graph.panels.numbers, sample, pick)
+        pick_is_first_lane(panel, graph.panels.rounds, graph.panels.numbers, subject, pick)
       }
 
-      prove graph.exit(node.step, sample) == pick
+      prove graph.exit(node.step, subject) == pick
       link = graph.links[node.first + pick]
       if own.within(decisions.targets)[pick].decision is some(next) {
         walk_gives_outcome(graph, draft, decisions, of_term, link.node, next)

@@ -21,7 +21,7 @@ spec fn all_suit(uses: [List<Use>], terms: Terms, position: Int) -> Bool {
   every scalar, own in uses { suit(own, terms.ranges, terms.value_of(scalar), position) }
 }
 
-spec fn Column.value(self) -> u64 { @word.value_in(@sample) }
+spec fn Column.value(self) -> u64 { @word.value_in(@subject) }
 
 spec fn Column.suits(self, position: Int) -> Bool { suit(@uses, @ranges, @value(), position) }
 
@@ -29,7 +29,7 @@ spec fn Column.ignores(self, position: Int) -> Bool {
   every use in @uses { use.position != position }
 }
 
-// Whether one of the first `count` uses is at a position, and allows the sample's value.
+// Whether one of the first `count` uses is at a position, and allows the subject's value.
 spec fn Column.has_allowed(self, count: Int, position: Int) -> Bool {
   any i, use in @uses {
     i < count and use.position == position and use.allows(@ranges, @value())
