@@ -3,10 +3,10 @@
 part of lowering
 
 // Terms run faster than a choice inside one does. But multiplying them out copies tests, so it's
-// only done if several choices make at most `most_terms`, and if that copies about `short_term`
-// tests to each, give or take `spare_tests` in all. Long sets of values may also be paid for
-// from the list's spare room.
-const most_terms = 64
+// only done if several choices have at most `most_combinations`, and if that copies about
+// `short_term` tests to each, give or take `spare_tests` in all. Long sets of values may also be
+// paid for from the list's spare room.
+const most_combinations = 64
 const short_term = 16
 const spare_tests = 128
 
@@ -204,16 +204,18 @@ fn Lowering.close(edit self, mark: Mark, marked: ProofOnly<Lowering>) {
   for i, test in @tests[mark.tests..] {
     invariant choices == choices_in(tests[..i])
     invariant product == product_of(choices)
-      or (choices.size > 1 and product > most_terms and product_of(choices) > most_terms)
+      or (choices.size > 1
+        and product > most_combinations
+        and product_of(choices) > most_combinations)
 
     if test.kind is :choice {
       choices.push(test.options)
-      product = min(product, most_terms + 1) * test.options.size()
+      product = min(product, most_combinations + 1) * test.options.size()
     }
   }
 
   count = @tests.size - mark.tests
-  are_few = choices.size == 1 or product <= most_terms
+  are_few = choices.size == 1 or product <= most_combinations
   if count == 1 and choices is [only] and @has_only_captures_of(only, mark) {
     // The choice's own terms will do, and they were the last to be numbered.
     prove tests[0].kind is :choice and tests[0].options == only

@@ -44,7 +44,8 @@ pub type Prober {
   blamed: List<u32> = [],  // The terms that cover the pieces so far.
 }
 
-type Finding =
+// What came of probing a box.
+type Probed =
   | won
   | covered
   | covered_by(u32)  // One term covers the whole box.
@@ -108,16 +109,16 @@ fn Prober.try_terms(edit self, terms: Section) -> Verdict? {
     if @budget.is_spent() { return none }
     @region.widen(0)
     tests = @terms.terms[term].tests
-    finding = @try_term(tests)
+    probed = @try_term(tests)
 
     // A record that kept a long term's values would take every later walk through that term.
-    if @region.start is :kept and finding is :won | :unsure and tests.size() <= many_tests {
+    if @region.start is :kept and probed is :won | :unsure and tests.size() <= many_tests {
       @region.keep_record()
-      if finding is :won { @last_winner = term }
+      if probed is :won { @last_winner = term }
     }
 
-    if finding is :won { return :wins }
-    if finding is :unsure { is_sure = false }
+    if probed is :won { return :wins }
+    if probed is :unsure { is_sure = false }
   }
 
   if not is_sure { return none }
@@ -137,7 +138,7 @@ pub fn Prober.adopt(edit self, start: Start, values: [(Word, u64)], edit budget:
 
 // A count or a tag may be tested more than once. Those tests are put together first, so that no
 // time goes on boxes that are empty.
-fn Prober.try_term(edit self, tests: Section) -> Finding {
+fn Prober.try_term(edit self, tests: Section) -> Probed {
   var sets = Map<u32, List<Range>>(), has_choices = false
   for i in tests.start..tests.end {
     test = @terms.tests[i]
@@ -164,15 +165,15 @@ fn Prober.try_term(edit self, tests: Section) -> Finding {
 
 // Tries the box for each way to pick one range from each of the sets, from `next` on. Each box
 // takes a probe, so this stops when those or the budget run out.
-fn Prober.try_boxes(edit self, sets: Map<u32, List<Range>>, next: Size) -> Finding {
+fn Prober.try_boxes(edit self, sets: Map<u32, List<Range>>, next: Size) -> Probed {
   if next == sets.size { return @probe() }
   (scalar, mark) = (sets.key_at(next), @region.mark())
   for range in sets.value_at(next) {
     @narrow(scalar, range.overlap(@region.side(scalar)) else panic("no box is empty"))
 
     // allow(may-not-terminate): each call has fewer sets
-    finding = @try_boxes(sets, next + 1)
-    if finding is :won | :unsure { return finding }
+    probed = @try_boxes(sets, next + 1)
+    if probed is :won | :unsure { return probed }
     @region.widen(mark)
   }
 
@@ -180,13 +181,13 @@ fn Prober.try_boxes(edit self, sets: Map<u32, List<Range>>, next: Size) -> Findi
 }
 
 // Only a few options of each choice are tried, so this can't show that a term is hidden.
-fn Prober.try_some_options(edit self, tests: Section) -> Finding {
+fn Prober.try_some_options(edit self, tests: Section) -> Probed {
   mark = @region.mark()
   for skipped in 0..options_tried {
     @region.widen(mark)
     if not @confine_to_options(tests, skipped) { continue }
-    finding = @probe()
-    if finding is :won | :unsure { return finding }
+    probed = @probe()
+    if probed is :won | :unsure { return probed }
   }
 
   :unsure
@@ -221,22 +222,22 @@ fn Prober.confine_to_option(edit self, test: Test, skipped: Size) -> Bool {
 }
 
 // If the box is covered, it and the record are left as they were.
-fn Prober.probe(edit self) -> Finding {
+fn Prober.probe(edit self) -> Probed {
   if @budget.is_spent() or not @count.allows_another() { return :unsure }
   rival = @earlier_winner() else return :won
   (mark, first_blamed) = (@region.mark(), @blamed.size)
   @blamed.push(rival)
 
   // allow(may-not-terminate): each call uses up a probe
-  finding = @probe_around(rival)
-  if finding is :won | :unsure { return finding }
+  probed = @probe_around(rival)
+  if probed is :won | :unsure { return probed }
   @region.widen(mark)
 
   // A term that was met in one piece may cover them all.
-  if finding is :covered_by(term) and @covers(term) {
+  if probed is :covered_by(term) and @covers(term) {
     @blamed.truncate(first_blamed)
     @blamed.push(term)
-    return finding
+    return probed
   }
 
   :covered
@@ -265,7 +266,7 @@ fn Prober.earlier_winner(edit self) -> u32? {
   if @terms.terms[winner].case < @earlier_cases { winner } else { none }
 }
 
-// Returns a record's winner, and the steps that finding it took.
+// Returns a record's winner, and the steps that probed it took.
 fn walk(graph: Graph, record: [u8]) -> (u32?, Int) {
   (winner, loads) = graph.winner_and_loads(record)
   (winner, 5 + 3 * loads)
@@ -273,17 +274,17 @@ fn walk(graph: Graph, record: [u8]) -> (u32?, Int) {
 
 // Tries the pieces of the box that a term leaves, where the term holds for the record. It narrows
 // the box as it goes, and a `covered_by` is about what's left.
-fn Prober.probe_around(edit self, term: u32) -> Finding {
+fn Prober.probe_around(edit self, term: u32) -> Probed {
   tests = @terms.terms[term].tests
   for i in tests.start..tests.end {
     test = @terms.tests[i]
     if test.kind is :choice {
       // Only one option's part is cut away. The others may turn up in the pieces that are left.
       option = @option_that_holds(test) else panic("the graph and a term disagree")
-      finding = @probe_around(option)
-      if finding != :covered_by(option) { return finding }
-    } else if @probe_outside(test) is some(finding) {
-      return finding
+      probed = @probe_around(option)
+      if probed != :covered_by(option) { return probed }
+    } else if @probe_outside(test) is some(probed) {
+      return probed
     }
 
     if @budget.is_spent() { return :unsure }
@@ -294,12 +295,12 @@ fn Prober.probe_around(edit self, term: u32) -> Finding {
 
 // Cuts away the values above and below those that pass a test. Like `cut_away`, it returns none if
 // the rest of the box is still to be tried.
-fn Prober.probe_outside(edit self, test: Test) -> Finding? {
+fn Prober.probe_outside(edit self, test: Test) -> Probed? {
   side = @region.side(test.scalar)
   inside = @passing_range(test)?.overlap(side) else panic("the graph and a term disagree")
   if inside.high < side.high {
     (above, rest) = (Range { ..side, low: inside.high + 1 }, Range { ..side, high: inside.high })
-    if @cut_away(test.scalar, above, rest) is some(finding) { return finding }
+    if @cut_away(test.scalar, above, rest) is some(probed) { return probed }
   }
 
   if inside.low == side.low { return none }
@@ -307,13 +308,13 @@ fn Prober.probe_outside(edit self, test: Test) -> Finding? {
 }
 
 // Tries a piece of a scalar's range. If that settles nothing, it narrows the scalar to the rest.
-fn Prober.cut_away(edit self, scalar: u32, piece: Range, rest: Range) -> Finding? {
+fn Prober.cut_away(edit self, scalar: u32, piece: Range, rest: Range) -> Probed? {
   mark = @region.mark()
   @narrow(scalar, piece)
-  finding = @probe()
-  if finding is :won | :unsure { return finding }
+  probed = @probe()
+  if probed is :won | :unsure { return probed }
   @region.widen(mark)
-  if finding is :covered_by(other) and @covers(other) { return finding }
+  if probed is :covered_by(other) and @covers(other) { return probed }
   @narrow(scalar, rest)
   none
 }
