@@ -17,7 +17,7 @@ type Workload =
   | sparse_ids  // Each case is a random 32-bit constant.
   | ranges      // Ranges of one field, which overlap.
   | firewall    // Address prefixes and ports, any of which may be left out.
-  | scattered   // Each case tests three fields of its own choosing. This is the worst shape.
+  | scattered   // Each case tests three fields of its own choosing.
 
 fn exactly(field: Int, value: Int) -> Limit { Limit { field, low: u32(value), high: u32(value) } }
 

@@ -1,7 +1,11 @@
 // Turns an ordered list of terms into decisions.
 //
 // It branches on the outermost tag that's still unknown, and does the same for the rows that each
-// value leaves. Once no row is waiting for a tag, they all go in a panel, a sieve or a switch.
+// value leaves. Once no row is waiting for a tag, it takes the first of these that suits them:
+// - A switch looks up the winner, if they all test just one scalar.
+// - A split shares them out by a scalar's values, if they're too many for one sieve.
+// - A screen skips those that a record can't match, if many have choices.
+// - Otherwise panels or sieves test their contents.
 //
 // A row that ignores a tag is left for every value, and such copies can multiply without end. So
 // each list of rows has an allowance, the factor by which its weight may still grow. One that would
@@ -213,6 +217,7 @@ fn Builder.decide(edit self, rows: [Row], fallback: Target, allowance: F64) -> T
   @switch(rows, fallback)
     else @split(rows, fallback, allowance)
     else @screen(rows, fallback, allowance)
+    else @test_contents(rows, fallback, allowance)
 }
 
 fn Builder.always_holds(self, row: Row) -> Bool {

@@ -73,7 +73,7 @@ pub fn Conditions.most_awaited(self, leader: Condition, others: [Condition]) -> 
     }
   }
 
-  // Ties go in the order of the bytes, which puts neighbors next to each other in the graph.
+  // Of those that tie, the search settles the one that comes first in the record.
   entries = tallies.entry_list()
   best = entries.min_by(entry => (-entry.value.votes, entry.key.word.first_bit()))
   best?.key else panic("a condition that isn't yes or no has a check")

@@ -5,7 +5,7 @@
 
 import ./readable { Flat, Readable }
 import ./section { Section }
-import ./terms { Range, Terms, Test, many_tests }
+import ./terms { Range, Terms, Test }
 import ./word { Load, Word, earlier_load_has_same_bits, loaded, word_size }
 
 part proofs/panel
@@ -16,6 +16,10 @@ pub type LaneCount = u8 where it <= lane_count
 
 // Panels that are longer than this don't make the others longer.
 const most_padded_rounds = 3
+
+// Finding where a run leaves a panel takes more runs, which only pays if it could save charging for
+// many rounds. So a panel of up to this many counts in full.
+const fewest_rounds_counted = 128
 
 pub data Panel { rounds: Section, size: LaneCount }
 
@@ -126,9 +130,10 @@ pub simd fn Panels.first_passing(self, panel: Panel, record: any Readable) -> In
   min(u32(passed).trailing_zeros(), size)
 }
 
-// Returns at least as many rounds as `first_passing` takes. It leaves once no lane is left.
+// Returns at least as many rounds as `first_passing` takes. That leaves once no lane is left, so
+// this tries longer and longer starts of the panel until one rules them all out.
 pub fn Panels.rounds_taken(self, panel: Panel, record: Flat) -> Int {
-  var count = many_tests
+  var count = fewest_rounds_counted
 
   // allow(may-not-terminate): the count grows
   while count < panel.rounds.size() {

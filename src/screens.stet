@@ -13,12 +13,16 @@ const few_choices = 4
 // starts from the first row.
 type Suspects { outlines: List<Outline>, targets: List<Target>, unscreened: Target }
 
-fn Builder.screen(edit self, rows: [Row], fallback: Target, allowance: F64) -> Target {
+// Returns none if few of the rows have choices.
+fn Builder.screen(edit self, rows: [Row], fallback: Target, allowance: F64) -> Target? {
   proved require @can_ask(rows, fallback), @know_tags(rows)
-  claim @leads(old self, result, @pick(rows, fallback))
+  claim if result is some(target) {
+    @leads(old self, target, @pick(rows, fallback))
+  } else {
+    @out.outcomes == old @out.outcomes
+  }
 
-  choice_count = rows.count(row => @summaries[row.term].has_choices)
-  if choice_count <= few_choices { return @test_contents(rows, fallback, allowance) }
+  if rows.count(row => @summaries[row.term].has_choices) <= few_choices { return none }
   if rows.chunks_by(row => @case_of(row)).size > most_terms {
     return @cut(rows, rows.size / 2, fallback, allowance)
   }

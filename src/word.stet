@@ -131,12 +131,8 @@ pub fn Word.fetch(self, record: [u8]) -> u64 {
 
 // Sets the integer, and leaves the bits around it alone.
 pub fn Word.store(self, edit record: [u8], value: u64) {
-  require value <= @largest_value()
+  require value <= @largest_value(), @offset + word_size <= record.size
 
   (mask, bits) = (@in_memory_order(@mask), @in_memory_order(@bits_of(value)))
-  if record.size >= word_size {
-    record.store_le64(@offset, (record.load_le64(@offset) & ~mask) | bits)
-  } else {
-    record.copy_from(((record.load_le64_padded() & ~mask) | bits).le_bytes()[..record.size])
-  }
+  record.store_le64(@offset, (record.load_le64(@offset) & ~mask) | bits)
 }

@@ -10,11 +10,11 @@ test "a word near the end of a record starts early" {
 }
 
 test "storing changes only the integer's own bits" {
-  var record: List<u8> = [0xff, 0xff, 0xff]
+  var record = List.filled(word_size, u8(0xff))
   covering(3, 1, 2, :big, 0x0ff0).store(edit record, 0x12)
-  expect record == [0xff, 0xf1, 0x2f]
+  expect record == [0xff, 0xf1, 0x2f, 0xff, 0xff, 0xff, 0xff, 0xff]
   covering(3, 0, 2, :little, 0x0ff0).store(edit record, 0x34)
-  expect record == [0x4f, 0xf3, 0x2f]
+  expect record == [0x4f, 0xf3, 0x2f, 0xff, 0xff, 0xff, 0xff, 0xff]
 }
 
 test "what's stored is loaded, at every size and position" (bits: u64, order: ByteOrder) {
@@ -23,9 +23,9 @@ test "what's stored is loaded, at every size and position" (bits: u64, order: By
       for offset in 0..=record_size - size {
         word = covering(record_size, offset, size, order, low_bits(8 * size))
         value = bits & word.largest_value()
-        var record = List.filled(record_size, u8(0xa5))
+        var record = List.filled(max(record_size, word_size), u8(0xa5))
         word.store(edit record, value)
-        expect word.load(record) == word.bits_of(value)
+        expect word.load(record[..record_size]) == word.bits_of(value)
       }
     }
   }
