@@ -19,7 +19,7 @@ import ./outlines { Outline, sieve_of, telling_scalars }
 import ./panel { Lane, count_ways, lane_count, some_way_passes, way_passes }
 import ./ranks { is_rising }
 import ./section { Section }
-import ./sieve { most_terms }
+import ./sieve { sieve_capacity }
 import ./sieve_maker { SieveMaker }
 import ./spare { Spare, fair_price }
 import ./terms { Range, Terms, Test, is_in, many_tests }

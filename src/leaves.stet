@@ -16,7 +16,7 @@ fn Builder.test_contents(edit self, rows: [Row], fallback: Target, allowance: F6
 
     var start = end - 1
     while start > 0
-        and end - start < most_terms
+        and end - start < sieve_capacity
         and @can_share(rows[start - 1], rows[start], longest) {
       start -= 1
     }

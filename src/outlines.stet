@@ -3,7 +3,7 @@
 
 import ./numbering { number_in }
 import ./section { Section }
-import ./sieve { Sieve, most_terms }
+import ./sieve { Sieve, sieve_capacity }
 import ./sieve_maker { SieveMaker }
 import ./terms { Range, Scalar, Term, Terms, Test, all_are_kept, is_in }
 
@@ -98,7 +98,7 @@ fn allowed(terms: Terms, term: u32, scalar: u32, depth: u32) -> List<Range>? {
 
 // Finds the first outline that a record passes.
 pub fn sieve_of(outlines: [Outline], record_size: Size, subject: ProofOnly<List<u8>>) -> Sieve {
-  require 1 <= outlines.size <= most_terms
+  require 1 <= outlines.size <= sieve_capacity
   claim result.size == outlines.size
   claim every i, outline in outlines { result.passes(i, subject) == outline.passes(subject) }
 

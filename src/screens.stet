@@ -23,7 +23,7 @@ fn Builder.screen(edit self, rows: [Row], fallback: Target, allowance: F64) -> T
   }
 
   if rows.count(row => @summaries[row.term].has_choices) <= few_choices { return none }
-  if rows.chunks_by(row => @case_of(row)).size > most_terms {
+  if rows.chunks_by(row => @case_of(row)).size > sieve_capacity {
     return @cut(rows, rows.size / 2, fallback, allowance)
   }
 
@@ -64,7 +64,7 @@ fn Builder.halfway(self, rows: [Row]) -> Size? {
   ends = List
     .filled_by(rows.size, i => Size(i))
     .filter(i => i > 0 and @summaries[rows[i - 1].term].has_choices)
-  ends.get(ends.size / 2) else if rows.size > most_terms { rows.size / 2 } else { none }
+  ends.get(ends.size / 2) else if rows.size > sieve_capacity { rows.size / 2 } else { none }
 }
 
 fn Builder.outlines(self, rows: [Row], scalars: [u32]) -> List<Outline> {
@@ -98,7 +98,7 @@ fn Builder.add_screen(edit self, suspects: Suspects, fallback: Target) -> Target
 
   Suspects { outlines, targets, unscreened } = suspects
   reach = outlines.find_where(outline => outline.asks_nothing()) else outlines.size
-  if Set.of(targets[..reach]).size < 2 or outlines.size > most_terms { return unscreened }
+  if Set.of(targets[..reach]).size < 2 or outlines.size > sieve_capacity { return unscreened }
 
   sieve = sieve_of(outlines, @terms.record_size, @terms.subject)
   Target {

@@ -6,10 +6,11 @@
 import ./lookup { Lookup }
 import ./readable { Flat, Readable }
 
-pub const most_terms = 1024
+// How many terms one sieve can hold.
+pub const sieve_capacity = 1024
 
 // A bitmap has `stride` u64s.
-pub type Stride = u8 where 1 <= it <= most_terms / 64
+pub type Stride = u8 where 1 <= it <= sieve_capacity / 64
 
 // There's a bitmap for each class. A vector reads on past the end of one, and those bits are
 // ignored.

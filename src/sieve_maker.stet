@@ -4,7 +4,7 @@ import ./cuckoo { Table }
 import ./lookup { ByteClasses, Lookup }
 import ./ranks { is_rising, rank_of }
 import ./section { Section }
-import ./sieve { Layer, Sieve, is_set, layers_suit, most_terms }
+import ./sieve { Layer, Sieve, is_set, layers_suit, sieve_capacity }
 import ./terms { Range, Terms, is_in, join_from }
 import ./word { Load, Word, byte_at, byte_has_value, word_size }
 
@@ -24,7 +24,7 @@ pub fn SieveMaker.new() -> SieveMaker { SieveMaker {} }
 
 // The sieve tests the terms' values, and leaves their tags and choices to other steps.
 pub fn SieveMaker.make(edit self, terms: Terms, listed: [u32]) -> Sieve {
-  require 1 <= listed.size <= most_terms
+  require 1 <= listed.size <= sieve_capacity
   claim result.size == listed.size
   claim every position, term in listed {
     result.passes(position, terms.subject) == terms.values_pass(terms.tests_in(term))

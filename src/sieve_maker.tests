@@ -26,7 +26,7 @@ test "a sieve finds the first term that holds" (seed: Int, size: u8) {
 }
 
 test "sieves at the sizes where their bitmaps grow" {
-  check_sieve(each(0..3), each(63, 64, 65, 511, 512, 513, 1023, most_terms))
+  check_sieve(each(0..3), each(63, 64, 65, 511, 512, 513, 1023, sieve_capacity))
 }
 
 test "the flags in one byte share a lookup" {

@@ -25,7 +25,7 @@ fn Builder.split(edit self, rows: [Row], fallback: Target, allowance: F64) -> Ta
 
   // A row with choices ends its sieve, so it takes as long as a whole piece.
   load = rows.sum(row => if @summaries[row.term].has_choices { piece_size } else { 1 })
-  if load <= most_terms { return none }
+  if load <= sieve_capacity { return none }
 
   count = min(load / piece_size, most_pieces)
   most_weight = allowance * F64(rows.sum(row => @weight(row)))
