@@ -23,13 +23,14 @@ pub fn Budget.new(limit: Int?) -> Budget { Budget { limit } }
 
 pub fn Budget.is_spent(self) -> Bool { @limit is some(limit) and @spent >= limit }
 
+// Returns the steps that are left, or none if there's no limit.
+pub fn Budget.left(self) -> Int? { max((try @limit) - @spent, 0) }
+
 // Returns one of this many equal parts of what's left.
-pub fn Budget.share(self, parts: Int) -> Int? {
-  max((try @limit) - @spent, 0).ceil_div(max(parts, 1))
-}
+pub fn Budget.share(self, parts: Int) -> Int? { (try @left()).ceil_div(max(parts, 1)) }
 
 // Returns this many steps, or what's left if that's less.
-pub fn Budget.up_to(self, steps: Int?) -> Int? { @share(1).map(left => min(left, steps else left)) }
+pub fn Budget.up_to(self, steps: Int?) -> Int? { @left().map(left => min(left, steps else left)) }
 
 // Starts on a new job, which can reuse the memory that earlier ones held.
 pub fn Budget.renew(edit self, limit: Int?) { (@limit, @spent, @held) = (limit, 0, 0) }
@@ -38,7 +39,7 @@ pub fn Budget.spend(edit self, steps: Int) { @spent += steps }
 
 // Pays for work before it's done. If there's too little left, that's all spent instead.
 pub fn Budget.affords(edit self, steps: Int) -> Bool {
-  @spent += min(steps, @share(1) else steps)
+  @spent += min(steps, @left() else steps)
   not @is_spent()
 }
 

@@ -41,7 +41,7 @@ pub fn CaseSearch.judge(
   claim if budget.limit is none { result is not none }
 
   // A search starts by going through the case, so a large one waits for a large enough share.
-  left = budget.share(1)
+  left = budget.left()
   if left is some(few) and few < steps_per_test * terms.cost_of(question.terms) {
     budget.spend(few)
     return none

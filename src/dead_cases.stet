@@ -27,7 +27,7 @@ fn Reporter.judge_cases(
   var dead = List<DeadCase>(), undecided = List.filled_by(terms.cases.size, case => Size(case))
 
   // A quarter is kept for the coverage, and the first round takes at most half of the rest.
-  var budget = Budget(@budget.share(1).map(steps => steps - steps / 4))
+  var budget = Budget(@budget.left().map(steps => steps - steps / 4))
   var steps_each = budget.share(2 * undecided.size)
   var prober = Prober(terms, graph, @probe_allowance, refused?.graph)
 

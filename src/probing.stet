@@ -78,7 +78,7 @@ pub fn Prober.judge(edit self, question: Question, edit budget: Budget) -> Verdi
   var verdict = @try_from(plan.first, question, budget.share(2), edit budget)
   for _ in 0..plan.second_tries {
     if verdict is none {
-      verdict = @try_from(plan.second, question, budget.share(1), edit budget)
+      verdict = @try_from(plan.second, question, budget.left(), edit budget)
     }
   }
 
